@@ -1,0 +1,68 @@
+// The piano and its six ropes. Heights are in notches of a pulley.
+import ./family { Relative }
+
+pub const floor_height = 12
+pub const top = 4 * floor_height
+
+// A pulley jams when its rope is this far above the lowest one, so the piano never tips over.
+pub const max_lead = 14
+
+pub type Height = Int where 0 <= it <= top
+pub type Pull = Int where 0 <= it <= max_lead
+pub type Lean = level | tilted | steep
+
+pub type Piano { pub readonly heights: [Height; 6] = [0; 6] }
+  claim every a in 0..6 {
+    every b in 0..6 { @heights[a] - @heights[b] <= max_lead }
+  }
+
+pub fn Piano.new() -> Piano { Piano {} }
+
+pub fn Piano.height(self, who: Relative) -> Height { @heights[Int(who)] }
+
+pub fn Piano.lowest(self) -> Relative {
+  claim every who: Relative { @height(result) <= @height(who) }
+
+  Relative.all.min_by(who => @height(who)) else panic("there are six ropes")
+}
+
+pub fn Piano.highest(self) -> Relative {
+  claim every who: Relative { @height(result) >= @height(who) }
+
+  Relative.all.max_by(who => @height(who)) else panic("there are six ropes")
+}
+
+// The last floor that the whole piano has reached, where the street is 0.
+pub fn Piano.floor(self) -> Int { @height(@lowest()) / floor_height }
+
+pub fn Piano.is_up(self) -> Bool { @height(@lowest()) == top }
+
+pub fn Piano.lean(self) -> Lean {
+  match @height(@highest()) - @height(@lowest()) {
+    0..=4 => :level
+    5..=9 => :tilted
+    else => :steep
+  }
+}
+
+// Pulls all six ropes at once.
+pub fn Piano.haul(edit self, pulls: [Pull; 6]) {
+  // No rope slips, or rises by more than it was pulled.
+  claim every at in 0..6 { 0 <= @heights[at] - old @heights[at] <= pulls[at] }
+
+  // The lowest rope never jams, so there's always a way up.
+  claim every at in 0..6 {
+    if (old @heights).all(other => old @heights[at] <= other) {
+      @heights[at] == min(old @heights[at] + pulls[at], top)
+    }
+  }
+
+  ceiling = min(@height(@lowest()) + max_lead, top)
+  for at in 0..6 { @heights[at] = min(@heights[at] + pulls[at], ceiling) }
+}
+
+// A tilt is a lurch: the piano leans further than it did, or it leans another way.
+pub fn is_tilt(before: Piano, after: Piano) -> Bool {
+  has_swung = after.height(after.highest()) > after.height(before.highest())
+  Int(after.lean()) > Int(before.lean()) or (after.lean() is not :level and has_swung)
+}

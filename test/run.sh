@@ -1,0 +1,5 @@
+#!/bin/sh
+# Runs the built program, $PROGRAM.
+set -e
+
+"$PROGRAM" < /dev/null | grep -q piano
