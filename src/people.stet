@@ -1,0 +1,85 @@
+// Works out whom a line names, and which of them it's addressed to.
+import ./family { Relative }
+import ./words { Vocabulary, Word }
+
+const titles: Vocabulary = "aunt, auntie, aunty, uncle, cousin, great, greataunt, dear, old"
+
+const directing_verbs: Vocabulary = """
+  ask, tell, to, show, give, hand, flatter, praise, compliment, insult, tease, hush, shush, thank,
+  remind, inform, comfort, question, greet, hey, sorry
+  """
+
+pub const saying_verbs: Vocabulary = """
+  say, says, said, saying, thinks, thought, claim*, reckon*, told, tells, telling, calls, called,
+  calling, swears, swore, insist*, believes, admit*, confess*, saw, maintains, remembers, loves,
+  adores, admires, hates, despises, misses, likes, finds
+  """
+
+table spellings(who: Relative) -> Vocabulary {
+  :ida   => "ida, idas, iad, aida"
+  :bruno => "bruno, brunos, burno, bruo, brono, brunno"
+  :felix => "felix, felixs, feliz, flix, felx, feilx"
+  :greta => "greta, gretas, gerta, gretta, grete"
+  :zelda => "zelda, zeldas, zleda, zelad, zeld"
+  :otto  => "otto, ottos, oto, otot, ottto"
+}
+
+fn named(word: Word) -> Relative? { Relative.all.first_where(who => word.is_in(spellings(who))) }
+
+table kin(listener: Relative, relation: Str) -> Relative? {
+  :ida   | "brother"         => :bruno
+  :ida   | "husband"         => :otto
+  :bruno | "sister"          => :ida
+  :otto  | "wife"            => :ida
+  :greta | "mother" or "mum" => :zelda
+  :zelda | "daughter"        => :greta
+  _      | _                 => none
+}
+
+// The relative whom a word means to this listener, as "brother" means Bruno to Ida.
+pub fn meant_by(word: Word, listener: Relative) -> Relative? {
+  named(word) else kin(listener, word.key)
+}
+
+// `body` is the line without the listener's name and title, and `name_at` is where they were.
+pub data Address { listener: Relative, body: List<Word>, name_at: Int? }
+
+// A line that's addressed to nobody goes to whoever the player is facing.
+pub fn address(line: [Word], facing: Relative) -> Address {
+  var best: (Int, Int, Relative)? = none
+  for at, word in line {
+    listener = named(word) else continue
+    start = start_of_name(line, at)
+    match use_of_name(line, start, at) {
+      :spoken_to => {
+        best = (start, at, listener)
+        break
+      }
+      :unclear => if best is none { best = (start, at, listener) }
+      :spoken_of => {}
+    }
+  }
+
+  (start, at, listener) = best else return Address { listener: facing, body: line, name_at: none }
+  Address { listener, body: line[..start] + line[at + 1..], name_at: start }
+}
+
+fn start_of_name(line: [Word], at: Int) -> Int {
+  var start = at
+  while words.is_at(line, start - 1, titles) { start -= 1 }
+  start
+}
+
+type NameUse = spoken_to | spoken_of | unclear
+
+fn use_of_name(line: [Word], start: Int, at: Int) -> NameUse {
+  if line[at].is_possessive and start > 0 { return :spoken_of }
+  if words.is_at(line, start - 2, "according") { return :spoken_of }
+  if words.is_at(line, start - 1, directing_verbs) { return :spoken_to }
+
+  starts_clause = start == 0 or line[start - 1].ends_clause()
+  if starts_clause and (line[at].ends_clause() or at == line.size - 1) { return :spoken_to }
+
+  is_object = words.is_at(line, start - 1, "about, of, that, from, than, like, is, does, did")
+  if is_object or words.is_at(line, at + 1, saying_verbs) { :spoken_of } else { :unclear }
+}

@@ -1,0 +1,83 @@
+// Splits a typed line into words, and looks for phrases among them.
+import unicode
+
+pub data Word {
+  typed: Text,
+  key: Text,  // Its letters and digits, in lower case and without a final 's.
+  is_possessive: Bool,
+}
+
+// Phrases with commas between them, as in "won it, gambl*". A star stands for any ending.
+pub type Vocabulary = Str
+
+// Anything that's unsafe to print counts as a space, since a word may be quoted back.
+pub fn split(line: Str) -> List<Word> {
+  spaced = line.replace(",", ", ").replace("...", "... ")
+  pieces = unicode.split_where(spaced, c => c.is_space() or c.is_unsafe_to_print())
+  pieces.map(piece => word_of(piece)).filter(word => not word.key.is_empty())
+}
+
+fn word_of(typed: Str) -> Word {
+  lower = unicode.lower(typed).replace("’", "'")
+  bare = unicode.trim_where(lower, c => not is_spelled_with(c))
+  var key = ""
+  for c in bare.trim_suffix("'s").chars {
+    if is_spelled_with(c) { key.push_char(c) }
+  }
+
+  Word { typed, key, is_possessive: bare.ends_with("'s") }
+}
+
+fn is_spelled_with(c: Char) -> Bool { unicode.is_letter(c) or c.is_digit() }
+
+pub fn Word.ends_clause(self) -> Bool {
+  [",", ":", ";", "!", "?", "."].any(mark => @typed.ends_with(mark))
+}
+
+pub fn Word.is_in(self, vocabulary: Vocabulary) -> Bool {
+  vocabulary.split(',').any(phrase => matches(@key, phrase.trim()))
+}
+
+fn matches(key: Str, pattern: Str) -> Bool {
+  if pattern.strip_suffix("*") is some(stem) { key.starts_with(stem) } else { key == pattern }
+}
+
+// Whether there's a word at that position, and it's in the vocabulary.
+pub fn is_at(words: [Word], at: Int, vocabulary: Vocabulary) -> Bool {
+  words.get(at) is some(word) and word.is_in(vocabulary)
+}
+
+// Where the earliest of the vocabulary's phrases starts.
+pub fn find(words: [Word], vocabulary: Vocabulary) -> Int? {
+  vocabulary.split(',').filter_map(phrase => find_phrase(words, phrase.words().list())).min()
+}
+
+fn find_phrase(words: [Word], patterns: [Str]) -> Int? {
+  for start in 0..=words.size - patterns.size {
+    var matched = 0
+    while matched < patterns.size and matches(words[start + matched].key, patterns[matched]) {
+      matched += 1
+    }
+
+    if matched == patterns.size { return start }
+  }
+
+  none
+}
+
+pub fn has(words: [Word], vocabulary: Vocabulary) -> Bool { find(words, vocabulary) is not none }
+
+// Whether the words are exactly one of the phrases.
+pub fn are(words: [Word], vocabulary: Vocabulary) -> Bool {
+  keys = words.map(word => word.key).join(" ")
+  vocabulary.split(',').any(phrase => phrase.trim() == keys)
+}
+
+pub fn as_typed(words: [Word]) -> Text { words.map(word => word.typed).join(" ") }
+
+expect split("  Ida,you’re  BRUNO'S -- sister?").map(word => word.key).join(" ")
+  == "ida youre bruno sister"
+
+expect as_typed(split("red\u{1b}[0m  text")) == "red [0m text"
+expect find(split("he won it by gambling"), "gambl*, won it") == 1
+expect find(split("he won"), "won it, he won it all") is none
