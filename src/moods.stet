@@ -19,6 +19,11 @@ const felix_drifts_at = 4
 // Starts someone talking, with a full breath.
 pub fn stirred(who: Relative, mood: Mood) -> State { :talking(mood, who.stamina) }
 
+// A misheard remark gets a few words out of someone who was silent, and changes nothing else.
+pub fn State.nudged(self) -> State {
+  if self is :silent(_) { :talking(:steady, 2) } else { self }
+}
+
 pub fn State.pull(self) -> Pull {
   claim (result > 0) == (self is :talking(_, _))
 

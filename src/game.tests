@@ -1,0 +1,38 @@
+fn Game.say(edit self, listener: Relative, act: Act) -> Reply {
+  (_, reply) = @play(Remark { listener, act }).reply else panic("a remark is always answered")
+  reply
+}
+
+fn Game.wait(edit self, turns: Int) {
+  for _ in 0..turns { _ = @play(none) }
+}
+
+test "when the talk dies away, the piano stops and everyone ends up sulking" {
+  var game = Game.new(each(1, 2, 3))
+  game.wait(7)
+  stopped = game.piano
+  game.wait(9)
+  expect game.piano == stopped
+  expect game.states.all(state => state == :sulking(:ignored))
+  expect game.say(:ida, :ask_story) == :still_sulking(:ignored)
+  expect game.piano == stopped
+}
+
+test "asking whoever is lowest takes the piano up" {
+  var game = Game.new(1)
+  for _ in 0..60 {
+    silent = Relative.all.first_where(who => game.state(who) is :silent(_))
+    expect game.say(silent else game.piano.lowest(), :ask_story) == :story
+  }
+
+  expect game.piano.is_up()
+}
+
+test "a mumble gets two turns of talk out of a silent relative" {
+  var game = Game.new(1)
+  game.wait(7)
+  before = game.piano.height(:otto)
+  expect game.say(:otto, :mumble("soup")) == :misheard("soup")
+  game.wait(4)
+  expect game.piano.height(:otto) == before + 4
+}
