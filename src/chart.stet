@@ -15,7 +15,7 @@ pub fn draw_turn(edit page: Page, game: Game, turn: Turn) {
     (from, to) = (turn.before.height(who), game.piano.height(who))
     state = turn.states[Int(who)]
     label = if state is :talking(_, _) and game.state(who) is :silent(_) {
-      "puffed"
+      "flagging"
     } else {
       label_of(state)
     }

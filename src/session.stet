@@ -1,0 +1,59 @@
+// One game from its opening to its end: a line comes in, and the lines to print go out.
+import ./chart
+import ./family { Relative }
+import ./game { Game, Remark }
+import ./page { Page }
+import ./remarks { Command, Context }
+import ./replies
+import ./street
+
+pub type Session {
+  game: Game,
+  page: Page,
+  facing: Relative = :ida,
+  pub readonly is_over: Bool = false,
+}
+
+pub fn Session.new(seed: u64) -> Session { Session { game: Game.new(seed), page: Page.new() } }
+
+pub fn Session.open(edit self) -> List<Text> {
+  @page.narrate(street.opening)
+  chart.draw(edit @page, @game)
+  @page.narrate(street.first_advice)
+  @page.turn_over()
+}
+
+pub fn Session.respond(edit self, typed: Str) -> List<Text> {
+  match remarks.read(typed, Context { facing: @facing }) {
+    :command(command) => @obey(command)
+    :remark(remark) => {
+      @facing = remark.listener
+      @take_turn(remark)
+    }
+  }
+
+  @page.turn_over()
+}
+
+fn Session.obey(edit self, command: Command) {
+  match command {
+    :help => {
+      @page.gap()
+      for line in street.help { @page.line(line) }
+    }
+    :look => chart.draw(edit @page, @game)
+    :wait => @take_turn(none)
+    :quit => {
+      @page.narrate(street.farewell)
+      @is_over = true
+    }
+  }
+}
+
+fn Session.take_turn(edit self, remark: Remark?) {
+  turn = @game.play(remark)
+  if turn.reply is some((who, reply)) { replies.write(edit @page, who, reply) }
+  chart.draw_turn(edit @page, @game, turn)
+  street.write_new_sulks(edit @page, @game, turn)
+  @is_over = @game.piano.is_up()
+}

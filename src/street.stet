@@ -1,0 +1,52 @@
+// What the player sees and hears from the street, apart from the replies.
+import ./family { Relative }
+import ./game { Game, Turn }
+import ./page { Page }
+
+pub const opening = """
+  SIX ROPES AND GRANDFATHER
+
+  Grandfather Ludo is ninety today. He has moved to the fourth floor, and his piano won't go round
+  the stairs, so it's going up the front of the house on six pulleys. On the balconies, a rope
+  apiece, are Aunt Ida and her brother Bruno, Cousin Felix, Cousin Greta and her mother Zelda, and
+  Ida's husband Otto.
+
+  Nobody in this family can work without talking, and nobody has listened to anybody else for fifty
+  years. Each of them knows exactly how Grandfather got that piano. You're in the street. Keep them
+  talking, keep it level, and see if you can find out what really happened.
+
+  Four floors up, a window is open.
+  """
+
+pub const first_advice = """
+  Try "Ida, how did he get the piano?", or "help" for more.
+  """
+
+pub const help: List<Str> = [
+  "They only haul while they're talking. Say things to them, one at a time:",
+  "",
+  "  Ida, how did he get the piano?        a question keeps them going",
+  "",
+  "With no name, you're speaking to the same person as before. \"wait\" lets a",
+  "moment pass. These take no time: look, help, quit.",
+]
+
+pub const farewell = "You slip away. The piano will keep, and so will the argument."
+
+table ties_off(who: Relative) -> Str {
+  :ida   => "Ida ties off with a knot like a full stop, and folds her arms."
+  :bruno => "Bruno ties off and sits down on a geranium, with his back to you."
+  :felix => "Felix ties off, in a bow, and gazes at the rooftops."
+  :greta => "Greta ties off. She does it loudly."
+  :zelda => "Zelda ties off and takes out her knitting."
+  :otto  => "Otto ties off and hangs his hat on the rope, to show that it's closed."
+}
+
+// Reports whoever has been left in silence for too long.
+pub fn write_new_sulks(edit page: Page, game: Game, turn: Turn) {
+  for who in Relative.all {
+    if turn.states[Int(who)] is :silent(_) and game.state(who) is :sulking(_) {
+      page.narrate("Nobody has said a word to {who.called} for ages. {ties_off(who)}")
+    }
+  }
+}
