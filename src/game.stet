@@ -3,21 +3,42 @@
 import arrays
 import random
 import ./family { Relative }
-import ./moods { Mood, State }
+import ./moods { Grievance, Mood, State }
 import ./piano { Piano }
 
 pub type Act =
   | ask_story
+  | flatter(compliment: Text)
+  | insult
+  | apologize
+  | recall_old_days
+  | hush
+  | order_to_pull
   | mumble(Text)  // Nobody understood it. The text is the word that carried best.
 
 pub data Remark { listener: Relative, act: Act }
 
-pub type Reply = story | misheard(Text) | still_sulking(moods.Grievance)
+pub type Reply =
+  | story
+  | misheard(Text)
+  | still_sulking(Grievance)
+  | flattered
+  | heard_that_compliment
+  | offended
+  | mended
+  | nothing_to_forgive
+  | reminisces
+  | hushed
+  | ordered
 
 // What happened in one turn. `states` are those that everyone hauled in.
 pub data Turn { reply: (Relative, Reply)?, states: [State; 6], before: Piano }
 
-pub type Game { pub readonly piano: Piano, pub readonly states: [State; 6] }
+pub type Game {
+  pub readonly piano: Piano,
+  pub readonly states: [State; 6],
+  compliments: List<(Relative, Text)> = [],
+}
 
 // Everyone begins at once, and the seed decides who runs out of breath first.
 pub fn Game.new(seed: u64) -> Game {
@@ -35,6 +56,11 @@ pub fn Game.play(edit self, remark: Remark?) -> Turn {
     result.states[at] is :talking(_, _) or @piano.heights[at] == old @piano.heights[at]
   }
 
+  // An apology always gets its listener talking, whatever the sulk was about.
+  claim if remark is some(said) and said.act is :apologize {
+    result.states[Int(said.listener)] is :talking(_, _) and @state(said.listener) is :talking(_, _)
+  }
+
   before = @piano
   var reply: (Relative, Reply)? = none
   if remark is some(said) { reply = (said.listener, @answer(said.listener, said.act)) }
@@ -49,18 +75,48 @@ pub fn Game.play(edit self, remark: Remark?) -> Turn {
 }
 
 fn Game.answer(edit self, who: Relative, act: Act) -> Reply {
-  if @state(who) is :sulking(grievance) { return :still_sulking(grievance) }
+  if @state(who) is :sulking(grievance) { return @answer_in_sulk(who, grievance, act) }
 
   match act {
     :ask_story => @stir(who, :steady, :story)
-    :mumble(word) => {
-      @states[Int(who)] = @state(who).nudged()
-      :misheard(word)
+    :flatter(compliment) => {
+      if @is_new_compliment(who, compliment) { return @stir(who, :proud, :flattered) }
+      @stir(who, :steady, :heard_that_compliment)
     }
+    :insult => @put(who, :sulking(:insulted), :offended)
+    :apologize => @stir(who, :steady, :nothing_to_forgive)
+    :recall_old_days => @stir(who, :wistful, :reminisces)
+    :hush => @put(who, :silent(0), :hushed)
+    :order_to_pull => :ordered
+    :mumble(word) => @put(who, @state(who).nudged(), :misheard(word))
   }
 }
 
+fn Game.answer_in_sulk(edit self, who: Relative, grievance: Grievance, act: Act) -> Reply {
+  match act {
+    :apologize => @stir(who, :steady, :mended)
+    :flatter(compliment) => {
+      if @is_new_compliment(who, compliment) { return @stir(who, :proud, :mended) }
+      :heard_that_compliment
+    }
+    :mumble(word) => :misheard(word)
+    else => :still_sulking(grievance)
+  }
+}
+
+// Each compliment only works once on each relative.
+fn Game.is_new_compliment(edit self, who: Relative, compliment: Str) -> Bool {
+  paid: (Relative, Text) = (who, compliment)
+  if @compliments.has(paid) { return false }
+  @compliments.push(paid)
+  true
+}
+
 fn Game.stir(edit self, who: Relative, mood: Mood, take reply: Reply) -> Reply {
-  @states[Int(who)] = moods.stirred(who, mood)
+  @put(who, moods.stirred(who, mood), reply)
+}
+
+fn Game.put(edit self, who: Relative, state: State, take reply: Reply) -> Reply {
+  @states[Int(who)] = state
   reply
 }

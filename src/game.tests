@@ -36,3 +36,22 @@ test "a mumble gets two turns of talk out of a silent relative" {
   game.wait(4)
   expect game.piano.height(:otto) == before + 4
 }
+
+test "an insult ties a rope off, and an apology or a new compliment unties it" {
+  var game = Game.new(1)
+  who = each(Relative.all)
+  expect game.say(who, :flatter("wise")) == :flattered
+  expect game.say(who, :insult) == :offended
+  expect game.say(who, :flatter("wise")) == :heard_that_compliment
+  expect game.say(who, :ask_story) == :still_sulking(:insulted)
+  expect game.piano.height(who) == 3
+  expect game.say(who, each(Act.apologize, Act.flatter("strong"))) == :mended
+  expect game.piano.height(who) > 3
+}
+
+test "the old days slow a rope, and hushing stops it" {
+  var game = Game.new(1)
+  expect game.say(:ida, :recall_old_days) == :reminisces and game.piano.height(:ida) == 1
+  expect game.say(:ida, :hush) == :hushed and game.piano.height(:ida) == 1
+  expect game.say(:ida, :order_to_pull) == :ordered and game.piano.height(:ida) == 1
+}

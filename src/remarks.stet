@@ -2,6 +2,7 @@
 import ./family { Relative }
 import ./game { Act, Remark }
 import ./people
+import ./vocabulary
 import ./words { Vocabulary, Word }
 
 pub table Command | phrases: Vocabulary {
@@ -15,15 +16,6 @@ pub type Input = command(Command) | remark(Remark)
 
 // What a line's meaning depends on.
 pub data Context { facing: Relative }
-
-const story_words: Vocabulary = """
-  piano, story, version, tale, happen*, go on, carry on, continue, more, next, then, keep going,
-  keep talking, get it, got it, come by, came by, come from, talk, speak, explain, hello, hi, hey,
-  how are you, good morning, good afternoon, thank*, why, how, when, where, yes, and so
-  """
-
-// What's left of a line that only gets someone's attention.
-const attention: Vocabulary = "ask, tell, question, greet, and, so, well, tell me, tell us, ok,"
 
 pub fn read(typed: Str, context: Context) -> Input {
   if typed.is_blank() { return :command(:look) }
@@ -43,6 +35,46 @@ pub fn read(typed: Str, context: Context) -> Input {
 }
 
 fn act_of(body: [Word]) -> Act {
-  if words.are(body, attention) or words.has(body, story_words) { return :ask_story }
+  if words.has(body, vocabulary.apologies) { return :apologize }
+  if tone_of(body) is some(tone) {
+    return match tone {
+      :kind(compliment) => :flatter(compliment)
+      :rude => :insult
+    }
+  }
+
+  if words.has(body, vocabulary.old_days) { return :recall_old_days }
+  if words.has(body, vocabulary.hushing) {
+    return if words.has(body, vocabulary.negations) { :ask_story } else { :hush }
+  }
+
+  if words.has(body, vocabulary.orders) { return :order_to_pull }
+  if words.are(body, vocabulary.attention) or words.has(body, vocabulary.story) {
+    return :ask_story
+  }
+
   :mumble(body.max_by(word => word.key.size)?.key else "")
+}
+
+type Tone = kind(compliment: Text) | rude
+
+fn tone_of(body: [Word]) -> Tone? {
+  if words.has(body, vocabulary.not_opinions) { return none }
+  if words.find(body, vocabulary.abuse) is some(at) {
+    return if is_negated(body, at) { :kind("not {body[at].key}") } else { :rude }
+  }
+
+  at = try words.find(body, vocabulary.praise)
+  if is_negated(body, at) { :rude } else { :kind(body[at].key) }
+}
+
+// Whether a "not" comes shortly before that position, in the same clause. "Aren't you clever" isn't
+// negated.
+fn is_negated(body: [Word], at: Int) -> Bool {
+  for before in reverse max(at - 4, 0)..at {
+    if body[before].ends_clause() or body[before].is_in(vocabulary.comparisons) { return false }
+    if body[before].is_in(vocabulary.negations) { return not words.is_at(body, before + 1, "you") }
+  }
+
+  false
 }

@@ -1,13 +1,37 @@
 // Puts a relative's reply into their own words.
 import ./family { Relative }
 import ./game { Reply }
+import ./moods { Grievance }
 import ./page { Page }
 import ./stories
+import ./tempers
 
 pub fn write(edit page: Page, who: Relative, reply: Reply) {
   match reply {
     :story => page.speak_one_of(who, stories.verses(who))
     :misheard(_) => page.speak(who, "What?")
-    :still_sulking(_) => page.speak_one_of(who, stories.sulks(who))
+    :flattered => page.speak_one_of(who, tempers.flattered(who))
+    :heard_that_compliment => page.speak(who, tempers.heard_that_compliment(who))
+    :offended => {
+      page.speak(who, tempers.offended(who))
+      page.narrate(tempers.ties_off(who))
+    }
+    :still_sulking(grievance) => {
+      page.speak_one_of(who, tempers.sulks(who))
+      page.narrate(remedy(grievance))
+    }
+    :mended => {
+      page.speak_one_of(who, tempers.mended(who))
+      page.narrate("{who.called} unties the rope.")
+    }
+    :nothing_to_forgive => page.speak(who, tempers.nothing_to_forgive(who))
+    :reminisces => page.speak_one_of(who, tempers.reminisces(who))
+    :hushed => page.speak(who, tempers.hushed(who))
+    :ordered => page.speak(who, tempers.ordered(who))
   }
+}
+
+table remedy(grievance: Grievance) -> Str {
+  :ignored  => "(A compliment would mend this, or an apology.)"
+  :insulted => "(You could say that you're sorry, or think of something nice.)"
 }

@@ -144,15 +144,6 @@ table patter(who: Relative) -> Str {
     """
 }
 
-pub table sulks(who: Relative) -> List<Str> {
-  :ida   => ["I am not speaking to you. You may use the time to think about why."]
-  :bruno => ["No, no. You've made it clear. I'll just stand here, being nobody."]
-  :felix => ["Please don't mind me. I'm going to look at this drainpipe for a while."]
-  :greta => ["Oh, NOW you want something.", "I'm fine. I said I'm FINE."]
-  :zelda => ["I've gone deaf. It comes on when I'm owed an apology."]
-  :otto  => ["This window is closed. Complaints may be submitted in writing."]
-}
-
 test "every snatch fits beside its rope" {
   expect snatches(each(Relative.all)).all(snatch => 1 <= snatch.size <= 31 and not snatch.has('\n'))
 }

@@ -2,6 +2,7 @@
 import ./family { Relative }
 import ./game { Game, Turn }
 import ./page { Page }
+import ./tempers
 
 pub const opening = """
   SIX ROPES AND GRANDFATHER
@@ -26,6 +27,10 @@ pub const help: List<Str> = [
   "They only haul while they're talking. Say things to them, one at a time:",
   "",
   "  Ida, how did he get the piano?        a question keeps them going",
+  "  Otto, you are magnificent             flattery speeds them up",
+  "  ask Bruno about Grandmother           the old days slow them down",
+  "  hush, Zelda                           stops them",
+  "  sorry, Greta                          mends a sulk",
   "",
   "With no name, you're speaking to the same person as before. \"wait\" lets a",
   "moment pass. These take no time: look, help, quit.",
@@ -33,20 +38,11 @@ pub const help: List<Str> = [
 
 pub const farewell = "You slip away. The piano will keep, and so will the argument."
 
-table ties_off(who: Relative) -> Str {
-  :ida   => "Ida ties off with a knot like a full stop, and folds her arms."
-  :bruno => "Bruno ties off and sits down on a geranium, with his back to you."
-  :felix => "Felix ties off, in a bow, and gazes at the rooftops."
-  :greta => "Greta ties off. She does it loudly."
-  :zelda => "Zelda ties off and takes out her knitting."
-  :otto  => "Otto ties off and hangs his hat on the rope, to show that it's closed."
-}
-
 // Reports whoever has been left in silence for too long.
 pub fn write_new_sulks(edit page: Page, game: Game, turn: Turn) {
   for who in Relative.all {
     if turn.states[Int(who)] is :silent(_) and game.state(who) is :sulking(_) {
-      page.narrate("Nobody has said a word to {who.called} for ages. {ties_off(who)}")
+      page.narrate("Nobody has said a word to {who.called} for ages. {tempers.ties_off(who)}")
     }
   }
 }
