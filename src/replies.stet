@@ -1,6 +1,7 @@
 // Puts a relative's reply into their own words.
 import ./family { Relative }
 import ./game { Reply }
+import ./mishearing
 import ./moods { Grievance }
 import ./page { Page }
 import ./stories
@@ -9,7 +10,7 @@ import ./tempers
 pub fn write(edit page: Page, who: Relative, reply: Reply) {
   match reply {
     :story => page.speak_one_of(who, stories.verses(who))
-    :misheard(_) => page.speak(who, "What?")
+    :misheard(word) => mishearing.write(edit page, who, word)
     :flattered => page.speak_one_of(who, tempers.flattered(who))
     :heard_that_compliment => page.speak(who, tempers.heard_that_compliment(who))
     :offended => {
