@@ -3,6 +3,7 @@
 import arrays
 import random
 import ./family { Relative }
+import ./gossip { Grapevine, Matter, Rumor, Telling }
 import ./moods { Grievance, Mood, State }
 import ./piano { Piano }
 
@@ -15,6 +16,9 @@ pub type Act =
   | hush
   | order_to_pull
   | mumble(Text)  // Nobody understood it. The text is the word that carried best.
+  | tell(Rumor)
+  | ask_about(Matter)
+  | ask_what_they_heard
 
 pub data Remark { listener: Relative, act: Act }
 
@@ -30,6 +34,9 @@ pub type Reply =
   | reminisces
   | hushed
   | ordered
+  | reacts(Matter)
+  | old_news(Telling)
+  | recalls(List<Telling>)
 
 // What happened in one turn. `states` are those that everyone hauled in.
 pub data Turn { reply: (Relative, Reply)?, states: [State; 6], before: Piano }
@@ -37,6 +44,7 @@ pub data Turn { reply: (Relative, Reply)?, states: [State; 6], before: Piano }
 pub type Game {
   pub readonly piano: Piano,
   pub readonly states: [State; 6],
+  pub readonly grapevine: Grapevine = Grapevine.new(),
   compliments: List<(Relative, Text)> = [],
 }
 
@@ -88,6 +96,13 @@ fn Game.answer(edit self, who: Relative, act: Act) -> Reply {
     :recall_old_days => @stir(who, :wistful, :reminisces)
     :hush => @put(who, :silent(0), :hushed)
     :order_to_pull => :ordered
+    :tell(rumor) => @hear(who, rumor)
+    :ask_about(:version(whose)) if whose == who => @stir(who, :steady, :story)
+    :ask_about(matter) => {
+      heard = @grapevine.heard_by(who).filter(telling => telling.rumor.matter == matter)
+      @stir(who, :steady, :recalls(heard))
+    }
+    :ask_what_they_heard => @stir(who, :steady, :recalls(@grapevine.heard_by(who)))
     :mumble(word) => @put(who, @state(who).nudged(), :misheard(word))
   }
 }
@@ -101,6 +116,23 @@ fn Game.answer_in_sulk(edit self, who: Relative, grievance: Grievance, act: Act)
     }
     :mumble(word) => :misheard(word)
     else => :still_sulking(grievance)
+  }
+}
+
+// News only stirs someone the first time.
+fn Game.hear(edit self, who: Relative, rumor: Rumor) -> Reply {
+  earlier = @grapevine.first_heard(who, rumor.matter)
+  @grapevine.tell(who, rumor)
+  if earlier is some(telling) { return @stir(who, :steady, :old_news(telling)) }
+  @stir(who, mood_on_hearing(who, rumor.matter), :reacts(rumor.matter))
+}
+
+fn mood_on_hearing(who: Relative, matter: Matter) -> Mood {
+  match matter {
+    :version(whose) => if whose == who { :proud } else { :indignant }
+    :denial(whose) | :abuse(whose) => if whose == who { :indignant } else { :proud }
+    :praise(whom) => if whom == who { :proud } else { :steady }
+    :yarn(_) => :indignant
   }
 }
 

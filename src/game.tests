@@ -55,3 +55,22 @@ test "the old days slow a rope, and hushing stops it" {
   expect game.say(:ida, :hush) == :hushed and game.piano.height(:ida) == 1
   expect game.say(:ida, :order_to_pull) == :ordered and game.piano.height(:ida) == 1
 }
+
+const cards = Rumor { source: :relative(:bruno), matter: :version(:bruno) }
+
+test "a rival version makes a corner shoot up, but only the first time" {
+  var game = Game.new(1)
+  expect game.say(:ida, :tell(cards)) == :reacts(:version(:bruno))
+  expect game.piano.height(:ida) == 7 and game.piano.lean() == :tilted
+  expect game.say(:ida, :tell(cards)) is :old_news(_)
+  expect game.piano.height(:ida) == 9
+}
+
+test "a relative knows of a rival version only after being told it" {
+  var game = Game.new(1)
+  expect game.say(:ida, :ask_about(:version(:bruno))) == :recalls([])
+  _ = game.say(:ida, :tell(cards))
+  expect game.say(:ida, :ask_about(:version(:bruno)))
+    == :recalls([Telling { teller: :player, listener: :ida, rumor: cards }])
+  expect game.say(:zelda, :ask_what_they_heard) == :recalls([])
+}

@@ -1,9 +1,11 @@
 // Puts a relative's reply into their own words.
 import ./family { Relative }
 import ./game { Reply }
+import ./gossip { Matter }
 import ./mishearing
 import ./moods { Grievance }
 import ./page { Page }
+import ./reactions
 import ./stories
 import ./tempers
 
@@ -28,7 +30,26 @@ pub fn write(edit page: Page, who: Relative, reply: Reply) {
     :nothing_to_forgive => page.speak(who, tempers.nothing_to_forgive(who))
     :reminisces => page.speak_one_of(who, tempers.reminisces(who))
     :hushed => page.speak(who, tempers.hushed(who))
+    :reacts(matter) => page.speak(who, reaction(who, matter))
+    :old_news(telling) => {
+      page.speak(who, "{reactions.to_old_news(who)} {reactions.recollection(telling)}")
+    }
+    :recalls([]) => page.speak(who, reactions.heard_nothing(who))
+    :recalls(tellings) => {
+      page.speak(who, tellings.map(telling => reactions.recollection(telling)).join(" "))
+    }
     :ordered => page.speak(who, tempers.ordered(who))
+  }
+}
+
+fn reaction(who: Relative, matter: Matter) -> Str {
+  match matter {
+    :version(whose) => reactions.to_version(who, whose)
+    :denial(whose) if whose == who => reactions.to_contradiction(who)
+    :praise(whom) if whom == who => reactions.to_praise(who)
+    :abuse(whom) if whom == who => reactions.to_abuse(who)
+    :denial(_) | :praise(_) | :abuse(_) => reactions.to_tidbit(who)
+    :yarn(_) => reactions.to_yarn(who)
   }
 }
 
