@@ -1,5 +1,6 @@
 // Works out whom a line names, and which of them it's addressed to.
 import ./family { Relative }
+import ./vocabulary
 import ./words { Vocabulary, Word }
 
 const titles: Vocabulary = "aunt, auntie, aunty, uncle, cousin, great, greataunt, dear, old"
@@ -7,12 +8,6 @@ const titles: Vocabulary = "aunt, auntie, aunty, uncle, cousin, great, greataunt
 const directing_verbs: Vocabulary = """
   ask, tell, to, show, give, hand, flatter, praise, compliment, insult, tease, hush, shush, thank,
   remind, inform, comfort, question, greet, hey, sorry
-  """
-
-pub const saying_verbs: Vocabulary = """
-  say, says, said, saying, thinks, thought, claim*, reckon*, told, tells, telling, calls, called,
-  calling, swears, swore, insist*, believes, admit*, confess*, saw, maintains, remembers, loves,
-  adores, admires, hates, despises, misses, likes, finds
   """
 
 table spellings(who: Relative) -> Vocabulary {
@@ -39,6 +34,11 @@ table kin(listener: Relative, relation: Str) -> Relative? {
 // The relative whom a word means to this listener, as "brother" means Bruno to Ida.
 pub fn meant_by(word: Word, listener: Relative) -> Relative? {
   named(word) else kin(listener, word.key)
+}
+
+pub fn is_grandfather(word: Word, listener: Relative) -> Bool {
+  word.is_in("grandfather, grandpa, grandad, granddad, gramps, ludo, father, papa, dad")
+    or (listener is :zelda and word.key == "brother")
 }
 
 // `body` is the line without the listener's name and title, and `name_at` is where they were.
@@ -81,5 +81,7 @@ fn use_of_name(line: [Word], start: Int, at: Int) -> NameUse {
   if starts_clause and (line[at].ends_clause() or at == line.size - 1) { return :spoken_to }
 
   is_object = words.is_at(line, start - 1, "about, of, that, from, than, like, is, does, did")
-  if is_object or words.is_at(line, at + 1, saying_verbs) { :spoken_of } else { :unclear }
+  is_quoted =
+    words.is_at(line, at + 1, vocabulary.saying) or words.is_at(line, at + 1, vocabulary.feeling)
+  if is_object or is_quoted { :spoken_of } else { :unclear }
 }

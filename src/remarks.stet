@@ -1,6 +1,8 @@
 // Reads a typed line as a command or a remark.
 import ./family { Relative }
 import ./game { Act, Remark }
+import ./gossip { Rumor }
+import ./hearsay
 import ./people
 import ./vocabulary
 import ./words { Vocabulary, Word }
@@ -31,18 +33,16 @@ pub fn read(typed: Str, context: Context) -> Input {
   }
 
   address = people.address(line, context.facing)
-  :remark(Remark { listener: address.listener, act: act_of(address.body) })
+  :remark(Remark { listener: address.listener, act: act_of(address.body, address.listener) })
 }
 
-fn act_of(body: [Word]) -> Act {
-  if words.has(body, vocabulary.apologies) { return :apologize }
-  if tone_of(body) is some(tone) {
-    return match tone {
-      :kind(compliment) => :flatter(compliment)
-      :rude => :insult
-    }
-  }
+fn act_of(body: [Word], listener: Relative) -> Act {
+  rumor = hearsay.rumor_in(body, listener)
+  is_quoting = rumor is some(found) and found.source is not :nobody
+  if words.has(body, vocabulary.apologies) and not is_quoting { return :apologize }
+  if rumor is some(found) { return act_of_rumor(body, listener, found) }
 
+  if words.has(body, vocabulary.asking_for_news) { return :ask_what_they_heard }
   if words.has(body, vocabulary.old_days) { return :recall_old_days }
   if words.has(body, vocabulary.hushing) {
     return if words.has(body, vocabulary.negations) { :ask_story } else { :hush }
@@ -56,25 +56,20 @@ fn act_of(body: [Word]) -> Act {
   :mumble(body.max_by(word => word.key.size)?.key else "")
 }
 
-type Tone = kind(compliment: Text) | rude
-
-fn tone_of(body: [Word]) -> Tone? {
-  if words.has(body, vocabulary.not_opinions) { return none }
-  if words.find(body, vocabulary.abuse) is some(at) {
-    return if is_negated(body, at) { :kind("not {body[at].key}") } else { :rude }
-  }
-
-  at = try words.find(body, vocabulary.praise)
-  if is_negated(body, at) { :rude } else { :kind(body[at].key) }
+fn is_question(body: [Word]) -> Bool {
+  if words.has(body, vocabulary.bringing_news) { return false }
+  words.is_at(body, 0, vocabulary.question_starts)
+    or words.has(body, "tell me, tell us")
+    or body.last() is some(last) and last.typed.ends_with("?")
 }
 
-// Whether a "not" comes shortly before that position, in the same clause. "Aren't you clever" isn't
-// negated.
-fn is_negated(body: [Word], at: Int) -> Bool {
-  for before in reverse max(at - 4, 0)..at {
-    if body[before].ends_clause() or body[before].is_in(vocabulary.comparisons) { return false }
-    if body[before].is_in(vocabulary.negations) { return not words.is_at(body, before + 1, "you") }
+fn act_of_rumor(body: [Word], listener: Relative, take rumor: Rumor) -> Act {
+  if rumor.source is :nobody {
+    if rumor.matter == :abuse(listener) { return :insult }
+    if rumor.matter == :praise(listener) and hearsay.tone_of(body) is some((_, :kind(compliment))) {
+      return :flatter(compliment)
+    }
   }
 
-  false
+  if is_question(body) { :ask_about(rumor.matter) } else { :tell(rumor) }
 }

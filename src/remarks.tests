@@ -1,3 +1,5 @@
+import ./gossip
+
 fn input(typed: Str) -> Input { read(typed, Context { facing: :otto }) }
 
 // What a line to Ida means.
@@ -32,3 +34,44 @@ expect act("hush, Ida") == :hush
 expect act("Ida, don't stop") == :ask_story
 expect act("good morning, Ida") == :ask_story
 expect act("pull, Ida!") == :order_to_pull
+
+fn from_bruno(take matter: gossip.Matter) -> Act {
+  :tell(Rumor { source: :relative(:bruno), matter })
+}
+
+fn unsourced(take matter: gossip.Matter) -> Act { :tell(Rumor { source: :nobody, matter }) }
+
+test "the ways to pass on Bruno's version" {
+  typed = each(
+    "tell Aunt Ida that her brother says it was won at cards",
+    "Ida, your brother has been saying Grandfather won it gambling",
+    "Ida, did you know that Bruno reckons it was poker?",
+    "according to Uncle Bruno it was cards, Ida",
+    "Ida, Bruno says he didn't save up, he won it",
+    "tell Ida Bruno's story",
+    "tell Ida what Bruno said",
+    "tell Ida that Bruno says he was under the table",
+  )
+
+  expect act(typed) == from_bruno(:version(:bruno))
+}
+
+expect act("tell Ida Bruno says it was stolen") == from_bruno(:version(:greta))
+expect act("tell Ida Bruno says he never saved a penny") == from_bruno(:denial(:ida))
+expect act("tell Ida that Bruno called her a goat") == from_bruno(:abuse(:ida))
+expect act("Ida, Bruno adores you") == from_bruno(:praise(:ida))
+expect act("Ida, Bruno says he's sorry") == from_bruno(:praise(:ida))
+expect act("Ida, Bruno hates Greta") == from_bruno(:abuse(:greta))
+expect act("Ida, Bruno says that it's full of bees") == from_bruno(:yarn("it's full of bees"))
+expect act("tell Ida that it came from pirates") == unsourced(:yarn("it came from pirates"))
+expect act("tell Ida he fished it out of the river") == unsourced(:version(:zelda))
+expect act("Ida, you're right, her husband is a bore") == unsourced(:abuse(:otto))
+expect act("Ida, Greta's story is nonsense") == unsourced(:denial(:greta))
+expect act("Ida, you're smarter than Bruno") == :flatter("smarter")
+
+expect act("Ida, Grandfather says you're his favorite")
+  == :tell(Rumor { source: :grandfather, matter: :praise(:ida) })
+
+expect act("ask Ida if Bruno said it was stolen") == :ask_about(:version(:greta))
+expect act("Ida, was it won at cards?") == :ask_about(:version(:bruno))
+expect act("Ida, who told you that?") == :ask_what_they_heard

@@ -27,6 +27,8 @@ pub const help: List<Str> = [
   "They only haul while they're talking. Say things to them, one at a time:",
   "",
   "  Ida, how did he get the piano?        a question keeps them going",
+  "  tell Ida that Bruno says it was cards gossip, true or not, sends them wild",
+  "  Felix, what have you heard?           they remember who told them",
   "  Otto, you are magnificent             flattery speeds them up",
   "  ask Bruno about Grandmother           the old days slow them down",
   "  hush, Zelda                           stops them",

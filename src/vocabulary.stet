@@ -1,4 +1,5 @@
 // The words that the family understands.
+import ./family { Relative }
 import ./words { Vocabulary }
 
 pub const story: Vocabulary = """
@@ -58,3 +59,53 @@ pub const old_days: Vocabulary = """
   """
 
 pub const orders: Vocabulary = "pull*, haul*, heave, faster, hurry, harder, lift, higher, speed up"
+
+pub const saying: Vocabulary = """
+  say, says, said, saying, thinks, thought, claim*, reckon*, told, tells, telling, calls, called,
+  calling, swears, swore, insist*, believes, admit*, confess*, saw, maintains, remembers, mentioned
+  """
+
+pub const feeling: Vocabulary = "loves, adores, admires, hates, despises, misses, likes, finds"
+
+// What may stand between someone's name and "says".
+pub const before_verbs: Vocabulary = """
+  has, had, been, is, was, just, always, keeps, also, now, once, really, actually, still, secretly
+  """
+
+pub table version(whose: Relative) -> Vocabulary {
+  :ida   => "saved, save up, saving*, bought, buy, paid for, pay for, purchase*, tin, coin*, thrift*"
+  :bruno => "card, cards, poker, gambl*, won, win it, bet, sevens, blue goose"
+  :felix => """
+    singer, soprano, diva, orsini, romance, affair, lover, mistress, in love, gift, a present,
+    love token, violets, sugar lump
+    """
+  :greta => "stole*, steal*, theft, thief, crowbar, burgl*, pinched, nicked, robb*, broke in*"
+  :zelda => "river, fished, fishing, fish it, flood, float*, washed up, eel"
+  :otto  => "railway, railroad, train, by mistake, a mistake, bishop, deliver*, parcel, handcart"
+}
+
+pub const tall_tales: Vocabulary = """
+  pirate*, alien*, martian*, ghost*, haunted, curse*, devil, wizard, magic*, fairy, fairies, king,
+  queen, tsar, emperor, pope, spy, spies, smuggl*, duel, murder*, mafia, lottery, raffle, circus,
+  mermaid*, vampire*, beethoven, mozart, from the sky, the moon, built it, made it himself
+  """
+
+// Long words that say nothing of their own.
+pub const padding: Vocabulary = """
+  that, this, with, they, were, have, been, from, about, there, really, grandfather, piano, your
+  """
+
+pub const question_starts: Vocabulary = """
+  ask, what, who, why, how, when, where, which, is, was, were, are, do, does, did, have, has, can,
+  could, would, any
+  """
+
+// These start like questions, but bring news.
+pub const bringing_news: Vocabulary = """
+  did you know, you know that, you hear that, you heard that, guess what, would you believe
+  """
+
+pub const asking_for_news: Vocabulary = """
+  who told, who said, who says, you heard, you hear, you know, been told, gossip, news, rumor*,
+  rumour*
+  """

@@ -73,6 +73,13 @@ pub fn are(words: [Word], vocabulary: Vocabulary) -> Bool {
   vocabulary.split(',').any(phrase => phrase.trim() == keys)
 }
 
+// The words from the first one that isn't in the vocabulary.
+pub fn skip(words: [Word], vocabulary: Vocabulary) -> [Word] {
+  from words
+
+  words[words.find_where(word => not word.is_in(vocabulary)) else words.size..]
+}
+
 pub fn as_typed(words: [Word]) -> Text { words.map(word => word.typed).join(" ") }
 
 expect split("  Ida,you’re  BRUNO'S -- sister?").map(word => word.key).join(" ")

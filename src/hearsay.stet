@@ -1,0 +1,139 @@
+// Finds the gossip in a remark: whose word it's given as, and what it says.
+import ./family { Relative }
+import ./gossip { Matter, Rumor, Source }
+import ./people
+import ./stories
+import ./vocabulary
+import ./words { Word }
+
+// Returns none if the remark holds nothing that a relative could pass on.
+pub fn rumor_in(body: [Word], listener: Relative) -> Rumor? {
+  if story_by_name(body, listener) is some(rumor) { return rumor }
+
+  (source, said) = attribution(body, listener) else {
+    matter = try (matter_in(body, listener, :nobody) else tall_tale(body))
+    return Rumor { source: :nobody, matter }
+  }
+
+  matter = matter_in(body, listener, source) else try unfamiliar(body, said, listener, source)
+  Rumor { source, matter }
+}
+
+// As in "Bruno's story", or "Bruno's story is nonsense".
+fn story_by_name(body: [Word], listener: Relative) -> Rumor? {
+  at = try words.find(body, "story, version, tale, side")
+  owner = try body.get(at - 1)
+  whose = try people.meant_by(owner, listener)
+  if not owner.is_possessive or attribution(body, listener) is not none { return none }
+  if tone_of(body) is some((_, :rude)) { return Rumor { source: :nobody, matter: :denial(whose) } }
+  Rumor {
+    source: :relative(whose),
+    matter: matter_in(body, listener, :relative(whose)) else :version(whose),
+  }
+}
+
+// Who's being quoted, and the words that are put in their mouth.
+fn attribution(body: [Word], listener: Relative) -> (Source, [Word])? {
+  for at, word in body {
+    source = person(word, listener) else continue
+    if source == :relative(listener) { continue }
+
+    var verb = at + 1
+    while words.is_at(body, verb, vocabulary.before_verbs) { verb += 1 }
+    if words.is_at(body, verb, vocabulary.saying) { return (source, body[verb + 1..]) }
+    if source is :relative(_) and words.is_at(body, verb, vocabulary.feeling) {
+      return (source, body[verb..])
+    }
+
+    if words.has(body[max(at - 3, 0)..at], "according to, heard from, hear from") {
+      return (source, if at + 1 < body.size { body[at + 1..] } else { body[..at] })
+    }
+  }
+
+  none
+}
+
+fn person(word: Word, listener: Relative) -> Source? {
+  if people.meant_by(word, listener) is some(who) { return :relative(who) }
+  if people.is_grandfather(word, listener) { :grandfather } else { none }
+}
+
+fn matter_in(body: [Word], listener: Relative, source: Source) -> Matter? {
+  if version_in(body, source) is some(matter) { return matter }
+
+  (at, tone) = try tone_of(body)
+  whom = try subject_of(body, at, listener, source)
+  if tone is :rude { :abuse(whom) } else { :praise(whom) }
+}
+
+// Of several versions, one that's affirmed comes first, and then the source's own.
+fn version_in(body: [Word], source: Source) -> Matter? {
+  mentions = Relative.all.filter_map(whose => {
+    at = try words.find(body, vocabulary.version(whose))
+    (is_negated(body, at), source != :relative(whose), at, whose)
+  })
+
+  (is_denied, _, _, whose) = try mentions.min_by(mention => (mention.0, mention.1, mention.2))
+  if is_denied { :denial(whose) } else { :version(whose) }
+}
+
+// Whom the opinion at that position is about: the nearest person before it, or else after it, or
+// else the listener. It's none for an opinion of Grandfather.
+fn subject_of(body: [Word], at: Int, listener: Relative, source: Source) -> Relative? {
+  for word in body[..at].reversed() + body[at..] {
+    if word.is_in("you, youre, youve") { return listener }
+    match person(word, listener) {
+      some(named) if named == source => {}
+      some(:relative(whom)) => return whom
+      some(_) => return none
+      none => {}
+    }
+  }
+
+  listener
+}
+
+fn tall_tale(body: [Word]) -> Matter? {
+  if not words.has(body, vocabulary.tall_tales) { return none }
+  :yarn(words.as_typed(words.skip(body, "tell, that")))
+}
+
+// Something that's quoted, but isn't in the vocabulary. Unless it's a detail of the source's own
+// story, the player made it up.
+fn unfamiliar(body: [Word], said: [Word], listener: Relative, source: Source) -> Matter? {
+  if words.has(said, vocabulary.apologies) { return :praise(listener) }
+
+  details = said.filter(word => word.key.size >= 4 and not word.is_in(vocabulary.padding))
+  if source is :relative(whose) {
+    script = words.split(stories.verses(whose).join(" ") + " " + stories.snatches(whose).join(" "))
+    known = details.count(detail => script.any(word => word.key == detail.key))
+    is_retold = if details.is_empty() { words.has(body, "what") } else { 2 * known > details.size }
+    if is_retold { return :version(whose) }
+  }
+
+  if details.is_empty() { none } else { :yarn(words.as_typed(words.skip(said, "that, me"))) }
+}
+
+pub type Tone = kind(compliment: Text) | rude
+
+// The praise or abuse in a remark, and where it is.
+pub fn tone_of(body: [Word]) -> (Int, Tone)? {
+  if words.has(body, vocabulary.not_opinions) { return none }
+  if words.find(body, vocabulary.abuse) is some(at) {
+    return (at, if is_negated(body, at) { :kind("not {body[at].key}") } else { :rude })
+  }
+
+  at = try words.find(body, vocabulary.praise)
+  (at, if is_negated(body, at) { :rude } else { :kind(body[at].key) })
+}
+
+// Whether a "not" comes shortly before that position, in the same clause. "Aren't you clever" isn't
+// negated.
+fn is_negated(body: [Word], at: Int) -> Bool {
+  for before in reverse max(at - 4, 0)..at {
+    if body[before].ends_clause() or body[before].is_in(vocabulary.comparisons) { return false }
+    if body[before].is_in(vocabulary.negations) { return not words.is_at(body, before + 1, "you") }
+  }
+
+  false
+}
