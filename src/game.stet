@@ -5,6 +5,7 @@ import random
 import ./family { Relative }
 import ./gossip { Grapevine, Matter, Rumor, Telling }
 import ./moods { Grievance, Mood, State }
+import ./opinions
 import ./piano { Piano }
 
 pub type Act =
@@ -19,6 +20,8 @@ pub type Act =
   | tell(Rumor)
   | ask_about(Matter)
   | ask_what_they_heard
+  | ask_opinion(Relative)
+  | ask_about_grandfather
 
 pub data Remark { listener: Relative, act: Act }
 
@@ -37,6 +40,8 @@ pub type Reply =
   | reacts(Matter)
   | old_news(Telling)
   | recalls(List<Telling>)
+  | opinion(Relative)
+  | opinion_of_grandfather
 
 // What happened in one turn. `states` are those that everyone hauled in.
 pub data Turn { reply: (Relative, Reply)?, states: [State; 6], before: Piano }
@@ -45,6 +50,7 @@ pub type Game {
   pub readonly piano: Piano,
   pub readonly states: [State; 6],
   pub readonly grapevine: Grapevine = Grapevine.new(),
+  opinions_given: List<(Relative, Relative)> = [],  // Who has spoken of whom.
   compliments: List<(Relative, Text)> = [],
 }
 
@@ -56,6 +62,17 @@ pub fn Game.new(seed: u64) -> Game {
 }
 
 pub fn Game.state(self, who: Relative) -> State { @states[Int(who)] }
+
+// Whether it's fair to quote someone as saying this.
+pub fn Game.has_said(self, who: Relative, matter: Matter) -> Bool {
+  match matter {
+    :version(whose) => whose == who
+    :denial(whose) => whose != who
+    :praise(whom) => @opinions_given.has((who, whom)) and opinions.is_fond(who, whom)
+    :abuse(whom) => @opinions_given.has((who, whom)) and not opinions.is_fond(who, whom)
+    :yarn(_) => false
+  }
+}
 
 // Plays one turn, in which the player may say nothing.
 pub fn Game.play(edit self, remark: Remark?) -> Turn {
@@ -96,6 +113,11 @@ fn Game.answer(edit self, who: Relative, act: Act) -> Reply {
     :recall_old_days => @stir(who, :wistful, :reminisces)
     :hush => @put(who, :silent(0), :hushed)
     :order_to_pull => :ordered
+    :ask_opinion(whom) => {
+      @opinions_given.push_unique((who, whom))
+      @stir(who, :steady, :opinion(whom))
+    }
+    :ask_about_grandfather => @stir(who, :steady, :opinion_of_grandfather)
     :tell(rumor) => @hear(who, rumor)
     :ask_about(:version(whose)) if whose == who => @stir(who, :steady, :story)
     :ask_about(matter) => {

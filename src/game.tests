@@ -74,3 +74,11 @@ test "a relative knows of a rival version only after being told it" {
     == :recalls([Telling { teller: :player, listener: :ida, rumor: cards }])
   expect game.say(:zelda, :ask_what_they_heard) == :recalls([])
 }
+
+test "an opinion can be quoted once it's been given" {
+  var game = Game.new(1)
+  expect not game.has_said(:ida, :abuse(:bruno))
+  expect game.say(:ida, :ask_opinion(:bruno)) == :opinion(:bruno)
+  expect game.has_said(:ida, :abuse(:bruno)) and not game.has_said(:ida, :praise(:bruno))
+  expect not game.has_said(:bruno, :praise(:ida))
+}

@@ -43,6 +43,9 @@ fn act_of(body: [Word], listener: Relative) -> Act {
   if rumor is some(found) { return act_of_rumor(body, listener, found) }
 
   if words.has(body, vocabulary.asking_for_news) { return :ask_what_they_heard }
+
+  mentioned = body.filter_map(word => people.meant_by(word, listener)).first()
+  if mentioned is some(whom) and words.has(body, "about, think of") { return :ask_opinion(whom) }
   if words.has(body, vocabulary.old_days) { return :recall_old_days }
   if words.has(body, vocabulary.hushing) {
     return if words.has(body, vocabulary.negations) { :ask_story } else { :hush }
@@ -53,6 +56,9 @@ fn act_of(body: [Word], listener: Relative) -> Act {
     return :ask_story
   }
 
+  if mentioned is some(whom) { return :ask_opinion(whom) }
+  if words.has(body, "yourself, who are you") { return :ask_opinion(listener) }
+  if body.any(word => people.is_grandfather(word, listener)) { return :ask_about_grandfather }
   :mumble(body.max_by(word => word.key.size)?.key else "")
 }
 
@@ -71,5 +77,9 @@ fn act_of_rumor(body: [Word], listener: Relative, take rumor: Rumor) -> Act {
     }
   }
 
-  if is_question(body) { :ask_about(rumor.matter) } else { :tell(rumor) }
+  if not is_question(body) { return :tell(rumor) }
+  match rumor.matter {
+    :praise(whom) | :abuse(whom) if rumor.source is :nobody => :ask_opinion(whom)
+    else => :ask_about(rumor.matter)
+  }
 }

@@ -75,3 +75,8 @@ expect act("Ida, Grandfather says you're his favorite")
 expect act("ask Ida if Bruno said it was stolen") == :ask_about(:version(:greta))
 expect act("Ida, was it won at cards?") == :ask_about(:version(:bruno))
 expect act("Ida, who told you that?") == :ask_what_they_heard
+expect act("Ida, what do you think of your husband?") == :ask_opinion(:otto)
+expect act("Ida, is Felix a fool?") == :ask_opinion(:felix)
+expect act("Ida, tell me about yourself") == :ask_opinion(:ida)
+expect act("ask Ida about Grandfather") == :ask_about_grandfather
+expect act("Ida, how did Grandfather get it?") == :ask_story

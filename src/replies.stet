@@ -4,6 +4,7 @@ import ./game { Reply }
 import ./gossip { Matter }
 import ./mishearing
 import ./moods { Grievance }
+import ./opinions
 import ./page { Page }
 import ./reactions
 import ./stories
@@ -38,6 +39,8 @@ pub fn write(edit page: Page, who: Relative, reply: Reply) {
     :recalls(tellings) => {
       page.speak(who, tellings.map(telling => reactions.recollection(telling)).join(" "))
     }
+    :opinion(whom) => page.speak(who, opinions.of(who, whom))
+    :opinion_of_grandfather => page.speak(who, opinions.of_grandfather(who))
     :ordered => page.speak(who, tempers.ordered(who))
   }
 }

@@ -28,6 +28,7 @@ pub const help: List<Str> = [
   "",
   "  Ida, how did he get the piano?        a question keeps them going",
   "  tell Ida that Bruno says it was cards gossip, true or not, sends them wild",
+  "  ask Greta about Otto                  opinions are worth passing on",
   "  Felix, what have you heard?           they remember who told them",
   "  Otto, you are magnificent             flattery speeds them up",
   "  ask Bruno about Grandmother           the old days slow them down",
