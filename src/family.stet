@@ -3,12 +3,14 @@
 pub type Turns = Int where 0 <= it <= 9
 
 // `stamina` is how long one remark keeps them talking, and `patience` is how long they'll then
-// stand in silence before they sulk.
-pub table Relative | called: Str | title: Str         | stamina: Turns | patience: Turns {
-  ida              | "Ida"       | "Aunt Ida"         | 6              | 6
-  bruno            | "Bruno"     | "Uncle Bruno"      | 7              | 7
-  felix            | "Felix"     | "Cousin Felix"     | 8              | 9
-  greta            | "Greta"     | "Cousin Greta"     | 6              | 3
-  zelda            | "Zelda"     | "Great-Aunt Zelda" | 5              | 8
-  otto             | "Otto"      | "Uncle Otto"       | 7              | 9
+// stand in silence before they sulk. Someone who's blunt takes gossip straight to its source.
+pub table Relative | called: Str | stamina: Turns | patience: Turns | is_blunt: Bool {
+  ida              | "Ida"       | 6              | 6               | true
+  bruno            | "Bruno"     | 7              | 7               | true
+  felix            | "Felix"     | 8              | 9               | false
+  greta            | "Greta"     | 6              | 3               | false
+  zelda            | "Zelda"     | 5              | 8               | true
+  otto             | "Otto"      | 7              | 9               | false
 }
+
+pub fn Relative.neighbor(self) -> Relative { Relative.all[(Int(self) + 1) % 6] }

@@ -44,7 +44,13 @@ pub type Reply =
   | opinion_of_grandfather
 
 // What happened in one turn. `states` are those that everyone hauled in.
-pub data Turn { reply: (Relative, Reply)?, states: [State; 6], before: Piano }
+pub data Turn { reply: (Relative, Reply)?, relay: Relay?, states: [State; 6], before: Piano }
+
+// One relative has repeated what they `heard` to another.
+pub data Relay { heard: Telling, to: Relative, outcome: Outcome }
+
+// Apart from a whisper, these are what happens when gossip reaches the person it quotes.
+pub type Outcome = whispered(Reply) | owned_up | took_credit | denied
 
 pub type Game {
   pub readonly piano: Piano,
@@ -90,13 +96,14 @@ pub fn Game.play(edit self, remark: Remark?) -> Turn {
   var reply: (Relative, Reply)? = none
   if remark is some(said) { reply = (said.listener, @answer(said.listener, said.act)) }
 
+  relay = @relay(remark?.listener)
   states = @states
   @piano.haul(arrays.map(states, state => state.pull()))
   for who in Relative.all {
     @states[Int(who)] = @state(who).later(who, @piano.height(who) == piano.top)
   }
 
-  Turn { reply, states, before }
+  Turn { reply, relay, states, before }
 }
 
 fn Game.answer(edit self, who: Relative, act: Act) -> Reply {
@@ -118,7 +125,11 @@ fn Game.answer(edit self, who: Relative, act: Act) -> Reply {
       @stir(who, :steady, :opinion(whom))
     }
     :ask_about_grandfather => @stir(who, :steady, :opinion_of_grandfather)
-    :tell(rumor) => @hear(who, rumor)
+    :tell(rumor) => {
+      earlier = @grapevine.first_heard(who, rumor.matter)
+      @grapevine.tell(who, rumor)
+      @react(who, rumor.matter, earlier)
+    }
     :ask_about(:version(whose)) if whose == who => @stir(who, :steady, :story)
     :ask_about(matter) => {
       heard = @grapevine.heard_by(who).filter(telling => telling.rumor.matter == matter)
@@ -132,7 +143,7 @@ fn Game.answer(edit self, who: Relative, act: Act) -> Reply {
 fn Game.answer_in_sulk(edit self, who: Relative, grievance: Grievance, act: Act) -> Reply {
   match act {
     :apologize => @stir(who, :steady, :mended)
-    :flatter(compliment) => {
+    :flatter(compliment) if grievance is not :duped => {
       if @is_new_compliment(who, compliment) { return @stir(who, :proud, :mended) }
       :heard_that_compliment
     }
@@ -142,11 +153,38 @@ fn Game.answer_in_sulk(edit self, who: Relative, grievance: Grievance, act: Act)
 }
 
 // News only stirs someone the first time.
-fn Game.hear(edit self, who: Relative, rumor: Rumor) -> Reply {
-  earlier = @grapevine.first_heard(who, rumor.matter)
-  @grapevine.tell(who, rumor)
+fn Game.react(edit self, who: Relative, matter: Matter, earlier: Telling?) -> Reply {
   if earlier is some(telling) { return @stir(who, :steady, :old_news(telling)) }
-  @stir(who, mood_on_hearing(who, rumor.matter), :reacts(rumor.matter))
+  @stir(who, mood_on_hearing(who, matter), :reacts(matter))
+}
+
+// Moves one piece of gossip along, among those who are neither sulking nor talking to the player.
+fn Game.relay(edit self, busy: Relative?) -> Relay? {
+  claim if busy is some(who) { @state(who) == old @state(who) }
+
+  is_free = arrays.map(Relative.all, who => busy != who and @state(who) is not :sulking(_))
+  known = @grapevine
+  heard = try @grapevine.spread(is_free)
+  (to, matter) = (heard.next_ear(), heard.rumor.matter)
+  outcome: Outcome = if heard.rumor.source == :relative(to) {
+    @confront(heard.listener, to, matter)
+  } else {
+    :whispered(@react(to, matter, known.first_heard(to, matter)))
+  }
+
+  Relay { heard, to, outcome }
+}
+
+// A fib comes out here, unless it's so kind that nobody has the heart to deny it.
+fn Game.confront(edit self, accuser: Relative, source: Relative, matter: Matter) -> Outcome {
+  if @has_said(source, matter) or matter is :praise(_) {
+    @states[Int(source)] = moods.stirred(source, :proud)
+    return if @has_said(source, matter) { :owned_up } else { :took_credit }
+  }
+
+  @states[Int(source)] = moods.stirred(source, :indignant)
+  @states[Int(accuser)] = :sulking(:duped)
+  :denied
 }
 
 fn mood_on_hearing(who: Relative, matter: Matter) -> Mood {

@@ -82,3 +82,28 @@ test "an opinion can be quoted once it's been given" {
   expect game.has_said(:ida, :abuse(:bruno)) and not game.has_said(:ida, :praise(:bruno))
   expect not game.has_said(:bruno, :praise(:ida))
 }
+
+test "true gossip gets its source talking too" {
+  var game = Game.new(1)
+  _ = game.say(:ida, :tell(cards))
+  expect game.play(none).relay?.outcome == :owned_up
+  expect game.state(:bruno) is :talking(:proud, _)
+  expect game.say(:bruno, :ask_what_they_heard)
+    == :recalls([Telling { teller: :relative(:ida), listener: :bruno, rumor: cards }])
+}
+
+test "a fib is denied, and whoever believed it sulks until they get an apology" {
+  var game = Game.new(1)
+  _ = game.say(:otto, :tell(Rumor { source: :relative(:bruno), matter: :version(:greta) }))
+  expect game.play(none).relay?.outcome == :whispered(:reacts(:version(:greta)))
+  relay = game.play(none).relay else panic("Ida is blunt")
+  expect relay.outcome == :denied and relay.heard.teller == :relative(:otto)
+  expect game.say(:ida, :flatter("wise")) == :still_sulking(:duped)
+  expect game.say(:ida, :apologize) == :mended
+}
+
+test "a kind fib is never denied" {
+  var game = Game.new(1)
+  _ = game.say(:ida, :tell(Rumor { source: :relative(:greta), matter: :praise(:ida) }))
+  expect game.play(none).relay?.outcome == :took_credit
+}

@@ -17,7 +17,18 @@ pub type Teller = player | relative(Relative)
 
 pub data Telling { teller: Teller, listener: Relative, rumor: Rumor }
 
-pub type Grapevine { pub readonly tellings: List<Telling> = [] }
+// `unspread` holds the positions of the tellings that their listeners are itching to repeat.
+pub type Grapevine { pub readonly tellings: List<Telling> = [], unspread: List<Size> = [] }
+  claim every at in @unspread { at < @tellings.size }
+
+  // A relative only ever passes on what they were told earlier.
+  claim every at, told in @tellings {
+    if told.teller is :relative(teller) {
+      any earlier in 0..at {
+        @tellings[earlier].listener == teller and @tellings[earlier].rumor == told.rumor
+      }
+    }
+  }
 
 pub fn Grapevine.new() -> Grapevine { Grapevine {} }
 
@@ -27,7 +38,55 @@ pub fn Grapevine.tell(edit self, listener: Relative, rumor: Rumor) {
   spec told = Telling { teller: :player, listener, rumor }
   claim @tellings == if (old @tellings).has(told) { old @tellings } else { old @tellings + [told] }
 
-  @tellings.push_unique(Telling { teller: :player, listener, rumor })
+  telling = Telling { teller: :player, listener, rumor }
+  if @tellings.has(telling) { return }
+  if rumor.matter != :version(listener) or rumor.source is :relative(_) {
+    @unspread.push(@tellings.size)
+  }
+
+  @tellings.push(telling)
+}
+
+// Whom the listener will repeat it to.
+pub fn Telling.next_ear(self) -> Relative {
+  if @rumor.source is :relative(source) and @listener.is_blunt {
+    source
+  } else {
+    @listener.neighbor()
+  }
+}
+
+// Has someone repeat the oldest piece of gossip whose teller and hearer are both free, and returns
+// how that teller heard it. What's quoted travels until it reaches its source, and anything else
+// goes one rope further.
+pub fn Grapevine.spread(edit self, is_free: [Bool; 6]) -> Telling? {
+  // Only the next ear learns anything, they remember who told them, and nothing is forgotten.
+  claim match result {
+    some(heard) => (old @tellings).has(heard) and @tellings == old @tellings + [repeated(heard)]
+    none => @tellings == old @tellings
+  }
+
+  claim if result is some(heard) {
+    is_free[Int(heard.listener)] and is_free[Int(heard.next_ear())]
+  }
+
+  place = try @unspread.find_where(at => {
+    is_free[Int(@tellings[at].listener)] and is_free[Int(@tellings[at].next_ear())]
+  })
+
+  heard = @tellings[@unspread.remove(place)]
+  if heard.rumor.source is :relative(source) and source != heard.next_ear() {
+    @unspread.push(@tellings.size)
+  }
+
+  @tellings.push(repeated(heard))
+  heard
+}
+
+fn repeated(heard: Telling) -> Telling {
+  claim result.teller == :relative(heard.listener) and result.rumor == heard.rumor
+
+  Telling { teller: :relative(heard.listener), listener: heard.next_ear(), rumor: heard.rumor }
 }
 
 // All that someone has been told, oldest first.

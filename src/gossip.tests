@@ -9,3 +9,22 @@ test "only the listener hears it, and hearing it twice is one memory" {
   expect grapevine.first_heard(:ida, :version(:bruno)) is not none
   expect grapevine.first_heard(:ida, :version(:greta)) is none
 }
+
+test "what's quoted goes from rope to rope until someone blunt takes it to its source" {
+  var grapevine = Grapevine.new()
+  grapevine.tell(:felix, cards)
+  while grapevine.spread([true; 6]) is not none {}
+  expect grapevine.tellings.map(told => (told.teller, told.listener)) == [
+    (:player, :felix),
+    (:relative(:felix), :greta),
+    (:relative(:greta), :zelda),
+    (:relative(:zelda), :bruno),
+  ]
+}
+
+test "gossip waits while its next ear is busy" {
+  var grapevine = Grapevine.new()
+  grapevine.tell(:ida, cards)
+  expect grapevine.spread([true, false, true, true, true, true]) is none
+  expect grapevine.spread([true; 6]) is not none
+}

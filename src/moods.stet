@@ -9,7 +9,7 @@ pub table Mood | pull: Pull {
   wistful      | 1
 }
 
-pub type Grievance = insulted | ignored
+pub type Grievance = insulted | ignored | duped
 
 pub type State = talking(Mood, turns_left: Turns) | silent(turns_waited: Turns) | sulking(Grievance)
 

@@ -1,6 +1,6 @@
 // What each relative says when they're told something, and when they're asked what they've heard.
 import ./family { Relative }
-import ./gossip { Matter, Telling }
+import ./gossip { Matter, Rumor, Telling }
 import ./stories
 
 // On first hearing somebody's version, which may be their own.
@@ -114,32 +114,37 @@ pub fn recollection(telling: Telling) -> Text {
     :relative(teller) => teller.called
   }
 
-  source = match telling.rumor.source {
-    :nobody => ""
-    :relative(source) if source == telling.listener => "I'm supposed to have said "
-    :relative(source) => "{source.called} says "
-    :grandfather => "your grandfather says "
-  }
-
-  "{teller} told me that {source}{clause(telling.rumor.matter, telling.listener)}."
+  "{teller} told me that {report(telling.rumor, telling.listener)}."
 }
 
-fn clause(matter: Matter, speaker: Relative) -> Text {
+// A rumor in the words of its speaker, or of the narrator if that's none.
+pub fn report(rumor: Rumor, speaker: Relative?) -> Text {
+  source = match rumor.source {
+    :nobody => ""
+    :relative(source) if source == speaker => "I'm supposed to have said "
+    :relative(source) => "{source.called} says "
+    :grandfather => "Grandfather says "
+  }
+
+  source + clause(rumor.matter, speaker, none)
+}
+
+pub fn clause(matter: Matter, speaker: Relative?, hearer: Relative?) -> Text {
   match matter {
     :version(whose) => stories.gist(whose)
     :denial(whose) => "it isn't true that {stories.gist(whose)}"
-    :praise(whom) => "{subject_is(whom, speaker)} a marvel"
-    :abuse(whom) => "{subject_is(whom, speaker)} a disgrace"
+    :praise(whom) => "{subject_is(whom, speaker, hearer)} a marvel"
+    :abuse(whom) => "{subject_is(whom, speaker, hearer)} a disgrace"
     :yarn(words) => "\"{words}\""
   }
 }
 
-fn subject_is(whom: Relative, speaker: Relative) -> Text {
-  if whom == speaker { "I'm" } else { "{whom.called} is" }
+fn subject_is(whom: Relative, speaker: Relative?, hearer: Relative?) -> Text {
+  if whom == speaker { "I'm" } else if whom == hearer { "you're" } else { "{whom.called} is" }
 }
 
 expect recollection(Telling {
   teller: :relative(:otto),
   listener: :ida,
-  rumor: gossip.Rumor { source: :relative(:greta), matter: :abuse(:ida) },
+  rumor: Rumor { source: :relative(:greta), matter: :abuse(:ida) },
 }) == "Otto told me that Greta says I'm a disgrace."

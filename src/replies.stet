@@ -58,5 +58,6 @@ fn reaction(who: Relative, matter: Matter) -> Str {
 
 table remedy(grievance: Grievance) -> Str {
   :ignored  => "(A compliment would mend this, or an apology.)"
+  :duped    => "(Flattery won't do, after a fib. It will have to be an apology.)"
   :insulted => "(You could say that you're sorry, or think of something nice.)"
 }

@@ -3,6 +3,7 @@ import ./chart
 import ./family { Relative }
 import ./game { Game, Remark }
 import ./page { Page }
+import ./relays
 import ./remarks { Command, Context }
 import ./replies
 import ./street
@@ -53,6 +54,7 @@ fn Session.obey(edit self, command: Command) {
 fn Session.take_turn(edit self, remark: Remark?) {
   turn = @game.play(remark)
   if turn.reply is some((who, reply)) { replies.write(edit @page, who, reply) }
+  if turn.relay is some(relay) { relays.write(edit @page, relay) }
   chart.draw_turn(edit @page, @game, turn)
   street.write_new_sulks(edit @page, @game, turn)
   @is_over = @game.piano.is_up()
