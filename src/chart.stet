@@ -20,7 +20,12 @@ pub fn draw_turn(edit page: Page, game: Game, turn: Turn) {
       label_of(state)
     }
 
-    aside = if to > from { "\"{page.pick(stories.snatches(who))}\"" } else { why_still(state, to) }
+    aside = if to > from {
+      "\"{page.pick(stories.snatches(who, game.has_confessed(who)))}\""
+    } else {
+      why_still(state, to)
+    }
+
     gain = if to > from { "+{to - from}" } else { "  " }
     page.line("{who.called.pad_end(5)} {bar(from, to)} {gain} {label.pad_end(9)} {aside}")
   }

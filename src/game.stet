@@ -4,6 +4,7 @@ import arrays
 import random
 import ./family { Relative }
 import ./gossip { Grapevine, Matter, Rumor, Telling }
+import ./history
 import ./moods { Grievance, Mood, State }
 import ./opinions
 import ./piano { Piano }
@@ -22,6 +23,7 @@ pub type Act =
   | ask_what_they_heard
   | ask_opinion(Relative)
   | ask_about_grandfather
+  | press  // for what they really saw
 
 pub data Remark { listener: Relative, act: Act }
 
@@ -42,6 +44,8 @@ pub type Reply =
   | recalls(List<Telling>)
   | opinion(Relative)
   | opinion_of_grandfather
+  | evades
+  | confesses
 
 // What happened in one turn. `states` are those that everyone hauled in.
 pub data Turn { reply: (Relative, Reply)?, relay: Relay?, states: [State; 6], before: Piano }
@@ -56,6 +60,7 @@ pub type Game {
   pub readonly piano: Piano,
   pub readonly states: [State; 6],
   pub readonly grapevine: Grapevine = Grapevine.new(),
+  pub readonly confessed: List<Relative> = [],
   opinions_given: List<(Relative, Relative)> = [],  // Who has spoken of whom.
   compliments: List<(Relative, Text)> = [],
 }
@@ -69,6 +74,8 @@ pub fn Game.new(seed: u64) -> Game {
 
 pub fn Game.state(self, who: Relative) -> State { @states[Int(who)] }
 
+pub fn Game.has_confessed(self, who: Relative) -> Bool { @confessed.has(who) }
+
 // Whether it's fair to quote someone as saying this.
 pub fn Game.has_said(self, who: Relative, matter: Matter) -> Bool {
   match matter {
@@ -76,6 +83,7 @@ pub fn Game.has_said(self, who: Relative, matter: Matter) -> Bool {
     :denial(whose) => whose != who
     :praise(whom) => @opinions_given.has((who, whom)) and opinions.is_fond(who, whom)
     :abuse(whom) => @opinions_given.has((who, whom)) and not opinions.is_fond(who, whom)
+    :secret(witness) => witness == who and @has_confessed(who)
     :yarn(_) => false
   }
 }
@@ -128,9 +136,16 @@ fn Game.answer(edit self, who: Relative, act: Act) -> Reply {
     :tell(rumor) => {
       earlier = @grapevine.first_heard(who, rumor.matter)
       @grapevine.tell(who, rumor)
+      if rumor.matter is :secret(witness)
+          and (witness == who or witness == history.jogged_by(who)) {
+        if not @has_confessed(who) { return @confess(who) }
+      }
+
       @react(who, rumor.matter, earlier)
     }
     :ask_about(:version(whose)) if whose == who => @stir(who, :steady, :story)
+    :ask_about(:secret(witness)) if witness == who => @confess(who)
+    :press => @stir(who, :steady, if @has_confessed(who) { :story } else { :evades })
     :ask_about(matter) => {
       heard = @grapevine.heard_by(who).filter(telling => telling.rumor.matter == matter)
       @stir(who, :steady, :recalls(heard))
@@ -152,8 +167,16 @@ fn Game.answer_in_sulk(edit self, who: Relative, grievance: Grievance, act: Act)
   }
 }
 
+fn Game.confess(edit self, who: Relative) -> Reply {
+  if @has_confessed(who) { return @stir(who, :steady, :story) }
+  @confessed.push(who)
+  @stir(who, :wistful, :confesses)
+}
+
 // News only stirs someone the first time.
 fn Game.react(edit self, who: Relative, matter: Matter, earlier: Telling?) -> Reply {
+  is_own = matter is :version(whose) | :denial(whose) | :secret(whose) and whose == who
+  if is_own and @has_confessed(who) { return @stir(who, :steady, :story) }
   if earlier is some(telling) { return @stir(who, :steady, :old_news(telling)) }
   @stir(who, mood_on_hearing(who, matter), :reacts(matter))
 }
@@ -192,6 +215,7 @@ fn mood_on_hearing(who: Relative, matter: Matter) -> Mood {
     :version(whose) => if whose == who { :proud } else { :indignant }
     :denial(whose) | :abuse(whose) => if whose == who { :indignant } else { :proud }
     :praise(whom) => if whom == who { :proud } else { :steady }
+    :secret(_) => :wistful
     :yarn(_) => :indignant
   }
 }

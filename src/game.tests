@@ -107,3 +107,27 @@ test "a kind fib is never denied" {
   _ = game.say(:ida, :tell(Rumor { source: :relative(:greta), matter: :praise(:ida) }))
   expect game.play(none).relay?.outcome == :took_credit
 }
+
+fn secret_of(witness: Relative) -> Act {
+  :tell(Rumor { source: :nobody, matter: :secret(witness) })
+}
+
+test "any one chapter leads to all six" {
+  var game = Game.new(1), at = each(0..6)
+  expect game.say(history.chapters[at], :ask_about(:secret(history.chapters[at]))) == :confesses
+  for _ in 0..5 {
+    (witness, next) = (history.chapters[at], history.chapters[(at + 1) % 6])
+    if game.state(next) is :sulking(_) { _ = game.say(next, :apologize) }
+    expect game.say(next, secret_of(witness)) == :confesses
+    at = (at + 1) % 6
+  }
+
+  expect Relative.all.all(who => game.has_confessed(who))
+}
+
+test "pressing, or the wrong chapter, gets no confession" {
+  var game = Game.new(1)
+  expect game.say(:ida, :press) == :evades
+  expect game.say(:ida, secret_of(:otto)) == :reacts(:secret(:otto))
+  expect game.confessed.is_empty()
+}

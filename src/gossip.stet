@@ -4,6 +4,7 @@ import ./family { Relative }
 pub type Matter =
   | version(Relative)  // how that relative says Grandfather got it
   | denial(Relative)   // that their version is wrong
+  | secret(Relative)   // the chapter of the true history that they witnessed
   | praise(Relative)
   | abuse(Relative)
   | yarn(Text)  // something that the player made up, in their own words
@@ -40,11 +41,17 @@ pub fn Grapevine.tell(edit self, listener: Relative, rumor: Rumor) {
 
   telling = Telling { teller: :player, listener, rumor }
   if @tellings.has(telling) { return }
-  if rumor.matter != :version(listener) or rumor.source is :relative(_) {
-    @unspread.push(@tellings.size)
-  }
-
+  if is_worth_repeating(listener, rumor) { @unspread.push(@tellings.size) }
   @tellings.push(telling)
+}
+
+// The truth is kept in confidence, so piecing it together is left to the player.
+fn is_worth_repeating(listener: Relative, rumor: Rumor) -> Bool {
+  match rumor.matter {
+    :secret(_) => false
+    :version(whose) => whose != listener or rumor.source is :relative(_)
+    :denial(_) | :praise(_) | :abuse(_) | :yarn(_) => true
+  }
 }
 
 // Whom the listener will repeat it to.

@@ -1,35 +1,41 @@
 // Finds the gossip in a remark: whose word it's given as, and what it says.
 import ./family { Relative }
 import ./gossip { Matter, Rumor, Source }
+import ./history
 import ./people
 import ./stories
 import ./vocabulary
 import ./words { Word }
 
 // Returns none if the remark holds nothing that a relative could pass on.
-pub fn rumor_in(body: [Word], listener: Relative) -> Rumor? {
-  if story_by_name(body, listener) is some(rumor) { return rumor }
+pub fn rumor_in(body: [Word], listener: Relative, confessed: [Relative]) -> Rumor? {
+  if story_by_name(body, listener, confessed) is some(rumor) { return rumor }
 
   (source, said) = attribution(body, listener) else {
     matter = try (matter_in(body, listener, :nobody) else tall_tale(body))
     return Rumor { source: :nobody, matter }
   }
 
-  matter = matter_in(body, listener, source) else try unfamiliar(body, said, listener, source)
+  matter =
+    matter_in(body, listener, source) else try unfamiliar(body, said, listener, source, confessed)
   Rumor { source, matter }
 }
 
 // As in "Bruno's story", or "Bruno's story is nonsense".
-fn story_by_name(body: [Word], listener: Relative) -> Rumor? {
-  at = try words.find(body, "story, version, tale, side")
+fn story_by_name(body: [Word], listener: Relative, confessed: [Relative]) -> Rumor? {
+  at = try words.find(body, "story, version, tale, side, secret, confession")
   owner = try body.get(at - 1)
   whose = try people.meant_by(owner, listener)
   if not owner.is_possessive or attribution(body, listener) is not none { return none }
   if tone_of(body) is some((_, :rude)) { return Rumor { source: :nobody, matter: :denial(whose) } }
   Rumor {
     source: :relative(whose),
-    matter: matter_in(body, listener, :relative(whose)) else :version(whose),
+    matter: matter_in(body, listener, :relative(whose)) else latest_account(whose, confessed),
   }
+}
+
+fn latest_account(whose: Relative, confessed: [Relative]) -> Matter {
+  if confessed.has(whose) { :secret(whose) } else { :version(whose) }
 }
 
 // Who's being quoted, and the words that are put in their mouth.
@@ -59,11 +65,23 @@ fn person(word: Word, listener: Relative) -> Source? {
 }
 
 fn matter_in(body: [Word], listener: Relative, source: Source) -> Matter? {
+  if secret_in(body, listener, source) is some(witness) { return :secret(witness) }
   if version_in(body, source) is some(matter) { return matter }
 
   (at, tone) = try tone_of(body)
   whom = try subject_of(body, at, listener, source)
   if tone is :rude { :abuse(whom) } else { :praise(whom) }
+}
+
+// Of several secrets, the source's own comes first, and then one that would jog the listener.
+fn secret_in(body: [Word], listener: Relative, source: Source) -> Relative? {
+  mentioned = Relative.all.filter(witness => {
+    words.find(body, vocabulary.secret(witness)) is some(at) and not is_negated(body, at)
+  })
+
+  mentioned.min_by(
+    witness => (source != :relative(witness), witness != history.jogged_by(listener))
+  )
 }
 
 // Of several versions, one that's affirmed comes first, and then the source's own.
@@ -100,18 +118,34 @@ fn tall_tale(body: [Word]) -> Matter? {
 
 // Something that's quoted, but isn't in the vocabulary. Unless it's a detail of the source's own
 // story, the player made it up.
-fn unfamiliar(body: [Word], said: [Word], listener: Relative, source: Source) -> Matter? {
+fn unfamiliar(
+  body: [Word],
+  said: [Word],
+  listener: Relative,
+  source: Source,
+  confessed: [Relative],
+) -> Matter? {
   if words.has(said, vocabulary.apologies) { return :praise(listener) }
 
   details = said.filter(word => word.key.size >= 4 and not word.is_in(vocabulary.padding))
   if source is :relative(whose) {
-    script = words.split(stories.verses(whose).join(" ") + " " + stories.snatches(whose).join(" "))
-    known = details.count(detail => script.any(word => word.key == detail.key))
-    is_retold = if details.is_empty() { words.has(body, "what") } else { 2 * known > details.size }
-    if is_retold { return :version(whose) }
+    if details.is_empty() and words.has(body, "what") { return latest_account(whose, confessed) }
+    if confessed.has(whose) and are_from(details, [history.confession(whose)]) {
+      return :secret(whose)
+    }
+
+    if are_from(details, stories.verses(whose) + stories.snatches(whose, false)) {
+      return :version(whose)
+    }
   }
 
   if details.is_empty() { none } else { :yarn(words.as_typed(words.skip(said, "that, me"))) }
+}
+
+// Whether most of the details occur in the script.
+fn are_from(details: [Word], script: [Str]) -> Bool {
+  spoken = words.split(script.join(" "))
+  2 * details.count(detail => spoken.any(word => word.key == detail.key)) > details.size
 }
 
 pub type Tone = kind(compliment: Text) | rude

@@ -1,6 +1,7 @@
 // What each relative says when they're told something, and when they're asked what they've heard.
 import ./family { Relative }
 import ./gossip { Matter, Rumor, Telling }
+import ./history
 import ./stories
 
 // On first hearing somebody's version, which may be their own.
@@ -133,6 +134,7 @@ pub fn clause(matter: Matter, speaker: Relative?, hearer: Relative?) -> Text {
   match matter {
     :version(whose) => stories.gist(whose)
     :denial(whose) => "it isn't true that {stories.gist(whose)}"
+    :secret(witness) => history.gist(witness)
     :praise(whom) => "{subject_is(whom, speaker, hearer)} a marvel"
     :abuse(whom) => "{subject_is(whom, speaker, hearer)} a disgrace"
     :yarn(words) => "\"{words}\""

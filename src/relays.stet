@@ -1,20 +1,20 @@
 // How it sounds when gossip goes from one rope to another.
 import ./family { Relative }
-import ./game { Relay }
+import ./game { Game, Relay }
 import ./gossip { Telling }
 import ./page { Page }
 import ./reactions
 import ./replies
 import ./tempers
 
-pub fn write(edit page: Page, relay: Relay) {
+pub fn write(edit page: Page, game: Game, relay: Relay) {
   (from, to) = (relay.heard.listener, relay.to)
   rumor = relay.heard.rumor
   if relay.outcome is :whispered(reply) {
     page.narrate(
       "{from.called} leans over to {to.called} and whispers that {reactions.report(rumor, none)}."
     )
-    replies.write(edit page, to, reply)
+    replies.write(edit page, game, to, reply)
     return
   }
 

@@ -10,6 +10,7 @@ import ./words { Vocabulary, Word }
 pub table Command | phrases: Vocabulary {
   help            | "help, h, commands, instructions"
   look            | "look, l, look up, status, piano"
+  notes           | "notes, n, notebook, clues"
   wait            | "wait, z, listen, say nothing"
   quit            | "quit, q, exit, go home"
 }
@@ -17,7 +18,7 @@ pub table Command | phrases: Vocabulary {
 pub type Input = command(Command) | remark(Remark)
 
 // What a line's meaning depends on.
-pub data Context { facing: Relative }
+pub data Context { facing: Relative, confessed: List<Relative> = [] }
 
 pub fn read(typed: Str, context: Context) -> Input {
   if typed.is_blank() { return :command(:look) }
@@ -33,15 +34,19 @@ pub fn read(typed: Str, context: Context) -> Input {
   }
 
   address = people.address(line, context.facing)
-  :remark(Remark { listener: address.listener, act: act_of(address.body, address.listener) })
+  :remark(Remark {
+    listener: address.listener,
+    act: act_of(address.body, address.listener, context),
+  })
 }
 
-fn act_of(body: [Word], listener: Relative) -> Act {
-  rumor = hearsay.rumor_in(body, listener)
+fn act_of(body: [Word], listener: Relative, context: Context) -> Act {
+  rumor = hearsay.rumor_in(body, listener, context.confessed)
   is_quoting = rumor is some(found) and found.source is not :nobody
   if words.has(body, vocabulary.apologies) and not is_quoting { return :apologize }
   if rumor is some(found) { return act_of_rumor(body, listener, found) }
 
+  if words.has(body, vocabulary.pressing) { return :press }
   if words.has(body, vocabulary.asking_for_news) { return :ask_what_they_heard }
 
   mentioned = body.filter_map(word => people.meant_by(word, listener)).first()

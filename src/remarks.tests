@@ -1,4 +1,6 @@
 import ./gossip
+import ./history
+import ./stories
 
 fn input(typed: Str) -> Input { read(typed, Context { facing: :otto }) }
 
@@ -80,3 +82,17 @@ expect act("Ida, is Felix a fool?") == :ask_opinion(:felix)
 expect act("Ida, tell me about yourself") == :ask_opinion(:ida)
 expect act("ask Ida about Grandfather") == :ask_about_grandfather
 expect act("Ida, how did Grandfather get it?") == :ask_story
+expect act("Ida, what did you really see?") == :press
+expect act("Ida, was he buying it back?") == :ask_about(:secret(:ida))
+
+test "every version and every chapter is understood in the words that the game uses for it" {
+  whose = each(Relative.all)
+  expect act("tell Ida that {stories.gist(whose)}") == unsourced(:version(whose))
+  expect act("tell Ida that {history.gist(whose)}") == unsourced(:secret(whose))
+}
+
+test "once Bruno has owned up, what he said is his secret" {
+  typed = each("tell Ida what Bruno said", "tell Ida Bruno's secret", "Ida, Bruno says he cried")
+  expect read(typed, Context { facing: :otto, confessed: [:bruno] })
+    == :remark(Remark { listener: :ida, act: from_bruno(:secret(:bruno)) })
+}

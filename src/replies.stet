@@ -1,17 +1,20 @@
 // Puts a relative's reply into their own words.
 import ./family { Relative }
-import ./game { Reply }
+import ./game { Game, Reply }
 import ./gossip { Matter }
+import ./history
 import ./mishearing
 import ./moods { Grievance }
+import ./notebook
 import ./opinions
 import ./page { Page }
 import ./reactions
 import ./stories
 import ./tempers
 
-pub fn write(edit page: Page, who: Relative, reply: Reply) {
+pub fn write(edit page: Page, game: Game, who: Relative, reply: Reply) {
   match reply {
+    :story if game.has_confessed(who) => page.speak_one_of(who, history.amended_verses(who))
     :story => page.speak_one_of(who, stories.verses(who))
     :misheard(word) => mishearing.write(edit page, who, word)
     :flattered => page.speak_one_of(who, tempers.flattered(who))
@@ -41,6 +44,11 @@ pub fn write(edit page: Page, who: Relative, reply: Reply) {
     }
     :opinion(whom) => page.speak(who, opinions.of(who, whom))
     :opinion_of_grandfather => page.speak(who, opinions.of_grandfather(who))
+    :evades => page.speak(who, history.evasion(who))
+    :confesses => {
+      page.speak(who, history.confession(who))
+      notebook.write_progress(edit page, game)
+    }
     :ordered => page.speak(who, tempers.ordered(who))
   }
 }
@@ -52,6 +60,7 @@ fn reaction(who: Relative, matter: Matter) -> Str {
     :praise(whom) if whom == who => reactions.to_praise(who)
     :abuse(whom) if whom == who => reactions.to_abuse(who)
     :denial(_) | :praise(_) | :abuse(_) => reactions.to_tidbit(who)
+    :secret(_) => history.wonder(who)
     :yarn(_) => reactions.to_yarn(who)
   }
 }

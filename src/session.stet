@@ -2,6 +2,7 @@
 import ./chart
 import ./family { Relative }
 import ./game { Game, Remark }
+import ./notebook
 import ./page { Page }
 import ./relays
 import ./remarks { Command, Context }
@@ -25,7 +26,7 @@ pub fn Session.open(edit self) -> List<Text> {
 }
 
 pub fn Session.respond(edit self, typed: Str) -> List<Text> {
-  match remarks.read(typed, Context { facing: @facing }) {
+  match remarks.read(typed, Context { facing: @facing, confessed: @game.confessed }) {
     :command(command) => @obey(command)
     :remark(remark) => {
       @facing = remark.listener
@@ -43,6 +44,7 @@ fn Session.obey(edit self, command: Command) {
       for line in street.help { @page.line(line) }
     }
     :look => chart.draw(edit @page, @game)
+    :notes => notebook.write_notes(edit @page, @game)
     :wait => @take_turn(none)
     :quit => {
       @page.narrate(street.farewell)
@@ -53,8 +55,8 @@ fn Session.obey(edit self, command: Command) {
 
 fn Session.take_turn(edit self, remark: Remark?) {
   turn = @game.play(remark)
-  if turn.reply is some((who, reply)) { replies.write(edit @page, who, reply) }
-  if turn.relay is some(relay) { relays.write(edit @page, relay) }
+  if turn.reply is some((who, reply)) { replies.write(edit @page, @game, who, reply) }
+  if turn.relay is some(relay) { relays.write(edit @page, @game, relay) }
   chart.draw_turn(edit @page, @game, turn)
   street.write_new_sulks(edit @page, @game, turn)
   @is_over = @game.piano.is_up()

@@ -1,6 +1,7 @@
 // Each relative's own version. It holds only what they saw for themselves, and what they made of
 // it.
 import ./family { Relative }
+import ./history
 
 pub table gist(who: Relative) -> Str {
   :ida   => "he saved up and bought it"
@@ -106,7 +107,10 @@ pub table verses(who: Relative) -> List<Str> {
 }
 
 // What drifts down to the street while they haul.
-pub fn snatches(who: Relative) -> List<Str> { patter(who).split('/').map(snatch => snatch.trim()) }
+pub fn snatches(who: Relative, has_confessed: Bool) -> List<Str> {
+  script = if has_confessed { history.amended_patter(who) } else { patter(who) }
+  script.split('/').map(snatch => snatch.trim())
+}
 
 table patter(who: Relative) -> Str {
   :ida   => """
@@ -145,5 +149,6 @@ table patter(who: Relative) -> Str {
 }
 
 test "every snatch fits beside its rope" {
-  expect snatches(each(Relative.all)).all(snatch => 1 <= snatch.size <= 31 and not snatch.has('\n'))
+  expect snatches(each(Relative.all), each(false, true))
+    .all(snatch => 1 <= snatch.size <= 31 and not snatch.has('\n'))
 }

@@ -36,7 +36,7 @@ pub const help: List<Str> = [
   "  sorry, Greta                          mends a sulk",
   "",
   "With no name, you're speaking to the same person as before. \"wait\" lets a",
-  "moment pass. These take no time: look, help, quit.",
+  "moment pass. These take no time: look, notes, help, quit.",
 ]
 
 pub const farewell = "You slip away. The piano will keep, and so will the argument."

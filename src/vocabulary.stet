@@ -109,3 +109,28 @@ pub const asking_for_news: Vocabulary = """
   who told, who said, who says, you heard, you hear, you know, been told, gossip, news, rumor*,
   rumour*
   """
+
+pub table secret(witness: Relative) -> Vocabulary {
+  :zelda => """
+    grandmother piano, grandma piano, rosa piano, was grandmother, was grandma, was rosa, was hers,
+    was her mother, was your mother, her own piano, belonged to, hatpin, name inside, name in the lid,
+    all along
+    """
+  :bruno => """
+    he lost, grandfather lost, grandpa lost, father lost, ludo lost, lost it, lost the piano, lost at,
+    lose it, lose the, he lose, gambled it away, four queens
+    """
+  :felix => "horse*, hind legs, back legs, back half, pony"
+  :ida   => """
+    buy* it back, bought it back, buy* back, bought back, buy* the piano back, pay* it off,
+    earn* it back, get it back, instal*
+    """
+  :greta => "rescu*, sav* it from, sav* the piano, saved it, saving it"
+  :otto  => "forge, forged, forgery, forging, fake*, false label, bribe*, no bishop, delayed in transit"
+}
+
+pub const pressing: Vocabulary = """
+  really happen*, really see, really saw, truth, secret, hiding, holding back, leaving out, left out,
+  own up, confess, admit, come clean, you see, you saw, envelope*, what inch, which inch, one inch,
+  the lid, last hand, follow him, followed him, rain*, label
+  """

@@ -1,0 +1,19 @@
+// What the player has found out so far.
+import ./game { Game }
+import ./history
+import ./page { Page }
+
+pub fn write_notes(edit page: Page, game: Game) {
+  page.narrate("What really happened, in order:")
+  for at, witness in history.chapters {
+    is_known = game.has_confessed(witness)
+    page.hang(
+      "  {at + 1}. ",
+      if is_known { "{witness.called} admits that {history.gist(witness)}." } else { "..." },
+    )
+  }
+}
+
+pub fn write_progress(edit page: Page, game: Game) {
+  page.narrate("(That's {game.confessed.size} of the 6 pieces of the truth. See your \"notes\".)")
+}
