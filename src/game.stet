@@ -7,6 +7,7 @@ import ./gossip { Grapevine, Matter, Rumor, Telling }
 import ./history
 import ./moods { Grievance, Mood, State }
 import ./opinions
+import ./papers { Lid, Paper }
 import ./piano { Piano }
 
 pub type Act =
@@ -24,6 +25,7 @@ pub type Act =
   | ask_opinion(Relative)
   | ask_about_grandfather
   | press  // for what they really saw
+  | show(Paper)
 
 pub data Remark { listener: Relative, act: Act }
 
@@ -46,9 +48,17 @@ pub type Reply =
   | opinion_of_grandfather
   | evades
   | confesses
+  | examines(Paper)
 
 // What happened in one turn. `states` are those that everyone hauled in.
-pub data Turn { reply: (Relative, Reply)?, relay: Relay?, states: [State; 6], before: Piano }
+pub data Turn {
+  reply: (Relative, Reply)?,
+  relay: Relay?,
+  states: [State; 6],
+  before: Piano,
+  shaken_out: Paper?,
+  spilled: List<Paper>,  // The evidence that was still in the lid when the piano arrived.
+}
 
 // One relative has repeated what they `heard` to another.
 pub data Relay { heard: Telling, to: Relative, outcome: Outcome }
@@ -59,6 +69,7 @@ pub type Outcome = whispered(Reply) | owned_up | took_credit | denied
 pub type Game {
   pub readonly piano: Piano,
   pub readonly states: [State; 6],
+  pub readonly lid: Lid,
   pub readonly grapevine: Grapevine = Grapevine.new(),
   pub readonly confessed: List<Relative> = [],
   opinions_given: List<(Relative, Relative)> = [],  // Who has spoken of whom.
@@ -69,7 +80,8 @@ pub type Game {
 pub fn Game.new(seed: u64) -> Game {
   var rng = random.new(seed), breaths: [family.Turns; 6] = [2, 3, 4, 5, 6, 7]
   rng.shuffle(edit breaths)
-  Game { piano: Piano.new(), states: arrays.map(breaths, breath => State.talking(:steady, breath)) }
+  states = arrays.map(breaths, breath => State.talking(:steady, breath))
+  Game { piano: Piano.new(), states, lid: Lid.new(edit rng) }
 }
 
 pub fn Game.state(self, who: Relative) -> State { @states[Int(who)] }
@@ -100,6 +112,10 @@ pub fn Game.play(edit self, remark: Remark?) -> Turn {
     result.states[Int(said.listener)] is :talking(_, _) and @state(said.listener) is :talking(_, _)
   }
 
+  // Every tilt shakes out a paper, and the player keeps it.
+  claim (result.shaken_out is not none) == piano.is_tilt(old @piano, @piano)
+  claim if result.shaken_out is some(paper) { @lid.fallen.has(paper) }
+
   before = @piano
   var reply: (Relative, Reply)? = none
   if remark is some(said) { reply = (said.listener, @answer(said.listener, said.act)) }
@@ -111,7 +127,9 @@ pub fn Game.play(edit self, remark: Remark?) -> Turn {
     @states[Int(who)] = @state(who).later(who, @piano.height(who) == piano.top)
   }
 
-  Turn { reply, relay, states, before }
+  shaken_out: Paper? = if piano.is_tilt(before, @piano) { @lid.shake() } else { none }
+  spilled: List<Paper> = if @piano.is_up() { @lid.fly_open() } else { [] }
+  Turn { reply, relay, states, before, shaken_out, spilled }
 }
 
 fn Game.answer(edit self, who: Relative, act: Act) -> Reply {
@@ -145,6 +163,9 @@ fn Game.answer(edit self, who: Relative, act: Act) -> Reply {
     }
     :ask_about(:version(whose)) if whose == who => @stir(who, :steady, :story)
     :ask_about(:secret(witness)) if witness == who => @confess(who)
+    :show(paper) if paper.witness == who => @confess(who)
+    :show(paper) if paper is :unposted | :gallery => @stir(who, :wistful, :examines(paper))
+    :show(paper) => @stir(who, :steady, :examines(paper))
     :press => @stir(who, :steady, if @has_confessed(who) { :story } else { :evades })
     :ask_about(matter) => {
       heard = @grapevine.heard_by(who).filter(telling => telling.rumor.matter == matter)

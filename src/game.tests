@@ -131,3 +131,13 @@ test "pressing, or the wrong chapter, gets no confession" {
   expect game.say(:ida, secret_of(:otto)) == :reacts(:secret(:otto))
   expect game.confessed.is_empty()
 }
+
+test "a tilt shakes out evidence, which only its witness owns up to" (seed: u64) {
+  var game = Game.new(seed)
+  turn = game.play(Remark { listener: :ida, act: :tell(cards) })
+  paper = turn.shaken_out else panic("her corner shot up")
+  witness = paper.witness else panic("evidence falls first")
+  expect game.say(witness.neighbor(), :show(paper)) == :examines(paper)
+  expect game.say(witness, :show(paper)) == :confesses
+  expect game.confessed == [witness]
+}

@@ -2,6 +2,8 @@
 import ./game { Game }
 import ./history
 import ./page { Page }
+import ./paper_texts
+import ./papers { Paper }
 
 pub fn write_notes(edit page: Page, game: Game) {
   page.narrate("What really happened, in order:")
@@ -16,4 +18,11 @@ pub fn write_notes(edit page: Page, game: Game) {
 
 pub fn write_progress(edit page: Page, game: Game) {
   page.narrate("(That's {game.confessed.size} of the 6 pieces of the truth. See your \"notes\".)")
+}
+
+pub fn write_papers(edit page: Page, game: Game) {
+  if game.lid.fallen.is_empty() { page.narrate("Nothing has fallen out of the piano yet.") }
+  for paper in Paper.all {
+    if game.lid.fallen.has(paper) { paper_texts.write(edit page, paper) }
+  }
 }

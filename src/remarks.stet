@@ -3,6 +3,7 @@ import ./family { Relative }
 import ./game { Act, Remark }
 import ./gossip { Rumor }
 import ./hearsay
+import ./papers { Paper }
 import ./people
 import ./vocabulary
 import ./words { Vocabulary, Word }
@@ -11,14 +12,15 @@ pub table Command | phrases: Vocabulary {
   help            | "help, h, commands, instructions"
   look            | "look, l, look up, status, piano"
   notes           | "notes, n, notebook, clues"
+  papers          | "papers, p, tickets, letters, inventory, i"
   wait            | "wait, z, listen, say nothing"
   quit            | "quit, q, exit, go home"
 }
 
-pub type Input = command(Command) | remark(Remark)
+pub type Input = command(Command) | remark(Remark) | missing_paper
 
 // What a line's meaning depends on.
-pub data Context { facing: Relative, confessed: List<Relative> = [] }
+pub data Context { facing: Relative, confessed: List<Relative> = [], papers: List<Paper> = [] }
 
 pub fn read(typed: Str, context: Context) -> Input {
   if typed.is_blank() { return :command(:look) }
@@ -34,18 +36,45 @@ pub fn read(typed: Str, context: Context) -> Input {
   }
 
   address = people.address(line, context.facing)
-  :remark(Remark {
-    listener: address.listener,
-    act: act_of(address.body, address.listener, context),
-  })
+  if address.name_at is none and line[0].key == "read" { return :command(:papers) }
+  act = act_of(address.body, address.listener, context) else return :missing_paper
+  :remark(Remark { listener: address.listener, act })
 }
 
-fn act_of(body: [Word], listener: Relative, context: Context) -> Act {
+// Returns none if it's about a paper that the player doesn't have.
+fn act_of(body: [Word], listener: Relative, context: Context) -> Act? {
   rumor = hearsay.rumor_in(body, listener, context.confessed)
   is_quoting = rumor is some(found) and found.source is not :nobody
   if words.has(body, vocabulary.apologies) and not is_quoting { return :apologize }
-  if rumor is some(found) { return act_of_rumor(body, listener, found) }
+  if not is_quoting and rumor?.matter is not some(:secret(_)) {
+    if paper_in(body, context.papers) is some(paper) { return :show(paper) }
+    if rumor is none and words.has(body, vocabulary.papers) { return none }
+  }
 
+  if rumor is some(found) { return act_of_rumor(body, listener, found) }
+  plain_act(body, listener)
+}
+
+// "The letter" is the latest letter to have fallen.
+fn paper_in(body: [Word], held: [Paper]) -> Paper? {
+  named = Paper.all.filter(paper => words.has(body, paper.names))
+  if not named.is_empty() { return named.first_where(paper => held.has(paper)) }
+  if words.has(body, "ticket*") {
+    return held.last_where(paper => paper.title.ends_with("ticket"))
+  }
+
+  if words.has(body, "letter*") {
+    return held.last_where(paper => paper.title.ends_with("letter"))
+  }
+
+  if words.has(body, vocabulary.papers) or words.is_at(body, 0, "show") {
+    held.last()
+  } else {
+    none
+  }
+}
+
+fn plain_act(body: [Word], listener: Relative) -> Act {
   if words.has(body, vocabulary.pressing) { return :press }
   if words.has(body, vocabulary.asking_for_news) { return :ask_what_they_heard }
 

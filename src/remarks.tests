@@ -96,3 +96,19 @@ test "once Bruno has owned up, what he said is his secret" {
   expect read(typed, Context { facing: :otto, confessed: [:bruno] })
     == :remark(Remark { listener: :ida, act: from_bruno(:secret(:bruno)) })
 }
+
+test "a paper can be named, or be the latest of its kind, but it has to have fallen" {
+  context = Context { facing: :ida, papers: [:laundry, :landlord, :wardrobe, :doctor] }
+  for (typed, paper) in [
+    ("show Ida the landlord's letter", Paper.landlord),
+    ("Ida, what's this about a laundry?", Paper.laundry),
+    ("ask Ida about the ticket", Paper.wardrobe),
+    ("show Ida", Paper.doctor),
+  ] {
+    expect read(typed, context) == :remark(Remark { listener: :ida, act: :show(paper) })
+  }
+
+  expect read("show Otto the freight ticket", context) == :missing_paper
+  expect read("read the ticket", context) == :command(:papers)
+  expect input("ask Ida about the letter") == :missing_paper
+}

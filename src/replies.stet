@@ -8,6 +8,7 @@ import ./moods { Grievance }
 import ./notebook
 import ./opinions
 import ./page { Page }
+import ./paper_texts
 import ./reactions
 import ./stories
 import ./tempers
@@ -49,6 +50,7 @@ pub fn write(edit page: Page, game: Game, who: Relative, reply: Reply) {
       page.speak(who, history.confession(who))
       notebook.write_progress(edit page, game)
     }
+    :examines(paper) => page.speak(who, paper_texts.comment(who, paper))
     :ordered => page.speak(who, tempers.ordered(who))
   }
 }

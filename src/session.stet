@@ -26,8 +26,13 @@ pub fn Session.open(edit self) -> List<Text> {
 }
 
 pub fn Session.respond(edit self, typed: Str) -> List<Text> {
-  match remarks.read(typed, Context { facing: @facing, confessed: @game.confessed }) {
+  match remarks.read(typed, Context {
+    facing: @facing,
+    confessed: @game.confessed,
+    papers: @game.lid.fallen,
+  }) {
     :command(command) => @obey(command)
+    :missing_paper => @page.narrate("You have nothing like that. A tilt might shake it loose.")
     :remark(remark) => {
       @facing = remark.listener
       @take_turn(remark)
@@ -45,6 +50,7 @@ fn Session.obey(edit self, command: Command) {
     }
     :look => chart.draw(edit @page, @game)
     :notes => notebook.write_notes(edit @page, @game)
+    :papers => notebook.write_papers(edit @page, @game)
     :wait => @take_turn(none)
     :quit => {
       @page.narrate(street.farewell)
@@ -58,6 +64,7 @@ fn Session.take_turn(edit self, remark: Remark?) {
   if turn.reply is some((who, reply)) { replies.write(edit @page, @game, who, reply) }
   if turn.relay is some(relay) { relays.write(edit @page, @game, relay) }
   chart.draw_turn(edit @page, @game, turn)
+  street.write_papers(edit @page, turn)
   street.write_new_sulks(edit @page, @game, turn)
   @is_over = @game.piano.is_up()
 }

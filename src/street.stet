@@ -2,6 +2,7 @@
 import ./family { Relative }
 import ./game { Game, Turn }
 import ./page { Page }
+import ./paper_texts
 import ./tempers
 
 pub const opening = """
@@ -30,13 +31,14 @@ pub const help: List<Str> = [
   "  tell Ida that Bruno says it was cards gossip, true or not, sends them wild",
   "  ask Greta about Otto                  opinions are worth passing on",
   "  Felix, what have you heard?           they remember who told them",
+  "  show Zelda the laundry ticket         every tilt shakes a paper loose",
   "  Otto, you are magnificent             flattery speeds them up",
   "  ask Bruno about Grandmother           the old days slow them down",
   "  hush, Zelda                           stops them",
   "  sorry, Greta                          mends a sulk",
   "",
   "With no name, you're speaking to the same person as before. \"wait\" lets a",
-  "moment pass. These take no time: look, notes, help, quit.",
+  "moment pass. These take no time: look, notes, papers, help, quit.",
 ]
 
 pub const farewell = "You slip away. The piano will keep, and so will the argument."
@@ -48,4 +50,13 @@ pub fn write_new_sulks(edit page: Page, game: Game, turn: Turn) {
       page.narrate("Nobody has said a word to {who.called} for ages. {tempers.ties_off(who)}")
     }
   }
+}
+
+pub fn write_papers(edit page: Page, turn: Turn) {
+  if turn.shaken_out is some(paper) { paper_texts.write_fall(edit page, paper) }
+  if not turn.spilled.is_empty() {
+    page.narrate("The piano bumps the sill, and the lid flies wide open.")
+  }
+
+  for paper in turn.spilled { paper_texts.write(edit page, paper) }
 }

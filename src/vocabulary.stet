@@ -134,3 +134,5 @@ pub const pressing: Vocabulary = """
   own up, confess, admit, come clean, you see, you saw, envelope*, what inch, which inch, one inch,
   the lid, last hand, follow him, followed him, rain*, label
   """
+
+pub const papers: Vocabulary = "ticket*, letter*, paper, papers, the note, this note, look at this"
