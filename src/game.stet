@@ -3,6 +3,7 @@
 import arrays
 import random
 import ./family { Relative }
+import ./fibs { Fib }
 import ./gossip { Grapevine, Matter, Rumor, Telling }
 import ./history
 import ./moods { Grievance, Mood, State }
@@ -27,7 +28,8 @@ pub type Act =
   | press  // for what they really saw
   | show(Paper)
 
-pub data Remark { listener: Relative, act: Act }
+// `quote` is what was said, in the player's own words.
+pub data Remark { listener: Relative, act: Act, quote: Text = "" }
 
 pub type Reply =
   | story
@@ -72,6 +74,7 @@ pub type Game {
   pub readonly lid: Lid,
   pub readonly grapevine: Grapevine = Grapevine.new(),
   pub readonly confessed: List<Relative> = [],
+  pub readonly fibs: List<Fib> = [],
   opinions_given: List<(Relative, Relative)> = [],  // Who has spoken of whom.
   compliments: List<(Relative, Text)> = [],
 }
@@ -116,9 +119,22 @@ pub fn Game.play(edit self, remark: Remark?) -> Turn {
   claim (result.shaken_out is not none) == piano.is_tilt(old @piano, @piano)
   claim if result.shaken_out is some(paper) { @lid.fallen.has(paper) }
 
+  // Grandfather hears every fib, even one that's told to someone who won't listen, and only those.
+  claim if remark is some(said) and fibs.kind_of(said.act, old self) is some(kind) {
+    @fibs == old @fibs + [Fib { kind, listener: said.listener, quote: said.quote }]
+  } else {
+    @fibs == old @fibs
+  }
+
   before = @piano
   var reply: (Relative, Reply)? = none
-  if remark is some(said) { reply = (said.listener, @answer(said.listener, said.act)) }
+  if remark is some(said) {
+    if fibs.kind_of(said.act, self) is some(kind) {
+      @fibs.push(Fib { kind, listener: said.listener, quote: said.quote })
+    }
+
+    reply = (said.listener, @answer(said.listener, said.act))
+  }
 
   relay = @relay(remark?.listener)
   states = @states

@@ -38,7 +38,13 @@ pub fn read(typed: Str, context: Context) -> Input {
   address = people.address(line, context.facing)
   if address.name_at is none and line[0].key == "read" { return :command(:papers) }
   act = act_of(address.body, address.listener, context) else return :missing_paper
-  :remark(Remark { listener: address.listener, act })
+  :remark(Remark { listener: address.listener, act, quote: quote_of(line, address) })
+}
+
+// The line as it was typed, but without a leading "tell Ida that".
+fn quote_of(line: [Word], address: people.Address) -> Text {
+  is_told = address.name_at == 1 and line[0].key == "tell"
+  words.as_typed(if is_told { words.skip(address.body[1..], "that") } else { line })
 }
 
 // Returns none if it's about a paper that the player doesn't have.

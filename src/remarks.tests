@@ -5,8 +5,8 @@ import ./stories
 fn input(typed: Str) -> Input { read(typed, Context { facing: :otto }) }
 
 // What a line to Ida means.
-fn act(typed: Str) -> Act {
-  :remark(remark) = input(typed) else panic("it's a command")
+fn act(typed: Str, context: Context = Context { facing: :otto }) -> Act {
+  :remark(remark) = read(typed, context) else panic("it's a command")
   expect remark.listener == :ida
   remark.act
 }
@@ -93,8 +93,7 @@ test "every version and every chapter is understood in the words that the game u
 
 test "once Bruno has owned up, what he said is his secret" {
   typed = each("tell Ida what Bruno said", "tell Ida Bruno's secret", "Ida, Bruno says he cried")
-  expect read(typed, Context { facing: :otto, confessed: [:bruno] })
-    == :remark(Remark { listener: :ida, act: from_bruno(:secret(:bruno)) })
+  expect act(typed, Context { facing: :otto, confessed: [:bruno] }) == from_bruno(:secret(:bruno))
 }
 
 test "a paper can be named, or be the latest of its kind, but it has to have fallen" {
@@ -105,7 +104,7 @@ test "a paper can be named, or be the latest of its kind, but it has to have fal
     ("ask Ida about the ticket", Paper.wardrobe),
     ("show Ida", Paper.doctor),
   ] {
-    expect read(typed, context) == :remark(Remark { listener: :ida, act: :show(paper) })
+    expect act(typed, context) == :show(paper)
   }
 
   expect read("show Otto the freight ticket", context) == :missing_paper
