@@ -13,6 +13,7 @@ pub table Command | phrases: Vocabulary {
   look            | "look, l, look up, status, piano"
   notes           | "notes, n, notebook, clues"
   papers          | "papers, p, tickets, letters, inventory, i"
+  finish          | "bring it in, bring in, pull it in, swing it in, bring the piano in, toast, finish"
   wait            | "wait, z, listen, say nothing"
   quit            | "quit, q, exit, go home"
 }

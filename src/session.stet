@@ -8,6 +8,7 @@ import ./relays
 import ./remarks { Command, Context }
 import ./replies
 import ./street
+import ./toast
 
 pub type Session {
   game: Game,
@@ -51,6 +52,7 @@ fn Session.obey(edit self, command: Command) {
     :look => chart.draw(edit @page, @game)
     :notes => notebook.write_notes(edit @page, @game)
     :papers => notebook.write_papers(edit @page, @game)
+    :finish => if @game.piano.is_up() { @finish() } else { @page.narrate(street.not_up_yet) }
     :wait => @take_turn(none)
     :quit => {
       @page.narrate(street.farewell)
@@ -63,8 +65,20 @@ fn Session.take_turn(edit self, remark: Remark?) {
   turn = @game.play(remark)
   if turn.reply is some((who, reply)) { replies.write(edit @page, @game, who, reply) }
   if turn.relay is some(relay) { relays.write(edit @page, @game, relay) }
-  chart.draw_turn(edit @page, @game, turn)
+  if not turn.before.is_up() { chart.draw_turn(edit @page, @game, turn) }
   street.write_papers(edit @page, turn)
   street.write_new_sulks(edit @page, @game, turn)
-  @is_over = @game.piano.is_up()
+  if not @game.piano.is_up() { return }
+
+  // The piano waits at the window, so that it's never too late to piece the history together.
+  if @game.confessed.size == 6 {
+    @finish()
+  } else if not turn.before.is_up() {
+    @page.narrate(street.at_the_window)
+  }
+}
+
+fn Session.finish(edit self) {
+  toast.write(edit @page, @game)
+  @is_over = true
 }

@@ -41,6 +41,13 @@ pub const help: List<Str> = [
   "moment pass. These take no time: look, notes, papers, help, quit.",
 ]
 
+pub const not_up_yet = "It has to get to the fourth floor first."
+
+pub const at_the_window = """
+  The piano hangs at Grandfather's window. Say "bring it in" when you're ready. But somebody here
+  still hasn't told you everything, and it can hang a while if you'd like to get it out of them.
+  """
+
 pub const farewell = "You slip away. The piano will keep, and so will the argument."
 
 // Reports whoever has been left in silence for too long.
