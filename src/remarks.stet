@@ -10,6 +10,7 @@ import ./words { Vocabulary, Word }
 
 pub table Command | phrases: Vocabulary {
   help            | "help, h, commands, instructions"
+  hint            | "hint, hints, stuck, im stuck, what now"
   look            | "look, l, look up, status, piano"
   notes           | "notes, n, notebook, clues"
   papers          | "papers, p, tickets, letters, inventory, i"

@@ -2,6 +2,7 @@
 import ./chart
 import ./family { Relative }
 import ./game { Game, Remark }
+import ./hints
 import ./notebook
 import ./page { Page }
 import ./relays
@@ -48,6 +49,10 @@ fn Session.obey(edit self, command: Command) {
     :help => {
       @page.gap()
       for line in street.help { @page.line(line) }
+    }
+    :hint => {
+      hint = hints.hint(@game)
+      @page.narrate("{hint.reason} Try: {hint.line}")
     }
     :look => chart.draw(edit @page, @game)
     :notes => notebook.write_notes(edit @page, @game)

@@ -1,3 +1,7 @@
+import unicode
+import ./history
+import ./stories
+
 // The answer to a line, as one line of text.
 fn Session.say(edit self, typed: Str) -> Text { @respond(typed).join(" ").words().list().join(" ") }
 
@@ -33,4 +37,107 @@ test "Grandfather quotes the worst fib" {
   session.haul_up()
   expect session.say("bring it in")
     .contains("You said to Zelda, and I quote, \"Otto called her a Wicked Old Bat!\" Wicked.")
+}
+
+// Everything that a player might type. The last two are noise.
+type Move =
+  | ask(Relative)
+  | flatter(Relative)
+  | insult(Relative)
+  | hush(Relative)
+  | reminisce(Relative)
+  | ask_opinion(Relative, of: Relative)
+  | quote_version(Relative, source: Relative, whose: Relative)
+  | quote_secret(Relative, source: Relative, whose: Relative)
+  | quote_abuse(Relative, source: Relative)
+  | show(Relative)
+  | wait
+  | quote_anything(Relative, source: Relative, Text)
+  | anything(Text)
+
+fn Move.typed(self) -> Text {
+  match self {
+    :ask(who) => "{who.called}, how did he get it?"
+    :flatter(who) => "{who.called}, you are wonderful"
+    :insult(who) => "{who.called}, you fool"
+    :hush(who) => "hush, {who.called}"
+    :reminisce(who) => "ask {who.called} about Grandmother"
+    :ask_opinion(who, of) => "ask {who.called} about {of.called}"
+    :quote_version(who, source, whose) => "{who.called}, {source.called} says {stories.gist(whose)}"
+    :quote_secret(who, source, whose) => "{who.called}, {source.called} says {history.gist(whose)}"
+    :quote_abuse(who, source) => "{who.called}, {source.called} hates you"
+    :show(who) => "show {who.called} the paper"
+    :wait => "wait"
+    :quote_anything(who, source, text) => "tell {who.called} that {source.called} says {text}"
+    :anything(text) => text
+  }
+}
+
+// Plays the moves, apart from any that would leave the game, and checks every answer.
+fn played(seed: u64, moves: [Move]) -> Session {
+  var session = Session.new(seed)
+  for move in moves {
+    is_leaving = remarks.read(move.typed(), Context { facing: :ida }) is :command(:quit | :finish)
+    if session.is_over or is_leaving { continue }
+    lines = session.respond(move.typed())
+    expect lines.any(line => not line.is_blank())
+    expect lines.all(line => not line.has_controls())
+    expect lines.all(
+      line => unicode.display_width(line) <= page.width or line.trim().words().count() == 1
+    )
+  }
+
+  session
+}
+
+fn Session.follow_hints(edit self) {
+  for _ in 0..150 {
+    if @is_over { break }
+    (_, line) = @say("hint").cut_text("Try: ")
+    _ = @respond(line else panic("a hint has a line to try"))
+  }
+
+  expect @is_over and @game.piano.is_up()
+  expect Relative.all.all(who => @game.has_confessed(who))
+}
+
+test "whatever has been said, the hints lead to the top and the whole history" (
+  seed: u64,
+  moves: List<Move>,
+) {
+  set_time_limit(120s)
+  var session = played(seed, moves)
+  session.follow_hints()
+}
+
+test "the game can be finished after the worst start" {
+  var moves = Relative.all.map(who => Move.quote_abuse(who, who.neighbor()))
+  moves += Relative.all.map(who => Move.insult(who)) + List.filled(50, Move.wait)
+  var session = played(1, moves)
+  session.follow_hints()
+}
+
+test "the history can be pieced together after the piano has arrived" (seed: u64) {
+  var session = Session.new(seed)
+  session.haul_up()
+  expect session.game.confessed.is_empty()
+  session.follow_hints()
+}
+
+test "a remark that nobody understands is misheard, and does no harm" (
+  seed: u64,
+  moves: List<Move>,
+) {
+  set_time_limit(120s)
+  var session = played(seed, moves)
+  if session.is_over { return }
+  for who in Relative.all {
+    var game = copy session.game
+    :remark(remark) = remarks.read("{who.called}, wibble fnord", Context { facing: :ida })
+      else panic("it's a remark")
+    expect game.play(remark).reply == (who, :misheard("wibble"))
+    expect game.fibs == session.game.fibs
+    expect game.grapevine.heard_by(who) == session.game.grapevine.heard_by(who)
+    expect game.state(who) is not :sulking(_) or game.state(who) == session.game.state(who)
+  }
 }

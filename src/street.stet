@@ -38,7 +38,7 @@ pub const help: List<Str> = [
   "  sorry, Greta                          mends a sulk",
   "",
   "With no name, you're speaking to the same person as before. \"wait\" lets a",
-  "moment pass. These take no time: look, notes, papers, help, quit.",
+  "moment pass. These take no time: look, notes, papers, hint, help, quit.",
 ]
 
 pub const not_up_yet = "It has to get to the fourth floor first."
