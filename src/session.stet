@@ -3,6 +3,7 @@ import ./chart
 import ./family { Relative }
 import ./game { Game, Remark }
 import ./hints
+import ./neighbors
 import ./notebook
 import ./page { Page }
 import ./relays
@@ -71,6 +72,7 @@ fn Session.take_turn(edit self, remark: Remark?) {
   if turn.reply is some((who, reply)) { replies.write(edit @page, @game, who, reply) }
   if turn.relay is some(relay) { relays.write(edit @page, @game, relay) }
   if not turn.before.is_up() { chart.draw_turn(edit @page, @game, turn) }
+  neighbors.write(edit @page, turn.before, @game.piano)
   street.write_papers(edit @page, turn)
   street.write_new_sulks(edit @page, @game, turn)
   if not @game.piano.is_up() { return }
