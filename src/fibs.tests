@@ -1,11 +1,13 @@
+import ./history
 import ./remarks { Context }
+import ./stories
 
 // Says each line in a new game, and returns the worst fib.
 fn worst_of(lines: [Str]) -> Fib? {
   var game = Game.new(1)
   for line in lines {
-    :remark(remark) = remarks.read(line, Context { facing: :ida }) else panic("it's not a remark")
-    _ = game.play(remark)
+    context = Context { facing: :ida, confessed: game.confessed }
+    if remarks.read(line, context) is :remark(remark) { _ = game.play(remark) }
   }
 
   worst(game.fibs)
@@ -35,4 +37,18 @@ test "the first of the worst is kept, in the player's own words" {
 
   expect worst_of(lines)
     == Fib { kind: :misquote, listener: :felix, quote: "Otto says it's FULL of bees!" }
+}
+
+expect kind(["Bruno, he lost it", "tell Ida that Bruno admits he never won it"]) is none
+
+test "no sentence of a relative's own is a fib when it's quoted" {
+  who = each(Relative.all)
+  quoting = "tell {who.neighbor().called} that {who.called} says"
+  for sentence in stories.verses(who).join(" ").split_in(ascii_set(".!?")) {
+    expect worst_of(["{quoting} {sentence}"]) is none
+  }
+
+  for sentence in history.confession(who).split_in(ascii_set(".!?")) {
+    expect worst_of(["{who.called}, {history.gist(who)}", "{quoting} {sentence}"]) is none
+  }
 }

@@ -95,7 +95,7 @@ pub fn Game.has_confessed(self, who: Relative) -> Bool { @confessed.has(who) }
 pub fn Game.has_said(self, who: Relative, matter: Matter) -> Bool {
   match matter {
     :version(whose) => whose == who
-    :denial(whose) => whose != who
+    :denial(whose) => whose != who or @has_confessed(who)
     :praise(whom) => @opinions_given.has((who, whom)) and opinions.is_fond(who, whom)
     :abuse(whom) => @opinions_given.has((who, whom)) and not opinions.is_fond(who, whom)
     :secret(witness) => witness == who and @has_confessed(who)

@@ -16,9 +16,50 @@ pub fn rumor_in(body: [Word], listener: Relative, confessed: [Relative]) -> Rumo
     return Rumor { source: :nobody, matter }
   }
 
-  matter =
-    matter_in(body, listener, source) else try unfamiliar(body, said, listener, source, confessed)
-  Rumor { source, matter }
+  Rumor { source, matter: try quoted_matter(body, said, listener, source, confessed) }
+}
+
+// What's `said` is checked against the source's own words first, so that a faithful quotation isn't
+// taken for a fib just because it shares a word with somebody else's version.
+fn quoted_matter(
+  body: [Word],
+  said: [Word],
+  listener: Relative,
+  source: Source,
+  confessed: [Relative],
+) -> Matter? {
+  details = details_of(said)
+  found = matter_in(body, listener, source)
+  if source is :relative(whose) {
+    if details.is_empty() and words.has(body, "what") { return latest_account(whose, confessed) }
+    is_about_own = found is some(:secret(own) | :denial(own)) and own == whose
+    is_name_calling = details.size < 2 and words.has(said, "you, youre, she, her, he, him")
+    may_be_retold = found is none or not (is_about_own or is_name_calling)
+    if may_be_retold and retold(details, whose, confessed) is some(matter) { return matter }
+  }
+
+  if found is some(matter) { return matter }
+  if words.has(said, vocabulary.apologies) { return :praise(listener) }
+  if details.is_empty() { none } else { :yarn(words.as_typed(words.skip(said, "that, me"))) }
+}
+
+// The account that most of the details come from, if it's one that this relative has given.
+fn retold(details: [Word], whose: Relative, confessed: [Relative]) -> Matter? {
+  if confessed.has(whose) and 2 * count_in(details, history.confession(whose)) > details.size {
+    return :secret(whose)
+  }
+
+  if 2 * count_in(details, stories.script(whose)) > details.size { :version(whose) } else { none }
+}
+
+pub fn details_of(said: [Word]) -> List<Word> {
+  said.filter(word => word.key.size >= 4 and not word.is_in(vocabulary.padding))
+}
+
+// How many of the details occur in the script.
+pub fn count_in(details: [Word], script: Str) -> Int {
+  spoken = Set.of(words.split(script).map(word => word.key))
+  details.count(detail => spoken.has(detail.key))
 }
 
 // As in "Bruno's story", or "Bruno's story is nonsense".
@@ -96,10 +137,11 @@ fn version_in(body: [Word], source: Source) -> Matter? {
 }
 
 // Whom the opinion at that position is about: the nearest person before it, or else after it, or
-// else the listener. It's none for an opinion of Grandfather.
+// else the listener. It's none for an opinion of Grandfather or the piano.
 fn subject_of(body: [Word], at: Int, listener: Relative, source: Source) -> Relative? {
   for word in body[..at].reversed() + body[at..] {
     if word.is_in("you, youre, youve") { return listener }
+    if word.key == "piano" { return none }
     match person(word, listener) {
       some(named) if named == source => {}
       some(:relative(whom)) => return whom
@@ -114,38 +156,6 @@ fn subject_of(body: [Word], at: Int, listener: Relative, source: Source) -> Rela
 fn tall_tale(body: [Word]) -> Matter? {
   if not words.has(body, vocabulary.tall_tales) { return none }
   :yarn(words.as_typed(words.skip(body, "tell, that")))
-}
-
-// Something that's quoted, but isn't in the vocabulary. Unless it's a detail of the source's own
-// story, the player made it up.
-fn unfamiliar(
-  body: [Word],
-  said: [Word],
-  listener: Relative,
-  source: Source,
-  confessed: [Relative],
-) -> Matter? {
-  if words.has(said, vocabulary.apologies) { return :praise(listener) }
-
-  details = said.filter(word => word.key.size >= 4 and not word.is_in(vocabulary.padding))
-  if source is :relative(whose) {
-    if details.is_empty() and words.has(body, "what") { return latest_account(whose, confessed) }
-    if confessed.has(whose) and are_from(details, [history.confession(whose)]) {
-      return :secret(whose)
-    }
-
-    if are_from(details, stories.verses(whose) + stories.snatches(whose, false)) {
-      return :version(whose)
-    }
-  }
-
-  if details.is_empty() { none } else { :yarn(words.as_typed(words.skip(said, "that, me"))) }
-}
-
-// Whether most of the details occur in the script.
-fn are_from(details: [Word], script: [Str]) -> Bool {
-  spoken = words.split(script.join(" "))
-  2 * details.count(detail => spoken.any(word => word.key == detail.key)) > details.size
 }
 
 pub type Tone = kind(compliment: Text) | rude

@@ -41,6 +41,12 @@ pub fn is_grandfather(word: Word, listener: Relative) -> Bool {
     or (listener is :zelda and word.key == "brother")
 }
 
+pub fn calls_to_grandfather(line: [Word]) -> Bool {
+  at = line.find_where(word => is_grandfather(word, :otto)) else return false
+  words.is_at(line, at - 1, "ask, tell, birthday, hello, hey")
+    or (at == 0 and line[0].ends_clause())
+}
+
 // `body` is the line without the listener's name and title, and `name_at` is where they were.
 pub data Address { listener: Relative, body: List<Word>, name_at: Int? }
 

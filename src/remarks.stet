@@ -5,11 +5,12 @@ import ./gossip { Rumor }
 import ./hearsay
 import ./papers { Paper }
 import ./people
+import ./stories
 import ./vocabulary
 import ./words { Vocabulary, Word }
 
 pub table Command | phrases: Vocabulary {
-  help            | "help, h, commands, instructions"
+  help            | "help, help me, h, commands, instructions"
   hint            | "hint, hints, stuck, im stuck, what now"
   look            | "look, l, look up, status, piano"
   notes           | "notes, n, notebook, clues"
@@ -19,7 +20,7 @@ pub table Command | phrases: Vocabulary {
   quit            | "quit, q, exit, go home"
 }
 
-pub type Input = command(Command) | remark(Remark) | missing_paper
+pub type Input = command(Command) | remark(Remark) | missing_paper | to_grandfather
 
 // What a line's meaning depends on.
 pub data Context { facing: Relative, confessed: List<Relative> = [], papers: List<Paper> = [] }
@@ -39,6 +40,7 @@ pub fn read(typed: Str, context: Context) -> Input {
 
   address = people.address(line, context.facing)
   if address.name_at is none and line[0].key == "read" { return :command(:papers) }
+  if address.name_at is none and people.calls_to_grandfather(line) { return :to_grandfather }
   act = act_of(address.body, address.listener, context) else return :missing_paper
   :remark(Remark { listener: address.listener, act, quote: quote_of(line, address) })
 }
@@ -83,6 +85,10 @@ fn paper_in(body: [Word], held: [Paper]) -> Paper? {
 }
 
 fn plain_act(body: [Word], listener: Relative) -> Act {
+  if words.has(body, vocabulary.contradictions) {
+    return :tell(Rumor { source: :nobody, matter: :denial(listener) })
+  }
+
   if words.has(body, vocabulary.pressing) { return :press }
   if words.has(body, vocabulary.asking_for_news) { return :ask_what_they_heard }
 
@@ -101,7 +107,10 @@ fn plain_act(body: [Word], listener: Relative) -> Act {
   if mentioned is some(whom) { return :ask_opinion(whom) }
   if words.has(body, "yourself, who are you") { return :ask_opinion(listener) }
   if body.any(word => people.is_grandfather(word, listener)) { return :ask_about_grandfather }
-  :mumble(body.max_by(word => word.key.size)?.key else "")
+
+  details = hearsay.details_of(body)
+  if hearsay.count_in(details, stories.script(listener)) > 0 { return :ask_story }
+  :mumble((details.max_by(word => word.key.size) else body.last())?.key else "")
 }
 
 fn is_question(body: [Word]) -> Bool {

@@ -1,6 +1,5 @@
 import ./gossip
 import ./history
-import ./stories
 
 fn input(typed: Str) -> Input { read(typed, Context { facing: :otto }) }
 
@@ -111,3 +110,11 @@ test "a paper can be named, or be the latest of its kind, but it has to have fal
   expect read("read the ticket", context) == :command(:papers)
   expect input("ask Ida about the letter") == :missing_paper
 }
+
+expect act("Ida, what was that about the banisters?") == :ask_story
+expect act("Ida, what a beautiful piano") == :ask_story
+expect act("Ida, that's not true") == unsourced(:denial(:ida))
+expect act("Ida, please don't sulk") == :apologize
+expect act("Ida, what about the wombat?") == :mumble("wombat")
+expect input("Grandfather, how did you get it?") == :to_grandfather
+expect input("Grandfather says it was cards") is :remark(_)

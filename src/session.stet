@@ -35,6 +35,7 @@ pub fn Session.respond(edit self, typed: Str) -> List<Text> {
     papers: @game.lid.fallen,
   }) {
     :command(command) => @obey(command)
+    :to_grandfather => @page.narrate(street.not_until_the_toast)
     :missing_paper => @page.narrate("You have nothing like that. A tilt might shake it loose.")
     :remark(remark) => {
       @facing = remark.listener

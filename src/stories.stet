@@ -112,6 +112,9 @@ pub fn snatches(who: Relative, has_confessed: Bool) -> List<Str> {
   script.split('/').map(snatch => snatch.trim())
 }
 
+// All that they say of their own version.
+pub fn script(who: Relative) -> Text { "{verses(who).join(" ")} {patter(who)}" }
+
 table patter(who: Relative) -> Str {
   :ida   => """
     he saved up for it, of course / a coin at a time / every Thursday, in the tin /

@@ -41,6 +41,10 @@ pub const help: List<Str> = [
   "moment pass. These take no time: look, notes, papers, hint, help, quit.",
 ]
 
+pub const not_until_the_toast = """
+  A curtain stirs on the fourth floor. Grandfather is saving himself for the toast.
+  """
+
 pub const not_up_yet = "It has to get to the fourth floor first."
 
 pub const at_the_window = """

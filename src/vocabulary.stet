@@ -5,21 +5,24 @@ import ./words { Vocabulary }
 pub const story: Vocabulary = """
   piano, story, version, tale, happen*, go on, carry on, continue, more, next, then, keep going,
   keep talking, get it, got it, come by, came by, come from, talk, speak, explain, hello, hi, hey,
-  how are you, good morning, good afternoon, thank*, why, how, when, where, yes, and so
+  how are you, good morning, good afternoon, thank*, why, how, when, where, yes, and so, remember,
+  recall, did he, was he, keep it up, are you ok*, all right, birthday, go ahead, what else
   """
 
 // What's left of a line that only gets someone's attention.
 pub const attention: Vocabulary = "ask, tell, question, greet, and, so, well, tell me, tell us, ok,"
 
 pub const praise: Vocabulary = """
-  flatter, praise, compliment, wonderful, marvel*, magnificent, splendid, brilliant, clever*, smart*,
-  wise*, genius, strong*, mighty, muscle*, beautiful*, handsome, lovely, pretty, gorgeous, radiant,
-  elegant, dashing, charming, graceful, stunning, young*, amazing, awesome, fantastic, excellent,
-  superb, terrific, incredible, fabulous, impressive, perfect*, best, favorite, favourite, finest,
-  great, nice*, kind, kindest, sweet*, good, brave*, hero*, angel, saint, treasure, star, legend,
-  talent*, fascinating, interesting, funny, witty, reliable, dependable, honest, right, bravo,
-  well done, look well, love you, love your, loves, like you, like your, likes, adore*, admire*,
-  proud of, believe you, trust you, misses, darling, poet, sharp*, gentle*, tough*
+  flatter, praise, compliment, wonderful, marvel*, magnificent, splendid, brilliant, clever*,
+  smart*, wise*, genius, strong*, mighty, muscle*, beautiful*, handsome, lovely, pretty, gorgeous,
+  radiant, elegant, dashing, charming, graceful, stunning, young*, amazing, awesome, fantastic,
+  excellent, superb, terrific, incredible, fabulous, impressive, perfect*, best, favorite,
+  favourite, finest, great, nice*, kind, kindest, sweet*, good, brave*, hero*, angel, saint,
+  treasure, star, legend, talent*, fascinating, interesting, funny, witty, reliable, dependable,
+  honest, right, bravo, well done, look well, love you, love your, loves, like you, like your,
+  likes, adore*, admire*, proud of, believe you, trust you, misses, darling, poet, sharp*,
+  gentle*, tough*, love her, love him, believes you, believes her, believes him, need you,
+  needs you
   """
 
 pub const abuse: Vocabulary = """
@@ -28,7 +31,7 @@ pub const abuse: Vocabulary = """
   hag, witch, pig, donkey, ugly, fat, lazy, weak*, feeble, useless, hopeless, pathetic, awful,
   terrible, horrible, worst, wrong, nonsense, rubbish, fraud, drip, misery, miserable, sourpuss,
   menace, coward, snob, nag, smell*, stink*, suck*, hate*, despise*, shut up, annoying, drunk,
-  making it up, made it up, made that up
+  making it up, made it up, made that up, making it all up, made it all up
   """
 
 // These only look like praise or abuse.
@@ -45,12 +48,15 @@ pub const negations: Vocabulary = """
 pub const comparisons: Vocabulary = "so, such, more, how, anyone, anybody, enough"
 
 pub const apologies: Vocabulary = """
-  sorry, apolog*, forgive, my fault, my mistake, i was wrong, take it back, take that back, comfort,
-  didnt mean, i lied, make up with, make peace, cheer up, there there, hug
+  sorry, apolog*, forgive, my fault, my mistake, i was wrong, take it back, take that back,
+  comfort, didnt mean, i lied, make up with, make peace, cheer up, there there, hug,
+  please come back, please untie, dont sulk, stop sulking, dont be cross, dont be upset,
+  dont be angry
   """
 
 pub const hushing: Vocabulary = """
-  hush, shush, shh*, quiet, stop, hold on, hold it, hang on, wait, pause, rest, take a break, whoa
+  hush, shush, shh*, quiet, stop, hold on, hold it, hang on, wait, pause, rest, take a break,
+  whoa, too high, too fast, lower your
   """
 
 pub const old_days: Vocabulary = """
@@ -92,7 +98,8 @@ pub const tall_tales: Vocabulary = """
 
 // Long words that say nothing of their own.
 pub const padding: Vocabulary = """
-  that, this, with, they, were, have, been, from, about, there, really, grandfather, piano, your
+  that, this, with, they, were, have, been, from, about, there, really, grandfather, piano, your,
+  what, tell, youre, please, dont, didnt, think, does, when, where, which, would, could
   """
 
 pub const question_starts: Vocabulary = """
@@ -130,9 +137,14 @@ pub table secret(witness: Relative) -> Vocabulary {
 }
 
 pub const pressing: Vocabulary = """
-  really happen*, really see, really saw, truth, secret, hiding, holding back, leaving out, left out,
-  own up, confess, admit, come clean, you see, you saw, envelope*, what inch, which inch, one inch,
-  the lid, last hand, follow him, followed him, rain*, label
+  really happen*, really see, really saw, truth, secret, hiding, holding back, leaving out,
+  left out, own up, confess, admit, come clean, you see, you saw, envelope*, what inch,
+  which inch, one inch, the lid, last hand, follow him, followed him, rain*, label, really win,
+  who won, hand end, whose piano
   """
 
 pub const papers: Vocabulary = "ticket*, letter*, paper, papers, the note, this note, look at this"
+
+pub const contradictions: Vocabulary = """
+  not true, isnt true, cant be true, dont think so, i doubt, never happened, no way, are you sure
+  """
