@@ -49,13 +49,13 @@ pub table confession(who: Relative) -> Str {
     I suppose it's a sort of cheating, to leave out a word. The envelopes said, "Madame Orsini,
     toward buying BACK the piano." Back. I have known for fifty years what that word implies, and I
     have declined to parse it. He was buying it back. The last one went the week the rain began, and
-    I left for school. Greta was at home. Tell her, she'll be so pleased to be told.
+    I left for school. Greta was in town. Tell her, she'll be so pleased to be told.
     """
   :greta => """
     FINE. It was raining a LOT. The water was up to the stage door, and he knocked first. For ten
     minutes. He had a receipt in his teeth. He didn't steal it, he rescued it, and he waved to me,
-    and it was the best thing I ever saw, and I've never forgiven him. Next I knew, it came up the
-    path behind a boy with red ears. You might mention it to Otto.
+    and it was the best thing I ever saw, and I've never forgiven him. Weeks later it went by on
+    a handcart, behind a boy with red ears. You might mention it to Otto.
     """
   :otto  => """
     There was no bishop. Oh, that's a relief. Your grandfather gave me a bun, and I forged a label:
@@ -80,26 +80,32 @@ pub table amended_verses(who: Relative) -> List<Str> {
   :zelda => [
     "Rosa's own piano, and him poling it down the street. I still say the eel was luck.",
     "Fifty years I kept that in. I thought it was wind.",
+    "I gave that lid a coat of wax every spring, just to keep the name nice.",
   ]
   :bruno => [
     "Lost it, yes. But what a loss! People came in from other pubs to look at it.",
     "He's never touched a card since. He leaves the room for Snap.",
+    "I told it as a win the very next day. I thought it might cheer him up.",
   ]
   :felix => [
     "The back half. In the dark, every Thursday. Do you know, I think it's MORE romantic.",
     "He was very good. You believed in those legs.",
+    "So there was nothing between him and the soprano but the front half.",
   ]
   :ida   => [
     "He bought it back, and on time, and in full. I maintain that it's still character.",
     "One doesn't buy back what one hasn't mislaid. I was a very logical child. It was awful.",
+    "I used to put my own pennies in that tin. He was not to know. Nor were you.",
   ]
   :greta => [
     "So he rescued it. He still broke a door. I want that kept in.",
     "He waved, you know. With a piano on him. Nobody else waved, the whole mumps.",
+    "I suppose I'll have to find something else to be right about.",
   ]
   :otto  => [
     "One label, forged. I've been expecting the police since I was fifteen.",
     "It was a currant bun. I should like to say that I'd held out for iced.",
+    "I joined the railway to make amends. They never knew what they'd been forgiven.",
   ]
 }
 

@@ -27,7 +27,7 @@ table retorts(who: Relative) -> List<Str> {
   :bruno => [
     "*? Don't talk to me about *. I had money in *.",
     "*? I was regional champion! They've still got my picture up.",
-    "*? I know a man who can get you those. Don't ask where from.",
+    "*? I know a man who can get you that wholesale. Don't ask where from.",
   ]
   :felix => [
     "*? Ah, don't. Somebody once said that to me on a bridge.",

@@ -33,7 +33,7 @@ pub table to_version(who: Relative, whose: Relative) -> Str {
   :zelda | :ida   => "Bought it? What shop sells them with an EEL in?"
   :zelda | :bruno => "Cards, my foot! Ludo's ears go red when he's holding a three!"
   :zelda | :felix => "A singer? LUDO? It took him two years to wave at Rosa!"
-  :zelda | :greta => "Stole it? You can't steal from a RIVER! That's the fever talking!"
+  :zelda | :greta => "Stole it? You can't steal from a RIVER! It's finders keepers!"
   :zelda | :zelda => "Course he did. You're the only one here with any sense."
   :zelda | :otto  => "By train? Then why was I six weeks WRINGING IT OUT?"
   :otto  | :ida   => "Purchased? There is no INVOICE! I mean to say, it was a bishop's!"

@@ -16,6 +16,7 @@ pub type Session {
   game: Game,
   page: Page,
   facing: Relative = :ida,
+  tilts: Size = 0,
   pub readonly is_over: Bool = false,
 }
 
@@ -70,11 +71,12 @@ fn Session.obey(edit self, command: Command) {
 
 fn Session.take_turn(edit self, remark: Remark?) {
   turn = @game.play(remark)
+  if turn.shaken_out is not none { @tilts += 1 }
   if turn.reply is some((who, reply)) { replies.write(edit @page, @game, who, reply) }
   if turn.relay is some(relay) { relays.write(edit @page, @game, relay) }
   if not turn.before.is_up() { chart.draw_turn(edit @page, @game, turn) }
   neighbors.write(edit @page, turn.before, @game.piano)
-  street.write_papers(edit @page, turn)
+  street.write_papers(edit @page, @game, turn)
   street.write_new_sulks(edit @page, @game, turn)
   if not @game.piano.is_up() { return }
 
@@ -87,6 +89,6 @@ fn Session.take_turn(edit self, remark: Remark?) {
 }
 
 fn Session.finish(edit self) {
-  toast.write(edit @page, @game)
+  toast.write(edit @page, @game, @tilts)
   @is_over = true
 }

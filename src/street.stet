@@ -27,15 +27,15 @@ pub const first_advice = """
 pub const help: List<Str> = [
   "They only haul while they're talking. Say things to them, one at a time:",
   "",
-  "  Ida, how did he get the piano?        a question keeps them going",
-  "  tell Ida that Bruno says it was cards gossip, true or not, sends them wild",
-  "  ask Greta about Otto                  opinions are worth passing on",
-  "  Felix, what have you heard?           they remember who told them",
-  "  show Zelda the laundry ticket         every tilt shakes a paper loose",
-  "  Otto, you are magnificent             flattery speeds them up",
-  "  ask Bruno about Grandmother           the old days slow them down",
-  "  hush, Zelda                           stops them",
-  "  sorry, Greta                          mends a sulk",
+  "  Ida, how did he get the piano?          a question keeps them going",
+  "  tell Ida that Bruno says it was cards   gossip, true or not, stirs them up",
+  "  ask Greta about Otto                    opinions are worth passing on",
+  "  Felix, what have you heard?             they remember who told them",
+  "  show Zelda the laundry ticket           every tilt shakes a paper loose",
+  "  Otto, you are magnificent               flattery speeds them up",
+  "  ask Bruno about Grandmother             the old days slow them down",
+  "  hush, Zelda                             stops them",
+  "  sorry, Greta                            mends a sulk",
   "",
   "With no name, you're speaking to the same person as before. \"wait\" lets a",
   "moment pass. These take no time: look, notes, papers, hint, help, quit.",
@@ -63,11 +63,13 @@ pub fn write_new_sulks(edit page: Page, game: Game, turn: Turn) {
   }
 }
 
-pub fn write_papers(edit page: Page, turn: Turn) {
+pub fn write_papers(edit page: Page, game: Game, turn: Turn) {
   if turn.shaken_out is some(paper) { paper_texts.write_fall(edit page, paper) }
-  if not turn.spilled.is_empty() {
-    page.narrate("The piano bumps the sill, and the lid flies wide open.")
+
+  needed = turn.spilled.filter(paper => paper.witness is some(who) and not game.has_confessed(who))
+  if not needed.is_empty() {
+    page.narrate("The piano bumps the sill, and the lid flies open.")
   }
 
-  for paper in turn.spilled { paper_texts.write(edit page, paper) }
+  for paper in needed { paper_texts.write(edit page, paper) }
 }

@@ -6,10 +6,15 @@ import ./history
 import ./page { Page }
 
 const arrival = """
-  The piano swings in over the sill, and lands on its casters with a sigh in D. Six relatives come
-  up the stairs, still talking. Grandfather is in the chair by the open window, where he has been
-  all morning. He taps a glass until there's quiet, which takes some time.
+  Six relatives come up the stairs, still talking. Grandfather is in the chair by the open window,
+  where he has been all morning. He taps a glass until there's quiet, which takes some time.
   """
+
+table landing(tilts: Int) -> Str {
+  0..=2 => "It touches down without a sound, in perfect tune. The removers of the world weep."
+  3..=7 => "It lands on its casters with a sigh, only a little flat."
+  else  => "It lands like a dropped tray, and will be playing that chord until Tuesday."
+}
 
 table chapter(witness: Relative) -> Str {
   :zelda => """
@@ -22,7 +27,7 @@ table chapter(witness: Relative) -> Str {
     """
   :felix => """
     Madame Orsini said I could have it for what it was worth, and that she happened to be short of
-    half a horse. It was not the half with the lines.
+    half a horse. So I was the hind legs, in Act Two.
     """
   :ida   => """
     A hundred and fifty Thursdays, into the tea tin, and I bought it back. I paid the last of it the
@@ -56,7 +61,8 @@ table verdict(kind: fibs.Kind) -> Str {
   :in_his_name => "Did I, now? And me sitting right here, with the window open."
 }
 
-pub fn write(edit page: Page, game: Game) {
+pub fn write(edit page: Page, game: Game, tilts: Int) {
+  page.narrate("The piano swings in over the sill. {landing(tilts)}")
   page.narrate(arrival)
   say(edit page, "Six stories, and I've heard them all, and every one of you was there. So listen.")
   for witness in history.chapters {
@@ -97,7 +103,7 @@ fn write_last_word(edit page: Page, game: Game) {
 
   say(
     edit page,
-    "The one mercy is that Rosa never knew. ...This is a Thursday. This is her pencil.",
+    "I always told myself that Rosa never knew. But this is a Thursday. This is her pencil.",
   )
   page.narrate("""
     He looks inside the lid. There are a hundred and fifty of them. It's the first time that
