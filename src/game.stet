@@ -126,6 +126,18 @@ pub fn Game.play(edit self, remark: Remark?) -> Turn {
     @fibs == old @fibs
   }
 
+  // Once the piano is up, the player holds evidence against all six, and showing it always works.
+  claim if @piano.is_up() {
+    every paper: Paper { paper.witness is none or @lid.fallen.has(paper) }
+  }
+
+  claim if remark is some(said) and said.act is :show(paper) and paper.witness == said.listener {
+    (old @state(said.listener)) is :sulking(_) or @confessed.has(said.listener)
+  }
+
+  // Nothing that's been found out is ever lost.
+  claim every who in old @confessed { @confessed.has(who) }
+
   before = @piano
   var reply: (Relative, Reply)? = none
   if remark is some(said) {
@@ -149,6 +161,20 @@ pub fn Game.play(edit self, remark: Remark?) -> Turn {
 }
 
 fn Game.answer(edit self, who: Relative, act: Act) -> Reply {
+  // Nobody recalls anything that wasn't told to them.
+  claim if result is :recalls(tellings) {
+    every telling in tellings {
+      telling.listener == who and (old @grapevine.tellings).has(telling)
+    }
+  }
+
+  // A remark that nobody understands is misheard. It starts no sulk and no rumor.
+  claim if act is :mumble(_) {
+    result is :misheard(_)
+      and @grapevine.tellings == old @grapevine.tellings
+      and (@state(who) is not :sulking(_) or @state(who) == old @state(who))
+  }
+
   if @state(who) is :sulking(grievance) { return @answer_in_sulk(who, grievance, act) }
 
   match act {

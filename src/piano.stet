@@ -63,6 +63,10 @@ pub fn Piano.haul(edit self, pulls: [Pull; 6]) {
 
 // A tilt is a lurch: the piano leans further than it did, or it leans another way.
 pub fn is_tilt(before: Piano, after: Piano) -> Bool {
+  // It can't go out of level without a tilt, and it can't tilt by standing still.
+  claim if before.lean() is :level { result == (after.lean() is not :level) }
+  claim if before == after { not result }
+
   has_swung = after.height(after.highest()) > after.height(before.highest())
   Int(after.lean()) > Int(before.lean()) or (after.lean() is not :level and has_swung)
 }
