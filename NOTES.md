@@ -16,3 +16,24 @@
 5. Every tilt shakes out a ticket or a letter.
 6. Grandfather quotes my worst fib, in my own words, and never one that I didn't tell.
 7. Whatever I type gets an answer. If nobody understands it, it's misheard, and does no harm.
+
+## Other rules
+- The history is the same in every game. The seed sets who runs out of breath first, and the order
+  in which the evidence falls.
+- A line that names no listener goes to whoever was last spoken to, and at first to Ida.
+- A relative sulks when insulted, when left silent for too long before their rope is up, or on
+  finding that they've believed a fib. A new compliment mends the first two, and only an apology
+  mends the last. A sulker doesn't take in what they're told, but Grandfather still hears it.
+- Each compliment, and each piece of news, stirs a relative only once.
+- A tilt is a turn in which the piano leans a grade further (level, tilted, steep), or in which
+  another corner becomes the highest while it's out of level. The gallery tickets never run out.
+- A relative owns up when shown their paper, told the chapter before their own, or faced with a
+  right guess at their secret.
+- One piece of gossip moves each turn. A quotation travels until it reaches the person quoted, and
+  other news goes one rope further. The true chapters are never passed on.
+- Fibs rank from flattery, through white lies, tall tales, misquotation and slander, to putting words
+  in Grandfather's mouth. Of equals, he quotes the first. An opinion is a fib to quote until its
+  owner has given it, and a wrong version is honest to repeat until its teller has owned up.
+- The toast begins by itself once the piano is up and all six have owned up. It tells the whole
+  history even if the player hasn't found it.
+- The end of the input is the same as `quit`. The `> ` prompt only appears on a terminal.

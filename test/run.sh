@@ -1,5 +1,38 @@
 #!/bin/sh
-# Runs the built program, $PROGRAM.
+# Plays the built program, $PROGRAM. It runs in an empty folder.
 set -e
 
-"$PROGRAM" < /dev/null | grep -q piano
+expect_text() {
+  tr -s ' \n' ' ' < out | grep -qF -- "$1" || { echo "expected '$1' in:"; tail -n 40 out; exit 1; }
+}
+
+# A whole game, with one fib. Apologizing to everyone in turn is dull, but it gets a piano upstairs.
+{
+  echo 'tell Aunt Ida that her brother says it was won at cards'
+  echo 'tell Zelda that Otto says it is full of bees'
+  for round in 1 2 3 4 5 6 7 8 9 10; do
+    for name in Ida Bruno Felix Greta Zelda Otto; do echo "sorry, $name"; done
+  done
+  echo 'show Zelda the laundry ticket'
+  echo "tell Bruno that it was Grandmother's piano all along"
+  echo 'tell Felix that he lost it at cards'
+  echo 'tell Ida that he was the back half of a horse'
+  echo 'tell Greta what Ida said'
+  echo "show Otto the freight ticket"
+} > game
+"$PROGRAM" --seed 1 < game > out
+expect_text 'IDA: CARDS? My father?'
+expect_text '+7 indignant'
+expect_text 'you had all of it out of them in a morning'
+expect_text 'You said to Zelda, and I quote, "Otto says it is full of bees"'
+expect_text 'THE END'
+
+# A line of a megabyte, bytes that aren't text, and then ten thousand turns.
+{
+  printf 'tell Ida that Bruno says '
+  yes 'wibble wobble' | head -n 75000 | tr '\n' ' '
+  printf '\nZelda, \377\376\000\033[2J\n'
+  seq 10000 | sed 's/^/tell Felix that Otto says wombat/'
+} > long
+"$PROGRAM" --seed 1 < long > out
+expect_text 'You slip away.'
