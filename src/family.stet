@@ -14,3 +14,10 @@ pub table Relative | called: Str | stamina: Turns | patience: Turns | is_blunt: 
 }
 
 pub fn Relative.neighbor(self) -> Relative { Relative.all[(Int(self) + 1) % 6] }
+
+// One value for each rope.
+pub fn for_all<T>(value: fn(Relative) -> T) -> [T; 6] {
+  [value(:ida), value(:bruno), value(:felix), value(:greta), value(:zelda), value(:otto)]
+}
+
+expect for_all(who => Int(who)) == [0, 1, 2, 3, 4, 5]

@@ -1,6 +1,5 @@
 // The rules of a turn: the player says something, its listener answers, and everyone who's talking
 // hauls. Nothing here is worded for the player.
-import arrays
 import random
 import ./family { Relative }
 import ./fibs { Fib }
@@ -83,7 +82,7 @@ pub type Game {
 pub fn Game.new(seed: u64) -> Game {
   var rng = random.new(seed), breaths: [family.Turns; 6] = [2, 3, 4, 5, 6, 7]
   rng.shuffle(edit breaths)
-  states = arrays.map(breaths, breath => State.talking(:steady, breath))
+  states = family.for_all(who => State.talking(:steady, breaths[Int(who)]))
   Game { piano: Piano.new(), states, lid: Lid.new(edit rng) }
 }
 
@@ -150,7 +149,7 @@ pub fn Game.play(edit self, remark: Remark?) -> Turn {
 
   relay = @relay(remark?.listener)
   states = @states
-  @piano.haul(arrays.map(states, state => state.pull()))
+  @piano.haul(family.for_all(who => states[Int(who)].pull()))
   for who in Relative.all {
     @states[Int(who)] = @state(who).later(who, @piano.height(who) == piano.top)
   }
@@ -248,7 +247,7 @@ fn Game.react(edit self, who: Relative, matter: Matter, earlier: Telling?) -> Re
 fn Game.relay(edit self, busy: Relative?) -> Relay? {
   claim if busy is some(who) { @state(who) == old @state(who) }
 
-  is_free = arrays.map(Relative.all, who => busy != who and @state(who) is not :sulking(_))
+  is_free = family.for_all(who => busy != who and @state(who) is not :sulking(_))
   known = @grapevine
   heard = try @grapevine.spread(is_free)
   (to, matter) = (heard.next_ear(), heard.rumor.matter)
