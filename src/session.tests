@@ -141,3 +141,24 @@ test "a remark that nobody understands is misheard, and does no harm" (
     expect game.state(who) is not :sulking(_) or game.state(who) == session.game.state(who)
   }
 }
+
+// A new game with --seed 3, after these lines.
+fn after(lines: [Str]) -> Session {
+  var session = Session.new(3)
+  for line in lines { _ = session.respond(line) }
+  session
+}
+
+test "being right all along is flattery, and holding your horses is a hush" {
+  who = each(Relative.all)
+  flattered = after(["{who.called}, you were right all along"]).game
+  expect flattered.state(who) is :talking(:proud, _)
+  expect flattered.confessed.is_empty() and flattered.grapevine.tellings.is_empty()
+
+  hushed = after(["{who.called}, hold your horses"]).game
+  expect hushed.state(who) is :silent(_)
+  expect hushed.confessed.is_empty() and hushed.grapevine.tellings.is_empty()
+}
+
+expect after(["Felix, was he a horse?"]).game.confessed == [:felix]
+expect after(["Zelda, it was hers all along"]).game.confessed == [:zelda]
