@@ -1,0 +1,79 @@
+// What the family takes a line to have said, over whole families of lines.
+import ./game { Act }
+import ./remarks { Context }
+
+fn act(typed: Str, confessed: List<Relative> = []) -> Act {
+  :remark(remark) =
+    remarks.read(typed, Context { facing: :ida, confessed }) else panic("it isn't a remark")
+  remark.act
+}
+
+fn matter(typed: Str, confessed: List<Relative> = []) -> Matter? {
+  match act(typed, confessed) {
+    :tell(rumor) => rumor.matter
+    :ask_about(asked) => asked
+    else => none
+  }
+}
+
+// Each shares a word with some chapter, and says nothing of Grandfather or the piano.
+const small_talk: List<Str> = [
+  "you were right all along",
+  "I knew it all along",
+  "it was obvious all along",
+  "that hat belonged to me",
+  "what was Grandmother like?",
+  "how was your mother?",
+  "you've lost it",
+  "I'm lost at sea",
+  "you'll lose the thread",
+  "use it or lose it",
+  "hold your horses",
+  "hold your horses, the piano is tilting",
+  "get off your high horse",
+  "you're as strong as a horse, keep it up",
+  "I could eat a horse",
+  "straight from the horse's mouth",
+  "never look a gift horse in the mouth",
+  "wild horses couldn't drag me away",
+  "no horseplay",
+  "pony up",
+  "you'd talk the hind legs off a mule",
+  "get it back up",
+  "on with the next instalment",
+  "somebody to the rescue",
+  "you saved it",
+  "I'm saving it for later",
+  "forge ahead",
+  "fake it till you make it",
+  "can I bribe you?",
+]
+
+test "small talk is no chapter and no version, however it's put" {
+  phrase = each(small_talk)
+  who = each(Relative.all)
+  expect matter("{who.called}, {phrase}") is not some(:secret(_) | :version(_))
+
+  quoted = "tell {who.neighbor().called} that {who.called} says {phrase}"
+  expect matter(quoted, Relative.all) is not some(:secret(_))
+}
+
+table guesses(witness: Relative) -> List<Str> {
+  :zelda => [
+    "it was Grandmother's",
+    "the piano belonged to his wife",
+    "was it her piano all along?",
+    "Rosa had it all along",
+    "a hatpin?",
+  ]
+  :bruno => ["did he lose it?", "lost it at cards?", "Papa must have lost it", "four queens"]
+  :felix => ["what about the horse?", "he dressed as a horse", "the hind legs", "was he a pony?"]
+  :ida   => ["did he get it back?", "he paid in instalments", "bought back"]
+  :greta => ["he saved it", "he came to the rescue", "tell me about the rescue"]
+  :otto  => ["the label is a fake", "did you forge it?", "forgery!", "were you bribed?"]
+}
+
+test "a real guess at a chapter is heard as one, by anybody" {
+  (who, witness) = (each(Relative.all), each(Relative.all))
+  for guess in guesses(witness) { expect matter("{who.called}, {guess}") == :secret(witness) }
+}
