@@ -28,7 +28,8 @@
 - A tilt is a turn in which the piano leans a grade further (level, tilted, steep), or in which
   another corner becomes the highest while it's out of level. The gallery tickets never run out.
 - A relative owns up when shown their paper, told the chapter before their own, or faced with a
-  right guess at their secret.
+  right guess at their secret. A stock phrase that says nothing of Grandfather or the piano is no
+  guess: "you were right all along" flatters, and "hold your horses" hushes.
 - One piece of gossip moves each turn. A quotation travels until it reaches the person quoted, and
   other news goes one rope further. The true chapters are never passed on.
 - Fibs rank from flattery, through white lies, tall tales, misquotation and slander, to putting words

@@ -35,7 +35,7 @@ fn quoted_matter(
     is_about_own = found is some(:secret(own) | :denial(own)) and own == whose
     is_name_calling = details.size < 2 and words.has(said, "you, youre, she, her, he, him")
     may_be_retold = found is none or not (is_about_own or is_name_calling)
-    if may_be_retold and retold(details, whose, confessed) is some(matter) { return matter }
+    if may_be_retold and retold(said, listener, whose, confessed) is some(matter) { return matter }
   }
 
   if found is some(matter) { return matter }
@@ -44,12 +44,14 @@ fn quoted_matter(
 }
 
 // The account that most of the details come from, if it's one that this relative has given.
-fn retold(details: [Word], whose: Relative, confessed: [Relative]) -> Matter? {
-  if confessed.has(whose) and 2 * count_in(details, history.confession(whose)) > details.size {
+fn retold(said: [Word], listener: Relative, whose: Relative, confessed: [Relative]) -> Matter? {
+  half = details_of(said).size / 2
+  details = details_of(without_small_talk(said, listener))
+  if confessed.has(whose) and count_in(details, history.confession(whose)) > half {
     return :secret(whose)
   }
 
-  if 2 * count_in(details, stories.script(whose)) > details.size { :version(whose) } else { none }
+  if count_in(details, stories.script(whose)) > half { :version(whose) } else { none }
 }
 
 pub fn details_of(said: [Word]) -> List<Word> {
@@ -106,12 +108,24 @@ fn person(word: Word, listener: Relative) -> Source? {
 }
 
 fn matter_in(body: [Word], listener: Relative, source: Source) -> Matter? {
-  if secret_in(body, listener, source) is some(witness) { return :secret(witness) }
-  if version_in(body, source) is some(matter) { return matter }
+  clues = without_small_talk(body, listener)
+  if secret_in(clues, listener, source) is some(witness) { return :secret(witness) }
+  if version_in(clues, source) is some(matter) { return matter }
 
   (at, tone) = try tone_of(body)
   whom = try subject_of(body, at, listener, source)
   if tone is :rude { :abuse(whom) } else { :praise(whom) }
+}
+
+// Blanks out the phrases that only happen to share a word with a chapter.
+fn without_small_talk(body: [Word], listener: Relative) -> List<Word> {
+  literal = words.blank_out(body, vocabulary.stock_phrases)
+  rest = words.blank_out(literal, vocabulary.everyday)
+  if speaks_of_history(rest, listener) { literal } else { rest }
+}
+
+fn speaks_of_history(body: [Word], listener: Relative) -> Bool {
+  words.has(body, vocabulary.history) or body.any(word => people.is_grandfather(word, listener))
 }
 
 // Of several secrets, the source's own comes first, and then one that would jog the listener.

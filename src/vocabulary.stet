@@ -56,7 +56,7 @@ pub const apologies: Vocabulary = """
 
 pub const hushing: Vocabulary = """
   hush, shush, shh*, quiet, stop, hold on, hold it, hang on, wait, pause, rest, take a break,
-  whoa, too high, too fast, lower your
+  whoa, too high, too fast, lower your, hold * horses
   """
 
 pub const old_days: Vocabulary = """
@@ -121,20 +121,45 @@ pub table secret(witness: Relative) -> Vocabulary {
   :zelda => """
     grandmother piano, grandma piano, rosa piano, was grandmother, was grandma, was rosa, was hers,
     was her mother, was your mother, her own piano, belonged to, hatpin, name inside, name in the lid,
-    all along
+    hers all along, his all along, her piano all along, wife piano, wife all along, rosa all along,
+    grandm* all along, granny all along, granny piano, mother all along, family all along,
+    owner all along, own* it all along, had it all along, have it all along, had the piano all along
     """
   :bruno => """
     he lost, grandfather lost, grandpa lost, father lost, ludo lost, lost it, lost the piano, lost at,
     lose it, lose the, he lose, gambled it away, four queens
     """
-  :felix => "horse*, hind legs, back legs, back half, pony"
+  :felix => "horse, horses, horsey, hind legs, back legs, back half, pony"
   :ida   => """
     buy* it back, bought it back, buy* back, bought back, buy* the piano back, pay* it off,
-    earn* it back, get it back, instal*
+    earn* it back, get it back, instalment*, installment*
     """
   :greta => "rescu*, sav* it from, sav* the piano, saved it, saving it"
   :otto  => "forge, forged, forgery, forging, fake*, false label, bribe*, no bishop, delayed in transit"
 }
+
+// These share a word with a chapter, and are never a guess at it.
+pub const stock_phrases: Vocabulary = """
+  right all along, wrong all along, knew it all along, you had it all along, youve lost it,
+  you have lost it, have you lost it, los* the plot, hold * horses, high horse, dark horse,
+  gift horse, dead horse, wrong horse, wild horses, horse mouth, horse sense, horse around,
+  horse about, horse to water, eat a horse, before the horse, back on the horse, strong as a horse,
+  pony up, trick pony, onetrick pony, hind legs off, your hind legs, get it back up,
+  get it back level, sav* it for later, rescue me, rescue us, rescue you, forg* ahead, forg* on,
+  fake it till, fake it until, can i bribe, use it or lose it
+  """
+
+// These are only a guess at a chapter in a remark that also speaks of the history.
+pub const everyday: Vocabulary = """
+  belonged to, was grandmother, was grandma, was rosa, was her mother, was your mother, lost it,
+  lost at, lose it, lose the, horses, as a horse, like a horse, get it back,
+  next instal*, to the rescue, saved it, saving it, fake
+  """
+
+// What speaks of the history, besides Grandfather's names.
+pub const history: Vocabulary = """
+  he, hed, him, it, piano, instrument, that was, this was, cards, opera, flood, label, ticket, bishop
+  """
 
 pub const pressing: Vocabulary = """
   really happen*, really see, really saw, truth, secret, hiding, holding back, leaving out,

@@ -67,6 +67,20 @@ fn find_phrase(words: [Word], patterns: [Str]) -> Int? {
 
 pub fn has(words: [Word], vocabulary: Vocabulary) -> Bool { find(words, vocabulary) is not none }
 
+// Empties the key of each word that's in one of the phrases. The rest keep their positions.
+pub fn blank_out(take words: List<Word>, vocabulary: Vocabulary) -> List<Word> {
+  for phrase in vocabulary.split(',') {
+    patterns = phrase.words().list()
+    var done = 0
+    while find_phrase(words[done..], patterns) is some(offset) {
+      done += offset + patterns.size
+      for at in done - patterns.size..done { words[at].key.clear() }
+    }
+  }
+
+  words
+}
+
 // Whether the words are exactly one of the phrases.
 pub fn are(words: [Word], vocabulary: Vocabulary) -> Bool {
   keys = words.map(word => word.key).join(" ")
@@ -88,3 +102,6 @@ expect split("  Ida,you’re  BRUNO'S -- sister?").map(word => word.key).join(" 
 expect as_typed(split("red\u{1b}[0m  text")) == "red [0m text"
 expect find(split("he won it by gambling"), "gambl*, won it") == 1
 expect find(split("he won"), "won it, he won it all") is none
+
+expect blank_out(split("won it or won it all"), "won it").map(word => word.key).join("/")
+  == "//or///all"
