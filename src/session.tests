@@ -1,5 +1,6 @@
 import unicode
 import ./history
+import ./moods { Mood }
 import ./stories
 
 // The answer to a line, as one line of text.
@@ -162,3 +163,17 @@ test "being right all along is flattery, and holding your horses is a hush" {
 
 expect after(["Felix, was he a horse?"]).game.confessed == [:felix]
 expect after(["Zelda, it was hers all along"]).game.confessed == [:zelda]
+
+fn Session.toast(edit self) -> Text {
+  @haul_up()
+  @say("bring it in")
+}
+
+test "Bruno's old version isn't his confession" {
+  var session = after(["Bruno, he lost it", "tell Felix that Bruno says it was won at cards"])
+  expect session.game.confessed == [:bruno]
+  expect session.game.piano.height(:felix) == Mood.steady.pull + Mood.indignant.pull
+  expect session.say("what have you heard?")
+    .contains("You told me that Bruno says it was won at cards.")
+  expect session.toast().contains("you never told one")
+}
