@@ -77,3 +77,39 @@ test "a real guess at a chapter is heard as one, by anybody" {
   (who, witness) = (each(Relative.all), each(Relative.all))
   for guess in guesses(witness) { expect matter("{who.called}, {guess}") == :secret(witness) }
 }
+
+test "a version or a chapter in the game's words is that one, whoever is quoted or has owned up" {
+  (listener, whose) = (each(Relative.all), each(Relative.all))
+  confessed: List<Relative> = if each(false, true) { Relative.all } else { [] }
+  for source in Relative.all.map(who => "{who.called} says") + ["Grandfather says", ""] {
+    telling = "tell {listener.called} that {source}"
+    expect matter("{telling} {stories.gist(whose)}", confessed) == :version(whose)
+    expect matter("{telling} {history.gist(whose)}", confessed) == :secret(whose)
+  }
+}
+
+fn sentences(text: Str) -> List<Text> {
+  text.split_in(ascii_set(".!?/")).map(sentence => "{sentence}")
+}
+
+test "what was heard as a version still is, once the person quoted has owned up" {
+  who = each(Relative.all)
+  keywords = vocabulary.version(who).split(',').map(word => "{word}")
+  for said in sentences(stories.script(who)) + keywords {
+    line = "{who.neighbor().called}, {who.called} says {said}"
+    some(:version(whose)) = matter(line) else continue
+    expect matter(line, [who]) == :version(whose)
+    expect matter("guess what, {line}", [who]) == :version(whose)
+  }
+}
+
+test "a confession can be passed on, though it shares words with a version" {
+  (who, said) = each(
+    (Relative.felix, "the sugar lump was meant for the front"),
+    (Relative.ida, "the envelopes were for Madame Orsini"),
+    (Relative.greta, "it went by on a handcart"),
+    (Relative.greta, "it was raining a lot"),
+  )
+
+  expect matter("tell Zelda that {who.called} says {said}", [who]) == :secret(who)
+}
