@@ -34,7 +34,8 @@
   other news goes one rope further. The true chapters are never passed on.
 - Fibs rank from flattery, through white lies, tall tales, misquotation and slander, to putting words
   in Grandfather's mouth. Of equals, he quotes the first. An opinion is a fib to quote until its
-  owner has given it, and a wrong version is honest to repeat until its teller has owned up.
+  owner has given it, and a wrong version is honest to repeat until its teller has owned up. After
+  that it's still heard as that version, and quoting it as theirs is still honest.
 - The toast begins by itself once the piano is up and all six have owned up. It tells the whole
   history even if the player hasn't found it.
 - The end of the input is the same as `quit`. The `> ` prompt only appears on a terminal.

@@ -5,7 +5,7 @@ import ./history
 import ./people
 import ./stories
 import ./vocabulary
-import ./words { Word }
+import ./words { Vocabulary, Word }
 
 // Returns none if the remark holds nothing that a relative could pass on.
 pub fn rumor_in(body: [Word], listener: Relative, confessed: [Relative]) -> Rumor? {
@@ -31,7 +31,8 @@ fn quoted_matter(
   details = details_of(said)
   found = matter_in(body, listener, source)
   if source is :relative(whose) {
-    if details.is_empty() and words.has(body, "what") { return latest_account(whose, confessed) }
+    is_spelled_out = not details.is_empty() or found is some(:version(_) | :denial(_) | :secret(_))
+    if not is_spelled_out and words.has(body, "what") { return latest_account(whose, confessed) }
     is_about_own = found is some(:secret(own) | :denial(own)) and own == whose
     is_name_calling = details.size < 2 and words.has(said, "you, youre, she, her, he, him")
     may_be_retold = found is none or not (is_about_own or is_name_calling)
@@ -47,15 +48,40 @@ fn quoted_matter(
 fn retold(said: [Word], listener: Relative, whose: Relative, confessed: [Relative]) -> Matter? {
   half = details_of(said).size / 2
   details = details_of(without_small_talk(said, listener))
-  if confessed.has(whose) and count_in(details, history.confession(whose)) > half {
+  if confessed.has(whose)
+      and count_in(details, history.confession(whose)) > half
+      and not may_be_a_version(said, whose) {
     return :secret(whose)
   }
 
   if count_in(details, stories.script(whose)) > half { :version(whose) } else { none }
 }
 
+// A confession shares words with the version that it overturns, as in "He didn't win it, he lost it
+// at cards", so those words alone don't show that it's the confession that's being retold.
+fn may_be_a_version(said: [Word], whose: Relative) -> Bool {
+  (content, confession) = (content_of(said), history.confession(whose))
+  count_in(content, stories.script(whose)) >= count_in(content, confession)
+    or Relative.all.any(teller => adds_to(confession, said, vocabulary.version(teller)))
+}
+
+// Whether what's said has one of the phrases, where the script hasn't, or says the opposite.
+fn adds_to(script: Str, said: [Word], phrases: Vocabulary) -> Bool {
+  phrases.split(',').any(phrase => {
+    at = words.find(said, phrase) else return false
+    spoken = words.split(script)
+    spoken_at = words.find(spoken, phrase) else return true
+    is_negated(said, at) != is_negated(spoken, spoken_at)
+  })
+}
+
+// The details, and also short words that mean something, such as "won" and "hat".
+fn content_of(said: [Word]) -> List<Word> {
+  said.filter(word => word.key.size >= 3 and not word.is_in(vocabulary.padding))
+}
+
 pub fn details_of(said: [Word]) -> List<Word> {
-  said.filter(word => word.key.size >= 4 and not word.is_in(vocabulary.padding))
+  content_of(said).filter(word => word.key.size >= 4)
 }
 
 // How many of the details occur in the script.

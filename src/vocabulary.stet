@@ -96,10 +96,11 @@ pub const tall_tales: Vocabulary = """
   mermaid*, vampire*, beethoven, mozart, from the sky, the moon, built it, made it himself
   """
 
-// Long words that say nothing of their own.
+// Words of three letters or more that say nothing of their own.
 pub const padding: Vocabulary = """
   that, this, with, they, were, have, been, from, about, there, really, grandfather, piano, your,
-  what, tell, youre, please, dont, didnt, think, does, when, where, which, would, could
+  what, tell, youre, please, dont, didnt, think, does, when, where, which, would, could, the, and, but,
+  for, was, are, has, had, did, got, his, him, her, she, you, its, not, all, too
   """
 
 pub const question_starts: Vocabulary = """
