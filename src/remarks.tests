@@ -118,3 +118,8 @@ expect act("Ida, please don't sulk") == :apologize
 expect act("Ida, what about the wombat?") == :mumble("wombat")
 expect input("Grandfather, how did you get it?") == :to_grandfather
 expect input("Grandfather says it was cards") is :remark(_)
+expect act("Ida, aren't you clever?") == :flatter("clever")
+expect act("Ida, nice hat") == :flatter("nice")
+expect act("well done, Ida") == :flatter("well")
+expect act("Ida, are you drunk?") == :insult
+expect act("Ida, is Bruno a fool?") == :ask_opinion(:bruno)

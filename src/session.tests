@@ -177,3 +177,18 @@ test "Bruno's old version isn't his confession" {
     .contains("You told me that Bruno says it was won at cards.")
   expect session.toast().contains("you never told one")
 }
+
+test "an honest question gets some of the story" {
+  (who, question) = each(
+    (Relative.bruno, "Bruno, did he have a good hand?"),
+    (Relative.felix, "ask Felix if she was beautiful"),
+    (Relative.zelda, "Zelda, did it smell?"),
+    (Relative.bruno, "Bruno, was he drunk"),
+    (Relative.otto, "Otto, was it the wrong address?"),
+  )
+
+  var session = Session.new(3)
+  expect session.say(question).contains(stories.verses(who)[0].first_bytes(30))
+  expect session.game.state(who) is :talking(:steady, _)
+  expect session.toast().contains("you never told one")
+}
