@@ -123,3 +123,34 @@ expect act("Ida, nice hat") == :flatter("nice")
 expect act("well done, Ida") == :flatter("well")
 expect act("Ida, are you drunk?") == :insult
 expect act("Ida, is Bruno a fool?") == :ask_opinion(:bruno)
+
+// The star stands for a word of praise or abuse.
+const questions: List<Str> = [
+  "Ida, was it *?",
+  "Ida, wasn't he *",
+  "so Ida, was she *",
+  "Ida, how * was it",
+  "Ida, what made it *",
+  "please ask Ida if it was *",
+  "Ida, tell me if it was *",
+  "it was *, Ida?",
+  "Ida, it was *?!",
+  "Ida, it was * ?",
+  "Ida, it was *? Go on.",
+]
+
+test "a question with no \"you\" in it neither flatters, insults nor tells" {
+  question = each(questions)
+  loaded = each(vocabulary.praise, vocabulary.abuse, vocabulary.contradictions, "magic, stolen")
+  for phrase in loaded.split(',') {
+    if phrase.words().any(word => word is "you" | "your") { continue }
+    typed = question.replace("*", phrase.trim().trim_suffix("*"))
+    expect (typed, act(typed)) is not (_, :flatter(_) | :insult | :tell(_))
+  }
+}
+
+test "an exclamation or an order isn't a question, though it may start like one" {
+  kind = each("what a nice hat", "how clever!", "what strong arms", "have a nice day")
+  rude = each("Ida, what nonsense", "Ida, how very dull", "Ida, do shut up", "ask Ida to shut up")
+  expect act("Ida, {kind}") is :flatter(_) and act(rude) == :insult
+}
