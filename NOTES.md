@@ -16,6 +16,9 @@
 5. Every tilt shakes out a ticket or a letter.
 6. Grandfather quotes my worst fib, in my own words, and never one that I didn't tell.
 7. Whatever I type gets an answer. If nobody understands it, it's misheard, and does no harm.
+8. A version or a chapter, told in the game's own words, is remembered as that same one, whoever is
+   quoted and whoever has owned up.
+9. A question that doesn't speak of its listener never offends them, and is never quoted as my fib.
 
 ## Other rules
 - The history is the same in every game. The seed sets who runs out of breath first, and the order
@@ -24,6 +27,8 @@
 - A relative sulks when insulted, when left silent for too long before their rope is up, or on
   finding that they've believed a fib. A new compliment mends the first two, and only an apology
   mends the last. A sulker doesn't take in what they're told, but Grandfather still hears it.
+- A question with no form of "you" or "your" never flatters, insults or contradicts its listener.
+  One that sounds as if it did gets some of their story. "What a nice hat" isn't a question.
 - Each compliment, and each piece of news, stirs a relative only once.
 - A tilt is a turn in which the piano leans a grade further (level, tilted, steep), or in which
   another corner becomes the highest while it's out of level. The gallery tickets never run out.

@@ -41,7 +41,8 @@ pub fn read(typed: Str, context: Context) -> Input {
   address = people.address(line, context.facing)
   if address.name_at is none and line[0].key == "read" { return :command(:papers) }
   if address.name_at is none and people.calls_to_grandfather(line) { return :to_grandfather }
-  act = act_of(address.body, address.listener, context) else return :missing_paper
+  manner = manner_of(typed, address)
+  act = act_of(address, manner, context) else return :missing_paper
   :remark(Remark { listener: address.listener, act, quote: quote_of(line, address) })
 }
 
@@ -52,7 +53,13 @@ fn quote_of(line: [Word], address: people.Address) -> Text {
 }
 
 // Returns none if it's about a paper that the player doesn't have.
-fn act_of(body: [Word], listener: Relative, context: Context) -> Act? {
+fn act_of(address: people.Address, manner: Manner, context: Context) -> Act? {
+  // Only an insult offends, and only flattery and gossip can be fibs.
+  claim if manner is :question and not words.has(address.body, vocabulary.you) {
+    result is not some(:insult | :flatter(_) | :tell(_))
+  }
+
+  (body, listener) = (address.body, address.listener)
   rumor = hearsay.rumor_in(body, listener, context.confessed)
   is_quoting = rumor is some(found) and found.source is not :nobody
   if words.has(body, vocabulary.apologies) and not is_quoting { return :apologize }
@@ -61,8 +68,14 @@ fn act_of(body: [Word], listener: Relative, context: Context) -> Act? {
     if rumor is none and words.has(body, vocabulary.papers) { return none }
   }
 
-  if rumor is some(found) { return act_of_rumor(body, listener, found) }
-  plain_act(body, listener)
+  act = if rumor is some(found) {
+    act_of_rumor(body, listener, manner, found)
+  } else {
+    plain_act(body, listener)
+  }
+
+  is_about_story = manner is :question and not words.has(body, vocabulary.you)
+  if is_about_story and act is :insult | :flatter(_) | :tell(_) { :ask_story } else { act }
 }
 
 // "The letter" is the latest letter to have fallen.
@@ -113,14 +126,37 @@ fn plain_act(body: [Word], listener: Relative) -> Act {
   :mumble((details.max_by(word => word.key.size) else body.last())?.key else "")
 }
 
-fn is_question(body: [Word]) -> Bool {
-  if words.has(body, vocabulary.bringing_news) { return false }
-  words.is_at(body, 0, vocabulary.question_starts)
-    or words.has(body, "tell me, tell us")
-    or body.last() is some(last) and last.typed.ends_with("?")
+// An exclamation starts like a question, as "what a nice hat" does, and gives an opinion.
+type Manner = statement | exclamation | question
+
+fn manner_of(typed: Str, address: people.Address) -> Manner {
+  if words.has(address.body, vocabulary.bringing_news) { return :statement }
+
+  // A question mark covers the line, unless news or an opinion follows, as in "Really? Nonsense!"
+  if typed.cut_last('?') is (_, some(rest))
+      and hearsay.rumor_in(words.split(rest), address.listener, []) is none {
+    return :question
+  }
+
+  opening = words.skip(address.body, vocabulary.openers)
+  if is_exclamation(opening) { return :exclamation }
+  is_asking =
+    words.is_at(opening, 0, vocabulary.question_starts) or words.has(opening, "tell me, tell us")
+  if is_asking { :question } else { :statement }
 }
 
-fn act_of_rumor(body: [Word], listener: Relative, take rumor: Rumor) -> Act {
+// "How good it was" is one, and "how good was it" isn't.
+fn is_exclamation(opening: [Word]) -> Bool {
+  if words.find(opening, vocabulary.exclamations) == 0 { return true }
+  if not words.is_at(opening, 0, "how, what") { return false }
+
+  rest = words.skip(opening[1..], "very, utterly, terribly")
+  is_opinion = words.is_at(rest, 0, vocabulary.praise)
+    or (opening[0].key == "how" and words.is_at(rest, 0, vocabulary.abuse))
+  is_opinion and not words.has(rest[..rest.size - 1], vocabulary.question_starts)
+}
+
+fn act_of_rumor(body: [Word], listener: Relative, manner: Manner, take rumor: Rumor) -> Act {
   if rumor.source is :nobody {
     if rumor.matter == :abuse(listener) { return :insult }
     if rumor.matter == :praise(listener) and hearsay.tone_of(body) is some((_, :kind(compliment))) {
@@ -128,7 +164,7 @@ fn act_of_rumor(body: [Word], listener: Relative, take rumor: Rumor) -> Act {
     }
   }
 
-  if not is_question(body) { return :tell(rumor) }
+  if manner is :statement { return :tell(rumor) }
   match rumor.matter {
     :praise(whom) | :abuse(whom) if rumor.source is :nobody => :ask_opinion(whom)
     else => :ask_about(rumor.matter)

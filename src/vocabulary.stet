@@ -105,8 +105,20 @@ pub const padding: Vocabulary = """
 
 pub const question_starts: Vocabulary = """
   ask, what, who, why, how, when, where, which, is, was, were, are, do, does, did, have, has, can,
-  could, would, any
+  could, would, any, whose, had, will, should, isnt, wasnt, werent, arent, doesnt, didnt, hasnt,
+  hadnt, couldnt, wouldnt
   """
+
+// These may come before the word that starts a question.
+pub const openers: Vocabulary = "and, but, so, well, oh, hey, please, now, ok"
+
+// These start like questions, but ask nothing.
+pub const exclamations: Vocabulary = """
+  what a, what an, what nonsense, what rubbish, what lies, what utter, what absolute, have a, do shut,
+  ask to shut
+  """
+
+pub const you: Vocabulary = "you, your, yours, yourself, youre, youve, youd, youll"
 
 // These start like questions, but bring news.
 pub const bringing_news: Vocabulary = """
