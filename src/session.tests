@@ -192,3 +192,19 @@ test "an honest question gets some of the story" {
   expect session.game.state(who) is :talking(:steady, _)
   expect session.toast().contains("you never told one")
 }
+
+test "gossip about a relative is a tall tale, in the player's words" {
+  tale = each("Otto is having an affair", "Bruno is secretly married", "Bruno stole her hat")
+  var session = after(["tell Ida that {tale}"])
+  expect session.game.piano.height(:ida) == Mood.indignant.pull
+  expect session.say("what have you heard?").starts_with("IDA: You told me that \"{tale}\". Ida |")
+  expect session.say("wait").contains("whispers that \"{tale}\".")
+  expect session.toast().contains("\"{tale}\" You knew better")
+}
+
+test "gossip from a relative's own story or chapter is no fib" {
+  var session = after(["tell Ida that Bruno was under the table"])
+  expect session.say("what have you heard?").contains("Bruno says it was won at cards.")
+  expect session.say("tell Zelda that Otto forged the label").contains("done with a hatpin")
+  expect session.toast().contains("you never told one")
+}
