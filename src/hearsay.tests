@@ -113,3 +113,62 @@ test "a confession can be passed on, though it shares words with a version" {
 
   expect matter("tell Zelda that {who.called} says {said}", [who]) == :secret(who)
 }
+
+fn as_told(told: Str) -> Act { :tell(Rumor { source: :nobody, matter: :yarn(told) }) }
+
+// None is in anybody's story, but nearly all have a word that means something else to the game.
+const deeds: List<Str> = [
+  "is married",
+  "is having an affair",
+  "is having a wonderful affair",
+  "stole her hat",
+  "bought a wig",
+  "won a cup",
+  "fell in the river",
+  "sleeps on a train",
+  "has lost it",
+  "is seeing a doctor",
+  "writes secret letters",
+  "gave the postman a hug",
+  "can't stop sneezing",
+  "is about to emigrate",
+  "pulled a face",
+]
+
+test "whatever another relative is said to be or to have done is told in those words" {
+  (whom, deed) = (each(Relative.all), each(deeds))
+  (listener, told) = (whom.neighbor().called, "{whom.called} {deed}")
+  for telling in ["tell {listener} that", "please tell {listener}"] {
+    expect act("{telling} {told}") == as_told(told)
+  }
+}
+
+test "the relative can be named in any way" {
+  told = each("her brother sleepwalks", "Great Aunt Zelda sleepwalks", "Otto's having an affair")
+  expect act("{each("tell Aunt Ida that", "tell her that")} {told}") == as_told(told)
+}
+
+test "somebody else's chapter isn't told by one of its words" {
+  told = each("Bruno rescued a cat", "Otto has a pony", "Greta forged a will")
+  expect act("tell Ida that {told}") == as_told(told)
+}
+
+test matter {
+  "tell Ida that Bruno is a fool", []                     => :abuse(:bruno)
+  "tell Ida that Greta is lovely", []                     => :praise(:greta)
+  "tell Ida that Otto took a bribe", []                   => :secret(:otto)
+  "tell Ida that Bruno knows he was a horse", []          => :secret(:felix)
+  "tell Ida that Otto is convinced he stole it", []       => :version(:greta)
+  "tell Ida that Bruno's father won it playing poker", [] => :version(:bruno)
+  "tell Ida that Bruno never won it", []                  => :denial(:bruno)
+  "tell Ida that Bruno lost a shoe", []                   => :version(:bruno)
+  "tell Ida that Felix sold violets", []                  => :version(:felix)
+  "tell Ida that Greta had mumps", []                     => :version(:greta)
+  "tell Ida that Zelda found an eel", []                  => :version(:zelda)
+  "tell Ida that Otto was the parcel boy", []             => :version(:otto)
+  "tell Otto that Ida taught arithmetic", []              => :version(:ida)
+  "tell Ida that Otto got a bun", [:otto]                 => :secret(:otto)
+  "tell Ida that Greta never had mumps", []               => :yarn("Greta never had mumps")
+  "Ida, tell Bruno to pull", []                           => none
+  "tell Ida about Bruno", []                              => none
+}
