@@ -6,6 +6,9 @@
   bring it in.
 - The spec names no way to lose, so there is none: a rope that gets too far ahead jams, and the
   piano never falls.
+- "Bruno was under the table" passes on his version, but the ticket doesn't say in whose name. It's
+  heard as "Bruno says it was won at cards", so that a true detail stays honest after he owns up.
+  "Bruno won it at cards" states the version itself, and is heard in nobody's name.
 
 ## What must always hold
 1. A relative's rope only rises while they're talking. An indignant one shoots up, a wistful one
@@ -35,6 +38,9 @@
 - A relative owns up when shown their paper, told the chapter before their own, or faced with a
   right guess at their secret. A stock phrase that says nothing of Grandfather or the piano is no
   guess: "you were right all along" flatters, and "hold your horses" hushes.
+- To "tell" someone that another of the six is or did something, quoting nobody, is a tall tale,
+  remembered and passed on in the player's words, unless it's praise, abuse or a chapter. Something
+  from that relative's own story passes on their version.
 - One piece of gossip moves each turn. A quotation travels until it reaches the person quoted, and
   other news goes one rope further. The true chapters are never passed on.
 - Fibs rank from flattery, through white lies, tall tales, misquotation and slander, to putting words

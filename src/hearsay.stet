@@ -19,6 +19,45 @@ pub fn rumor_in(body: [Word], listener: Relative, confessed: [Relative]) -> Rumo
   Rumor { source, matter: try quoted_matter(body, said, listener, source, confessed) }
 }
 
+// Reads "Otto is having an affair" as a tall tale, and "Bruno was under the table" as his own
+// story. Returns none if it isn't about another relative, or if its keywords mean what they seem
+// to.
+pub fn about_a_relative(told: [Word], listener: Relative, confessed: [Relative]) -> Rumor? {
+  (whom, from_name) = try people.subject(told, listener)
+  deed = from_name[1..]
+  if whom == listener or attribution(told, listener) is not none or not is_deed(deed, listener) {
+    return none
+  }
+
+  own = own_deed(deed, listener, whom, confessed)
+  is_history = mentions_him_or_it(deed, listener)
+  match matter_in(from_name, listener, :nobody) {
+    some(:praise(_) | :abuse(_)) => none
+    some(:secret(witness)) if witness == whom or is_history => none
+    some(:version(whose) | :denial(whose)) if whose == whom and (own is not none or is_history) =>
+      none
+    none if own is some(matter) => Rumor { source: :relative(whom), matter }
+    else => Rumor { source: :nobody, matter: yarn(told) }
+  }
+}
+
+// Whether the words after a name say something of that relative. They don't in "Bruno's story",
+// "Bruno's father won it" or "Bruno is sure that he stole it".
+fn is_deed(rest: [Word], listener: Relative) -> Bool {
+  first = words.skip(rest, "old, own").first() else return false
+  not first.is_in(vocabulary.accounts)
+    and not people.is_grandfather(first, listener)
+    and not Relative.all.any(whose => words.has(rest, stories.gist(whose)))
+}
+
+// The account of their own that a relative's deed comes from. One word after "is" isn't enough, or
+// "Felix is married" would come from "I nearly married, once".
+fn own_deed(deed: [Word], listener: Relative, whose: Relative, confessed: [Relative]) -> Matter? {
+  if words.has(deed, vocabulary.negations) { return none }
+  if words.is_at(deed, 0, "is") and content_of(deed).size < 2 { return none }
+  retold(words.skip(deed, vocabulary.witnessing), listener, whose, confessed, content_of)
+}
+
 // What's `said` is checked against the source's own words first, so that a faithful quotation isn't
 // taken for a fib just because it shares a word with somebody else's version.
 fn quoted_matter(
@@ -36,18 +75,27 @@ fn quoted_matter(
     is_about_own = found is some(:secret(own) | :denial(own)) and own == whose
     is_name_calling = details.size < 2 and words.has(said, "you, youre, she, her, he, him")
     may_be_retold = found is none or not (is_about_own or is_name_calling)
-    if may_be_retold and retold(said, listener, whose, confessed) is some(matter) { return matter }
+    if may_be_retold and retold(said, listener, whose, confessed, details_of) is some(matter) {
+      return matter
+    }
   }
 
   if found is some(matter) { return matter }
   if words.has(said, vocabulary.apologies) { return :praise(listener) }
-  if details.is_empty() { none } else { :yarn(words.as_typed(words.skip(said, "that, me"))) }
+  if details.is_empty() { none } else { yarn(said) }
 }
 
-// The account that most of the details come from, if it's one that this relative has given.
-fn retold(said: [Word], listener: Relative, whose: Relative, confessed: [Relative]) -> Matter? {
-  half = details_of(said).size / 2
-  details = details_of(without_small_talk(said, listener))
+// The account that most of the details come from, if it's one that this relative has given. `pick`
+// says which words are details.
+fn retold(
+  said: [Word],
+  listener: Relative,
+  whose: Relative,
+  confessed: [Relative],
+  pick: fn([Word]) -> List<Word>,
+) -> Matter? {
+  half = pick(said).size / 2
+  details = pick(without_small_talk(said, listener))
   if confessed.has(whose)
       and count_in(details, history.confession(whose)) > half
       and not may_be_a_version(said, whose) {
@@ -92,7 +140,7 @@ pub fn count_in(details: [Word], script: Str) -> Int {
 
 // As in "Bruno's story", or "Bruno's story is nonsense".
 fn story_by_name(body: [Word], listener: Relative, confessed: [Relative]) -> Rumor? {
-  at = try words.find(body, "story, version, tale, side, secret, confession")
+  at = try words.find(body, vocabulary.accounts)
   owner = try body.get(at - 1)
   whose = try people.meant_by(owner, listener)
   if not owner.is_possessive or attribution(body, listener) is not none { return none }
@@ -147,11 +195,13 @@ fn matter_in(body: [Word], listener: Relative, source: Source) -> Matter? {
 fn without_small_talk(body: [Word], listener: Relative) -> List<Word> {
   literal = words.blank_out(body, vocabulary.stock_phrases)
   rest = words.blank_out(literal, vocabulary.everyday)
-  if speaks_of_history(rest, listener) { literal } else { rest }
+  is_history = mentions_him_or_it(rest, listener) or words.has(rest, vocabulary.props)
+  if is_history { literal } else { rest }
 }
 
-fn speaks_of_history(body: [Word], listener: Relative) -> Bool {
-  words.has(body, vocabulary.history) or body.any(word => people.is_grandfather(word, listener))
+// Whether the words speak of Grandfather or the piano.
+fn mentions_him_or_it(body: [Word], listener: Relative) -> Bool {
+  words.has(body, vocabulary.him_or_it) or body.any(word => people.is_grandfather(word, listener))
 }
 
 // Of several secrets, the source's own comes first, and then one that would jog the listener.
@@ -194,9 +244,10 @@ fn subject_of(body: [Word], at: Int, listener: Relative, source: Source) -> Rela
 }
 
 fn tall_tale(body: [Word]) -> Matter? {
-  if not words.has(body, vocabulary.tall_tales) { return none }
-  :yarn(words.as_typed(words.skip(body, "tell, that")))
+  if words.has(body, vocabulary.tall_tales) { yarn(body) } else { none }
 }
+
+fn yarn(said: [Word]) -> Matter { :yarn(words.as_typed(words.skip(said, "tell, me, that"))) }
 
 pub type Tone = kind(compliment: Text) | rude
 

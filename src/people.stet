@@ -50,6 +50,23 @@ pub fn calls_to_grandfather(line: [Word]) -> Bool {
 // `body` is the line without the listener's name and title, and `name_at` is where they were.
 pub data Address { listener: Relative, body: List<Word>, name_at: Int? }
 
+// What follows "tell Ida that" or "tell her that". It's none for "Ida, tell Bruno that".
+pub fn Address.told(self) -> [Word]? {
+  opening = words.skip(@body, vocabulary.openers)
+  if not words.is_at(opening, 0, "tell") { return none }
+
+  rest = opening[1..]
+  if @name_at == @body.size - rest.size { return words.skip(rest, "that") }
+  if words.is_at(rest, 0, "her, him") { words.skip(rest[1..], "that") } else { none }
+}
+
+// The relative whom the words begin with, as in "her brother", and the words from their name on.
+// That leaves out the title, since the "Great" of "Great Aunt Zelda" isn't praise.
+pub fn subject(said: [Word], listener: Relative) -> (Relative, [Word])? {
+  from_name = words.skip(words.skip(said, "that, her, his, your"), titles)
+  (try meant_by(try from_name.first(), listener), from_name)
+}
+
 // A line that's addressed to nobody goes to whoever the player is facing.
 pub fn address(line: [Word], facing: Relative) -> Address {
   var best: (Int, Int, Relative)? = none

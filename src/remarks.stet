@@ -60,6 +60,12 @@ fn act_of(address: people.Address, manner: Manner, context: Context) -> Act? {
   }
 
   (body, listener) = (address.body, address.listener)
+  if manner is :statement
+      and address.told() is some(told)
+      and hearsay.about_a_relative(told, listener, context.confessed) is some(tale) {
+    return :tell(tale)
+  }
+
   rumor = hearsay.rumor_in(body, listener, context.confessed)
   is_quoting = rumor is some(found) and found.source is not :nobody
   if words.has(body, vocabulary.apologies) and not is_quoting { return :apologize }

@@ -73,6 +73,12 @@ pub const saying: Vocabulary = """
 
 pub const feeling: Vocabulary = "loves, adores, admires, hates, despises, misses, likes, finds"
 
+// In "Zelda found an eel", only the eel has to be in her story.
+pub const witnessing: Vocabulary =
+  "found, went, watched, noticed, spotted, heard, knew, knows, once"
+
+pub const accounts: Vocabulary = "story, version, tale, side, secret, confession"
+
 // What may stand between someone's name and "says".
 pub const before_verbs: Vocabulary = """
   has, had, been, is, was, just, always, keeps, also, now, once, really, actually, still, secretly
@@ -169,10 +175,9 @@ pub const everyday: Vocabulary = """
   next instal*, to the rescue, saved it, saving it, fake
   """
 
-// What speaks of the history, besides Grandfather's names.
-pub const history: Vocabulary = """
-  he, hed, him, it, piano, instrument, that was, this was, cards, opera, flood, label, ticket, bishop
-  """
+// These two lists speak of the history, and so do Grandfather's names.
+pub const him_or_it: Vocabulary = "he, hed, him, it, piano, instrument, that was, this was"
+pub const props: Vocabulary = "cards, opera, flood, label, ticket, bishop"
 
 pub const pressing: Vocabulary = """
   really happen*, really see, really saw, truth, secret, hiding, holding back, leaving out,
