@@ -208,3 +208,14 @@ test "gossip from a relative's own story or chapter is no fib" {
   expect session.say("tell Zelda that Otto forged the label").contains("done with a hatpin")
   expect session.toast().contains("you never told one")
 }
+
+test "a whopper isn't a fair quotation" {
+  whopper = "he won it from the Pope in a duel"
+  var session = after(["tell Ida that Bruno says {whopper}"])
+  expect session.say("wait").contains("Have you been saying that \"{whopper}\"? BRUNO: Never!")
+  expect session.game.state(:ida) == :sulking(:duped)
+  expect session.toast().contains("\"Bruno says {whopper}\" Not a word of which was ever said.")
+
+  var honest = after(["tell Ida that Bruno says he won it in a game"])
+  expect honest.toast().contains("you never told one")
+}
