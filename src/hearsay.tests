@@ -172,3 +172,44 @@ test matter {
   "Ida, tell Bruno to pull", []                           => none
   "tell Ida about Bruno", []                              => none
 }
+
+test "a tall tale is still one beside any version" {
+  whose = each(Relative.all)
+  telling = "tell {whose.neighbor().called} that"
+  for phrase in vocabulary.tall_tales.split(',') {
+    told = "{stories.gist(whose)} with {phrase.trim().trim_suffix("*")}"
+    expect act("{telling} {told}") == as_told(told)
+    expect act("{telling} {whose.called} says {told}")
+      == :tell(Rumor { source: :relative(whose), matter: :yarn(told) })
+  }
+}
+
+test "no sentence of a relative's own passes a whopper off as their version or chapter" {
+  who = each(Relative.all)
+  for sentence in sentences("{stories.script(who)}. {history.confession(who)}") {
+    line = "tell {who.neighbor().called} that {who.called} says {sentence} with the Pope"
+    expect matter(line, [who]) is some(:yarn(_) | :praise(_) | :abuse(_))
+  }
+}
+
+test "a whopper is kept in its own words, however it's brought up" {
+  (before, told, after) = each(
+    ("tell Ida that", "Bruno won it from the Pope", ""),
+    ("tell Ida that", "Bruno was under the table with a mermaid", ""),
+    ("tell Ida that", "Bruno's story is that he won it in a duel", ""),
+    ("tell Ida that", "he won it in a duel", "according to Bruno"),
+    ("tell Ida that", "he won it in a duel, Bruno says", ""),
+    ("tell Ida that Grandfather says", "he stole it from pirates", ""),
+    ("Ida, guess what, Bruno says", "a spy won it", ""),
+    ("tell Ida that Felix says", "Otto is having an affair", ""),
+    ("tell Ida that Greta says that", "Bruno stole her hat", ""),
+  )
+
+  expect matter("{before} {told} {after}") == :yarn(told)
+}
+
+// Bruno only speaks of queens when he owns up.
+expect matter("Ida, Bruno says he lost it to a queen", [:bruno]) == :secret(:bruno)
+expect matter("Ida, Bruno says he lost it to a queen") == :yarn("he lost it to a queen")
+expect matter("Felix, was he a circus horse?") == :secret(:felix)
+expect matter("Ida, Bruno says you're a handsome devil") == :praise(:ida)
