@@ -9,6 +9,9 @@
 - "Bruno was under the table" passes on his version, but the ticket doesn't say in whose name. It's
   heard as "Bruno says it was won at cards", so that a true detail stays honest after he owns up.
   "Bruno won it at cards" states the version itself, and is heard in nobody's name.
+- The ticket keeps a whopper beside a version, and doesn't mention one beside a chapter. In a
+  quotation it's kept too. With nobody quoted the guess stands, so "was he a circus horse?" still
+  gets a confession.
 
 ## What must always hold
 1. A relative's rope only rises while they're talking. An indignant one shoots up, a wistful one
@@ -41,6 +44,8 @@
 - To "tell" someone that another of the six is or did something, quoting nobody, is a tall tale,
   remembered and passed on in the player's words, unless it's praise, abuse or a chapter. Something
   from that relative's own story passes on their version.
+- Words that would make a tall tale by themselves still do beside a word of a version. Put in a
+  relative's mouth they're a misquotation, unless that relative really says them.
 - One piece of gossip moves each turn. A quotation travels until it reaches the person quoted, and
   other news goes one rope further. The true chapters are never passed on.
 - Fibs rank from flattery, through white lies, tall tales, misquotation and slander, to putting words

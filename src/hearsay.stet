@@ -9,6 +9,31 @@ import ./words { Vocabulary, Word }
 
 // Returns none if the remark holds nothing that a relative could pass on.
 pub fn rumor_in(body: [Word], listener: Relative, confessed: [Relative]) -> Rumor? {
+  rumor = try nearest_rumor(body, listener, confessed)
+  if not hides_a_whopper(rumor, body, confessed) { return rumor }
+
+  whopper = match attribution(body, listener) {
+    some((_, said)) if words.has(said, vocabulary.tall_tales) => said
+    else => body
+  }
+
+  Rumor { source: rumor.source, matter: yarn(whopper) }
+}
+
+// Whether hearing the remark as this rumor would lose a tall tale that its source never told. A
+// guess at a chapter that quotes nobody stands, however it's embroidered.
+fn hides_a_whopper(rumor: Rumor, body: [Word], confessed: [Relative]) -> Bool {
+  account: Text = match (rumor.source, rumor.matter) {
+    (_, :praise(_) | :abuse(_) | :yarn(_)) | (:nobody, :secret(_)) => return false
+    (:relative(who), :secret(_)) if confessed.has(who) => history.confession(who)
+    (:relative(who), _) => stories.script(who)
+    (:nobody | :grandfather, _) => ""
+  }
+
+  adds_to(account, body, vocabulary.tall_tales)
+}
+
+fn nearest_rumor(body: [Word], listener: Relative, confessed: [Relative]) -> Rumor? {
   if story_by_name(body, listener, confessed) is some(rumor) { return rumor }
 
   (source, said) = attribution(body, listener) else {
@@ -53,7 +78,7 @@ fn is_deed(rest: [Word], listener: Relative) -> Bool {
 // The account of their own that a relative's deed comes from. One word after "is" isn't enough, or
 // "Felix is married" would come from "I nearly married, once".
 fn own_deed(deed: [Word], listener: Relative, whose: Relative, confessed: [Relative]) -> Matter? {
-  if words.has(deed, vocabulary.negations) { return none }
+  if words.has(deed, vocabulary.negations) or words.has(deed, vocabulary.tall_tales) { return none }
   if words.is_at(deed, 0, "is") and content_of(deed).size < 2 { return none }
   retold(words.skip(deed, vocabulary.witnessing), listener, whose, confessed, content_of)
 }
@@ -80,7 +105,11 @@ fn quoted_matter(
     }
   }
 
-  if found is some(matter) { return matter }
+  if found is some(matter) {
+    is_tale = about_a_relative(said, listener, confessed)?.matter is some(:yarn(_))
+    return if is_tale { yarn(said) } else { matter }
+  }
+
   if words.has(said, vocabulary.apologies) { return :praise(listener) }
   if details.is_empty() { none } else { yarn(said) }
 }
@@ -114,11 +143,12 @@ fn may_be_a_version(said: [Word], whose: Relative) -> Bool {
 }
 
 // Whether what's said has one of the phrases, where the script hasn't, or says the opposite.
+// A plural in the script will do.
 fn adds_to(script: Str, said: [Word], phrases: Vocabulary) -> Bool {
   phrases.split(',').any(phrase => {
     at = words.find(said, phrase) else return false
     spoken = words.split(script)
-    spoken_at = words.find(spoken, phrase) else return true
+    spoken_at = words.find(spoken, "{phrase}, {phrase}s") else return true
     is_negated(said, at) != is_negated(spoken, spoken_at)
   })
 }
@@ -168,8 +198,10 @@ fn attribution(body: [Word], listener: Relative) -> (Source, [Word])? {
       return (source, body[verb..])
     }
 
-    if words.has(body[max(at - 3, 0)..at], "according to, heard from, hear from") {
-      return (source, if at + 1 < body.size { body[at + 1..] } else { body[..at] })
+    near = max(at - 3, 0)
+    if words.find(body[near..at], "according to, heard from, hear from") is some(offset) {
+      before = words.skip(body[..near + offset], "tell")
+      return (source, if at + 1 < body.size { body[at + 1..] } else { before })
     }
   }
 
