@@ -54,32 +54,48 @@ pub fn about_a_relative(told: [Word], listener: Relative, confessed: [Relative])
     return none
   }
 
-  own = own_deed(deed, listener, whom, confessed)
-  is_history = mentions_him_or_it(deed, listener)
+  own = own_deed(from_name, listener, whom, confessed)
+  is_own_story =
+    own is not none or words.find(deed, vocabulary.witnessing) == 0 or words.has(deed, "it, piano")
+  is_history = mentions_grandfather(deed, listener) or words.has(deed, "it was, piano was")
   match matter_in(from_name, listener, :nobody) {
     some(:praise(_) | :abuse(_)) => none
     some(:secret(witness)) if witness == whom or is_history => none
-    some(:version(whose) | :denial(whose)) if whose == whom and (own is not none or is_history) =>
-      none
+    some(:version(whose) | :denial(whose)) if whose == whom and is_own_story => none
+    some(:version(whose)) if states_version(deed, listener, whose) => none
     none if own is some(matter) => Rumor { source: :relative(whom), matter }
     else => Rumor { source: :nobody, matter: yarn(told) }
   }
 }
 
-// Whether the words after a name say something of that relative. They don't in "Bruno's story",
-// "Bruno's father won it" or "Bruno is sure that he stole it".
+// Whether the words after a name say something of that relative. They don't in "Bruno's story" or
+// "Bruno's father won it".
 fn is_deed(rest: [Word], listener: Relative) -> Bool {
   first = words.skip(rest, "old, own").first() else return false
-  not first.is_in(vocabulary.accounts)
+  not first.is_in("{vocabulary.accounts}, opinion, news")
     and not people.is_grandfather(first, listener)
-    and not Relative.all.any(whose => words.has(rest, stories.gist(whose)))
+}
+
+// Whether a version is there in so many words, as in "Otto is sure that he stole it".
+fn states_version(said: [Word], listener: Relative, whose: Relative) -> Bool {
+  at = words.find(said, vocabulary.version(whose)) else return false
+  words.has(said, stories.gist(whose))
+    or (mentions_grandfather(said[..at].last_items(1), listener)
+      and words.find(said[at + 1..], "it, the piano") == 0)
 }
 
 // The account of their own that a relative's deed comes from. One word after "is" isn't enough, or
 // "Felix is married" would come from "I nearly married, once".
-fn own_deed(deed: [Word], listener: Relative, whose: Relative, confessed: [Relative]) -> Matter? {
+fn own_deed(
+  from_name: [Word],
+  listener: Relative,
+  whose: Relative,
+  confessed: [Relative],
+) -> Matter? {
+  deed = from_name[1..]
   if words.has(deed, vocabulary.negations) or words.has(deed, vocabulary.tall_tales) { return none }
-  if words.is_at(deed, 0, "is") and content_of(deed).size < 2 { return none }
+  is_present = from_name[0].is_possessive or words.is_at(deed, 0, "is")
+  if is_present and content_of(deed).size < 2 { return none }
   retold(words.skip(deed, vocabulary.witnessing), listener, whose, confessed, content_of)
 }
 
@@ -227,13 +243,12 @@ fn matter_in(body: [Word], listener: Relative, source: Source) -> Matter? {
 fn without_small_talk(body: [Word], listener: Relative) -> List<Word> {
   literal = words.blank_out(body, vocabulary.stock_phrases)
   rest = words.blank_out(literal, vocabulary.everyday)
-  is_history = mentions_him_or_it(rest, listener) or words.has(rest, vocabulary.props)
+  is_history = mentions_grandfather(rest, listener) or words.has(rest, vocabulary.props)
   if is_history { literal } else { rest }
 }
 
-// Whether the words speak of Grandfather or the piano.
-fn mentions_him_or_it(body: [Word], listener: Relative) -> Bool {
-  words.has(body, vocabulary.him_or_it) or body.any(word => people.is_grandfather(word, listener))
+fn mentions_grandfather(body: [Word], listener: Relative) -> Bool {
+  words.has(body, "he, hed, him") or body.any(word => people.is_grandfather(word, listener))
 }
 
 // Of several secrets, the source's own comes first, and then one that would jog the listener.

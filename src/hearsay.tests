@@ -133,6 +133,9 @@ const deeds: List<Str> = [
   "can't stop sneezing",
   "is about to emigrate",
   "pulled a face",
+  "bought him a cake",
+  "is having an affair and he regrets that",
+  "won't tell me anything",
 ]
 
 test "whatever another relative is said to be or to have done is told in those words" {
@@ -144,12 +147,18 @@ test "whatever another relative is said to be or to have done is told in those w
 }
 
 test "the relative can be named in any way" {
-  told = each("her brother sleepwalks", "Great Aunt Zelda sleepwalks", "Otto's having an affair")
+  told = each(
+    "her brother sleepwalks",
+    "Great Aunt Zelda sleepwalks",
+    "Otto's having an affair",
+    "Felix's married",
+  )
   expect act("{each("tell Aunt Ida that", "tell her that")} {told}") == as_told(told)
 }
 
 test "somebody else's chapter isn't told by one of its words" {
-  told = each("Bruno rescued a cat", "Otto has a pony", "Greta forged a will")
+  told =
+    each("Bruno rescued a cat", "Otto has a pony", "Greta forged a will", "Otto lost the piano")
   expect act("tell Ida that {told}") == as_told(told)
 }
 
@@ -161,6 +170,9 @@ test matter {
   "tell Ida that Otto is convinced he stole it", []       => :version(:greta)
   "tell Ida that Bruno's father won it playing poker", [] => :version(:bruno)
   "tell Ida that Bruno never won it", []                  => :denial(:bruno)
+  "tell Ida that Otto is wrong, he won it", []            => :version(:bruno)
+  "tell Ida that Bruno watched the card game", []         => :version(:bruno)
+  "tell Ida that Otto worked on the railway", []          => :version(:otto)
   "tell Ida that Bruno lost a shoe", []                   => :version(:bruno)
   "tell Ida that Felix sold violets", []                  => :version(:felix)
   "tell Ida that Greta had mumps", []                     => :version(:greta)

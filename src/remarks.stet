@@ -144,6 +144,8 @@ fn manner_of(typed: Str, address: people.Address) -> Manner {
     return :question
   }
 
+  if address.told() is not none { return :statement }
+
   opening = words.skip(address.body, vocabulary.openers)
   if is_exclamation(opening) { return :exclamation }
   is_asking =

@@ -74,8 +74,10 @@ pub const saying: Vocabulary = """
 pub const feeling: Vocabulary = "loves, adores, admires, hates, despises, misses, likes, finds"
 
 // In "Zelda found an eel", only the eel has to be in her story.
-pub const witnessing: Vocabulary =
-  "found, went, watched, noticed, spotted, heard, knew, knows, once"
+pub const witnessing: Vocabulary = """
+  found, went, watched, noticed, spotted, heard, knew, knows, once, hid, sat, stood, worked, ate,
+  caught, was at
+  """
 
 pub const accounts: Vocabulary = "story, version, tale, side, secret, confession"
 
@@ -175,9 +177,10 @@ pub const everyday: Vocabulary = """
   next instal*, to the rescue, saved it, saving it, fake
   """
 
-// These two lists speak of the history, and so do Grandfather's names.
-pub const him_or_it: Vocabulary = "he, hed, him, it, piano, instrument, that was, this was"
-pub const props: Vocabulary = "cards, opera, flood, label, ticket, bishop"
+// What speaks of the history, besides Grandfather himself.
+pub const props: Vocabulary = """
+  it, piano, instrument, that was, this was, cards, opera, flood, label, ticket, bishop
+  """
 
 pub const pressing: Vocabulary = """
   really happen*, really see, really saw, truth, secret, hiding, holding back, leaving out,
