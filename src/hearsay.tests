@@ -37,6 +37,9 @@ const small_talk: List<Str> = [
   "never look a gift horse in the mouth",
   "wild horses couldn't drag me away",
   "no horseplay",
+  "that's a horse of a different color",
+  "my kingdom for a horse",
+  "you work like a horse, keep it up",
   "pony up",
   "you'd talk the hind legs off a mule",
   "get it back up",
@@ -44,7 +47,9 @@ const small_talk: List<Str> = [
   "somebody to the rescue",
   "you saved it",
   "I'm saving it for later",
+  "you rescued me",
   "forge ahead",
+  "you faked that smile",
   "fake it till you make it",
   "can I bribe you?",
 ]

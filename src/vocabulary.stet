@@ -165,16 +165,18 @@ pub const stock_phrases: Vocabulary = """
   you have lost it, have you lost it, los* the plot, hold * horses, high horse, dark horse,
   gift horse, dead horse, wrong horse, wild horses, horse mouth, horse sense, horse around,
   horse about, horse to water, eat a horse, before the horse, back on the horse, strong as a horse,
-  pony up, trick pony, onetrick pony, hind legs off, your hind legs, get it back up,
-  get it back level, sav* it for later, rescue me, rescue us, rescue you, forg* ahead, forg* on,
-  fake it till, fake it until, can i bribe, use it or lose it
+  work* like a horse, horse of a different, horse of another, kingdom for a horse,
+  man about a horse, one horse town, one horse race, pony up, trick pony, onetrick pony,
+  hind legs off, your hind legs, get it back up, get it back level, sav* it for later, rescu* me,
+  rescu* us, rescu* you, forg* ahead, forg* on, fake it till, fake it until, can i bribe,
+  use it or lose it
   """
 
 // These are only a guess at a chapter in a remark that also speaks of the history.
 pub const everyday: Vocabulary = """
   belonged to, was grandmother, was grandma, was rosa, was her mother, was your mother, lost it,
   lost at, lose it, lose the, horses, as a horse, like a horse, get it back,
-  next instal*, to the rescue, saved it, saving it, fake
+  next instal*, to the rescue, saved it, saving it, fake*
   """
 
 // What speaks of the history, besides Grandfather himself.
