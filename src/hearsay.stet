@@ -169,9 +169,11 @@ fn adds_to(script: Str, said: [Word], phrases: Vocabulary) -> Bool {
   })
 }
 
+const padding: Set<Text> = Set.of(vocabulary.padding.split(',').map(word => "{word.trim()}"))
+
 // The details, and also short words that mean something, such as "won" and "hat".
 fn content_of(said: [Word]) -> List<Word> {
-  said.filter(word => word.key.size >= 3 and not word.is_in(vocabulary.padding))
+  said.filter(word => word.key.size >= 3 and not padding.has(word.key))
 }
 
 pub fn details_of(said: [Word]) -> List<Word> {

@@ -27,10 +27,12 @@ expect_text 'you had all of it out of them in a morning'
 expect_text 'You said to Zelda, and I quote, "Otto says it is full of bees"'
 expect_text 'THE END'
 
-# A line of a megabyte, bytes that aren't text, and then ten thousand turns.
+# Two lines of a megabyte, bytes that aren't text, and then ten thousand turns.
 {
   printf 'tell Ida that Bruno says '
   yes 'wibble wobble' | head -n 75000 | tr '\n' ' '
+  printf '\ntell Greta that Otto '
+  yes 'won it from the Pope, hold your horses' | head -n 26000 | tr '\n' ' '
   printf '\nZelda, \377\376\000\033[2J\n'
   seq 10000 | sed 's/^/tell Felix that Otto says wombat/'
 } > long
