@@ -77,6 +77,8 @@ pub type Game {
   opinions_given: List<(Relative, Relative)> = [],  // Who has spoken of whom.
   compliments: List<(Relative, Text)> = [],
 }
+  // Nobody owns up twice, so six confessions are the whole history.
+  claim every who: Relative { @confessed.count_of(who) <= 1 }
 
 // Everyone begins at once, and the seed decides who runs out of breath first.
 pub fn Game.new(seed: u64) -> Game {
@@ -99,6 +101,18 @@ pub fn Game.has_said(self, who: Relative, matter: Matter) -> Bool {
     :abuse(whom) => @opinions_given.has((who, whom)) and not opinions.is_fond(who, whom)
     :secret(witness) => witness == who and @has_confessed(who)
     :yarn(_) => false
+  }
+}
+
+// The three things that make someone own up: their own paper, a right guess at their own chapter,
+// and being told the chapter before it.
+spec fn is_cornered(who: Relative, act: Act) -> Bool {
+  match act {
+    :show(paper) => paper.witness == who
+    :ask_about(:secret(witness)) => witness == who
+    :tell(Rumor { matter: :secret(witness), .. }) =>
+      witness == who or history.leads_to(witness, who)
+    else => false
   }
 }
 
@@ -136,6 +150,21 @@ pub fn Game.play(edit self, remark: Remark?) -> Turn {
 
   // Nothing that's been found out is ever lost.
   claim every who in old @confessed { @confessed.has(who) }
+
+  // Only the listener can own up, and they do just when they're cornered and not sulking.
+  claim if remark is some(said)
+      and is_cornered(said.listener, said.act)
+      and (old @state(said.listener)) is not :sulking(_)
+      and not (old @confessed).has(said.listener) {
+    @confessed == old @confessed + [said.listener] and result.reply is some((_, :confesses))
+  } else {
+    @confessed == old @confessed and result.reply is not some((_, :confesses))
+  }
+
+  claim result.relay?.outcome is not some(:whispered(:confesses))
+
+  // Every remark is answered, and by its listener.
+  claim result.reply?.0 == remark?.listener
 
   before = @piano
   var reply: (Relative, Reply)? = none

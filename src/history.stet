@@ -16,6 +16,16 @@ pub table jogged_by(who: Relative) -> Relative {
   :otto  => :greta
 }
 
+// Whether one witness's chapter comes just before the other's, where the last comes before the
+// first.
+pub spec fn leads_to(earlier: Relative, later: Relative) -> Bool {
+  any at in 0..6 { chapters[at] == earlier and chapters[(at + 1) % 6] == later }
+}
+
+claim every who: Relative {
+  every earlier: Relative { leads_to(earlier, who) == (earlier == jogged_by(who)) }
+}
+
 pub table gist(witness: Relative) -> Str {
   :zelda => "it was Grandmother's piano all along"
   :bruno => "he lost it at cards"

@@ -26,6 +26,9 @@ pub type Input = command(Command) | remark(Remark) | missing_paper | to_grandfat
 pub data Context { facing: Relative, confessed: List<Relative> = [], papers: List<Paper> = [] }
 
 pub fn read(typed: Str, context: Context) -> Input {
+  // The player can only show a paper that they hold.
+  claim if result is :remark(remark) and remark.act is :show(paper) { context.papers.has(paper) }
+
   if typed.is_blank() { return :command(:look) }
   if typed.trim() == "?" { return :command(:help) }
 
@@ -58,6 +61,8 @@ fn act_of(address: people.Address, manner: Manner, context: Context) -> Act? {
   claim if manner is :question and not words.has(address.body, vocabulary.you) {
     result is not some(:insult | :flatter(_) | :tell(_))
   }
+
+  claim if result is some(:show(paper)) { context.papers.has(paper) }
 
   (body, listener) = (address.body, address.listener)
   if manner is :statement

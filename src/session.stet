@@ -30,6 +30,11 @@ pub fn Session.open(edit self) -> List<Text> {
 }
 
 pub fn Session.respond(edit self, typed: Str) -> List<Text> {
+  // A paper can't be shown before it has fallen.
+  claim before Game.play(_, remark) {
+    if remark?.act is some(:show(paper)) { (old @game.lid.fallen).has(paper) }
+  }
+
   match remarks.read(typed, Context {
     facing: @facing,
     confessed: @game.confessed,

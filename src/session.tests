@@ -1,6 +1,7 @@
 import unicode
 import ./history
 import ./moods { Mood }
+import ./papers { Paper }
 import ./stories
 
 // The answer to a line, as one line of text.
@@ -218,4 +219,20 @@ test "a whopper isn't a fair quotation" {
 
   var honest = after(["tell Ida that Bruno says he won it in a game"])
   expect honest.toast().contains("you never told one")
+}
+
+test "a paper that hasn't fallen gets no confession" {
+  paper = each(Paper.all)
+  var session = Session.new(3)
+  expect session.say("show {(paper.witness else :ida).called} the {paper.title}")
+    .starts_with("You have nothing like that.")
+  expect session.game.confessed.is_empty()
+}
+
+test "the notes hold just the chapters that have been owned up to" {
+  who = each(Relative.all)
+  var session = after(["{who.called}, {history.gist(who)}"])
+  notes = session.say("notes")
+  expect notes.contains("{who.called} admits that {history.gist(who)}.")
+  expect Relative.all.filter(witness => notes.contains(history.gist(witness))) == [who]
 }
