@@ -116,6 +116,29 @@ spec fn is_cornered(who: Relative, act: Act) -> Bool {
   }
 }
 
+// What a remark adds to its listener's memory. Being told the same thing twice is one memory.
+spec fn taken_in(game: Game, listener: Relative, act: Act) -> [Telling] {
+  :tell(rumor) = act else return []
+  told = Telling { teller: :player, listener, rumor }
+  if game.state(listener) is :sulking(_) or game.grapevine.tellings.has(told) { [] } else { [told] }
+}
+
+// What a relay adds to its hearer's memory.
+spec fn passed_on(relay: Relay?) -> [Telling] {
+  some(Relay { heard, to, .. }) = relay else return []
+  [Telling { teller: :relative(heard.listener), listener: to, rumor: heard.rumor }]
+}
+
+// Whether all the hearsay in a reply was told to the relative who gives it.
+spec fn was_told(who: Relative, reply: Reply, tellings: [Telling]) -> Bool {
+  match reply {
+    :recalls(recalled) => every told in recalled { told.listener == who and tellings.has(told) }
+    :old_news(told) => told.listener == who and tellings.has(told)
+    :reacts(matter) => any told in tellings { told.listener == who and told.rumor.matter == matter }
+    else => true
+  }
+}
+
 // Plays one turn, in which the player may say nothing.
 pub fn Game.play(edit self, remark: Remark?) -> Turn {
   // A rope only rises while its relative is talking.
@@ -166,6 +189,52 @@ pub fn Game.play(edit self, remark: Remark?) -> Turn {
   // Every remark is answered, and by its listener.
   claim result.reply?.0 == remark?.listener
 
+  // A turn adds what the player said and what one relative passed on, and nothing is forgotten.
+  claim @grapevine.tellings
+    == if remark is some(said) {
+      old @grapevine.tellings
+        + taken_in(old self, said.listener, said.act)
+        + passed_on(result.relay)
+    } else {
+      old @grapevine.tellings + passed_on(result.relay)
+    }
+
+  // A sulker takes nothing in, from anyone.
+  claim every told in @grapevine.tellings[(old @grapevine.tellings).size..] {
+    (old @state(told.listener)) is not :sulking(_)
+  }
+
+  // Gossip is passed on by someone who had heard it before this turn, and who isn't sulking.
+  claim if result.relay is some(relay) {
+    (old @grapevine.tellings).has(relay.heard)
+      and (old @state(relay.heard.listener)) is not :sulking(_)
+  }
+
+  // Nobody recalls or reacts to anything that wasn't told to them, and they can recall it all.
+  claim if result.reply is some((who, reply)) { was_told(who, reply, @grapevine.tellings) }
+  claim if result.relay is some(relay) and relay.outcome is :whispered(reply) {
+    was_told(relay.to, reply, @grapevine.tellings)
+  }
+
+  claim if remark is some(said)
+      and said.act is :ask_what_they_heard
+      and (old @state(said.listener)) is not :sulking(_) {
+    result.reply is some((_, :recalls(recalled)))
+      and recalled == (old @grapevine.tellings).filter(told => told.listener == said.listener)
+  }
+
+  // A remark that nobody understands is misheard. It's no fib, and its listener learns nothing,
+  // gives nothing away and starts no sulk.
+  claim if remark is some(said) and said.act is :mumble(_) {
+    result.reply is some((_, :misheard(_)))
+      and @fibs == old @fibs
+      and @confessed == old @confessed
+      and @grapevine.tellings == old @grapevine.tellings + passed_on(result.relay)
+      and result.relay?.to != said.listener
+      and (@state(said.listener) is not :sulking(_)
+        or @state(said.listener) == old @state(said.listener))
+  }
+
   before = @piano
   var reply: (Relative, Reply)? = none
   if remark is some(said) {
@@ -196,11 +265,35 @@ fn Game.answer(edit self, who: Relative, act: Act) -> Reply {
     }
   }
 
+  claim was_told(who, result, @grapevine.tellings)
+  claim if act is :ask_what_they_heard and (old @state(who)) is not :sulking(_) {
+    result is :recalls(recalled)
+      and recalled == (old @grapevine.tellings).filter(told => told.listener == who)
+  }
+
+  // Only the listener is affected.
+  claim every other: Relative { other == who or @state(other) == old @state(other) }
+
+  // They take in what they're told unless they're sulking, and learn nothing else.
+  claim @grapevine.tellings == old @grapevine.tellings + taken_in(old self, who, act)
+  claim if (old @state(who)) is :sulking(_) { @grapevine.tellings == old @grapevine.tellings }
+
+  claim if act is :apologize { @state(who) == moods.stirred(who, :steady) }
+
+  claim if is_cornered(who, act)
+      and (old @state(who)) is not :sulking(_)
+      and not (old @confessed).has(who) {
+    @confessed == old @confessed + [who] and result is :confesses
+  } else {
+    @confessed == old @confessed and result is not :confesses
+  }
+
   // A remark that nobody understands is misheard. It starts no sulk and no rumor.
   claim if act is :mumble(_) {
     result is :misheard(_)
       and @grapevine.tellings == old @grapevine.tellings
       and (@state(who) is not :sulking(_) or @state(who) == old @state(who))
+      and @state(who) is not :silent(_)
   }
 
   if @state(who) is :sulking(grievance) { return @answer_in_sulk(who, grievance, act) }
@@ -275,6 +368,18 @@ fn Game.react(edit self, who: Relative, matter: Matter, earlier: Telling?) -> Re
 // Moves one piece of gossip along, among those who are neither sulking nor talking to the player.
 fn Game.relay(edit self, busy: Relative?) -> Relay? {
   claim if busy is some(who) { @state(who) == old @state(who) }
+  claim @grapevine.tellings == old @grapevine.tellings + passed_on(result)
+  claim if result is some(relay) and relay.outcome is :whispered(reply) {
+    reply is not :confesses and was_told(relay.to, reply, @grapevine.tellings)
+  }
+
+  claim if result is some(relay) {
+    (old @grapevine.tellings).has(relay.heard)
+      and busy != relay.heard.listener
+      and busy != relay.to
+      and (old @state(relay.heard.listener)) is not :sulking(_)
+      and (old @state(relay.to)) is not :sulking(_)
+  }
 
   is_free = family.for_all(who => busy != who and @state(who) is not :sulking(_))
   known = @grapevine

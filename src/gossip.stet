@@ -31,6 +31,12 @@ pub type Grapevine { pub readonly tellings: List<Telling> = [], unspread: List<S
     }
   }
 
+  // The true chapters are never passed on.
+  claim every at in @unspread { @tellings[at].rumor.matter is not :secret(_) }
+  claim every told in @tellings {
+    told.teller is :player or told.rumor.matter is not :secret(_)
+  }
+
 pub fn Grapevine.new() -> Grapevine { Grapevine {} }
 
 // Records what the player tells someone.
