@@ -146,6 +146,46 @@ pub fn Game.play(edit self, remark: Remark?) -> Turn {
     result.states[at] is :talking(_, _) or @piano.heights[at] == old @piano.heights[at]
   }
 
+  // Each rope rises at the pace of its relative's mood, unless it jams or reaches the top.
+  claim every at in 0..6 {
+    if result.states[at] is :talking(mood, _) {
+      old @piano.heights[at] <= @piano.heights[at] <= old @piano.heights[at] + mood.pull
+        and (@piano.heights[at] == old @piano.heights[at] + mood.pull
+          or @piano.is_stopped(at, old @piano))
+    }
+  }
+
+  // A rival's version makes someone indignant when it's news, and the old days make them wistful.
+  claim if remark is some(said) and (old @state(said.listener)) is not :sulking(_) {
+    match said.act {
+      :tell(Rumor { matter: :version(whose), .. }) => whose == said.listener
+        or (old @grapevine).first_heard(said.listener, :version(whose)) is not none
+        or result.states[Int(said.listener)] is :talking(:indignant, _)
+      :recall_old_days => result.states[Int(said.listener)] is :talking(:wistful, _)
+      else => true
+    }
+  }
+
+  // A sulker stays tied off until the player apologizes to them or flatters them.
+  claim every who: Relative {
+    if (old @state(who)) is :sulking(_) {
+      (@state(who) == old @state(who) and @piano.height(who) == old @piano.height(who))
+        or (remark is some(said) and said.listener == who and said.act is :apologize | :flatter(_))
+    }
+  }
+
+  // Nobody sulks without being insulted, left in silence, or caught passing on what wasn't said.
+  claim every who: Relative {
+    if @state(who) is :sulking(grievance) and (old @state(who)) is not :sulking(_) {
+      match grievance {
+        :insulted => remark is some(said) and said.listener == who and said.act is :insult
+        :ignored => (old @state(who)) is :silent(_)
+        :duped =>
+          result.relay is some(relay) and relay.heard.listener == who and relay.outcome is :denied
+      }
+    }
+  }
+
   // An apology always gets its listener talking, whatever the sulk was about.
   claim if remark is some(said) and said.act is :apologize {
     result.states[Int(said.listener)] is :talking(_, _) and @state(said.listener) is :talking(_, _)
@@ -278,7 +318,23 @@ fn Game.answer(edit self, who: Relative, act: Act) -> Reply {
   claim @grapevine.tellings == old @grapevine.tellings + taken_in(old self, who, act)
   claim if (old @state(who)) is :sulking(_) { @grapevine.tellings == old @grapevine.tellings }
 
+  // What starts and ends a sulk, and what stirs them.
   claim if act is :apologize { @state(who) == moods.stirred(who, :steady) }
+  claim if (old @state(who)) is :sulking(_) {
+    @state(who) == old @state(who)
+      or (act is :apologize | :flatter(_) and @state(who) is :talking(_, _))
+  } else {
+    match act {
+      :insult => @state(who) == :sulking(:insulted)
+      :hush => @state(who) == :silent(0)
+      :order_to_pull => @state(who) == old @state(who)
+      :recall_old_days => @state(who) is :talking(:wistful, _)
+      :tell(Rumor { matter: :version(whose), .. })
+        if whose != who and (old @grapevine).first_heard(who, :version(whose)) is none =>
+          @state(who) is :talking(:indignant, _)
+      else => @state(who) is :talking(_, _)
+    }
+  }
 
   claim if is_cornered(who, act)
       and (old @state(who)) is not :sulking(_)
@@ -379,6 +435,17 @@ fn Game.relay(edit self, busy: Relative?) -> Relay? {
       and busy != relay.to
       and (old @state(relay.heard.listener)) is not :sulking(_)
       and (old @state(relay.to)) is not :sulking(_)
+  }
+
+  // Its hearer starts talking, and its teller sulks if it's denied.
+  claim every who: Relative {
+    if result is some(relay) and relay.heard.listener == who and relay.outcome is :denied {
+      @state(who) == :sulking(:duped)
+    } else if result?.to == who {
+      @state(who) is :talking(_, _)
+    } else {
+      @state(who) == old @state(who)
+    }
   }
 
   is_free = family.for_all(who => busy != who and @state(who) is not :sulking(_))

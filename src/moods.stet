@@ -9,6 +9,9 @@ pub table Mood | pull: Pull {
   wistful      | 1
 }
 
+// An indignant rope shoots up, and a wistful one slows down but still moves.
+claim Mood.indignant.pull > Mood.proud.pull > Mood.steady.pull > Mood.wistful.pull > 0
+
 pub type Grievance = insulted | ignored | duped
 
 pub type State = talking(Mood, turns_left: Turns) | silent(turns_waited: Turns) | sulking(Grievance)
@@ -26,6 +29,7 @@ pub fn State.nudged(self) -> State {
 
 pub fn State.pull(self) -> Pull {
   claim (result > 0) == (self is :talking(_, _))
+  claim if self is :talking(mood, _) { result == mood.pull }
 
   match self {
     :talking(mood, _) => mood.pull
@@ -39,6 +43,11 @@ pub fn State.later(self, who: Relative, is_up: Bool) -> State {
   // Time alone neither starts anyone talking nor ends a sulk.
   claim if result is :talking(_, _) { self is :talking(_, _) }
   claim if self is :sulking(_) { result == self }
+
+  // It only starts a sulk in someone whose patience has run out, before their rope is up.
+  claim if result is :sulking(grievance) and self is not :sulking(_) {
+    grievance is :ignored and not is_up and self is :silent(waited) and waited + 1 >= who.patience
+  }
 
   match self {
     :talking(mood, left) if left > 1 => :talking(cooled(who, mood, left - 1), left - 1)

@@ -45,6 +45,13 @@ pub fn Piano.lean(self) -> Lean {
   }
 }
 
+// Whether a rope has gone as far as it can in the turn since `before`.
+pub spec fn Piano.is_stopped(self, at: Int, before: Piano) -> Bool {
+  require 0 <= at < 6
+
+  @heights[at] == top or any other in 0..6 { @heights[at] == before.heights[other] + max_lead }
+}
+
 // Pulls all six ropes at once.
 pub fn Piano.haul(edit self, pulls: [Pull; 6]) {
   // No rope slips, or rises by more than it was pulled.
@@ -55,6 +62,11 @@ pub fn Piano.haul(edit self, pulls: [Pull; 6]) {
     if (old @heights).all(other => old @heights[at] <= other) {
       @heights[at] == min(old @heights[at] + pulls[at], top)
     }
+  }
+
+  // A rope only falls short of its pull at the top, or if it has jammed.
+  claim every at in 0..6 {
+    @heights[at] == old @heights[at] + pulls[at] or @is_stopped(at, old self)
   }
 
   ceiling = min(@height(@lowest()) + max_lead, top)
