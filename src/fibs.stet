@@ -6,6 +6,13 @@ import ./gossip { Rumor }
 // From the mildest to the worst.
 pub type Kind = flattery | white_lie | tall_tale | misquote | slander | in_his_name
 
+claim Int(Kind.flattery)
+  < Int(Kind.white_lie)
+  < Int(Kind.tall_tale)
+  < Int(Kind.misquote)
+  < Int(Kind.slander)
+  < Int(Kind.in_his_name)
+
 pub data Fib { kind: Kind, listener: Relative, quote: Text }
 
 // Returns none for anything honest. Repeating a wrong version is honest until its teller owns up.
@@ -14,6 +21,21 @@ pub fn kind_of(act: Act, game: Game) -> Kind? {
   claim act is :flatter(_) | :tell(_) or result is none
   claim if act is :tell(rumor) and rumor.source is :relative(source) {
     (result is none) == game.has_said(source, rumor.matter)
+  }
+
+  // What each fib counts as.
+  claim (result == :flattery) == (act is :flatter(_))
+  claim if act is :tell(Rumor { source, matter }) {
+    match (source, matter) {
+      (:grandfather, :praise(_)) => result == :white_lie
+      (:grandfather, _) => result == :in_his_name
+      (:relative(_), :praise(_)) => result is none | some(:white_lie)
+      (:relative(_), :abuse(_)) => result is none | some(:slander)
+      (:relative(_), _) => result is none | some(:misquote)
+      (:nobody, :yarn(_)) => result == :tall_tale
+      (:nobody, :version(whose)) if game.confessed.has(whose) => result == :tall_tale
+      (:nobody, _) => result is none
+    }
   }
 
   match act {
@@ -41,6 +63,12 @@ pub fn worst(told: [Fib]) -> Fib? {
   claim (result is none) == told.is_empty()
   claim if result is some(chosen) {
     told.has(chosen) and every fib in told { Int(fib.kind) <= Int(chosen.kind) }
+  }
+
+  claim if result is some(chosen) {
+    any at in 0..told.size {
+      told[at] == chosen and every earlier in told[..at] { Int(earlier.kind) < Int(chosen.kind) }
+    }
   }
 
   told.min_by(fib => -Int(fib.kind))

@@ -94,6 +94,11 @@ pub fn Game.has_confessed(self, who: Relative) -> Bool { @confessed.has(who) }
 
 // Whether it's fair to quote someone as saying this.
 pub fn Game.has_said(self, who: Relative, matter: Matter) -> Bool {
+  // Everyone has told their own version, and no other. A chapter is only told by owning up.
+  claim if matter is :version(whose) { result == (whose == who) }
+  claim if matter is :secret(witness) { result == (witness == who and @confessed.has(who)) }
+  claim if matter is :yarn(_) { not result }
+
   match matter {
     :version(whose) => whose == who
     :denial(whose) => whose != who or @has_confessed(who)
@@ -200,6 +205,24 @@ pub fn Game.play(edit self, remark: Remark?) -> Turn {
     @fibs == old @fibs + [Fib { kind, listener: said.listener, quote: said.quote }]
   } else {
     @fibs == old @fibs
+  }
+
+  // A fair quotation stays fair, and is never denied, so the truth makes a fool of nobody.
+  claim every who: Relative {
+    every matter: Matter {
+      if (old self).has_said(who, matter) { @has_said(who, matter) }
+    }
+  }
+
+  claim if result.relay is some(relay) and relay.outcome is :denied {
+    relay.heard.rumor.source == :relative(relay.to)
+      and not @has_said(relay.to, relay.heard.rumor.matter)
+  }
+
+  // An opinion counts as given just when the player has heard it.
+  claim every given: (Relative, Relative) {
+    @opinions_given.has(given)
+      == ((old @opinions_given).has(given) or result.reply == (given.0, :opinion(given.1)))
   }
 
   // Once the piano is up, the player holds evidence against all six, and showing it always works.
@@ -318,6 +341,11 @@ fn Game.answer(edit self, who: Relative, act: Act) -> Reply {
   claim @grapevine.tellings == old @grapevine.tellings + taken_in(old self, who, act)
   claim if (old @state(who)) is :sulking(_) { @grapevine.tellings == old @grapevine.tellings }
 
+  claim every given: (Relative, Relative) {
+    @opinions_given.has(given)
+      == ((old @opinions_given).has(given) or (who == given.0 and result == :opinion(given.1)))
+  }
+
   // What starts and ends a sulk, and what stirs them.
   claim if act is :apologize { @state(who) == moods.stirred(who, :steady) }
   claim if (old @state(who)) is :sulking(_) {
@@ -435,6 +463,11 @@ fn Game.relay(edit self, busy: Relative?) -> Relay? {
       and busy != relay.to
       and (old @state(relay.heard.listener)) is not :sulking(_)
       and (old @state(relay.to)) is not :sulking(_)
+  }
+
+  claim if result is some(relay) and relay.outcome is :denied {
+    relay.heard.rumor.source == :relative(relay.to)
+      and not @has_said(relay.to, relay.heard.rumor.matter)
   }
 
   // Its hearer starts talking, and its teller sulks if it's denied.

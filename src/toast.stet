@@ -62,6 +62,10 @@ table verdict(kind: fibs.Kind) -> Str {
 }
 
 pub fn write(edit page: Page, game: Game, tilts: Int) {
+  // The fib that he words is the worst of the whole game.
+  claim on_the_fib called
+  claim before on_the_fib(fib) { fib == fibs.worst(game.fibs) }
+
   page.narrate("The piano swings in over the sill. {landing(tilts)}")
   page.narrate(arrival)
   say(edit page, "Six stories, and I've heard them all, and every one of you was there. So listen.")
