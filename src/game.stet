@@ -200,6 +200,14 @@ pub fn Game.play(edit self, remark: Remark?) -> Turn {
   claim (result.shaken_out is not none) == piano.is_tilt(old @piano, @piano)
   claim if result.shaken_out is some(paper) { @lid.fallen.has(paper) }
 
+  // No paper is lost, and none falls in any other way until the piano is up.
+  claim @lid.fallen == match result.shaken_out {
+    some(paper) => old @lid.fallen + [paper] + result.spilled
+    none => old @lid.fallen + result.spilled
+  }
+
+  claim @piano.is_up() or result.spilled.is_empty()
+
   // Grandfather hears every fib, even one that's told to someone who won't listen, and only those.
   claim if remark is some(said) and fibs.kind_of(said.act, old self) is some(kind) {
     @fibs == old @fibs + [Fib { kind, listener: said.listener, quote: said.quote }]

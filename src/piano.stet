@@ -35,9 +35,28 @@ pub fn Piano.highest(self) -> Relative {
 // The last floor that the whole piano has reached, where the street is 0.
 pub fn Piano.floor(self) -> Int { @height(@lowest()) / floor_height }
 
-pub fn Piano.is_up(self) -> Bool { @height(@lowest()) == top }
+pub fn Piano.is_up(self) -> Bool {
+  claim result == every at in 0..6 { @heights[at] == top }
+
+  @height(@lowest()) == top
+}
+
+// Whether no rope is more than so many notches above another.
+spec fn Piano.is_within(self, notches: Int) -> Bool {
+  every a in 0..6 {
+    every b in 0..6 { @heights[a] - @heights[b] <= notches }
+  }
+}
+
+// Whether a rope is the highest, or shares that place.
+spec fn Piano.leads(self, who: Relative) -> Bool {
+  every other: Relative { @height(other) <= @height(who) }
+}
 
 pub fn Piano.lean(self) -> Lean {
+  claim (result is :level) == @is_within(4)
+  claim (result is :steep) == not @is_within(9)
+
   match @height(@highest()) - @height(@lowest()) {
     0..=4 => :level
     5..=9 => :tilted
@@ -78,6 +97,16 @@ pub fn is_tilt(before: Piano, after: Piano) -> Bool {
   // It can't go out of level without a tilt, and it can't tilt by standing still.
   claim if before.lean() is :level { result == (after.lean() is not :level) }
   claim if before == after { not result }
+
+  // Leaning a grade further is always a tilt. Otherwise it's one if it's out of level and the
+  // highest corner has been overtaken. If corners shared that place, any of them may stand for it.
+  claim if Int(after.lean()) > Int(before.lean()) {
+    result
+  } else {
+    any who: Relative {
+      before.leads(who) and result == (after.lean() is not :level and not after.leads(who))
+    }
+  }
 
   has_swung = after.height(after.highest()) > after.height(before.highest())
   Int(after.lean()) > Int(before.lean()) or (after.lean() is not :level and has_swung)

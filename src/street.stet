@@ -64,6 +64,8 @@ pub fn write_new_sulks(edit page: Page, game: Game, turn: Turn) {
 }
 
 pub fn write_papers(edit page: Page, game: Game, turn: Turn) {
+  claim if turn.shaken_out is some(shaken) { paper_texts.write_fall(paper: shaken) called }
+
   if turn.shaken_out is some(paper) { paper_texts.write_fall(edit page, paper) }
 
   needed = turn.spilled.filter(paper => paper.witness is some(who) and not game.has_confessed(who))
