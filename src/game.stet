@@ -77,7 +77,7 @@ pub type Game {
   opinions_given: List<(Relative, Relative)> = [],  // Who has spoken of whom.
   compliments: List<(Relative, Text)> = [],
 }
-  // Nobody owns up twice, so six confessions are the whole history.
+  // Nobody owns up twice, so confessions can be counted as pieces of the history.
   claim every who: Relative { @confessed.count_of(who) <= 1 }
 
 // Everyone begins at once, and the seed decides who runs out of breath first.

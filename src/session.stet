@@ -29,10 +29,21 @@ pub fn Session.open(edit self) -> List<Text> {
   @page.turn_over()
 }
 
+spec fn Session.is_won(self) -> Bool {
+  @game.piano.is_up() and every who: Relative { @game.confessed.has(who) }
+}
+
 pub fn Session.respond(edit self, typed: Str) -> List<Text> {
   // A paper can't be shown before it has fallen.
   claim before Game.play(_, remark) {
     if remark?.act is some(:show(paper)) { (old @game.lid.fallen).has(paper) }
+  }
+
+  // Unless the player quits or says to bring it in, the game goes on until it's won.
+  claim if @is_over and not old @is_over {
+    Session.obey(command: :quit) called
+      or (@game.piano.is_up() and Session.obey(command: :finish) called)
+      or @is_won()
   }
 
   match remarks.read(typed, Context {
@@ -75,6 +86,8 @@ fn Session.obey(edit self, command: Command) {
 }
 
 fn Session.take_turn(edit self, remark: Remark?) {
+  claim @is_over == (old @is_over or @is_won())
+
   turn = @game.play(remark)
   if turn.shaken_out is not none { @tilts += 1 }
   if turn.reply is some((who, reply)) { replies.write(edit @page, @game, who, reply) }
@@ -86,7 +99,7 @@ fn Session.take_turn(edit self, remark: Remark?) {
   if not @game.piano.is_up() { return }
 
   // The piano waits at the window, so that it's never too late to piece the history together.
-  if @game.confessed.size == 6 {
+  if Relative.all.all(who => @game.has_confessed(who)) {
     @finish()
   } else if not turn.before.is_up() {
     @page.narrate(street.at_the_window)

@@ -112,6 +112,12 @@ test "whatever has been said, the hints lead to the top and the whole history" (
   session.follow_hints()
 }
 
+test "the hints lead there from any state, even one that few games would reach" (game: Game) {
+  set_time_limit(120s)
+  var session = Session { game, page: Page.new() }
+  session.follow_hints()
+}
+
 test "the game can be finished after the worst start" {
   var moves = Relative.all.map(who => Move.quote_abuse(who, who.neighbor()))
   moves += Relative.all.map(who => Move.insult(who)) + List.filled(50, Move.wait)
