@@ -103,6 +103,8 @@ fn Session.take_turn(edit self, remark: Remark?) {
     @finish()
   } else if not turn.before.is_up() {
     @page.narrate(street.at_the_window)
+  } else if remark is none {
+    @page.narrate(street.still_hanging)
   }
 }
 

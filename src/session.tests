@@ -53,6 +53,13 @@ type Move =
   | quote_secret(Relative, source: Relative, whose: Relative)
   | quote_abuse(Relative, source: Relative)
   | show(Relative)
+  | press(Relative)
+  | contradict(Relative)
+  | order(Relative)
+  | apologize(Relative)
+  | ask_for_news(Relative)
+  | ask_about_grandfather(Relative)
+  | command(Command)
   | wait
   | quote_anything(Relative, source: Relative, Text)
   | anything(Text)
@@ -69,6 +76,13 @@ fn Move.typed(self) -> Text {
     :quote_secret(who, source, whose) => "{who.called}, {source.called} says {history.gist(whose)}"
     :quote_abuse(who, source) => "{who.called}, {source.called} hates you"
     :show(who) => "show {who.called} the paper"
+    :press(who) => "{who.called}, what really happened?"
+    :contradict(who) => "{who.called}, that never happened"
+    :order(who) => "pull, {who.called}"
+    :apologize(who) => "sorry, {who.called}"
+    :ask_for_news(who) => "{who.called}, what have you heard?"
+    :ask_about_grandfather(who) => "ask {who.called} about Grandfather"
+    :command(command) => command.name
     :wait => "wait"
     :quote_anything(who, source, text) => "tell {who.called} that {source.called} says {text}"
     :anything(text) => text
@@ -76,20 +90,37 @@ fn Move.typed(self) -> Text {
 }
 
 // Plays the moves, apart from any that would leave the game, and checks every answer.
-fn played(seed: u64, moves: [Move]) -> Session {
-  var session = Session.new(seed)
+fn Session.play_all(edit self, moves: [Move]) {
   for move in moves {
     is_leaving = remarks.read(move.typed(), Context { facing: :ida }) is :command(:quit | :finish)
-    if session.is_over or is_leaving { continue }
-    lines = session.respond(move.typed())
+    if @is_over or is_leaving { continue }
+    lines = @respond(move.typed())
     expect lines.any(line => not line.is_blank())
     expect lines.all(line => not line.has_controls())
     expect lines.all(
       line => unicode.display_width(line) <= page.width or line.trim().words().count() == 1
     )
   }
+}
 
+fn played(seed: u64, moves: [Move]) -> Session {
+  var session = Session.new(seed)
+  session.play_all(moves)
   session
+}
+
+// Generated moves alone hardly ever get the piano that far.
+test "every line is still answered while the piano hangs at the window" (moves: List<Move>) {
+  set_time_limit(120s)
+  var session = Session.new(1)
+  session.haul_up()
+  session.play_all(moves)
+}
+
+test "waiting at the window gets an answer" {
+  var session = Session.new(3)
+  session.haul_up()
+  expect session.say("wait") == street.still_hanging
 }
 
 fn Session.follow_hints(edit self) {

@@ -52,6 +52,8 @@ pub const at_the_window = """
   still hasn't told you everything, and it can hang a while if you'd like to get it out of them.
   """
 
+pub const still_hanging = "The piano turns a little on its ropes, and waits to be brought in."
+
 pub const farewell = "You slip away. The piano will keep, and so will the argument."
 
 // Reports whoever has been left in silence for too long.
