@@ -37,6 +37,16 @@ pub type Grapevine { pub readonly tellings: List<Telling> = [], unspread: List<S
     told.teller is :player or told.rumor.matter is not :secret(_)
   }
 
+  // Nobody passes on a quotation of themselves, or hears anything from themselves.
+  claim every at in @unspread {
+    @tellings[at].rumor.source != :relative(@tellings[at].listener)
+  }
+  claim every told in @tellings {
+    if told.teller is :relative(teller) {
+      teller != told.listener and told.rumor.source != :relative(teller)
+    }
+  }
+
 pub fn Grapevine.new() -> Grapevine { Grapevine {} }
 
 // Records what the player tells someone.
@@ -53,6 +63,7 @@ pub fn Grapevine.tell(edit self, listener: Relative, rumor: Rumor) {
 
 // The truth is kept in confidence, so piecing it together is left to the player.
 fn is_worth_repeating(listener: Relative, rumor: Rumor) -> Bool {
+  if rumor.source == :relative(listener) { return false }  // It has already reached its source.
   match rumor.matter {
     :secret(_) => false
     :version(whose) => whose != listener or rumor.source is :relative(_)

@@ -28,3 +28,18 @@ test "gossip waits while its next ear is busy" {
   expect grapevine.spread([true, false, true, true, true, true]) is none
   expect grapevine.spread([true; 6]) is not none
 }
+
+test "a quotation stops at the person quoted, and other news goes one rope further" {
+  (listener, quoted) = (each(Relative.all), each(Relative.all))
+  source = each(Source.nobody, Source.grandfather, Source.relative(quoted))
+  var grapevine = Grapevine.new()
+  grapevine.tell(listener, Rumor { source, matter: :yarn("bees") })
+  for _ in 0..12 { _ = grapevine.spread([true; 6]) }
+
+  route = grapevine.tellings.map(told => told.listener)
+  if source is :relative(_) {
+    expect route.find(quoted) == route.size - 1
+  } else {
+    expect route == [listener, listener.neighbor()]
+  }
+}

@@ -273,3 +273,10 @@ test "the notes hold just the chapters that have been owned up to" {
   expect notes.contains("{who.called} admits that {history.gist(who)}.")
   expect Relative.all.filter(witness => notes.contains(history.gist(witness))) == [who]
 }
+
+test "nobody takes a quotation up with themselves" {
+  var session = after(["Ida, Ida's story is that he stole it"])
+  expect not session.say("wait").contains("IDA: Ida!")
+  expect session.game.state(:ida) is :talking(_, _)
+  expect session.toast().contains("Not a word of which was ever said.")
+}
