@@ -315,7 +315,7 @@ pub fn tone_of(body: [Word]) -> (Int, Tone)? {
 // negated.
 fn is_negated(body: [Word], at: Int) -> Bool {
   for before in reverse max(at - 4, 0)..at {
-    if body[before].ends_clause() or body[before].is_in(vocabulary.comparisons) { return false }
+    if body[before].ends_clause or body[before].is_in(vocabulary.comparisons) { return false }
     if body[before].is_in(vocabulary.negations) { return not words.is_at(body, before + 1, "you") }
   }
 

@@ -43,8 +43,7 @@ pub fn is_grandfather(word: Word, listener: Relative) -> Bool {
 
 pub fn calls_to_grandfather(line: [Word]) -> Bool {
   at = line.find_where(word => is_grandfather(word, :otto)) else return false
-  words.is_at(line, at - 1, "ask, tell, birthday, hello, hey")
-    or (at == 0 and line[0].ends_clause())
+  words.is_at(line, at - 1, "ask, tell, birthday, hello, hey") or (at == 0 and line[0].ends_clause)
 }
 
 // `body` is the line without the listener's name and title, and `name_at` is where they were.
@@ -100,8 +99,8 @@ fn use_of_name(line: [Word], start: Int, at: Int) -> NameUse {
   if words.is_at(line, start - 2, "according") { return :spoken_of }
   if words.is_at(line, start - 1, directing_verbs) { return :spoken_to }
 
-  starts_clause = start == 0 or line[start - 1].ends_clause()
-  if starts_clause and (line[at].ends_clause() or at == line.size - 1) { return :spoken_to }
+  starts_clause = start == 0 or line[start - 1].ends_clause
+  if starts_clause and (line[at].ends_clause or at == line.size - 1) { return :spoken_to }
 
   is_object = words.is_at(line, start - 1, "about, of, that, from, than, like, is, does, did")
   is_quoted =

@@ -16,3 +16,4 @@ test "a line that only speaks of someone goes to whoever the player is facing" {
 expect words.as_typed(address(words.split("ask Great-Aunt Zelda how"), :ida).body) == "ask how"
 expect meant_by(words.split("brother")[0], :ida) == :bruno
 expect meant_by(words.split("brother")[0], :felix) is none
+expect words.as_typed(address(words.split("hey Ida,pirates!"), :ida).body) == "hey pirates!"

@@ -2,9 +2,11 @@
 import unicode
 
 pub data Word {
-  typed: Text,
-  key: Text,  // Its letters and digits, in lower case and without a final 's.
+  typed: Text,  // With any marks that stand between it and the next word, as in "salt &".
+  key: Text,    // Its letters and digits, in lower case and without a final 's.
   is_possessive: Bool,
+  ends_clause: Bool,
+  is_joined: Bool = false,  // The next word follows with no space, as in "1,000".
 }
 
 // Phrases with commas between them, as in "won it, gambl*". A star stands for any ending.
@@ -12,9 +14,32 @@ pub type Vocabulary = Str
 
 // Anything that's unsafe to print counts as a space, since a word may be quoted back.
 pub fn split(line: Str) -> List<Word> {
-  spaced = line.replace(",", ", ").replace("...", "... ")
-  pieces = unicode.split_where(spaced, c => c.is_space() or c.is_unsafe_to_print())
-  pieces.map(piece => word_of(piece)).filter(word => not word.key.is_empty())
+  var words = List<Word>()
+  for chunk in unicode.split_where(line, c => c.is_space() or c.is_unsafe_to_print()) {
+    var rest = chunk
+    while not rest.is_empty() {
+      (piece, is_after_space) = (first_piece(rest), rest.size == chunk.size)
+      rest = rest[piece.size..]
+      word = word_of(piece)
+      if not word.key.is_empty() {
+        if edit words.last() is some(last) { last.is_joined = not is_after_space }
+        words.push(word)
+      } else if edit words.last() is some(last) {
+        last.typed.add(if is_after_space { " {piece}" } else { piece })
+      }
+    }
+  }
+
+  words
+}
+
+// A comma or three dots end a word, even with no space after them.
+fn first_piece(chunk: Str) -> Str {
+  for at, byte in chunk.bytes {
+    if byte == ',' or (byte == '.' and chunk.bytes[..at].ends_with("..")) { return chunk[..at + 1] }
+  }
+
+  chunk
 }
 
 fn word_of(typed: Str) -> Word {
@@ -25,14 +50,11 @@ fn word_of(typed: Str) -> Word {
     if is_spelled_with(c) { key.push_char(c) }
   }
 
-  Word { typed, key, is_possessive: bare.ends_with("'s") }
+  ends_clause = typed.bytes.last() is some(',' | ':' | ';' | '!' | '?' | '.')
+  Word { typed, key, is_possessive: bare.ends_with("'s"), ends_clause }
 }
 
 fn is_spelled_with(c: Char) -> Bool { unicode.is_letter(c) or c.is_digit() }
-
-pub fn Word.ends_clause(self) -> Bool {
-  [",", ":", ";", "!", "?", "."].any(mark => @typed.ends_with(mark))
-}
 
 pub fn Word.is_in(self, vocabulary: Vocabulary) -> Bool {
   vocabulary.split(',').any(phrase => matches(@key, phrase.trim()))
@@ -94,7 +116,15 @@ pub fn skip(words: [Word], vocabulary: Vocabulary) -> [Word] {
   words[words.find_where(word => not word.is_in(vocabulary)) else words.size..]
 }
 
-pub fn as_typed(words: [Word]) -> Text { words.map(word => word.typed).join(" ") }
+pub fn as_typed(words: [Word]) -> Text {
+  var text = ""
+  for at, word in words {
+    if at > 0 and not words[at - 1].is_joined { text.add(" ") }
+    text.add(word.typed)
+  }
+
+  text
+}
 
 expect split("  Ida,you’re  BRUNO'S -- sister?").map(word => word.key).join(" ")
   == "ida youre bruno sister"
@@ -105,3 +135,18 @@ expect find(split("he won"), "won it, he won it all") is none
 
 expect blank_out(split("won it or won it all"), "won it").map(word => word.key).join("/")
   == "//or///all"
+
+table Scrap | text: Str {
+  letter    | "é"
+  digit     | "1"
+  comma     | ","
+  dot       | "."
+  dots      | "..."
+  symbol    | "&"
+  space     | " "
+}
+
+test "words go back together as they were typed" (scraps: List<Scrap>) {
+  line = "so" + scraps.map(scrap => scrap.text).join("")
+  expect as_typed(split(line)) == line.words().list().join(" ")
+}
