@@ -66,10 +66,19 @@ fn speech_of(who: Relative, lines: [Text]) -> Text {
     .join(" ")
 }
 
-fn game_where(who: Relative, has_confessed: Bool) -> Game {
+// Who has owned up. What the others have admitted to the player hasn't reached the speaker.
+type Confessed = nobody | speaker | the_others | everyone
+
+fn game_where(who: Relative, confessed: Confessed) -> Game {
   var game = Game.new(1)
-  if has_confessed {
-    _ = game.play(Remark { listener: who, act: :ask_about(:secret(who)) })
+  for witness in Relative.all {
+    is_owning_up = confessed == :everyone
+      or confessed == if witness == who { :speaker } else { :the_others }
+    if is_owning_up {
+      _ = game.play(Remark { listener: witness, act: :ask_about(:secret(witness)) })
+    }
+
+    expect game.has_confessed(witness) == is_owning_up
   }
 
   game
@@ -141,11 +150,11 @@ fn every_wording(write: fn(edit Page)) -> List<Text> {
 }
 
 test "no reply gives away what its speaker can't know" {
-  (who, has_confessed) = (each(Relative.all), each(false, true))
-  game = game_where(who, has_confessed)
+  (who, confessed) = (each(Relative.all), each(Confessed.all))
+  game = game_where(who, confessed)
   var found = List<Text>()
   for reply in all_replies(who) {
-    if reply is :confesses and not has_confessed { continue }
+    if reply is :confesses and not game.has_confessed(who) { continue }
     speech =
       speech_of(who, every_wording((edit page) => replies.write(edit page, game, who, reply)))
     expect not speech.is_empty()
@@ -158,9 +167,9 @@ test "no reply gives away what its speaker can't know" {
 }
 
 test "nor does what two relatives say when one passes gossip to the other" {
-  (from, has_confessed) = (each(Relative.all), each(false, true))
+  (from, confessed) = (each(Relative.all), each(Confessed.all))
   to = from.neighbor()
-  game = game_where(to, has_confessed)
+  game = game_where(to, confessed)
   for matter in all_matters() {
     heard = Telling {
       teller: :player,
@@ -179,16 +188,16 @@ test "nor does what two relatives say when one passes gossip to the other" {
 }
 
 test "nor does what drifts down while they haul" {
-  (who, has_confessed) = (each(Relative.all), each(false, true))
-  var game = game_where(who, has_confessed)
-  turn = game.play(Remark { listener: who, act: :ask_story })
+  (who, confessed) = (each(Relative.all), each(Confessed.all))
+  var game = game_where(who, confessed)
+  turn = game.play(Remark { listener: who, act: :apologize })
   rows = every_wording((edit page) => chart.draw_turn(edit page, game, turn))
   speech = rows.filter(row => row.starts_with(who.called)).join(" ")
   expect speech.contains("\"") and leaks(speech, who, game, none) == []
 }
 
 test "a leak would be noticed" {
-  game = game_where(:ida, false)
+  game = game_where(:ida, :nobody)
   expect leaks("Cards? He was a horse!", :ida, game, none) == ["cards", "horse"]
   expect leaks("Cards? With two sevens?", :ida, game, :version(:bruno)) == ["sevens"]
   expect leaks("He was buying it back.", :ida, game, none) == ["buy* it back"]

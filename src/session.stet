@@ -88,6 +88,16 @@ fn Session.obey(edit self, command: Command) {
 fn Session.take_turn(edit self, remark: Remark?) {
   claim @is_over == (old @is_over or @is_won())
 
+  // The remark is played once, and whatever comes of it is written down.
+  claim Game.play.calls.size == 1 and Game.play(remark: remark) called
+  claim after Game.play(_, _) returned played {
+    street.write_papers(turn: played) called
+      and if played.reply is some((speaker, said)) {
+        replies.write(who: speaker, reply: said) called
+      }
+      and if played.relay is some(passed) { relays.write(relay: passed) called }
+  }
+
   turn = @game.play(remark)
   if turn.shaken_out is not none { @tilts += 1 }
   if turn.reply is some((who, reply)) { replies.write(edit @page, @game, who, reply) }

@@ -11,7 +11,7 @@ fn Session.say(edit self, typed: Str) -> Text { @respond(typed).join(" ").words(
 fn Session.haul_up(edit self) {
   for _ in 0..200 {
     if @game.piano.is_up() { return }
-    _ = @say("sorry, {@game.piano.lowest().called}")
+    @play_all([Move.apologize(@game.piano.lowest())])
   }
 
   panic("it never got there")
@@ -89,12 +89,23 @@ fn Move.typed(self) -> Text {
   }
 }
 
+fn is_printed(paper: Paper, lines: [Text]) -> Bool {
+  lines.any(line => line.starts_with("  * {paper.title.upper_ascii()}."))
+}
+
+// What spills out at the window isn't read aloud if its witness has already owned up.
+fn Session.has_no_use_for(self, paper: Paper) -> Bool {
+  @game.piano.is_up() and paper.witness is some(who) and @game.has_confessed(who)
+}
+
 // Plays the moves, apart from any that would leave the game, and checks every answer.
 fn Session.play_all(edit self, moves: [Move]) {
   for move in moves {
     is_leaving = remarks.read(move.typed(), Context { facing: :ida }) is :command(:quit | :finish)
     if @is_over or is_leaving { continue }
+    held = @game.lid.fallen.size
     lines = @respond(move.typed())
+    expect @game.lid.fallen[held..].all(paper => is_printed(paper, lines) or @has_no_use_for(paper))
     expect lines.any(line => not line.is_blank())
     expect lines.all(line => not line.has_controls())
     expect lines.all(
@@ -279,4 +290,11 @@ test "nobody takes a quotation up with themselves" {
   expect not session.say("wait").contains("IDA: Ida!")
   expect session.game.state(:ida) is :talking(_, _)
   expect session.toast().contains("Not a word of which was ever said.")
+}
+
+test "the papers that can be read again are the ones that have fallen" (seed: u64) {
+  var session = played(seed, [Move.quote_version(:ida, :bruno, :bruno)])
+  lines = session.respond("papers")
+  expect session.game.lid.fallen.size == 1
+  expect Paper.all.filter(paper => is_printed(paper, lines)) == session.game.lid.fallen
 }
