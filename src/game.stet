@@ -99,6 +99,13 @@ pub fn Game.has_said(self, who: Relative, matter: Matter) -> Bool {
   claim if matter is :secret(witness) { result == (witness == who and @confessed.has(who)) }
   claim if matter is :yarn(_) { not result }
 
+  // An opinion is theirs once they've given it, and its opposite never is.
+  claim if matter is :praise(whom) | :abuse(whom) {
+    result
+      == (@opinions_given.has((who, whom))
+        and opinions.is_fond(who, whom) == (matter is :praise(_)))
+  }
+
   match matter {
     :version(whose) => whose == who
     :denial(whose) => whose != who or @has_confessed(who)
@@ -194,6 +201,14 @@ pub fn Game.play(edit self, remark: Remark?) -> Turn {
   // An apology always gets its listener talking, whatever the sulk was about.
   claim if remark is some(said) and said.act is :apologize {
     result.states[Int(said.listener)] is :talking(_, _) and @state(said.listener) is :talking(_, _)
+  }
+
+  // So does a compliment that they haven't had before, unless they've been made a fool of.
+  claim if remark is some(said)
+      and said.act is :flatter(compliment)
+      and (old @state(said.listener)) is :sulking(grievance) {
+    (@state(said.listener) is :talking(_, _))
+      == (grievance is not :duped and not (old @compliments).has((said.listener, compliment)))
   }
 
   // Every tilt shakes out a paper, and the player keeps it.
@@ -356,6 +371,14 @@ fn Game.answer(edit self, who: Relative, act: Act) -> Reply {
 
   // What starts and ends a sulk, and what stirs them.
   claim if act is :apologize { @state(who) == moods.stirred(who, :steady) }
+  claim if act is :flatter(compliment) and (old @state(who)) is :sulking(grievance) {
+    if grievance is :duped or (old @compliments).has((who, compliment)) {
+      @state(who) == old @state(who)
+    } else {
+      @state(who) == moods.stirred(who, :proud)
+    }
+  }
+
   claim if (old @state(who)) is :sulking(_) {
     @state(who) == old @state(who)
       or (act is :apologize | :flatter(_) and @state(who) is :talking(_, _))
