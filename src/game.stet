@@ -153,6 +153,8 @@ spec fn was_told(who: Relative, reply: Reply, tellings: [Telling]) -> Bool {
 
 // Plays one turn, in which the player may say nothing.
 pub fn Game.play(edit self, remark: Remark?) -> Turn {
+  // --- Hauling ---
+
   // A rope only rises while its relative is talking.
   claim every at in 0..6 {
     result.states[at] is :talking(_, _) or @piano.heights[at] == old @piano.heights[at]
@@ -178,13 +180,7 @@ pub fn Game.play(edit self, remark: Remark?) -> Turn {
     }
   }
 
-  // A sulker stays tied off until the player apologizes to them or flatters them.
-  claim every who: Relative {
-    if (old @state(who)) is :sulking(_) {
-      (@state(who) == old @state(who) and @piano.height(who) == old @piano.height(who))
-        or (remark is some(said) and said.listener == who and said.act is :apologize | :flatter(_))
-    }
-  }
+  // --- Sulks ---
 
   // Nobody sulks without being insulted, left in silence, or caught passing on what wasn't said.
   claim every who: Relative {
@@ -195,6 +191,14 @@ pub fn Game.play(edit self, remark: Remark?) -> Turn {
         :duped =>
           result.relay is some(relay) and relay.heard.listener == who and relay.outcome is :denied
       }
+    }
+  }
+
+  // A sulker stays tied off until the player apologizes to them or flatters them.
+  claim every who: Relative {
+    if (old @state(who)) is :sulking(_) {
+      (@state(who) == old @state(who) and @piano.height(who) == old @piano.height(who))
+        or (remark is some(said) and said.listener == who and said.act is :apologize | :flatter(_))
     }
   }
 
@@ -211,6 +215,8 @@ pub fn Game.play(edit self, remark: Remark?) -> Turn {
       == (grievance is not :duped and not (old @compliments).has((said.listener, compliment)))
   }
 
+  // --- Papers ---
+
   // Every tilt shakes out a paper, and the player keeps it.
   claim (result.shaken_out is not none) == piano.is_tilt(old @piano, @piano)
   claim if result.shaken_out is some(paper) { @lid.fallen.has(paper) }
@@ -223,31 +229,6 @@ pub fn Game.play(edit self, remark: Remark?) -> Turn {
 
   claim @piano.is_up() or result.spilled.is_empty()
 
-  // Grandfather hears every fib, even one that's told to someone who won't listen, and only those.
-  claim if remark is some(said) and fibs.kind_of(said.act, old self) is some(kind) {
-    @fibs == old @fibs + [Fib { kind, listener: said.listener, quote: said.quote }]
-  } else {
-    @fibs == old @fibs
-  }
-
-  // A fair quotation stays fair, and is never denied, so the truth makes a fool of nobody.
-  claim every who: Relative {
-    every matter: Matter {
-      if (old self).has_said(who, matter) { @has_said(who, matter) }
-    }
-  }
-
-  claim if result.relay is some(relay) and relay.outcome is :denied {
-    relay.heard.rumor.source == :relative(relay.to)
-      and not @has_said(relay.to, relay.heard.rumor.matter)
-  }
-
-  // An opinion counts as given just when the player has heard it.
-  claim every given: (Relative, Relative) {
-    @opinions_given.has(given)
-      == ((old @opinions_given).has(given) or result.reply == (given.0, :opinion(given.1)))
-  }
-
   // Once the piano is up, the player holds evidence against all six, and showing it always works.
   claim if @piano.is_up() {
     every paper: Paper { paper.witness is none or @lid.fallen.has(paper) }
@@ -257,8 +238,7 @@ pub fn Game.play(edit self, remark: Remark?) -> Turn {
     (old @state(said.listener)) is :sulking(_) or @confessed.has(said.listener)
   }
 
-  // Nothing that's been found out is ever lost.
-  claim every who in old @confessed { @confessed.has(who) }
+  // --- Confessions ---
 
   // Only the listener can own up, and they do just when they're cornered and not sulking.
   claim if remark is some(said)
@@ -272,8 +252,10 @@ pub fn Game.play(edit self, remark: Remark?) -> Turn {
 
   claim result.relay?.outcome is not some(:whispered(:confesses))
 
-  // Every remark is answered, and by its listener.
-  claim result.reply?.0 == remark?.listener
+  // Nothing that's been found out is ever lost.
+  claim every who in old @confessed { @confessed.has(who) }
+
+  // --- Memory ---
 
   // A turn adds what the player said and what one relative passed on, and nothing is forgotten.
   claim @grapevine.tellings
@@ -309,6 +291,38 @@ pub fn Game.play(edit self, remark: Remark?) -> Turn {
       and recalled == (old @grapevine.tellings).filter(told => told.listener == said.listener)
   }
 
+  // --- Fibs ---
+
+  // Grandfather hears every fib, even one that's told to someone who won't listen, and only those.
+  claim if remark is some(said) and fibs.kind_of(said.act, old self) is some(kind) {
+    @fibs == old @fibs + [Fib { kind, listener: said.listener, quote: said.quote }]
+  } else {
+    @fibs == old @fibs
+  }
+
+  // A fair quotation stays fair, and is never denied, so the truth makes a fool of nobody.
+  claim every who: Relative {
+    every matter: Matter {
+      if (old self).has_said(who, matter) { @has_said(who, matter) }
+    }
+  }
+
+  claim if result.relay is some(relay) and relay.outcome is :denied {
+    relay.heard.rumor.source == :relative(relay.to)
+      and not @has_said(relay.to, relay.heard.rumor.matter)
+  }
+
+  // An opinion counts as given just when the player has heard it.
+  claim every given: (Relative, Relative) {
+    @opinions_given.has(given)
+      == ((old @opinions_given).has(given) or result.reply == (given.0, :opinion(given.1)))
+  }
+
+  // --- Answers ---
+
+  // Every remark is answered, and by its listener.
+  claim result.reply?.0 == remark?.listener
+
   // A remark that nobody understands is misheard. It's no fib, and its listener learns nothing,
   // gives nothing away and starts no sulk.
   claim if remark is some(said) and said.act is :mumble(_) {
@@ -320,6 +334,8 @@ pub fn Game.play(edit self, remark: Remark?) -> Turn {
       and (@state(said.listener) is not :sulking(_)
         or @state(said.listener) == old @state(said.listener))
   }
+
+  // --- The turn itself ---
 
   before = @piano
   var reply: (Relative, Reply)? = none
@@ -343,6 +359,8 @@ pub fn Game.play(edit self, remark: Remark?) -> Turn {
   Turn { reply, relay, states, before, shaken_out, spilled }
 }
 
+// Its claims, and those of `Game.relay`, sum up what the proof of `Game.play` needs. That proof is
+// many times slower if it has to open them.
 fn Game.answer(edit self, who: Relative, act: Act) -> Reply {
   // Nobody recalls anything that wasn't told to them.
   claim if result is :recalls(tellings) {
