@@ -37,21 +37,26 @@
   One that sounds as if it did gets some of their story. "What a nice hat" isn't a question.
 - Each compliment, and each piece of news, stirs a relative only once.
 - A tilt is a turn in which the piano leans a grade further (level, tilted, steep), or in which
-  another corner becomes the highest while it's out of level. The gallery tickets never run out.
+  another corner becomes the highest while it's out of level. Of corners that share the highest
+  place, the first in rope order counts as holding it. The gallery tickets never run out.
 - A relative owns up when shown their paper, told the chapter before their own, or faced with a
-  right guess at their secret. A stock phrase that says nothing of Grandfather or the piano is no
-  guess: "you were right all along" flatters, and "hold your horses" hushes.
+  right guess at their secret. For Zelda, whose chapter is the first, the one before is the last.
+  A stock phrase that says nothing of Grandfather or the piano is no guess: "you were right all
+  along" flatters, and "hold your horses" hushes.
 - To "tell" someone that another of the six is or did something, quoting nobody, is a tall tale,
   remembered and passed on in the player's words, unless it's praise, abuse or a chapter. Something
   from that relative's own story passes on their version.
 - Words that would make a tall tale by themselves still do beside a word of a version. Put in a
   relative's mouth they're a misquotation, unless that relative really says them.
 - One piece of gossip moves each turn. A quotation travels until it reaches the person quoted, and
-  other news goes one rope further. The true chapters are never passed on.
+  other news goes one rope further. A quotation that's told straight to that person goes nowhere.
+  The true chapters are never passed on.
 - Fibs rank from flattery, through white lies, tall tales, misquotation and slander, to putting words
   in Grandfather's mouth. Of equals, he quotes the first. An opinion is a fib to quote until its
   owner has given it, and a wrong version is honest to repeat until its teller has owned up. After
   that it's still heard as that version, and quoting it as theirs is still honest.
+- A fib is quoted with its figures and punctuation, but without a leading "tell Ida that". Runs of
+  spaces and control characters become one space.
 - The toast begins by itself once the piano is up and all six have owned up. It tells the whole
   history even if the player hasn't found it.
 - The end of the input is the same as `quit`. The `> ` prompt only appears on a terminal.

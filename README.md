@@ -43,30 +43,54 @@ The family goes by keywords and a few simple rules.
   story` and `what Bruno said` mean the new one.
 
 ## What's proved
-These hold for every state of the game, once a line has been read as a remark.
-- A rope never slips, and only rises while its relative is talking. No rope gets more than 14
-  notches above another, and the lowest never jams.
-- An apology mends any sulk, and gets that relative talking.
-- Whenever the piano goes out of level, or tilts in any other way that the game counts, a paper
-  falls and you keep it.
-- When the piano is up, you hold all six pieces of evidence. Showing one to its witness gets their
-  confession unless they're sulking, and no confession is lost.
-- Asked what they've heard, a relative only recalls what was told to them. They only pass on what
-  they were told earlier, and are recorded as its teller.
-- A misheard remark starts no sulk and no rumor.
-- Every remark that's judged a fib is recorded, and nothing else is. Only flattery and gossip can be
-  fibs. The worst is picked from that record, and none there ranks above it.
-- A line that's taken for a question, and has no form of "you" or "your", is never read as an
-  insult, flattery or gossip, so it's never a fib. Spotting the question, and the "you", is only
-  tested.
+These hold for every state of the game, once a line has been read as a remark. Most are claims on
+`Game.play` in src/game.stet. Each stops short of the printed words, which are only tested.
+- **Hauling.** A rope never slips, and only rises while its relative is talking. It then rises at
+  the pace of their mood, unless it jams or arrives: indignant is faster than proud, proud than
+  steady, and steady than wistful. No rope gets more than 14 notches above another, and the lowest
+  never jams. Unless they're sulking, news of a rival's version from you makes someone indignant,
+  and the old days make them wistful.
+- **Sulks.** One only starts from an insult, from being left silent, or from passing on a quotation
+  that's denied. A sulker's rope stays put until it's mended. An apology mends any sulk, a new
+  compliment mends any but the last kind, and nothing else does.
+- **Papers.** A paper falls at every tilt, and at no other time until the piano is up, when you
+  hold all six pieces of evidence. Leaning a grade further is a tilt, and so is the highest corner
+  being overtaken while it's out of level. You keep every paper, and can only show one that you
+  hold.
+- **Confessions.** Someone owns up just when you show them their paper, guess their chapter, or tell
+  them the chapter before it, and they aren't sulking. Nobody owns up twice, and no confession is
+  lost.
+- **The game can always be won.** Apologizing to whoever is lowest, and then apologizing to each
+  witness and showing them their paper, gets the piano up and all six confessions, with no panic in
+  the rules (src/way_up.stet). The game doesn't end sooner unless you quit or bring the piano in.
+- **Memory.** A turn adds only what you said to its listener, and what one relative passed on to
+  another, each with its teller. Nothing is forgotten, and a sulker takes nothing in. A relative
+  only passes on, recalls or reacts to what they were told, and recalls all of it when asked what
+  they've heard. Nobody passes on a true chapter, or hears anything from themselves.
+- **Fibs.** Only flattery and gossip can be fibs, and each counts as the kind that NOTES.md gives.
+  Every fib is recorded, and nothing else is. The toast is handed the worst, and of equals the
+  first. A quotation that's fair stays fair, and is never denied.
+- **Mishearing.** A misheard remark is no fib, starts no rumor, and gets neither a confession nor a
+  sulk from its listener. It still takes a turn, in which others may gossip or run out of patience.
+- **Questions.** A line that's taken for a question, and has no form of "you" or "your", is never
+  read as an insult, flattery or gossip, so it's never a fib. Spotting the question, and the "you",
+  is only tested.
+- Each turn's reply, gossip and fallen paper are handed to the code that words them.
 
 ## What's only tested
 - Reading your words: whom a line is for, and what it means. The family goes by keywords, so it can
-  misunderstand an unusual sentence.
+  misunderstand an unusual sentence. That includes the twelve lines that the winning plan needs,
+  which are tried in generated states.
 - That a version or a chapter, in the words that relatives recall it in, is heard as that same one,
   whoever is quoted and whoever has owned up.
-- How fast each mood hauls, which further lurches count as tilts, and which remarks are fibs and how
-  they rank.
-- That following `hint` from wherever you are gets the piano up with the whole history.
-- All that's printed, including that the toast quotes the worst fib as you typed it, and that
-  nobody's own story gives away a rival's. The rest of the script was only read for such leaks.
+- That following `hint` wins too, after generated games and from generated states.
+- How long each mood lasts, which mood other remarks bring on, and that gossip does move along and
+  where it stops.
+- All that's printed: that every line gets an answer, that each paper is read out, that memories
+  name their teller, and that the toast quotes your fib as you typed it.
+- That nobody's lines give away what they can't know. Every reply, exchange of gossip and snatch of
+  patter is searched for the keywords and details of the others' stories, and for their own chapter
+  until they've owned up (src/leaks.tests). A leak in other words would get past that.
+
+No rule rests on a check at run time. Reading a line and printing aren't proved free of panics, and
+are tried on generated and damaged input, and on lines of a megabyte.
