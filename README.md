@@ -67,7 +67,7 @@ These hold for every state of the game, once a line has been read as a remark. M
   another, each with its teller. Nothing is forgotten, and a sulker takes nothing in. A relative
   only passes on, recalls or reacts to what they were told, and recalls all of it when asked what
   they've heard. Nobody passes on a true chapter, or hears anything from themselves.
-- **Fibs.** Only flattery and gossip can be fibs, and each counts as the kind that NOTES.md gives.
+- **Fibs.** Only flattery and gossip can be fibs, and they rank in the order that NOTES.md gives.
   Every fib is recorded, and nothing else is. The toast is handed the worst, and of equals the
   first. A quotation that's fair stays fair, and is never denied.
 - **Mishearing.** A misheard remark is no fib, starts no rumor, and gets neither a confession nor a
