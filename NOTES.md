@@ -1,18 +1,5 @@
 # Notes
 
-## Open questions
-- The spec doesn't say what happens if the piano arrives before the history is pieced together.
-  Since it "can always be pieced together", the piano waits at the window until the player says to
-  bring it in.
-- The spec names no way to lose, so there is none: a rope that gets too far ahead jams, and the
-  piano never falls.
-- "Bruno was under the table" passes on his version, but the ticket doesn't say in whose name. It's
-  heard as "Bruno says it was won at cards", so that a true detail stays honest after he owns up.
-  "Bruno won it at cards" states the version itself, and is heard in nobody's name.
-- The ticket keeps a whopper beside a version, and doesn't mention one beside a chapter. In a
-  quotation it's kept too. With nobody quoted the guess stands, so "was he a circus horse?" still
-  gets a confession.
-
 ## What must always hold
 1. A relative's rope only rises while they're talking. An indignant one shoots up, a wistful one
    slows down, and a sulking one doesn't move.
@@ -29,6 +16,7 @@
 ## Other rules
 - The history is the same in every game. The seed sets who runs out of breath first, and the order
   in which the evidence falls.
+- There's no way to lose: a rope that gets too far ahead jams, and the piano never falls.
 - A line that names no listener goes to whoever was last spoken to, and at first to Ida.
 - A relative sulks when insulted, when left silent for too long before their rope is up, or on
   finding that they've believed a fib. A new compliment mends the first two, and only an apology
@@ -45,9 +33,13 @@
   along" flatters, and "hold your horses" hushes.
 - To "tell" someone that another of the six is or did something, quoting nobody, is a tall tale,
   remembered and passed on in the player's words, unless it's praise, abuse or a chapter. Something
-  from that relative's own story passes on their version.
+  from that relative's own story passes on their version, in their name: "Bruno was under the table"
+  is heard as "Bruno says it was won at cards", so that a true detail stays honest after he owns up.
+  "Bruno won it at cards" states the version itself, and is heard in nobody's name.
 - Words that would make a tall tale by themselves still do beside a word of a version. Put in a
-  relative's mouth they're a misquotation, unless that relative really says them.
+  relative's mouth they're a misquotation, unless that relative really says them. Beside a chapter
+  they're kept only in a quotation. With nobody quoted the guess stands, so "was he a circus horse?"
+  gets a confession.
 - One piece of gossip moves each turn. A quotation travels until it reaches the person quoted, and
   other news goes one rope further. A quotation that's told straight to that person goes nowhere.
   The true chapters are never passed on.
@@ -57,6 +49,7 @@
   that it's still heard as that version, and quoting it as theirs is still honest.
 - A fib is quoted with its figures and punctuation, but without a leading "tell Ida that". Runs of
   spaces and control characters become one space.
-- The toast begins by itself once the piano is up and all six have owned up. It tells the whole
+- The toast begins by itself once the piano is up and all six have owned up. If the piano arrives
+  first, it waits at the window until the player says to bring it in. The toast tells the whole
   history even if the player hasn't found it.
 - The end of the input is the same as `quit`. The `> ` prompt only appears on a terminal.
