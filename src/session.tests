@@ -1,6 +1,7 @@
 import unicode
 import ./history
 import ./moods { Mood }
+import ./opinions
 import ./papers { Paper }
 import ./stories
 
@@ -249,6 +250,65 @@ test "gossip about a relative is a tall tale, in the player's words" {
   expect session.say("what have you heard?").starts_with("IDA: You told me that \"{tale}\". Ida |")
   expect session.say("wait").contains("whispers that \"{tale}\".")
   expect session.toast().contains("\"{tale}\" You knew better")
+}
+
+test "a tale about Grandfather is remembered, passed on and quoted, in the player's words" {
+  tale = "Grandfather found it in a ditch"
+  var session = after(["tell Ida that {tale}"]), whispering = after(["tell Ida that {tale}"])
+  expect session.game.piano.height(:ida) == Mood.indignant.pull
+  expect session.say("what have you heard?").starts_with("IDA: You told me that \"{tale}\". Ida |")
+  expect session.toast().contains("\"{tale}\" You knew better")
+
+  expect whispering.say("wait").contains("Ida leans over to Bruno and whispers that \"{tale}\".")
+  expect whispering.say("Bruno, what have you heard?").contains("Ida told me that \"{tale}\".")
+}
+
+test "he can go by another name, or by \"he\" to a woman, and nobody ties off" {
+  (who, tale) = each(
+    (Relative.bruno, "Grandfather inherited it from a duke"),
+    (Relative.greta, "Grandpa was a lion tamer"),
+    (Relative.ida, "her father found it in a ditch"),
+    (Relative.zelda, "her brother was in prison"),
+    (Relative.ida, "he traded a cow for it"),
+    (Relative.greta, "he was in prison"),
+  )
+
+  var session = after(["tell {who.called} that {tale}"])
+  expect session.game.state(who) is :talking(_, _)
+  expect session.say("what have you heard?").contains("You told me that \"{tale}\".")
+  expect session.toast().contains("\"{tale}\" You knew better")
+}
+
+expect after(["tell Otto that he is magnificent"]).game.state(:otto) is :talking(:proud, _)
+expect after(["tell Bruno that he is a fool"]).game.state(:bruno) == :sulking(:insulted)
+expect after(["tell Felix that Grandfather was a horse"]).game.confessed == [:felix]
+
+test "a version that names Grandfather, or its denial, is no fib" {
+  (deed, recalled) =
+    each(("stole it", "he stole it"), ("didn't steal it", "it isn't true that he stole it"))
+  var session = after(["tell Ida that Grandfather {deed}"])
+  expect session.say("what have you heard?").contains("You told me that {recalled}.")
+  expect session.toast().contains("you never told one")
+}
+
+test "praise of Grandfather, the game's own words and a question get an opinion of him" {
+  line = each(
+    "tell Ida that Grandfather is wonderful",
+    "tell Ida that Grandfather is ninety today",
+    "tell Ida that Grandfather went to the Opera on Thursdays",
+    "Ida, did Grandfather find it in a ditch?",
+  )
+
+  var session = Session.new(3)
+  expect session.say(line).contains(opinions.of_grandfather(:ida))
+  expect session.toast().contains("you never told one")
+}
+
+test "words in Grandfather's mouth are worse than a tale about him" {
+  quotation = "Grandfather says he was a lion tamer"
+  var session =
+    after(["tell Ida that Grandfather found it in a ditch", "tell Felix that {quotation}"])
+  expect session.toast().contains("\"{quotation}\" Did I, now?")
 }
 
 test "gossip from a relative's own story or chapter is no fib" {
