@@ -1,5 +1,6 @@
 // What the family takes a line to have said, over whole families of lines.
-import ./game { Act }
+import ./game { Act, Remark }
+import ./papers { Paper }
 import ./remarks { Context }
 
 fn act(typed: Str, confessed: List<Relative> = []) -> Act {
@@ -230,3 +231,126 @@ expect matter("Ida, Bruno says he lost it to a queen", [:bruno]) == :secret(:bru
 expect matter("Ida, Bruno says he lost it to a queen") == :yarn("he lost it to a queen")
 expect matter("Felix, was he a circus horse?") == :secret(:felix)
 expect matter("Ida, Bruno says you're a handsome devil") == :praise(:ida)
+
+// --- Tales about Grandfather ---
+
+fn names_for_grandfather(listener: Relative) -> List<Str> {
+  names: List<Str> = [
+    "Grandfather",
+    "Grandpa Ludo",
+    "grandad",
+    "granddad",
+    "Gramps",
+    "dear old Papa",
+    "your dad",
+    "my grandfather",
+    "Bruno's father",
+  ]
+
+  match listener {
+    :ida => names + ["he", "her father"]
+    :greta => names + ["he"]
+    :zelda => names + ["he", "her brother"]
+    :bruno | :felix | :otto => names
+  }
+}
+
+test "whatever Grandfather is said to be or to have done is told in those words" {
+  listener = each(Relative.all)
+  deed =
+    each("is a plumber", "found it in a ditch", "cooked, and ate, 1,000 wombats!", "hates Greta")
+  for name in names_for_grandfather(listener) {
+    for telling in ["tell {listener.called} that", "please tell {listener.called}"] {
+      expect act("{telling} {name} {deed}") == as_told("{name} {deed}")
+    }
+  }
+}
+
+// The words that mean something else to the game, and that don't excuse a tale.
+const distractions: List<Vocabulary> = [
+  vocabulary.story,
+  vocabulary.abuse,
+  vocabulary.hushing,
+  vocabulary.old_days,
+  vocabulary.orders,
+  vocabulary.pressing,
+  vocabulary.papers,
+  vocabulary.asking_for_news,
+  vocabulary.tall_tales,
+  vocabulary.not_opinions,
+  "laundry, doctor, Otto, Great Aunt Zelda, you",
+]
+
+fn phrases_in(phrases: Vocabulary) -> List<Str> {
+  phrases.split(',').map(phrase => phrase.trim().trim_suffix("*"))
+}
+
+test "no other keyword turns a tale about him into something else" {
+  name = each("Grandfather", "he")
+  papers: List<Paper> = if each(false, true) { Paper.all } else { [] }
+  for phrase in phrases_in(each(distractions)) {
+    told = "{name} juggled purple Peruvian wombats, {phrase}"
+    expect remarks.read("tell Ida that {told}", Context { facing: :otto, papers })
+      == :remark(Remark { listener: :ida, act: as_told(told), quote: told })
+  }
+}
+
+test "a version, a denial, a chapter or an apology is still that, beside a tale" {
+  whose = each(Relative.all)
+  telling = "tell Ida that {each("Grandfather", "he")} juggled purple Peruvian wombats,"
+  expect matter("{telling} {stories.gist(whose)}") == :version(whose)
+  expect matter("{telling} and never stole it") == :denial(:greta)
+  expect matter("{telling} {history.gist(whose)}") == :secret(whose)
+  expect matter("{telling} no way") == :denial(:ida)
+  expect act("{telling} sorry") == :apologize
+}
+
+test "a word of praise keeps a line from being a tale about him" {
+  line = "tell Ida that {each("Grandfather", "he")} juggled purple Peruvian wombats,"
+  for phrase in phrases_in(vocabulary.praise) {
+    expect (phrase, matter("{line} {phrase}")) is not (_, some(:yarn(_)))
+  }
+}
+
+test "an apostrophe can stand for \"is\" or \"has\"" {
+  told = each(
+    "he's from Peru",
+    "he'd swallowed a wombat",
+    "Grandfather's a plumber",
+    "Grandpa's wearing a wig",
+    "Grandfather's bald",
+  )
+
+  expect act("tell Ida that {told}") == as_told(told)
+}
+
+// Otto takes it to be meant for him, since he's the only one named.
+expect act("tell her that Grandfather pushed Otto in a ditch")
+  == as_told("Grandfather pushed Otto in a ditch")
+
+expect act("tell Ida that he saw a walrus") == as_told("he saw a walrus")
+
+// A gallery ticket only says so of the front half.
+expect act("tell Ida that he was drunk") == as_told("he was drunk")
+
+test "what doesn't tell of his doings, or quotes somebody, is no tale in the player's name" {
+  line = each(
+    "tell Ida that Grandfather",
+    "tell Ida that he did",
+    "tell Ida about Grandfather's wombat",
+    "tell Ida Grandfather's secret",
+    "tell Ida that Grandfather's piano is wobbling dangerously",
+    "tell Ida that Grandfather juggled wombats?",
+    "ask Ida if Grandfather juggled wombats",
+    "Ida, Grandfather juggled wombats",
+    "tell Bruno that he juggled wombats",
+    "tell Felix that he juggled wombats",
+    "tell Otto that he juggled wombats",
+    "tell Greta that her brother juggled wombats",
+    "tell Ida that Grandfather says he juggled wombats",
+    "tell Ida that he always says he juggled wombats",
+    "tell Ida that Grandfather juggled wombats, according to Bruno",
+  )
+
+  expect act(line) is not :tell(Rumor { source: :nobody, .. })
+}

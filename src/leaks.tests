@@ -67,9 +67,9 @@ fn speech_of(who: Relative, lines: [Text]) -> Text {
 }
 
 // Who has owned up. What the others have admitted to the player hasn't reached the speaker.
-type Confessed = nobody | speaker | the_others | everyone
+pub type Confessed = nobody | speaker | the_others | everyone
 
-fn game_where(who: Relative, confessed: Confessed) -> Game {
+pub fn game_where(who: Relative, confessed: Confessed) -> Game {
   var game = Game.new(1)
   for witness in Relative.all {
     is_owning_up = confessed == :everyone
@@ -97,7 +97,7 @@ fn told(listener: Relative, matter: Matter) -> Telling {
   Telling { teller: :player, listener, rumor: Rumor { source: :nobody, matter } }
 }
 
-fn all_replies(who: Relative) -> List<Reply> {
+pub fn all_replies(who: Relative) -> List<Reply> {
   plain: List<Reply> = [
     :story,
     :misheard("wibble"),
@@ -143,7 +143,7 @@ fn paper_in(reply: Reply) -> Text {
 }
 
 // Repeats some writing until each of its choices has had a turn.
-fn every_wording(write: fn(edit Page)) -> List<Text> {
+pub fn every_wording(write: fn(edit Page)) -> List<Text> {
   var page = Page.new()
   for _ in 0..12 { write(edit page) }
   page.turn_over()

@@ -1,0 +1,83 @@
+// Repeating what the game says of Grandfather is no fib. The words come from the printed page.
+import ./family { Relative }
+import ./fibs
+import ./game { Game }
+import ./history
+import ./leaks { all_replies, every_wording, game_where }
+import ./opinions
+import ./paper_texts
+import ./papers { Paper }
+import ./remarks { Context }
+import ./replies
+import ./stories
+import ./street
+import ./toast
+import ./vocabulary
+import ./words { Word }
+
+// Each sentence once.
+fn sentences(lines: [Text]) -> List<List<Word>> {
+  printed = lines.map(line => if line.is_empty() { "." } else { line }).join(" ")
+  Set.of(printed.split_in(ascii_set(".!?/")).map(sentence => "{sentence}"))
+    .map(sentence => words.split(sentence))
+}
+
+// A whopper, a quotation or flattery is a fib by a rule of its own.
+fn expect_no_fib(deed: [Word]) {
+  if words.has(deed, "{vocabulary.tall_tales}, {vocabulary.saying}, {vocabulary.praise}") { return }
+  line = "tell Ida that Grandfather {words.as_typed(deed)}"
+  :remark(remark) = remarks.read(line, Context { facing: :ida }) else return
+  expect (line, fibs.kind_of(remark.act, Game.new(1))) is (_, none)
+}
+
+// Repeats all that follows each mention of him, and also just its first clause.
+fn repeat_what_he_did(lines: [Text], names: Str = "he, hes, grandfather, father, papa, ludo") {
+  for sentence in sentences(lines) {
+    for at, word in sentence {
+      if not word.is_in(names) { continue }
+      deed = sentence[at + 1..]
+      expect_no_fib(deed)
+      if deed.find_where(later => later.ends_clause) is some(end) { expect_no_fib(deed[..end + 1]) }
+    }
+  }
+}
+
+test "no sentence of a story, a confession or an opinion of him is a fib" {
+  who = each(Relative.all)
+  for sentence in sentences([
+    stories.script(who),
+    history.confession(who),
+    history.amended_verses(who).join(" "),
+    history.amended_patter(who),
+    opinions.of_grandfather(who),
+  ]) {
+    expect_no_fib(sentence)
+  }
+}
+
+test "nor is one of the opening, or of a paper" {
+  for sentence in sentences([street.opening]) { expect_no_fib(sentence) }
+
+  paper = each(Paper.all)
+  for sentence in sentences(every_wording((edit page) => paper_texts.write(edit page, paper))) {
+    expect_no_fib(sentence)
+  }
+}
+
+test "nor is what any reply says that he did" {
+  who = each(Relative.all)
+  game = game_where(who, :nobody)
+
+  // In their opinions of each other, "he" is somebody else.
+  for reply in all_replies(who).filter(reply => reply is not :opinion(_)) {
+    repeat_what_he_did(every_wording((edit page) => replies.write(edit page, game, who, reply)))
+  }
+}
+
+test "nor is what the street or his toast says that he did" {
+  repeat_what_he_did([street.not_until_the_toast])
+  repeat_what_he_did(
+    every_wording((edit page) => toast.write(edit page, Game.new(1), 0)),
+    "i, he, grandfather",
+  )
+}
