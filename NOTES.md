@@ -1,5 +1,14 @@
 # Notes
 
+## Open questions
+- The ticket spares a line whose words are "mostly from what the game itself says of him", and
+  doesn't say whether they must all come from one place. They're pooled, since a false charge of
+  fibbing seemed worse than a missed tale. So "Grandfather is ninety and romantic" is no fib, but
+  nor is "Grandfather married a nurse".
+- Its list of those places leaves out the retorts ("He once walked four miles to return a pencil!")
+  and the history in the toast, but repeating the game's words must never become a fib. So a line is
+  also spared if most of its words, and at least two, are from one of those.
+
 ## What must always hold
 1. A relative's rope only rises while they're talking. An indignant one shoots up, a wistful one
    slows down, and a sulking one doesn't move.
@@ -12,6 +21,9 @@
 8. A version or a chapter, told in the game's own words, is remembered as that same one, whoever is
    quoted and whoever has owned up.
 9. A question that doesn't speak of its listener never offends them, and is never quoted as my fib.
+10. A tall tale about Grandfather is remembered in my words, with its teller, and never offends its
+    listener.
+11. Repeating the game's own words about Grandfather never makes a tale about him.
 
 ## Other rules
 - The history is the same in every game. The seed sets who runs out of breath first, and the order
@@ -36,6 +48,11 @@
   from that relative's own story passes on their version, in their name: "Bruno was under the table"
   is heard as "Bruno says it was won at cards", so that a true detail stays honest after he owns up.
   "Bruno won it at cards" states the version itself, and is heard in nobody's name.
+- To "tell" someone that Grandfather is or did something, quoting nobody, is a tall tale too. That
+  goes for any name that they know him by, and for "he" to Ida, Greta or Zelda. It isn't one if it's
+  a version, its denial, a chapter, an apology or a question, or has a word of praise in it. Nor is
+  it if its words are mostly from the opening, the stories, the opinions of him, the confessions and
+  the papers.
 - Words that would make a tall tale by themselves still do beside a word of a version. Put in a
   relative's mouth they're a misquotation, unless that relative really says them. Beside a chapter
   they're kept only in a quotation. With nobody quoted the guess stands, so "was he a circus horse?"

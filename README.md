@@ -37,6 +37,15 @@ The family goes by keywords and a few simple rules.
   opinion, even in `Bruno ate her best hat`, and a word of that relative's secret makes it the secret.
   It's from their own story if most of its words are, or if it pairs a keyword of their version
   with "it" or a verb such as "watched". A looser paraphrase is a tall tale.
+- **A tale about Grandfather** has to begin like `tell Ida that Grandfather ...`, with any of his
+  names, or with `he` to Ida, Greta or Zelda. `Ida, Grandfather was a plumber`, `tell Ida that last
+  year he ...` and `tell Ida that Grandfather's dog ...` are heard by their keywords, and so is `he`
+  to a man. A word of a version, a chapter or an apology makes it that instead, as in `he won a
+  cup`, and a verb such as `says` or `called` makes it a quotation. With a word of praise it's no
+  tale, so `tell Ida that he was a great fool` still offends her.
+- **The game's own words** about him are no tale, if they're more than half of the line, leaving out
+  small words. They're matched by spelling, in any order. So `Grandfather married a nurse` is
+  dropped, since the stories have both words, and a loose paraphrase of the truth is a tall tale.
 - **A whopper** beside a real version is spotted by a list of words, such as pirates, duels and the
   Pope. `Bruno says he won it from a walrus` still passes as his version.
 - **Once someone has owned up,** a quotation that fits both their accounts is the old one. `Bruno's
@@ -83,6 +92,8 @@ These hold for every state of the game, once a line has been read as a remark. M
   which are tried in generated states.
 - That a version or a chapter, in the words that relatives recall it in, is heard as that same one,
   whoever is quoted and whoever has owned up.
+- That a tale about Grandfather is heard as one, in your words, and that repeating what the game
+  says of him isn't (src/repeating.tests).
 - That following `hint` wins too, after generated games and from generated states.
 - How long each mood lasts, which mood other remarks bring on, and that gossip does move along and
   where it stops.

@@ -2,6 +2,7 @@
 import ./family { Relative }
 import ./gossip { Matter, Rumor, Source }
 import ./history
+import ./lore
 import ./people
 import ./stories
 import ./vocabulary
@@ -66,6 +67,26 @@ pub fn about_a_relative(told: [Word], listener: Relative, confessed: [Relative])
     none if own is some(matter) => Rumor { source: :relative(whom), matter }
     else => Rumor { source: :nobody, matter: yarn(told) }
   }
+}
+
+// Reads "Grandfather found it in a ditch" as a tall tale. Returns none if it isn't about him, or if
+// it quotes somebody, has praise in it or repeats what the game says of him.
+pub fn about_grandfather(told: [Word], listener: Relative) -> Rumor? {
+  deed = try people.after_grandfather(told, listener)
+  if not is_deed(deed, listener) or lore.has_most_of(content_of(deed)) or has_praise(deed) {
+    return none
+  }
+
+  // `attribution` needs a name, so it misses "he says". "He saw a walrus" is only something he did.
+  verb = words.skip(deed, vocabulary.before_verbs)
+  is_his_word = words.is_at(verb, 0, vocabulary.saying) and not words.is_at(verb, 0, "saw")
+  if is_his_word or attribution(told, listener) is not none { return none }
+  Rumor { source: :nobody, matter: yarn(told) }
+}
+
+// Unlike `tone_of`, this finds praise that's negated, or beside abuse.
+fn has_praise(said: [Word]) -> Bool {
+  words.has(words.blank_out(said, "{vocabulary.not_opinions}, great aunt"), vocabulary.praise)
 }
 
 // Whether the words after a name say something of that relative. They don't in "Bruno's story" or

@@ -281,14 +281,15 @@ const distractions: List<Vocabulary> = [
   "laundry, doctor, Otto, Great Aunt Zelda, you",
 ]
 
-fn phrases_in(phrases: Vocabulary) -> List<Str> {
-  phrases.split(',').map(phrase => phrase.trim().trim_suffix("*"))
+fn phrases_in(phrases: Vocabulary) -> List<Text> {
+  phrases.split(',').map(phrase => phrase.trim().replace(" * ", " your ").replace("*", ""))
 }
 
 test "no other keyword turns a tale about him into something else" {
   name = each("Grandfather", "he")
   papers: List<Paper> = if each(false, true) { Paper.all } else { [] }
   for phrase in phrases_in(each(distractions)) {
+    if phrase == "who won" { continue }  // That's Bruno's version.
     told = "{name} juggled purple Peruvian wombats, {phrase}"
     expect remarks.read("tell Ida that {told}", Context { facing: :otto, papers })
       == :remark(Remark { listener: :ida, act: as_told(told), quote: told })
@@ -327,6 +328,16 @@ test "an apostrophe can stand for \"is\" or \"has\"" {
 // Otto takes it to be meant for him, since he's the only one named.
 expect act("tell her that Grandfather pushed Otto in a ditch")
   == as_told("Grandfather pushed Otto in a ditch")
+
+test "a few of the game's words don't make a tale its own" {
+  deed = each("carried it over the Alps", "once kept a tiger", "cheated", "is deaf", "is a windbag")
+  expect act("tell Ida that he {deed}") == as_told("he {deed}")
+}
+
+test "most of them do, from any of its accounts or from one passing remark" {
+  deed = each("is ninety and romantic", "has straw in his wig and collar", "never cheated")
+  expect act("tell Ida that Grandfather {deed}") == :ask_about_grandfather
+}
 
 expect act("tell Ida that he saw a walrus") == as_told("he saw a walrus")
 

@@ -50,6 +50,12 @@ const pencilled: List<Str> = [
   "\"Left knee needs a patch. Can hardly offer.\"",
 ]
 
+// All that a paper may say when it's read out.
+pub fn script(paper: Paper) -> Text {
+  notes = if paper is :gallery { pencilled.join(" ") } else { "" }
+  "{paper.title} {writing(paper)} {notes}"
+}
+
 const falls: List<Str> = [
   "The piano lurches, with a noise like a cow sitting on a harp, and something slips out of the lid.",
   "The piano swings. The lid claps, and a paper comes seesawing down.",

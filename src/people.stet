@@ -59,11 +59,46 @@ pub fn Address.told(self) -> [Word]? {
   if words.is_at(rest, 0, "her, him") { words.skip(rest[1..], "that") } else { none }
 }
 
+// The same, but from the whole line if the listener's name was taken out of what's told, as it is
+// in "tell her that he pushed Otto in".
+pub fn Address.told_in_full(self, line: [Word]) -> [Word]? {
+  told = try @told()
+  start = @body.size - told.size
+  if @name_at is some(at) and at > start { line[start..] } else { told }
+}
+
 // The relative whom the words begin with, as in "her brother", and the words from their name on.
 // That leaves out the title, since the "Great" of "Great Aunt Zelda" isn't praise.
 pub fn subject(said: [Word], listener: Relative) -> (Relative, [Word])? {
   from_name = words.skip(words.skip(said, "that, her, his, your"), titles)
   (try meant_by(try from_name.first(), listener), from_name)
+}
+
+// The words after Grandfather's name, if they begin with it and it's he that they speak of. To a
+// man, "he" may mean himself.
+pub fn after_grandfather(said: [Word], listener: Relative) -> [Word]? {
+  from said
+
+  if words.is_at(said, 0, "he, hes, hed") {
+    return if listener is :ida | :greta | :zelda { said[1..] } else { none }
+  }
+
+  start = try said.find_where(word => {
+    not word.is_in("that, her, his, your, my, our, {titles}")
+      and not (word.is_possessive and named(word) is not none)
+  })
+
+  end = start + try said[start..].find_where(word => not is_grandfather(word, listener))
+  if end == start or (said[end - 1].is_possessive and not follows_is(said[end..])) { return none }
+  said[end..]
+}
+
+// Tells "Grandfather's a plumber" from "Grandfather's piano is heavy".
+fn follows_is(rest: [Word]) -> Bool {
+  rest.size == 1
+    or rest[0].is_in(vocabulary.after_is)
+    or rest[0].key.ends_with("ing")
+    or rest[0].key.ends_with("ed")
 }
 
 // A line that's addressed to nobody goes to whoever the player is facing.

@@ -27,14 +27,14 @@ fn expect_no_fib(deed: [Word]) {
   if words.has(deed, "{vocabulary.tall_tales}, {vocabulary.saying}, {vocabulary.praise}") { return }
   line = "tell Ida that Grandfather {words.as_typed(deed)}"
   :remark(remark) = remarks.read(line, Context { facing: :ida }) else return
-  expect (line, fibs.kind_of(remark.act, Game.new(1))) is (_, none)
+  expect (line, fibs.kind_of(remark.act, Game.new(1))) == (line, none)
 }
 
 // Repeats all that follows each mention of him, and also just its first clause.
-fn repeat_what_he_did(lines: [Text], names: Str = "he, hes, grandfather, father, papa, ludo") {
+fn repeat_what_he_did(lines: [Text]) {
   for sentence in sentences(lines) {
     for at, word in sentence {
-      if not word.is_in(names) { continue }
+      if not word.is_in("he, hes, grandfather, father, papa, ludo") { continue }
       deed = sentence[at + 1..]
       expect_no_fib(deed)
       if deed.find_where(later => later.ends_clause) is some(end) { expect_no_fib(deed[..end + 1]) }
@@ -51,12 +51,14 @@ test "no sentence of a story, a confession or an opinion of him is a fib" {
     history.amended_patter(who),
     opinions.of_grandfather(who),
   ]) {
+    if words.are(sentence, "it was awful") { continue }  // Ida says that of her own childhood.
     expect_no_fib(sentence)
   }
 }
 
 test "nor is one of the opening, or of a paper" {
-  for sentence in sentences([street.opening]) { expect_no_fib(sentence) }
+  for sentence in sentences([street.opening, street.first_advice]) { expect_no_fib(sentence) }
+  repeat_what_he_did([street.not_until_the_toast])
 
   paper = each(Paper.all)
   for sentence in sentences(every_wording((edit page) => paper_texts.write(edit page, paper))) {
@@ -74,10 +76,6 @@ test "nor is what any reply says that he did" {
   }
 }
 
-test "nor is what the street or his toast says that he did" {
-  repeat_what_he_did([street.not_until_the_toast])
-  repeat_what_he_did(
-    every_wording((edit page) => toast.write(edit page, Game.new(1), 0)),
-    "i, he, grandfather",
-  )
+test "nor is one of the history that he tells in his toast, in a later game" {
+  for sentence in sentences([toast.chapter(each(Relative.all))]) { expect_no_fib(sentence) }
 }

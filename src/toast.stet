@@ -16,7 +16,7 @@ table landing(tilts: Int) -> Str {
   else  => "It lands like a dropped tray, and will be playing that chord until Tuesday."
 }
 
-table chapter(witness: Relative) -> Str {
+pub table chapter(witness: Relative) -> Str {
   :zelda => """
     I never got that piano at all. It was Rosa's. She learned on it, she scratched her name in it,
     and when her mother died I was sent to the station to fetch it.

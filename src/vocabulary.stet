@@ -86,6 +86,11 @@ pub const before_verbs: Vocabulary = """
   has, had, been, is, was, just, always, keeps, also, now, once, really, actually, still, secretly
   """
 
+// After "Grandfather's", these show that it means "Grandfather is" or "Grandfather has".
+pub const after_is: Vocabulary = """
+  a, an, the, been, got, had, not, never, always, really, secretly, in, on, at, from
+  """
+
 pub table version(whose: Relative) -> Vocabulary {
   :ida   => "saved, save up, saving*, bought, buy, paid for, pay for, purchase*, tin, coin*, thrift*"
   :bruno => "card, cards, poker, gambl*, won, win it, bet, sevens, blue goose"
