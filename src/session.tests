@@ -358,3 +358,13 @@ test "the papers that can be read again are the ones that have fallen" (seed: u6
   expect session.game.lid.fallen.size == 1
   expect Paper.all.filter(paper => is_printed(paper, lines)) == session.game.lid.fallen
 }
+
+test "someone who's only given orders ties off, and the street says what she wanted" {
+  var session = after(["hush, Greta", "pull, Greta"])
+  expect session.game.state(:greta) is :silent(_)
+
+  answer = session.say("pull, Greta")
+  expect session.game.state(:greta) == :sulking(:ignored) and answer.contains("Greta ties off.")
+  expect not answer.contains("Nobody has said a word") and answer.contains("conversation")
+  expect session.say("sorry, Greta").contains("Greta unties the rope.")
+}
