@@ -33,6 +33,9 @@
 - A relative sulks when insulted, when left silent for too long before their rope is up, or on
   finding that they've believed a fib. A new compliment mends the first two, and only an apology
   mends the last. A sulker doesn't take in what they're told, but Grandfather still hears it.
+- An order isn't conversation, and doesn't put off a sulk. The street only says that nobody has spoken
+  to someone if nobody has since they fell silent. If they've had an order in that time, or an answer
+  to their own gossip, it says that they wanted conversation.
 - A question with no form of "you" or "your" never flatters, insults or contradicts its listener.
   One that sounds as if it did gets some of their story. "What a nice hat" isn't a question.
 - Each compliment, and each piece of news, stirs a relative only once.

@@ -98,7 +98,8 @@ These hold for every state of the game, once a line has been read as a remark. M
 - How long each mood lasts, which mood other remarks bring on, and that gossip does move along and
   where it stops.
 - All that's printed: that every line gets an answer, that each paper is read out, that memories
-  name their teller, and that the toast quotes your fib as you typed it.
+  name their teller, that the street gives a true reason when someone tires of silence, and that the
+  toast quotes your fib as you typed it.
 - That nobody's lines give away what they can't know. Every reply, exchange of gossip and snatch of
   patter is searched for the keywords and details of the others' stories, and for their own chapter
   until they've owned up (src/leaks.tests). A leak in other words would get past that.

@@ -1,7 +1,7 @@
 // One game from its opening to its end: a line comes in, and the lines to print go out.
 import ./chart
 import ./family { Relative }
-import ./game { Game, Remark }
+import ./game { Game, Remark, Turn }
 import ./hints
 import ./neighbors
 import ./notebook
@@ -17,6 +17,7 @@ pub type Session {
   page: Page,
   facing: Relative = :ida,
   tilts: Size = 0,
+  spoken_to: List<Relative> = [],  // Who has had a word from somebody since they fell silent.
   pub readonly is_over: Bool = false,
 }
 
@@ -100,12 +101,13 @@ fn Session.take_turn(edit self, remark: Remark?) {
 
   turn = @game.play(remark)
   if turn.shaken_out is not none { @tilts += 1 }
+  @note_who_was_spoken_to(turn)
   if turn.reply is some((who, reply)) { replies.write(edit @page, @game, who, reply) }
   if turn.relay is some(relay) { relays.write(edit @page, @game, relay) }
   if not turn.before.is_up() { chart.draw_turn(edit @page, @game, turn) }
   neighbors.write(edit @page, turn.before, @game.piano)
   street.write_papers(edit @page, @game, turn)
-  street.write_new_sulks(edit @page, @game, turn)
+  street.write_new_sulks(edit @page, @game, turn, @spoken_to)
   if not @game.piano.is_up() { return }
 
   // The piano waits at the window, so that it's never too late to piece the history together.
@@ -116,6 +118,13 @@ fn Session.take_turn(edit self, remark: Remark?) {
   } else if remark is none {
     @page.narrate(street.still_hanging)
   }
+}
+
+// Neither an order nor the answer to their own gossip gets a relative talking again.
+fn Session.note_who_was_spoken_to(edit self, turn: Turn) {
+  if turn.reply is some((who, :ordered)) { @spoken_to.push_unique(who) }
+  if turn.relay is some(relay) { @spoken_to.push_unique(relay.heard.listener) }
+  @spoken_to.retain(who => @game.state(who) is not :talking(_, _))
 }
 
 fn Session.finish(edit self) {

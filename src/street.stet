@@ -56,13 +56,22 @@ pub const still_hanging = "The piano turns a little on its ropes, and waits to b
 
 pub const farewell = "You slip away. The piano will keep, and so will the argument."
 
-// Reports whoever has been left in silence for too long.
-pub fn write_new_sulks(edit page: Page, game: Game, turn: Turn) {
+// Reports whoever has been left in silence for too long. Those in `spoken_to` have had a word from
+// somebody in that time.
+pub fn write_new_sulks(edit page: Page, game: Game, turn: Turn, spoken_to: [Relative]) {
   for who in Relative.all {
     if turn.states[Int(who)] is :silent(_) and game.state(who) is :sulking(_) {
-      page.narrate("Nobody has said a word to {who.called} for ages. {tempers.ties_off(who)}")
+      page.narrate("{complaint(who, spoken_to.has(who))} {tempers.ties_off(who)}")
     }
   }
+}
+
+fn complaint(who: Relative, was_spoken_to: Bool) -> Text {
+  if not was_spoken_to { return "Nobody has said a word to {who.called} for ages." }
+  """
+    {who.called} has waited too long for some conversation from you. A question would have done, but
+    orders don't count.
+    """
 }
 
 pub fn write_papers(edit page: Page, game: Game, turn: Turn) {
