@@ -42,10 +42,13 @@ The family goes by keywords and a few simple rules.
   year he ...` and `tell Ida that Grandfather's dog ...` are heard by their keywords, and so is `he`
   to a man. A word of a version, a chapter or an apology makes it that instead, as in `he won a
   cup`, and a verb such as `says` or `called` makes it a quotation. With a word of praise it's no
-  tale, so `tell Ida that he was a great fool` still offends her.
+  tale, so `tell Ida that he was a great fool` still offends her. `Grandfather's` means "Grandfather
+  is" before a word such as `a` or `been`, one that ends in -ing or -ed, or the last of the line.
 - **The game's own words** about him are no tale, if they're more than half of the line, leaving out
   small words. They're matched by spelling, in any order. So `Grandfather married a nurse` is
-  dropped, since the stories have both words, and a loose paraphrase of the truth is a tall tale.
+  dropped, since the stories have both words, and so is `Grandfather was an ox`, which has only small
+  ones. A loose paraphrase of the truth is a tall tale. A line that's no tale is still heard by its
+  keywords, so `tell Ida that he has ears like a bat` offends her.
 - **A whopper** beside a real version is spotted by a list of words, such as pirates, duels and the
   Pope. `Bruno says he won it from a walrus` still passes as his version.
 - **Once someone has owned up,** a quotation that fits both their accounts is the old one. `Bruno's
