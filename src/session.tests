@@ -422,3 +422,11 @@ test "a relative's answer to their gossip is a word to them, too" {
   var session = after(["tell Ida that {told}", "hush, Ida"])
   session.neglect(:ida, [])
 }
+
+test "an apology that names the fib mends the sulk, and is no new fib" {
+  var session = after(["tell Ida that Bruno says he stole it", "wait"])
+  expect session.game.state(:ida) == :sulking(:duped)
+  expect session.say("Ida, I'm sorry I told you Bruno said he stole it")
+    .contains("Ida unties the rope.")
+  expect session.game.fibs.size == 1
+}
