@@ -365,3 +365,39 @@ test "what doesn't tell of his doings, or quotes somebody, is no tale in the pla
 
   expect act(line) is not :tell(Rumor { source: :nobody, .. })
 }
+
+// --- Apologies ---
+
+const quotations: List<Str> = [
+  "Bruno says he stole it",
+  "your brother called you a goat",
+  "Greta adores you",
+  "Grandfather said it came from pirates",
+  "it was a gift, according to Otto",
+  "Zelda's story is that he won it",
+]
+
+test "taking a quotation back is an apology, whatever was quoted" {
+  apology = each(
+    "Ida, I'm sorry I said *",
+    "sorry Ida, I made up that *",
+    "apologize to Ida for saying that *",
+    "tell Ida I'm sorry that *",
+    "Ida, I lied when I told you *",
+    "Ida, I take it back about *",
+    "I told you that *, Ida, and I'm sorry",
+  )
+
+  expect act(apology.replace("*", each(quotations))) == :apologize
+}
+
+test "a polite start doesn't spoil gossip, and nor does somebody else's apology" {
+  line = each(
+    "Ida, sorry to interrupt, but Bruno says he stole it",
+    "sorry Ida, Bruno says he stole it",
+    "Ida, I told you, Bruno says he stole it",
+    "tell Ida that Bruno says he's sorry for saying that",
+  )
+
+  expect act(line) is :tell(Rumor { source: :relative(:bruno), .. })
+}
