@@ -33,6 +33,8 @@
 - A relative sulks when insulted, when left silent for too long before their rope is up, or on
   finding that they've believed a fib. A new compliment mends the first two, and only an apology
   mends the last. A sulker doesn't take in what they're told, but Grandfather still hears it.
+- An apology may name the fib that it's for, as in "sorry I said that Bruno hates you", and is then no
+  new fib. The old one still counts. "Sorry, but Bruno hates you" is gossip.
 - An order isn't conversation, and doesn't put off a sulk. The street only says that nobody has spoken
   to someone if nobody has since they fell silent. If they've had an order in that time, or an answer
   to their own gossip, it says that they wanted conversation.

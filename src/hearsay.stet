@@ -247,6 +247,12 @@ fn attribution(body: [Word], listener: Relative) -> (Source, [Word])? {
   none
 }
 
+// Whether the player brings a quotation up only to withdraw it, as in "sorry I said Bruno says so".
+pub fn is_taken_back(body: [Word], listener: Relative) -> Bool {
+  at = words.find(body, vocabulary.retractions) else return false
+  body[..at].all(word => person(word, listener) is none)
+}
+
 fn person(word: Word, listener: Relative) -> Source? {
   if people.meant_by(word, listener) is some(who) { return :relative(who) }
   if people.is_grandfather(word, listener) { :grandfather } else { none }

@@ -94,7 +94,8 @@ fn act_by_keywords(address: people.Address, manner: Manner, context: Context) ->
 
   rumor = hearsay.rumor_in(body, listener, context.confessed)
   is_quoting = rumor is some(found) and found.source is not :nobody
-  if words.has(body, vocabulary.apologies) and not is_quoting { return :apologize }
+  is_sorry = words.has(body, vocabulary.apologies)
+  if is_sorry and (not is_quoting or hearsay.is_taken_back(body, listener)) { return :apologize }
   if not is_quoting and rumor?.matter is not some(:secret(_)) {
     if paper_in(body, context.papers) is some(paper) { return :show(paper) }
     if rumor is none and words.has(body, vocabulary.papers) { return none }

@@ -54,6 +54,12 @@ pub const apologies: Vocabulary = """
   dont be angry
   """
 
+// Beside an apology, these show that the quotation after them is what it's for.
+pub const retractions: Vocabulary = """
+  i said, i told, i lied, i made, i was wrong, for saying, for telling, sorry that, sorry about,
+  take it back, take that back, didnt mean, my fault, my mistake
+  """
+
 pub const hushing: Vocabulary = """
   hush, shush, shh*, quiet, stop, hold on, hold it, hang on, wait, pause, rest, take a break,
   whoa, too high, too fast, lower your, hold * horses
