@@ -430,3 +430,14 @@ test "an apology that names the fib mends the sulk, and is no new fib" {
     .contains("Ida unties the rope.")
   expect session.game.fibs.size == 1
 }
+
+test "a relative who's asked about a tale remembers who told it" {
+  var session = after(["tell Ida that it came from pirates"])
+  question = each("who told you about the pirates?", "did it come from pirates?")
+  expect session.say(question).contains("You told me that \"it came from pirates\".")
+}
+
+test "asking who said something rude doesn't offend" {
+  var session = after(["tell Ida that Bruno called her a goat"])
+  expect session.say("who says you're a goat?").contains("You told me that Bruno says I'm a")
+}
