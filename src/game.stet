@@ -151,6 +151,12 @@ spec fn was_told(who: Relative, reply: Reply, tellings: [Telling]) -> Bool {
   }
 }
 
+// Whether a question about one matter should bring another to mind. Nobody asks about a tale in
+// just the words that it was told in, so any tale will do.
+spec fn bears_on(asked: Matter, matter: Matter) -> Bool {
+  matter == asked or (asked is :yarn(_) and matter is :yarn(_))
+}
+
 // Plays one turn, in which the player may say nothing.
 pub fn Game.play(edit self, remark: Remark?) -> Turn {
   // --- Hauling ---
@@ -291,6 +297,17 @@ pub fn Game.play(edit self, remark: Remark?) -> Turn {
       and recalled == (old @grapevine.tellings).filter(told => told.listener == said.listener)
   }
 
+  // Asked about one thing, nobody leaves out what they were told of it.
+  claim if remark is some(said)
+      and said.act is :ask_about(asked)
+      and result.reply is some((_, :recalls(recalled))) {
+    every told in old @grapevine.tellings {
+      if told.listener == said.listener and bears_on(asked, told.rumor.matter) {
+        recalled.has(told)
+      }
+    }
+  }
+
   // --- Fibs ---
 
   // Grandfather hears every fib, even one that's told to someone who won't listen, and only those.
@@ -373,6 +390,12 @@ fn Game.answer(edit self, who: Relative, act: Act) -> Reply {
   claim if act is :ask_what_they_heard and (old @state(who)) is not :sulking(_) {
     result is :recalls(recalled)
       and recalled == (old @grapevine.tellings).filter(told => told.listener == who)
+  }
+
+  claim if act is :ask_about(asked) and result is :recalls(recalled) {
+    every told in old @grapevine.tellings {
+      if told.listener == who and bears_on(asked, told.rumor.matter) { recalled.has(told) }
+    }
   }
 
   // Only the listener is affected.

@@ -401,3 +401,16 @@ test "a polite start doesn't spoil gossip, and nor does somebody else's apology"
 
   expect act(line) is :tell(Rumor { source: :relative(:bruno), .. })
 }
+
+// --- Asking who said so ---
+
+test "asking who said something is asking what they've heard, whatever it was" {
+  question = each("Ida, who told you that *?", "Ida, who says *", "ask Ida who said *")
+  told = quotations.map(quotation => "{quotation}")
+    + deeds.map(deed => "Otto {deed}")
+    + Relative.all.flat_map(who => ["{stories.gist(who)}", "{history.gist(who)}"])
+    + ["you're a goat", "you're wonderful", "Bruno is a fool"]
+  for said in told {
+    expect (said, act(question.replace("*", said))) == (said, :ask_what_they_heard)
+  }
+}
