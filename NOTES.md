@@ -62,6 +62,8 @@
   relative's mouth they're a misquotation, unless that relative really says them. Beside a chapter
   they're kept only in a quotation. With nobody quoted the guess stands, so "was he a circus horse?"
   gets a confession.
+- Asked "who told you" or "who says" anything, a relative recalls all that they've heard. Asked about
+  a whopper, they recall every tale that they've been told.
 - One piece of gossip moves each turn. A quotation travels until it reaches the person quoted, and
   other news goes one rope further. A quotation that's told straight to that person goes nowhere.
   The true chapters are never passed on.

@@ -487,7 +487,10 @@ fn Game.answer(edit self, who: Relative, act: Act) -> Reply {
     :show(paper) => @stir(who, :steady, :examines(paper))
     :press => @stir(who, :steady, if @has_confessed(who) { :story } else { :evades })
     :ask_about(matter) => {
-      heard = @grapevine.heard_by(who).filter(telling => telling.rumor.matter == matter)
+      heard = @grapevine.heard_by(who).filter(telling => {
+        telling.rumor.matter == matter or (matter.is_tale() and telling.rumor.matter.is_tale())
+      })
+
       @stir(who, :steady, :recalls(heard))
     }
     :ask_what_they_heard => @stir(who, :steady, :recalls(@grapevine.heard_by(who)))

@@ -9,6 +9,9 @@ pub type Matter =
   | abuse(Relative)
   | yarn(Text)  // something that the player made up, in their own words
 
+// Whether it's kept in the player's words.
+pub fn Matter.is_tale(self) -> Bool { self is :yarn(_) }
+
 // Whose word it's supposed to be, as in "Bruno says".
 pub type Source = nobody | relative(Relative) | grandfather
 

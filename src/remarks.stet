@@ -86,6 +86,10 @@ fn outranks_a_tale(act: Act?) -> Bool {
 
 fn act_by_keywords(address: people.Address, manner: Manner, context: Context) -> Act? {
   (body, listener) = (address.body, address.listener)
+  if manner is :question and words.has(body, vocabulary.asking_who_told) {
+    return :ask_what_they_heard
+  }
+
   if manner is :statement
       and address.told() is some(told)
       and hearsay.about_a_relative(told, listener, context.confessed) is some(tale) {

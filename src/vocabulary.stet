@@ -144,9 +144,10 @@ pub const bringing_news: Vocabulary = """
   did you know, you know that, you hear that, you heard that, guess what, would you believe
   """
 
+pub const asking_who_told: Vocabulary = "who told, who said, who says"
+
 pub const asking_for_news: Vocabulary = """
-  who told, who said, who says, you heard, you hear, you know, been told, gossip, news, rumor*,
-  rumour*
+  {asking_who_told}, you heard, you hear, you know, been told, gossip, news, rumor*, rumour*
   """
 
 pub table secret(witness: Relative) -> Vocabulary {
