@@ -441,3 +441,9 @@ test "asking who said something rude doesn't offend" {
   var session = after(["tell Ida that Bruno called her a goat"])
   expect session.say("who says you're a goat?").contains("You told me that Bruno says I'm a")
 }
+
+test "a gallery ticket says the same when it's read again" {
+  var session = after(["tell Ida it was cards"])
+  expect session.say("tell Ida it was stolen").contains("Better this week.")
+  expect session.say("papers").contains("Better this week.")
+}
