@@ -447,3 +447,30 @@ test "a gallery ticket says the same when it's read again" {
   expect session.say("tell Ida it was stolen").contains("Better this week.")
   expect session.say("papers").contains("Better this week.")
 }
+
+// Each paper on a page, with all that's written on it.
+fn papers_in(lines: [Text]) -> Set<Text> {
+  paragraphs = lines.split_where(line => line.is_empty()).map(rows => rows.join(" "))
+  Set.of(paragraphs.filter(paragraph => paragraph.starts_with("  * ")))
+}
+
+// Whoever is lowest is jolted, and whoever is highest is hushed, so that it keeps tilting.
+test "what can be read again is just what was read out, however much has fallen" {
+  var session = Session.new(each(1, 2, 3)), read_out = Set<Text>()
+  for turn in 0..120 {
+    (high, low) = (session.game.piano.highest(), session.game.piano.lowest())
+    is_silent = session.game.state(high) is not :talking(_, _)
+    line = if session.game.state(low) is :sulking(_) {
+      "sorry, {low.called}"
+    } else if is_silent or turn % 3 > 0 {
+      "tell {low.called} that a pirate had {turn} legs"
+    } else {
+      "hush, {high.called}"
+    }
+
+    read_out.add_all(papers_in(session.respond(line)))
+    expect papers_in(session.respond("papers")) == read_out
+  }
+
+  expect session.game.lid.fallen.count(paper => paper is :gallery) > 2
+}
