@@ -3,7 +3,6 @@ import ./game { Game }
 import ./history
 import ./page { Page }
 import ./paper_texts
-import ./papers { Paper }
 
 pub fn write_notes(edit page: Page, game: Game) {
   page.narrate("What really happened, in order:")
@@ -22,7 +21,5 @@ pub fn write_progress(edit page: Page, game: Game) {
 
 pub fn write_papers(edit page: Page, game: Game) {
   if game.lid.fallen.is_empty() { page.narrate("Nothing has fallen out of the piano yet.") }
-  for paper in Paper.all {
-    if game.lid.fallen.has(paper) { paper_texts.write(edit page, paper) }
-  }
+  paper_texts.write_all(edit page, game.lid.fallen)
 }

@@ -63,13 +63,24 @@ const falls: List<Str> = [
   "The piano tips its lid to the street, and drops something.",
 ]
 
-pub fn write_fall(edit page: Page, paper: Paper) {
+// `fallen` includes this one.
+pub fn write_fall(edit page: Page, paper: Paper, fallen: [Paper]) {
   page.narrate(page.pick(falls))
-  write(edit page, paper)
+  write(edit page, paper, earlier: fallen.count(held => held == paper) - 1)
 }
 
-pub fn write(edit page: Page, paper: Paper) {
-  note = if paper is :gallery { " {page.pick(pencilled)}" } else { "" }
+// Each paper once, and a gallery ticket for each note that has come down.
+pub fn write_all(edit page: Page, fallen: [Paper]) {
+  for paper in Paper.all {
+    for earlier in 0..min(fallen.count(held => held == paper), pencilled.size) {
+      write(edit page, paper, earlier)
+    }
+  }
+}
+
+// The note on a gallery ticket depends on how many of them fell `earlier`.
+pub fn write(edit page: Page, paper: Paper, earlier: Int = 0) {
+  note = if paper is :gallery { " {pencilled[earlier % pencilled.size]}" } else { "" }
   page.gap()
   page.hang("  * ", "{paper.title.upper_ascii()}. {writing(paper)}{note}")
 }

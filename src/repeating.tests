@@ -5,6 +5,7 @@ import ./game { Game }
 import ./history
 import ./leaks { all_replies, every_wording, game_where }
 import ./opinions
+import ./page { Page }
 import ./paper_texts
 import ./papers { Paper }
 import ./remarks { Context }
@@ -60,10 +61,9 @@ test "nor is one of the opening, or of a paper" {
   for sentence in sentences([street.opening, street.first_advice]) { expect_no_fib(sentence) }
   repeat_what_he_did([street.not_until_the_toast])
 
-  paper = each(Paper.all)
-  for sentence in sentences(every_wording((edit page) => paper_texts.write(edit page, paper))) {
-    expect_no_fib(sentence)
-  }
+  var page = Page.new()
+  paper_texts.write_all(edit page, List.filled(12, each(Paper.all)))
+  for sentence in sentences(page.turn_over()) { expect_no_fib(sentence) }
 }
 
 test "nor is what any reply says that he did" {

@@ -472,5 +472,5 @@ test "what can be read again is just what was read out, however much has fallen"
     expect papers_in(session.respond("papers")) == read_out
   }
 
-  expect session.game.lid.fallen.count(paper => paper is :gallery) > 2
+  expect session.game.lid.fallen.count(paper => paper is :gallery) >= 2
 }

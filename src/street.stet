@@ -77,7 +77,7 @@ fn complaint(who: Relative, was_spoken_to: Bool) -> Text {
 pub fn write_papers(edit page: Page, game: Game, turn: Turn) {
   claim if turn.shaken_out is some(shaken) { paper_texts.write_fall(paper: shaken) called }
 
-  if turn.shaken_out is some(paper) { paper_texts.write_fall(edit page, paper) }
+  if turn.shaken_out is some(paper) { paper_texts.write_fall(edit page, paper, game.lid.fallen) }
 
   needed = turn.spilled.filter(paper => paper.witness is some(who) and not game.has_confessed(who))
   if not needed.is_empty() {
