@@ -474,3 +474,8 @@ test "what can be read again is just what was read out, however much has fallen"
 
   expect session.game.lid.fallen.count(paper => paper is :gallery) >= 2
 }
+
+test "\"tell her\" goes on talking to her, though somebody else is named" {
+  var session = after(["Ida, go on", "tell her that Bruno gave it to Otto"])
+  expect session.say("Ida, what have you heard?").contains("\"Bruno gave it to Otto\"")
+}
