@@ -17,3 +17,15 @@ expect words.as_typed(address(words.split("ask Great-Aunt Zelda how"), :ida).bod
 expect meant_by(words.split("brother")[0], :ida) == :bruno
 expect meant_by(words.split("brother")[0], :felix) is none
 expect words.as_typed(address(words.split("hey Ida,pirates!"), :ida).body) == "hey pirates!"
+
+test "after \"tell her\" or \"ask him\", no name is the listener's, wherever it stands" {
+  opening = each("tell her", "tell him that", "please tell her that", "ask him if", "now ask her")
+  said = words.split("Grandfather says that he gave it to pirates, sorry")
+  at = each(0..=said.size)
+  line = "{opening} {words.as_typed(said[..at])} Aunt Zelda {words.as_typed(said[at..])}"
+  expect address(words.split(line), :otto)
+    == Address { listener: :otto, body: words.split(line), name_at: none }
+}
+
+expect listener_of("Zelda, tell him that it was cards") == :zelda
+expect listener_of("ask her brother Bruno how he got it") == :bruno
