@@ -29,7 +29,8 @@
 - The history is the same in every game. The seed sets who runs out of breath first, and the order
   in which the evidence falls.
 - There's no way to lose: a rope that gets too far ahead jams, and the piano never falls.
-- A line that names no listener goes to whoever was last spoken to, and at first to Ida.
+- A line that names no listener goes to whoever was last spoken to, and at first to Ida. So does one
+  that begins like "tell her" or "ask him", whoever else it names.
 - A relative sulks when insulted, when left silent for too long before their rope is up, or on
   finding that they've believed a fib. A new compliment mends the first two, and only an apology
   mends the last. A sulker doesn't take in what they're told, but Grandfather still hears it.

@@ -325,7 +325,6 @@ test "an apostrophe can stand for \"is\" or \"has\"" {
   expect act("tell Ida that {told}") == as_told(told)
 }
 
-// Otto takes it to be meant for him, since he's the only one named.
 expect act("tell her that Grandfather pushed Otto in a ditch")
   == as_told("Grandfather pushed Otto in a ditch")
 

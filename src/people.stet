@@ -56,15 +56,16 @@ pub fn Address.told(self) -> [Word]? {
 
   rest = opening[1..]
   if @name_at == @body.size - rest.size { return words.skip(rest, "that") }
-  if words.is_at(rest, 0, "her, him") { words.skip(rest[1..], "that") } else { none }
+  if begins_with_a_pronoun(opening) { words.skip(rest[1..], "that") } else { none }
 }
 
-// The same, but from the whole line if the listener's name was taken out of what's told, as it is
-// in "tell her that he pushed Otto in".
-pub fn Address.told_in_full(self, line: [Word]) -> [Word]? {
-  told = try @told()
-  start = @body.size - told.size
-  if @name_at is some(at) and at > start { line[start..] } else { told }
+// As "tell her" and "ask him" do. In "tell her brother", it's the brother who's told.
+fn begins_with_a_pronoun(line: [Word]) -> Bool {
+  opening = words.skip(line, vocabulary.openers)
+  words.is_at(opening, 0, "tell, ask")
+    and words.is_at(opening, 1, "her, him")
+    and not (opening.get(2) is some(word)
+      and Relative.all.any(who => kin(who, word.key) is not none))
 }
 
 // The relative whom the words begin with, as in "her brother", and the words from their name on.
@@ -103,6 +104,10 @@ fn follows_is(rest: [Word]) -> Bool {
 
 // A line that's addressed to nobody goes to whoever the player is facing.
 pub fn address(line: [Word], facing: Relative) -> Address {
+  if begins_with_a_pronoun(line) {
+    return Address { listener: facing, body: line, name_at: none }
+  }
+
   var best: (Int, Int, Relative)? = none
   for at, word in line {
     listener = named(word) else continue

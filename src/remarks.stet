@@ -45,7 +45,7 @@ pub fn read(typed: Str, context: Context) -> Input {
   if address.name_at is none and line[0].key == "read" { return :command(:papers) }
   if address.name_at is none and people.calls_to_grandfather(line) { return :to_grandfather }
   manner = manner_of(typed, address)
-  act = act_of(line, address, manner, context) else return :missing_paper
+  act = act_of(address, manner, context) else return :missing_paper
   :remark(Remark { listener: address.listener, act, quote: quote_of(line, address) })
 }
 
@@ -56,7 +56,7 @@ fn quote_of(line: [Word], address: people.Address) -> Text {
 }
 
 // Returns none if it's about a paper that the player doesn't have.
-fn act_of(line: [Word], address: people.Address, manner: Manner, context: Context) -> Act? {
+fn act_of(address: people.Address, manner: Manner, context: Context) -> Act? {
   // Only an insult offends, and only flattery and gossip can be fibs.
   claim if manner is :question and not words.has(address.body, vocabulary.you) {
     result is not some(:insult | :flatter(_) | :tell(_))
@@ -67,7 +67,7 @@ fn act_of(line: [Word], address: people.Address, manner: Manner, context: Contex
   act = act_by_keywords(address, manner, context)
   if manner is :statement
       and not outranks_a_tale(act)
-      and address.told_in_full(line) is some(told)
+      and address.told() is some(told)
       and hearsay.about_grandfather(told, address.listener) is some(tale) {
     return :tell(tale)
   }
