@@ -479,3 +479,10 @@ test "\"tell her\" goes on talking to her, though somebody else is named" {
   var session = after(["Ida, go on", "tell her that Bruno gave it to Otto"])
   expect session.say("Ida, what have you heard?").contains("\"Bruno gave it to Otto\"")
 }
+
+test "a tale is recalled and quoted without the words that led up to it" {
+  tale = "Grandfather built it himself"
+  var session = after(["please tell Ida that {tale}"])
+  expect session.say("what have you heard?").contains("You told me that \"{tale}\".")
+  expect session.toast().contains("and I quote, \"{tale}\"")
+}
