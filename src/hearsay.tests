@@ -413,3 +413,42 @@ test "asking who said something is asking what they've heard, whatever it was" {
     expect (said, act(question.replace("*", said))) == (said, :ask_what_they_heard)
   }
 }
+
+// --- The words of a tale ---
+
+// Each takes its own path, or begins with a word that could be mistaken for a lead-in.
+const tales: List<Str> = [
+  "it came from pirates",
+  "he won it in a duel",
+  "Grandfather built it himself",
+  "Grandfather found it in a ditch",
+  "Otto is having an affair",
+  "me and the Pope carried it",
+  "that's a pirate's piano",
+]
+
+test "a tale is kept and quoted whole, with no more, however the telling begins" {
+  (opener, listener) = (each("", "please", "and now"), each("Ida", "Aunt Ida", "her"))
+  (that, tale) = (each("", "that"), each(tales))
+  expect remarks.read("{opener} tell {listener} {that} {tale}", Context { facing: :ida })
+    == :remark(Remark { listener: :ida, act: as_told(tale), quote: tale })
+}
+
+expect act("tell Ida that that piano is haunted") == as_told("that piano is haunted")
+
+test "what's put in somebody's mouth is kept whole too" {
+  (saying, tale) = (each("says", "says that", "told me that"), each(tales))
+  expect matter("tell Ida that Zelda {saying} {tale}") == :yarn(tale)
+}
+
+test "no name is cut out of a tale, even one that's taken for the listener's" {
+  (before, tale) = each(
+    ("", "pirates kidnapped Otto"),
+    ("", "Grandfather sold Uncle Otto to pirates"),
+    ("Bruno says", "Otto is a spy"),
+    ("Otto,", "pirates kidnapped Otto"),
+    ("well Otto,", "it came from pirates"),
+  )
+
+  expect matter("{before} {tale}") == :yarn(tale)
+}
