@@ -232,15 +232,19 @@ fn attribution(body: [Word], listener: Relative) -> (Source, [Word])? {
 
     var verb = at + 1
     while words.is_at(body, verb, vocabulary.before_verbs) { verb += 1 }
-    if words.is_at(body, verb, vocabulary.saying) { return (source, body[verb + 1..]) }
+    if words.is_at(body, verb, vocabulary.saying) {
+      is_to_me = body[verb].is_in("told, tells, telling") and words.is_at(body, verb + 1, "me")
+      return (source, words.after_that(body[if is_to_me { verb + 2 } else { verb + 1 }..]))
+    }
+
     if source is :relative(_) and words.is_at(body, verb, vocabulary.feeling) {
       return (source, body[verb..])
     }
 
     near = max(at - 3, 0)
     if words.find(body[near..at], "according to, heard from, hear from") is some(offset) {
-      before = words.skip(body[..near + offset], "tell")
-      return (source, if at + 1 < body.size { body[at + 1..] } else { before })
+      before = body[..near + offset]
+      return (source, if at + 1 < body.size { words.after_that(body[at + 1..]) } else { before })
     }
   }
 
@@ -323,7 +327,7 @@ fn tall_tale(body: [Word]) -> Matter? {
   if words.has(body, vocabulary.tall_tales) { yarn(body) } else { none }
 }
 
-fn yarn(said: [Word]) -> Matter { :yarn(words.as_typed(words.skip(said, "tell, me, that"))) }
+fn yarn(said: [Word]) -> Matter { :yarn(words.as_typed(said)) }
 
 pub type Tone = kind(compliment: Text) | rude
 

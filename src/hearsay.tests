@@ -445,7 +445,7 @@ test "no name is cut out of a tale, even one that's taken for the listener's" {
   (before, tale) = each(
     ("", "pirates kidnapped Otto"),
     ("", "Grandfather sold Uncle Otto to pirates"),
-    ("Bruno says", "Otto is a spy"),
+    ("Bruno says", "Otto is a pirate"),
     ("Otto,", "pirates kidnapped Otto"),
     ("well Otto,", "it came from pirates"),
   )

@@ -55,8 +55,22 @@ pub fn Address.told(self) -> [Word]? {
   if not words.is_at(opening, 0, "tell") { return none }
 
   rest = opening[1..]
-  if @name_at == @body.size - rest.size { return words.skip(rest, "that") }
-  if begins_with_a_pronoun(opening) { words.skip(rest[1..], "that") } else { none }
+  if @name_at == @body.size - rest.size { return words.after_that(rest) }
+  if begins_with_a_pronoun(opening) { words.after_that(rest[1..]) } else { none }
+}
+
+// The body without a lead-in, such as "please tell Ida that" or "hey Ida".
+pub fn Address.message(self) -> [Word] {
+  if @told() is some(told) { return told }
+
+  at = @name_at else 0
+  if words.skip(@body[..at], vocabulary.openers).is_empty() { @body[at..] } else { @body[..] }
+}
+
+// Whether the listener's name was part of a sentence, as it is in "pirates kidnapped Otto".
+pub fn Address.is_mid_sentence(self) -> Bool {
+  at = @name_at else return false
+  at > 0 and not @body[at - 1].ends_clause and @message().size == @body.size
 }
 
 // As "tell her" and "ask him" do. In "tell her brother", it's the brother who's told.

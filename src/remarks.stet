@@ -45,18 +45,13 @@ pub fn read(typed: Str, context: Context) -> Input {
   if address.name_at is none and line[0].key == "read" { return :command(:papers) }
   if address.name_at is none and people.calls_to_grandfather(line) { return :to_grandfather }
   manner = manner_of(typed, address)
-  act = act_of(address, manner, context) else return :missing_paper
-  :remark(Remark { listener: address.listener, act, quote: quote_of(line, address) })
-}
-
-// The line as it was typed, but without a leading "tell Ida that".
-fn quote_of(line: [Word], address: people.Address) -> Text {
-  is_told = address.name_at == 1 and line[0].key == "tell"
-  words.as_typed(if is_told { words.skip(address.body[1..], "that") } else { line })
+  act = act_of(line, address, manner, context) else return :missing_paper
+  quote = words.as_typed(address.told() else line)
+  :remark(Remark { listener: address.listener, act, quote })
 }
 
 // Returns none if it's about a paper that the player doesn't have.
-fn act_of(address: people.Address, manner: Manner, context: Context) -> Act? {
+fn act_of(line: [Word], address: people.Address, manner: Manner, context: Context) -> Act? {
   // Only an insult offends, and only flattery and gossip can be fibs.
   claim if manner is :question and not words.has(address.body, vocabulary.you) {
     result is not some(:insult | :flatter(_) | :tell(_))
@@ -70,6 +65,14 @@ fn act_of(address: people.Address, manner: Manner, context: Context) -> Act? {
       and address.told() is some(told)
       and hearsay.about_grandfather(told, address.listener) is some(tale) {
     return :tell(tale)
+  }
+
+  // A tale is read again with the listener's name left in, or there would be a hole in it.
+  if act is some(:tell(Rumor { matter: :yarn(_), .. }))
+      and address.is_mid_sentence()
+      and hearsay.rumor_in(line, address.listener, context.confessed) is some(whole)
+      and whole.matter is :yarn(_) {
+    return :tell(whole)
   }
 
   act
@@ -96,7 +99,7 @@ fn act_by_keywords(address: people.Address, manner: Manner, context: Context) ->
     return :tell(tale)
   }
 
-  rumor = hearsay.rumor_in(body, listener, context.confessed)
+  rumor = hearsay.rumor_in(address.message(), listener, context.confessed)
   is_quoting = rumor is some(found) and found.source is not :nobody
   is_sorry = words.has(body, vocabulary.apologies)
   if is_sorry and (not is_quoting or hearsay.is_taken_back(body, listener)) { return :apologize }

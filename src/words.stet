@@ -116,6 +116,13 @@ pub fn skip(words: [Word], vocabulary: Vocabulary) -> [Word] {
   words[words.find_where(word => not word.is_in(vocabulary)) else words.size..]
 }
 
+// The words after a first "that", which only introduces them. A second one, or "that's", says more.
+pub fn after_that(words: [Word]) -> [Word] {
+  from words
+
+  if is_at(words, 0, "that") and not words[0].is_possessive { words[1..] } else { words }
+}
+
 pub fn as_typed(words: [Word]) -> Text {
   var text = ""
   for at, word in words {
