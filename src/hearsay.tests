@@ -452,3 +452,12 @@ test "no name is cut out of a tale, even one that's taken for the listener's" {
 
   expect matter("{before} {tale}") == :yarn(tale)
 }
+
+expect matter("Bruno says Otto is a spy") == :yarn("Otto is a spy")
+
+test "every whopper can be put in anybody's mouth" {
+  source = each("Felix", "Grandfather")
+  for phrase in phrases_in(vocabulary.tall_tales) {
+    expect matter("tell Ida that {source} says he was a {phrase}") == :yarn("he was a {phrase}")
+  }
+}
