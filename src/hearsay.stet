@@ -148,7 +148,7 @@ fn quoted_matter(
   }
 
   if words.has(said, vocabulary.apologies) { return :praise(listener) }
-  if details.is_empty() { none } else { yarn(said) }
+  if details.is_empty() { tall_tale(said) } else { yarn(said) }
 }
 
 // The account that most of the details come from, if it's one that this relative has given. `pick`
