@@ -486,3 +486,19 @@ test "a tale is recalled and quoted without the words that led up to it" {
   expect session.say("what have you heard?").contains("You told me that \"{tale}\".")
   expect session.toast().contains("and I quote, \"{tale}\"")
 }
+
+test "an opinion of somebody in the story neither offends its listener nor is a fib" {
+  (who, line) = each(
+    (Relative.ida, "tell Ida that he has ears like a bat"),
+    (Relative.ida, "tell Ida that he was a great fool"),
+    (Relative.ida, "tell Ida that he was a good man"),
+    (Relative.felix, "Felix, she sounds beautiful"),
+    (Relative.bruno, "Bruno, do you think he was drunk?"),
+    (Relative.bruno, "Bruno, I wonder if he had a good hand"),
+    (Relative.zelda, "Zelda, guess what, did it smell?"),
+  )
+
+  var session = after([line])
+  expect session.game.state(who) is :talking(:steady, _)
+  expect session.toast().contains("you never told one")
+}
