@@ -154,3 +154,41 @@ test "an exclamation or an order isn't a question, though it may start like one"
   rude = each("Ida, what nonsense", "Ida, how very dull", "Ida, do shut up", "ask Ida to shut up")
   expect act("Ida, {kind}") is :flatter(_) and act(rude) == :insult
 }
+
+// The star stands for a word of praise or abuse, which isn't meant for Ida.
+const of_others: List<Str> = [
+  "Ida, he was *",
+  "Ida, she sounds *",
+  "Ida, I think he's *",
+  "tell Ida that he was wonderful and *",
+  "Ida, do you think it was *?",
+  "Ida, don't you think it was *",
+  "Ida, can you tell me if it was *?",
+  "Ida, do you remember if it was *",
+  "Ida, I wonder if it was *",
+  "Ida, did you know it was *?",
+  "Ida, guess what, was it *?",
+]
+
+test "an opinion of somebody or something else neither flatters nor insults" {
+  line = each(of_others)
+  for phrase in each(vocabulary.praise, vocabulary.abuse).split(',') {
+    if phrase.words().any(word => word is "you" | "your") { continue }
+    typed = line.replace("*", phrase.trim().trim_suffix("*"))
+    expect (typed, act(typed)) is not (_, :flatter(_) | :insult)
+  }
+}
+
+test "one that may be meant for the listener still does" {
+  line = each(
+    "tell Ida that she is *",
+    "tell Ida that I know he thinks she's *",
+    "Ida, he thinks you're *",
+    "Ida, do you think you're *?",
+    "Ida, did you know that you're *?",
+    "Ida, * hat, he said",
+  )
+
+  expect act(line.replace("*", "lovely")) == :flatter("lovely")
+  expect act(line.replace("*", "silly")) == :insult
+}
