@@ -40,7 +40,10 @@
   to someone if nobody has since they fell silent. If they've had an order in that time, or an answer
   to their own gossip, it says that they wanted conversation.
 - A question with no form of "you" or "your" never flatters, insults or contradicts its listener.
-  One that sounds as if it did gets some of their story. "What a nice hat" isn't a question.
+  One that sounds as if it did gets some of their story. The "you" of "do you think" or "can you tell
+  me" doesn't count. "I wonder" starts a question, and "what a nice hat" isn't one.
+- Praise or abuse that follows "he" or "she", with no "you", also gets some of their story, unless
+  the word fits the listener in a line like "tell Bruno that he is a fool".
 - Each compliment, and each piece of news, stirs a relative only once.
 - A tilt is a turn in which the piano leans a grade further (level, tilted, steep), or in which
   another corner becomes the highest while it's out of level. Of corners that share the highest

@@ -36,6 +36,18 @@ pub fn meant_by(word: Word, listener: Relative) -> Relative? {
   named(word) else kin(listener, word.key)
 }
 
+// Whether a word such as "he" or "her" fits this relative.
+pub fn fits(pronoun: Word, who: Relative) -> Bool {
+  pronoun.is_in(if who is :ida | :greta | :zelda { "she, shes, her" } else { "he, hes, hed, him" })
+}
+
+// Whether the last "he" or "she" among the words is somebody other than the listener. It only may
+// be the listener in a line like "tell Ida that she ...".
+pub fn ends_on_another(said: [Word], listener: Relative) -> Bool {
+  pronoun = said.last_where(word => word.is_in("he, hes, hed, she, shes")) else return false
+  not (fits(pronoun, listener) and words.has(said, "tell, say, inform, remind, assure"))
+}
+
 pub fn is_grandfather(word: Word, listener: Relative) -> Bool {
   word.is_in("grandfather, grandpa, grandad, granddad, gramps, ludo, father, papa, dad")
     or (listener is :zelda and word.key == "brother")
@@ -95,7 +107,7 @@ pub fn after_grandfather(said: [Word], listener: Relative) -> [Word]? {
   from said
 
   if words.is_at(said, 0, "he, hes, hed") {
-    return if listener is :ida | :greta | :zelda { said[1..] } else { none }
+    return if fits(said[0], listener) { none } else { said[1..] }
   }
 
   start = try said.find_where(word => {

@@ -57,6 +57,11 @@ fn act_of(line: [Word], address: people.Address, manner: Manner, context: Contex
     result is not some(:insult | :flatter(_) | :tell(_))
   }
 
+  // The "you" of "do you think" makes no difference.
+  claim if manner is :question and not speaks_of_listener(address.body) {
+    result is not some(:insult | :flatter(_) | :tell(_))
+  }
+
   claim if result is some(:show(paper)) { context.papers.has(paper) }
 
   act = act_by_keywords(address, manner, context)
@@ -114,8 +119,22 @@ fn act_by_keywords(address: people.Address, manner: Manner, context: Context) ->
     plain_act(body, listener)
   }
 
-  is_about_story = manner is :question and not words.has(body, vocabulary.you)
-  if is_about_story and act is :insult | :flatter(_) | :tell(_) { :ask_story } else { act }
+  is_about_story = match act {
+    :insult | :flatter(_) => manner is :question or is_opinion_of_another(body, listener)
+    :tell(_) => manner is :question
+    else => false
+  }
+
+  if is_about_story and not speaks_of_listener(body) { :ask_story } else { act }
+}
+
+fn speaks_of_listener(body: [Word]) -> Bool {
+  words.has(body, vocabulary.you)
+    and words.has(words.blank_out(body, vocabulary.asking), vocabulary.you)
+}
+
+fn is_opinion_of_another(body: [Word], listener: Relative) -> Bool {
+  hearsay.tone_of(body) is some((at, _)) and people.ends_on_another(body[..at], listener)
 }
 
 // "The letter" is the latest letter to have fallen.
@@ -170,7 +189,7 @@ fn plain_act(body: [Word], listener: Relative) -> Act {
 type Manner = statement | exclamation | question
 
 fn manner_of(typed: Str, address: people.Address) -> Manner {
-  if words.has(address.body, vocabulary.bringing_news) { return :statement }
+  if brings_news(address.body, address.listener) { return :statement }
 
   // A question mark covers the line, unless news or an opinion follows, as in "Really? Nonsense!"
   if typed.cut_last('?') is (_, some(rest))
@@ -183,8 +202,17 @@ fn manner_of(typed: Str, address: people.Address) -> Manner {
   opening = words.skip(address.body, vocabulary.openers)
   if is_exclamation(opening) { return :exclamation }
   is_asking =
-    words.is_at(opening, 0, vocabulary.question_starts) or words.has(opening, "tell me, tell us")
+    words.is_at(opening, 0, vocabulary.question_starts) or words.has(opening, vocabulary.inquiries)
   if is_asking { :question } else { :statement }
+}
+
+// A bare word of praise or abuse isn't news, as in "did you know it would smell?"
+fn brings_news(body: [Word], listener: Relative) -> Bool {
+  if not words.has(body, vocabulary.bringing_news) { return false }
+  match hearsay.rumor_in(body, listener, []) {
+    some(Rumor { source: :nobody, matter: :praise(whom) | :abuse(whom) }) => whom != listener
+    else => true
+  }
 }
 
 // "How good it was" is one, and "how good was it" isn't.

@@ -128,6 +128,9 @@ pub const question_starts: Vocabulary = """
   hadnt, couldnt, wouldnt
   """
 
+// These make a question of a line, wherever they stand.
+pub const inquiries: Vocabulary = "tell me, tell us, i wonder, dont you think"
+
 // These may come before the word that starts a question.
 pub const openers: Vocabulary = "and, but, so, well, oh, hey, please, now, ok"
 
@@ -138,6 +141,12 @@ pub const exclamations: Vocabulary = """
   """
 
 pub const you: Vocabulary = "you, your, yours, yourself, youre, youve, youd, youll"
+
+// The "you" in these only puts a question, and says nothing of the listener.
+pub const asking: Vocabulary = """
+  you think, you know, you remember, you recall, you suppose, you reckon, you tell, you heard,
+  you hear, would you say, would you believe
+  """
 
 // These start like questions, but bring news.
 pub const bringing_news: Vocabulary = """
