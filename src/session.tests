@@ -502,3 +502,5 @@ test "an opinion of somebody in the story neither offends its listener nor is a 
   expect session.game.state(who) is :talking(:steady, _)
   expect session.toast().contains("you never told one")
 }
+
+expect after(["Felix, wasn't he a horse?"]).game.confessed == [:felix]
