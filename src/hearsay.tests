@@ -461,3 +461,26 @@ test "every whopper can be put in anybody's mouth" {
     expect matter("tell Ida that {source} says he was a {phrase}") == :yarn("he was a {phrase}")
   }
 }
+
+// --- Negative questions ---
+
+test "a question means the same with \"n't\" on its first word" {
+  (who, opener) = (each(Relative.all), each("", "but"))
+  for (verb, subject, rest) in [
+    ("was", "it", "Grandmother's piano"),
+    ("did", "he", "lose it"),
+    ("was", "Grandfather", "a horse"),
+    ("was", "he", "buying it back"),
+    ("did", "Papa", "rescue it"),
+    ("was", "that", "forged"),
+    ("was", "it", "won at cards"),
+    ("did", "he", "steal it"),
+  ] {
+    asked = matter("{who.called}, {opener} {verb} {subject} {rest}?")
+    expect asked is some(:secret(_) | :version(_))
+    expect matter("{who.called}, {opener} {verb}n't {subject} {rest}?") == asked
+  }
+}
+
+expect matter("Ida, it wasn't he who stole it") == :denial(:greta)
+expect matter("Felix wasn't a horse") is none
