@@ -347,8 +347,18 @@ pub fn tone_of(body: [Word]) -> (Int, Tone)? {
 fn is_negated(body: [Word], at: Int) -> Bool {
   for before in reverse max(at - 4, 0)..at {
     if body[before].ends_clause or body[before].is_in(vocabulary.comparisons) { return false }
-    if body[before].is_in(vocabulary.negations) { return not words.is_at(body, before + 1, "you") }
+    if body[before].is_in(vocabulary.negations) {
+      return not (words.is_at(body, before + 1, "you") or starts_a_question(body, before))
+    }
   }
 
   false
+}
+
+// As "wasn't" does in "wasn't he a horse?", which denies nothing.
+fn starts_a_question(body: [Word], at: Int) -> Bool {
+  subject = body.get(at + 1) else return false
+  body[at].is_in(vocabulary.question_starts)
+    and (at == 0 or body[at - 1].ends_clause or body[at - 1].is_in(vocabulary.openers))
+    and (subject.is_in("he, she, it, that") or people.is_grandfather(subject, :otto))
 }
