@@ -504,3 +504,8 @@ test "an opinion of somebody in the story neither offends its listener nor is a 
 }
 
 expect after(["Felix, wasn't he a horse?"]).game.confessed == [:felix]
+
+test "a compliment mends a sulk, though it starts with a greeting" {
+  var session = after(["Otto, you fool"])
+  expect session.say("good morning, Otto, you look wonderful").contains("Otto unties the rope.")
+}
