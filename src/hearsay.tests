@@ -484,3 +484,12 @@ test "a question means the same with \"n't\" on its first word" {
 
 expect matter("Ida, it wasn't he who stole it") == :denial(:greta)
 expect matter("Felix wasn't a horse") is none
+
+// --- Phrases that only look like opinions ---
+
+test "they're no opinion themselves, and change none that's beside them" {
+  phrase = each(phrases_in("{vocabulary.not_opinions}, great aunt"))
+  expect act("Ida, {phrase}") is not :flatter(_) | :insult
+  expect act("Ida, you look wonderful, {phrase}") == :flatter("wonderful")
+  expect act("Ida, {phrase}, you old goat") == :insult
+}
