@@ -86,7 +86,7 @@ pub fn about_grandfather(told: [Word], listener: Relative) -> Rumor? {
 
 // Unlike `tone_of`, this finds praise that's negated, or beside abuse.
 fn has_praise(said: [Word]) -> Bool {
-  words.has(words.blank_out(said, "{vocabulary.not_opinions}, great aunt"), vocabulary.praise)
+  words.has(words.blank_out(said, vocabulary.not_opinions), vocabulary.praise)
 }
 
 // Whether the words after a name say something of that relative. They don't in "Bruno's story" or
@@ -333,12 +333,12 @@ pub type Tone = kind(compliment: Text) | rude
 
 // The praise or abuse in a remark, and where it is.
 pub fn tone_of(body: [Word]) -> (Int, Tone)? {
-  if words.has(body, vocabulary.not_opinions) { return none }
-  if words.find(body, vocabulary.abuse) is some(at) {
+  meant = words.blank_out(body, vocabulary.not_opinions)
+  if words.find(meant, vocabulary.abuse) is some(at) {
     return (at, if is_negated(body, at) { :kind("not {body[at].key}") } else { :rude })
   }
 
-  at = try words.find(body, vocabulary.praise)
+  at = try words.find(meant, vocabulary.praise)
   (at, if is_negated(body, at) { :rude } else { :kind(body[at].key) })
 }
 

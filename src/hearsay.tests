@@ -488,7 +488,7 @@ expect matter("Felix wasn't a horse") is none
 // --- Phrases that only look like opinions ---
 
 test "they're no opinion themselves, and change none that's beside them" {
-  phrase = each(phrases_in("{vocabulary.not_opinions}, great aunt"))
+  phrase = each(phrases_in(vocabulary.not_opinions))
   expect act("Ida, {phrase}") is not :flatter(_) | :insult
   expect act("Ida, you look wonderful, {phrase}") == :flatter("wonderful")
   expect act("Ida, {phrase}, you old goat") == :insult

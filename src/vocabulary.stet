@@ -37,7 +37,7 @@ pub const abuse: Vocabulary = """
 // These only look like praise or abuse.
 pub const not_opinions: Vocabulary = """
   good morning, good afternoon, good day, kind of, were young, what wrong, is wrong with,
-  all right, right now, that right
+  all right, right now, that right, great aunt
   """
 
 pub const negations: Vocabulary = """
