@@ -509,3 +509,16 @@ test "a compliment mends a sulk, though it starts with a greeting" {
   var session = after(["Otto, you fool"])
   expect session.say("good morning, Otto, you look wonderful").contains("Otto unties the rope.")
 }
+
+test "a relative doesn't deny what they've just said" {
+  (question, said) = each(
+    ("ask Ida about Bruno", "he interrupted the midwife"),
+    ("ask Ida about Grandmother", "Mother played every evening with the window open"),
+  )
+
+  var session = Session.new(3)
+  expect session.say(question).contains(said)
+  _ = session.say("tell Bruno that Ida says {said}")
+  expect session.say("wait").contains("IDA: I have, and I shall say it again")
+  expect session.toast().contains("you never told one")
+}
