@@ -1,10 +1,14 @@
 import unicode
+import ./hearsay
 import ./history
 import ./moods { Mood }
 import ./opinions
 import ./papers { Paper }
+import ./people
 import ./piano
 import ./stories
+import ./vocabulary
+import ./words
 
 // The answer to a line, as one line of text.
 fn Session.say(edit self, typed: Str) -> Text { @respond(typed).join(" ").words().list().join(" ") }
@@ -521,4 +525,102 @@ test "a relative doesn't deny what they've just said" {
   _ = session.say("tell Bruno that Ida says {said}")
   expect session.say("wait").contains("IDA: I have, and I shall say it again")
   expect session.toast().contains("you never told one")
+}
+
+// The sentences that a relative speaks on a page, apart from those that repeat hearsay.
+fn sentences_of(who: Relative, lines: [Text]) -> List<Text> {
+  label = "{who.called.upper_ascii()}: "
+  speeches = lines
+    .split_where(line => line.is_empty())
+    .filter_map(rows => rows.join(" ").strip_prefix(label).map(speech => "{speech}"))
+    .filter(speech => not speech.contains(" told me") and not speech.contains("been saying that"))
+  patter = lines
+    .filter(line => line.starts_with(who.called))
+    .filter_map(line => { "{try line.split('"').get(1)}" })
+
+  (speeches + patter).join(".").split_in(ascii_set(".!?")).map(sentence => "{sentence}")
+}
+
+fn Session.is_a_fib(self, typed: Str) -> Bool {
+  var trial = copy self
+  _ = trial.respond(typed)
+  trial.game.fibs.size > @game.fibs.size
+}
+
+// Draws most of what someone can say out of them, before and after they've owned up.
+fn interview(who: Relative) -> List<Text> {
+  moves: List<Move> = [
+    :ask(who),
+    :flatter(who),
+    :insult(who),
+    :order(who),
+    :apologize(who),
+    :hush(who),
+    :reminisce(who),
+    :press(who),
+    :contradict(who),
+    :order(who),
+    :ask_about_grandfather(who),
+    :anything("{who.called}, wibble"),
+  ]
+
+  lines = (moves + Relative.all.map(whom => Move.ask_opinion(who, whom))).map(move => move.typed())
+  versions = Relative.all.map(whose => "{who.called}, {stories.gist(whose)}")
+  lines + versions + ["{who.called}, {history.gist(who)}"] + lines + lines
+}
+
+// A sentence says too little to be traced if it has under three words that aren't small or names.
+// Praise or abuse that could be meant for the listener is taken that way.
+fn is_quotable(sentence: Str, listener: Relative) -> Bool {
+  said = words.split(sentence)
+  details = hearsay.details_of(said).filter(word => {
+    people.meant_by(word, listener) is none and not people.is_grandfather(word, listener)
+  })
+
+  is_personal = words.has(said, "{vocabulary.praise}, {vocabulary.abuse}, {vocabulary.apologies}")
+    and said.any(word => word.is_in(vocabulary.you) or people.fits(word, listener))
+  details.size >= 3 and not is_personal
+}
+
+test "whatever a relative has said aloud is fair to quote as theirs" {
+  set_time_limit(120s)
+  who = each(Relative.all)
+  listener = who.neighbor()
+  var session = Session.new(3), quoted = Set<Text>(), charged = List<Text>()
+  for line in interview(who) {
+    for sentence in sentences_of(who, session.respond(line)) {
+      if quoted.has(sentence) or not is_quotable(sentence, listener) { continue }
+      quoted.add(sentence)
+      if session.is_a_fib("tell {listener.called} that {who.called} says {sentence}") {
+        charged.push(sentence)
+      }
+    }
+  }
+
+  expect charged == []
+  expect quoted.size > 25
+}
+
+test "it's still a fib if it's changed, or somebody else's, or hasn't been said yet" {
+  session = after([
+    "ask Ida about Bruno",
+    "tell Ida that he fished it out of the river",
+    "tell Otto that it was a gift",
+    "tell Felix that it came from pirates",
+    "Felix, what have you heard?",
+  ])
+
+  expect session.is_a_fib(
+    each(
+      "tell Otto that Ida says he interrupted the midwife with a trombone",
+      "tell Otto that Ida says he has not interrupted the midwife",
+      "tell Greta that Otto says a soprano is a recognized carrier",
+      "tell Otto that Ida says Felix interrupted the midwife",
+      "tell Otto that Ida says he is a windbag",
+      "tell Otto that Ida says he got it out of the river",
+      "tell Otto that Greta says he interrupted the midwife",
+      "tell Otto that Ida says Mother played every evening",
+      "tell Otto that Felix says it came from pirates",
+    )
+  )
 }
