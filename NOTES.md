@@ -76,6 +76,9 @@
   in Grandfather's mouth. Of equals, he quotes the first. An opinion is a fib to quote until its
   owner has given it, and a wrong version is honest to repeat until its teller has owned up. After
   that it's still heard as that version, and quoting it as theirs is still honest.
+- Anything else that a relative has said aloud in this game is fair to quote as theirs, and is passed
+  on in the player's words. Part of an opinion passes on that opinion. Hearsay that they only
+  repeated isn't theirs.
 - A fib is quoted with its figures and punctuation, but without a leading "tell Ida that". Runs of
   spaces and control characters become one space.
 - The toast begins by itself once the piano is up and all six have owned up. If the piano arrives

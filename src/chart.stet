@@ -21,7 +21,9 @@ pub fn draw_turn(edit page: Page, game: Game, turn: Turn) {
     }
 
     aside = if to > from {
-      "\"{page.pick(stories.snatches(who, game.has_confessed(who)))}\""
+      snatch = page.pick(stories.snatches(who, game.has_confessed(who)))
+      page.overhear(who, snatch)
+      "\"{snatch}\""
     } else {
       why_still(state, to)
     }

@@ -98,6 +98,7 @@ pub fn Game.has_said(self, who: Relative, matter: Matter) -> Bool {
   claim if matter is :version(whose) { result == (whose == who) }
   claim if matter is :secret(witness) { result == (witness == who and @confessed.has(who)) }
   claim if matter is :yarn(_) { not result }
+  claim if matter is :aside(whose, _) { result == (whose == who) }
 
   // An opinion is theirs once they've given it, and its opposite never is.
   claim if matter is :praise(whom) | :abuse(whom) {
@@ -107,7 +108,7 @@ pub fn Game.has_said(self, who: Relative, matter: Matter) -> Bool {
   }
 
   match matter {
-    :version(whose) => whose == who
+    :version(whose) | :aside(whose, _) => whose == who
     :denial(whose) => whose != who or @has_confessed(who)
     :praise(whom) => @opinions_given.has((who, whom)) and opinions.is_fond(who, whom)
     :abuse(whom) => @opinions_given.has((who, whom)) and not opinions.is_fond(who, whom)
@@ -154,7 +155,7 @@ spec fn was_told(who: Relative, reply: Reply, tellings: [Telling]) -> Bool {
 // Whether a question about one matter should bring another to mind. Nobody asks about a tale in
 // just the words that it was told in, so any tale will do.
 spec fn bears_on(asked: Matter, matter: Matter) -> Bool {
-  matter == asked or (asked is :yarn(_) and matter is :yarn(_))
+  matter == asked or (asked is :yarn(_) | :aside(_, _) and matter is :yarn(_) | :aside(_, _))
 }
 
 // Plays one turn, in which the player may say nothing.
@@ -588,6 +589,7 @@ fn mood_on_hearing(who: Relative, matter: Matter) -> Mood {
     :praise(whom) => if whom == who { :proud } else { :steady }
     :secret(_) => :wistful
     :yarn(_) => :indignant
+    :aside(_, _) => :steady
   }
 }
 

@@ -7,10 +7,11 @@ pub type Matter =
   | secret(Relative)   // the chapter of the true history that they witnessed
   | praise(Relative)
   | abuse(Relative)
-  | yarn(Text)  // something that the player made up, in their own words
+  | yarn(Text)             // something that the player made up, in their own words
+  | aside(Relative, Text)  // something else that they really said, in the player's words
 
 // Whether it's kept in the player's words.
-pub fn Matter.is_tale(self) -> Bool { self is :yarn(_) }
+pub fn Matter.is_tale(self) -> Bool { self is :yarn(_) | :aside(_, _) }
 
 // Whose word it's supposed to be, as in "Bruno says".
 pub type Source = nobody | relative(Relative) | grandfather
@@ -70,7 +71,7 @@ fn is_worth_repeating(listener: Relative, rumor: Rumor) -> Bool {
   match rumor.matter {
     :secret(_) => false
     :version(whose) => whose != listener or rumor.source is :relative(_)
-    :denial(_) | :praise(_) | :abuse(_) | :yarn(_) => true
+    :denial(_) | :praise(_) | :abuse(_) | :yarn(_) | :aside(_, _) => true
   }
 }
 

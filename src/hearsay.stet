@@ -193,9 +193,9 @@ fn adds_to(script: Str, said: [Word], phrases: Vocabulary) -> Bool {
 const padding: Set<Text> = Set.of(vocabulary.padding.split(',').map(word => "{word.trim()}"))
 
 // The details, and also short words that mean something, such as "won" and "hat".
-fn content_of(said: [Word]) -> List<Word> {
-  said.filter(word => word.key.size >= 3 and not padding.has(word.key))
-}
+fn content_of(said: [Word]) -> List<Word> { said.filter(word => is_content(word)) }
+
+pub fn is_content(word: Word) -> Bool { word.key.size >= 3 and not padding.has(word.key) }
 
 pub fn details_of(said: [Word]) -> List<Word> {
   content_of(said).filter(word => word.key.size >= 4)
@@ -225,7 +225,7 @@ fn latest_account(whose: Relative, confessed: [Relative]) -> Matter {
 }
 
 // Who's being quoted, and the words that are put in their mouth.
-fn attribution(body: [Word], listener: Relative) -> (Source, [Word])? {
+pub fn attribution(body: [Word], listener: Relative) -> (Source, [Word])? {
   for at, word in body {
     source = person(word, listener) else continue
     if source == :relative(listener) { continue }
@@ -257,7 +257,7 @@ pub fn is_taken_back(body: [Word], listener: Relative) -> Bool {
   body[..at].all(word => person(word, listener) is none)
 }
 
-fn person(word: Word, listener: Relative) -> Source? {
+pub fn person(word: Word, listener: Relative) -> Source? {
   if people.meant_by(word, listener) is some(who) { return :relative(who) }
   if people.is_grandfather(word, listener) { :grandfather } else { none }
 }
@@ -344,7 +344,7 @@ pub fn tone_of(body: [Word]) -> (Int, Tone)? {
 
 // Whether a "not" comes shortly before that position, in the same clause. "Aren't you clever" isn't
 // negated.
-fn is_negated(body: [Word], at: Int) -> Bool {
+pub fn is_negated(body: [Word], at: Int) -> Bool {
   for before in reverse max(at - 4, 0)..at {
     if body[before].ends_clause or body[before].is_in(vocabulary.comparisons) { return false }
     if body[before].is_in(vocabulary.negations) {

@@ -85,7 +85,7 @@ pub fn game_where(who: Relative, confessed: Confessed) -> Game {
 }
 
 fn all_matters() -> List<Matter> {
-  var matters: List<Matter> = [:yarn("bees")]
+  var matters: List<Matter> = [:yarn("bees"), :aside(:otto, "wasps")]
   for who in Relative.all {
     matters.extend([Matter.version(who), :denial(who), :secret(who), :praise(who), :abuse(who)])
   }

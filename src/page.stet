@@ -5,7 +5,13 @@ import ./family { Relative }
 
 pub const width = 78
 
-pub type Page { lines: List<Text> = [], uses: Map<Text, Int> = Map() }
+pub data Speech { speaker: Relative, text: Text }
+
+pub type Page {
+  lines: List<Text> = [],
+  uses: Map<Text, Int> = Map(),
+  pub readonly speeches: List<Speech> = [],  // What the relatives can fairly be quoted as saying.
+}
 
 pub fn Page.new() -> Page { Page {} }
 
@@ -42,7 +48,17 @@ pub fn Page.narrate(edit self, text: Str) {
   }
 }
 
+pub fn Page.overhear(edit self, speaker: Relative, text: Str) {
+  @speeches.push_unique(Speech { speaker, text })
+}
+
 pub fn Page.speak(edit self, who: Relative, text: Str) {
+  @overhear(who, text)
+  @repeat(who, text)
+}
+
+// For hearsay, which isn't the speaker's own word.
+pub fn Page.repeat(edit self, who: Relative, text: Str) {
   @gap()
   @hang("{who.called.upper_ascii()}: ", text)
 }

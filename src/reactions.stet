@@ -137,7 +137,7 @@ pub fn clause(matter: Matter, speaker: Relative?, hearer: Relative?) -> Text {
     :secret(witness) => history.gist(witness)
     :praise(whom) => "{subject_is(whom, speaker, hearer)} a marvel"
     :abuse(whom) => "{subject_is(whom, speaker, hearer)} a disgrace"
-    :yarn(words) => "\"{words}\""
+    :yarn(words) | :aside(_, words) => "\"{words}\""
   }
 }
 

@@ -18,7 +18,7 @@ pub fn write(edit page: Page, game: Game, relay: Relay) {
     return
   }
 
-  page.speak(
+  page.repeat(
     from,
     "{to.called}! Have you been saying that {reactions.clause(rumor.matter, from, to)}?",
   )

@@ -1,8 +1,10 @@
 // Reads a typed line as a command or a remark.
+import ./asides
 import ./family { Relative }
 import ./game { Act, Remark }
 import ./gossip { Rumor }
 import ./hearsay
+import ./page { Speech }
 import ./papers { Paper }
 import ./people
 import ./stories
@@ -23,7 +25,12 @@ pub table Command | phrases: Vocabulary {
 pub type Input = command(Command) | remark(Remark) | missing_paper | to_grandfather
 
 // What a line's meaning depends on.
-pub data Context { facing: Relative, confessed: List<Relative> = [], papers: List<Paper> = [] }
+pub data Context {
+  facing: Relative,
+  confessed: List<Relative> = [],
+  papers: List<Paper> = [],
+  speeches: List<Speech> = [],
+}
 
 pub fn read(typed: Str, context: Context) -> Input {
   // The player can only show a paper that they hold.
@@ -105,6 +112,7 @@ fn act_by_keywords(address: people.Address, manner: Manner, context: Context) ->
   }
 
   rumor = hearsay.rumor_in(address.message(), listener, context.confessed)
+    .map(found => asides.as_spoken(found, address.message(), listener, context.speeches))
   is_quoting = rumor is some(found) and found.source is not :nobody
   is_sorry = words.has(body, vocabulary.apologies)
   if is_sorry and (not is_quoting or hearsay.is_taken_back(body, listener)) { return :apologize }

@@ -37,11 +37,11 @@ pub fn write(edit page: Page, game: Game, who: Relative, reply: Reply) {
     :hushed => page.speak(who, tempers.hushed(who))
     :reacts(matter) => page.speak(who, reaction(who, matter))
     :old_news(telling) => {
-      page.speak(who, "{reactions.to_old_news(who)} {reactions.recollection(telling)}")
+      page.repeat(who, "{reactions.to_old_news(who)} {reactions.recollection(telling)}")
     }
     :recalls([]) => page.speak(who, reactions.heard_nothing(who))
     :recalls(tellings) => {
-      page.speak(who, tellings.map(telling => reactions.recollection(telling)).join(" "))
+      page.repeat(who, tellings.map(telling => reactions.recollection(telling)).join(" "))
     }
     :opinion(whom) => page.speak(who, opinions.of(who, whom))
     :opinion_of_grandfather => page.speak(who, opinions.of_grandfather(who))
@@ -61,7 +61,7 @@ fn reaction(who: Relative, matter: Matter) -> Str {
     :denial(whose) if whose == who => reactions.to_contradiction(who)
     :praise(whom) if whom == who => reactions.to_praise(who)
     :abuse(whom) if whom == who => reactions.to_abuse(who)
-    :denial(_) | :praise(_) | :abuse(_) => reactions.to_tidbit(who)
+    :denial(_) | :praise(_) | :abuse(_) | :aside(_, _) => reactions.to_tidbit(who)
     :secret(_) => history.wonder(who)
     :yarn(_) => reactions.to_yarn(who)
   }

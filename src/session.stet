@@ -51,6 +51,7 @@ pub fn Session.respond(edit self, typed: Str) -> List<Text> {
     facing: @facing,
     confessed: @game.confessed,
     papers: @game.lid.fallen,
+    speeches: @page.speeches,
   }) {
     :command(command) => @obey(command)
     :to_grandfather => @page.narrate(street.not_until_the_toast)

@@ -1,4 +1,5 @@
 import unicode
+import ./gossip { Matter, Rumor }
 import ./hearsay
 import ./history
 import ./moods { Mood }
@@ -623,4 +624,22 @@ test "it's still a fib if it's changed, or somebody else's, or hasn't been said 
       "tell Otto that Felix says it came from pirates",
     )
   )
+}
+
+test "a version or a chapter is still heard as itself, whatever the person quoted has said" {
+  who = each(Relative.all)
+  var session = Session.new(3)
+  for line in interview(who) { _ = session.respond(line) }
+  for whose in Relative.all { _ = session.respond("{who.called}, {history.gist(whose)}") }
+
+  context = Context { facing: who.neighbor(), speeches: session.page.speeches }
+  for whose in Relative.all {
+    for (said, matter) in [
+      (stories.gist(whose), Matter.version(whose)),
+      (history.gist(whose), Matter.secret(whose)),
+    ] {
+      expect remarks.read("tell her that {who.called} says {said}", context) is :remark(remark)
+        and remark.act == :tell(Rumor { source: :relative(who), matter })
+    }
+  }
 }

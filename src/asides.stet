@@ -1,0 +1,65 @@
+// Recognizes a quotation of something that a relative has said in passing, which is no fib.
+import ./family { Relative }
+import ./gossip { Matter, Rumor }
+import ./hearsay
+import ./opinions
+import ./page { Speech }
+import ./people
+import ./vocabulary
+import ./words { Word }
+
+// Corrects a rumor that was read by its keywords, if its source really did say those words.
+pub fn as_spoken(take rumor: Rumor, body: [Word], listener: Relative, speeches: [Speech]) -> Rumor {
+  some((:relative(speaker), said)) = hearsay.attribution(body, listener) else return rumor
+  needed = words_needed(rumor.matter, said, speaker, listener) else return rumor
+  named = said.filter_map(word => people.meant_by(word, listener))
+  points = points_in(said).filter(((word, _)) => hearsay.person(word, listener) is none)
+  if points.size < needed { return rumor }
+
+  speech = speeches.first_where(speech => {
+    speech.speaker == speaker and has_all(speech, points, named)
+  }) else return rumor
+
+  matter: Matter = match subject_of(speech) {
+    some(whom) if opinions.is_fond(speaker, whom) => :praise(whom)
+    some(whom) => :abuse(whom)
+    none => :aside(speaker, words.as_typed(said))
+  }
+
+  Rumor { source: :relative(speaker), matter }
+}
+
+// How many words have to come from one speech, or none if the keywords stand. A retort repeats the
+// version that it scorns, as in "Out of the RIVER?", so that takes more.
+fn words_needed(matter: Matter, said: [Word], speaker: Relative, listener: Relative) -> Int? {
+  may_mean_listener = said.any(word => word.is_in(vocabulary.you) or people.fits(word, listener))
+  match matter {
+    :version(whose) | :secret(whose) if whose == speaker => none
+    :version(_) | :denial(_) | :secret(_) => 3
+    :praise(_) | :abuse(_) if may_mean_listener => none
+    :praise(_) | :abuse(_) | :yarn(_) | :aside(_, _) => 2
+  }
+}
+
+// Each word that means something, and whether it's negated.
+fn points_in(said: [Word]) -> List<(Word, Bool)> {
+  var points = List<(Word, Bool)>()
+  for at, word in said {
+    if hearsay.is_content(word) { points.push((word, hearsay.is_negated(said, at))) }
+  }
+
+  points
+}
+
+fn has_all(speech: Speech, points: [(Word, Bool)], named: [Relative]) -> Bool {
+  spoken = words.split(speech.text)
+  made = Set.of(points_in(spoken).map(((word, is_negated)) => (word.key, is_negated)))
+  points.all(((word, is_negated)) => made.has((word.key, is_negated))) and named.all(who => {
+    who == subject_of(speech) or spoken.any(word => people.meant_by(word, speech.speaker) == who)
+  })
+}
+
+// Whom a speech is an opinion of, if it is one.
+fn subject_of(speech: Speech) -> Relative? {
+  Relative.all.first_where(whom => opinions.of(speech.speaker, whom) == speech.text)
+}
