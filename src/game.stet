@@ -100,6 +100,9 @@ pub fn Game.has_said(self, who: Relative, matter: Matter) -> Bool {
   claim if matter is :yarn(_) { not result }
   claim if matter is :aside(whose, _) { result == (whose == who) }
 
+  // Everyone disputes the others' versions, and their own only once they've owned up.
+  claim if matter is :denial(whose) { result == (whose != who or @confessed.has(who)) }
+
   // An opinion is theirs once they've given it, and its opposite never is.
   claim if matter is :praise(whom) | :abuse(whom) {
     result
@@ -127,6 +130,11 @@ spec fn is_cornered(who: Relative, act: Act) -> Bool {
       witness == who or history.leads_to(witness, who)
     else => false
   }
+}
+
+// Whether a remark pays this compliment to someone who's in a state to take it.
+spec fn is_paid(paid: (Relative, Text), game: Game, listener: Relative, act: Act) -> Bool {
+  paid.0 == listener and act == :flatter(paid.1) and game.state(listener) != :sulking(:duped)
 }
 
 // What a remark adds to its listener's memory. Being told the same thing twice is one memory.
@@ -220,6 +228,13 @@ pub fn Game.play(edit self, remark: Remark?) -> Turn {
       and (old @state(said.listener)) is :sulking(grievance) {
     (@state(said.listener) is :talking(_, _))
       == (grievance is not :duped and not (old @compliments).has((said.listener, compliment)))
+  }
+
+  // A compliment is only used up by being paid to that relative, and it is if they could take it.
+  claim every paid: (Relative, Text) {
+    @compliments.has(paid)
+      == ((old @compliments).has(paid)
+        or (remark is some(said) and is_paid(paid, old self, said.listener, said.act)))
   }
 
   // --- Papers ---
@@ -330,6 +345,13 @@ pub fn Game.play(edit self, remark: Remark?) -> Turn {
       and not @has_said(relay.to, relay.heard.rumor.matter)
   }
 
+  // Nobody accepts words that they never said, unless they're kind ones.
+  claim if result.relay is some(relay) and relay.heard.rumor.source == :relative(relay.to) {
+    relay.outcome is :denied
+      or relay.heard.rumor.matter is :praise(_)
+      or @has_said(relay.to, relay.heard.rumor.matter)
+  }
+
   // An opinion counts as given just when the player has heard it.
   claim every given: (Relative, Relative) {
     @opinions_given.has(given)
@@ -409,6 +431,10 @@ fn Game.answer(edit self, who: Relative, act: Act) -> Reply {
   claim every given: (Relative, Relative) {
     @opinions_given.has(given)
       == ((old @opinions_given).has(given) or (who == given.0 and result == :opinion(given.1)))
+  }
+
+  claim every paid: (Relative, Text) {
+    @compliments.has(paid) == ((old @compliments).has(paid) or is_paid(paid, old self, who, act))
   }
 
   // What starts and ends a sulk, and what stirs them.
@@ -544,6 +570,12 @@ fn Game.relay(edit self, busy: Relative?) -> Relay? {
   claim if result is some(relay) and relay.outcome is :denied {
     relay.heard.rumor.source == :relative(relay.to)
       and not @has_said(relay.to, relay.heard.rumor.matter)
+  }
+
+  claim if result is some(relay) and relay.heard.rumor.source == :relative(relay.to) {
+    relay.outcome is :denied
+      or relay.heard.rumor.matter is :praise(_)
+      or @has_said(relay.to, relay.heard.rumor.matter)
   }
 
   // Its hearer starts talking, and its teller sulks if it's denied.
