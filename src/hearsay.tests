@@ -282,7 +282,7 @@ const distractions: List<Vocabulary> = [
 ]
 
 fn phrases_in(phrases: Vocabulary) -> List<Text> {
-  phrases.split(',').map(phrase => phrase.trim().replace(" * ", " your ").replace("*", ""))
+  phrases.split(',').map(phrase => phrase.trim().replace(" *", " your").replace("*", ""))
 }
 
 test "no other keyword turns a tale about him into something else" {

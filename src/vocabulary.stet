@@ -36,8 +36,8 @@ pub const abuse: Vocabulary = """
 
 // These only look like praise or abuse.
 pub const not_opinions: Vocabulary = """
-  good morning, good afternoon, good day, kind of, were young, what wrong, is wrong with,
-  all right, right now, that right, great aunt
+  good morning, good afternoon, good day, kind of, were young and *, were young, what wrong,
+  is wrong with, all right, right now, that right, great aunt
   """
 
 pub const negations: Vocabulary = """
@@ -56,8 +56,8 @@ pub const apologies: Vocabulary = """
 
 // Beside an apology, these show that the quotation after them is what it's for.
 pub const retractions: Vocabulary = """
-  i said, i told, i lied, i made, i was wrong, for saying, for telling, sorry that, sorry about,
-  take it back, take that back, didnt mean, my fault, my mistake
+  i said, i told, i lied, i made, i was wrong, for saying, for telling, sorry that,
+  sorry about what, take it back, take that back, didnt mean, my fault, my mistake
   """
 
 pub const hushing: Vocabulary = """
@@ -144,8 +144,8 @@ pub const you: Vocabulary = "you, your, yours, yourself, youre, youve, youd, you
 
 // The "you" in these only puts a question, and says nothing of the listener.
 pub const asking: Vocabulary = """
-  you think, you know, you remember, you recall, you suppose, you reckon, you tell, you heard,
-  you hear, would you say, would you believe
+  you think, you know, you remember, you recall, you suppose, you reckon, you tell me, you tell us,
+  you heard, you hear, would you say, would you believe
   """
 
 // These start like questions, but bring news.
