@@ -515,7 +515,8 @@ fn Game.answer(edit self, who: Relative, act: Act) -> Reply {
     :press => @stir(who, :steady, if @has_confessed(who) { :story } else { :evades })
     :ask_about(matter) => {
       heard = @grapevine.heard_by(who).filter(telling => {
-        telling.rumor.matter == matter or (matter.is_tale() and telling.rumor.matter.is_tale())
+        telling.rumor.matter == matter
+          or (matter.is_verbatim() and telling.rumor.matter.is_verbatim())
       })
 
       @stir(who, :steady, :recalls(heard))

@@ -11,7 +11,7 @@ pub type Matter =
   | aside(Relative, Text)  // something else that they really said, in the player's words
 
 // Whether it's kept in the player's words.
-pub fn Matter.is_tale(self) -> Bool { self is :yarn(_) | :aside(_, _) }
+pub fn Matter.is_verbatim(self) -> Bool { self is :yarn(_) | :aside(_, _) }
 
 // Whose word it's supposed to be, as in "Bruno says".
 pub type Source = nobody | relative(Relative) | grandfather

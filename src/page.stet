@@ -48,6 +48,7 @@ pub fn Page.narrate(edit self, text: Str) {
   }
 }
 
+// Notes that a relative has said this, without printing it.
 pub fn Page.overhear(edit self, speaker: Relative, text: Str) {
   @speeches.push_unique(Speech { speaker, text })
 }

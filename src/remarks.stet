@@ -111,8 +111,9 @@ fn act_by_keywords(address: people.Address, manner: Manner, context: Context) ->
     return :tell(tale)
   }
 
-  rumor = hearsay.rumor_in(address.message(), listener, context.confessed)
-    .map(found => asides.as_spoken(found, address.message(), listener, context.speeches))
+  message = address.message()
+  rumor = hearsay.rumor_in(message, listener, context.confessed)
+    .map(found => asides.as_spoken(found, message, listener, context.speeches))
   is_quoting = rumor is some(found) and found.source is not :nobody
   is_sorry = words.has(body, vocabulary.apologies)
   if is_sorry and (not is_quoting or hearsay.is_taken_back(body, listener)) { return :apologize }
