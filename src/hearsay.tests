@@ -493,3 +493,9 @@ test "they're no opinion themselves, and change none that's beside them" {
   expect act("Ida, you look wonderful, {phrase}") == :flatter("wonderful")
   expect act("Ida, {phrase}, you old goat") == :insult
 }
+
+test "a guess at whose piano it was is the same as a question" {
+  owner = each("Grandmother's", "Grandma's", "Rosa's", "hers", "your mother's", "her mother's")
+  line = each("it was *", "was it *?", "wasn't it *?")
+  expect matter("Zelda, {line.replace("*", owner)}") == :secret(:zelda)
+}
