@@ -1,8 +1,22 @@
 # Notes
 
 ## Open questions
-- The ticket spares a line whose words are "mostly from what the game itself says of him", and
-  doesn't say whether they must all come from one place. They're pooled, since a false charge of
+- "Bruno says he didn't steal it" is always fair, and Bruno stands by it, even if nobody has told him
+  Greta's version. Should it be a misquotation until he has heard it?
+- "What was your favorite part?" is flattery, so it can be quoted as a fib, and "Greta, that's
+  terrible" offends, though it may be sympathy. Should praise and abuse need a plain "you are"? Then
+  "nice hat" and "what nonsense" would do nothing.
+- Gossip that doesn't begin with "tell" goes by keywords, so "Ida, Otto stole my hat" is remembered as
+  "he stole it", and "Ida, Grandfather was a plumber" is dropped. Should both be tall tales? More small
+  talk would then be quoted as a fib.
+- "Bruno says he won it from a walrus" passes as his version, since whoppers come from a list. Should
+  any word that isn't in his story make it a misquotation? "He won it in a game" would be one too.
+- Owning up changes a relative's story, but not their retorts or their opinion of Grandfather, so Otto
+  still says "it was a bishop's!" Should those change too?
+- The same gossip, started with two people, travels twice. So one relative may whisper it twice, or be
+  made a fool of by it twice. Should the second copy stop at someone who has heard it?
+- A ticket spared a line whose words are "mostly from what the game itself says of him", and
+  didn't say whether they must all come from one place. They're pooled, since a false charge of
   fibbing seemed worse than a missed tale. So "Grandfather is ninety and romantic" is no fib, but
   nor is "Grandfather married a nurse".
 - Its list of those places leaves out the retorts ("He once walked four miles to return a pencil!")
@@ -44,7 +58,8 @@
   me" doesn't count. "I wonder" starts a question, and "what a nice hat" isn't one.
 - Praise or abuse that follows "he" or "she", with no "you", also gets some of their story, unless
   the word fits the listener in a line like "tell Bruno that he is a fool".
-- Each compliment, and each piece of news, stirs a relative only once.
+- Each compliment, and each piece of news, stirs a relative only once. Being challenged over a
+  quotation stirs them every time.
 - A tilt is a turn in which the piano leans a grade further (level, tilted, steep), or in which
   another corner becomes the highest while it's out of level. Of corners that share the highest
   place, the first in rope order counts as holding it. The gallery tickets never run out, and `papers` shows

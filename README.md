@@ -28,10 +28,22 @@ The family goes by keywords and a few simple rules.
 - **Stock phrases** come from a list. Some, such as `you were right all along`, are never a guess at
   a secret, and others only in a line that also speaks of Grandfather or the piano, where any "he"
   or "it" will do. One that isn't listed can still hit on a secret.
-- **A question** has a question mark, or starts like one. With no form of "you" or "your" it never
-  flatters or insults, even after a compliment in the same line. With one it can, so `do you think
-  he was drunk?` offends. `I wonder if he was drunk` isn't seen as a question, and nor is news that
-  comes with `guess what` or `did you know`.
+- **The listener** is whoever is named first, unless they're plainly being spoken of. So `Bruno says
+  Otto is a fool` goes to Otto. Start with a name, or with `tell her`, to be sure.
+- **A question** has a question mark, starts like one, or has `I wonder`. News that comes with `guess
+  what` or `did you know` isn't one. With no form of "you" or "your" it never flatters or insults,
+  even after a compliment in the same line, and the "you" of `do you think` doesn't count. With any
+  other it can, so `what was your favorite part?` is flattery.
+- **Praise and abuse** are meant for the listener unless they follow a name, "he" or "she". So
+  `Greta, that's terrible` offends her.
+- **Asking about gossip** goes by its keywords, so `is Otto having an affair?` asks about Felix's
+  version. `Who told you ...` and `what have you heard?` get everything.
+- **An apology** beside a quotation needs words such as `I said` or `for saying` before it.
+  Otherwise it's gossip.
+- **Quoting a passing remark** is fair if all your words, leaving out small ones and names, come from
+  one thing that they've said, and there are at least two. It takes three beside a keyword of a
+  version or a chapter. A paraphrase is a misquotation, and praise or abuse that could mean the
+  listener is taken that way.
 - **Gossip about a relative** has to begin like `tell Ida that Otto ...`. Put another way, as in
   `Ida, Otto stole my hat`, it's heard by its keywords. A word of praise or abuse makes it an
   opinion, even in `Bruno ate her best hat`, and a word of that relative's secret makes it the secret.
@@ -42,13 +54,12 @@ The family goes by keywords and a few simple rules.
   year he ...` and `tell Ida that Grandfather's dog ...` are heard by their keywords, and so is `he`
   to a man. A word of a version, a chapter or an apology makes it that instead, as in `he won a
   cup`, and a verb such as `says` or `called` makes it a quotation. With a word of praise it's no
-  tale, so `tell Ida that he was a great fool` still offends her. `Grandfather's` means "Grandfather
-  is" before a word such as `a` or `been`, one that ends in -ing or -ed, or the last of the line.
+  tale, even in `he was a great fool`. `Grandfather's` means "Grandfather is" before a word such as
+  `a` or `been`, one that ends in -ing or -ed, or the last of the line.
 - **The game's own words** about him are no tale, if they're more than half of the line, leaving out
   small words. They're matched by spelling, in any order. So `Grandfather married a nurse` is
   dropped, since the stories have both words, and so is `Grandfather was an ox`, which has only small
-  ones. A loose paraphrase of the truth is a tall tale. A line that's no tale is still heard by its
-  keywords, so `tell Ida that he has ears like a bat` offends her.
+  ones. A loose paraphrase of the truth is a tall tale.
 - **A whopper** beside a real version is spotted by a list of words, such as pirates, duels and the
   Pope. `Bruno says he won it from a walrus` still passes as his version.
 - **Once someone has owned up,** a quotation that fits both their accounts is the old one. `Bruno's
@@ -64,7 +75,8 @@ These hold for every state of the game, once a line has been read as a remark. M
   and the old days make them wistful.
 - **Sulks.** One only starts from an insult, from being left silent, or from passing on a quotation
   that's denied. A sulker's rope stays put until it's mended. An apology mends any sulk, a new
-  compliment mends any but the last kind, and nothing else does.
+  compliment mends any but the last kind, and nothing else does. A compliment is new until it's been
+  paid to that relative, at a time when they could take it.
 - **Papers.** A paper falls at every tilt, and at no other time until the piano is up, when you
   hold all six pieces of evidence. Leaning a grade further is a tilt, and so is the highest corner
   being overtaken while it's out of level. You keep every paper, and can only show one that you
@@ -78,15 +90,18 @@ These hold for every state of the game, once a line has been read as a remark. M
 - **Memory.** A turn adds only what you said to its listener, and what one relative passed on to
   another, each with its teller. Nothing is forgotten, and a sulker takes nothing in. A relative
   only passes on, recalls or reacts to what they were told, and recalls all of it when asked what
-  they've heard. Nobody passes on a true chapter, or hears anything from themselves.
+  they've heard. When they recall one thing, they leave out nothing that they were told of it.
+  Nobody passes on what was heard as a true chapter, or hears anything from themselves.
 - **Fibs.** Only flattery and gossip can be fibs, and they rank in the order that NOTES.md gives.
-  Every fib is recorded, and nothing else is. The toast is handed the worst, and of equals the
-  first. A quotation that's fair stays fair, and is never denied.
+  Every remark that counts as one is recorded, and nothing else is. The toast is handed the worst,
+  and of equals the first. A quotation that counts as fair stays so, and is never denied. Any other
+  is denied if it reaches the person quoted, unless it's praise. Whether your words match what
+  somebody really said is only tested.
 - **Mishearing.** A misheard remark is no fib, starts no rumor, and gets neither a confession nor a
   sulk from its listener. It still takes a turn, in which others may gossip or run out of patience.
-- **Questions.** A line that's taken for a question, and has no form of "you" or "your", is never
-  read as an insult, flattery or gossip, so it's never a fib. Spotting the question, and the "you",
-  is only tested.
+- **Questions.** A line that's taken for a question, and has no form of "you" or "your" outside a
+  phrase like "do you think", is never read as an insult, flattery or gossip, so it's never a fib.
+  Spotting the question, and the "you", is only tested.
 - Each turn's reply, gossip and fallen paper are handed to the code that words them.
 
 ## What's only tested
@@ -97,12 +112,13 @@ These hold for every state of the game, once a line has been read as a remark. M
   whoever is quoted and whoever has owned up.
 - That a tale about Grandfather is heard as one, in your words, and that repeating what the game
   says of him isn't (src/repeating.tests).
+- That what a relative has said aloud is fair to quote, and that a tale keeps just your words.
 - That following `hint` wins too, after generated games and from generated states.
 - How long each mood lasts, which mood other remarks bring on, and that gossip does move along and
   where it stops.
-- All that's printed: that every line gets an answer, that each paper is read out, that memories
-  name their teller, that the street gives a true reason when someone tires of silence, and that the
-  toast quotes your fib as you typed it.
+- All that's printed: that every line gets an answer, that each paper is read out and reads the same
+  again, that memories name their teller, that the street gives a true reason when someone tires of
+  silence, and that the toast quotes your fib as you typed it.
 - That nobody's lines give away what they can't know. Every reply, exchange of gossip and snatch of
   patter is searched for the keywords and details of the others' stories, and for their own chapter
   until they've owned up (src/leaks.tests). A leak in other words would get past that.
