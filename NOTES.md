@@ -62,8 +62,8 @@
   quotation stirs them every time.
 - A tilt is a turn in which the piano leans a grade further (level, tilted, steep), or in which
   another corner becomes the highest while it's out of level. Of corners that share the highest
-  place, the first in rope order counts as holding it. The gallery tickets never run out, and `papers` shows
-  each of Rosa's notes that has come down.
+  place, the first in rope order counts as holding it. The gallery tickets never run out, and
+  `papers` shows each of Rosa's notes that has come down.
 - A relative owns up when shown their paper, told the chapter before their own, or faced with a
   right guess at their secret. For Zelda, whose chapter is the first, the one before is the last.
   A stock phrase that says nothing of Grandfather or the piano is no guess: "you were right all

@@ -95,8 +95,8 @@ These hold for every state of the game, once a line has been read as a remark. M
 - **Fibs.** Only flattery and gossip can be fibs, and they rank in the order that NOTES.md gives.
   Every remark that counts as one is recorded, and nothing else is. The toast is handed the worst,
   and of equals the first. A quotation that counts as fair stays so, and is never denied. Any other
-  is denied if it reaches the person quoted, unless it's praise. Whether your words match what
-  somebody really said is only tested.
+  is denied if a relative takes it to the person quoted, unless it's praise. Whether your words match
+  what somebody really said is only tested.
 - **Mishearing.** A misheard remark is no fib, starts no rumor, and gets neither a confession nor a
   sulk from its listener. It still takes a turn, in which others may gossip or run out of patience.
 - **Questions.** A line that's taken for a question, and has no form of "you" or "your" outside a
