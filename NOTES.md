@@ -1,27 +1,16 @@
 # Notes
 
 ## Open questions
-- "Bruno says he didn't steal it" is always fair, and Bruno stands by it, even if nobody has told him
-  Greta's version. Should it be a misquotation until he has heard it?
 - "What was your favorite part?" is flattery, so it can be quoted as a fib, and "Greta, that's
   terrible" offends, though it may be sympathy. Should praise and abuse need a plain "you are"? Then
   "nice hat" and "what nonsense" would do nothing.
 - Gossip that doesn't begin with "tell" goes by keywords, so "Ida, Otto stole my hat" is remembered as
   "he stole it", and "Ida, Grandfather was a plumber" is dropped. Should both be tall tales? More small
   talk would then be quoted as a fib.
-- "Bruno says he won it from a walrus" passes as his version, since whoppers come from a list. Should
-  any word that isn't in his story make it a misquotation? "He won it in a game" would be one too.
 - Owning up changes a relative's story, but not their retorts or their opinion of Grandfather, so Otto
   still says "it was a bishop's!" Should those change too?
 - The same gossip, started with two people, travels twice. So one relative may whisper it twice, or be
   made a fool of by it twice. Should the second copy stop at someone who has heard it?
-- A ticket spared a line whose words are "mostly from what the game itself says of him", and
-  didn't say whether they must all come from one place. They're pooled, since a false charge of
-  fibbing seemed worse than a missed tale. So "Grandfather is ninety and romantic" is no fib, but
-  nor is "Grandfather married a nurse".
-- Its list of those places leaves out the retorts ("He once walked four miles to return a pencil!")
-  and the history in the toast, but repeating the game's words must never become a fib. So a line is
-  also spared if most of its words, and at least two, are from one of those.
 
 ## What must always hold
 1. A relative's rope only rises while they're talking. An indignant one shoots up, a wistful one
@@ -100,3 +89,12 @@
   first, it waits at the window until the player says to bring it in. The toast tells the whole
   history even if the player hasn't found it.
 - The end of the input is the same as `quit`. The `> ` prompt only appears on a terminal.
+
+### Settled by the owner
+- "Bruno says he didn't steal it" is always fair, and Bruno stands by it, even if nobody has told him
+  Greta's version.
+- Whoppers come from a list, so "Bruno says he won it from a walrus" passes as his version.
+- The game's words about Grandfather are pooled, and needn't all come from one place. So "Grandfather
+  is ninety and romantic" is no fib, and nor is "Grandfather married a nurse".
+- The retorts and the history in the toast are spared too: a line is no tale about Grandfather if most
+  of its words, and at least two, are from one of them.
