@@ -234,6 +234,13 @@ test "Bruno's old version isn't his confession" {
   expect session.toast().contains("you never told one")
 }
 
+fn expect_story(who: Relative, line: Str) {
+  var session = Session.new(3)
+  expect session.say(line).contains(stories.verses(who)[0].first_bytes(30))
+  expect session.game.state(who) is :talking(:steady, _)
+  expect session.toast().contains("you never told one")
+}
+
 test "an honest question gets some of the story" {
   (who, question) = each(
     (Relative.bruno, "Bruno, did he have a good hand?"),
@@ -243,10 +250,7 @@ test "an honest question gets some of the story" {
     (Relative.otto, "Otto, was it the wrong address?"),
   )
 
-  var session = Session.new(3)
-  expect session.say(question).contains(stories.verses(who)[0].first_bytes(30))
-  expect session.game.state(who) is :talking(:steady, _)
-  expect session.toast().contains("you never told one")
+  expect_story(who, question)
 }
 
 test "gossip about a relative is a tall tale, in the player's words" {
@@ -642,4 +646,27 @@ test "a version or a chapter is still heard as itself, whatever the person quote
         and remark.act == :tell(Rumor { source: :relative(who), matter })
     }
   }
+}
+
+test "friendly interest gets some of the story, though it has \"you\" or \"your\" in it" {
+  (who, question) = each(
+    (Relative.ida, "Ida, what was your favorite part?"),
+    (Relative.ida, "Ida, how young were you?"),
+    (Relative.greta, "Greta, what is your best memory of him?"),
+  )
+
+  expect_story(who, question)
+}
+
+test "an exclamation, or a question that begins another way, still flatters or offends" {
+  kind = each(
+    "how clever you are",
+    "what a nice hat",
+    "are you always so clever?",
+    "you look lovely, how did he get the piano?",
+  )
+
+  rude = each("what nonsense", "why are you so stupid?")
+  expect after(["Ida, {kind}"]).game.state(:ida) is :talking(:proud, _)
+  expect after(["Ida, {rude}"]).game.state(:ida) == :sulking(:insulted)
 }
