@@ -201,3 +201,55 @@ test act {
   "Ida, sorry about that, Bruno says it was cards"        => from_bruno(:version(:bruno))
   "sorry about what Bruno said, Ida"                      => :apologize
 }
+
+// Every phrase of a vocabulary, as it could be typed.
+fn phrases_of(phrases: Vocabulary) -> List<Text> {
+  phrases.split(',').map(phrase => "{phrase.trim().trim_suffix("*")}")
+}
+
+// The star stands for a word that would flatter, offend or be a fib in a statement.
+const open_questions: List<Str> = [
+  "Ida, WH was your * part?",
+  "Ida, WH * were you",
+  "so, Aunt Ida, WH were you *",
+  "Ida, well then, WH's your * part",
+  "WH made you so *, Ida?",
+  "Ida, WH * things happened to you?",
+  "Ida, WH did you hear that it was *?",
+  "Ida, WH did you know that Bruno says it was *",
+  "Ida, WH was it? You were *.",
+]
+
+test "a question that begins like \"what\" never offends, and is never a fib" {
+  start = each("what", "How", "when", "where", "which", "who")
+  question = each(open_questions).replace("WH", start)
+  for phrase in phrases_of("{vocabulary.praise}, {vocabulary.abuse}, not good, magic, stolen") {
+    typed = question.replace("*", phrase)
+
+    // With no question mark, "what nonsense ..." is an exclamation.
+    if not typed.has('?') and words.has(words.split(typed), vocabulary.exclamations) { continue }
+    expect (typed, act(typed)) is not (_, :flatter(_) | :insult | :tell(_))
+  }
+
+  if not question.contains("Bruno") {
+    expect act(question.replace("*", each("lovely", "silly"))) == :ask_story
+  }
+}
+
+test "an exclamation at the listener is no such question, and nor is one that begins otherwise" {
+  line = each(
+    "Ida, how * you are",
+    "Ida, how * you are today",
+    "Ida, how perfectly * your hat is, dear",
+    "Ida, what * stories you tell!",
+    "Ida, what a * hat you have on",
+    "Ida, how I like to see you so *",
+    "Ida, what you said was *",
+    "Ida, why are you so *?",
+    "Ida, whose * hat are you wearing?",
+    "Ida, you look *, how did he get it?",
+  )
+
+  expect act(line.replace("*", "lovely")) is :flatter(_)
+  expect act(line.replace("*", "silly")) == :insult
+}
