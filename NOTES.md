@@ -27,6 +27,8 @@
 10. A tall tale about Grandfather is remembered in my words, with its teller, and never offends its
     listener.
 11. Repeating the game's own words about Grandfather never makes a tale about him.
+12. A question that begins with what, how, when, where, which or who never offends, and is never my
+    fib.
 
 ## Other rules
 - The history is the same in every game. The seed sets who runs out of breath first, and the order
@@ -45,6 +47,8 @@
 - A question with no form of "you" or "your" never flatters, insults or contradicts its listener.
   One that sounds as if it did gets some of their story. The "you" of "do you think" or "can you tell
   me" doesn't count. "I wonder" starts a question, and "what a nice hat" isn't one.
+- A question that begins with what, how, when, where, which or who gets some of their story where it
+  would have flattered or insulted. It brings no news, even in "how did you know that ...".
 - Praise or abuse that follows "he" or "she", with no "you", also gets some of their story, unless
   the word fits the listener in a line like "tell Bruno that he is a fool".
 - Each compliment, and each piece of news, stirs a relative only once. Being challenged over a

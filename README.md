@@ -33,7 +33,13 @@ The family goes by keywords and a few simple rules.
 - **A question** has a question mark, starts like one, or has `I wonder`. News that comes with `guess
   what` or `did you know` isn't one. With no form of "you" or "your" it never flatters or insults,
   even after a compliment in the same line, and the "you" of `do you think` doesn't count. With any
-  other it can, so `what was your favorite part?` is flattery.
+  other it can, so `are you always so clever?` is flattery.
+- **A question that begins with what, how, when, where, which or who** never flatters, insults or
+  brings news. Only the listener's name, or a word such as `so`, `well` or `then`, may come first, so
+  `tell me, what was your favorite part?` still flatters. It covers its whole line, so `how are you?
+  You look lovely` doesn't, and nor does `what a nice hat! Is it yours?` With no question mark, an
+  exclamation is known by its word order: `how young you were` flatters, `how young were you` doesn't,
+  and `what wonderful things happened` passes for one.
 - **Praise and abuse** are meant for the listener unless they follow a name, "he" or "she". So
   `Greta, that's terrible` offends her.
 - **Asking about gossip** goes by its keywords, so `is Otto having an affair?` asks about Felix's

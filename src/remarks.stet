@@ -60,13 +60,23 @@ pub fn read(typed: Str, context: Context) -> Input {
 // Returns none if it's about a paper that the player doesn't have.
 fn act_of(line: [Word], address: people.Address, manner: Manner, context: Context) -> Act? {
   // Only an insult offends, and only flattery and gossip can be fibs.
-  claim if manner is :question and not words.has(address.body, vocabulary.you) {
+  claim if manner is :question | :open_question and not words.has(address.body, vocabulary.you) {
     result is not some(:insult | :flatter(_) | :tell(_))
   }
 
   // The "you" of "do you think" makes no difference.
-  claim if manner is :question and not speaks_of_listener(address.body) {
+  claim if manner is :question | :open_question and not speaks_of_listener(address.body) {
     result is not some(:insult | :flatter(_) | :tell(_))
+  }
+
+  // Whatever its words, an open question offends nobody and is no fib. At most it doubts their
+  // story.
+  claim if manner is :open_question {
+    match result {
+      some(:insult | :flatter(_)) => false
+      some(:tell(rumor)) => rumor.source is :nobody and rumor.matter == :denial(address.listener)
+      else => true
+    }
   }
 
   claim if result is some(:show(paper)) { context.papers.has(paper) }
@@ -101,9 +111,8 @@ fn outranks_a_tale(act: Act?) -> Bool {
 
 fn act_by_keywords(address: people.Address, manner: Manner, context: Context) -> Act? {
   (body, listener) = (address.body, address.listener)
-  if manner is :question and words.has(body, vocabulary.asking_who_told) {
-    return :ask_what_they_heard
-  }
+  is_question = manner is :question | :open_question
+  if is_question and words.has(body, vocabulary.asking_who_told) { return :ask_what_they_heard }
 
   if manner is :statement
       and address.told() is some(told)
@@ -128,9 +137,11 @@ fn act_by_keywords(address: people.Address, manner: Manner, context: Context) ->
     plain_act(body, listener)
   }
 
+  if act is :insult | :flatter(_) and manner is :open_question { return :ask_story }
+
   is_about_story = match act {
-    :insult | :flatter(_) => manner is :question or is_opinion_of_another(body, listener)
-    :tell(_) => manner is :question
+    :insult | :flatter(_) => is_question or is_opinion_of_another(body, listener)
+    :tell(_) => is_question
     else => false
   }
 
@@ -194,10 +205,12 @@ fn plain_act(body: [Word], listener: Relative) -> Act {
   :mumble((details.max_by(word => word.key.size) else body.last())?.key else "")
 }
 
-// An exclamation starts like a question, as "what a nice hat" does, and gives an opinion.
-type Manner = statement | exclamation | question
+// An exclamation starts like a question, as "what a nice hat" does, and gives an opinion. An open
+// question begins with a word such as "what" or "how".
+type Manner = statement | exclamation | question | open_question
 
 fn manner_of(typed: Str, address: people.Address) -> Manner {
+  if is_open_question(typed, address.body) { return :open_question }
   if brings_news(address.body, address.listener) { return :statement }
 
   // A question mark covers the line, unless news or an opinion follows, as in "Really? Nonsense!"
@@ -213,6 +226,24 @@ fn manner_of(typed: Str, address: people.Address) -> Manner {
   is_asking =
     words.is_at(opening, 0, vocabulary.question_starts) or words.has(opening, vocabulary.inquiries)
   if is_asking { :question } else { :statement }
+}
+
+fn is_open_question(typed: Str, body: [Word]) -> Bool {
+  opening = words.skip(body, vocabulary.before_open_questions)
+  if not words.is_at(opening, 0, vocabulary.open_question_starts) { return false }
+  if typed.has('?') or opening[0].is_possessive { return true }  // "What's" never exclaims.
+  not is_exclamation(opening) and not exclaims_at_listener(opening)
+}
+
+// As in "how clever you are today" or "how I love you". A question has its verb before the "you".
+fn exclaims_at_listener(opening: [Word]) -> Bool {
+  if not words.is_at(opening, 0, "how, what") { return false }
+
+  rest = opening[1..]
+  lead = rest[..words.find(rest, vocabulary.you) else return false]
+  at = lead.find_where(word => word.key != "very" and not word.key.ends_with("ly")) else return true
+  words.has(lead[..at + 1], "i, {vocabulary.praise}, {vocabulary.abuse}")
+    and not words.has(lead, "{vocabulary.question_starts}, {vocabulary.saying}")
 }
 
 // A bare word of praise or abuse isn't news, as in "did you know it would smell?"

@@ -196,7 +196,8 @@ test "one that may be meant for the listener still does" {
 // Each of these is close to a rule that mustn't take it in.
 test act {
   "Ida, why do you tell lies?"                            => :insult
-  "Ida, how do you tell such wonderful stories?"          => :flatter("wonderful")
+  "Ida, how do you tell such wonderful stories?"          => :ask_story
+  "Ida, why do you tell such wonderful stories?"          => :flatter("wonderful")
   "Ida, what was it like when you were young and strong?" => :recall_old_days
   "Ida, sorry about that, Bruno says it was cards"        => from_bruno(:version(:bruno))
   "sorry about what Bruno said, Ida"                      => :apologize

@@ -134,6 +134,13 @@ pub const inquiries: Vocabulary = "tell me, tell us, i wonder, dont you think"
 // These may come before the word that starts a question.
 pub const openers: Vocabulary = "and, but, so, well, oh, hey, please, now, ok"
 
+pub const open_question_starts: Vocabulary = """
+  what, how, when, where, which, who, whats, hows, whens, wheres, whos, whatd, howd, whered, whod,
+  whatre, howre
+  """
+
+pub const before_open_questions: Vocabulary = "{openers}, then, okay, anyway"
+
 // These start like questions, but ask nothing.
 pub const exclamations: Vocabulary = """
   what a, what an, what nonsense, what rubbish, what lies, what utter, what absolute, have a, do shut,
