@@ -670,3 +670,23 @@ test "an exclamation, or a question that begins another way, still flatters or o
   expect after(["Ida, {kind}"]).game.state(:ida) is :talking(:proud, _)
   expect after(["Ida, {rude}"]).game.state(:ida) == :sulking(:insulted)
 }
+
+test "sympathy gets some of the story" {
+  sympathy = each(
+    "that's terrible",
+    "how awful",
+    "mumps must have been awful",
+    "that must have been terrible for you",
+  )
+
+  expect_story(:greta, "Greta, {sympathy}")
+}
+
+test "the same words still offend when they're aimed at her, and are still an opinion of Otto" {
+  line =
+    each("Greta, you are terrible", "Greta, your story is terrible", "tell Greta that she is awful")
+  expect after([line]).game.state(:greta) == :sulking(:insulted)
+
+  var session = after(["Greta, Otto is awful"])
+  expect session.say("Greta, what have you heard?").contains("You told me that Otto is a disgrace.")
+}
