@@ -254,3 +254,48 @@ test "an exclamation at the listener is no such question, and nor is one that be
   expect act(line.replace("*", "lovely")) is :flatter(_)
   expect act(line.replace("*", "silly")) == :insult
 }
+
+fn with_dismay(line: Str) -> Text { line.replace("*", each("awful", "terrible", "horrible")) }
+
+test "a word such as \"awful\" is no opinion of a listener who hasn't been spoken of yet" {
+  line = each(
+    "Ida, *!",
+    "Ida, that's not *",
+    "Ida, what a * night",
+    "Ida, how * for you",
+    "Ida, that's *, just *",
+    "Ida, it must have been pretty * for one so young",
+    "Ida, you know, that's *",
+    "Ida, was it * for you?",
+    "Ida, really? That's *",
+    "tell Ida that it was * for her",
+    "tell Ida that it's * that she went without",
+  )
+
+  expect act(with_dismay(line)) == :ask_story
+}
+
+test "it is one after \"you\", or after a \"she\" that means her" {
+  line = each(
+    "Ida, you're *",
+    "Ida, that hat of yours is *",
+    "Ida, why are you *?",
+    "Ida, that's *, and you are *",
+    "tell Ida that she's *",
+  )
+
+  expect act(with_dismay(line)) == :insult
+  expect act(with_dismay(line.replace("*", "not *"))) is :flatter(_)
+}
+
+test "it hides no other opinion, and changes no gossip" {
+  (line, meant) = each(
+    ("Ida, that's *, you old goat", Act.insult),
+    ("Ida, that's * nonsense", Act.insult),
+    ("Ida, that's *, but you are wonderful", Act.flatter("wonderful")),
+    ("Ida, Otto is *", unsourced(:abuse(:otto))),
+    ("Ida, Bruno says it's *", from_bruno(:abuse(:ida))),
+  )
+
+  expect act(with_dismay(line)) == meant
+}
