@@ -1,9 +1,8 @@
 # Notes
 
 ## Open questions
-- "What was your favorite part?" is flattery, so it can be quoted as a fib, and "Greta, that's
-  terrible" offends, though it may be sympathy. Should praise and abuse need a plain "you are"? Then
-  "nice hat" and "what nonsense" would do nothing.
+- A question covers its whole line, so "How are you? You look lovely" is no compliment, and "What?
+  You old goat!" is no insult. Should a sentence after the question count by itself?
 - Gossip that doesn't begin with "tell" goes by keywords, so "Ida, Otto stole my hat" is remembered as
   "he stole it", and "Ida, Grandfather was a plumber" is dropped. Should both be tall tales? More small
   talk would then be quoted as a fib.
@@ -51,7 +50,11 @@
   would have flattered or insulted. It brings no news, even in "how did you know that ...".
 - Praise or abuse that follows "he" or "she", with no "you", also gets some of their story, unless
   the word fits the listener in a line like "tell Bruno that he is a fool".
-- Each compliment, and each piece of news, stirs a relative only once. Being challenged over a
+- "Awful", "terrible" and "horrible" are an opinion of the listener only after a form of "you" or
+  "your", or in a line like "tell Greta that she is awful". Otherwise they get some of their story,
+  unless the line has other abuse, or praise after a "you". In a quotation, or of another relative,
+  they're abuse like any other.
+ piece of news, stirs a relative only once. Being challenged over a
   quotation stirs them every time.
 - A tilt is a turn in which the piano leans a grade further (level, tilted, steep), or in which
   another corner becomes the highest while it's out of level. Of corners that share the highest

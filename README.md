@@ -41,7 +41,10 @@ The family goes by keywords and a few simple rules.
   exclamation is known by its word order: `how young you were` flatters, `how young were you` doesn't,
   and `what wonderful things happened` passes for one.
 - **Praise and abuse** are meant for the listener unless they follow a name, "he" or "she". So
-  `Greta, that's terrible` offends her.
+  `Greta, that's miserable` offends her.
+- **"Awful", "terrible" and "horrible"** only mean the listener after a form of "you" or "your", or
+  the "she" of `tell Greta that she ...`, anywhere earlier in the line. So `you poor thing, that's
+  terrible` offends, while `how awful you are` and `tell Greta that her story is awful` don't.
 - **Asking about gossip** goes by its keywords, so `is Otto having an affair?` asks about Felix's
   version. `Who told you ...` and `what have you heard?` get everything.
 - **An apology** beside a quotation needs words such as `I said` or `for saying` before it.

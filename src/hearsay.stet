@@ -308,7 +308,7 @@ fn version_in(body: [Word], source: Source) -> Matter? {
 
 // Whom the opinion at that position is about: the nearest person before it, or else after it, or
 // else the listener. It's none for an opinion of Grandfather or the piano.
-fn subject_of(body: [Word], at: Int, listener: Relative, source: Source) -> Relative? {
+pub fn subject_of(body: [Word], at: Int, listener: Relative, source: Source) -> Relative? {
   for word in body[..at].reversed() + body[at..] {
     if word.is_in("you, youre, youve") { return listener }
     if word.key == "piano" { return none }

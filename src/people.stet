@@ -10,6 +10,10 @@ const directing_verbs: Vocabulary = """
   remind, inform, comfort, question, greet, hey, sorry
   """
 
+const telling_verbs: Vocabulary = "tell, say, inform, remind, assure"
+
+const he_or_she: Vocabulary = "he, hes, hed, she, shes"
+
 table spellings(who: Relative) -> Vocabulary {
   :ida   => "ida, idas, iad, aida"
   :bruno => "bruno, brunos, burno, bruo, brono, brunno"
@@ -44,8 +48,16 @@ pub fn fits(pronoun: Word, who: Relative) -> Bool {
 // Whether the last "he" or "she" among the words is somebody other than the listener. It only may
 // be the listener in a line like "tell Ida that she ...".
 pub fn ends_on_another(said: [Word], listener: Relative) -> Bool {
-  pronoun = said.last_where(word => word.is_in("he, hes, hed, she, shes")) else return false
-  not (fits(pronoun, listener) and words.has(said, "tell, say, inform, remind, assure"))
+  pronoun = said.last_where(word => word.is_in(he_or_she)) else return false
+  not (fits(pronoun, listener) and words.has(said, telling_verbs))
+}
+
+// Where the words first speak of their listener, as "you" or as the "she" of "tell Ida that she".
+pub fn first_mention(said: [Word], listener: Relative) -> Int? {
+  is_told = words.has(said, telling_verbs)
+  words.blank_out(said, vocabulary.asking).find_where(word => {
+    word.is_in(vocabulary.you) or (is_told and word.is_in(he_or_she) and fits(word, listener))
+  })
 }
 
 pub fn is_grandfather(word: Word, listener: Relative) -> Bool {

@@ -137,24 +137,39 @@ fn act_by_keywords(address: people.Address, manner: Manner, context: Context) ->
     plain_act(body, listener)
   }
 
-  if act is :insult | :flatter(_) and manner is :open_question { return :ask_story }
-
-  is_about_story = match act {
-    :insult | :flatter(_) => is_question or is_opinion_of_another(body, listener)
-    :tell(_) => is_question
-    else => false
+  match act {
+    :insult | :flatter(_) => opinion_of_listener(body, listener, manner) else :ask_story
+    :tell(_) if is_question and not speaks_of_listener(body) => :ask_story
+    else => act
   }
+}
 
-  if is_about_story and not speaks_of_listener(body) { :ask_story } else { act }
+// Returns none if the praise or abuse in a line only sounds as if it were meant for its listener.
+fn opinion_of_listener(body: [Word], listener: Relative, manner: Manner) -> Act? {
+  if manner is :open_question { return none }
+
+  meant = without_sympathy(body, listener)
+  (at, tone) = try hearsay.tone_of(meant)
+  is_about_story = manner is :question or people.ends_on_another(body[..at], listener)
+  if is_about_story and not speaks_of_listener(body) { return none }
+  if hearsay.subject_of(body, at, listener, :nobody) != listener { return none }
+  match tone {
+    :rude => :insult
+    :kind(compliment) => :flatter(compliment)
+  }
+}
+
+// Blanks out an "awful" that comes before any word for the listener. The praise there goes with it,
+// or "pretty awful" would flatter.
+fn without_sympathy(body: [Word], listener: Relative) -> List<Word> {
+  end = people.first_mention(body, listener) else body.size
+  if not words.has(body[..end], vocabulary.dismay) { return body }
+  words.blank_out(body[..end], "{vocabulary.dismay}, {vocabulary.praise}") + body[end..]
 }
 
 fn speaks_of_listener(body: [Word]) -> Bool {
   words.has(body, vocabulary.you)
     and words.has(words.blank_out(body, vocabulary.asking), vocabulary.you)
-}
-
-fn is_opinion_of_another(body: [Word], listener: Relative) -> Bool {
-  hearsay.tone_of(body) is some((at, _)) and people.ends_on_another(body[..at], listener)
 }
 
 // "The letter" is the latest letter to have fallen.

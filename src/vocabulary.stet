@@ -25,11 +25,14 @@ pub const praise: Vocabulary = """
   needs you
   """
 
+// These are abuse in "you're awful", but sympathy in "how awful".
+pub const dismay: Vocabulary = "awful, terrible, horrible"
+
 pub const abuse: Vocabulary = """
   insult, tease, liar, lying, lies, fool*, idiot*, stupid, dumb, moron, silly, daft, mad, crazy,
   senile, bore, boring, dull*, windbag, blowhard, braggart, bossy, tyrant, dragon, goat, cow, bat,
-  hag, witch, pig, donkey, ugly, fat, lazy, weak*, feeble, useless, hopeless, pathetic, awful,
-  terrible, horrible, worst, wrong, nonsense, rubbish, fraud, drip, misery, miserable, sourpuss,
+  hag, witch, pig, donkey, ugly, fat, lazy, weak*, feeble, useless, hopeless, pathetic, {dismay},
+  worst, wrong, nonsense, rubbish, fraud, drip, misery, miserable, sourpuss,
   menace, coward, snob, nag, smell*, stink*, suck*, hate*, despise*, shut up, annoying, drunk,
   making it up, made it up, made that up, making it all up, made it all up
   """
