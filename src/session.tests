@@ -690,3 +690,29 @@ test "the same words still offend when they're aimed at her, and are still an op
   var session = after(["Greta, Otto is awful"])
   expect session.say("Greta, what have you heard?").contains("You told me that Otto is a disgrace.")
 }
+
+test "gossip about a relative is a tall tale without \"tell\", too" {
+  (who, tale) = each(
+    ("Ida", "Otto stole my hat"),
+    ("Ida", "Otto is having an affair"),
+    ("Felix", "Otto has a horse"),
+  )
+
+  var session = after(["{who}, {tale}"])
+  expect session.say("{who}, what have you heard?").contains("You told me that \"{tale}\".")
+  expect session.game.confessed.is_empty()
+  expect session.toast().contains("\"{who}, {tale}\" You knew better")
+}
+
+test "a version that's stated outright is still that version" {
+  (said, recalled) =
+    each(("Bruno won it at cards", "it was won at cards"), ("Grandfather stole it", "he stole it"))
+  var session = after(["Ida, {said}"])
+  expect session.say("what have you heard?").contains("You told me that {recalled}.")
+}
+
+test "small talk about somebody starts no gossip, and is no fib" {
+  said = each("Otto is too low", "Grandfather is listening", "Grandfather was a plumber")
+  game = after(["Ida, {said}"]).game
+  expect game.grapevine.tellings.is_empty() and game.fibs.is_empty()
+}
