@@ -152,6 +152,33 @@ test "whatever another relative is said to be or to have done is told in those w
   }
 }
 
+test "a keyword of a version or a chapter makes the same tall tale, with or without \"tell\"" {
+  (whose, whom) = (each(Relative.all), each("Otto", "your brother", "Aunt Zelda"))
+  keywords = each(vocabulary.version(whose), vocabulary.secret(whose))
+  for phrase in phrases_in("{keywords}, no way") {
+    for said in ["{whom} {phrase} my hat", "{whom} never {phrase}", "{whom} {phrase} it"] {
+      (told, direct) = (act("tell Ida that {said}"), act("Ida, {said}"))
+      if told == as_told(said) and direct is :tell(_) { expect direct == told }
+      if direct == as_told(said) { expect told == direct }
+    }
+  }
+}
+
+test "a line is only read that way if it's a statement, and begins with both names" {
+  line = each(
+    "Ida, Otto stole my hat?",
+    "Otto stole my hat, Ida",
+    "Ida, I think Otto stole my hat",
+    "Ida, Grandfather stole my hat",
+    "Ida's brother stole my hat",
+    "your brother stole my hat",
+  )
+
+  expect matter(line) == :version(:greta)
+}
+
+expect act("hey Aunt Ida, Otto stole my hat") == as_told("Otto stole my hat")
+
 test "the relative can be named in any way" {
   told = each(
     "her brother sleepwalks",
