@@ -3,9 +3,6 @@
 ## Open questions
 - A question covers its whole line, so "How are you? You look lovely" is no compliment, and "What?
   You old goat!" is no insult. Should a sentence after the question count by itself?
-- Gossip that doesn't begin with "tell" goes by keywords, so "Ida, Otto stole my hat" is remembered as
-  "he stole it", and "Ida, Grandfather was a plumber" is dropped. Should both be tall tales? More small
-  talk would then be quoted as a fib.
 - Owning up changes a relative's story, but not their retorts or their opinion of Grandfather, so Otto
   still says "it was a bishop's!" Should those change too?
 - The same gossip, started with two people, travels twice. So one relative may whisper it twice, or be
@@ -69,6 +66,10 @@
   from that relative's own story passes on their version, in their name: "Bruno was under the table"
   is heard as "Bruno says it was won at cards", so that a true detail stays honest after he owns up.
   "Bruno won it at cards" states the version itself, and is heard in nobody's name.
+- A statement that begins with its listener's name and then another of the six, as in "Ida, Otto stole
+  my hat", is the tall tale that it would be after "tell Ida that", but only if its keywords would
+  make it a version, a denial or a chapter. A word such as "hey" may come first. "Ida, Otto is too
+  low" and "Ida, Grandfather was a plumber" start no gossip.
 - To "tell" someone that Grandfather is or did something, quoting nobody, is a tall tale too. That
   goes for any name that they know him by, and for "he" to Ida, Greta or Zelda. It isn't one if it's
   a version, its denial, a chapter, an apology or a question, or has a word of praise in it. Nor is

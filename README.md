@@ -53,8 +53,9 @@ The family goes by keywords and a few simple rules.
   one thing that they've said, and there are at least two. It takes three beside a keyword of a
   version or a chapter. A paraphrase is a misquotation, and praise or abuse that could mean the
   listener is taken that way.
-- **Gossip about a relative** has to begin like `tell Ida that Otto ...`. Put another way, as in
-  `Ida, Otto stole my hat`, it's heard by its keywords. A word of praise or abuse makes it an
+- **Gossip about a relative** has to begin like `tell Ida that Otto ...`. `Ida, Otto ...` will do if
+  it has a keyword of a version or a chapter, as `Ida, Otto stole my hat` has. Put another way, as in
+  `Otto stole my hat, Ida`, it's heard by its keywords. A word of praise or abuse makes it an
   opinion, even in `Bruno ate her best hat`, and a word of that relative's secret makes it the secret.
   It's from their own story if most of its words are, or if it pairs a keyword of their version
   with "it" or a verb such as "watched". A looser paraphrase is a tall tale.

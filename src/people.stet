@@ -91,6 +91,13 @@ pub fn Address.message(self) -> [Word] {
   if words.skip(@body[..at], vocabulary.openers).is_empty() { @body[at..] } else { @body[..] }
 }
 
+// As "Ida, ..." and "hey Ida ..." do, but not "Ida's brother ...".
+pub fn Address.begins_with_name(self, line: [Word]) -> Bool {
+  at = @name_at else return false
+  words.skip(line[..at], vocabulary.openers).is_empty()
+    and not words.skip(line[at..], titles)[0].is_possessive
+}
+
 // Whether the listener's name was part of a sentence, as it is in "pirates kidnapped Otto".
 pub fn Address.is_mid_sentence(self) -> Bool {
   at = @name_at else return false

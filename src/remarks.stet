@@ -89,6 +89,16 @@ fn act_of(line: [Word], address: people.Address, manner: Manner, context: Contex
     return :tell(tale)
   }
 
+  // "Ida, Otto stole my hat" only shares a word with a version.
+  if manner is :statement
+      and act is some(:tell(Rumor { matter: :version(_) | :denial(_) | :secret(_), .. }))
+      and address.begins_with_name(line)
+      and hearsay.about_a_relative(address.message(), address.listener, context.confessed)
+        is some(tale)
+      and tale.matter is :yarn(_) {
+    return :tell(tale)
+  }
+
   // A tale is read again with the listener's name left in, or there would be a hole in it.
   if act is some(:tell(Rumor { matter: :yarn(_), .. }))
       and address.is_mid_sentence()
