@@ -716,3 +716,39 @@ test "small talk about somebody starts no gossip, and is no fib" {
   game = after(["Ida, {said}"]).game
   expect game.grapevine.tellings.is_empty() and game.fibs.is_empty()
 }
+
+test "a retort, or an opinion of Grandfather, changes once its speaker has owned up" {
+  (who, line, before, mood) = each(
+    (
+      Relative.otto,
+      "tell Otto that Ida says he saved up and bought it",
+      "bishop's",
+      Mood.indignant,
+    ),
+    (Relative.bruno, "ask Bruno about Grandfather", "undefeated", Mood.steady),
+    (
+      Relative.felix,
+      "tell Felix that Zelda says he fished it out of the river",
+      "tenderest gift",
+      Mood.indignant,
+    ),
+  )
+
+  var fresh = Session.new(3), session = after(["{who.called}, {history.gist(who)}"])
+  expect fresh.say(line).contains(before)
+  expect not session.say(line).contains(before)
+  expect session.game.piano.height(who) == Mood.wistful.pull + mood.pull
+}
+
+test "challenged over his old version, Otto admits that he used to say it" {
+  var session = after([
+    "Otto, he had a railway label forged",
+    "tell Ida that Otto says the railway delivered it by mistake",
+  ])
+
+  expect session.say("wait")
+    .contains("the railway delivered it by mistake? OTTO: I used to say so.")
+  expect session.game.state(:ida) is :talking(_, _)
+  expect session.game.state(:otto) is :talking(:proud, _)
+  expect session.toast().contains("you never told one")
+}
