@@ -132,6 +132,11 @@ spec fn is_cornered(who: Relative, act: Act) -> Bool {
   }
 }
 
+// Whether a reply sticks up for the relative's own version.
+spec fn defends(who: Relative, reply: Reply) -> Bool {
+  reply is :evades or (reply is :reacts(:version(whose) | :denial(whose)) and whose == who)
+}
+
 // Whether a remark pays this compliment to someone who's in a state to take it.
 spec fn is_paid(paid: (Relative, Text), game: Game, listener: Relative, act: Act) -> Bool {
   paid.0 == listener and act == :flatter(paid.1) and game.state(listener) != :sulking(:duped)
@@ -273,6 +278,12 @@ pub fn Game.play(edit self, remark: Remark?) -> Turn {
   }
 
   claim result.relay?.outcome is not some(:whispered(:confesses))
+
+  // Nobody who has owned up is evasive again, or has a retort for their old version or its denial.
+  claim if result.reply is some((who, reply)) and @confessed.has(who) { not defends(who, reply) }
+  claim if result.relay is some(relay) and relay.outcome is :whispered(reply) {
+    not (@confessed.has(relay.to) and defends(relay.to, reply))
+  }
 
   // Nothing that's been found out is ever lost.
   claim every who in old @confessed { @confessed.has(who) }
@@ -471,6 +482,8 @@ fn Game.answer(edit self, who: Relative, act: Act) -> Reply {
     @confessed == old @confessed and result is not :confesses
   }
 
+  claim if @confessed.has(who) { not defends(who, result) }
+
   // A remark that nobody understands is misheard. It starts no sulk and no rumor.
   claim if act is :mumble(_) {
     result is :misheard(_)
@@ -557,7 +570,9 @@ fn Game.relay(edit self, busy: Relative?) -> Relay? {
   claim if busy is some(who) { @state(who) == old @state(who) }
   claim @grapevine.tellings == old @grapevine.tellings + passed_on(result)
   claim if result is some(relay) and relay.outcome is :whispered(reply) {
-    reply is not :confesses and was_told(relay.to, reply, @grapevine.tellings)
+    reply is not :confesses
+      and was_told(relay.to, reply, @grapevine.tellings)
+      and not (@confessed.has(relay.to) and defends(relay.to, reply))
   }
 
   claim if result is some(relay) {

@@ -68,7 +68,7 @@ test "nor is one of the opening, or of a paper" {
 
 test "nor is what any reply says that he did" {
   who = each(Relative.all)
-  game = game_where(who, :nobody)
+  game = game_where(who, each(:nobody, :speaker))
 
   // In their opinions of each other, "he" is somebody else.
   for reply in all_replies(who).filter(reply => reply is not :opinion(_)) {

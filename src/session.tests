@@ -574,6 +574,19 @@ fn interview(who: Relative) -> List<Text> {
   lines + versions + ["{who.called}, {history.gist(who)}"] + lines + lines
 }
 
+// News only gets a retort once, so it takes another game to hear those that follow a confession.
+fn interview_after_owning_up(who: Relative) -> List<Text> {
+  challenger: Relative = if who is :ida { :bruno } else { :ida }
+  opening: List<Text> = [
+    "{who.called}, {history.gist(who)}",
+    Move.quote_version(challenger, who, who).typed(),
+    "wait",
+    "{who.called}, it came from pirates",
+  ]
+
+  opening + interview(who)
+}
+
 // A sentence says too little to be traced if it has under three words that aren't small or names.
 // Praise or abuse that could be meant for the listener is taken that way.
 fn is_quotable(sentence: Str, listener: Relative) -> Bool {
@@ -592,7 +605,8 @@ test "whatever a relative has said aloud is fair to quote as theirs" {
   who = each(Relative.all)
   listener = who.neighbor()
   var session = Session.new(3), quoted = Set<Text>(), charged = List<Text>()
-  for line in interview(who) {
+  (lines, least) = each((interview(who), 25), (interview_after_owning_up(who), 20))
+  for line in lines {
     for sentence in sentences_of(who, session.respond(line)) {
       if quoted.has(sentence) or not is_quotable(sentence, listener) { continue }
       quoted.add(sentence)
@@ -603,7 +617,7 @@ test "whatever a relative has said aloud is fair to quote as theirs" {
   }
 
   expect charged == []
-  expect quoted.size > 25
+  expect quoted.size > least
 }
 
 test "it's still a fib if it's changed, or somebody else's, or hasn't been said yet" {
@@ -633,7 +647,7 @@ test "it's still a fib if it's changed, or somebody else's, or hasn't been said 
 test "a version or a chapter is still heard as itself, whatever the person quoted has said" {
   who = each(Relative.all)
   var session = Session.new(3)
-  for line in interview(who) { _ = session.respond(line) }
+  for line in each(interview(who), interview_after_owning_up(who)) { _ = session.respond(line) }
   for whose in Relative.all { _ = session.respond("{who.called}, {history.gist(whose)}") }
 
   context = Context { facing: who.neighbor(), speeches: session.page.speeches }

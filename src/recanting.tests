@@ -1,0 +1,97 @@
+// Nobody who has owned up defends their old version.
+import ./family { Relative }
+import ./game { Game, Relay, Reply }
+import ./gossip { Matter, Rumor, Telling }
+import ./leaks { all_replies, game_where }
+import ./page { Page, Speech }
+import ./relays
+import ./remarks { Context }
+import ./replies
+import ./stories
+import ./words { Vocabulary }
+
+// What only makes sense if their old version is true.
+table overturned(who: Relative) -> Vocabulary {
+  :ida   => "like a gentleman, never been wrong"
+  :bruno => "won, undefeated, skill, sport, greatest night"
+  :felix => "gift, hearts, love is, glad to lose, coarse, violets"
+  :greta => "stole, theft, thief, crowbar, fever, door off, believe a child"
+  :zelda => "fished, from a river, finders keepers, what shop"
+  :otto  => "a bishop, consignment, carrier, good railway, by mistake"
+}
+
+// `Game.play` is proved not to give these replies for somebody who has owned up.
+fn is_defense(who: Relative, reply: Reply) -> Bool {
+  [Reply.evades, :reacts(:version(who)), :reacts(:denial(who))].has(reply)
+}
+
+// All that someone can say of their own in this state of the game, short of confessing.
+fn repertoire(who: Relative, game: Game) -> List<Speech> {
+  var page = Page.new()
+  for reply in all_replies(who) {
+    if reply is :confesses or (game.has_confessed(who) and is_defense(who, reply)) { continue }
+    for _ in 0..12 { replies.write(edit page, game, who, reply) }
+  }
+
+  for snatch in stories.snatches(who, game.has_confessed(who)) { page.overhear(who, snatch) }
+  page.speeches
+}
+
+// Each way in which they answer a challenge over a fair quotation.
+fn answers(who: Relative, matter: Matter, game: Game) -> List<Text> {
+  rumor = Rumor { source: :relative(who), matter }
+  heard = Telling { teller: :player, listener: who.neighbor(), rumor }
+  var page = Page.new()
+  for _ in 0..4 {
+    relays.write(edit page, game, Relay { heard, to: who, outcome: :owned_up })
+  }
+
+  page.speeches.map(speech => speech.text)
+}
+
+fn says(text: Str, phrases: Vocabulary) -> Bool { words.has(words.split(text), phrases) }
+
+test "nothing that they say after owning up rests on their old version" {
+  who = each(Relative.all)
+  (before, after) = (game_where(who, :nobody), game_where(who, :speaker))
+  expect repertoire(who, before).any(speech => says(speech.text, overturned(who)))
+  expect repertoire(who, after).filter(speech => says(speech.text, overturned(who))) == []
+}
+
+test "somebody else's confession changes none of their lines" {
+  who = each(Relative.all)
+  (before, after) = (game_where(who, :nobody), game_where(who, :the_others))
+  expect repertoire(who, after) == repertoire(who, before)
+  expect answers(who, :version(who), after) == answers(who, :version(who), before)
+  expect not answers(who, :version(who), before).any(answer => says(answer, "used to"))
+}
+
+test "challenged over a line, they say that they used to say it just if they no longer do" {
+  who = each(Relative.all)
+  game = game_where(who, :speaker)
+  current = repertoire(who, game)
+  speeches = repertoire(who, game_where(who, :nobody)) + current
+  context = Context { facing: who.neighbor(), confessed: [who], speeches }
+  var misfits = Set<Text>()
+  for speech in speeches {
+    :remark(remark) =
+      remarks.read("tell her that {who.called} says {speech.text}", context) else continue
+    :tell(Rumor { matter, .. }) = remark.act else continue
+    is_version = matter == :version(who)
+    if not is_version and matter is not :aside(_, _) { continue }
+
+    is_dropped = is_version or not current.has(speech)
+    if answers(who, matter, game).any(answer => says(answer, "used to say") != is_dropped) {
+      misfits.add(speech.text)
+    }
+  }
+
+  expect misfits.keys() == []
+}
+
+test "they stand by denying their old version, and don't claim to have done so all along" {
+  who = each(Relative.all)
+  for answer in answers(who, :denial(who), game_where(who, :speaker)) {
+    expect not says(answer, "used to, for years")
+  }
+}
