@@ -3,8 +3,6 @@
 ## Open questions
 - A question covers its whole line, so "How are you? You look lovely" is no compliment, and "What?
   You old goat!" is no insult. Should a sentence after the question count by itself?
-- Owning up changes a relative's story, but not their retorts or their opinion of Grandfather, so Otto
-  still says "it was a bishop's!" Should those change too?
 - The same gossip, started with two people, travels twice. So one relative may whisper it twice, or be
   made a fool of by it twice. Should the second copy stop at someone who has heard it?
 
@@ -25,6 +23,7 @@
 11. Repeating the game's own words about Grandfather never makes a tale about him.
 12. A question that begins with what, how, when, where, which or who never offends, and is never my
     fib.
+13. Nobody who has owned up defends their old version.
 
 ## Other rules
 - The history is the same in every game. The seed sets who runs out of breath first, and the order
@@ -61,6 +60,9 @@
   right guess at their secret. For Zelda, whose chapter is the first, the one before is the last.
   A stock phrase that says nothing of Grandfather or the piano is no guess: "you were right all
   along" flatters, and "hold your horses" hushes.
+- Once someone has owned up, their retorts, their opinion of Grandfather and their answer to a
+  challenge fit their confession. Challenged over their old version, or over a line that went with it,
+  such as "Retired undefeated", they admit that they used to say it. Moods and pulls are the same.
 - To "tell" someone that another of the six is or did something, quoting nobody, is a tall tale,
   remembered and passed on in the player's words, unless it's praise, abuse or a chapter. Something
   from that relative's own story passes on their version, in their name: "Bruno was under the table"

@@ -93,7 +93,7 @@ These hold for every state of the game, once a line has been read as a remark. M
   hold.
 - **Confessions.** Someone owns up just when you show them their paper, guess their chapter, or tell
   them the chapter before it, and they aren't sulking. Nobody owns up twice, and no confession is
-  lost.
+  lost. After one, they're never evasive, and have no retort for their old version or its denial.
 - **The game can always be won.** Apologizing to whoever is lowest, and then apologizing to each
   witness and showing them their paper, gets the piano up and all six confessions, with no panic in
   the rules (src/way_up.stet). The game doesn't end sooner unless you quit or bring the piano in.
@@ -123,6 +123,8 @@ These hold for every state of the game, once a line has been read as a remark. M
 - That a tale about Grandfather is heard as one, in your words, and that repeating what the game
   says of him isn't (src/repeating.tests).
 - That what a relative has said aloud is fair to quote, and that a tale keeps just your words.
+- That nobody who has owned up defends their old version in any other line, or stands by it when
+  challenged. Their lines are searched for a list of phrases (src/recanting.tests).
 - That following `hint` wins too, after generated games and from generated states.
 - How long each mood lasts, which mood other remarks bring on, and that gossip does move along and
   where it stops.

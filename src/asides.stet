@@ -51,9 +51,26 @@ fn points_in(said: [Word]) -> List<(Word, Bool)> {
   points
 }
 
+fn points_made(spoken: [Word]) -> Set<(Text, Bool)> {
+  Set.of(points_in(spoken).map(((word, is_negated)) => (word.key, is_negated)))
+}
+
+// Whether an aside was taken from one of these lines. It may have been told to anybody, so a word
+// such as "brother" may be a name.
+pub fn is_from(aside: Str, lines: [Str]) -> Bool {
+  points = points_in(words.split(aside))
+  lines.any(line => {
+    made = points_made(words.split(line))
+    points.all(((word, is_negated)) => {
+      made.has((word.key, is_negated))
+        or Relative.all.any(listener => hearsay.person(word, listener) is not none)
+    })
+  })
+}
+
 fn has_all(speech: Speech, points: [(Word, Bool)], named: [Relative]) -> Bool {
   spoken = words.split(speech.text)
-  made = Set.of(points_in(spoken).map(((word, is_negated)) => (word.key, is_negated)))
+  made = points_made(spoken)
   points.all(((word, is_negated)) => made.has((word.key, is_negated))) and named.all(who => {
     who == subject_of(speech) or spoken.any(word => people.meant_by(word, speech.speaker) == who)
   })

@@ -5,6 +5,7 @@ import ./opinions
 import ./paper_texts
 import ./papers { Paper }
 import ./reactions
+import ./recanting
 import ./stories
 import ./street
 import ./toast
@@ -37,7 +38,7 @@ const accounts: Set<Text> = keys_of("""
 fn account_by(who: Relative) -> Text {
   """
     {stories.gist(who)} {stories.script(who)} {opinions.of_grandfather(who)}
-    {history.gist(who)} {history.confession(who)}
+    {history.gist(who)} {history.confession(who)} {recanting.of_grandfather(who) else ""}
     {history.amended_verses(who).join(" ")} {history.amended_patter(who)}
     """
 }
@@ -45,6 +46,7 @@ fn account_by(who: Relative) -> Text {
 // These are mostly about other things, so they aren't pooled, and one word from them isn't enough.
 const passing_remarks: List<Set<Text>> = Relative.all.flat_map(who => {
   Relative.all.map(whose => keys_of(reactions.to_version(who, whose)))
+    + Relative.all.filter_map(whose => keys_of(try recanting.to_version(who, whose)))
     + [keys_of(history.wonder(who)), keys_of(toast.chapter(who))]
 })
 

@@ -1,13 +1,11 @@
 // Nobody who has owned up defends their old version.
-import ./family { Relative }
 import ./game { Game, Relay, Reply }
-import ./gossip { Matter, Rumor, Telling }
+import ./gossip { Rumor, Telling }
 import ./leaks { all_replies, game_where }
 import ./page { Page, Speech }
 import ./relays
 import ./remarks { Context }
 import ./replies
-import ./stories
 import ./words { Vocabulary }
 
 // What only makes sense if their old version is true.
@@ -15,7 +13,7 @@ table overturned(who: Relative) -> Vocabulary {
   :ida   => "like a gentleman, never been wrong"
   :bruno => "won, undefeated, skill, sport, greatest night"
   :felix => "gift, hearts, love is, glad to lose, coarse, violets"
-  :greta => "stole, theft, thief, crowbar, fever, door off, believe a child"
+  :greta => "stole, theft, thief, with a crowbar, owns a crowbar, fever, door off, believe a child"
   :zelda => "fished, from a river, finders keepers, what shop"
   :otto  => "a bishop, consignment, carrier, good railway, by mistake"
 }

@@ -1,9 +1,10 @@
 // How it sounds when gossip goes from one rope to another.
 import ./family { Relative }
 import ./game { Game, Relay }
-import ./gossip { Telling }
+import ./gossip { Matter, Telling }
 import ./page { Page }
 import ./reactions
+import ./recanting
 import ./replies
 import ./tempers
 
@@ -24,7 +25,10 @@ pub fn write(edit page: Page, game: Game, relay: Relay) {
   )
   match relay.outcome {
     :whispered(_) => {}
-    :owned_up => page.speak_one_of(to, owns_up(to))
+    :owned_up if game.has_confessed(to) and recanting.takes_back(to, rumor.matter) => {
+      page.speak(to, recanting.to_challenge(to))
+    }
+    :owned_up => page.speak_one_of(to, stands_by(to, rumor.matter))
     :took_credit => page.speak(to, takes_credit(to))
     :denied => {
       page.speak(to, denies(to))
@@ -43,13 +47,17 @@ fn blame(heard: Telling) -> Text {
   }
 }
 
-table owns_up(who: Relative) -> List<Str> {
-  :ida   => ["I have, and I shall say it again after tea!", "Certainly. It's on the syllabus."]
-  :bruno => ["Saying it? I've been SINGING it!", "Every word! And I've left out the best bits!"]
-  :felix => ["I have. I didn't think it would carry.", "Yes, and I'm trembling, but yes."]
-  :greta => ["YES. Thank you for noticing.", "For YEARS. Where have you all been?"]
-  :zelda => ["I have! What are you going to do, outlive me?", "And I'll have it on my headstone!"]
-  :otto  => ["I stand by my statement.", "That is an accurate minute of my remarks."]
+table stands_by(who: Relative, matter: Matter) -> List<Str> {
+  :ida   | _               => ["I have, and I shall say it again after tea!", "Certainly. It's on the syllabus."]
+  :bruno | _               => ["Saying it? I've been SINGING it!", "Every word! And I've left out the best bits!"]
+  :felix | _               => ["I have. I didn't think it would carry.", "Yes, and I'm trembling, but yes."]
+  :greta | :denial(:greta) => ["YES. Since this morning. Don't rub it in."]
+  :greta | _               => ["YES. Thank you for noticing.", "For YEARS. Where have you all been?"]
+  :zelda | _               => [
+    "I have! What are you going to do, outlive me?",
+    "And I'll have it on my headstone!",
+  ]
+  :otto  | _               => ["I stand by my statement.", "That is an accurate minute of my remarks."]
 }
 
 table takes_credit(who: Relative) -> Str {

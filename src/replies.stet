@@ -10,10 +10,16 @@ import ./opinions
 import ./page { Page }
 import ./paper_texts
 import ./reactions
+import ./recanting
 import ./stories
 import ./tempers
 
 pub fn write(edit page: Page, game: Game, who: Relative, reply: Reply) {
+  if game.has_confessed(who) and recanted(who, reply) is some(line) {
+    page.speak(who, line)
+    return
+  }
+
   match reply {
     :story if game.has_confessed(who) => page.speak_one_of(who, history.amended_verses(who))
     :story => page.speak_one_of(who, stories.verses(who))
@@ -52,6 +58,15 @@ pub fn write(edit page: Page, game: Game, who: Relative, reply: Reply) {
     }
     :examines(paper) => page.speak(who, paper_texts.comment(who, paper))
     :ordered => page.speak(who, tempers.ordered(who))
+  }
+}
+
+fn recanted(who: Relative, reply: Reply) -> Str? {
+  match reply {
+    :reacts(:version(whose)) => recanting.to_version(who, whose)
+    :reacts(:yarn(_)) => recanting.to_yarn(who)
+    :opinion_of_grandfather => recanting.of_grandfather(who)
+    else => none
   }
 }
 
