@@ -766,3 +766,12 @@ test "challenged over his old version, Otto admits that he used to say it" {
   expect session.game.state(:otto) is :talking(:proud, _)
   expect session.toast().contains("you never told one")
 }
+
+test "Zelda keeps her secret from a question that only names Grandmother" {
+  question = each("was it Grandmother who signed for it?", "wasn't it Rosa who baked the cake?")
+  game = after(["Zelda, {question}"]).game
+  expect game.confessed.is_empty() and game.fibs.is_empty()
+
+  guess = each("was it Grandmother's?", "was it Rosa's piano?", "was it hers?")
+  expect after(["Zelda, {guess}"]).game.confessed == [:zelda]
+}
