@@ -526,3 +526,16 @@ test "a guess at whose piano it was is the same as a question" {
   line = each("it was *", "was it *?", "wasn't it *?")
   expect matter("Zelda, {line.replace("*", owner)}") == :secret(:zelda)
 }
+
+test "\"was it\" and a name for Grandmother is a guess just if the name is possessive" {
+  asking = "{each(Relative.all).called}, {each("was", "wasn't")} it"
+  for name in ["Grandmother", "Grandma", "Rosa", "Grandma Rosa", "your mother", "her mother Rosa"] {
+    for rest in ["?", " who signed for it?", " who hid Otto's hat?"] {
+      expect matter("{asking} {name}{rest}") is none
+    }
+
+    for rest in ["'s?", "’S", "'s, then?"] {
+      expect matter("{asking} {name}{rest}") == :secret(:zelda)
+    }
+  }
+}
