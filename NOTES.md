@@ -59,7 +59,8 @@
 - A relative owns up when shown their paper, told the chapter before their own, or faced with a
   right guess at their secret. For Zelda, whose chapter is the first, the one before is the last.
   A stock phrase that says nothing of Grandfather or the piano is no guess: "you were right all
-  along" flatters, and "hold your horses" hushes.
+  along" flatters, and "hold your horses" hushes. "Was it" or "wasn't it", followed by a name for
+  Grandmother, is a guess at Zelda's chapter only if the name is possessive, whoever is asked.
 - Once someone has owned up, their retorts, their opinion of Grandfather and their answer to a
   challenge fit their confession. Challenged over their old version, or over a line that went with it,
   such as "Retired undefeated", they admit that they used to say it. Moods and pulls are the same.

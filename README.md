@@ -28,6 +28,9 @@ The family goes by keywords and a few simple rules.
 - **Stock phrases** come from a list. Some, such as `you were right all along`, are never a guess at
   a secret, and others only in a line that also speaks of Grandfather or the piano, where any "he"
   or "it" will do. One that isn't listed can still hit on a secret.
+- **`Was it Grandmother's?`** is a guess at a secret only with its apostrophe, and so it is with
+  `wasn't it`, or `Rosa`. What follows isn't looked at, so `was it Grandmother's idea?` is one too.
+  `It was Grandmother who ...` needs no apostrophe.
 - **The listener** is whoever is named first, unless they're plainly being spoken of. So `Bruno says
   Otto is a fool` goes to Otto. Start with a name, or with `tell her`, to be sure.
 - **A question** has a question mark, starts like one, or has `I wonder`. News that comes with `guess

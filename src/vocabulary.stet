@@ -176,8 +176,8 @@ pub table secret(witness: Relative) -> Vocabulary {
     hers all along, his all along, her piano all along, wife piano, wife all along, rosa all along,
     grandm* all along, granny all along, granny piano, mother all along, family all along,
     owner all along, own* it all along, had it all along, have it all along, had the piano all along,
-    was* it grandmother, was* it grandma, was* it rosa, was* it hers, was* it her mother,
-    was* it your mother
+    was* it grandmother's, was* it grandma's, was* it rosa's, was* it hers, was* it her mother's,
+    was* it your mother's, was* it grandm* rosa's, was* it * mother rosa's
     """
   :bruno => """
     he lost, grandfather lost, grandpa lost, father lost, ludo lost, lost it, lost the piano, lost at,

@@ -10,6 +10,7 @@ pub data Word {
 }
 
 // Phrases with commas between them, as in "won it, gambl*". A star stands for any ending.
+// The phrase "rosa" is matched with or without an 's, but "rosa's" only with one.
 pub type Vocabulary = Str
 
 // Anything that's unsafe to print counts as a space, since a word may be quoted back.
@@ -57,11 +58,12 @@ fn word_of(typed: Str) -> Word {
 fn is_spelled_with(c: Char) -> Bool { unicode.is_letter(c) or c.is_digit() }
 
 pub fn Word.is_in(self, vocabulary: Vocabulary) -> Bool {
-  vocabulary.split(',').any(phrase => matches(@key, phrase.trim()))
+  vocabulary.split(',').any(phrase => matches(self, phrase.trim()))
 }
 
-fn matches(key: Str, pattern: Str) -> Bool {
-  if pattern.strip_suffix("*") is some(stem) { key.starts_with(stem) } else { key == pattern }
+fn matches(word: Word, pattern: Str) -> Bool {
+  if pattern.strip_suffix("*") is some(stem) { return word.key.starts_with(stem) }
+  word.key == if word.is_possessive { pattern.trim_suffix("'s") } else { pattern }
 }
 
 // Whether there's a word at that position, and it's in the vocabulary.
@@ -77,7 +79,7 @@ pub fn find(words: [Word], vocabulary: Vocabulary) -> Int? {
 fn find_phrase(words: [Word], patterns: [Str]) -> Int? {
   for start in 0..=words.size - patterns.size {
     var matched = 0
-    while matched < patterns.size and matches(words[start + matched].key, patterns[matched]) {
+    while matched < patterns.size and matches(words[start + matched], patterns[matched]) {
       matched += 1
     }
 
