@@ -775,3 +775,23 @@ test "Zelda keeps her secret from a question that only names Grandmother" {
   guess = each("was it Grandmother's?", "was it Rosa's piano?", "was it hers?")
   expect after(["Zelda, {guess}"]).game.confessed == [:zelda]
 }
+
+test "one fib, started twice, only fools Zelda once" {
+  var session =
+    after(["tell Felix that Otto says he stole it", "tell Greta that Otto says he stole it"])
+  printed = ["wait", "wait", "wait", "wait", "sorry, Zelda", "wait"]
+    .map(line => session.say(line))
+    .join(" ")
+  for event in [
+    "Felix leans over to Greta",
+    "Greta leans over to Zelda",
+    "ZELDA: Otto!",
+    "Zelda ties off",
+  ] {
+    expect (event, printed.count(event)) == (event, 1)
+  }
+
+  expect session.say("Greta, what have you heard?")
+    .contains("You told me that Otto says he stole it. Felix told me that Otto says he stole it.")
+  expect session.game.state(:zelda) is :talking(_, _)
+}
