@@ -35,6 +35,11 @@ pub type Grapevine { pub readonly tellings: List<Telling> = [], unspread: List<S
     }
   }
 
+  // Nobody passes on the same gossip twice.
+  claim every at, told in @tellings {
+    if told.teller is :relative(teller) { not has_passed_on(teller, told.rumor, @tellings[..at]) }
+  }
+
   // The true chapters are never passed on.
   claim every at in @unspread { @tellings[at].rumor.matter is not :secret(_) }
   claim every told in @tellings {
@@ -50,6 +55,10 @@ pub type Grapevine { pub readonly tellings: List<Telling> = [], unspread: List<S
       teller != told.listener and told.rumor.source != :relative(teller)
     }
   }
+
+spec fn has_passed_on(who: Relative, rumor: Rumor, tellings: [Telling]) -> Bool {
+  any told in tellings { told.teller == :relative(who) and told.rumor == rumor }
+}
 
 pub fn Grapevine.new() -> Grapevine { Grapevine {} }
 

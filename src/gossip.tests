@@ -43,3 +43,43 @@ test "a quotation stops at the person quoted, and other news goes one rope furth
     expect route == [listener, listener.neighbor()]
   }
 }
+
+// Few enough that the same one is often started twice.
+const rumors: List<Rumor> = [
+  cards,
+  Rumor { source: :relative(:otto), matter: :version(:bruno) },
+  Rumor { source: :nobody, matter: :yarn("bees") },
+]
+
+type Step = tell(Relative, rumor: u8) | spread(busy: Relative)
+
+test "however often it's started, everyone passes a rumor on once, as they first heard it" (
+  steps: List<Step>,
+) {
+  var grapevine = Grapevine.new(), passed = List<Telling>()
+  for step in steps {
+    match step {
+      :tell(who, rumor) => grapevine.tell(who, rumors[Int(rumor) % rumors.size])
+      :spread(busy) => {
+        if grapevine.spread(family.for_all(who => who != busy)) is some(heard) {
+          passed.push(heard)
+        }
+      }
+    }
+  }
+
+  while grapevine.spread([true; 6]) is some(heard) { passed.push(heard) }
+  for who in Relative.all {
+    for rumor in rumors {
+      // Only a quotation is passed on at second hand, and never by the person quoted.
+      heard = grapevine.heard_by(who).filter(told => {
+        told.rumor == rumor
+          and rumor.source != :relative(who)
+          and (told.teller is :player or rumor.source is :relative(_))
+      })
+
+      expect passed.filter(told => told.listener == who and told.rumor == rumor)
+        == heard.first_items(1)
+    }
+  }
+}
