@@ -3,8 +3,6 @@
 ## Open questions
 - A question covers its whole line, so "How are you? You look lovely" is no compliment, and "What?
   You old goat!" is no insult. Should a sentence after the question count by itself?
-- The same gossip, started with two people, travels twice. So one relative may whisper it twice, or be
-  made a fool of by it twice. Should the second copy stop at someone who has heard it?
 
 ## What must always hold
 1. A relative's rope only rises while they're talking. An indignant one shoots up, a wistful one
@@ -24,6 +22,7 @@
 12. A question that begins with what, how, when, where, which or who never offends, and is never my
     fib.
 13. Nobody who has owned up defends their old version.
+14. Nobody passes on the same gossip twice.
 
 ## Other rules
 - The history is the same in every game. The seed sets who runs out of breath first, and the order
@@ -87,6 +86,10 @@
 - One piece of gossip moves each turn. A quotation travels until it reaches the person quoted, and
   other news goes one rope further. A quotation that's told straight to that person goes nowhere.
   The true chapters are never passed on.
+- Each relative passes on a piece of gossip once at most, by whisper or challenge, as they first heard
+  it, but remembers everyone who told them. It's the same piece if it's the same thing in the same
+  name, and for what's kept in the player's words, if it was typed the same. News that stopped with
+  someone, having gone its one rope, goes one further if the player then tells them too.
 - Fibs rank from flattery, through white lies, tall tales, misquotation and slander, to putting words
   in Grandfather's mouth. Of equals, he quotes the first. An opinion is a fib to quote until its
   owner has given it, and a wrong version is honest to repeat until its teller has owned up. After

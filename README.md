@@ -104,7 +104,8 @@ These hold for every state of the game, once a line has been read as a remark. M
   another, each with its teller. Nothing is forgotten, and a sulker takes nothing in. A relative
   only passes on, recalls or reacts to what they were told, and recalls all of it when asked what
   they've heard. When they recall one thing, they leave out nothing that they were told of it.
-  Nobody passes on what was heard as a true chapter, or hears anything from themselves.
+  Nobody passes on the same gossip twice, or what was heard as a true chapter, or hears anything from
+  themselves. A tale only counts as the same if it was typed the same.
 - **Fibs.** Only flattery and gossip can be fibs, and they rank in the order that NOTES.md gives.
   Every remark that counts as one is recorded, and nothing else is. The toast is handed the worst,
   and of equals the first. A quotation that counts as fair stays so, and is never denied. Any other
@@ -114,7 +115,9 @@ These hold for every state of the game, once a line has been read as a remark. M
   sulk from its listener. It still takes a turn, in which others may gossip or run out of patience.
 - **Questions.** A line that's taken for a question, and has no form of "you" or "your" outside a
   phrase like "do you think", is never read as an insult, flattery or gossip, so it's never a fib.
-  Spotting the question, and the "you", is only tested.
+  One that's taken to begin with what, how, when, where, which or who is never read as an insult,
+  flattery or a quotation, whatever its words. At most it doubts the listener's story, which is no
+  fib. Spotting the question, how it begins, and the "you", is only tested.
 - Each turn's reply, gossip and fallen paper are handed to the code that words them.
 
 ## What's only tested
@@ -129,8 +132,8 @@ These hold for every state of the game, once a line has been read as a remark. M
 - That nobody who has owned up defends their old version in any other line, or stands by it when
   challenged. Their lines are searched for a list of phrases (src/recanting.tests).
 - That following `hint` wins too, after generated games and from generated states.
-- How long each mood lasts, which mood other remarks bring on, and that gossip does move along and
-  where it stops.
+- How long each mood lasts, which mood other remarks bring on, and that gossip does move along, as
+  it was first heard, and where it stops.
 - All that's printed: that every line gets an answer, that each paper is read out and reads the same
   again, that memories name their teller, that the street gives a true reason when someone tires of
   silence, and that the toast quotes your fib as you typed it.

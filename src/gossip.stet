@@ -23,7 +23,11 @@ pub type Teller = player | relative(Relative)
 pub data Telling { teller: Teller, listener: Relative, rumor: Rumor }
 
 // `unspread` holds the positions of the tellings that their listeners are itching to repeat.
-pub type Grapevine { pub readonly tellings: List<Telling> = [], unspread: List<Size> = [] }
+pub type Grapevine {
+  pub readonly tellings: List<Telling> = [],
+  unspread: List<Size> = [],
+  taken_up: Set<(Relative, Rumor)> = Set(),  // Who has passed what on, or is going to.
+}
   claim every at in @unspread { at < @tellings.size }
 
   // A relative only ever passes on what they were told earlier.
@@ -38,6 +42,21 @@ pub type Grapevine { pub readonly tellings: List<Telling> = [], unspread: List<S
   // Nobody passes on the same gossip twice.
   claim every at, told in @tellings {
     if told.teller is :relative(teller) { not has_passed_on(teller, told.rumor, @tellings[..at]) }
+  }
+
+  // That's because each takes a rumor up once, and it's then either waiting or passed on.
+  claim every told in @tellings {
+    if told.teller is :relative(teller) { @taken_up.has((teller, told.rumor)) }
+  }
+  claim every at in @unspread {
+    @taken_up.has((@tellings[at].listener, @tellings[at].rumor))
+      and not has_passed_on(@tellings[at].listener, @tellings[at].rumor, @tellings)
+  }
+  claim every place, at in @unspread {
+    every other in @unspread[..place] {
+      @tellings[other].listener != @tellings[at].listener
+        or @tellings[other].rumor != @tellings[at].rumor
+    }
   }
 
   // The true chapters are never passed on.
@@ -70,7 +89,10 @@ pub fn Grapevine.tell(edit self, listener: Relative, rumor: Rumor) {
 
   telling = Telling { teller: :player, listener, rumor }
   if @tellings.has(telling) { return }
-  if is_worth_repeating(listener, rumor) { @unspread.push(@tellings.size) }
+  if is_worth_repeating(listener, rumor) and @taken_up.add((listener, rumor)) {
+    @unspread.push(@tellings.size)
+  }
+
   @tellings.push(telling)
 }
 
@@ -112,7 +134,9 @@ pub fn Grapevine.spread(edit self, is_free: [Bool; 6]) -> Telling? {
   })
 
   heard = @tellings[@unspread.remove(place)]
-  if heard.rumor.source is :relative(source) and source != heard.next_ear() {
+  if heard.rumor.source is :relative(source)
+      and source != heard.next_ear()
+      and @taken_up.add((heard.next_ear(), heard.rumor)) {
     @unspread.push(@tellings.size)
   }
 
