@@ -606,13 +606,14 @@ fn Game.relay(edit self, busy: Relative?) -> Relay? {
   }
 
   is_free = family.for_all(who => busy != who and @state(who) is not :sulking(_))
-  known = @grapevine
   heard = try @grapevine.spread(is_free)
   (to, matter) = (heard.next_ear(), heard.rumor.matter)
   outcome: Outcome = if heard.rumor.source == :relative(to) {
     @confront(heard.listener, to, matter)
   } else {
-    :whispered(@react(to, matter, known.first_heard(to, matter)))
+    first = @grapevine.first_heard(to, matter)
+    is_news = first == @grapevine.tellings.last()
+    :whispered(@react(to, matter, if is_news { none } else { first }))
   }
 
   Relay { heard, to, outcome }

@@ -141,3 +141,11 @@ test "a tilt shakes out evidence, which only its witness owns up to" (seed: u64)
   expect game.say(witness, :show(paper)) == :confesses
   expect game.confessed == [witness]
 }
+
+test "a whisper is old news to somebody who has heard it" {
+  var game = Game.new(1)
+  for who in [Relative.felix, :greta] { _ = game.say(who, :tell(cards)) }
+  expect game.play(none).relay?.outcome
+    == :whispered(:old_news(Telling { teller: :player, listener: :greta, rumor: cards }))
+  expect game.play(none).relay?.outcome == :whispered(:reacts(cards.matter))
+}
