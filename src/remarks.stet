@@ -256,8 +256,16 @@ fn manner_of(typed: Str, address: people.Address) -> Manner {
 fn is_open_question(typed: Str, body: [Word]) -> Bool {
   opening = words.skip(body, vocabulary.before_open_questions)
   if not words.is_at(opening, 0, vocabulary.open_question_starts) { return false }
-  if typed.has('?') or opening[0].is_possessive { return true }  // "What's" never exclaims.
+  if typed.has('?') or is_inverted(opening) { return true }
   not is_exclamation(opening) and not exclaims_at_listener(opening)
+}
+
+// No exclamation has its verb first, as "what's so good" and "what nonsense did you hear" do.
+fn is_inverted(opening: [Word]) -> Bool {
+  if opening[0].is_possessive { return true }
+
+  at = words.find(opening, vocabulary.you) else return false
+  at > 1 and opening[at - 1].is_in(vocabulary.question_starts) and not opening[at - 1].ends_clause
 }
 
 // As in "how clever you are today" or "how I love you". A question has its verb before the "you".

@@ -226,9 +226,6 @@ test "a question that begins like \"what\" never offends, and is never a fib" {
   question = each(open_questions).replace("WH", start)
   for phrase in phrases_of("{vocabulary.praise}, {vocabulary.abuse}, not good, magic, stolen") {
     typed = question.replace("*", phrase)
-
-    // With no question mark, "what nonsense ..." is an exclamation.
-    if not typed.has('?') and words.has(words.split(typed), vocabulary.exclamations) { continue }
     expect (typed, act(typed)) is not (_, :flatter(_) | :insult | :tell(_))
   }
 
@@ -244,6 +241,7 @@ test "an exclamation at the listener is no such question, and nor is one that be
     "Ida, how perfectly * your hat is, dear",
     "Ida, what * stories you tell!",
     "Ida, what a * hat you have on",
+    "Ida, what a * hat that is, you old thing",
     "Ida, how I like to see you so *",
     "Ida, what you said was *",
     "Ida, why are you so *?",
