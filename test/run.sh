@@ -27,7 +27,7 @@ expect_text 'you had all of it out of them in a morning'
 expect_text 'You said to Zelda, and I quote, "Otto says it is full of bees"'
 expect_text 'THE END'
 
-# Three lines of a megabyte, bytes that aren't text, and then ten thousand turns.
+# Four lines of a megabyte, bytes that aren't text, and then ten thousand turns.
 {
   printf 'tell Ida that Bruno says '
   yes 'wibble wobble' | head -n 75000 | tr '\n' ' '
@@ -35,9 +35,12 @@ expect_text 'THE END'
   yes 'won it from the Pope, hold your horses' | head -n 26000 | tr '\n' ' '
   printf '\ntell Zelda that he '
   yes 'juggled wombats in a ditch' | head -n 38000 | tr '\n' ' '
+  printf '\nBruno, Otto '
+  yes 'stole my hat and a wig' | head -n 44000 | tr '\n' ' '
   printf '\nZelda, \377\376\000\033[2J\n'
   seq 10000 | sed 's/^/tell Felix that Otto says wombat/'
 } > long
 "$PROGRAM" --seed 1 < long > out
 expect_text 'ZELDA: Poppycock!'
+expect_text 'a better story than mine!'
 expect_text 'You slip away.'
