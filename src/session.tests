@@ -161,9 +161,18 @@ test "whatever has been said, the hints lead to the top and the whole history" (
   session.follow_hints()
 }
 
-test "the hints lead there from any state, even one that few games would reach" (game: Game) {
+test "the hints lead there from any state, even one that few games would reach" (
+  game: Game,
+  told: List<(Relative, Rumor)>,
+) {
   set_time_limit(120s)
   var session = Session { game, page: Page.new() }
+
+  // A generated grapevine hardly ever has gossip waiting, since that has so many claims to meet.
+  for (listener, rumor) in told {
+    _ = session.game.play(Remark { listener, act: :tell(rumor) })
+  }
+
   session.follow_hints()
 }
 
