@@ -96,7 +96,8 @@ These hold for every state of the game, once a line has been read as a remark. M
   hold.
 - **Confessions.** Someone owns up just when you show them their paper, guess their chapter, or tell
   them the chapter before it, and they aren't sulking. Nobody owns up twice, and no confession is
-  lost. After one, they're never evasive, and have no retort for their old version or its denial.
+  lost. After one, they're never evasive, and hearing their old version, or its denial, gets no
+  retort from them.
 - **The game can always be won.** Apologizing to whoever is lowest, and then apologizing to each
   witness and showing them their paper, gets the piano up and all six confessions, with no panic in
   the rules (src/way_up.stet). The game doesn't end sooner unless you quit or bring the piano in.
