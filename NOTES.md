@@ -1,8 +1,7 @@
 # Notes
 
 ## Open questions
-- A question covers its whole line, so "How are you? You look lovely" is no compliment, and "What?
-  You old goat!" is no insult. Should a sentence after the question count by itself?
+None.
 
 ## What must always hold
 1. A relative's rope only rises while they're talking. An indignant one shoots up, a wistful one
@@ -49,7 +48,7 @@
   "your", or in a line like "tell Greta that she is awful". Otherwise they get some of their story,
   unless the line has other abuse, or praise after a "you". In a quotation, or of another relative,
   they're abuse like any other.
- piece of news, stirs a relative only once. Being challenged over a
+- Each compliment, and each piece of news, stirs a relative only once. Being challenged over a
   quotation stirs them every time.
 - A tilt is a turn in which the piano leans a grade further (level, tilted, steep), or in which
   another corner becomes the highest while it's out of level. Of corners that share the highest
@@ -112,3 +111,5 @@
   is ninety and romantic" is no fib, and nor is "Grandfather married a nurse".
 - The retorts and the history in the toast are spared too: a line is no tale about Grandfather if most
   of its words, and at least two, are from one of them.
+- A question covers its whole line, so "How are you? You look lovely" is no compliment, and "What?
+  You old goat!" is no insult.
