@@ -804,3 +804,78 @@ test "one fib, started twice, only fools Zelda once" {
     .contains("You told me that Otto says he stole it. Felix told me that Otto says he stole it.")
   expect session.game.state(:zelda) is :talking(_, _)
 }
+
+table cornering(who: Relative) -> Str {
+  :ida   => "Ida, was he buying it back?"
+  :bruno => "Bruno, did he lose it at cards?"
+  :felix => "Felix, was he a horse?"
+  :greta => "Greta, did he rescue it?"
+  :zelda => "Zelda, was it Grandmother's?"
+  :otto  => "Otto, was it forged?"
+}
+
+test "that the lady won it is heard as Bruno's old version, but is no fib" {
+  var session = after([cornering(:bruno), "tell Felix that the lady won it at cards"])
+  expect session.game.piano.height(:felix) == Mood.steady.pull + Mood.indignant.pull
+  expect session.say("Felix, what have you heard?")
+    .contains("You told me that it was won at cards.")
+
+  var flattering = copy session
+  expect session.toast().contains("you never told one")
+  _ = flattering.say("Otto, you are magnificent")
+  expect flattering.toast().contains("\"Otto, you are magnificent\" That's only flattery")
+}
+
+test "a true detail is no fib once its witness has owned up" {
+  (who, line) = each(
+    (Relative.bruno, "tell Felix that Grandfather bet the piano and lost"),
+    (Relative.bruno, "tell Ida that he had two sevens"),
+    (Relative.felix, "tell Ida that he worked for the soprano"),
+    (Relative.felix, "tell Ida that Felix sold violets"),
+    (Relative.ida, "Greta, he paid for it"),
+    (Relative.greta, "tell Ida that he had a crowbar"),
+    (Relative.zelda, "tell Ida that there was a flood"),
+    (Relative.zelda, "tell Ida that Zelda ate an eel"),
+    (Relative.otto, "tell Ida that Otto was the parcel boy"),
+  )
+
+  var session = after([cornering(who), line])
+  expect session.game.confessed == [who]
+  expect session.game.grapevine.tellings.map(told => told.rumor)
+    == [Rumor { source: :nobody, matter: :version(who) }]
+  expect session.toast().contains("you never told one")
+}
+
+test "what's false in a version is a tall tale, but only once its teller has owned up" {
+  (who, listener, said) = each(
+    (Relative.ida, "Bruno", "he saved up and bought it"),
+    (Relative.bruno, "Ida", "it was won at cards"),
+    (Relative.bruno, "Felix", "Grandfather won it at cards"),
+    (Relative.felix, "Ida", "he had an affair with the soprano"),
+    (Relative.greta, "Ida", "Grandfather stole it with a crowbar"),
+    (Relative.zelda, "Ida", "he fished it out of the river"),
+    (Relative.otto, "Ida", "it was meant for a bishop"),
+  )
+
+  line = "tell {listener} that {said}"
+  var knowing = after([cornering(who), line]), innocent = after([line])
+  expect knowing.toast().contains("\"{said}\" You knew better")
+  expect innocent.toast().contains("you never told one")
+}
+
+test "a fib is still quoted if a true detail has made it old news" {
+  var session = after([cornering(:greta), "tell Ida that he had a crowbar"])
+  expect session.say("tell Ida that he stole it").contains("We have already covered that.")
+  expect session.toast().contains("\"he stole it\" You knew better")
+  expect session.game.grapevine.tellings.map(told => told.listener) == [:ida, :bruno]
+}
+
+test "a whopper or a misquotation needs none of a version's false words" {
+  (who, said, verdict) = each(
+    (Relative.zelda, "a mermaid brought it down the river", "You knew better"),
+    (Relative.greta, "Otto says he had a crowbar", "Not a word of which was ever said."),
+  )
+
+  var session = after([cornering(who), "tell Ida that {said}"])
+  expect session.toast().contains("\"{said}\" {verdict}")
+}
