@@ -1,7 +1,9 @@
 # Notes
 
 ## Open questions
-None.
+- A version's false words count wherever they stand, so "he had a crowbar but never stole it" and "the
+  soprano was present" are fibs once their tellers have owned up, though both are true. Should a false
+  word that follows "not" or "never" be let off?
 
 ## What must always hold
 1. A relative's rope only rises while they're talking. An indignant one shoots up, a wistful one
@@ -22,6 +24,8 @@ None.
     fib.
 13. Nobody who has owned up defends their old version.
 14. Nobody passes on the same gossip twice.
+15. A line that's heard as a version in nobody's name is my fib just when its teller has owned up and
+    the line has that version's false words, which README.md lists.
 
 ## Other rules
 - The history is the same in every game. The seed sets who runs out of breath first, and the order
@@ -64,9 +68,9 @@ None.
   such as "Retired undefeated", they admit that they used to say it. Moods and pulls are the same.
 - To "tell" someone that another of the six is or did something, quoting nobody, is a tall tale,
   remembered and passed on in the player's words, unless it's praise, abuse or a chapter. Something
-  from that relative's own story passes on their version, in their name: "Bruno was under the table"
-  is heard as "Bruno says it was won at cards", so that a true detail stays honest after he owns up.
-  "Bruno won it at cards" states the version itself, and is heard in nobody's name.
+  from that relative's own story passes on their version. With a keyword of that version, as in "Zelda
+  ate an eel" or "Bruno won it at cards", it's heard in nobody's name. With none it's heard in theirs:
+  "Bruno was under the table" becomes "Bruno says it was won at cards".
 - A statement that begins with its listener's name and then another of the six, as in "Ida, Otto stole
   my hat", is the tall tale that it would be after "tell Ida that", but only if its keywords would
   make it a version, a denial or a chapter. A word such as "hey" may come first. "Ida, Otto is too
@@ -92,7 +96,8 @@ None.
 - Fibs rank from flattery, through white lies, tall tales, misquotation and slander, to putting words
   in Grandfather's mouth. Of equals, he quotes the first. An opinion is a fib to quote until its
   owner has given it, and a wrong version is honest to repeat until its teller has owned up. After
-  that it's still heard as that version, and quoting it as theirs is still honest.
+  that it's still heard as that version, with or without its false words, and quoting it as theirs is
+  still honest.
 - Anything else that a relative has said aloud in this game is fair to quote as theirs, and is passed
   on in the player's words. Part of an opinion passes on that opinion. Hearsay that they only
   repeated isn't theirs.

@@ -61,7 +61,9 @@ The family goes by keywords and a few simple rules.
   `Otto stole my hat, Ida`, it's heard by its keywords. A word of praise or abuse makes it an
   opinion, even in `Bruno ate her best hat`, and a word of that relative's secret makes it the secret.
   It's from their own story if most of its words are, or if it pairs a keyword of their version
-  with "it" or a verb such as "watched". A looser paraphrase is a tall tale.
+  with "it" or a verb such as "watched". A looser paraphrase is a tall tale. What's from their story
+  is heard as their version: in nobody's name if it has one of that version's keywords, as `Zelda ate
+  an eel` has, and otherwise in theirs, as `Bruno was under the table` is.
 - **A tale about Grandfather** has to begin like `tell Ida that Grandfather ...`, with any of his
   names, or with `he` to Ida, Greta or Zelda. `Ida, Grandfather was a plumber`, `tell Ida that last
   year he ...` and `tell Ida that Grandfather's dog ...` are heard by their keywords, and so is `he`
@@ -77,6 +79,27 @@ The family goes by keywords and a few simple rules.
   Pope. `Bruno says he won it from a walrus` still passes as his version.
 - **Once someone has owned up,** a quotation that fits both their accounts is the old one. `Bruno's
   story` and `what Bruno said` mean the new one.
+
+## When an old version is a fib
+Once a relative has owned up, a line that's heard as their old version, in nobody's name, is a tall
+tale only if it has the words that make that version false.
+
+| Version | Its false words |
+|-|-|
+| Ida's | both "saved" and "bought" |
+| Bruno's | "won", straight after "he", "was" or a name that the listener knows Grandfather by |
+| Felix's | gift, present, love token, affair, romance, lover or mistress |
+| Greta's | thief, theft, pinched, nicked, or a word that begins with stole, steal (but not stealth), burgl or robb |
+| Zelda's | fished or fishing |
+| Otto's | mistake or bishop |
+
+Without them it's honest, but it's still answered, recalled and passed on as the whole version, so
+`the lady won it at cards` comes back as "it was won at cards". Quotations, denials, whoppers and
+tales that are kept in your words don't go by this table.
+
+The words are matched by spelling, anywhere in the line, whatever they mean there. So some untruths
+pass: `he saved up for it`, `he had won it`, `he and the soprano were lovers`. And some truths are
+fibs: `the soprano was present`, `it was won by the lady`, `he had a crowbar but never stole it`.
 
 ## What's proved
 These hold for every state of the game, once a line has been read as a remark. Most are claims on
@@ -111,7 +134,8 @@ These hold for every state of the game, once a line has been read as a remark. M
   Every remark that counts as one is recorded, and nothing else is. The toast is handed the worst,
   and of equals the first. A quotation that counts as fair stays so, and is never denied. Any other
   is denied if a relative takes it to the person quoted, unless it's praise. Whether your words match
-  what somebody really said is only tested.
+  what somebody really said is only tested. A version in nobody's name is a fib just when its teller
+  has owned up and that version's false words were found in the line. Finding them is only tested.
 - **Mishearing.** A misheard remark is no fib, starts no rumor, and gets neither a confession nor a
   sulk from its listener. It still takes a turn, in which others may gossip or run out of patience.
 - **Questions.** A line that's taken for a question, and has no form of "you" or "your" outside a

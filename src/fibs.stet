@@ -1,6 +1,6 @@
 // The fibs that Grandfather has overheard.
 import ./family { Relative }
-import ./game { Act, Game }
+import ./game { Game, Remark }
 import ./gossip { Rumor }
 
 // From the mildest to the worst.
@@ -15,17 +15,18 @@ claim Int(Kind.flattery)
 
 pub data Fib { kind: Kind, listener: Relative, quote: Text }
 
-// Returns none for anything honest. Repeating a wrong version is honest until its teller owns up.
-pub fn kind_of(act: Act, game: Game) -> Kind? {
+// Returns none for anything honest. Repeating a wrong version is honest until its teller owns up,
+// and its true details stay so.
+pub fn kind_of(remark: Remark, game: Game) -> Kind? {
   // Neither a question nor a fair quotation is ever held against the player.
-  claim act is :flatter(_) | :tell(_) or result is none
-  claim if act is :tell(rumor) and rumor.source is :relative(source) {
+  claim remark.act is :flatter(_) | :tell(_) or result is none
+  claim if remark.act is :tell(rumor) and rumor.source is :relative(source) {
     (result is none) == game.has_said(source, rumor.matter)
   }
 
   // What each fib counts as.
-  claim (result == :flattery) == (act is :flatter(_))
-  claim if act is :tell(Rumor { source, matter }) {
+  claim (result == :flattery) == (remark.act is :flatter(_))
+  claim if remark.act is :tell(Rumor { source, matter }) {
     match (source, matter) {
       (:grandfather, :praise(_)) => result == :white_lie
       (:grandfather, _) => result == :in_his_name
@@ -33,19 +34,20 @@ pub fn kind_of(act: Act, game: Game) -> Kind? {
       (:relative(_), :abuse(_)) => result is none | some(:slander)
       (:relative(_), _) => result is none | some(:misquote)
       (:nobody, :yarn(_)) => result == :tall_tale
-      (:nobody, :version(whose)) if game.confessed.has(whose) => result == :tall_tale
+      (:nobody, :version(whose)) if game.confessed.has(whose) and remark.has_false_words =>
+        result == :tall_tale
       (:nobody, _) => result is none
     }
   }
 
-  match act {
+  match remark.act {
     :flatter(_) => :flattery
-    :tell(rumor) => kind_of_rumor(rumor, game)
+    :tell(rumor) => kind_of_rumor(rumor, remark.has_false_words, game)
     else => none
   }
 }
 
-fn kind_of_rumor(rumor: Rumor, game: Game) -> Kind? {
+fn kind_of_rumor(rumor: Rumor, has_false_words: Bool, game: Game) -> Kind? {
   match (rumor.source, rumor.matter) {
     (:relative(source), _) if game.has_said(source, rumor.matter) => none
     (:relative(_) | :grandfather, :praise(_)) => :white_lie
@@ -53,7 +55,7 @@ fn kind_of_rumor(rumor: Rumor, game: Game) -> Kind? {
     (:relative(_), _) => :misquote
     (:grandfather, _) => :in_his_name
     (:nobody, :yarn(_)) => :tall_tale
-    (:nobody, :version(whose)) if game.has_confessed(whose) => :tall_tale
+    (:nobody, :version(whose)) if game.has_confessed(whose) and has_false_words => :tall_tale
     (:nobody, _) => none
   }
 }

@@ -1,4 +1,3 @@
-import ./game { Remark }
 import ./history
 import ./remarks { Context }
 import ./stories
@@ -124,4 +123,28 @@ test "no part of the true history is a fib for sounding like a version" {
   }
 
   expect heard >= 10
+}
+
+fn once_all_is_known(line: Str) -> (Relative, Bool)? {
+  as_a_version(line, after_confessions(Relative.all))
+}
+
+test once_all_is_known {
+  "tell Ida that dear old PAPA won it"                => (:bruno, true)
+  "tell Zelda that her brother won it"                => (:bruno, true)
+  "tell Ida that her brother won it"                  => (:bruno, false)
+  "tell Ida that he had won it"                       => (:bruno, false)
+  "tell Ida that he won't play cards"                 => (:bruno, false)
+  "tell Ida that the lady won a hand, and he won it"  => (:bruno, true)
+  "tell Ida that it was won by the lady"              => (:bruno, true)
+  "won at cards"                                      => (:bruno, false)
+  "tell Ida that playing cards was a mistake"         => (:bruno, false)
+  "tell Otto that he saved up for it"                 => (:ida, false)
+  "tell Ida that the soprano was present"             => (:felix, true)
+  "tell Ida that he and the soprano were lovers"      => (:felix, false)
+  "tell Ida that it was stolen"                       => (:greta, true)
+  "Greta, it was a robbery"                           => (:greta, true)
+  "tell Ida that he went in stealthily"               => (:greta, false)
+  "tell Ida that he had a crowbar but never stole it" => (:greta, true)
+  "it was the bishop's, Ida"                          => (:otto, true)
 }

@@ -27,8 +27,12 @@ pub type Act =
   | press  // for what they really saw
   | show(Paper)
 
-// `quote` is what was said, in the player's own words.
-pub data Remark { listener: Relative, act: Act, quote: Text = "" }
+pub data Remark {
+  listener: Relative,
+  act: Act,
+  quote: Text = "",               // What was said, in the player's own words.
+  has_false_words: Bool = false,  // It tells a version, with the words that make that one false.
+}
 
 pub type Reply =
   | story
@@ -338,10 +342,17 @@ pub fn Game.play(edit self, remark: Remark?) -> Turn {
   // --- Fibs ---
 
   // Grandfather hears every fib, even one that's told to someone who won't listen, and only those.
-  claim if remark is some(said) and fibs.kind_of(said.act, old self) is some(kind) {
+  claim if remark is some(said) and fibs.kind_of(said, old self) is some(kind) {
     @fibs == old @fibs + [Fib { kind, listener: said.listener, quote: said.quote }]
   } else {
     @fibs == old @fibs
+  }
+
+  // A version in nobody's name is a fib just when its teller has owned up and it has the false
+  // words, whether or not it's news.
+  claim if remark is some(said)
+      and said.act is :tell(Rumor { source: :nobody, matter: :version(whose) }) {
+    (@fibs.size > old @fibs.size) == ((old @confessed).has(whose) and said.has_false_words)
   }
 
   // A fair quotation stays fair, and is never denied, so the truth makes a fool of nobody.
@@ -391,7 +402,7 @@ pub fn Game.play(edit self, remark: Remark?) -> Turn {
   before = @piano
   var reply: (Relative, Reply)? = none
   if remark is some(said) {
-    if fibs.kind_of(said.act, self) is some(kind) {
+    if fibs.kind_of(said, self) is some(kind) {
       @fibs.push(Fib { kind, listener: said.listener, quote: said.quote })
     }
 

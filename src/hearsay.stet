@@ -306,6 +306,29 @@ fn version_in(body: [Word], source: Source) -> Matter? {
   if is_denied { :denial(whose) } else { :version(whose) }
 }
 
+// Whether a line has the words that make a version false. Its other keywords, such as the crowbar
+// and the eel, are part of the true history too.
+pub fn has_false_words(line: [Word], listener: Relative, whose: Relative) -> Bool {
+  match whose {
+    :ida => words.has(line, "saved") and words.has(line, "bought")
+    :bruno => says_he_won(line, listener)
+    :felix => words.has(line, "gift, present, love token, affair, romance, lover, mistress")
+    :greta => line.any(word => word.is_in(vocabulary.thieving) and not word.is_in("stealth*"))
+    :zelda => words.has(line, "fished, fishing")
+    :otto => words.has(line, "mistake, bishop")
+  }
+}
+
+// It's true that the lady won.
+fn says_he_won(line: [Word], listener: Relative) -> Bool {
+  for at, word in line {
+    if not words.is_at(line, at + 1, "won") { continue }
+    if word.is_in("he, was") or people.is_grandfather(word, listener) { return true }
+  }
+
+  false
+}
+
 // Whom the opinion at that position is about: the nearest person before it, or else after it, or
 // else the listener. It's none for an opinion of Grandfather or the piano.
 pub fn subject_of(body: [Word], at: Int, listener: Relative, source: Source) -> Relative? {

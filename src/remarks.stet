@@ -36,6 +36,12 @@ pub fn read(typed: Str, context: Context) -> Input {
   // The player can only show a paper that they hold.
   claim if result is :remark(remark) and remark.act is :show(paper) { context.papers.has(paper) }
 
+  // The false words are looked for in the whole line, and are those of the version that's heard.
+  claim if result is :remark(remark)
+      and remark.act is :tell(Rumor { matter: :version(whose), .. }) {
+    remark.has_false_words == hearsay.has_false_words(words.split(typed), remark.listener, whose)
+  }
+
   if typed.is_blank() { return :command(:look) }
   if typed.trim() == "?" { return :command(:help) }
 
@@ -54,7 +60,9 @@ pub fn read(typed: Str, context: Context) -> Input {
   manner = manner_of(typed, address)
   act = act_of(line, address, manner, context) else return :missing_paper
   quote = words.as_typed(address.told() else line)
-  :remark(Remark { listener: address.listener, act, quote })
+  has_false_words = act is :tell(Rumor { matter: :version(whose), .. })
+    and hearsay.has_false_words(line, address.listener, whose)
+  :remark(Remark { listener: address.listener, act, quote, has_false_words })
 }
 
 // Returns none if it's about a paper that the player doesn't have.

@@ -28,7 +28,7 @@ fn expect_no_fib(deed: [Word]) {
   if words.has(deed, "{vocabulary.tall_tales}, {vocabulary.saying}, {vocabulary.praise}") { return }
   line = "tell Ida that Grandfather {words.as_typed(deed)}"
   :remark(remark) = remarks.read(line, Context { facing: :ida }) else return
-  expect (line, fibs.kind_of(remark.act, Game.new(1))) == (line, none)
+  expect (line, fibs.kind_of(remark, Game.new(1))) == (line, none)
 }
 
 // Repeats all that follows each mention of him, and also just its first clause.

@@ -100,6 +100,10 @@ pub const after_is: Vocabulary = """
   a, an, the, been, got, had, not, never, always, really, secretly, in, on, at, from
   """
 
+pub const thieving: Vocabulary = "stole*, steal*, theft, thief, burgl*, pinched, nicked, robb*"
+
+const break_in: Vocabulary = "{thieving}, crowbar, broke in*"
+
 pub table version(whose: Relative) -> Vocabulary {
   :ida   => "saved, save up, saving*, bought, buy, paid for, pay for, purchase*, tin, coin*, thrift*"
   :bruno => "card, cards, poker, gambl*, won, win it, bet, sevens, blue goose"
@@ -107,7 +111,7 @@ pub table version(whose: Relative) -> Vocabulary {
     singer, soprano, diva, orsini, romance, affair, lover, mistress, in love, gift, a present,
     love token, violets, sugar lump
     """
-  :greta => "stole*, steal*, theft, thief, crowbar, burgl*, pinched, nicked, robb*, broke in*"
+  :greta => break_in
   :zelda => "river, fished, fishing, fish it, flood, float*, washed up, eel"
   :otto  => "railway, railroad, train, by mistake, a mistake, bishop, deliver*, parcel, handcart"
 }
