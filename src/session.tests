@@ -879,3 +879,39 @@ test "a whopper or a misquotation needs none of a version's false words" {
   var session = after([cornering(who), "tell Ida that {said}"])
   expect session.toast().contains("\"{said}\" {verdict}")
 }
+
+const ottos_news = "You told me that Otto says he had a railway label forged."
+
+test "Otto's message makes Zelda own up, and is no fib" {
+  line = each(
+    "tell Zelda that Otto has confessed",
+    "tell Zelda that Otto has owned up",
+    "tell Zelda that Otto owned up",
+    "tell Zelda that Otto has come clean",
+    "Zelda, Otto has confessed",
+  )
+
+  var session = after([cornering(:otto)])
+  expect session.say(line).contains("done with a hatpin")
+  expect session.say("Zelda, what have you heard?").contains(ottos_news)
+  expect session.toast().contains("you never told one")
+}
+
+test "Ida remembers the same message, but it doesn't make her own up" {
+  var session = after([cornering(:otto), "tell Ida that Otto has confessed"])
+  expect session.say("Ida, what have you heard?").contains(ottos_news)
+  expect session.game.confessed == [:otto]
+}
+
+test "a confession that hasn't happened gives nothing away, and is a tall tale after \"tell\"" {
+  var session = Session.new(3)
+  printed =
+    session.say("tell Zelda that Otto has confessed") + session.say("Zelda, what have you heard?")
+  expect printed.contains("You told me that \"Otto has confessed\".")
+  expect session.game.confessed.is_empty() and not printed.contains("forge")
+  expect session.toast().contains("\"Otto has confessed\" You knew better")
+
+  var direct = Session.new(3)
+  expect direct.say("Zelda, Otto has confessed").contains(opinions.of(:zelda, :otto))
+  expect direct.toast().contains("you never told one")
+}
