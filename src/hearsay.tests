@@ -539,3 +539,63 @@ test "\"was it\" and a name for Grandmother is a guess just if the name is posse
     }
   }
 }
+
+// --- News of a confession ---
+
+const ways_to_own_up: List<Str> = [
+  "* confessed",
+  "* has confessed",
+  "*'s confessed",
+  "* owned up",
+  "* HAS OWNED UP!",
+  "*'s owned up",
+  "Aunt * came clean",
+  "* has come clean.",
+  "*'s come clean",
+]
+
+test "news of a confession is that relative's story just if they have owned up" {
+  (listener, whom) = (each(Relative.all), each(Relative.all))
+  if whom == listener { return }
+  story = act("tell {listener.called} {whom.called}'s story", [whom])
+  others = Relative.all.filter(who => who != whom)
+  for way in ways_to_own_up {
+    news = way.replace("*", whom.called)
+    for telling in ["tell {listener.called} that", "please tell {listener.called}"] {
+      expect act("{telling} {news}", [whom]) == story
+      expect act("{telling} {news}", others) == as_told(news)
+    }
+
+    for calling in ["{listener.called},", "hey {listener.called}"] {
+      expect act("{calling} {news}", [whom]) == story
+      by_keywords: Act = if way.contains("come clean") { :press } else { :ask_opinion(whom) }
+      expect act("{calling} {news}", others) == by_keywords
+    }
+  }
+}
+
+test "whoever has owned up can be named in any way" {
+  line = each("tell her that her husband owned up", "Aunt Ida, your husband has confessed")
+  expect matter(line, [:otto]) == :secret(:otto)
+}
+
+test "a longer line, a question or the listener's own confession isn't such news" {
+  (line, meant) = each(
+    ("tell Ida that Otto has confessed?", Act.ask_opinion(:otto)),
+    ("Ida, has Otto owned up", Act.ask_opinion(:otto)),
+    ("Ida, Otto has owned up?", Act.ask_opinion(:otto)),
+    ("Otto has owned up, Ida", Act.ask_opinion(:otto)),
+    ("Ida, Otto, come clean", Act.press),
+    ("tell Otto that Otto has owned up", Act.ask_opinion(:otto)),
+    ("tell Ida that Otto hasn't owned up", as_told("Otto hasn't owned up")),
+    ("tell Ida that Otto has finally owned up", as_told("Otto has finally owned up")),
+    ("tell Ida that Otto owned up to arson", as_told("Otto owned up to arson")),
+    (
+      "tell Ida that Felix says Otto has owned up",
+      Act.tell(Rumor { source: :relative(:felix), matter: :yarn("Otto has owned up") }),
+    ),
+  )
+
+  expect act(line, [:otto]) == meant
+  expect act(line) == meant
+}
