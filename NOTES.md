@@ -4,6 +4,8 @@
 - A version's false words count wherever they stand, so "he had a crowbar but never stole it" and "the
   soprano was present" are fibs once their tellers have owned up, though both are true. Should a false
   word that follows "not" or "never" be let off?
+- Longer lines aren't news of a confession, so "tell Zelda that Otto has finally owned up" is a tall
+  tale even if he has. Should a word such as "finally", "just" or "already" be allowed?
 
 ## What must always hold
 1. A relative's rope only rises while they're talking. An indignant one shoots up, a wistful one
@@ -26,6 +28,8 @@
 14. Nobody passes on the same gossip twice.
 15. A line that's heard as a version in nobody's name is my fib just when its teller has owned up and
     the line has that version's false words, which README.md lists.
+16. Saying that somebody has owned up is no fib if they have, and tells nobody their chapter if they
+    haven't. That goes for a statement that says no more, in one of the forms that README.md gives.
 
 ## Other rules
 - The history is the same in every game. The seed sets who runs out of breath first, and the order
@@ -67,10 +71,11 @@
   challenge fit their confession. Challenged over their old version, or over a line that went with it,
   such as "Retired undefeated", they admit that they used to say it. Moods and pulls are the same.
 - To "tell" someone that another of the six is or did something, quoting nobody, is a tall tale,
-  remembered and passed on in the player's words, unless it's praise, abuse or a chapter. Something
-  from that relative's own story passes on their version. With a keyword of that version, as in "Zelda
-  ate an eel" or "Bruno won it at cards", it's heard in nobody's name. With none it's heard in theirs:
-  "Bruno was under the table" becomes "Bruno says it was won at cards".
+  remembered and passed on in the player's words, unless it's praise, abuse, a chapter or true news
+  of their confession. Something from that relative's own story passes on their version. With a
+  keyword of that version, as in "Zelda ate an eel" or "Bruno won it at cards", it's heard in nobody's
+  name. With none it's heard in theirs: "Bruno was under the table" becomes "Bruno says it was won at
+  cards".
 - A statement that begins with its listener's name and then another of the six, as in "Ida, Otto stole
   my hat", is the tall tale that it would be after "tell Ida that", but only if its keywords would
   make it a version, a denial or a chapter. A word such as "hey" may come first. "Ida, Otto is too

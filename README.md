@@ -79,6 +79,11 @@ The family goes by keywords and a few simple rules.
   Pope. `Bruno says he won it from a walrus` still passes as his version.
 - **Once someone has owned up,** a quotation that fits both their accounts is the old one. `Bruno's
   story` and `what Bruno said` mean the new one.
+- **News of a confession** begins like `tell Zelda that` or `Zelda,`, and says only that another of
+  the six confessed, owned up or came clean, with or without `has` or `'s`. If they have, it's the
+  same as `tell Zelda Otto's story`. If they haven't, it's a tall tale after `tell`, and otherwise
+  starts no gossip. A question or a longer line goes by the other rules, so `tell Zelda that Otto has
+  finally owned up` is a tall tale even if he has.
 
 ## When an old version is a fib
 Once a relative has owned up, a line that's heard as their old version, in nobody's name, is a tall
@@ -121,6 +126,9 @@ These hold for every state of the game, once a line has been read as a remark. M
   them the chapter before it, and they aren't sulking. Nobody owns up twice, and no confession is
   lost. After one, they're never evasive, and hearing their old version, or its denial, gets no
   retort from them.
+- **News of a confession.** If that relative has owned up, a line that's taken for such news is read
+  as their chapter in their name, which is no fib. If they haven't, it's read as a tall tale after
+  `tell`. Spotting the news is only tested, and so is that it gives nothing away without `tell`.
 - **The game can always be won.** Apologizing to whoever is lowest, and then apologizing to each
   witness and showing them their paper, gets the piano up and all six confessions, with no panic in
   the rules (src/way_up.stet). The game doesn't end sooner unless you quit or bring the piano in.

@@ -69,6 +69,15 @@ pub fn about_a_relative(told: [Word], listener: Relative, confessed: [Relative])
   }
 }
 
+// The other relative of whom the words say only that they've owned up.
+pub fn said_to_have_owned_up(said: [Word], listener: Relative) -> Relative? {
+  (whom, from_name) = try people.subject(said, listener)
+  deed = from_name[1..]
+  is_order = from_name[0].ends_clause and words.is_at(deed, 0, "come")  // "Otto, come clean"
+  if whom == listener or is_order { return none }
+  if words.are(words.skip(deed, "has"), vocabulary.owning_up) { whom } else { none }
+}
+
 // Reads "Grandfather found it in a ditch" as a tall tale. Returns none if it isn't about him, or if
 // it quotes somebody, has praise in it or repeats what the game says of him.
 pub fn about_grandfather(told: [Word], listener: Relative) -> Rumor? {

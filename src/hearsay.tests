@@ -566,9 +566,12 @@ test "news of a confession is that relative's story just if they have owned up" 
       expect act("{telling} {news}", others) == as_told(news)
     }
 
-    for calling in ["{listener.called},", "hey {listener.called}"] {
+    for (calling, otherwise) in [
+      ("{listener.called},", Act.ask_opinion(whom)),
+      ("hey {listener.called}", Act.ask_story),
+    ] {
       expect act("{calling} {news}", [whom]) == story
-      by_keywords: Act = if way.contains("come clean") { :press } else { :ask_opinion(whom) }
+      by_keywords: Act = if way.contains("come clean") { :press } else { otherwise }
       expect act("{calling} {news}", others) == by_keywords
     }
   }

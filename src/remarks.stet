@@ -89,6 +89,26 @@ fn act_of(line: [Word], address: people.Address, manner: Manner, context: Contex
 
   claim if result is some(:show(paper)) { context.papers.has(paper) }
 
+  // News of a confession is that chapter, in its witness's name. If there's been none, telling it
+  // is a tall tale.
+  claim if news_of_confession(line, address, manner) is some(who) {
+    if context.confessed.has(who) {
+      result == :tell(Rumor { source: :relative(who), matter: :secret(who) })
+    } else {
+      address.told() is none or result is some(:tell(Rumor { source: :nobody, matter: :yarn(_) }))
+    }
+  }
+
+  if news_of_confession(line, address, manner) is some(who) {
+    if context.confessed.has(who) {
+      return :tell(Rumor { source: :relative(who), matter: :secret(who) })
+    }
+
+    if address.told() is some(told) {
+      return :tell(Rumor { source: :nobody, matter: :yarn(words.as_typed(told)) })
+    }
+  }
+
   act = act_by_keywords(address, manner, context)
   if manner is :statement
       and not outranks_a_tale(act)
@@ -116,6 +136,13 @@ fn act_of(line: [Word], address: people.Address, manner: Manner, context: Contex
   }
 
   act
+}
+
+// Who has owned up, according to "tell Zelda that Otto has confessed" or "Zelda, Otto came clean".
+fn news_of_confession(line: [Word], address: people.Address, manner: Manner) -> Relative? {
+  is_addressed = address.told() is not none or address.begins_with_name(line)
+  if manner is not :statement or not is_addressed { return none }
+  hearsay.said_to_have_owned_up(address.message(), address.listener)
 }
 
 // What a line still means, even if it also says that Grandfather is or did something.

@@ -90,6 +90,8 @@ pub const witnessing: Vocabulary = """
 
 pub const accounts: Vocabulary = "story, version, tale, side, secret, confession"
 
+pub const owning_up: Vocabulary = "confessed, owned up, came clean, come clean"
+
 // What may stand between someone's name and "says".
 pub const before_verbs: Vocabulary = """
   has, had, been, is, was, just, always, keeps, also, now, once, really, actually, still, secretly
