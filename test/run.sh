@@ -44,3 +44,20 @@ expect_text 'THE END'
 expect_text 'ZELDA: Poppycock!'
 expect_text 'a better story than mine!'
 expect_text 'You slip away.'
+
+# A megabyte of a true detail, and a megabyte of titles before the news of a confession.
+{
+  echo 'Bruno, did he lose it at cards?'
+  printf 'tell Ida that '
+  yes 'the lady won it at cards' | head -n 40000 | tr '\n' ' '
+  printf '\ntell Felix that '
+  yes 'dear old' | head -n 110000 | tr '\n' ' '
+  echo 'Bruno has owned up'
+  for round in 1 2 3 4 5 6 7 8 9 10; do
+    for name in Ida Bruno Felix Greta Zelda Otto; do echo "sorry, $name"; done
+  done
+  echo 'bring it in'
+} > honest
+"$PROGRAM" --seed 1 < honest > out
+expect_text 'He was a horse.'
+expect_text 'you never told one'
