@@ -1,11 +1,8 @@
 # Notes
 
 ## Open questions
-- A version's false words count wherever they stand, so "he had a crowbar but never stole it" and "the
-  soprano was present" are fibs once their tellers have owned up, though both are true. Should a false
-  word that follows "not" or "never" be let off?
-- Longer lines aren't news of a confession, so "tell Zelda that Otto has finally owned up" is a tall
-  tale even if he has. Should a word such as "finally", "just" or "already" be allowed?
+- "Did you know" has always brought news, so "Felix, did you know the lady?" is a statement, and gets
+  no answer on the topic. Should it be a question when no "that" follows?
 
 ## What must always hold
 1. A relative's rope only rises while they're talking. An indignant one shoots up, a wistful one
@@ -30,6 +27,10 @@
     the line has that version's false words, which README.md lists.
 16. Saying that somebody has owned up is no fib if they have, and tells nobody their chapter if they
     haven't. That goes for a statement that says no more, in one of the forms that README.md gives.
+17. `notes` credits relatives only with answers that they gave me, and every clue rests on two of
+    those.
+18. Whatever I've said so far, anyone who hasn't owned up can still be caught out.
+19. No answer gives away what its speaker never saw, or hasn't yet owned up to.
 
 ## Other rules
 - The history is the same in every game. The seed sets who runs out of breath first, and the order
@@ -62,14 +63,28 @@
   another corner becomes the highest while it's out of level. Of corners that share the highest
   place, the first in rope order counts as holding it. The gallery tickets never run out, and
   `papers` shows each of Rosa's notes that has come down.
-- A relative owns up when shown their paper, told the chapter before their own, or faced with a
-  right guess at their secret. For Zelda, whose chapter is the first, the one before is the last.
+- A question that names a topic is about that topic, even where another rule here would give it some
+  of their story, an opinion or an evasion, or take it for an order or a contradiction. Only papers,
+  apologies, guesses at a chapter, flattery, insults and "who told you" come first. It takes a turn,
+  keeps its listener talking steadily, starts no gossip and is no fib. A sulker doesn't answer.
+- After an answer, or after saying that they saw nothing, a relative recalls whatever gossip the
+  question's words would have brought out by themselves. If there's none, they add nothing.
+- A witness who had something to hide about a topic has a franker answer once they've owned up.
+  `notes` has the latest answer that they gave, so it only changes when they're asked again. Topics,
+  and the witnesses under each, are in the order first answered. Seeing nothing isn't noted.
+- A clue comes once a topic's suspect and another of its witnesses have both answered on it, unless
+  the suspect has owned up. There's one for each suspect, and it's never lost. If two others have
+  answered, it rests on the first. The family learns nothing from it.
+- A relative owns up when shown their paper, told the chapter before their own, faced with a right
+  guess at their secret, or pressed by a player who holds their clue. Only the last is being caught
+  out. For Zelda, whose chapter is the first, the one before is the last.
   A stock phrase that says nothing of Grandfather or the piano is no guess: "you were right all
   along" flatters, and "hold your horses" hushes. "Was it" or "wasn't it", followed by a name for
   Grandmother, is a guess at Zelda's chapter only if the name is possessive, whoever is asked.
 - Once someone has owned up, their retorts, their opinion of Grandfather and their answer to a
   challenge fit their confession. Challenged over their old version, or over a line that went with it,
-  such as "Retired undefeated", they admit that they used to say it. Moods and pulls are the same.
+  such as "Retired undefeated", they admit that they used to say it. That goes for an answer that a
+  franker one has replaced, too. Moods and pulls are the same.
 - To "tell" someone that another of the six is or did something, quoting nobody, is a tall tale,
   remembered and passed on in the player's words, unless it's praise, abuse, a chapter or true news
   of their confession. Something from that relative's own story passes on their version. With a
@@ -110,7 +125,8 @@
   spaces and control characters become one space.
 - The toast begins by itself once the piano is up and all six have owned up. If the piano arrives
   first, it waits at the window until the player says to bring it in. The toast tells the whole
-  history even if the player hasn't found it.
+  history even if the player hasn't found it. It says how many were caught out, if any were, and has
+  a line of its own for all six.
 - The end of the input is the same as `quit`. The `> ` prompt only appears on a terminal.
 
 ### Settled by the owner
@@ -119,7 +135,11 @@
 - Whoppers come from a list, so "Bruno says he won it from a walrus" passes as his version.
 - The game's words about Grandfather are pooled, and needn't all come from one place. So "Grandfather
   is ninety and romantic" is no fib, and nor is "Grandfather married a nurse".
-- The retorts and the history in the toast are spared too: a line is no tale about Grandfather if most
-  of its words, and at least two, are from one of them.
+- The retorts, the answers on topics and the history in the toast are spared too: a line is no tale
+  about Grandfather if most of its words, and at least two, are from one of them.
 - A question covers its whole line, so "How are you? You look lovely" is no compliment, and "What?
   You old goat!" is no insult.
+- A version's false words count wherever they stand, so "he had a crowbar but never stole it" is a
+  fib once Greta has owned up.
+- News of a confession may have "finally", "just" or "already" straight before "confessed", "owned",
+  "came" or "come".
