@@ -80,10 +80,11 @@ The family goes by keywords and a few simple rules.
 - **Once someone has owned up,** a quotation that fits both their accounts is the old one. `Bruno's
   story` and `what Bruno said` mean the new one.
 - **News of a confession** begins like `tell Zelda that` or `Zelda,`, and says only that another of
-  the six confessed, owned up or came clean, with or without `has` or `'s`. If they have, it's the
-  same as `tell Zelda Otto's story`. If they haven't, it's a tall tale after `tell`, and otherwise
-  starts no gossip. A question or a longer line goes by the other rules, so `tell Zelda that Otto has
-  finally owned up` is a tall tale even if he has.
+  the six confessed, owned up or came clean, with or without `has` or `'s`. One of `finally`, `just`
+  and `already` may come straight before the verb. If they have, it's the same as `tell Zelda Otto's
+  story`. If they haven't, it's a tall tale after `tell`, and otherwise starts no gossip. A question
+  or a longer line goes by the other rules, so `tell Zelda that Otto has owned up at last` is a tall
+  tale even if he has.
 
 ## When an old version is a fib
 Once a relative has owned up, a line that's heard as their old version, in nobody's name, is a tall

@@ -73,9 +73,15 @@ pub fn about_a_relative(told: [Word], listener: Relative, confessed: [Relative])
 pub fn said_to_have_owned_up(said: [Word], listener: Relative) -> Relative? {
   (whom, from_name) = try people.subject(said, listener)
   deed = from_name[1..]
-  is_order = from_name[0].ends_clause and words.is_at(deed, 0, "come")  // "Otto, come clean"
+
+  // As in "Otto, come clean" or "Otto, just come clean".
+  is_order = from_name[0].ends_clause and words.is_at(after_adverb(deed), 0, "come")
   if whom == listener or is_order { return none }
-  if words.are(words.skip(deed, "has"), vocabulary.owning_up) { whom } else { none }
+  if words.are(after_adverb(words.skip(deed, "has")), vocabulary.owning_up) { whom } else { none }
+}
+
+fn after_adverb(deed: [Word]) -> [Word] {
+  if words.is_at(deed, 0, vocabulary.before_owning_up) { deed[1..] } else { deed }
 }
 
 // Reads "Grandfather found it in a ditch" as a tall tale. Returns none if it isn't about him, or if

@@ -552,6 +552,10 @@ const ways_to_own_up: List<Str> = [
   "Aunt * came clean",
   "* has come clean.",
   "*'s come clean",
+  "* has finally owned up",
+  "* just confessed",
+  "* finally came clean",
+  "*'s already come clean",
 ]
 
 test "news of a confession is that relative's story just if they have owned up" {
@@ -591,7 +595,11 @@ test "a longer line, a question or the listener's own confession isn't such news
     ("Ida, Otto, come clean", Act.press),
     ("tell Otto that Otto has owned up", Act.ask_opinion(:otto)),
     ("tell Ida that Otto hasn't owned up", as_told("Otto hasn't owned up")),
-    ("tell Ida that Otto has finally owned up", as_told("Otto has finally owned up")),
+    ("Ida, Otto, just come clean", Act.press),
+    ("tell Ida that Otto has nearly owned up", as_told("Otto has nearly owned up")),
+    ("tell Ida that Otto finally has owned up", as_told("Otto finally has owned up")),
+    ("tell Ida that Otto has owned up already", as_told("Otto has owned up already")),
+    ("tell Ida that Otto just finally owned up", as_told("Otto just finally owned up")),
     ("tell Ida that Otto owned up to arson", as_told("Otto owned up to arson")),
     (
       "tell Ida that Felix says Otto has owned up",

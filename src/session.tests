@@ -886,6 +886,7 @@ test "Otto's message makes Zelda own up, and is no fib" {
   line = each(
     "tell Zelda that Otto has confessed",
     "tell Zelda that Otto has owned up",
+    "tell Zelda that Otto has finally owned up",
     "tell Zelda that Otto owned up",
     "tell Zelda that Otto has come clean",
     "Zelda, Otto has confessed",

@@ -92,6 +92,8 @@ pub const accounts: Vocabulary = "story, version, tale, side, secret, confession
 
 pub const owning_up: Vocabulary = "confessed, owned up, came clean, come clean"
 
+pub const before_owning_up: Vocabulary = "finally, just, already"
+
 // What may stand between someone's name and "says".
 pub const before_verbs: Vocabulary = """
   has, had, been, is, was, just, always, keeps, also, now, once, really, actually, still, secretly
