@@ -9,6 +9,7 @@ import ./moods { Grievance, Mood, State }
 import ./opinions
 import ./papers { Lid, Paper }
 import ./piano { Piano }
+import ./topics { Topic }
 
 pub type Act =
   | ask_story
@@ -24,8 +25,12 @@ pub type Act =
   | ask_what_they_heard
   | ask_opinion(Relative)
   | ask_about_grandfather
+  | ask_topic(Topic, Reminder)
   | press  // for what they really saw
   | show(Paper)
+
+// The gossip that a question on a topic also brings to mind.
+pub type Reminder = nothing | about(Matter) | everything
 
 pub data Remark {
   listener: Relative,
@@ -51,9 +56,13 @@ pub type Reply =
   | recalls(List<Telling>)
   | opinion(Relative)
   | opinion_of_grandfather
+  | testifies(Testimony)
   | evades
   | confesses
   | examines(Paper)
+
+// What somebody saw of a topic, which may be nothing, and the gossip that they add.
+pub data Testimony { topic: Topic, recalled: List<Telling> = [] }
 
 // What happened in one turn. `states` are those that everyone hauled in.
 pub data Turn {
@@ -162,7 +171,9 @@ spec fn passed_on(relay: Relay?) -> [Telling] {
 // Whether all the hearsay in a reply was told to the relative who gives it.
 spec fn was_told(who: Relative, reply: Reply, tellings: [Telling]) -> Bool {
   match reply {
-    :recalls(recalled) => every told in recalled { told.listener == who and tellings.has(told) }
+    :recalls(recalled) | :testifies(Testimony { recalled, .. }) => every told in recalled {
+      told.listener == who and tellings.has(told)
+    }
     :old_news(told) => told.listener == who and tellings.has(told)
     :reacts(matter) => any told in tellings { told.listener == who and told.rumor.matter == matter }
     else => true
@@ -537,14 +548,8 @@ fn Game.answer(edit self, who: Relative, act: Act) -> Reply {
     :show(paper) if paper is :unposted | :gallery => @stir(who, :wistful, :examines(paper))
     :show(paper) => @stir(who, :steady, :examines(paper))
     :press => @stir(who, :steady, if @has_confessed(who) { :story } else { :evades })
-    :ask_about(matter) => {
-      heard = @grapevine.heard_by(who).filter(telling => {
-        telling.rumor.matter == matter
-          or (matter.is_verbatim() and telling.rumor.matter.is_verbatim())
-      })
-
-      @stir(who, :steady, :recalls(heard))
-    }
+    :ask_topic(topic, reminder) => @testify(who, topic, reminder)
+    :ask_about(matter) => @stir(who, :steady, :recalls(@heard_about(who, matter)))
     :ask_what_they_heard => @stir(who, :steady, :recalls(@grapevine.heard_by(who)))
     :mumble(word) => @put(who, @state(who).nudged(), :misheard(word))
   }
@@ -560,6 +565,22 @@ fn Game.answer_in_sulk(edit self, who: Relative, grievance: Grievance, act: Act)
     :mumble(word) => :misheard(word)
     else => :still_sulking(grievance)
   }
+}
+
+fn Game.testify(edit self, who: Relative, topic: Topic, reminder: Reminder) -> Reply {
+  recalled: List<Telling> = match reminder {
+    :nothing => []
+    :about(matter) => @heard_about(who, matter)
+    :everything => @grapevine.heard_by(who)
+  }
+
+  @stir(who, :steady, :testifies(Testimony { topic, recalled }))
+}
+
+fn Game.heard_about(self, who: Relative, matter: Matter) -> List<Telling> {
+  @grapevine.heard_by(who).filter(telling => {
+    telling.rumor.matter == matter or (matter.is_verbatim() and telling.rumor.matter.is_verbatim())
+  })
 }
 
 fn Game.confess(edit self, who: Relative) -> Reply {

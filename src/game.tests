@@ -149,3 +149,15 @@ test "a whisper is old news to somebody who has heard it" {
     == :whispered(:old_news(Telling { teller: :player, listener: :greta, rumor: cards }))
   expect game.play(none).relay?.outcome == :whispered(:reacts(cards.matter))
 }
+
+test "asking about a topic gets anyone talking steadily, starts no gossip and is no fib" {
+  var game = Game.new(1)
+  (who, topic) = (each(Relative.all), each(Topic.all))
+  _ = game.say(who, :hush)
+  expect game.say(who, :ask_topic(topic, :everything)) == :testifies(Testimony { topic })
+  expect game.piano.height(who) == Mood.steady.pull
+  expect game.grapevine.tellings.is_empty() and game.fibs.is_empty()
+
+  _ = game.say(who, :insult)
+  expect game.say(who, :ask_topic(topic, :everything)) == :still_sulking(:insulted)
+}

@@ -1,7 +1,8 @@
 // No line that a relative speaks gives away what they can't know.
+import ./answers
 import ./chart
 import ./family { Relative }
-import ./game { Game, Outcome, Relay, Remark, Reply }
+import ./game { Game, Outcome, Relay, Remark, Reply, Testimony }
 import ./gossip { Matter, Rumor, Telling }
 import ./history
 import ./moods { Grievance }
@@ -10,6 +11,7 @@ import ./paper_texts
 import ./papers { Paper }
 import ./relays
 import ./replies
+import ./topics { Topic }
 import ./vocabulary
 import ./words { Vocabulary }
 
@@ -118,6 +120,7 @@ pub fn all_replies(who: Relative) -> List<Reply> {
   plain
     + Grievance.all.map(grievance => Reply.still_sulking(grievance))
     + Relative.all.map(whom => Reply.opinion(whom))
+    + Topic.all.map(topic => Reply.testifies(Testimony { topic }))
     + Paper.all.filter(paper => paper.witness != who).map(paper => Reply.examines(paper))
     + all_matters().map(matter => Reply.reacts(matter))
     + all_matters().map(matter => Reply.old_news(told(who, matter)))
@@ -130,13 +133,19 @@ fn gossip_in(reply: Reply) -> Matter? {
     :reacts(matter) => matter
     :old_news(telling) => telling.rumor.matter
     :recalls(tellings) => tellings.first()?.rumor.matter
+    :testifies(testimony) => testimony.recalled.first()?.rumor.matter
     :story | :misheard(_) | :still_sulking(_) | :flattered | :heard_that_compliment => none
     :offended | :mended | :nothing_to_forgive | :reminisces | :hushed | :ordered => none
     :opinion(_) | :opinion_of_grandfather | :evades | :confesses | :examines(_) => none
   }
 }
 
-fn paper_in(reply: Reply) -> Text {
+// The paper that they're shown, or the topic that they're asked about, if they witnessed it.
+fn seen_in(reply: Reply, who: Relative) -> Text {
+  if reply is :testifies(Testimony { topic, .. }) and topics.is_witness(who, topic) {
+    return topic.names
+  }
+
   var page = Page.new()
   if reply is :examines(paper) { paper_texts.write(edit page, paper) }
   page.turn_over().join(" ")
@@ -158,7 +167,7 @@ test "no reply gives away what its speaker can't know" {
     speech =
       speech_of(who, every_wording((edit page) => replies.write(edit page, game, who, reply)))
     expect not speech.is_empty()
-    for leak in leaks(speech, who, game, gossip_in(reply), paper_in(reply)) {
+    for leak in leaks(speech, who, game, gossip_in(reply), seen_in(reply, who)) {
       found.push("{reply}: {leak}")
     }
   }
@@ -194,6 +203,30 @@ test "nor does what drifts down while they haul" {
   rows = every_wording((edit page) => chart.draw_turn(edit page, game, turn))
   speech = rows.filter(row => row.starts_with(who.called)).join(" ")
   expect speech.contains("\"") and leaks(speech, who, game, none) == []
+}
+
+// The parts of a chapter that would tell it without any of its keywords.
+pub table giveaways(witness: Relative) -> Vocabulary {
+  :ida   => "back from, went to madame, for madame"
+  :bruno => "lost, queens, winnings, cried"
+  :felix => "front half, buttoned, unbuttoned, tail, hooves, stuffed"
+  :greta => "knock*, receipt, waved, rising, climbing"
+  :zelda => "rosa, her name, hatpin, aged six"
+  :otto  => "bun, invented, out empty, to collect"
+}
+
+test "neither an answer nor its gist tells a chapter, apart from one that its speaker has told" {
+  (who, confessed) = (each(Relative.all), each(Confessed.all))
+  game = game_where(who, confessed)
+  for topic in Topic.all {
+    answer = answers.of(who, topic, game.has_confessed(who)) else continue
+    expect leaks(answer.gist, who, game, none) == []
+
+    said = words.split("{answer.speech} {answer.gist}")
+    for witness in Relative.all.filter(witness => words.has(said, giveaways(witness))) {
+      expect (topic, witness) == (topic, who) and game.has_confessed(who)
+    }
+  }
 }
 
 test "a leak would be noticed" {

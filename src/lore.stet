@@ -1,4 +1,5 @@
 // What the game itself says of Grandfather, which is no fib to repeat.
+import ./answers
 import ./family { Relative }
 import ./history
 import ./opinions
@@ -48,6 +49,8 @@ const passing_remarks: List<Set<Text>> = Relative.all.flat_map(who => {
   Relative.all.map(whose => keys_of(reactions.to_version(who, whose)))
     + Relative.all.filter_map(whose => keys_of(try recanting.to_version(who, whose)))
     + [keys_of(history.wonder(who)), keys_of(toast.chapter(who))]
+    + answers.all_by(who, has_confessed: false).map(answer => keys_of(answer))
+    + answers.all_by(who, has_confessed: true).map(answer => keys_of(answer))
 })
 
 fn keys_of(text: Str) -> Set<Text> {

@@ -1,5 +1,6 @@
 // What relatives say once they've owned up, in place of the lines that defended their old version.
 // Where a table has none, the old line still fits.
+import ./answers
 import ./asides
 import ./family { Relative }
 import ./gossip { Matter }
@@ -53,8 +54,14 @@ pub table to_challenge(who: Relative) -> Str {
 
 // Whether owning up takes back something that they could fairly be quoted as saying.
 pub fn takes_back(who: Relative, matter: Matter) -> Bool {
-  if matter is :aside(_, said) { return asides.is_from(said, dropped_lines(who)) }
-  matter == :version(who)
+  :aside(_, said) = matter else return matter == :version(who)
+  asides.is_from(said, dropped_lines(who)) or is_from_dropped_answer(who, said)
+}
+
+// A franker answer may repeat part of the first, and they stand by that part.
+fn is_from_dropped_answer(who: Relative, said: Str) -> Bool {
+  asides.is_from(said, answers.all_by(who, has_confessed: false))
+    and not asides.is_from(said, answers.all_by(who, has_confessed: true))
 }
 
 // What they only say until they've owned up.

@@ -49,11 +49,16 @@ fn answers(who: Relative, matter: Matter, game: Game) -> List<Text> {
 
 fn says(text: Str, phrases: Vocabulary) -> Bool { words.has(words.split(text), phrases) }
 
+// That Felix sold violets is true either way.
+fn rests_on_old_version(speech: Speech) -> Bool {
+  words.has(words.blank_out(words.split(speech.text), "sold violets"), overturned(speech.speaker))
+}
+
 test "nothing that they say after owning up rests on their old version" {
   who = each(Relative.all)
   (before, after) = (game_where(who, :nobody), game_where(who, :speaker))
-  expect repertoire(who, before).any(speech => says(speech.text, overturned(who)))
-  expect repertoire(who, after).filter(speech => says(speech.text, overturned(who))) == []
+  expect repertoire(who, before).any(speech => rests_on_old_version(speech))
+  expect repertoire(who, after).filter(speech => rests_on_old_version(speech)) == []
 }
 
 test "somebody else's confession changes none of their lines" {

@@ -1,7 +1,8 @@
 // Puts a relative's reply into their own words.
+import ./answers
 import ./family { Relative }
 import ./game { Game, Reply }
-import ./gossip { Matter }
+import ./gossip { Matter, Telling }
 import ./history
 import ./mishearing
 import ./moods { Grievance }
@@ -46,8 +47,10 @@ pub fn write(edit page: Page, game: Game, who: Relative, reply: Reply) {
       page.repeat(who, "{reactions.to_old_news(who)} {reactions.recollection(telling)}")
     }
     :recalls([]) => page.speak(who, reactions.heard_nothing(who))
-    :recalls(tellings) => {
-      page.repeat(who, tellings.map(telling => reactions.recollection(telling)).join(" "))
+    :recalls(tellings) => recall(edit page, who, tellings)
+    :testifies(testimony) => {
+      page.speak(who, answers.speech(who, testimony.topic, game.has_confessed(who)))
+      if not testimony.recalled.is_empty() { recall(edit page, who, testimony.recalled) }
     }
     :opinion(whom) => page.speak(who, opinions.of(who, whom))
     :opinion_of_grandfather => page.speak(who, opinions.of_grandfather(who))
@@ -59,6 +62,10 @@ pub fn write(edit page: Page, game: Game, who: Relative, reply: Reply) {
     :examines(paper) => page.speak(who, paper_texts.comment(who, paper))
     :ordered => page.speak(who, tempers.ordered(who))
   }
+}
+
+fn recall(edit page: Page, who: Relative, tellings: [Telling]) {
+  page.repeat(who, tellings.map(telling => reactions.recollection(telling)).join(" "))
 }
 
 fn recanted(who: Relative, reply: Reply) -> Str? {
