@@ -96,8 +96,8 @@ table first(who: Relative, topic: Topic) -> Wording? {
   }
   :felix | :orsini      => Wording {
     speech: """
-      Ah, Madame Orsini. Once a month he brought her a little packet that smelled of tea. Sonnets,
-      I assume. They clinked, and she counted them.
+      Ah, Madame Orsini. Once a month he brought her a little packet, scented with tea. Sonnets, I
+      assume. They clinked, and she counted them.
       """,
     gist: "he brought her a clinking packet every month",
   }
@@ -131,8 +131,8 @@ table first(who: Relative, topic: Topic) -> Wording? {
   }
   :greta | :flood       => Wording {
     speech: """
-      People do go on about that flood. It was raining a bit. I was watching a burglary at the
-      Opera, and I don't see what a few puddles have to do with it.
+      People make such a fuss about that flood. It was raining a bit. I was watching a burglary at
+      the Opera, and I don't see what a few puddles have to do with it.
       """,
     gist: "a bit of rain, and some puddles",
   }
@@ -286,7 +286,7 @@ table franker(who: Relative, topic: Topic) -> Wording? {
   :felix | :orsini      => Wording {
     speech: """
       Madame Orsini sang, and he stood behind her, being half a horse. But once a month he did
-      bring her a little packet that smelled of tea. It clinked, and she counted it. I never knew
+      bring her a little packet, scented with tea. It clinked, and she counted it. I never knew
       what for.
       """,
     gist: "she only sang, but took a clinking packet every month",

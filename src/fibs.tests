@@ -1,3 +1,4 @@
+import ./answers
 import ./history
 import ./remarks { Context }
 import ./stories
@@ -112,7 +113,7 @@ test "no part of the true history is a fib for sounding like a version" {
   game = after_confessions(Relative.all)
   truth = Relative.all.map(who => """
     {history.confession(who)} {history.amended_verses(who).join(" ")} {toast.chapter(who)}
-    {history.amended_patter(who)}.
+    {history.amended_patter(who)}. {answers.all_by(who, has_confessed: true).join(" ")}
     """)
 
   var heard = 0

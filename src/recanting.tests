@@ -92,6 +92,11 @@ test "challenged over a line, they say that they used to say it just if they no 
   expect misfits.keys() == []
 }
 
+test "they stand by what their franker answer repeats" {
+  expect not takes_back(:otto, :aside(:otto, "there was something like writing on it"))
+  expect takes_back(:otto, :aside(:otto, "the route is from the station"))
+}
+
 test "they stand by denying their old version, and don't claim to have done so all along" {
   who = each(Relative.all)
   for answer in answers(who, :denial(who), game_where(who, :speaker)) {

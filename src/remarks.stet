@@ -8,6 +8,7 @@ import ./page { Speech }
 import ./papers { Paper }
 import ./people
 import ./stories
+import ./topics
 import ./vocabulary
 import ./words { Vocabulary, Word }
 
@@ -182,10 +183,23 @@ fn act_by_keywords(address: people.Address, manner: Manner, context: Context) ->
     plain_act(body, listener)
   }
 
-  match act {
+  meant: Act = match act {
     :insult | :flatter(_) => opinion_of_listener(body, listener, manner) else :ask_story
     :tell(_) if is_question and not speaks_of_listener(body) => :ask_story
     else => act
+  }
+
+  if is_question { question_on_topic(body, listener, meant) else meant } else { meant }
+}
+
+// Returns none if the question names no topic, or if what it would `otherwise` mean comes first.
+fn question_on_topic(body: [Word], listener: Relative, otherwise: Act) -> Act? {
+  topic = try topics.first_named(body)
+  match otherwise {
+    :insult | :flatter(_) | :ask_about(:secret(_)) => none
+    :ask_about(matter) if matter != :version(listener) => :ask_topic(topic, :about(matter))
+    :ask_what_they_heard => :ask_topic(topic, :everything)
+    else => :ask_topic(topic, :nothing)
   }
 }
 

@@ -1,4 +1,5 @@
 import unicode
+import ./answers
 import ./gossip { Matter, Rumor }
 import ./hearsay
 import ./history
@@ -8,6 +9,7 @@ import ./papers { Paper }
 import ./people
 import ./piano
 import ./stories
+import ./topics { Topic }
 import ./vocabulary
 import ./words
 
@@ -60,6 +62,7 @@ type Move =
   | quote_secret(Relative, source: Relative, whose: Relative)
   | quote_abuse(Relative, source: Relative)
   | show(Relative)
+  | ask_topic(Relative, Topic)
   | press(Relative)
   | contradict(Relative)
   | order(Relative)
@@ -83,6 +86,7 @@ fn Move.typed(self) -> Text {
     :quote_secret(who, source, whose) => "{who.called}, {source.called} says {history.gist(whose)}"
     :quote_abuse(who, source) => "{who.called}, {source.called} hates you"
     :show(who) => "show {who.called} the paper"
+    :ask_topic(who, topic) => "ask {who.called} about {topic.title}"
     :press(who) => "{who.called}, what really happened?"
     :contradict(who) => "{who.called}, that never happened"
     :order(who) => "pull, {who.called}"
@@ -658,6 +662,9 @@ test "a version or a chapter is still heard as itself, whatever the person quote
   var session = Session.new(3)
   for line in each(interview(who), interview_after_owning_up(who)) { _ = session.respond(line) }
   for whose in Relative.all { _ = session.respond("{who.called}, {history.gist(whose)}") }
+  for has_confessed in [false, true] {
+    for answer in answers.all_by(who, has_confessed) { session.page.overhear(who, answer) }
+  }
 
   context = Context { facing: who.neighbor(), speeches: session.page.speeches }
   for whose in Relative.all {
@@ -915,4 +922,83 @@ test "a confession that hasn't happened gives nothing away, and is a tall tale a
   var direct = Session.new(3)
   expect direct.say("Zelda, Otto has confessed").contains(opinions.of(:zelda, :otto))
   expect direct.toast().contains("you never told one")
+}
+
+// --- Cross-examining ---
+
+// An answer as `Session.say` gives it.
+fn answer_of(who: Relative, topic: Topic, has_confessed: Bool = false) -> Text {
+  "{who.called.upper_ascii()}: {answers.speech(who, topic, has_confessed).replace("\n", " ")}"
+}
+
+test "a witness answers on the first topic that a question names" {
+  (line, who, topic) = each(
+    ("Zelda, what about the eel?", Relative.zelda, Topic.eel),
+    ("Otto, which bishop?", Relative.otto, Topic.bishop),
+    ("Ida, what tea tin?", Relative.ida, Topic.tin),
+    ("ask Felix about the violets", Relative.felix, Topic.violets),
+    ("Felix, where did he go on Thursdays?", Relative.felix, Topic.thursday),
+    ("Greta, did you see a handcart?", Relative.greta, Topic.handcart),
+    ("Zelda, was the eel behind the door?", Relative.zelda, Topic.eel),
+    ("ask Zelda about Greta's mumps", Relative.zelda, Topic.mumps),
+  )
+
+  var session = Session.new(3)
+  expect session.say(line).starts_with("{answer_of(who, topic)} Ida |")
+  expect session.say("ask Zelda about Greta").contains(opinions.of(:zelda, :greta))
+}
+
+test "anyone else saw nothing of it, and the notes stay as they were" {
+  var session = Session.new(3)
+  notes = session.respond("notes")
+  expect session.say("ask Zelda about Thursdays").contains("I saw nothing of that.")
+  expect session.respond("notes") == notes
+}
+
+test "the gossip that a question brings out follows the answer, and isn't the witness's own word" {
+  (who, topic) = each((Relative.ida, Topic.eel), (Relative.greta, Topic.flood))
+  gossip = "Zelda says he fished it out of the river"
+  var session = after(["tell {who.called} that {gossip}"])
+  expect session.say("ask {who.called} about the {topic.name}")
+    .starts_with("{answer_of(who, topic)} {who.called.upper_ascii()}: You told me that {gossip}.")
+  expect session.is_a_fib("tell Otto that {who.called} says he fished it out of the river")
+  expect not session.say("what about the door?").contains("told me")
+  expect session.say("what have you heard about the door?").contains("You told me that {gossip}.")
+}
+
+test "an answer is fair to quote once it's given, whole or a sentence at a time" {
+  set_time_limit(120s)
+  (who, has_confessed) = (each(Relative.all), each(false, true))
+  var charged = Set<Text>()
+  for topic in Topic.all {
+    var session = Session.new(3)
+    if has_confessed { _ = session.respond(cornering(who)) }
+    _ = session.respond(Move.ask_topic(who, topic).typed())
+
+    speech = answers.speech(who, topic, has_confessed)
+    for listener in Relative.all.filter(other => other != who) {
+      for said in speech.split_in(ascii_set(".!?")).list() + [speech] {
+        is_long_enough = words.split(said).count(word => hearsay.is_content(word)) >= 2
+        if is_long_enough
+            and session.is_a_fib("tell {listener.called} that {who.called} says {said}") {
+          charged.add(said)
+        }
+      }
+    }
+  }
+
+  expect charged.keys() == []
+}
+
+test "until then it's a misquotation" {
+  line = "tell Ida that Otto says there was something like writing on it"
+  expect after(["ask Zelda about the inch"]).is_a_fib(line)
+  expect not after(["ask Otto about the inch"]).is_a_fib(line)
+}
+
+test "a line from one answer is no tale about Grandfather, but the answers aren't pooled" {
+  session = Session.new(3)
+  expect not session.is_a_fib("tell Ida that Grandfather had a pocketful of coppers")
+  expect not session.is_a_fib("tell Ida that Grandfather wiped his feet and sighed")
+  expect session.is_a_fib("tell Ida that Grandfather wiped his coppers")
 }

@@ -1,6 +1,6 @@
 // What the family can be cross-examined about, and who saw it.
 import ./family { Relative }
-import ./words { Vocabulary }
+import ./words { Vocabulary, Word }
 
 // A `suspect` can be caught out by comparing their answer with another witness's.
 pub table Topic | title: Str                | suspect: Relative? | names: Vocabulary {
@@ -31,4 +31,9 @@ pub table is_witness(who: Relative, topic: Topic) -> Bool {
   :zelda | :inch or :flood or :handcart or :door or :mumps or :eel => true
   :otto  | :inch or :handcart or :bishop          => true
   _      | _                                      => false
+}
+
+pub fn first_named(said: [Word]) -> Topic? {
+  mentions = Topic.all.filter_map(topic => (try words.find(said, topic.names), topic))
+  mentions.min_by(mention => mention.0)?.1
 }

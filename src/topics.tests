@@ -1,0 +1,86 @@
+import ./game { Act }
+import ./gossip { Rumor }
+import ./remarks { Context }
+
+fn act(typed: Str) -> Act {
+  context = Context { facing: :ida, papers: [:laundry] }
+  :remark(remark) = remarks.read(typed, context) else panic("it's a remark")
+  remark.act
+}
+
+fn topic_of(typed: Str) -> Topic? {
+  if act(typed) is :ask_topic(topic, _) { topic } else { none }
+}
+
+// The owner's list. It shares no code with the game.
+table listed(topic: Topic) -> (Str, Str) {
+  :inch        => ("inch/inches/scrub/scrubs/scrubbed/scrubbing", "*Zelda Otto")
+  :green_shoes => ("green shoe/green shoes/lady/ladies/lady's", "*Bruno Felix")
+  :straw       => ("straw/straws", "*Felix Ida")
+  :orsini      => ("Orsini/soprano/sopranos", "*Ida Felix")
+  :flood       => ("flood/floods", "*Greta Zelda")
+  :handcart    => ("handcart/handcarts", "*Otto Greta Zelda")
+  :door        => ("door/doors", "Felix Greta Zelda")
+  :thursday    => ("Thursday/Thursdays", "Ida Felix")
+  :mumps       => ("mump/mumps", "Greta Zelda")
+  :tin         => ("tin/tins", "Ida")
+  :blue_goose  => ("Blue Goose/blue geese", "Bruno")
+  :sevens      => ("sevens", "Bruno")
+  :violets     => ("violet/violets", "Felix")
+  :sugar       => ("sugar/sugars", "Felix")
+  :crowbar     => ("crowbar/crowbars", "Greta")
+  :eel         => ("eel/eels", "Zelda")
+  :bishop      => ("bishop/bishops", "Otto")
+}
+
+test "each topic has the listed witnesses, and anyone can be asked about it by any of its names" {
+  (topic, who) = (each(Topic.all), each(Relative.all))
+  (names, witnesses) = listed(topic)
+  expect is_witness(who, topic) == witnesses.contains(who.called)
+  expect (topic.suspect == who) == witnesses.contains("*{who.called}")
+  for name in names.split('/') {
+    for question in ["ask * about the #", "*, what #?", "*, did you see the #", "the #, *?"] {
+      line = question.replace("*", who.called).replace("#", name)
+      expect (line, topic_of(line)) == (line, topic)
+    }
+
+    expect topic_of("{who.called}, I saw the {name}") is none
+  }
+}
+
+test "a question is about the first topic that it names" {
+  (first, second) = (each(Topic.all), each(Topic.all))
+  expect topic_of("Ida, was {first.title} behind {second.title}?") == first
+}
+
+test topic_of {
+  "Zelda, tell me about the eel"            => :eel
+  "Zelda, which inch?"                      => :inch
+  "Zelda, are you sure about the door?"     => :door
+  "Bruno, was the lady beautiful?"          => :green_shoes
+  "Otto, did Grandmother see the handcart?" => :handcart
+  "Greta, did he pull the door off?"        => :door
+  "Bruno, were you seven?"                  => none
+  "Bruno, what about your shoes?"           => none
+  "Zelda, was it flooded?"                  => none
+  "Zelda, what an eel"                      => none
+  "Felix, did you know the lady?"           => none
+}
+
+// These come first.
+test act {
+  "Zelda, is the eel on the laundry ticket?" => :show(:laundry)
+  "Zelda, sorry about the eel"               => :apologize
+  "Zelda, will you forgive me for the eel?"  => :apologize
+  "Greta, did he rescue it from the flood?"  => :ask_about(:secret(:greta))
+  "Ida, was the straw for a horse?"          => :ask_about(:secret(:felix))
+  "Ida, aren't you a clever lady?"           => :flatter("clever")
+  "Ida, are you as dull as a door?"          => :insult
+  "Ida, who told you about the eel?"         => :ask_what_they_heard
+}
+
+expect remarks.read("Ida, is there a letter about the door?", Context { facing: :ida })
+  == :missing_paper
+
+expect act("tell Ida that Zelda found an eel")
+  == :tell(Rumor { source: :nobody, matter: :version(:zelda) })
