@@ -1,6 +1,7 @@
 // The rules of a turn: the player says something, its listener answers, and everyone who's talking
 // hauls. Nothing here is worded for the player.
 import random
+import ./casebook { Answer, Casebook }
 import ./family { Relative }
 import ./fibs { Fib }
 import ./gossip { Grapevine, Matter, Rumor, Telling }
@@ -85,6 +86,7 @@ pub type Game {
   pub readonly states: [State; 6],
   pub readonly lid: Lid,
   pub readonly grapevine: Grapevine = Grapevine.new(),
+  pub readonly casebook: Casebook = Casebook.new(),
   pub readonly confessed: List<Relative> = [],
   pub readonly fibs: List<Fib> = [],
   opinions_given: List<(Relative, Relative)> = [],  // Who has spoken of whom.
@@ -574,6 +576,7 @@ fn Game.testify(edit self, who: Relative, topic: Topic, reminder: Reminder) -> R
     :everything => @grapevine.heard_by(who)
   }
 
+  @casebook.record(Answer { witness: who, topic, has_confessed: @has_confessed(who) })
   @stir(who, :steady, :testifies(Testimony { topic, recalled }))
 }
 

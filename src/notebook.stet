@@ -1,8 +1,12 @@
 // What the player has found out so far.
+import ./answers
+import ./casebook { Answer }
+import ./family { Relative }
 import ./game { Game }
 import ./history
 import ./page { Page }
 import ./paper_texts
+import ./topics { Topic }
 
 pub fn write_notes(edit page: Page, game: Game) {
   page.narrate("What really happened, in order:")
@@ -12,6 +16,23 @@ pub fn write_notes(edit page: Page, game: Game) {
       "  {at + 1}. ",
       if is_known { "{witness.called} admits that {history.gist(witness)}." } else { "..." },
     )
+  }
+
+  for topic in Set.of(game.casebook.answers.map(answer => answer.topic)) {
+    write_topic(edit page, topic, game.casebook.latest_on(topic))
+  }
+}
+
+fn write_topic(edit page: Page, topic: Topic, given: [Answer]) {
+  page.narrate("{topic.title}:")
+  for answer in given {
+    wording = answers.of(answer.witness, topic, answer.has_confessed)
+      else panic("every witness has an answer")
+    page.hang("  {answer.witness.called}: ", "{wording.gist}.")
+  }
+
+  if given.size < Relative.all.count(who => topics.is_witness(who, topic)) {
+    page.line("  Somebody else has yet to answer.")
   }
 }
 

@@ -1,0 +1,63 @@
+import ./people
+import ./session { Session }
+import ./words
+
+// What follows the chapters.
+fn notes_after(lines: [Str]) -> List<Text> {
+  var session = Session.new(3)
+  for line in lines { _ = session.respond(line) }
+  session.respond("notes")[9..]
+}
+
+expect notes_after([]) == []
+
+test "topics are in the order first answered, with each witness once" {
+  expect notes_after([
+    "Zelda, was the eel behind the door?",
+    "Greta, what door?",
+    "Otto, what door?",
+    "Felix, what straw?",
+    "Felix, what door?",
+    "Ida, what straw?",
+    "Greta, what door?",
+  ])
+    == [
+      "The eel:",
+      "  Zelda: it was in the bass, and it fed five.",
+      "",
+      "The door:",
+      "  Greta: he had it off its hinges at midnight.",
+      "  Felix: stood outside it, and watched him go in.",
+      "  Somebody else has yet to answer.",
+      "",
+      "The straw:",
+      "  Felix: it was all velvet where he went.",
+      "  Ida: picked it out of his collar every week.",
+      "",
+    ]
+}
+
+test "a franker answer is only noted once it's been given" {
+  lines: List<Str> = ["Otto, which bishop?", "Otto, was it forged?"]
+  expect notes_after(lines) == ["The bishop:", "  Otto: never met him personally.", ""]
+  expect notes_after(lines + ["which bishop?"]) == ["The bishop:", "  Otto: there wasn't one.", ""]
+}
+
+test "a line that only mentions a topic adds none" {
+  line = each(
+    "Greta, did he rescue it from the flood?",
+    "Zelda, sorry about the eel",
+    "Ida, who told you about the eel?",
+    "tell Ida that Zelda found an eel",
+    "Zelda, I hear there was an eel",
+  )
+
+  expect notes_after([line]) == []
+}
+
+test "a gist names no relative and no other topic" {
+  (who, topic) = (each(Relative.all), each(Topic.all))
+  gist = words.split(answers.of(who, topic, each(false, true))?.gist else return)
+  expect gist.all(word => people.meant_by(word, who) is none)
+  expect topics.first_named(gist) is none
+}
