@@ -1,7 +1,7 @@
 // The rules of a turn: the player says something, its listener answers, and everyone who's talking
 // hauls. Nothing here is worded for the player.
 import random
-import ./casebook { Answer, Casebook }
+import ./casebook { Casebook, Clue }
 import ./family { Relative }
 import ./fibs { Fib }
 import ./gossip { Grapevine, Matter, Rumor, Telling }
@@ -62,8 +62,8 @@ pub type Reply =
   | confesses
   | examines(Paper)
 
-// What somebody saw of a topic, which may be nothing, and the gossip that they add.
-pub data Testimony { topic: Topic, recalled: List<Telling> = [] }
+// What somebody saw of a topic, which may be nothing, the gossip that they add, and any new clue.
+pub data Testimony { topic: Topic, recalled: List<Telling> = [], clue: Clue? = none }
 
 // What happened in one turn. `states` are those that everyone hauled in.
 pub data Turn {
@@ -576,8 +576,8 @@ fn Game.testify(edit self, who: Relative, topic: Topic, reminder: Reminder) -> R
     :everything => @grapevine.heard_by(who)
   }
 
-  @casebook.record(Answer { witness: who, topic, has_confessed: @has_confessed(who) })
-  @stir(who, :steady, :testifies(Testimony { topic, recalled }))
+  clue = @casebook.record(who, topic, @confessed)
+  @stir(who, :steady, :testifies(Testimony { topic, recalled, clue }))
 }
 
 fn Game.heard_about(self, who: Relative, matter: Matter) -> List<Telling> {

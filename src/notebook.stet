@@ -1,6 +1,6 @@
 // What the player has found out so far.
 import ./answers
-import ./casebook { Answer }
+import ./casebook { Answer, Clue }
 import ./family { Relative }
 import ./game { Game }
 import ./history
@@ -21,6 +21,9 @@ pub fn write_notes(edit page: Page, game: Game) {
   for topic in Set.of(game.casebook.answers.map(answer => answer.topic)) {
     write_topic(edit page, topic, game.casebook.latest_on(topic))
   }
+
+  if not game.casebook.clues.is_empty() { page.narrate("Your clues:") }
+  for clue in game.casebook.clues { page.hang("  - ", mismatch(clue.suspect, clue.other)) }
 }
 
 fn write_topic(edit page: Page, topic: Topic, given: [Answer]) {
@@ -34,6 +37,43 @@ fn write_topic(edit page: Page, topic: Topic, given: [Answer]) {
   if given.size < Relative.all.count(who => topics.is_witness(who, topic)) {
     page.line("  Somebody else has yet to answer.")
   }
+}
+
+pub fn write_new_clue(edit page: Page, clue: Clue) {
+  page.narrate("(A clue: {mismatch(clue.suspect, clue.other)}")
+  page.line("Try \"confront {clue.suspect.called}\".)")  // On its own line, so it's never split.
+}
+
+// Each has to fit both of the other's answers, since they may have owned up, and tell no chapter.
+table mismatch(suspect: Relative, other: Relative) -> Str {
+  :ida   | _      => """
+    Ida has his savings going to a shop, and Orsini as only a name, yet Felix saw him bring her a
+    clinking packet every month.
+    """
+  :bruno | _      => """
+    Bruno has the lady in green shoes walking off with no piano, yet Felix saw the shoes and the
+    piano in one dressing room.
+    """
+  :felix | _      => """
+    Felix has him spending those evenings among velvet, with no straw in sight, yet Ida picked it
+    out of his collar every week.
+    """
+  :greta | _      => """
+    Greta makes that night at the Opera a matter of puddles, yet Zelda saw the flood carry off half
+    its scenery.
+    """
+  :zelda | _      => """
+    Zelda makes out that she just missed an inch, yet Otto saw that it had been washed around, and
+    had something like writing on it.
+    """
+  :otto  | :greta => """
+    Otto has the handcart coming straight from the station, yet Greta saw it come from the other end
+    of town.
+    """
+  :otto  | _      => """
+    Otto has the handcart coming straight from the station, yet Zelda saw it leave her laundry with
+    the piano.
+    """
 }
 
 pub fn write_progress(edit page: Page, game: Game) {

@@ -1,5 +1,7 @@
+import ./leaks { giveaways }
 import ./people
 import ./session { Session }
+import ./vocabulary
 import ./words
 
 // What follows the chapters.
@@ -11,7 +13,7 @@ fn notes_after(lines: [Str]) -> List<Text> {
 
 expect notes_after([]) == []
 
-test "topics are in the order first answered, with each witness once" {
+test "topics are in the order first answered, with each witness once, and then the clues" {
   expect notes_after([
     "Zelda, was the eel behind the door?",
     "Greta, what door?",
@@ -33,6 +35,10 @@ test "topics are in the order first answered, with each witness once" {
       "The straw:",
       "  Felix: it was all velvet where he went.",
       "  Ida: picked it out of his collar every week.",
+      "",
+      "Your clues:",
+      "  - Felix has him spending those evenings among velvet, with no straw in",
+      "    sight, yet Ida picked it out of his collar every week.",
       "",
     ]
 }
@@ -60,4 +66,17 @@ test "a gist names no relative and no other topic" {
   gist = words.split(answers.of(who, topic, each(false, true))?.gist else return)
   expect gist.all(word => people.meant_by(word, who) is none)
   expect topics.first_named(gist) is none
+}
+
+test "a clue names its topic and just its two witnesses, and tells no chapter" {
+  (topic, other) = (each(Topic.all), each(Relative.all))
+  suspect = topic.suspect else return
+  if other == suspect or not topics.is_witness(other, topic) { return }
+
+  text = mismatch(suspect, other)
+  expect topics.first_named(words.split(text)) == topic
+  for who in Relative.all {
+    expect text.contains(who.called) == (who == suspect or who == other)
+    expect not words.has(words.split(text), "{vocabulary.secret(who)}, {giveaways(who)}")
+  }
 }

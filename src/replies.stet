@@ -51,6 +51,7 @@ pub fn write(edit page: Page, game: Game, who: Relative, reply: Reply) {
     :testifies(testimony) => {
       page.speak(who, answers.speech(who, testimony.topic, game.has_confessed(who)))
       if not testimony.recalled.is_empty() { recall(edit page, who, testimony.recalled) }
+      if testimony.clue is some(clue) { notebook.write_new_clue(edit page, clue) }
     }
     :opinion(whom) => page.speak(who, opinions.of(who, whom))
     :opinion_of_grandfather => page.speak(who, opinions.of_grandfather(who))

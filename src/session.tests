@@ -1002,3 +1002,85 @@ test "a line from one answer is no tale about Grandfather, but the answers aren'
   expect not session.is_a_fib("tell Ida that Grandfather wiped his feet and sighed")
   expect session.is_a_fib("tell Ida that Grandfather wiped his coppers")
 }
+
+test "a clue comes once, when the suspect and another witness have answered, unless he's owned up" {
+  set_time_limit(120s)
+  topic = each(Topic.all)
+  witnesses = Relative.all.filter(who => topics.is_witness(who, topic))
+  (first, second) = (each(witnesses), each(Relative.all))
+  confessed: Relative? = each(none, first, second)
+  var session = Session.new(3)
+  if confessed is some(who) { _ = session.respond(cornering(who)) }
+
+  is_due = topic.suspect is some(suspect)
+    and suspect != confessed
+    and witnesses.has(second)
+    and (first == suspect) != (second == suspect)
+  for at, who in [first, second, first, second] {
+    lines = session.respond(Move.ask_topic(who, topic).typed())
+    has_clue = lines.any(line => line.starts_with("(A clue: "))
+    expect has_clue == (is_due and at == 1)
+    expect has_clue == lines.has("Try \"confront {topic.suspect?.called else ""}\".)")
+  }
+
+  expect session.say("notes").contains("Your clues:") == is_due
+  expect session.game.grapevine.tellings.is_empty()
+}
+
+test "a third witness brings no second clue, and the clue rests on the first of the others" {
+  var session = after(["Zelda, what handcart?"])
+  printed = each(["Greta", "Otto"], ["Otto", "Greta"])
+    .map(name => session.say("{name}, what handcart?"))
+    .join(" ")
+  expect printed.count("(A clue:") == 1 and printed.contains("yet Zelda saw")
+}
+
+test "once Otto has owned up, his answers fit his confession, and there's no clue" {
+  var session = after(["Otto, he had a railway label forged"])
+  expect session.say("Otto, which bishop?").starts_with("OTTO: There was no bishop.")
+  expect session.say("ask Otto about the handcart").contains("we loaded it at Zelda's laundry")
+  expect not session.say("ask Greta about the handcart").contains("clue")
+  expect session.say("notes").ends_with(
+    """
+      The bishop: Otto: there wasn't one. The handcart: Otto: took it out empty, and loaded it at the
+      laundry. Greta: saw it go by, and not from the station. Somebody else has yet to answer.
+      """.replace("\n", " ")
+  )
+}
+
+// Generated moves alone seldom put a question to its witness.
+type Probe = ask(Topic) | corner(Relative) | other(Move)
+
+fn Probe.lines(self) -> List<Text> {
+  match self {
+    :ask(topic) => Relative.all
+      .filter(who => topics.is_witness(who, topic))
+      .map(who => Move.ask_topic(who, topic).typed())
+    :corner(who) => [cornering(who)]
+    :other(move) => [move.typed()]
+  }
+}
+
+test "the notes have just the latest answers that were printed" (seed: u64, probes: List<Probe>) {
+  set_time_limit(120s)
+  var session = Session.new(seed), heard = Map<(Relative, Topic), Text>()
+  for line in probes.flat_map(probe => probe.lines()) {
+    if session.is_over { break }
+    printed = session.say(line)
+    who = session.facing
+    for topic in Topic.all {
+      for has_confessed in [false, true] {
+        wording = answers.of(who, topic, has_confessed) else continue
+        if printed.starts_with(answer_of(who, topic, has_confessed)) {
+          heard[(who, topic)] = "  {who.called}: {wording.gist}."
+        }
+      }
+    }
+  }
+
+  credited = session.respond("notes").filter(line => {
+    Relative.all.any(who => line.starts_with("  {who.called}: "))
+  })
+
+  expect credited.sorted() == heard.values().sorted()
+}
