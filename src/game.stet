@@ -88,6 +88,7 @@ pub type Game {
   pub readonly grapevine: Grapevine = Grapevine.new(),
   pub readonly casebook: Casebook = Casebook.new(),
   pub readonly confessed: List<Relative> = [],
+  pub readonly caught_out: List<Relative> = [],  // Who owned up by being pressed.
   pub readonly fibs: List<Fib> = [],
   opinions_given: List<(Relative, Relative)> = [],  // Who has spoken of whom.
   compliments: List<(Relative, Text)> = [],
@@ -135,10 +136,11 @@ pub fn Game.has_said(self, who: Relative, matter: Matter) -> Bool {
   }
 }
 
-// The three things that make someone own up: their own paper, a right guess at their own chapter,
-// and being told the chapter before it.
-spec fn is_cornered(who: Relative, act: Act) -> Bool {
+// The four things that make someone own up: their own paper, a right guess at their own chapter,
+// being told the chapter before it, and being pressed by a player who holds their clue.
+spec fn is_cornered(who: Relative, act: Act, clues: [Clue]) -> Bool {
   match act {
+    :press => any clue in clues { clue.suspect == who }
     :show(paper) => paper.witness == who
     :ask_about(:secret(witness)) => witness == who
     :tell(Rumor { matter: :secret(witness), .. }) =>
@@ -286,7 +288,7 @@ pub fn Game.play(edit self, remark: Remark?) -> Turn {
 
   // Only the listener can own up, and they do just when they're cornered and not sulking.
   claim if remark is some(said)
-      and is_cornered(said.listener, said.act)
+      and is_cornered(said.listener, said.act, old @casebook.clues)
       and (old @state(said.listener)) is not :sulking(_)
       and not (old @confessed).has(said.listener) {
     @confessed == old @confessed + [said.listener] and result.reply is some((_, :confesses))
@@ -498,7 +500,7 @@ fn Game.answer(edit self, who: Relative, act: Act) -> Reply {
     }
   }
 
-  claim if is_cornered(who, act)
+  claim if is_cornered(who, act, old @casebook.clues)
       and (old @state(who)) is not :sulking(_)
       and not (old @confessed).has(who) {
     @confessed == old @confessed + [who] and result is :confesses
@@ -549,6 +551,10 @@ fn Game.answer(edit self, who: Relative, act: Act) -> Reply {
     :show(paper) if paper.witness == who => @confess(who)
     :show(paper) if paper is :unposted | :gallery => @stir(who, :wistful, :examines(paper))
     :show(paper) => @stir(who, :steady, :examines(paper))
+    :press if @casebook.has_clue_against(who) and not @has_confessed(who) => {
+      @caught_out.push(who)
+      @confess(who)
+    }
     :press => @stir(who, :steady, if @has_confessed(who) { :story } else { :evades })
     :ask_topic(topic, reminder) => @testify(who, topic, reminder)
     :ask_about(matter) => @stir(who, :steady, :recalls(@heard_about(who, matter)))

@@ -83,6 +83,16 @@ pub fn Address.told(self) -> [Word]? {
   if begins_with_a_pronoun(opening) { words.after_that(rest[1..]) } else { none }
 }
 
+// As "confront Bruno" and "confront him" do, but not "Ida, confront Bruno".
+pub fn Address.confronts_listener(self) -> Bool {
+  opening = words.skip(@body, vocabulary.openers)
+  if not words.is_at(opening, 0, "confront") { return false }
+
+  rest = opening[1..]
+  at = @name_at else return rest.is_empty() or words.are(rest, "him, her")
+  at == @body.size - rest.size
+}
+
 // The body without a lead-in, such as "please tell Ida that" or "hey Ida".
 pub fn Address.message(self) -> [Word] {
   if @told() is some(told) { return told }

@@ -1,7 +1,7 @@
 // Reads a typed line as a command or a remark.
 import ./asides
 import ./family { Relative }
-import ./game { Act, Remark }
+import ./game { Act, Remark, Reminder }
 import ./gossip { Rumor }
 import ./hearsay
 import ./page { Speech }
@@ -189,17 +189,29 @@ fn act_by_keywords(address: people.Address, manner: Manner, context: Context) ->
     else => act
   }
 
-  if is_question { question_on_topic(body, listener, meant) else meant } else { meant }
+  if outranks_cross_examining(meant) { return meant }
+  if is_question and topics.first_named(body) is some(topic) {
+    return :ask_topic(topic, reminder_in(meant, listener))
+  }
+
+  if address.confronts_listener() and not is_quoting { :press } else { meant }
 }
 
-// Returns none if the question names no topic, or if what it would `otherwise` mean comes first.
-fn question_on_topic(body: [Word], listener: Relative, otherwise: Act) -> Act? {
-  topic = try topics.first_named(body)
-  match otherwise {
-    :insult | :flatter(_) | :ask_about(:secret(_)) => none
-    :ask_about(matter) if matter != :version(listener) => :ask_topic(topic, :about(matter))
-    :ask_what_they_heard => :ask_topic(topic, :everything)
-    else => :ask_topic(topic, :nothing)
+// What a line still means, even if it also asks about a topic or confronts somebody.
+fn outranks_cross_examining(act: Act) -> Bool {
+  match act {
+    :insult | :flatter(_) => true
+    :ask_about(matter) | :tell(Rumor { matter, .. }) => matter is :secret(_)
+    else => false
+  }
+}
+
+// The gossip that a question would have brought out, but for its topic.
+fn reminder_in(question: Act, listener: Relative) -> Reminder {
+  match question {
+    :ask_about(matter) if matter != :version(listener) => :about(matter)
+    :ask_what_they_heard => :everything
+    else => :nothing
   }
 }
 

@@ -1084,3 +1084,45 @@ test "the notes have just the latest answers that were printed" (seed: u64, prob
 
   expect credited.sorted() == heard.values().sorted()
 }
+
+test "Bruno evades until Felix's answer brings the clue, and then owns up" {
+  var session = after(["Bruno, who was the lady in green shoes?"])
+  his_answer = "The lady in green shoes: Bruno: she left the game, and that was the last of her."
+  notes = session.say("notes")
+  expect notes.ends_with("{his_answer} Somebody else has yet to answer.")
+  expect not notes.contains("Felix")
+  expect session.say("confront Bruno").contains(history.evasion(:bruno))
+  expect session.say("Felix, who wore green shoes?").contains("(A clue: Bruno has the lady")
+  expect not session.say("Felix, who wore green shoes?").contains("clue")
+
+  confession = session.say("confront Bruno")
+  expect confession.contains("She had four queens.") and confession.contains("1 of the 6 pieces")
+  last_notes = session.say("notes")
+  expect last_notes.contains("Bruno admits that he lost it at cards.")
+  expect last_notes.contains(
+    "{his_answer} Felix: they stood in her dressing room, under this piano. Your clues: - Bruno has"
+  )
+}
+
+test "a sulker neither answers nor is caught out" {
+  var session = after(["Bruno, who wore green shoes?", "Felix, you fool"])
+  notes = session.say("notes")
+  expect session.say("Felix, who wore green shoes?").contains("this drainpipe")
+  expect session.say("notes") == notes
+    and not notes.contains("Felix")
+    and not notes.contains("clue")
+
+  _ = session.say("sorry, Felix")
+  expect session.say("Felix, who wore green shoes?").contains("(A clue:")
+  _ = session.say("Bruno, you fool")
+  expect session.say("confront Bruno").contains("being nobody")
+  _ = session.say("sorry, Bruno")
+  expect session.say("Bruno, what really happened?").contains("She had four queens.")
+  expect session.game.caught_out == [:bruno]
+}
+
+test "two witnesses make no clue without the suspect" {
+  var session = after(["ask Zelda about the handcart"])
+  expect not session.say("ask Greta about the handcart").contains("clue")
+  expect session.say("confront Otto").contains(history.evasion(:otto))
+}
