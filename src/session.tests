@@ -145,15 +145,19 @@ test "waiting at the window gets an answer" {
   expect session.say("wait") == street.still_hanging
 }
 
-fn Session.follow_hints(edit self) {
+fn Session.follow_hints(edit self) { _ = @ending_by_hints() }
+
+fn Session.ending_by_hints(edit self) -> Text {
+  var ending = ""
   for _ in 0..150 {
     if @is_over { break }
     (_, line) = @say("hint").cut_text("Try: ")
-    _ = @respond(line else panic("a hint has a line to try"))
+    ending = @say(line else panic("a hint has a line to try"))
   }
 
   expect @is_over and @game.piano.is_up()
   expect Relative.all.all(who => @game.has_confessed(who))
+  ending
 }
 
 test "whatever has been said, the hints lead to the top and the whole history" (
@@ -1125,4 +1129,66 @@ test "two witnesses make no clue without the suspect" {
   var session = after(["ask Zelda about the handcart"])
   expect not session.say("ask Greta about the handcart").contains("clue")
   expect session.say("confront Otto").contains(history.evasion(:otto))
+}
+
+test "the toast counts Otto as caught out, but not Zelda, who had owned up to a guess" {
+  var session = after([cornering(:zelda), "ask Zelda about the handcart"])
+  expect session.say("ask Otto about the handcart").contains("(A clue:")
+  expect session.say("confront Otto").contains("There was no bishop.")
+  expect session.ending_by_hints().contains("You caught 1 of them out")
+}
+
+test "somebody who owns up another way isn't caught out, though their clue is kept" {
+  var session = after(["Otto, what handcart?", "Greta, what handcart?", cornering(:otto)])
+  expect session.say("confront Otto").contains(history.amended_verses(:otto)[0])
+  expect session.say("notes").contains("Your clues: - Otto")
+  expect not session.toast().contains("caught")
+}
+
+const cross_examinations: List<(Str, Relative, Relative)> = [
+  ("the flood", :greta, :zelda),
+  ("the green shoes", :bruno, :felix),
+  ("Orsini", :ida, :felix),
+  ("the handcart", :otto, :greta),
+  ("the inch", :zelda, :otto),
+  ("the straw", :felix, :ida),
+]
+
+test "all six can be caught out in 18 lines, which earns a line in the toast" {
+  var session = Session.new(3)
+  for (topic, suspect, other) in cross_examinations {
+    _ = session.say("ask {suspect.called} about {topic}")
+    expect session.say("ask {other.called} about {topic}").contains("(A clue:")
+    expect session.say("confront {suspect.called}").contains("of the 6 pieces")
+  }
+
+  expect session.respond("notes").count(line => line.starts_with("  - ")) == 6
+  ending = session.ending_by_hints()
+  expect ending.contains("You caught all six out") and ending.contains("you never told one")
+}
+
+test "whatever has been said, anyone who hasn't owned up can be caught out" (
+  seed: u64,
+  probes: List<Probe>,
+) {
+  set_time_limit(120s)
+  moves = probes.flat_map(probe => probe.lines()).map(line => Move.anything(line))
+  var session = played(seed, moves)
+  for (topic, suspect, other) in cross_examinations {
+    if session.game.has_confessed(suspect) { continue }
+    for who in [suspect, other] {
+      _ = session.say("sorry, {who.called}")
+      _ = session.say("ask {who.called} about {topic}")
+    }
+
+    _ = session.say("sorry, {suspect.called}")
+    _ = session.say("confront {suspect.called}")
+    expect session.game.caught_out.last() == suspect
+  }
+}
+
+test "the help shows asking and confronting" {
+  var session = Session.new(3)
+  help = session.say("help")
+  expect help.contains("Zelda, what about the eel?") and help.contains("confront Bruno")
 }

@@ -28,6 +28,8 @@ pub const help: List<Str> = [
   "They only haul while they're talking. Say things to them, one at a time:",
   "",
   "  Ida, how did he get the piano?          a question keeps them going",
+  "  Zelda, what about the eel?              follow things up, and compare",
+  "  confront Bruno                          with a clue, this catches him out",
   "  tell Ida that Bruno says it was cards   gossip, true or not, stirs them up",
   "  ask Greta about Otto                    opinions are worth passing on",
   "  Felix, what have you heard?             they remember who told them",

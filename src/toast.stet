@@ -75,7 +75,9 @@ pub fn write(edit page: Page, game: Game, tilts: Int) {
   }
 
   page.narrate("He turns to you.")
-  say(edit page, "{on_the_detective(game.confessed.size)} {on_the_fib(fibs.worst(game.fibs))}")
+  var praise = on_the_detective(game.confessed.size)
+  if on_catching_out(game.caught_out.size) is some(line) { praise.add(" {line}") }
+  say(edit page, "{praise} {on_the_fib(fibs.worst(game.fibs))}")
   write_last_word(edit page, game)
 }
 
@@ -83,6 +85,12 @@ table on_the_detective(pieces: Int) -> Text {
   0    => "You didn't get a word of that out of them, but you did get it upstairs."
   6    => "Fifty years I kept that quiet, and you had all of it out of them in a morning."
   else => "You got {pieces} of the six to own up, which is more than I ever dared."
+}
+
+table on_catching_out(caught: Int) -> Text? {
+  0    => none
+  6    => "You caught all six out, one against another! I'm glad you never got me on a rope."
+  else => "You caught {caught} of them out, too, just by comparing notes."
 }
 
 fn on_the_fib(worst: Fib?) -> Text {
