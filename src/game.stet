@@ -1,7 +1,7 @@
 // The rules of a turn: the player says something, its listener answers, and everyone who's talking
 // hauls. Nothing here is worded for the player.
 import random
-import ./casebook { Casebook, Clue }
+import ./casebook { Answer, Casebook, Clue }
 import ./family { Relative }
 import ./fibs { Fib }
 import ./gossip { Grapevine, Matter, Rumor, Telling }
@@ -190,6 +190,13 @@ spec fn bears_on(asked: Matter, matter: Matter) -> Bool {
   matter == asked or (asked is :yarn(_) | :aside(_, _) and matter is :yarn(_) | :aside(_, _))
 }
 
+// Whether a reply gives this answer, from somebody who saw what they speak of.
+spec fn gives(answer: Answer, who: Relative, reply: Reply, confessed: [Relative]) -> Bool {
+  reply is :testifies(testimony)
+    and topics.is_witness(who, testimony.topic)
+    and answer == Answer { witness: who, topic: testimony.topic, has_confessed: confessed.has(who) }
+}
+
 // Plays one turn, in which the player may say nothing.
 pub fn Game.play(edit self, remark: Remark?) -> Turn {
   // --- Hauling ---
@@ -306,6 +313,48 @@ pub fn Game.play(edit self, remark: Remark?) -> Turn {
 
   // Nothing that's been found out is ever lost.
   claim every who in old @confessed { @confessed.has(who) }
+
+  // --- Cross-examining ---
+
+  // Anyone who isn't sulking answers on the topic that they're asked about, and talks steadily.
+  claim if remark is some(said)
+      and said.act is :ask_topic(topic, _)
+      and (old @state(said.listener)) is not :sulking(_) {
+    result.reply is some((_, :testifies(testimony)))
+      and testimony.topic == topic
+      and result.states[Int(said.listener)] is :talking(:steady, _)
+  } else {
+    result.reply is not some((_, :testifies(_)))
+  }
+
+  // An answer is noted just when a witness gives it, and none is lost.
+  claim every answer: Answer {
+    @casebook.answers.has(answer)
+      == ((old @casebook.answers).has(answer)
+        or (result.reply is some((who, reply)) and gives(answer, who, reply, @confessed)))
+  }
+
+  // A clue only comes with an answer, and none is lost.
+  claim if result.reply is some((_, :testifies(testimony))) and testimony.clue is some(clue) {
+    @casebook.clues == old @casebook.clues + [clue] and not @confessed.has(clue.suspect)
+  } else {
+    @casebook.clues == old @casebook.clues
+  }
+
+  // Once there are two answers to compare, the player holds the clue, unless it's too late for one.
+  claim if result.reply is some((who, :testifies(Testimony { topic, .. })))
+      and topics.is_witness(who, topic)
+      and topic.suspect is some(suspect)
+      and casebook.can_compare(@casebook.answers, topic, suspect) {
+    @casebook.has_clue_against(suspect) or @confessed.has(suspect)
+  }
+
+  // Somebody is caught out just when they own up by being pressed.
+  claim if remark?.act is some(:press) and result.reply is some((who, :confesses)) {
+    @caught_out == old @caught_out + [who]
+  } else {
+    @caught_out == old @caught_out
+  }
 
   // --- Memory ---
 
@@ -509,6 +558,39 @@ fn Game.answer(edit self, who: Relative, act: Act) -> Reply {
   }
 
   claim if @confessed.has(who) { not defends(who, result) }
+
+  // What cross-examining them adds to the player's notes.
+  claim if act is :ask_topic(topic, _) and (old @state(who)) is not :sulking(_) {
+    result is :testifies(testimony)
+      and testimony.topic == topic
+      and @state(who) is :talking(:steady, _)
+  } else {
+    result is not :testifies(_)
+  }
+
+  claim every answer: Answer {
+    @casebook.answers.has(answer)
+      == ((old @casebook.answers).has(answer) or gives(answer, who, result, @confessed))
+  }
+
+  claim if result is :testifies(testimony) and testimony.clue is some(clue) {
+    @casebook.clues == old @casebook.clues + [clue] and not @confessed.has(clue.suspect)
+  } else {
+    @casebook.clues == old @casebook.clues
+  }
+
+  claim if result is :testifies(Testimony { topic, .. })
+      and topics.is_witness(who, topic)
+      and topic.suspect is some(suspect)
+      and casebook.can_compare(@casebook.answers, topic, suspect) {
+    @casebook.has_clue_against(suspect) or @confessed.has(suspect)
+  }
+
+  claim if act is :press and result is :confesses {
+    @caught_out == old @caught_out + [who]
+  } else {
+    @caught_out == old @caught_out
+  }
 
   // A remark that nobody understands is misheard. It starts no sulk and no rumor.
   claim if act is :mumble(_) {
