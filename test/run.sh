@@ -61,3 +61,18 @@ expect_text 'You slip away.'
 "$PROGRAM" --seed 1 < honest > out
 expect_text 'He was a horse.'
 expect_text 'you never told one'
+
+# A question of a megabyte with its topic last, another to confront with, and ten thousand more.
+{
+  printf 'Bruno, what about '
+  yes 'wibble wobble' | head -n 75000 | tr '\n' ' '
+  printf 'the lady?\nFelix, who wore green shoes?\nconfront Bruno about '
+  yes 'the green shoes' | head -n 65000 | tr '\n' ' '
+  echo
+  yes 'Zelda, what about the eel?' | head -n 10000
+  echo notes
+} > questions
+"$PROGRAM" --seed 1 < questions > out
+expect_text '(A clue: Bruno has the lady'
+expect_text 'Bruno admits that he lost it at cards.'
+expect_text 'The eel: Zelda: it was in the bass, and it fed five. Your clues:'
