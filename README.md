@@ -11,6 +11,8 @@ really happened. A game takes about forty remarks.
 | Type something like | And |
 |-|-|
 | `Ida, how did he get the piano?` | she keeps talking, and so keeps hauling |
+| `Zelda, what about the eel?` or `ask Felix about the green shoes` | a witness tells you what they saw, and it goes in your `notes` |
+| `confront Bruno` | once two answers have given you his clue, he owns up |
 | `tell Aunt Ida that her brother says it was won at cards` | her corner shoots up, and she takes it up with Bruno |
 | `ask Greta about Otto` | you get an opinion that you can pass on |
 | `Felix, what have you heard?` | he says what he's been told, and by whom |
@@ -23,8 +25,32 @@ really happened. A game takes about forty remarks.
 `look`, `notes`, `papers`, `hint`, `help` and `quit` take no time, and `wait` lets a turn pass. At the
 top, say `bring it in`. Mind what you make up: the window is open. The source spoils the story.
 
+## Cross-examining
+You can ask anyone about any of these, whether or not you've heard of it yet:
+
+> inch (or scrub), green shoes (or lady), straw, Orsini (or soprano), flood, handcart, door,
+> Thursday, mumps, tin, Blue Goose, sevens, violets, sugar, crowbar, eel, bishop
+
+A witness answers, and anyone else saw nothing of it. Some are franker if you ask again after they've
+owned up. `notes` has each witness's latest answer, and says if somebody else has yet to give one.
+
+Each relative has one topic on which their answer doesn't fit another witness's. Hear both before
+they own up, and you get a clue. Then `confront` them, or ask what really happened, and they're
+caught out. Grandfather keeps count.
+
 ## Where understanding stops
 The family goes by keywords and a few simple rules.
+- **A topic** goes by the spellings above, singular or plural, except that `seven` isn't `sevens`.
+  Any word that begins with `scrub` will do, and so will `unscrubbed`, but `shoes`, `cart` and
+  `flooded` name nothing. What the word means isn't looked at, so `Ida, how are you, dear lady?` asks
+  about the green shoes. Only the first topic in a line counts.
+- **Asking about a topic** takes a question, or `ask Zelda about ...`. A paper, an apology, a guess at
+  any chapter, flattery, an insult or `who told you` comes first, so `Bruno, was your lady beautiful?`
+  flatters him. `Felix, did you know the lady?` is taken for news, and not a question.
+- **`confront`** has to begin the line, after any word such as `now`, with the listener's name
+  straight after it. `confront him`, `confront her` and `confront` will do by themselves. More may
+  follow a name, but a paper, an apology, a chapter, flattery, an insult or a quotation makes the line
+  that instead, and so does a topic with a question mark.
 - **Stock phrases** come from a list. Some, such as `you were right all along`, are never a guess at
   a secret, and others only in a line that also speaks of Grandfather or the piano, where any "he"
   or "it" will do. One that isn't listed can still hit on a secret.
@@ -55,7 +81,8 @@ The family goes by keywords and a few simple rules.
 - **Quoting a passing remark** is fair if all your words, leaving out small ones and names, come from
   one thing that they've said, and there are at least two. It takes three beside a keyword of a
   version or a chapter. A paraphrase is a misquotation, and praise or abuse that could mean the
-  listener is taken that way.
+  listener is taken that way. An answer on a topic is such a remark, so `Greta says there was a flood`
+  has too few of her words. With a keyword of the speaker's own version, it's heard as that version.
 - **Gossip about a relative** has to begin like `tell Ida that Otto ...`. `Ida, Otto ...` will do if
   it has a keyword of a version or a chapter, as `Ida, Otto stole my hat` has. Put another way, as in
   `Otto stole my hat, Ida`, it's heard by its keywords. A word of praise or abuse makes it an
@@ -123,10 +150,19 @@ These hold for every state of the game, once a line has been read as a remark. M
   hold all six pieces of evidence. Leaning a grade further is a tilt, and so is the highest corner
   being overtaken while it's out of level. You keep every paper, and can only show one that you
   hold.
-- **Confessions.** Someone owns up just when you show them their paper, guess their chapter, or tell
-  them the chapter before it, and they aren't sulking. Nobody owns up twice, and no confession is
-  lost. After one, they're never evasive, and hearing their old version, or its denial, gets no
-  retort from them.
+- **Confessions.** Someone owns up just when you show them their paper, guess their chapter, tell
+  them the chapter before it, or press them while you hold their clue, and they aren't sulking. Nobody
+  owns up twice, and no confession is lost. After one, they're never evasive, and hearing their old
+  version, or its denial, gets no retort from them.
+- **Answers.** Asked about a topic, anyone who isn't sulking replies on that topic and talks steadily.
+  Asking starts no gossip and is no fib, and any gossip that they add is something they were told. An
+  answer is recorded just when a witness gives it, with whether they had owned up, and none is lost.
+- **Clues.** Every clue rests on two recorded answers on its topic: its suspect's, from before they
+  owned up, and another witness's. It comes as soon as you have both, unless the suspect has owned up.
+  Nobody's comes twice, and none is lost.
+- **Anyone who hasn't owned up can still be caught out,** by asking them and another witness about
+  their topic and then pressing them, with an apology before each (src/way_up.stet). Somebody counts
+  as caught out just when they own up by being pressed.
 - **News of a confession.** If that relative has owned up, a line that's taken for such news is read
   as their chapter in their name, which is no fib. If they haven't, it's read as a tall tale after
   `tell`. Spotting the news is only tested, and so is that it gives nothing away without `tell`.
@@ -163,6 +199,9 @@ These hold for every state of the game, once a line has been read as a remark. M
 - That a tale about Grandfather is heard as one, in your words, and that repeating what the game
   says of him isn't (src/repeating.tests).
 - That what a relative has said aloud is fair to quote, and that a tale keeps just your words.
+- That a question is about its first topic, and brings out the gossip that its words ask for. That
+  `notes` prints just the latest answers that you heard, in order, and that the toast gives the
+  number caught out. The lines that catch each relative out are tried after generated games.
 - That nobody who has owned up defends their old version in any other line, or stands by it when
   challenged. Their lines are searched for a list of phrases (src/recanting.tests).
 - That following `hint` wins too, after generated games and from generated states.
@@ -173,7 +212,9 @@ These hold for every state of the game, once a line has been read as a remark. M
   silence, and that the toast quotes your fib as you typed it.
 - That nobody's lines give away what they can't know. Every reply, exchange of gossip and snatch of
   patter is searched for the keywords and details of the others' stories, and for their own chapter
-  until they've owned up (src/leaks.tests). A leak in other words would get past that.
+  until they've owned up (src/leaks.tests). So are the answers and the notes on them, though a witness
+  may name their topic, and the clues are searched for chapters. A leak in other words would get past
+  that.
 
 No rule rests on a check at run time. Reading a line and printing aren't proved free of panics, and
 are tried on generated and damaged input, and on lines of a megabyte.
