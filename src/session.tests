@@ -172,6 +172,7 @@ test "whatever has been said, the hints lead to the top and the whole history" (
 test "the hints lead there from any state, even one that few games would reach" (
   game: Game,
   told: List<(Relative, Rumor)>,
+  asked: List<Topic>,
 ) {
   set_time_limit(120s)
   var session = Session { game, page: Page.new() }
@@ -179,6 +180,13 @@ test "the hints lead there from any state, even one that few games would reach" 
   // A generated grapevine hardly ever has gossip waiting, since that has so many claims to meet.
   for (listener, rumor) in told {
     _ = session.game.play(Remark { listener, act: :tell(rumor) })
+  }
+
+  // Nor does a generated casebook have clues.
+  for topic in asked {
+    for listener in Relative.all.filter(who => topics.is_witness(who, topic)) {
+      _ = session.game.play(Remark { listener, act: :ask_topic(topic, :nothing) })
+    }
   }
 
   session.follow_hints()
