@@ -1200,3 +1200,19 @@ test "the help shows asking and confronting" {
   help = session.say("help")
   expect help.contains("Zelda, what about the eel?") and help.contains("confront Bruno")
 }
+
+test "confronted with what Felix said, Bruno is caught out if the player holds his clue" {
+  line = "confront Bruno with what Felix said"
+  var session = after(["ask Bruno about the lady", "ask Felix about the lady"])
+  expect session.say(line).contains("She had four queens.")
+  expect session.ending_by_hints().contains("You caught 1 of them out")
+
+  var fresh = Session.new(3)
+  expect fresh.say(line).contains("A PRESENT?")
+}
+
+test "without his clue, what Zelda said still makes him own up, but he isn't caught out" {
+  var session = after([cornering(:zelda)])
+  expect session.say("confront Bruno with what Zelda said").contains("She had four queens.")
+  expect not session.ending_by_hints().contains("You caught")
+}
