@@ -1216,3 +1216,34 @@ test "without his clue, what Zelda said still makes him own up, but he isn't cau
   expect session.say("confront Bruno with what Zelda said").contains("She had four queens.")
   expect not session.ending_by_hints().contains("You caught")
 }
+
+// Types the line in a game where the player has just got the suspect's clue.
+fn expect_to_catch_out(suspect: Relative, line: Str) {
+  (topic, _, other) = cross_examinations.first_where(pair => pair.1 == suspect)
+    else panic("everyone has a weak point")
+  var session = after(["ask {suspect.called} about {topic}", "ask {other.called} about {topic}"])
+  _ = session.respond(line)
+  expect (line, session.game.caught_out) == (line, [suspect])
+  expect session.game.fibs.is_empty() and session.game.grapevine.tellings.is_empty()
+}
+
+test "with their clue, confronting someone catches them out, whatever other line follows" (
+  suspect: Relative,
+  move: Move,
+) {
+  set_time_limit(120s)
+  expect_to_catch_out(suspect, "confront {suspect.called} {move.typed()}")
+}
+
+test "that goes for a confrontation with a title, a paper, a tale or another listener in it" {
+  suspect = each(Relative.all)
+  line = each(
+    "now confront dear old * about the eel?",
+    "confront * with the laundry ticket",
+    "confront * with what I said to Greta",
+    "confront *: Grandfather says it came from pirates",
+    "confront *, you liar",
+  )
+
+  expect_to_catch_out(suspect, line.replace("*", suspect.called))
+}
