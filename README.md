@@ -48,9 +48,10 @@ The family goes by keywords and a few simple rules.
   any chapter, flattery, an insult or `who told you` comes first, so `Bruno, was your lady beautiful?`
   flatters him. `Felix, did you know the lady?` is taken for news, and not a question.
 - **`confront`** has to begin the line, after any word such as `now`, with the listener's name
-  straight after it. `confront him`, `confront her` and `confront` will do by themselves. More may
-  follow a name, but a paper, an apology, a chapter, flattery, an insult or a quotation makes the line
-  that instead, and so does a topic with a question mark.
+  straight after it. `confront him`, `confront her` and `confront` will do by themselves. While you
+  hold someone's clue and they haven't owned up, it presses them whatever follows their name, and is
+  no fib and no gossip. At other times a paper, an apology, a chapter, flattery, an insult or a
+  quotation makes the line that instead, and so does a topic with a question mark.
 - **Stock phrases** come from a list. Some, such as `you were right all along`, are never a guess at
   a secret, and others only in a line that also speaks of Grandfather or the piano, where any "he"
   or "it" will do. One that isn't listed can still hit on a secret.
@@ -201,7 +202,8 @@ These hold for every state of the game, once a line has been read as a remark. M
 - That what a relative has said aloud is fair to quote, and that a tale keeps just your words.
 - That a question is about its first topic, and brings out the gossip that its words ask for. That
   `notes` prints just the latest answers that you heard, in order, and that the toast gives the
-  number caught out. The lines that catch each relative out are tried after generated games.
+  number caught out. The lines that catch each relative out are tried after generated games, and
+  `confront` with generated words after the name.
 - That nobody who has owned up defends their old version in any other line, or stands by it when
   challenged. Their lines are searched for a list of phrases (src/recanting.tests).
 - That following `hint` wins too, after generated games and from generated states.

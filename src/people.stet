@@ -83,6 +83,15 @@ pub fn Address.told(self) -> [Word]? {
   if begins_with_a_pronoun(opening) { words.after_that(rest[1..]) } else { none }
 }
 
+// The relative whom a line begins by confronting, by name, whoever else it goes on to name.
+pub fn confronted(line: [Word]) -> Relative? {
+  opening = words.skip(line, vocabulary.openers)
+  if not words.is_at(opening, 0, "confront") { return none }
+
+  name = try words.skip(opening[1..], titles).first()
+  if name.is_possessive { none } else { named(name) }
+}
+
 // As "confront Bruno" and "confront him" do, but not "Ida, confront Bruno".
 pub fn Address.confronts_listener(self) -> Bool {
   opening = words.skip(@body, vocabulary.openers)

@@ -1,5 +1,6 @@
 // Reads a typed line as a command or a remark.
 import ./asides
+import ./casebook { Casebook }
 import ./family { Relative }
 import ./game { Act, Remark, Reminder }
 import ./gossip { Rumor }
@@ -31,6 +32,7 @@ pub data Context {
   confessed: List<Relative> = [],
   papers: List<Paper> = [],
   speeches: List<Speech> = [],
+  casebook: Casebook = Casebook.new(),
 }
 
 pub fn read(typed: Str, context: Context) -> Input {
@@ -43,10 +45,15 @@ pub fn read(typed: Str, context: Context) -> Input {
     remark.has_false_words == hearsay.has_false_words(words.split(typed), remark.listener, whose)
   }
 
+  line = words.split(typed)
+  if people.confronted(line) is some(suspect)
+      and context.casebook.has_clue_against(suspect)
+      and not context.confessed.has(suspect) {
+    return :remark(Remark { listener: suspect, act: :press, quote: words.as_typed(line) })
+  }
+
   if typed.is_blank() { return :command(:look) }
   if typed.trim() == "?" { return :command(:help) }
-
-  line = words.split(typed)
   if line.is_empty() {
     return :remark(Remark { listener: context.facing, act: :mumble("") })
   }

@@ -52,6 +52,7 @@ pub fn Session.respond(edit self, typed: Str) -> List<Text> {
     confessed: @game.confessed,
     papers: @game.lid.fallen,
     speeches: @page.speeches,
+    casebook: @game.casebook,
   }) {
     :command(command) => @obey(command)
     :to_grandfather => @page.narrate(street.not_until_the_toast)

@@ -1247,3 +1247,19 @@ test "that goes for a confrontation with a title, a paper, a tale or another lis
 
   expect_to_catch_out(suspect, line.replace("*", suspect.called))
 }
+
+test "a longer confrontation is still gossip with another's clue, or once he has owned up" {
+  var session = after(
+    each(
+      ["ask Felix about the straw", "ask Ida about the straw", "wait"],
+      ["ask Bruno about the lady", "ask Felix about the lady", "confront Bruno"],
+    )
+  )
+
+  expect session.say("confront Bruno with what Felix said").contains("A PRESENT?")
+}
+
+test "a clue doesn't make a confrontation of a line that only names its suspect" {
+  line = each("Ida, confront Bruno", "tell Ida to confront Bruno", "confront Bruno's sister")
+  expect after(["ask Bruno about the lady", "ask Felix about the lady", line]).game.confessed == []
+}
