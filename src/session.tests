@@ -1263,3 +1263,28 @@ test "a clue doesn't make a confrontation of a line that only names its suspect"
   line = each("Ida, confront Bruno", "tell Ida to confront Bruno", "confront Bruno's sister")
   expect after(["ask Bruno about the lady", "ask Felix about the lady", line]).game.confessed == []
 }
+
+test "a plain request gets the witness's answer, which goes in the notes" {
+  (line, who, topic) = each(
+    ("Felix, did you know Madame Orsini?", Relative.felix, Topic.orsini),
+    ("Felix, did you know the lady in green shoes?", Relative.felix, Topic.green_shoes),
+    ("Ida, did you know about the straw?", Relative.ida, Topic.straw),
+    ("Otto, explain the handcart", Relative.otto, Topic.handcart),
+    ("Greta, describe the crowbar", Relative.greta, Topic.crowbar),
+    ("talk to Zelda about the flood", Relative.zelda, Topic.flood),
+    ("question Bruno about the lady", Relative.bruno, Topic.green_shoes),
+  )
+
+  var session = Session.new(3)
+  expect session.say(line).starts_with("{answer_of(who, topic)} Ida |")
+  expect session.say("notes").contains("{topic.title}: {who.called}: ")
+}
+
+test "any other \"did you know\" is still news" {
+  news = each("Zelda found an eel", "the lady won it at cards")
+  var session = Session.new(3)
+  notes = session.say("notes")
+  _ = session.say("Ida, did you know {news}?")
+  expect session.game.piano.height(:ida) == Mood.indignant.pull
+  expect session.say("notes") == notes
+}
