@@ -64,8 +64,64 @@ test topic_of {
   "Bruno, what about your shoes?"           => none
   "Zelda, was it flooded?"                  => none
   "Zelda, what an eel"                      => none
-  "Felix, did you know the lady?"           => none
+  "Felix, did you know the lady?"           => :green_shoes
 }
+
+// A star stands for the listener, and a hash for what they're asked about.
+const requests: List<Str> = [
+  "*, explain #",
+  "now, Uncle *, please describe #.",
+  "come on *, explain #",
+  "describe #, *",
+  "explain # to *",
+  "talk to * about #",
+  "let me question dear * about #",
+  "*, did you know about #?",
+  "did you know about #, *",
+  "*, did you know #?",
+  "did you know #, *?",
+]
+
+test "each kind of request asks anyone about any topic, by any of its names" {
+  set_time_limit(120s)
+  (topic, who) = (each(Topic.all), each(Relative.all))
+  for name in listed(topic).0.split('/') {
+    for request in requests {
+      line = request.replace("*", who.called).replace("#", "the {name}")
+      expect (line, topic_of(line)) == (line, topic)
+    }
+  }
+}
+
+test "whatever comes before a topic in a question does in a request" {
+  request = each(requests.filter(form => not form.contains("know #")))
+  (about, meant) = each(
+    ("the eel on the laundry ticket", Act.show(:laundry)),
+    ("the eel and forgive me", Act.apologize),
+    ("the rescue from the flood", Act.ask_about(:secret(:greta))),
+    ("your lovely straw", Act.flatter("lovely")),
+    ("your stupid tin", Act.insult),
+    ("who told you of the eel", Act.ask_what_they_heard),
+  )
+
+  expect act(request.replace("*", "Ida").replace("#", about)) == meant
+}
+
+// These name no topic, or aren't requests.
+test act {
+  "Otto, explain the parcel"                      => news_of(:otto)
+  "talk to Zelda about the river"                 => news_of(:zelda)
+  "Ida, did you know about the cards?"            => news_of(:bruno)
+  "Otto, I can explain the handcart"              => news_of(:otto)
+  "Ida, there's talk about the flood"             => news_of(:zelda)
+  "Ida, did you know there was a flood?"          => news_of(:zelda)
+  "Ida, did you know the eel in the flood?"       => news_of(:zelda)
+  "Ida, did you know Zelda's eel?"                => news_of(:zelda)
+  "Ida, there was a flood, did you know?"         => news_of(:zelda)
+  "Ida, he had a crowbar, did you know about it?" => news_of(:greta)
+}
+
+fn news_of(whose: Relative) -> Act { :tell(Rumor { source: :nobody, matter: :version(whose) }) }
 
 // These come first.
 test act {
