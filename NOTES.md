@@ -1,8 +1,6 @@
 # Notes
 
 ## Open questions
-- "Did you know" has always brought news, so "Felix, did you know the lady?" is a statement, and gets
-  no answer on the topic. Should it be a question when no "that" follows?
 - An answer is quoted as any passing remark is, which takes three of its words beside a keyword of
   somebody else's version. So "tell Ida that Greta says there was a flood" is a misquotation even
   after she has answered on the flood. Should a witness's own topic be enough?

@@ -44,9 +44,16 @@ The family goes by keywords and a few simple rules.
   Any word that begins with `scrub` will do, and so will `unscrubbed`, but `shoes`, `cart` and
   `flooded` name nothing. What the word means isn't looked at, so `Ida, how are you, dear lady?` asks
   about the green shoes. Only the first topic in a line counts.
-- **Asking about a topic** takes a question, or `ask Zelda about ...`. A paper, an apology, a guess at
-  any chapter, flattery, an insult or `who told you` comes first, so `Bruno, was your lady beautiful?`
-  flatters him. `Felix, did you know the lady?` is taken for news, and not a question.
+- **Asking about a topic** takes a question, a request, or `ask Zelda about ...`. A paper, an
+  apology, a guess at any chapter, flattery, an insult or `who told you` comes first, so `Bruno, was
+  your lady beautiful?` flatters him.
+- **A request** counts as a question if it names a topic, and is one of these:
+  - `explain ...` or `describe ...`, at the start or straight after the listener's name. A word such
+    as `please` may come first, but `tell Otto to explain the handcart` isn't one.
+  - `talk to Zelda about ...` or `question Zelda about ...`, with the name and not `her`.
+  - `did you know about ...`.
+  - `did you know`, followed by nothing but one topic's names, `the`, `in`, `Madame` and the
+    listener's name. So `Felix, did you know the lady?` asks, and `did you know that lady?` is news.
 - **`confront`** has to begin the line, after any word such as `now`, with the listener's name
   straight after it. `confront him`, `confront her` and `confront` will do by themselves. While you
   hold someone's clue and they haven't owned up, it presses them whatever follows their name, and is
@@ -61,9 +68,9 @@ The family goes by keywords and a few simple rules.
 - **The listener** is whoever is named first, unless they're plainly being spoken of. So `Bruno says
   Otto is a fool` goes to Otto. Start with a name, or with `tell her`, to be sure.
 - **A question** has a question mark, starts like one, or has `I wonder`. News that comes with `guess
-  what` or `did you know` isn't one. With no form of "you" or "your" it never flatters or insults,
-  even after a compliment in the same line, and the "you" of `do you think` doesn't count. With any
-  other it can, so `are you always so clever?` is flattery.
+  what` or `did you know` isn't one, but a request is. With no form of "you" or "your" it never
+  flatters or insults, even after a compliment in the same line, and the "you" of `do you think`
+  doesn't count. With any other it can, so `are you always so clever?` is flattery.
 - **A question that begins with what, how, when, where, which or who** never flatters, insults or
   brings news. Only the listener's name, or a word such as `so`, `well` or `then`, may come first, so
   `tell me, what was your favorite part?` still flatters. It covers its whole line, so `how are you?

@@ -304,6 +304,7 @@ type Manner = statement | exclamation | question | open_question
 
 fn manner_of(typed: Str, address: people.Address) -> Manner {
   if is_open_question(typed, address.body) { return :open_question }
+  if requests_a_topic(address) or asks_if_they_knew_a_topic(address) { return :question }
   if brings_news(address.body, address.listener) { return :statement }
 
   // A question mark covers the line, unless news or an opinion follows, as in "Really? Nonsense!"
@@ -319,6 +320,36 @@ fn manner_of(typed: Str, address: people.Address) -> Manner {
   is_asking =
     words.is_at(opening, 0, vocabulary.question_starts) or words.has(opening, vocabulary.inquiries)
   if is_asking { :question } else { :statement }
+}
+
+// As "Otto, explain the handcart" and "talk to Zelda about the flood" do.
+fn requests_a_topic(address: people.Address) -> Bool {
+  at = address.name_at else 0
+  (before, after) = (address.body[..at], address.body[at..])
+  is_interview =
+    words.are(before.last_items(2), "talk to") or words.are(before.last_items(1), "question")
+  is_request = asks_to_explain(address.body)
+    or asks_to_explain(after)
+    or (is_interview and words.is_at(after, 0, "about"))
+  is_request and topics.first_named(address.body) is not none
+}
+
+fn asks_to_explain(said: [Word]) -> Bool {
+  words.is_at(words.skip(said, vocabulary.openers), 0, "explain, describe")
+}
+
+// As "did you know about the straw?" and "did you know the lady?" do. With more after it, "did you
+// know the lady" brings news.
+fn asks_if_they_knew_a_topic(address: people.Address) -> Bool {
+  at = words.find(address.body, "did you know") else return false
+  known = address.body[at + 3..]
+  topic = topics.first_named(known) else return false
+  if address.told() is not none { return false }
+  words.is_at(known, 0, "about") or words.blank_out(known, topic.names).all(word => {
+    word.key.is_empty()
+      or word.is_in("the, in, madame")
+      or people.meant_by(word, address.listener) == address.listener
+  })
 }
 
 fn is_open_question(typed: Str, body: [Word]) -> Bool {

@@ -100,7 +100,8 @@ test "whatever comes before a topic in a question does in a request" {
     ("the eel and forgive me", Act.apologize),
     ("the rescue from the flood", Act.ask_about(:secret(:greta))),
     ("your lovely straw", Act.flatter("lovely")),
-    ("your stupid tin", Act.insult),
+    ("your stupid straw", Act.insult),
+    ("your stupid tin", Act.ask_topic(:tin, :nothing)),  // A version's keyword hides the abuse.
     ("who told you of the eel", Act.ask_what_they_heard),
   )
 
