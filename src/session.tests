@@ -1288,3 +1288,13 @@ test "any other \"did you know\" is still news" {
   expect session.game.piano.height(:ida) == Mood.indignant.pull
   expect session.say("notes") == notes
 }
+
+// --- Passing on what a witness said ---
+
+test "what Felix saw is recalled, and taken up with him, as what he saw" {
+  seen = "saw the green shoes under the piano"
+  var session = after(["ask Felix about the lady", "tell Bruno that Felix {seen}"])
+  expect session.say("Bruno, what have you heard?")
+    .contains("You told me that Felix says \"{seen}\".")
+  expect session.say("wait").contains("BRUNO: Felix! Have you been saying that \"{seen}\"?")
+}
