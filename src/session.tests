@@ -8,6 +8,7 @@ import ./opinions
 import ./papers { Paper }
 import ./people
 import ./piano
+import ./recanting
 import ./stories
 import ./topics { Topic }
 import ./vocabulary
@@ -1297,4 +1298,37 @@ test "what Felix saw is recalled, and taken up with him, as what he saw" {
   expect session.say("Bruno, what have you heard?")
     .contains("You told me that Felix says \"{seen}\".")
   expect session.say("wait").contains("BRUNO: Felix! Have you been saying that \"{seen}\"?")
+}
+
+// What a line is heard as telling somebody, if it's gossip.
+fn Session.rumor_from(self, typed: Str) -> Rumor? {
+  var trial = copy self
+  _ = trial.respond(typed)
+  told = trial.game.grapevine.tellings[@game.grapevine.tellings.size..]
+  told.first_where(telling => telling.teller is :player)?.rumor
+}
+
+test "any sentence of an answer keeps a \"saw\" before it, and is taken back just as without one" {
+  set_time_limit(120s)
+  who = each(Relative.all)
+  telling = "tell {who.neighbor().called} that {who.called}"
+  var kept = 0
+  for topic in Topic.all.filter(topic => topics.is_witness(who, topic)) {
+    session = after([Move.ask_topic(who, topic).typed()])
+    for sentence in answers.speech(who, topic, false).split_in(ascii_set(".!?")) {
+      said = words.as_typed(words.split(sentence))
+      plain = Matter.aside(who, said)
+      if session.rumor_from("{telling} says {said}")?.matter != plain { continue }
+
+      for (verb, start) in [("saw", "saw"), ("once saw that", "saw that")] {
+        seen = Matter.aside(who, "{start} {said}")
+        expect session.rumor_from("{telling} {verb} {said}")?.matter == seen
+        expect recanting.takes_back(who, seen) == recanting.takes_back(who, plain)
+      }
+
+      kept += 1
+    }
+  }
+
+  expect kept >= 3
 }
