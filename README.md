@@ -91,6 +91,7 @@ The family goes by keywords and a few simple rules.
   version or a chapter. A paraphrase is a misquotation, and praise or abuse that could mean the
   listener is taken that way. An answer on a topic is such a remark, so `Greta says there was a flood`
   has too few of her words. With a keyword of the speaker's own version, it's heard as that version.
+  Otherwise it's remembered in your words, with the `saw` of `Felix saw ...`.
 - **Gossip about a relative** has to begin like `tell Ida that Otto ...`. `Ida, Otto ...` will do if
   it has a keyword of a version or a chapter, as `Ida, Otto stole my hat` has. Put another way, as in
   `Otto stole my hat, Ida`, it's heard by its keywords. A word of praise or abuse makes it an

@@ -1,7 +1,7 @@
 // Recognizes a quotation of something that a relative has said in passing, which is no fib.
 import ./family { Relative }
 import ./gossip { Matter, Rumor }
-import ./hearsay
+import ./hearsay { Attribution }
 import ./opinions
 import ./page { Speech }
 import ./people
@@ -10,7 +10,8 @@ import ./words { Word }
 
 // Corrects a rumor that was read by its keywords, if its source really did say those words.
 pub fn as_spoken(take rumor: Rumor, body: [Word], listener: Relative, speeches: [Speech]) -> Rumor {
-  some((:relative(speaker), said)) = hearsay.attribution(body, listener) else return rumor
+  some(Attribution { source: :relative(speaker), said, kept }) =
+    hearsay.attribution(body, listener) else return rumor
   needed = words_needed(rumor.matter, said, speaker, listener) else return rumor
   named = said.filter_map(word => people.meant_by(word, listener))
   points = points_in(said).filter(((word, _)) => hearsay.person(word, listener) is none)
@@ -23,7 +24,7 @@ pub fn as_spoken(take rumor: Rumor, body: [Word], listener: Relative, speeches: 
   matter: Matter = match subject_of(speech) {
     some(whom) if opinions.is_fond(speaker, whom) => :praise(whom)
     some(whom) => :abuse(whom)
-    none => :aside(speaker, words.as_typed(said))
+    none => :aside(speaker, words.as_typed(kept))
   }
 
   Rumor { source: :relative(speaker), matter }
@@ -56,9 +57,9 @@ fn points_made(spoken: [Word]) -> Set<(Text, Bool)> {
 }
 
 // Whether an aside was taken from one of these lines. It may have been told to anybody, so a word
-// such as "brother" may be a name.
+// such as "brother" may be a name. A first "saw" is the player's word.
 pub fn is_from(aside: Str, lines: [Str]) -> Bool {
-  points = points_in(words.split(aside))
+  points = points_in(words.skip(words.split(aside), "saw"))
   lines.any(line => {
     made = points_made(words.split(line))
     points.all(((word, is_negated)) => {

@@ -14,7 +14,7 @@ pub fn rumor_in(body: [Word], listener: Relative, confessed: [Relative]) -> Rumo
   if not hides_a_whopper(rumor, body, confessed) { return rumor }
 
   whopper = match attribution(body, listener) {
-    some((_, said)) if words.has(said, vocabulary.tall_tales) => said
+    some(Attribution { said, .. }) if words.has(said, vocabulary.tall_tales) => said
     else => body
   }
 
@@ -37,7 +37,7 @@ fn hides_a_whopper(rumor: Rumor, body: [Word], confessed: [Relative]) -> Bool {
 fn nearest_rumor(body: [Word], listener: Relative, confessed: [Relative]) -> Rumor? {
   if story_by_name(body, listener, confessed) is some(rumor) { return rumor }
 
-  (source, said) = attribution(body, listener) else {
+  some(Attribution { source, said, .. }) = attribution(body, listener) else {
     matter = try (matter_in(body, listener, :nobody) else tall_tale(body))
     return Rumor { source: :nobody, matter }
   }
@@ -239,8 +239,13 @@ fn latest_account(whose: Relative, confessed: [Relative]) -> Matter {
   if confessed.has(whose) { :secret(whose) } else { :version(whose) }
 }
 
-// Who's being quoted, and the words that are put in their mouth.
-pub fn attribution(body: [Word], listener: Relative) -> (Source, [Word])? {
+pub data Attribution {
+  source: Source,
+  said: [Word],  // The words that are put in their mouth.
+  kept: [Word],  // The same, as a fair quotation is remembered, which is with any "saw".
+}
+
+pub fn attribution(body: [Word], listener: Relative) -> Attribution? {
   for at, word in body {
     source = person(word, listener) else continue
     if source == :relative(listener) { continue }
@@ -249,17 +254,20 @@ pub fn attribution(body: [Word], listener: Relative) -> (Source, [Word])? {
     while words.is_at(body, verb, vocabulary.before_verbs) { verb += 1 }
     if words.is_at(body, verb, vocabulary.saying) {
       is_to_me = body[verb].is_in("told, tells, telling") and words.is_at(body, verb + 1, "me")
-      return (source, words.after_that(body[if is_to_me { verb + 2 } else { verb + 1 }..]))
+      said = words.after_that(body[if is_to_me { verb + 2 } else { verb + 1 }..])
+      kept = if body[verb].key == "saw" { body[verb..] } else { said }
+      return Attribution { source, said, kept }
     }
 
     if source is :relative(_) and words.is_at(body, verb, vocabulary.feeling) {
-      return (source, body[verb..])
+      return Attribution { source, said: body[verb..], kept: body[verb..] }
     }
 
     near = max(at - 3, 0)
     if words.find(body[near..at], "according to, heard from, hear from") is some(offset) {
       before = body[..near + offset]
-      return (source, if at + 1 < body.size { words.after_that(body[at + 1..]) } else { before })
+      said = if at + 1 < body.size { words.after_that(body[at + 1..]) } else { before }
+      return Attribution { source, said, kept: said }
     }
   }
 
