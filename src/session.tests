@@ -1332,3 +1332,68 @@ test "any sentence of an answer keeps a \"saw\" before it, and is taken back jus
 
   expect kept >= 3
 }
+
+fn Session.expect_no_fib(edit self) { expect @ending_by_hints().contains("you never told one") }
+
+test "Otto remembers what Greta saw in the player's words, and it's no fib" {
+  seen = "saw the handcart come from the other end of town"
+  var session =
+    after(["ask Otto about the handcart", "ask Greta about the handcart", "Otto, Greta {seen}"])
+  expect session.say("Otto, what have you heard?")
+    .starts_with("OTTO: You told me that Greta says \"{seen}\". Ida |")
+  expect session.game.confessed.is_empty()
+  session.expect_no_fib()
+}
+
+test "Greta stands by there having been a flood, but only once she has answered on it" {
+  line = "tell Ida that Greta says there was a flood"
+  var session = after(["Greta, was there a flood?", line]), unasked = after([line])
+  printed = session.say("wait")
+  expect printed.contains("Greta! Have you been saying that \"there was a flood\"? GRETA: YES.")
+  expect not printed.contains("fished")
+  session.expect_no_fib()
+
+  expect unasked.say("wait").contains("he fished it out of the river? GRETA: No!")
+  expect unasked.ending_by_hints().contains("\"Greta says there was a flood\" Not a word")
+}
+
+test "once she has owned up, Greta admits that she used to speak of puddles" {
+  var session = after([
+    "ask Greta about the flood",
+    cornering(:greta),
+    "tell Ida that Greta says there were a few puddles",
+  ])
+
+  expect session.say("wait").contains("\"there were a few puddles\"? GRETA: I used to say so.")
+  session.expect_no_fib()
+}
+
+test "a report of an answer is no fib" {
+  (question, report) = each(
+    ("ask Otto about the inch", "Zelda, Otto saw writing on it"),
+    ("ask Zelda about the handcart", "Otto, Zelda says the handcart left her laundry"),
+    ("ask Felix about the lady", "Bruno, Felix says the lady had the piano"),
+    ("ask Zelda about the mumps", "tell Greta that Zelda stood under her window every evening"),
+  )
+
+  var session = after([question, report])
+  session.expect_no_fib()
+}
+
+test "it's still a fib if it's another's answer, or says more, or has false words or a whopper" {
+  (witness, listener, said) = each(
+    ("Greta", "Otto", "Zelda saw the handcart"),
+    ("Zelda", "Ida", "Zelda says the handcart ran over a cat"),
+    ("Zelda", "Ida", "Zelda says a boy stole the handcart"),
+    ("Zelda", "Ida", "Zelda says the Pope wheeled the handcart"),
+  )
+
+  var session = after(["ask {witness} about the handcart", "tell {listener} that {said}"])
+  expect session.ending_by_hints().contains("\"{said}\" Not a word")
+}
+
+test "a witness's own version is still heard as that, though their answer has its words" {
+  gossip = "Zelda says he fished it out of the river"
+  var session = after(["ask Zelda about the inch", "tell Ida that {gossip}"])
+  expect session.say("Ida, what have you heard?").contains("You told me that {gossip}.")
+}
