@@ -1397,3 +1397,99 @@ test "a witness's own version is still heard as that, though their answer has it
   var session = after(["ask Zelda about the inch", "tell Ida that {gossip}"])
   expect session.say("Ida, what have you heard?").contains("You told me that {gossip}.")
 }
+
+// Each witness's line, and their half of each clue, just as `notes` prints them.
+fn Session.noted(edit self) -> List<(Relative, Text)> {
+  entries = @respond("notes").flat_map(line => Relative.all.filter_map(who => {
+    (who, "{try line.strip_prefix("  {who.called}: ")}")
+  }))
+
+  clues = @say("notes").cut_text("Your clues: - ").1 else return entries
+  halves = clues.split_text(" - ").flat_map(clue => clue.split_text(" yet ").list())
+  entries + halves.map(half => {
+    (name, rest) = half.cut(' ')
+    who = Relative.from_name(name.lower_ascii()) else panic("each half begins with its witness")
+    (who, "{rest else panic("there's more than a name")}")
+  })
+}
+
+// A star stands for the listener, an at sign for the witness, and a hash for what's noted.
+const ways_to_pass_on: List<Str> = [
+  "tell * that @ says #",
+  "tell * that @ #",
+  "tell * that @: #",
+  "*, @ #",
+  "*, listen carefully, dear old @ told me that \"#\"",
+  "*, did you know @ said #",
+  "tell * that according to @, #",
+  "tell * that # @ says",
+  "tell * that # says @",
+  "@ says # *",
+]
+
+fn Session.expect_all_noted_to_be_fair(edit self, listener: Relative) {
+  for (who, noted) in @noted() {
+    for way in ways_to_pass_on {
+      for said in [noted, words.split(noted).map(word => word.key).join(" ")] {
+        line = way.replace("*", listener.called).replace("@", who.called).replace("#", said)
+        expect (line, @is_a_fib(line)) == (line, false)
+      }
+    }
+  }
+}
+
+test "no line of the notes and no half of a clue is a fib, however it's passed on, or to whom" {
+  set_time_limit(120s)
+  topic = each(Topic.all)
+  witnesses = Relative.all.filter(who => topics.is_witness(who, topic))
+  asked = if topic is :handcart { each(witnesses, witnesses.reversed()) } else { witnesses }
+  (has_confessed, listener) = (each(false, true), each(Relative.all))
+  var session = Session.new(3)
+  for who in asked {
+    if has_confessed { _ = session.respond(cornering(who)) }
+    _ = session.respond(Move.ask_topic(who, topic).typed())
+  }
+
+  has_clue = topic.suspect is not none and not has_confessed
+  expect session.noted().size == witnesses.size + if has_clue { 2 } else { 0 }
+  session.expect_all_noted_to_be_fair(listener)
+}
+
+// Has a blunt relative take it up with its witness, and returns the witness's reply.
+fn Session.challenge(self, who: Relative, said: Str) -> Text {
+  var trial = copy self
+  challenger: Relative = if who is :ida { :bruno } else { :ida }
+  _ = trial.respond("tell {challenger.called} that {who.called} says {said}")
+  printed = trial.say("wait")
+  expect (said, trial.game.fibs) == (said, [])
+  expect trial.game.state(challenger) is not :sulking(_)
+  printed.cut_text("{who.called.upper_ascii()}: ").1 else ""
+}
+
+test "a witness never denies what's been noted, and takes back just what no longer holds" {
+  set_time_limit(120s)
+  topic = each(Topic.all)
+  witnesses = Relative.all.filter(who => topics.is_witness(who, topic))
+  asked = if topic is :handcart { each(witnesses, witnesses.reversed()) } else { witnesses }
+  var session = played(3, asked.map(who => Move.ask_topic(who, topic)))
+  at_first = session.noted()
+  for (who, said) in at_first {
+    expect not session.challenge(who, said).contains("used to say")
+  }
+
+  for who in witnesses {
+    _ = session.respond(cornering(who))
+    _ = session.respond(Move.ask_topic(who, topic).typed())
+  }
+
+  at_last = session.noted()
+  for (who, said) in at_first + at_last {
+    reply = session.challenge(who, said)
+    if session.rumor_from("tell {who.neighbor().called} that {who.called} says {said}")?.matter
+        is some(:aside(_, _)) {
+      is_suspects_half = who == topic.suspect and at_first.has((who, said))
+      is_dropped = is_suspects_half or not at_last.has((who, said))
+      expect (said, reply.contains("used to say")) == (said, is_dropped)
+    }
+  }
+}
