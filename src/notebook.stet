@@ -44,36 +44,35 @@ pub fn write_new_clue(edit page: Page, clue: Clue) {
   page.line("Try \"confront {clue.suspect.called}\".)")  // On its own line, so it's never split.
 }
 
-// Each has to fit both of the other's answers, since they may have owned up, and tell no chapter.
-table mismatch(suspect: Relative, other: Relative) -> Str {
-  :ida   | _      => """
-    Ida has his savings going to a shop, and Orsini as only a name, yet Felix saw him bring her a
-    clinking packet every month.
-    """
-  :bruno | _      => """
-    Bruno has the lady in green shoes walking off with no piano, yet Felix saw the shoes and the
-    piano in one dressing room.
-    """
-  :felix | _      => """
-    Felix has him spending those evenings among velvet, with no straw in sight, yet Ida picked it
-    out of his collar every week.
-    """
-  :greta | _      => """
-    Greta makes that night at the Opera a matter of puddles, yet Zelda saw the flood carry off half
-    its scenery.
-    """
-  :zelda | _      => """
-    Zelda makes out that she just missed an inch, yet Otto saw that it had been washed around, and
-    had something like writing on it.
-    """
-  :otto  | :greta => """
-    Otto has the handcart coming straight from the station, yet Greta saw it come from the other end
-    of town.
-    """
-  :otto  | _      => """
-    Otto has the handcart coming straight from the station, yet Zelda saw it leave her laundry with
-    the piano.
-    """
+fn mismatch(suspect: Relative, other: Relative) -> Text {
+  "{suspect.called} {suspects_half(suspect)}, yet {other.called} {others_half(suspect, other)}."
+}
+
+// What a clue says of one of its two witnesses, after their name.
+pub fn half_of(clue: Clue, who: Relative) -> Str? {
+  if who == clue.suspect { return suspects_half(who) }
+  if who == clue.other { others_half(clue.suspect, who) } else { none }
+}
+
+// Neither half may tell a chapter.
+table suspects_half(suspect: Relative) -> Str {
+  :ida   => "has his savings going to a shop, and Orsini as only a name"
+  :bruno => "has the lady in green shoes walking off with no piano"
+  :felix => "has him spending those evenings among velvet, with no straw in sight"
+  :greta => "makes that night at the Opera a matter of puddles"
+  :zelda => "makes out that she just missed an inch"
+  :otto  => "has the handcart coming straight from the station"
+}
+
+// Each has to fit both of the other's answers, since they may have owned up.
+table others_half(suspect: Relative, other: Relative) -> Str {
+  :ida   | _      => "saw him bring her a clinking packet every month"
+  :bruno | _      => "saw the shoes and the piano in one dressing room"
+  :felix | _      => "picked it out of his collar every week"
+  :greta | _      => "saw the flood carry off half its scenery"
+  :zelda | _      => "saw that it had been washed around, and had something like writing on it"
+  :otto  | :greta => "saw it come from the other end of town"
+  :otto  | _      => "saw it leave her laundry with the piano"
 }
 
 pub fn write_progress(edit page: Page, game: Game) {
