@@ -1,9 +1,7 @@
 # Notes
 
 ## Open questions
-- An answer is quoted as any passing remark is, which takes three of its words beside a keyword of
-  somebody else's version. So "tell Ida that Greta says there was a flood" is a misquotation even
-  after she has answered on the flood. Should a witness's own topic be enough?
+None.
 
 ## What must always hold
 1. A relative's rope only rises while they're talking. An indignant one shoots up, a wistful one
@@ -32,6 +30,9 @@
     those.
 18. Whatever I've said so far, anyone who hasn't owned up can still be caught out.
 19. No answer gives away what its speaker never saw, or hasn't yet owned up to.
+20. Passing on a witness's line from my notes, or their half of a clue, as theirs, is never my fib,
+    and they never deny it.
+21. A report rests on an answer that its witness has given me in this game.
 
 ## Other rules
 - The history is the same in every game. The seed sets who runs out of breath first, and the order
@@ -122,6 +123,13 @@
 - Anything else that a relative has said aloud in this game is fair to quote as theirs, and is passed
   on in the player's words. Part of an opinion passes on that opinion. Hearsay that they only
   repeated isn't theirs.
+- A report, which README.md defines, is received and passed on as such a quotation is. It presses
+  nobody, and is an exception to what the rules here call a misquotation or a tale about a relative.
+  Untrue news of a confession is never one, so "Zelda just came clean" stays a tall tale, though her
+  answer on the inch has two of its words.
+- A report with no verb such as "says" is remembered with the name that begins it, as in Zelda says
+  "Zelda stood under her window". Words before the name of someone quoted are only remembered if the
+  record has any of them.
 - A fib is quoted with its figures and punctuation, but without a leading "tell Ida that". Runs of
   spaces and control characters become one space.
 - The toast begins by itself once the piano is up and all six have owned up. If the piano arrives

@@ -15,6 +15,7 @@ really happened. A game takes about forty remarks.
 | `confront Bruno` | once two answers have given you his clue, he owns up |
 | `tell Aunt Ida that her brother says it was won at cards` | her corner shoots up, and she takes it up with Bruno |
 | `ask Greta about Otto` | you get an opinion that you can pass on |
+| `Otto, Greta saw the handcart come from town` | once she has answered on it, that's an honest report |
 | `Felix, what have you heard?` | he says what he's been told, and by whom |
 | `Otto, you are magnificent` | he speeds up |
 | `ask Bruno about Grandmother` | he turns wistful, and slows down |
@@ -88,17 +89,17 @@ The family goes by keywords and a few simple rules.
   Otherwise it's gossip.
 - **Quoting a passing remark** is fair if all your words, leaving out small ones and names, come from
   one thing that they've said, and there are at least two. It takes three beside a keyword of a
-  version or a chapter. A paraphrase is a misquotation, and praise or abuse that could mean the
-  listener is taken that way. An answer on a topic is such a remark, so `Greta says there was a flood`
-  has too few of her words. With a keyword of the speaker's own version, it's heard as that version.
-  Otherwise it's remembered in your words, with the `saw` of `Felix saw ...`.
+  version or a chapter. A paraphrase is a misquotation, unless it's a report of an answer, and
+  praise or abuse that could mean the listener is taken that way. With a keyword of the speaker's own
+  version, it's heard as that version. Otherwise it's remembered in your words, with the `saw` of
+  `Felix saw ...`.
 - **Gossip about a relative** has to begin like `tell Ida that Otto ...`. `Ida, Otto ...` will do if
   it has a keyword of a version or a chapter, as `Ida, Otto stole my hat` has. Put another way, as in
   `Otto stole my hat, Ida`, it's heard by its keywords. A word of praise or abuse makes it an
   opinion, even in `Bruno ate her best hat`, and a word of that relative's secret makes it the secret.
   It's from their own story if most of its words are, or if it pairs a keyword of their version
-  with "it" or a verb such as "watched". A looser paraphrase is a tall tale. What's from their story
-  is heard as their version: in nobody's name if it has one of that version's keywords, as `Zelda ate
+  with "it" or a verb such as "watched". A looser paraphrase is a tall tale, or a report. What's from
+  their story is heard as their version: in nobody's name if it has one of that version's keywords, as `Zelda ate
   an eel` has, and otherwise in theirs, as `Bruno was under the table` is.
 - **A tale about Grandfather** has to begin like `tell Ida that Grandfather ...`, with any of his
   names, or with `he` to Ida, Greta or Zelda. `Ida, Grandfather was a plumber`, `tell Ida that last
@@ -121,6 +122,30 @@ The family goes by keywords and a few simple rules.
   story`. If they haven't, it's a tall tale after `tell`, and otherwise starts no gossip. A question
   or a longer line goes by the other rules, so `tell Zelda that Otto has owned up at last` is a tall
   tale even if he has.
+
+## Reporting an answer
+The *record* of an answer that you've been given is its words, its line in `notes`, its topic's names,
+and that witness's half of any clue that you hold on that topic. It lasts after a franker answer,
+which has its own. Records aren't pooled.
+
+A line that would be a misquotation of a relative, or a tall tale that begins with their name, is a
+*report* if more than half of its words, leaving out small ones and names, are in one of that
+relative's records. A report is no fib. It's remembered and passed on in your words, and its witness
+stands by it, or admits that they used to say it.
+- With a verb such as `says` or `saw`, which isn't counted, one word is enough, as in `Greta says there
+  was a flood`. Otherwise it takes two, even after `according to`.
+- Words before the name are counted, unless they only introduce it, as `did you know` and `I hear` do.
+- A word that you negate only counts if the record negates it too. One that you don't negate counts
+  either way. A word is negated by one such as `not`, `no` or `never`, up to four words before it in
+  the same clause.
+- A line with a chapter, a whopper, praise, abuse or any version's false words is no report.
+- A whole line from `notes`, or a whole half of a clue, is enough whatever its words, if you add
+  nothing to it.
+
+Reports go by spelling, in any order. So some untruths pass: `Zelda says Bruno wheeled the handcart`,
+`Otto says he met him personally`. And some paraphrases don't: `Zelda says a lad pushed the cart`.
+A line that's fair anyway is heard by the other rules, so `Zelda says there was a flood` is still her
+version.
 
 ## When an old version is a fib
 Once a relative has owned up, a line that's heard as their old version, in nobody's name, is a tall

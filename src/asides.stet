@@ -10,7 +10,7 @@ import ./words { Word }
 
 // Corrects a rumor that was read by its keywords, if its source really did say those words.
 pub fn as_spoken(take rumor: Rumor, body: [Word], listener: Relative, speeches: [Speech]) -> Rumor {
-  some(Attribution { source: :relative(speaker), said, kept }) =
+  some(Attribution { source: :relative(speaker), said, kept, .. }) =
     hearsay.attribution(body, listener) else return rumor
   needed = words_needed(rumor.matter, said, speaker, listener) else return rumor
   named = said.filter_map(word => people.meant_by(word, listener))

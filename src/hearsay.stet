@@ -241,8 +241,10 @@ fn latest_account(whose: Relative, confessed: [Relative]) -> Matter {
 
 pub data Attribution {
   source: Source,
-  said: [Word],  // The words that are put in their mouth.
-  kept: [Word],  // The same, as a fair quotation is remembered, which is with any "saw".
+  lead: [Word],            // The line as far as their name, unless that's what is quoted.
+  said: [Word],            // The words that are put in their mouth.
+  kept: [Word],            // The same, as a fair quotation is remembered, which is with any "saw".
+  has_verb: Bool = false,  // One such as "says" or "saw".
 }
 
 pub fn attribution(body: [Word], listener: Relative) -> Attribution? {
@@ -250,24 +252,29 @@ pub fn attribution(body: [Word], listener: Relative) -> Attribution? {
     source = person(word, listener) else continue
     if source == :relative(listener) { continue }
 
+    lead = body[..at + 1]
     var verb = at + 1
     while words.is_at(body, verb, vocabulary.before_verbs) { verb += 1 }
     if words.is_at(body, verb, vocabulary.saying) {
       is_to_me = body[verb].is_in("told, tells, telling") and words.is_at(body, verb + 1, "me")
       said = words.after_that(body[if is_to_me { verb + 2 } else { verb + 1 }..])
       kept = if body[verb].key == "saw" { body[verb..] } else { said }
-      return Attribution { source, said, kept }
+      return Attribution { source, lead, said, kept, has_verb: true }
     }
 
     if source is :relative(_) and words.is_at(body, verb, vocabulary.feeling) {
-      return Attribution { source, said: body[verb..], kept: body[verb..] }
+      return Attribution { source, lead, said: body[verb..], kept: body[verb..] }
     }
 
     near = max(at - 3, 0)
     if words.find(body[near..at], "according to, heard from, hear from") is some(offset) {
       before = body[..near + offset]
-      said = if at + 1 < body.size { words.after_that(body[at + 1..]) } else { before }
-      return Attribution { source, said, kept: said }
+      if at + 1 == body.size {
+        return Attribution { source, lead: [], said: before, kept: before }
+      }
+
+      said = words.after_that(body[at + 1..])
+      return Attribution { source, lead, said, kept: said }
     }
   }
 
@@ -342,6 +349,14 @@ pub fn has_false_words(line: [Word], listener: Relative, whose: Relative) -> Boo
   }
 }
 
+// Whether a line has a chapter, a whopper, praise, abuse or any version's false words.
+pub fn is_loaded(line: [Word], listener: Relative) -> Bool {
+  words.has(line, vocabulary.tall_tales)
+    or Relative.all.any(whose => has_false_words(line, listener, whose))
+    or tone_of(line) is not none
+    or secret_in(without_small_talk(line, listener), listener, :nobody) is not none
+}
+
 // It's true that the lady won.
 fn says_he_won(line: [Word], listener: Relative) -> Bool {
   for at, word in line {
@@ -390,10 +405,10 @@ pub fn tone_of(body: [Word]) -> (Int, Tone)? {
 
 // Whether a "not" comes shortly before that position, in the same clause. "Aren't you clever" isn't
 // negated.
-pub fn is_negated(body: [Word], at: Int) -> Bool {
+pub fn is_negated(body: [Word], at: Int, negations: Vocabulary = vocabulary.negations) -> Bool {
   for before in reverse max(at - 4, 0)..at {
     if body[before].ends_clause or body[before].is_in(vocabulary.comparisons) { return false }
-    if body[before].is_in(vocabulary.negations) {
+    if body[before].is_in(negations) {
       return not (words.is_at(body, before + 1, "you") or starts_a_question(body, before))
     }
   }

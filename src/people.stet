@@ -3,7 +3,7 @@ import ./family { Relative }
 import ./vocabulary
 import ./words { Vocabulary, Word }
 
-const titles: Vocabulary = "aunt, auntie, aunty, uncle, cousin, great, greataunt, dear, old"
+pub const titles: Vocabulary = "aunt, auntie, aunty, uncle, cousin, great, greataunt, dear, old"
 
 const directing_verbs: Vocabulary = """
   ask, tell, to, show, give, hand, flatter, praise, compliment, insult, tease, hush, shush, thank,

@@ -8,6 +8,7 @@ import ./hearsay
 import ./page { Speech }
 import ./papers { Paper }
 import ./people
+import ./reports
 import ./stories
 import ./topics
 import ./vocabulary
@@ -117,6 +118,13 @@ fn act_of(line: [Word], address: people.Address, manner: Manner, context: Contex
     }
   }
 
+  act = act_or_tale(line, address, manner, context)
+  some(:tell(rumor)) = act else return act
+  message = if address.is_mid_sentence() { line } else { address.message() }
+  :tell(reports.as_reported(rumor, message, address.listener, context.confessed, context.casebook))
+}
+
+fn act_or_tale(line: [Word], address: people.Address, manner: Manner, context: Context) -> Act? {
   act = act_by_keywords(address, manner, context)
   if manner is :statement
       and not outranks_a_tale(act)

@@ -33,6 +33,11 @@ pub table is_witness(who: Relative, topic: Topic) -> Bool {
   _      | _                                      => false
 }
 
+// As the Blue Goose has "goose".
+pub fn Topic.has_in_a_name(self, word: Word) -> Bool {
+  @names.words().any(part => word.is_in(part.trim_suffix(",")))
+}
+
 pub fn first_named(said: [Word]) -> Topic? {
   mentions = Topic.all.filter_map(topic => (try words.find(said, topic.names), topic))
   mentions.min_by(mention => mention.0)?.1

@@ -47,6 +47,11 @@ pub const negations: Vocabulary = """
   not, never, isnt, wasnt, arent, werent, dont, doesnt, didnt, aint, hardly, cant
   """
 
+// Most of a line is enough for a report, so "there was no flood" would otherwise pass for one.
+pub const negations_in_reports: Vocabulary = """
+  {negations}, no, nobody, nothing, cannot, hasnt, hadnt, havent, couldnt, wouldnt, wont
+  """
+
 // In "never seen anyone so strong" and "can't believe how strong", the praise stands.
 pub const comparisons: Vocabulary = "so, such, more, how, anyone, anybody, enough"
 
@@ -169,6 +174,11 @@ pub const asking: Vocabulary = """
 // These start like questions, but bring news.
 pub const bringing_news: Vocabulary = """
   did you know, you know that, you hear that, you heard that, guess what, would you believe
+  """
+
+// Before a quotation, these only introduce it.
+pub const lead_ins: Vocabulary = """
+  {bringing_news}, {openers}, say, inform, remind, assure, hear, heard, according
   """
 
 pub const asking_who_told: Vocabulary = "who told, who said, who says"

@@ -1,0 +1,128 @@
+// Recognizes a report of an answer that the player has been given, which is no fib.
+import ./answers
+import ./casebook { Answer, Casebook, Clue }
+import ./family { Relative }
+import ./gossip { Matter, Rumor }
+import ./hearsay { Attribution }
+import ./notebook
+import ./people
+import ./topics { Topic }
+import ./vocabulary
+import ./words { Word }
+
+// Corrects a misquotation, or a tale that begins with a relative's name, if it's a report.
+pub fn as_reported(
+  take rumor: Rumor,
+  message: [Word],
+  listener: Relative,
+  confessed: [Relative],
+  casebook: Casebook,
+) -> Rumor {
+  witness = wronged_by(rumor, message, listener, confessed) else return rumor
+  given = casebook.answers.filter(answer => answer.witness == witness)
+  if given.is_empty() { return rumor }
+
+  records = given.map(answer => record_of(answer, casebook.clues))
+  report = report_in(message, listener, witness, records) else return rumor
+  Rumor { source: :relative(witness), matter: :aside(witness, report) }
+}
+
+// The relative whom a rumor misquotes, or whose name begins it if it's a tall tale.
+fn wronged_by(
+  rumor: Rumor,
+  message: [Word],
+  listener: Relative,
+  confessed: [Relative],
+) -> Relative? {
+  match (rumor.source, rumor.matter) {
+    (:relative(who), matter) if is_misquoted(who, matter, confessed) => who
+    (:nobody, :yarn(_)) => people.subject(message, listener)?.0
+    else => none
+  }
+}
+
+fn is_misquoted(who: Relative, matter: Matter, confessed: [Relative]) -> Bool {
+  match matter {
+    :version(whose) | :aside(whose, _) => whose != who
+    :denial(whose) => whose == who and not confessed.has(who)
+    :secret(witness) => witness != who or not confessed.has(who)
+    :yarn(_) => true
+    :praise(_) | :abuse(_) => false
+  }
+}
+
+// The words to remember, if the message is a report of one of the witness's records.
+fn report_in(message: [Word], listener: Relative, witness: Relative, records: [Record]) -> Text? {
+  Attribution { lead, kept, has_verb, .. } = match hearsay.attribution(message, listener) {
+    some(found) if found.source == :relative(witness) => found
+    else => Attribution { source: :relative(witness), lead: [], said: message, kept: message }
+  }
+
+  if records.any(record => record.has_as_a_line(kept, listener)) {
+    return if hearsay.is_loaded(lead, listener) { none } else { words.as_typed(kept) }
+  }
+
+  // As in "there wasn't one, Otto says".
+  if records.any(record => record.has_as_a_line(lead + kept, listener)) {
+    return words.as_typed(message)
+  }
+
+  leading = points_in(words.blank_out(lead, vocabulary.lead_ins), listener)
+  points = leading + points_in(kept, listener)
+  needed = max(points.size / 2 + 1, if has_verb { 1 } else { 2 })
+  record = try records.first_where(record => record.count_borne_out(points) >= needed)
+  if hearsay.is_loaded(message, listener) { return none }
+  words.as_typed(if record.count_borne_out(leading) > 0 { message } else { kept })
+}
+
+// A word that counts toward a report.
+data Point { word: Word, is_negated: Bool }
+
+// Leaves out small words, names with their titles, and "saw".
+fn points_in(said: [Word], hearer: Relative) -> List<Point> {
+  var points = List<Point>(), is_name = false
+  for at, word in reverse said {
+    is_name = hearsay.person(word, hearer) is not none or (is_name and word.is_in(people.titles))
+    if is_name or word.key == "saw" or not hearsay.is_content(word) { continue }
+    is_negated = hearsay.is_negated(said, at, vocabulary.negations_in_reports)
+    points.push(Point { word, is_negated })
+  }
+
+  points
+}
+
+// All that the player has from one answer. The `lines` are the ones in their notes.
+data Record { topic: Topic, lines: List<Str>, points: Set<(Text, Bool)> }
+
+fn record_of(answer: Answer, clues: [Clue]) -> Record {
+  Answer { witness, topic, has_confessed } = answer
+  wording = answers.of(witness, topic, has_confessed) else panic("every witness has an answer")
+  var lines: List<Str> = [wording.gist]
+  for clue in clues {
+    if clue.topic == topic and notebook.half_of(clue, witness) is some(half) { lines.push(half) }
+  }
+
+  points = (lines + [wording.speech]).flat_map(text => points_in(words.split(text), witness))
+  Record { topic, lines, points: Set.of(points.map(point => (point.word.key, point.is_negated))) }
+}
+
+// A word that isn't negated counts even if the record negates it.
+fn Record.count_borne_out(self, points: [Point]) -> Int {
+  points.count(point => @has(point) or @points.has((point.word.key, true)))
+}
+
+fn Record.has(self, point: Point) -> Bool {
+  @points.has((point.word.key, point.is_negated))
+    or (not point.is_negated and @topic.has_in_a_name(point.word))
+}
+
+// Whether the words are one of its lines, whole, and add nothing to it.
+fn Record.has_as_a_line(self, said: [Word], listener: Relative) -> Bool {
+  @lines.any(line => {
+    phrase = words.split(line).map(word => word.key).join(" ")
+    if not words.has(said, phrase) { return false }
+
+    rest = words.blank_out(copy said, phrase)
+    points_in(rest, listener).is_empty() and not words.has(rest, vocabulary.negations_in_reports)
+  })
+}
