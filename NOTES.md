@@ -86,7 +86,8 @@ None.
 - Once someone has owned up, their retorts, their opinion of Grandfather and their answer to a
   challenge fit their confession. Challenged over their old version, or over a line that went with it,
   such as "Retired undefeated", they admit that they used to say it. That goes for an answer that a
-  franker one has replaced, too. Moods and pulls are the same.
+  franker one has replaced, too, and for a report that has more of it than of any answer that still
+  holds. A suspect's half of a clue goes with their first answer. Moods and pulls are the same.
 - To "tell" someone that another of the six is or did something, quoting nobody, is a tall tale,
   remembered and passed on in the player's words, unless it's praise, abuse, a chapter or true news
   of their confession. Something from that relative's own story passes on their version. With a

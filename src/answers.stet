@@ -15,6 +15,8 @@ pub fn of(who: Relative, topic: Topic, has_confessed: Bool) -> Wording? {
   if has_confessed { franker(who, topic) else first(who, topic) } else { first(who, topic) }
 }
 
+pub fn has_franker(who: Relative, topic: Topic) -> Bool { franker(who, topic) is not none }
+
 // Each thing that they say when they're asked about a topic.
 pub fn all_by(who: Relative, has_confessed: Bool) -> List<Str> {
   Topic.all.filter_map(topic => of(who, topic, has_confessed)?.speech) + [saw_nothing(who)]

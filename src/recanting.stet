@@ -2,11 +2,14 @@
 // Where a table has none, the old line still fits.
 import ./answers
 import ./asides
+import ./casebook { Casebook }
 import ./family { Relative }
 import ./gossip { Matter }
 import ./history
 import ./opinions
+import ./page { Speech }
 import ./reactions
+import ./reports
 import ./stories
 
 pub table to_version(who: Relative, whose: Relative) -> Str? {
@@ -53,9 +56,13 @@ pub table to_challenge(who: Relative) -> Str {
 }
 
 // Whether owning up takes back something that they could fairly be quoted as saying.
-pub fn takes_back(who: Relative, matter: Matter) -> Bool {
+pub fn takes_back(who: Relative, matter: Matter, speeches: [Speech], casebook: Casebook) -> Bool {
   :aside(_, said) = matter else return matter == :version(who)
-  asides.is_from(said, dropped_lines(who)) or is_from_dropped_answer(who, said)
+  if asides.is_from(said, dropped_lines(who)) or is_from_dropped_answer(who, said) { return true }
+
+  // What they haven't said in so many words is a report.
+  spoken = speeches.filter_map(speech => if speech.speaker == who { speech.text[..] } else { none })
+  not asides.is_from(said, spoken) and reports.is_outdated(said, who, casebook)
 }
 
 // A franker answer may repeat part of the first, and they stand by that part.

@@ -93,8 +93,18 @@ test "challenged over a line, they say that they used to say it just if they no 
 }
 
 test "they stand by what their franker answer repeats" {
-  expect not takes_back(:otto, :aside(:otto, "there was something like writing on it"))
-  expect takes_back(:otto, :aside(:otto, "the route is from the station"))
+  book = Casebook.new()
+  expect not takes_back(:otto, :aside(:otto, "there was something like writing on it"), [], book)
+  expect takes_back(:otto, :aside(:otto, "the route is from the station"), [], book)
+}
+
+test "they stand by a passing remark, though it shares words with an answer that's been replaced" {
+  var book = Casebook.new()
+  _ = book.record(:zelda, :inch, [])
+  quotation = Matter.aside(:zelda, "she nearly missed a bit")
+  remark = Speech { speaker: :zelda, text: reactions.to_tidbit(:zelda) }
+  expect not takes_back(:zelda, quotation, [remark], book)
+  expect takes_back(:zelda, quotation, [], book)
 }
 
 test "they stand by denying their old version, and don't claim to have done so all along" {

@@ -25,7 +25,9 @@ pub fn write(edit page: Page, game: Game, relay: Relay) {
   )
   match relay.outcome {
     :whispered(_) => {}
-    :owned_up if game.has_confessed(to) and recanting.takes_back(to, rumor.matter) => {
+    :owned_up
+        if game.has_confessed(to)
+          and recanting.takes_back(to, rumor.matter, page.speeches, game.casebook) => {
       page.speak(to, recanting.to_challenge(to))
     }
     :owned_up => page.speak_one_of(to, stands_by(to, rumor.matter))

@@ -75,6 +75,27 @@ fn report_in(message: [Word], listener: Relative, witness: Relative, records: [R
   words.as_typed(if record.count_borne_out(leading) > 0 { message } else { kept })
 }
 
+// Whether a report has more of an answer that a franker one replaces than of any that still holds.
+pub fn is_outdated(report: Str, witness: Relative, casebook: Casebook) -> Bool {
+  points = points_in(words.split(report), witness)
+
+  // Their own weak point goes with their first answer.
+  standing_clues = casebook.clues.filter(clue => clue.suspect != witness)
+  var most_replaced = 0, most_standing = 0
+  for answer in casebook.answers {
+    if answer.witness != witness { continue }
+
+    // Nobody stands by a word that they now negate.
+    standing = record_of(Answer { ..answer, has_confessed: true }, standing_clues)
+    most_standing = max(most_standing, points.count(point => standing.has(point)))
+    if not answer.has_confessed and answers.has_franker(witness, answer.topic) {
+      most_replaced = max(most_replaced, record_of(answer, casebook.clues).count_borne_out(points))
+    }
+  }
+
+  most_replaced > most_standing
+}
+
 // A word that counts toward a report.
 data Point { word: Word, is_negated: Bool }
 

@@ -1323,7 +1323,9 @@ test "any sentence of an answer keeps a \"saw\" before it, and is taken back jus
       for (verb, start) in [("saw", "saw"), ("once saw that", "saw that")] {
         seen = Matter.aside(who, "{start} {said}")
         expect session.rumor_from("{telling} {verb} {said}")?.matter == seen
-        expect recanting.takes_back(who, seen) == recanting.takes_back(who, plain)
+        (speeches, casebook) = (session.page.speeches, session.game.casebook)
+        expect recanting.takes_back(who, seen, speeches, casebook)
+          == recanting.takes_back(who, plain, speeches, casebook)
       }
 
       kept += 1
@@ -1466,6 +1468,9 @@ fn Session.challenge(self, who: Relative, said: Str) -> Text {
   printed.cut_text("{who.called.upper_ascii()}: ").1 else ""
 }
 
+// Zelda's franker answer says all of this again.
+const still_true: List<Str> = ["a boy wheeled the piano out of her laundry."]
+
 test "a witness never denies what's been noted, and takes back just what no longer holds" {
   set_time_limit(120s)
   topic = each(Topic.all)
@@ -1488,8 +1493,22 @@ test "a witness never denies what's been noted, and takes back just what no long
     if session.rumor_from("tell {who.neighbor().called} that {who.called} says {said}")?.matter
         is some(:aside(_, _)) {
       is_suspects_half = who == topic.suspect and at_first.has((who, said))
-      is_dropped = is_suspects_half or not at_last.has((who, said))
+      is_dropped = is_suspects_half or not (at_last.has((who, said)) or still_true.has(said))
       expect (said, reply.contains("used to say")) == (said, is_dropped)
     }
   }
+}
+
+test "once he has owned up, Otto takes back a report unless his franker answer bears it out" {
+  (said, is_dropped) = each(
+    ("he took the approved route", true),
+    ("he met him personally", true),
+    ("there was writing inside the lid, perhaps", false),
+    ("it was empty behind the gasworks, perhaps", false),
+  )
+
+  asking = [Topic.handcart, :bishop, :inch].map(topic => Move.ask_topic(:otto, topic))
+  session = played(3, asking + [Move.anything(cornering(:otto))] + asking.first_items(1))
+  expect session.rumor_from("tell Ida that Otto says {said}")?.matter == :aside(:otto, said)
+  expect session.challenge(:otto, said).contains("used to say") == is_dropped
 }
