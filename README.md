@@ -215,6 +215,10 @@ These hold for every state of the game, once a line has been read as a remark. M
   is denied if a relative takes it to the person quoted, unless it's praise. Whether your words match
   what somebody really said is only tested. A version in nobody's name is a fib just when its teller
   has owned up and that version's false words were found in the line. Finding them is only tested.
+- **Reports.** A line is only read as a report in the name of a witness who has given you an answer,
+  and only in place of a misquotation of them, or of a tall tale that quotes nobody. It's a fair
+  quotation, so it's no fib and is never denied. That its words are in one of their records, and
+  that a tale begins with their name, is only tested.
 - **Mishearing.** A misheard remark is no fib, starts no rumor, and gets neither a confession nor a
   sulk from its listener. It still takes a turn, in which others may gossip or run out of patience.
 - **Questions.** A line that's taken for a question, and has no form of "you" or "your" outside a
@@ -233,10 +237,13 @@ These hold for every state of the game, once a line has been read as a remark. M
 - That a tale about Grandfather is heard as one, in your words, and that repeating what the game
   says of him isn't (src/repeating.tests).
 - That what a relative has said aloud is fair to quote, and that a tale keeps just your words.
-- That a question is about its first topic, and brings out the gossip that its words ask for. That
-  `notes` prints just the latest answers that you heard, in order, and that the toast gives the
-  number caught out. The lines that catch each relative out are tried after generated games, and
-  `confront` with generated words after the name.
+- That each line of `notes`, and each half of a clue, is no fib when it's passed on as its witness's.
+  All of them are told to every listener in ten ways, and taken up with their witness, who has to
+  stand by them or take them back.
+- That a question or a request is about its first topic, and brings out the gossip that its words
+  ask for. That `notes` prints just the latest answers that you heard, in order, and that the toast
+  gives the number caught out. The lines that catch each relative out are tried after generated
+  games, and `confront` with generated words after the name.
 - That nobody who has owned up defends their old version in any other line, or stands by it when
   challenged. Their lines are searched for a list of phrases (src/recanting.tests).
 - That following `hint` wins too, after generated games and from generated states.

@@ -125,6 +125,11 @@ fn act_of(line: [Word], address: people.Address, manner: Manner, context: Contex
 }
 
 fn act_or_tale(line: [Word], address: people.Address, manner: Manner, context: Context) -> Act? {
+  // `act_of` needs this for its claim on open questions.
+  claim if manner is :open_question and result is some(:tell(rumor)) {
+    rumor.source is :nobody and rumor.matter == :denial(address.listener)
+  }
+
   act = act_by_keywords(address, manner, context)
   if manner is :statement
       and not outranks_a_tale(act)

@@ -2,6 +2,7 @@
 import ./answers
 import ./casebook { Answer, Casebook, Clue }
 import ./family { Relative }
+import ./game { Game }
 import ./gossip { Matter, Rumor }
 import ./hearsay { Attribution }
 import ./notebook
@@ -18,6 +19,26 @@ pub fn as_reported(
   confessed: [Relative],
   casebook: Casebook,
 ) -> Rumor {
+  // A report is in the name of a witness who has given the player an answer.
+  claim result == rumor
+    or (result.source is :relative(who)
+      and result.matter is :aside(whose, _)
+      and whose == who
+      and any answer in casebook.answers { answer.witness == who })
+
+  // It only ever replaces a tall tale or a misquotation, and then quotes the same relative.
+  claim every game: Game {
+    if game.confessed == confessed and result != rumor {
+      match rumor.source {
+        :relative(who) => result.source == rumor.source
+          and not game.has_said(who, rumor.matter)
+          and rumor.matter is not :praise(_) | :abuse(_)
+        :nobody => rumor.matter is :yarn(_)
+        :grandfather => false
+      }
+    }
+  }
+
   witness = wronged_by(rumor, message, listener, confessed) else return rumor
   given = casebook.answers.filter(answer => answer.witness == witness)
   if given.is_empty() { return rumor }
