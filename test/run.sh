@@ -76,3 +76,23 @@ expect_text 'you never told one'
 expect_text '(A clue: Bruno has the lady'
 expect_text 'Bruno admits that he lost it at cards.'
 expect_text 'The eel: Zelda: it was in the bass, and it fed five. Your clues:'
+
+# Two reports of a megabyte, one of them taken back, a request as long, and ten thousand reports.
+{
+  printf 'Greta, describe '
+  yes 'wibble wobble' | head -n 75000 | tr '\n' ' '
+  printf 'the flood\ntalk to Zelda about the handcart\nGreta, did he rescue it?\n'
+  printf 'tell Ida that Greta says '
+  yes 'a few puddles and a cat,' | head -n 42000 | tr '\n' ' '
+  printf '\nwait\ntell Bruno that Zelda '
+  yes 'had a boy and a gate and dear old Otto' | head -n 27000 | tr '\n' ' '
+  echo
+  seq 10000 | sed 's/^/tell Felix that Zelda saw a boy with handcart /'
+  for round in 1 2 3 4 5 6 7 8 9 10; do
+    for name in Ida Bruno Felix Greta Zelda Otto; do echo "sorry, $name"; done
+  done
+  echo 'bring it in'
+} > reports
+"$PROGRAM" --seed 1 < reports > out
+expect_text 'GRETA: I used to say so.'
+expect_text 'you never told one'
