@@ -99,8 +99,8 @@ The family goes by keywords and a few simple rules.
   opinion, even in `Bruno ate her best hat`, and a word of that relative's secret makes it the secret.
   It's from their own story if most of its words are, or if it pairs a keyword of their version
   with "it" or a verb such as "watched". A looser paraphrase is a tall tale, or a report. What's from
-  their story is heard as their version: in nobody's name if it has one of that version's keywords, as `Zelda ate
-  an eel` has, and otherwise in theirs, as `Bruno was under the table` is.
+  their story is heard as their version: in nobody's name if it has one of that version's keywords,
+  as `Zelda ate an eel` has, and otherwise in theirs, as `Bruno was under the table` is.
 - **A tale about Grandfather** has to begin like `tell Ida that Grandfather ...`, with any of his
   names, or with `he` to Ida, Greta or Zelda. `Ida, Grandfather was a plumber`, `tell Ida that last
   year he ...` and `tell Ida that Grandfather's dog ...` are heard by their keywords, and so is `he`
