@@ -1,7 +1,11 @@
 # Notes
 
 ## Open questions
-None.
+- In a repeat, words that meant the old listener mean the new one. Should that go for the old
+  listener's own name inside a piece of gossip? After `tell Ida that Bruno says Ida is bossy`, it would
+  have `Otto too` say that Otto is bossy, which the player never said, against rules 6 and 22. So for
+  now gossip keeps its names, and Otto hears about Ida. Any other remark follows the ticket: after
+  `ask Otto about Otto`, `Greta too` asks Greta about herself.
 
 ## What must always hold
 1. A relative's rope only rises while they're talking. An indignant one shoots up, a wistful one
@@ -33,6 +37,8 @@ None.
 20. Passing on a witness's line from my notes, or their half of a clue, as theirs, is never my fib,
     and they never deny it.
 21. A report rests on an answer that its witness has given me in this game.
+22. A repeat only says something that I've already said in this game.
+23. A line that isn't a repeat is heard the same, whatever my last remark was.
 
 ## Other rules
 - The history is the same in every game. The seed sets who runs out of breath first, and the order
@@ -40,6 +46,15 @@ None.
 - There's no way to lose: a rope that gets too far ahead jams, and the piano never falls.
 - A line that names no listener goes to whoever was last spoken to, and at first to Ida. So does one
   that begins like "tell her" or "ask him", whoever else it names.
+- A repeat, whose forms README.md lists, says the player's last remark to a relative. That's the latest
+  line to one of the six, sulking or not, that wasn't misheard and wasn't itself a repeat. It's heard
+  as if typed out to them now, so it takes a turn, and may be a fib, a confrontation or misheard where
+  the remark wasn't. Before any remark, it takes no time and doesn't change who was last spoken to.
+- In a repeat, "you", and a "he" or "she" that fitted the first listener, mean the new one. "Her
+  brother", "your mother" and a "he" for Grandfather mean whom they did to the first listener, or
+  nobody if they meant nobody. "The letter" is the one that it was then.
+- A repeated tale or report is remembered in the words that were typed, even "her brother". If
+  Grandfather quotes a repeat, he quotes the remark, addressed by the new listener's name.
 - A relative sulks when insulted, when left silent for too long before their rope is up, or on
   finding that they've believed a fib. A new compliment mends the first two, and only an apology
   mends the last. A sulker doesn't take in what they're told, but Grandfather still hears it.
