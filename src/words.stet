@@ -55,7 +55,7 @@ fn word_of(typed: Str) -> Word {
   Word { typed, key, is_possessive: bare.ends_with("'s"), ends_clause }
 }
 
-fn is_spelled_with(c: Char) -> Bool { unicode.is_letter(c) or c.is_digit() }
+pub fn is_spelled_with(c: Char) -> Bool { unicode.is_letter(c) or c.is_digit() }
 
 pub fn Word.is_in(self, vocabulary: Vocabulary) -> Bool {
   vocabulary.split(',').any(phrase => matches(self, phrase.trim()))

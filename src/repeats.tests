@@ -1,0 +1,62 @@
+const free_standing: List<Str> = [
+  "same question",
+  "same to you",
+  "again",
+  "and you",
+  "what about you",
+  "how about you",
+]
+
+// A star stands for the name.
+fn named_forms() -> List<Text> {
+  var forms: List<Text> = ["* too", "ask * the same", "tell * the same"]
+  for phrase in free_standing { forms += ["* {phrase}", "{phrase} *"] }
+  forms
+}
+
+test "with no name, a repeat is for whoever was last spoken to" {
+  (phrase, facing) = (each(free_standing), each(Relative.all))
+  expect listener_of(phrase, facing) == facing
+  expect listener_of("  ...{phrase.upper_ascii()}?! ", facing) == facing
+}
+
+test "any of the six can be named, with or without a title, in any case and with any punctuation" {
+  (form, who) = (each(named_forms()), each(Relative.all))
+  for title in ["", "Aunt ", "Uncle ", "Cousin ", "Great Aunt "] {
+    line = form.replace("*", "{title}{who.called}")
+    for gap in [" ", ", ", ",", " - ", "-", "—", ":", "...", ".", "?! ", "\t", "' '"] {
+      for typed in [line, line.lower_ascii(), "\"{line.upper_ascii()}?\""] {
+        expect listener_of(typed.replace(" ", gap), who.neighbor()) == who
+      }
+    }
+  }
+}
+
+test "a longer line is no repeat" {
+  line = each(named_forms()).replace("*", "Greta")
+  extra = each("Otto", "please", "your mother", "again", "7")
+  expect listener_of("{line} {extra}", :ida) is none
+  expect listener_of("{extra} {line}", :ida) is none
+}
+
+test "nor is a shorter one, or one with its name in the wrong place" {
+  typed = each(
+    "",
+    "too",
+    "same",
+    "Greta",
+    "too, Greta",
+    "ask the same",
+    "ask her the same",
+    "Greta, ask the same",
+    "same Greta question",
+    "Greta's too",
+    "Greta’s again",
+    "Aunt, again",
+    "Grandfather too",
+    "and Felix?",
+    "Greta, what about your mother?",
+  )
+
+  expect listener_of(typed, :ida) is none
+}
