@@ -168,6 +168,15 @@ fn follows_is(rest: [Word]) -> Bool {
 
 // A line that's addressed to nobody goes to whoever the player is facing.
 pub fn address(line: [Word], facing: Relative) -> Address {
+  address_among(line, facing, Relative.all)
+}
+
+// The address of a line whose listener is already known.
+pub fn address_to(line: [Word], listener: Relative) -> Address {
+  address_among(line, listener, [listener])
+}
+
+fn address_among(line: [Word], facing: Relative, candidates: [Relative]) -> Address {
   if begins_with_a_pronoun(line) {
     return Address { listener: facing, body: line, name_at: none }
   }
@@ -175,6 +184,8 @@ pub fn address(line: [Word], facing: Relative) -> Address {
   var best: (Int, Int, Relative)? = none
   for at, word in line {
     listener = named(word) else continue
+    if not candidates.has(listener) { continue }
+
     start = start_of_name(line, at)
     match use_of_name(line, start, at) {
       :spoken_to => {

@@ -8,6 +8,7 @@ import ./hearsay
 import ./page { Speech }
 import ./papers { Paper }
 import ./people
+import ./repeats
 import ./reports
 import ./stories
 import ./topics
@@ -25,7 +26,12 @@ pub table Command | phrases: Vocabulary {
   quit            | "quit, q, exit, go home"
 }
 
-pub type Input = command(Command) | remark(Remark) | missing_paper | to_grandfather
+pub type Input =
+  | command(Command)
+  | remark(Remark)
+  | repeat(listener: Relative)
+  | missing_paper
+  | to_grandfather
 
 // What a line's meaning depends on.
 pub data Context {
@@ -47,9 +53,7 @@ pub fn read(typed: Str, context: Context) -> Input {
   }
 
   line = words.split(typed)
-  if people.confronted(line) is some(suspect)
-      and context.casebook.has_clue_against(suspect)
-      and not context.confessed.has(suspect) {
+  if people.confronted(line) is some(suspect) and context.can_catch_out(suspect) {
     return :remark(Remark { listener: suspect, act: :press, quote: words.as_typed(line) })
   }
 
@@ -63,15 +67,42 @@ pub fn read(typed: Str, context: Context) -> Input {
     if words.are(line, command.phrases) { return :command(command) }
   }
 
+  if repeats.listener_of(typed, context.facing) is some(listener) { return :repeat(listener) }
+
   address = people.address(line, context.facing)
   if address.name_at is none and line[0].key == "read" { return :command(:papers) }
   if address.name_at is none and people.calls_to_grandfather(line) { return :to_grandfather }
-  manner = manner_of(typed, address)
-  act = act_of(line, address, manner, context) else return :missing_paper
+  :remark(remark_of(typed, line, address, context) else return :missing_paper)
+}
+
+// A remark as the player first made it, which a repeat says again.
+pub data Said { typed: Text, listener: Relative }
+
+// Reads a remark as if it were typed out now to this listener. Returns none if it's about a paper
+// that the player doesn't have.
+pub fn read_again(said: Said, listener: Relative, context: Context) -> Remark? {
+  line = words.split(said.typed)
+  if people.confronted(line) is some(suspect)
+      and (suspect == said.listener or suspect == listener)
+      and context.can_catch_out(listener) {
+    return Remark { listener, act: :press, quote: words.as_typed(line) }
+  }
+
+  address = people.Address { ..people.address_to(line, said.listener), listener }
+  remark_of(said.typed, line, address, context)
+}
+
+fn Context.can_catch_out(self, suspect: Relative) -> Bool {
+  @casebook.has_clue_against(suspect) and not @confessed.has(suspect)
+}
+
+// Returns none if it's about a paper that the player doesn't have.
+fn remark_of(typed: Str, line: [Word], address: people.Address, context: Context) -> Remark? {
+  act = try act_of(line, address, manner_of(typed, address), context)
   quote = words.as_typed(address.told() else line)
   has_false_words = act is :tell(Rumor { matter: :version(whose), .. })
     and hearsay.has_false_words(line, address.listener, whose)
-  :remark(Remark { listener: address.listener, act, quote, has_false_words })
+  Remark { listener: address.listener, act, quote, has_false_words }
 }
 
 // Returns none if it's about a paper that the player doesn't have.

@@ -7,7 +7,7 @@ import ./neighbors
 import ./notebook
 import ./page { Page }
 import ./relays
-import ./remarks { Command, Context }
+import ./remarks { Command, Context, Said }
 import ./replies
 import ./street
 import ./toast
@@ -16,6 +16,7 @@ pub type Session {
   game: Game,
   page: Page,
   facing: Relative = :ida,
+  last_said: Said? = none,
   tilts: Size = 0,
   spoken_to: List<Relative> = [],  // Who has had a word from somebody since they fell silent.
   pub readonly is_over: Bool = false,
@@ -47,23 +48,39 @@ pub fn Session.respond(edit self, typed: Str) -> List<Text> {
       or @is_won()
   }
 
-  match remarks.read(typed, Context {
+  context = Context {
     facing: @facing,
     confessed: @game.confessed,
     papers: @game.lid.fallen,
     speeches: @page.speeches,
     casebook: @game.casebook,
-  }) {
+  }
+
+  match remarks.read(typed, context) {
     :command(command) => @obey(command)
     :to_grandfather => @page.narrate(street.not_until_the_toast)
-    :missing_paper => @page.narrate("You have nothing like that. A tilt might shake it loose.")
+    :missing_paper => @page.narrate(street.no_such_paper)
     :remark(remark) => {
-      @facing = remark.listener
-      @take_turn(remark)
+      if remark.act is not :mumble(_) { @last_said = Said { typed, listener: remark.listener } }
+      @make(remark)
     }
+    :repeat(listener) => @repeat_to(listener, context)
   }
 
   @page.turn_over()
+}
+
+fn Session.repeat_to(edit self, listener: Relative, context: Context) {
+  said = @last_said else return @page.narrate(street.nothing_to_repeat)
+  match remarks.read_again(said, listener, context) {
+    some(remark) => @make(remark)
+    none => @page.narrate(street.no_such_paper)
+  }
+}
+
+fn Session.make(edit self, remark: Remark) {
+  @facing = remark.listener
+  @take_turn(remark)
 }
 
 fn Session.obey(edit self, command: Command) {

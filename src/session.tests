@@ -1512,3 +1512,110 @@ test "once he has owned up, Otto takes back a report unless his franker answer b
   expect session.rumor_from("tell Ida that Otto says {said}")?.matter == :aside(:otto, said)
   expect session.challenge(:otto, said).contains("used to say") == is_dropped
 }
+
+// Expects the repeats to print just what the lines that they stand for would, and to leave the game
+// the same. Returns the last answer.
+fn Session.expect_as_typed(edit self, pairs: [(Str, Str)]) -> Text {
+  var typed_out = copy self, answer = ""
+  for (repeat, line) in pairs {
+    answer = @say(repeat)
+    expect (line, answer) == (line, typed_out.say(line))
+    expect @game == typed_out.game and @facing == typed_out.facing
+  }
+
+  answer
+}
+
+test "a question goes round the family, just as if it were typed out" {
+  var session = after(["ask Otto about the handcart"])
+  greta = session.expect_as_typed([("Greta, same question", "ask Greta about the handcart")])
+  expect greta.contains(answer_of(:greta, :handcart)) and greta.contains("(A clue: Otto")
+  expect session.expect_as_typed([("what about you, Zelda?", "ask Zelda about the handcart")])
+    .contains(answer_of(:zelda, :handcart))
+  expect session.expect_as_typed([("Aunt Ida too", "ask Ida about the handcart")])
+    .contains(answer_of(:ida, :handcart))
+  expect session.noted().first_items(3).map(entry => entry.0) == [:otto, :greta, :zelda]
+  expect session.game.casebook.answers.size == 3
+}
+
+test "a repeat skips commands, misheard lines, calls to Grandfather and papers that aren't held" {
+  var session = after(["ask Bruno about the lady", "notes", "wait", "Ida, wibble"])
+  for line in each([], ["Grandfather, hello", "show Ida the freight ticket", "", "!!!"][..]) {
+    _ = session.respond(line)
+  }
+
+  felix = session.say("ask Felix the same")
+  expect felix.contains(answer_of(:felix, :green_shoes)) and felix.contains("(A clue: Bruno")
+  expect session.say("confront Ida").contains(history.evasion(:ida).words().list().join(" "))
+  _ = session.say("Bruno too")
+  expect session.game.confessed == [:bruno] and session.game.caught_out == [:bruno]
+}
+
+test "with no name, a repeat goes to whoever was last spoken to, even if they misheard" {
+  var session = after(["ask Otto about the handcart", "Greta, wibble"])
+  _ = session.expect_as_typed([("same question", "ask Greta about the handcart")])
+}
+
+test "a remark to a sulker can be repeated" {
+  var session = after(["Otto, you fool", "ask Otto about the handcart"])
+  expect session.say("Greta too").contains(answer_of(:greta, :handcart))
+}
+
+test "a compliment can be repeated, but only stirs each relative once" {
+  var session = after(["Ida, you are magnificent", "Otto too"])
+  expect session.game.state(:otto) is :talking(:proud, _)
+  expect session.say("again").contains("duplicate")
+}
+
+test "an insult and an apology can be repeated" {
+  var session = after(["Ida, you fool", "same to you, Otto"])
+  expect [Relative.ida, :otto].all(who => session.game.state(who) == :sulking(:insulted))
+  expect session.say("sorry, Ida").contains("Ida unties the rope.")
+  expect session.say("Otto too").contains("Otto unties the rope.")
+}
+
+test "asked again, Ida goes on with her story" {
+  var session = after(["Ida, how did he get the piano?"])
+  expect session.say("again").contains("Three years of Thursdays")
+}
+
+test "an opinion is still of the same relative, even after a turn at asking them" {
+  var session = after(["ask Greta about Otto"])
+  if each(false, true) {
+    _ = session.expect_as_typed([("Otto too", "ask Otto about Otto")])
+  }
+
+  expect session.say("and you, Ida?").contains("The best man I know")
+}
+
+expect after(["Ida, did he rescue it?", "how about you, Greta?"]).game.confessed == [:greta]
+
+test "before any remark, a repeat takes no time and turns to nobody" {
+  var session = Session.new(3)
+  expect session.say("Greta, same question") == "You haven't said anything worth repeating yet."
+  expect session.game == Game.new(3) and session.say("look") == after([]).say("look")
+  expect session.say("go on").starts_with("IDA:")
+
+  var misheard = after(["Otto, wibble", "wait"])
+  expect misheard.say("again") == street.nothing_to_repeat
+}
+
+test "a longer line is no repeat, and nor is a bare name" {
+  var session = after(["ask Otto about the handcart"])
+  expect session.say("Greta, what about your mother?").contains("Mother's a dragon")
+  expect session.say("and Felix?")
+    == after(["ask Otto about the handcart", "Greta, what about your mother?"]).say("Felix, go on")
+  expect session.noted().map(entry => entry.0) == [:otto]
+}
+
+test "a repeated confrontation goes by the clue against its new listener" {
+  rest = each("with what Felix said", "about the straw?", "with the freight ticket, Zelda")
+  clues = ["ask Bruno about the lady", "ask Felix about the lady"][..]
+  var session = after(clues + ["confront Ida with what Felix said"])
+  _ = session.expect_as_typed([("Bruno too", "confront Bruno with what Felix said")])
+  expect session.game.caught_out == [:bruno]
+
+  var pressed = after(clues + ["confront Bruno {rest}"])
+  expect pressed.game.caught_out == [:bruno]
+  _ = pressed.expect_as_typed([("Zelda too", "confront Zelda {rest}")])
+}

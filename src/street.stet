@@ -47,6 +47,10 @@ pub const not_until_the_toast = """
   A curtain stirs on the fourth floor. Grandfather is saving himself for the toast.
   """
 
+pub const no_such_paper = "You have nothing like that. A tilt might shake it loose."
+
+pub const nothing_to_repeat = "You haven't said anything worth repeating yet."
+
 pub const not_up_yet = "It has to get to the fourth floor first."
 
 pub const at_the_window = """
