@@ -37,12 +37,32 @@ table kin(listener: Relative, relation: Str) -> Relative? {
 
 // The relative whom a word means to this listener, as "brother" means Bruno to Ida.
 pub fn meant_by(word: Word, listener: Relative) -> Relative? {
-  named(word) else kin(listener, word.key)
+  named(word) else kin(word.first_said_to else listener, word.key)
 }
 
-// Whether a word such as "he" or "her" fits this relative.
-pub fn fits(pronoun: Word, who: Relative) -> Bool {
+// Whether a word such as "he" or "her" may mean its listener.
+pub fn fits(pronoun: Word, listener: Relative) -> Bool {
+  who = pronoun.first_said_to else listener
   pronoun.is_in(if who is :ida | :greta | :zelda { "she, shes, her" } else { "he, hes, hed, him" })
+}
+
+// Splits what was said to `first`, so that it speaks of the same people to another listener.
+pub fn as_said_to(typed: Str, first: Relative, listener: Relative) -> List<Word> {
+  var line = words.split(typed)
+  if listener == first { return line }
+
+  for at in 0..line.size {
+    line[at].first_said_to = first
+
+    // Ida's "your brother" is only a name for Bruno, with no "you" in it for him to take to heart.
+    if line[at].key == "your"
+        and line.get(at + 1) is some(next)
+        and kin(first, next.key) == listener {
+      line[at].key = "her"
+    }
+  }
+
+  line
 }
 
 // Whether the last "he" or "she" among the words is somebody other than the listener. It only may
@@ -62,7 +82,7 @@ pub fn first_mention(said: [Word], listener: Relative) -> Int? {
 
 pub fn is_grandfather(word: Word, listener: Relative) -> Bool {
   word.is_in("grandfather, grandpa, grandad, granddad, gramps, ludo, father, papa, dad")
-    or (listener is :zelda and word.key == "brother")
+    or ((word.first_said_to else listener) is :zelda and word.key == "brother")
 }
 
 pub fn calls_to_grandfather(line: [Word]) -> Bool {
@@ -164,6 +184,14 @@ fn follows_is(rest: [Word]) -> Bool {
     or rest[0].is_in(vocabulary.after_is)
     or rest[0].key.ends_with("ing")
     or rest[0].key.ends_with("ed")
+}
+
+// Has the name of a line's first listener mean the new one, as "you" does.
+pub fn rename_listener(edit line: List<Word>, first: Relative, listener: Relative) {
+  if listener == first { return }
+  for edit word in line {
+    if named(word) == first { word.key = listener.name }
+  }
 }
 
 // A line that's addressed to nobody goes to whoever the player is facing.

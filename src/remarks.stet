@@ -72,24 +72,30 @@ pub fn read(typed: Str, context: Context) -> Input {
   address = people.address(line, context.facing)
   if address.name_at is none and line[0].key == "read" { return :command(:papers) }
   if address.name_at is none and people.calls_to_grandfather(line) { return :to_grandfather }
-  :remark(remark_of(typed, line, address, context) else return :missing_paper)
+  :remark(remark_of(typed, address.listener, line, address, context) else return :missing_paper)
 }
 
 // A remark as the player first made it, which a repeat says again.
-pub data Said { typed: Text, listener: Relative }
+pub data Said { typed: Text, listener: Relative, is_gossip: Bool }
 
 // Reads a remark as if it were typed out now to this listener. Returns none if it's about a paper
 // that the player doesn't have.
 pub fn read_again(said: Said, listener: Relative, context: Context) -> Remark? {
-  line = words.split(said.typed)
+  line = people.as_said_to(said.typed, said.listener, listener)
   if people.confronted(line) is some(suspect)
       and (suspect == said.listener or suspect == listener)
       and context.can_catch_out(listener) {
     return Remark { listener, act: :press, quote: words.as_typed(line) }
   }
 
-  address = people.Address { ..people.address_to(line, said.listener), listener }
-  remark_of(said.typed, line, address, context)
+  var address = people.Address { ..people.address_to(line, said.listener), listener }
+
+  // With another name in it, gossip would be something that the player never said.
+  if not said.is_gossip {
+    people.rename_listener(edit address.body, said.listener, listener)
+  }
+
+  remark_of(said.typed, said.listener, line, address, context)
 }
 
 fn Context.can_catch_out(self, suspect: Relative) -> Bool {
@@ -97,8 +103,14 @@ fn Context.can_catch_out(self, suspect: Relative) -> Bool {
 }
 
 // Returns none if it's about a paper that the player doesn't have.
-fn remark_of(typed: Str, line: [Word], address: people.Address, context: Context) -> Remark? {
-  act = try act_of(line, address, manner_of(typed, address), context)
+fn remark_of(
+  typed: Str,
+  first_listener: Relative,
+  line: [Word],
+  address: people.Address,
+  context: Context,
+) -> Remark? {
+  act = try act_of(line, address, manner_of(typed, first_listener, address), context)
   quote = words.as_typed(address.told() else line)
   has_false_words = act is :tell(Rumor { matter: :version(whose), .. })
     and hearsay.has_false_words(line, address.listener, whose)
@@ -346,14 +358,18 @@ fn plain_act(body: [Word], listener: Relative) -> Act {
 // question begins with a word such as "what" or "how".
 type Manner = statement | exclamation | question | open_question
 
-fn manner_of(typed: Str, address: people.Address) -> Manner {
+fn manner_of(typed: Str, first_listener: Relative, address: people.Address) -> Manner {
   if is_open_question(typed, address.body) { return :open_question }
   if requests_a_topic(address) or asks_if_they_knew_a_topic(address) { return :question }
   if brings_news(address.body, address.listener) { return :statement }
 
   // A question mark covers the line, unless news or an opinion follows, as in "Really? Nonsense!"
   if typed.cut_last('?') is (_, some(rest))
-      and hearsay.rumor_in(words.split(rest), address.listener, []) is none {
+      and hearsay.rumor_in(
+        people.as_said_to(rest, first_listener, address.listener),
+        address.listener,
+        [],
+      ) is none {
     return :question
   }
 

@@ -61,7 +61,10 @@ pub fn Session.respond(edit self, typed: Str) -> List<Text> {
     :to_grandfather => @page.narrate(street.not_until_the_toast)
     :missing_paper => @page.narrate(street.no_such_paper)
     :remark(remark) => {
-      if remark.act is not :mumble(_) { @last_said = Said { typed, listener: remark.listener } }
+      if remark.act is not :mumble(_) {
+        @last_said = Said { typed, listener: remark.listener, is_gossip: remark.act is :tell(_) }
+      }
+
       @make(remark)
     }
     :repeat(listener) => @repeat_to(listener, context)

@@ -1619,3 +1619,84 @@ test "a repeated confrontation goes by the clue against its new listener" {
   expect pressed.game.caught_out == [:bruno]
   _ = pressed.expect_as_typed([("Zelda too", "confront Zelda {rest}")])
 }
+
+test "Ida's brother is still Bruno when Otto is told the same" {
+  var session = after(["tell Ida that her brother says it was won at cards", "tell Otto the same"])
+  expect session.game.piano.height(:otto) == Mood.steady.pull + Mood.indignant.pull
+  expect session.say("Otto, what have you heard?")
+    .contains("You told me that Bruno says it was won at cards.")
+}
+
+// Each remark, and how it would be typed out to anybody else. A star stands for their name.
+const rewordings: List<(Str, Str)> = [
+  (
+    "tell Ida that her brother says it was won at cards",
+    "tell * that Bruno says it was won at cards",
+  ),
+  ("ask Bruno about his sister", "ask * about Ida"),
+  ("Greta, what about your mother?", "*, what about Zelda?"),
+  ("Otto, what about your mother?", "*, what about Grandmother?"),
+  ("Zelda, your brother says you're a marvel", "*, Grandfather says you're a marvel"),
+  ("ask Zelda about her brother", "ask * about Grandfather"),
+  ("Otto, your brother is a fool", "*, your plumber is a fool"),
+  ("Ida, really? Your husband says it was a bishop", "*, really? Otto says it was a bishop"),
+  ("Ida, is your husband clever?", "*, is Otto clever?"),
+  ("Otto, is your wife a fool?", "*, is Ida a fool?"),
+  ("Greta, was it your mother's?", "*, was it Grandmother's?"),
+  ("tell Greta that she is awful", "*, you are awful"),
+  ("tell Bruno that he is wonderful", "*, you are wonderful"),
+  ("Ida, he is a fool", "*, go on"),
+  ("tell Ida that Bruno hates her", "*, Bruno hates you"),
+  ("Bruno says Otto is a fool", "*, Bruno says you are a fool"),
+  ("tell Ida that Bruno says Ida is a fool", "*, Bruno says Ida is a fool"),
+  ("Ida, that never happened", "*, that never happened"),
+  ("Ida, yourself", "*, yourself"),
+  ("ask Otto about Otto", "ask * about *"),
+]
+
+test "words for the listener mean the new one, and anyone else stays the same person" {
+  (line, typed_out) = each(rewordings)
+  start = after([line])
+  for who in Relative.all.filter(who => who != start.facing) {
+    var repeated = copy start, typed = copy start
+    expect (who, repeated.say("{who.called} too"))
+      == (who, typed.say(typed_out.replace("*", who.called)))
+    expect repeated.game.grapevine == typed.game.grapevine
+    expect repeated.game.fibs.map(fib => fib.kind) == typed.game.fibs.map(fib => fib.kind)
+  }
+}
+
+test "a repeated tale is about the same person, in the words that were typed, and offends nobody" {
+  (line, tale) = each(
+    ("tell Ida that he was a plumber", "he was a plumber"),
+    ("tell Ida that he is a fool", "he is a fool"),
+    ("tell Zelda that her brother was a plumber", "her brother was a plumber"),
+    ("tell Ida that her brother keeps bees", "her brother keeps bees"),
+    ("pirates kidnapped Greta", "pirates kidnapped Greta"),
+  )
+
+  var session = after([line, "Otto too"])
+  expect session.game.piano.height(:otto) == Mood.steady.pull + Mood.indignant.pull
+  expect session.say("what have you heard?").contains("You told me that \"{tale}\".")
+}
+
+test "no line of the notes is a fib when it's repeated, even to its witness" {
+  set_time_limit(120s)
+  topic = each(Topic.all)
+  witnesses = Relative.all.filter(who => topics.is_witness(who, topic))
+  has_confessed = each(false, true)
+  var session = Session.new(3)
+  for who in witnesses {
+    if has_confessed { _ = session.respond(cornering(who)) }
+    _ = session.respond(Move.ask_topic(who, topic).typed())
+  }
+
+  for (who, noted) in session.noted() {
+    for first in Relative.all {
+      var round = copy session
+      _ = round.respond("tell {first.called} that {who.called} says {noted}")
+      for next in Relative.all { _ = round.respond("{next.called} too") }
+      expect round.game.fibs == []
+    }
+  }
+}

@@ -1,12 +1,14 @@
 // Splits a typed line into words, and looks for phrases among them.
 import unicode
+import ./family { Relative }
 
 pub data Word {
   typed: Text,  // With any marks that stand between it and the next word, as in "salt &".
   key: Text,    // Its letters and digits, in lower case and without a final 's.
   is_possessive: Bool,
   ends_clause: Bool,
-  is_joined: Bool = false,  // The next word follows with no space, as in "1,000".
+  is_joined: Bool = false,          // The next word follows with no space, as in "1,000".
+  first_said_to: Relative? = none,  // In a repeat, who heard it first, which settles whom it means.
 }
 
 // Phrases with commas between them, as in "won it, gambl*". A star stands for any ending.
