@@ -76,7 +76,12 @@ pub fn read(typed: Str, context: Context) -> Input {
 }
 
 // A remark as the player first made it, which a repeat says again.
-pub data Said { typed: Text, listener: Relative, is_gossip: Bool }
+pub data Said {
+  typed: Text,
+  listener: Relative,
+  is_gossip: Bool,
+  papers_held: Size,  // How many had fallen by then.
+}
 
 // Reads a remark as if it were typed out now to this listener. Returns none if it's about a paper
 // that the player doesn't have.
@@ -95,7 +100,13 @@ pub fn read_again(said: Said, listener: Relative, context: Context) -> Remark? {
     people.rename_listener(edit address.body, said.listener, listener)
   }
 
-  remark_of(said.typed, said.listener, line, address, context)
+  // "The letter" is still the same one, though another may have fallen since.
+  papers = match paper_in(address.body, context.papers.first_items(said.papers_held)) {
+    some(meant) => context.papers.filter(paper => paper == meant)
+    none => context.papers
+  }
+
+  remark_of(said.typed, said.listener, line, address, Context { ..context, papers })
 }
 
 fn Context.can_catch_out(self, suspect: Relative) -> Bool {

@@ -62,7 +62,12 @@ pub fn Session.respond(edit self, typed: Str) -> List<Text> {
     :missing_paper => @page.narrate(street.no_such_paper)
     :remark(remark) => {
       if remark.act is not :mumble(_) {
-        @last_said = Said { typed, listener: remark.listener, is_gossip: remark.act is :tell(_) }
+        @last_said = Said {
+          typed,
+          listener: remark.listener,
+          is_gossip: remark.act is :tell(_),
+          papers_held: context.papers.size,
+        }
       }
 
       @make(remark)

@@ -1700,3 +1700,26 @@ test "no line of the notes is a fib when it's repeated, even to its witness" {
     }
   }
 }
+
+test "the letter that Ida was shown makes Greta own up" {
+  var session = after(["tell Ida that Bruno says it was won at cards"])
+  expect session.game.lid.fallen == [:magistrate]
+  _ = session.say("show Ida the letter")
+  _ = session.say("Greta too")
+  expect session.game.confessed == [:greta]
+}
+
+test "a paper stays the same paper, whatever has fallen since" {
+  line = each("show Ida the letter", "Ida, look at this", "Ida, the freight or the magistrate?")
+  var session = after(["tell Ida that Bruno says it was won at cards", line])
+
+  // Hauling by remarks would replace the last one.
+  for _ in 0..200 {
+    _ = session.game.play(Remark { listener: session.game.piano.lowest(), act: :apologize })
+  }
+
+  expect session.game.lid.fallen.has(:freight) and session.game.lid.fallen.has(:landlord)
+  _ = session.game.play(Remark { listener: :greta, act: :apologize })
+  _ = session.expect_as_typed([("Greta too", "show Greta the magistrate's letter")])
+  expect session.game.confessed == [:greta]
+}
