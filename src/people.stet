@@ -143,6 +143,13 @@ pub fn Address.is_mid_sentence(self) -> Bool {
   at > 0 and not @body[at - 1].ends_clause and @message().size == @body.size
 }
 
+// The line with this listener's name, in place of the name and title that it was addressed by.
+pub fn Address.written_into(self, line: [Word]) -> List<Word> {
+  start = @name_at else return line
+  name = line[start + line.size - @body.size - 1]
+  @body[..start] + [name.respelled(@listener.called)] + @body[start..]
+}
+
 // As "tell her" and "ask him" do. In "tell her brother", it's the brother who's told.
 fn begins_with_a_pronoun(line: [Word]) -> Bool {
   opening = words.skip(line, vocabulary.openers)

@@ -106,7 +106,13 @@ pub fn read_again(said: Said, listener: Relative, context: Context) -> Remark? {
     none => context.papers
   }
 
-  remark_of(said.typed, said.listener, line, address, Context { ..context, papers })
+  remark = try remark_of(said.typed, said.listener, line, address, Context { ..context, papers })
+
+  // It's quoted with the new listener's name, unless the old one is part of a tale.
+  is_in_a_tale =
+    address.is_mid_sentence() and remark.act is :tell(rumor) and rumor.matter.is_verbatim()
+  if listener == said.listener or is_in_a_tale or address.told() is not none { return remark }
+  Remark { ..remark, quote: words.as_typed(address.written_into(line)) }
 }
 
 fn Context.can_catch_out(self, suspect: Relative) -> Bool {

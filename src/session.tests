@@ -1723,3 +1723,33 @@ test "a paper stays the same paper, whatever has fallen since" {
   _ = session.expect_as_typed([("Greta too", "show Greta the magistrate's letter")])
   expect session.game.confessed == [:greta]
 }
+
+test "if only the repeat is a fib, Grandfather quotes the remark as it was said to its new listener" {
+  (line, quote) = each(
+    ("tell Ida that Otto adores her", "Otto adores her"),
+    ("tell her that Otto adores her", "Otto adores her"),
+    ("dear Aunt Ida -- your husband adores you!", "Felix -- your husband adores you!"),
+    ("Otto adores you, (ida)", "Otto adores you, (Felix)"),
+    ("Otto says Ida is wonderful", "Otto says Felix is wonderful"),
+  )
+
+  var session = after(["ask Otto about Ida", "Ida, go on", line])
+  expect session.game.fibs == []
+  _ = session.say("Felix too")
+  expect session.toast().contains("You said to Felix, and I quote, \"{quote}\" Never said")
+}
+
+test "a fib that's repeated is still quoted as it was first told" {
+  var session = after(["Aunt Ida, you are magnificent", "Otto too", "Ida too"])
+  expect session.game.fibs.map(fib => fib.quote) == [
+    "Aunt Ida, you are magnificent",
+    "Otto, you are magnificent",
+    "Aunt Ida, you are magnificent",
+  ]
+  expect session.toast().contains("You said to Ida, and I quote, \"Aunt Ida, you are magnificent\"")
+}
+
+test "a name that's part of a tale is quoted as it was typed" {
+  session = after(["pirates kidnapped Greta", "Otto too"])
+  expect session.game.fibs.map(fib => fib.quote) == List.filled(2, "pirates kidnapped Greta")
+}

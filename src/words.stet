@@ -57,6 +57,13 @@ fn word_of(typed: Str) -> Word {
   Word { typed, key, is_possessive: bare.ends_with("'s"), ends_clause }
 }
 
+// Another word, with this one's marks and any 's.
+pub fn Word.respelled(self, spelling: Str) -> Word {
+  bare = unicode.trim_where(@typed, c => not is_spelled_with(c))
+  typed = @typed.replace_first(bare, if @is_possessive { "{spelling}'s" } else { spelling })
+  Word { ..self, typed, key: unicode.lower(spelling) }
+}
+
 pub fn is_spelled_with(c: Char) -> Bool { unicode.is_letter(c) or c.is_digit() }
 
 pub fn Word.is_in(self, vocabulary: Vocabulary) -> Bool {
