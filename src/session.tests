@@ -70,6 +70,7 @@ type Move =
   | apologize(Relative)
   | ask_for_news(Relative)
   | ask_about_grandfather(Relative)
+  | repeat(Relative?)
   | command(Command)
   | wait
   | quote_anything(Relative, source: Relative, Text)
@@ -94,6 +95,8 @@ fn Move.typed(self) -> Text {
     :apologize(who) => "sorry, {who.called}"
     :ask_for_news(who) => "{who.called}, what have you heard?"
     :ask_about_grandfather(who) => "ask {who.called} about Grandfather"
+    :repeat(some(who)) => "{who.called}, same question"
+    :repeat(none) => "again"
     :command(command) => command.name
     :wait => "wait"
     :quote_anything(who, source, text) => "tell {who.called} that {source.called} says {text}"
@@ -1752,4 +1755,83 @@ test "a fib that's repeated is still quoted as it was first told" {
 test "a name that's part of a tale is quoted as it was typed" {
   session = after(["pirates kidnapped Greta", "Otto too"])
   expect session.game.fibs.map(fib => fib.quote) == List.filled(2, "pirates kidnapped Greta")
+}
+
+// The same move, made to somebody else. It's none for one that isn't a remark in set words.
+fn Move.to(self, who: Relative) -> Move? {
+  match self {
+    :ask(_) => :ask(who)
+    :flatter(_) => :flatter(who)
+    :insult(_) => :insult(who)
+    :hush(_) => :hush(who)
+    :reminisce(_) => :reminisce(who)
+    :ask_opinion(first, of) => :ask_opinion(who, if of == first { who } else { of })
+    :quote_version(_, source, whose) => :quote_version(who, source, whose)
+    :quote_secret(_, source, whose) => :quote_secret(who, source, whose)
+    :quote_abuse(first, source) => if source == first {
+      :insult(who)
+    } else {
+      :quote_abuse(who, source)
+    }
+    :ask_topic(_, topic) => :ask_topic(who, topic)
+    :press(_) => :press(who)
+    :contradict(_) => :contradict(who)
+    :order(_) => :order(who)
+    :apologize(_) => :apologize(who)
+    :ask_for_news(_) => :ask_for_news(who)
+    :ask_about_grandfather(_) => :ask_about_grandfather(who)
+    :show(_) | :repeat(_) | :command(_) | :wait | :quote_anything(_, _, _) | :anything(_) => none
+  }
+}
+
+test "a game with repeats goes just as it does with them typed out" (
+  seed: u64,
+  rounds: List<(Move, Bool, List<Relative?>)>,
+) {
+  set_time_limit(120s)
+  var session = Session.new(seed)
+  for (move, is_waited_on, listeners) in rounds {
+    if move.to(:ida) is none { continue }
+    session.play_all([move])
+    if is_waited_on {
+      session.play_all([Move.wait, :anything("Felix, wibble"), :command(:notes)])
+    }
+
+    for named in listeners.first_items(6) {
+      if session.is_over { return }
+      typed_out = move.to(named else session.facing) else panic("it's a remark")
+      _ = session.expect_as_typed([(Move.repeat(named).typed(), typed_out.typed())])
+    }
+  }
+}
+
+// Words that may mean different people to different listeners, and some to join them with.
+const slippery_words: List<Str> = """
+  tell ask confront that about says saw Ida Bruno, Greta Aunt Zelda Otto's her his your brother
+  mother's husband he she you Grandfather is awful clever pirates bees cards handcart letter ? not
+  """.words()
+  .list()
+
+type Slippery = Int where 0 <= it < slippery_words.size
+
+test "a repeat of any line is remembered in words that were typed, and \"again\" is that line" (
+  picks: List<Slippery>,
+  first: Relative,
+  next: Relative,
+) {
+  set_time_limit(120s)
+  line = each("", "tell {first.called} that ", "{first.called}, ")
+    + picks.first_items(9).map(at => slippery_words[at]).join(" ")
+  var session = after([line])
+  if session.last_said is none { return }
+
+  var twice = copy session
+  if not line.contains("letter") { _ = twice.expect_as_typed([("again", line)]) }
+  _ = session.respond("{next.called} too")
+  expect session.facing == next or line.contains("letter")
+  for told in session.game.grapevine.tellings {
+    if told.rumor.matter is :yarn(kept) | :aside(_, kept) {
+      expect kept.words().all(word => line.words().has(word))
+    }
+  }
 }
