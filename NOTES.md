@@ -5,7 +5,8 @@
   listener's own name inside a piece of gossip? After `tell Ida that Bruno says Ida is bossy`, it would
   have `Otto too` say that Otto is bossy, which the player never said, against rules 6 and 22. So for
   now gossip keeps its names, and Otto hears about Ida. Any other remark follows the ticket: after
-  `ask Otto about Otto`, `Greta too` asks Greta about herself.
+  `ask Otto about Otto`, `Greta too` asks Greta about herself. So does the name that picked the
+  listener: after `Bruno says Otto is a fool`, which goes to Otto, `Ida too` says it of Ida.
 
 ## What must always hold
 1. A relative's rope only rises while they're talking. An indignant one shoots up, a wistful one
@@ -53,8 +54,9 @@
 - In a repeat, "you", and a "he" or "she" that fitted the first listener, mean the new one. "Her
   brother", "your mother" and a "he" for Grandfather mean whom they did to the first listener, or
   nobody if they meant nobody. "The letter" is the one that it was then.
-- A repeated tale or report is remembered in the words that were typed, even "her brother". If
-  Grandfather quotes a repeat, he quotes the remark, addressed by the new listener's name.
+- A repeated tale or report is remembered in the words that were typed, even "her brother", or the
+  first listener's name in "pirates kidnapped Greta". If Grandfather quotes a repeat, he quotes the
+  remark, addressed by the new listener's name.
 - A relative sulks when insulted, when left silent for too long before their rope is up, or on
   finding that they've believed a fib. A new compliment mends the first two, and only an apology
   mends the last. A sulker doesn't take in what they're told, but Grandfather still hears it.

@@ -12,6 +12,7 @@ really happened. A game takes about forty remarks.
 |-|-|
 | `Ida, how did he get the piano?` | she keeps talking, and so keeps hauling |
 | `Zelda, what about the eel?` or `ask Felix about the green shoes` | a witness tells you what they saw, and it goes in your `notes` |
+| `Greta, same question` | you say your last remark again, to her |
 | `confront Bruno` | once two answers have given you his clue, he owns up |
 | `tell Aunt Ida that her brother says it was won at cards` | her corner shoots up, and she takes it up with Bruno |
 | `ask Greta about Otto` | you get an opinion that you can pass on |
@@ -38,6 +39,21 @@ owned up. `notes` has each witness's latest answer, and says if somebody else ha
 Each relative has one topic on which their answer doesn't fit another witness's. Hear both before
 they own up, and you get a clue. Then `confront` them, or ask what really happened, and they're
 caught out. Grandfather keeps count.
+
+## Saying it again
+These whole lines are *repeats*, in any case and with any punctuation:
+- `same question`, `same to you`, `again`, `and you`, `what about you` and `how about you`, alone, or
+  with a relative's name before or after
+- `Greta too`, `ask Greta the same` and `tell Greta the same`
+
+Any of the six can be named, with or without a title such as "Aunt". With no name, a repeat goes to
+whoever you last spoke to. A longer line, such as `Greta, what about your mother?`, isn't one.
+
+A repeat takes a turn, and says your last remark as if you'd typed it out to them now. "You" means
+the new listener, while "her brother" is still Bruno and "the letter" is still the same letter.
+Misheard lines, commands, calls to Grandfather, papers that you don't hold and repeats themselves are
+skipped, so you can take one question round the whole family. Mind that what was true of one relative
+may be a fib about the next.
 
 ## Where understanding stops
 The family goes by keywords and a few simple rules.

@@ -1835,3 +1835,5 @@ test "a repeat of any line is remembered in words that were typed, and \"again\"
     }
   }
 }
+
+expect after([]).say("help").contains("Greta, same question")

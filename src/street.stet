@@ -29,6 +29,7 @@ pub const help: List<Str> = [
   "",
   "  Ida, how did he get the piano?          a question keeps them going",
   "  Zelda, what about the eel?              follow things up, and compare",
+  "  Greta, same question                    says your last remark to her, too",
   "  confront Bruno                          with a clue, this catches him out",
   "  tell Ida that Bruno says it was cards   gossip, true or not, stirs them up",
   "  ask Greta about Otto                    opinions are worth passing on",
