@@ -96,3 +96,21 @@ expect_text 'The eel: Zelda: it was in the bass, and it fed five. Your clues:'
 "$PROGRAM" --seed 1 < reports > out
 expect_text 'GRETA: I used to say so.'
 expect_text 'you never told one'
+
+# A question and a tale of a megabyte, each repeated, a megabyte of titles in a repeat, and ten
+# thousand repeats.
+{
+  printf 'Otto, what about '
+  yes 'wibble wobble' | head -n 75000 | tr '\n' ' '
+  printf 'the handcart?\n'
+  yes 'dear old' | head -n 110000 | tr '\n' ' '
+  printf 'Greta, same question\ntell Ida that her brother says '
+  yes 'your husband keeps bees,' | head -n 40000 | tr '\n' ' '
+  printf '\ntell Felix the same\nask Felix about the eel\n'
+  yes 'and you, Zelda?' | head -n 10000
+  echo notes
+} > repeats
+"$PROGRAM" --seed 1 < repeats > out
+expect_text '(A clue: Otto'
+expect_text "It doesn't go with the violets"
+expect_text 'The eel: Zelda: it was in the bass, and it fed five.'
