@@ -242,6 +242,11 @@ These hold for every state of the game, once a line has been read as a remark. M
   One that's taken to begin with what, how, when, where, which or who is never read as an insult,
   flattery or a quotation, whatever its words. At most it doubts the listener's story, which is no
   fib. Spotting the question, how it begins, and the "you", is only tested.
+- **Repeats.** The line that a repeat reads again is one that you typed in this game: the latest that
+  was read as a remark and wasn't misheard. It goes to the relative that the repeat was taken to be
+  for, and takes one turn, unless it's read as being about a paper that you don't hold. If there's no
+  such line, no turn passes and you're still speaking to the same person. Spotting a repeat, and what
+  the line means to its new listener, is only tested.
 - Each turn's reply, gossip and fallen paper are handed to the code that words them.
 
 ## What's only tested
@@ -260,6 +265,8 @@ These hold for every state of the game, once a line has been read as a remark. M
   ask for. That `notes` prints just the latest answers that you heard, in order, and that the toast
   gives the number caught out. The lines that catch each relative out are tried after generated
   games, and `confront` with generated words after the name.
+- That a repeat is heard as if typed out, about the same people and the same paper, and that a
+  repeated tale keeps your words. Generated games are played both with repeats and with them typed out.
 - That nobody who has owned up defends their old version in any other line, or stands by it when
   challenged. Their lines are searched for a list of phrases (src/recanting.tests).
 - That following `hint` wins too, after generated games and from generated states.

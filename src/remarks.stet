@@ -86,6 +86,9 @@ pub data Said {
 // Reads a remark as if it were typed out now to this listener. Returns none if it's about a paper
 // that the player doesn't have.
 pub fn read_again(said: Said, listener: Relative, context: Context) -> Remark? {
+  claim if result is some(remark) { remark.listener == listener }
+  claim if result is some(remark) and remark.act is :show(paper) { context.papers.has(paper) }
+
   line = people.as_said_to(said.typed, said.listener, listener)
   if people.confronted(line) is some(suspect)
       and (suspect == said.listener or suspect == listener)

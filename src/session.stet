@@ -48,6 +48,39 @@ pub fn Session.respond(edit self, typed: Str) -> List<Text> {
       or @is_won()
   }
 
+  // The last remark only ever becomes the line that was just typed, and does just when that's a
+  // remark that isn't misheard.
+  claim every remarks.read(_, _) returned input {
+    if input is :remark(remark) and remark.act is not :mumble(_) {
+      @last_said is some(said) and said.typed == typed and said.listener == remark.listener
+    } else {
+      @last_said == old @last_said
+    }
+  }
+
+  // A repeat says that remark and no other, to the relative that it's for.
+  claim before remarks.read_again(said, listener, _) {
+    old @last_said == said and remarks.read returned :repeat(listener)
+  }
+
+  claim before Game.play(_, played) {
+    if played is some(remark) {
+      remarks.read returned :remark(remark) or remarks.read_again returned some(remark)
+    }
+  }
+
+  // It takes a turn, unless it's about a paper that the player doesn't have.
+  claim if old @last_said is not none {
+    after remarks.read(_, _) returned :repeat(_) {
+      Game.play.calls.size == 1 or remarks.read_again returned none
+    }
+  }
+
+  // With nothing to repeat, no time passes and the player turns to nobody.
+  claim if remarks.read returned :repeat(_) and old @last_said is none {
+    Game.play never called and @facing == old @facing
+  }
+
   context = Context {
     facing: @facing,
     confessed: @game.confessed,
