@@ -185,8 +185,15 @@ pass: `he saved up for it`, `he had won it`, `he and the soprano were lovers`. A
 fibs: `the soprano was present`, `it was won by the lady`, `he had a crowbar but never stole it`.
 
 ## What's proved
-These hold for every state of the game, once a line has been read as a remark. Most are claims on
-`Game.play` in src/game.stet. Each stops short of the printed words, which are only tested.
+The proofs cover what a turn does with a remark, in every state of the game. Most are claims on
+`Game.play` in src/game.stet. Three things around them are only tested, for every rule below:
+- That your line is understood. The rules go by what it was taken to mean, so a line that's misread
+  can be remembered wrongly, or count as a fib when it was true. REVIEWS.md has examples.
+- That your line is read against the confessions and answers that you really have, and is then
+  played as the turn's remark.
+- The words that are printed.
+
+These are proved:
 - **Hauling.** A rope never slips, and only rises while its relative is talking. It then rises at
   the pace of their mood, unless it jams or arrives: indignant is faster than proud, proud than
   steady, and steady than wistful. No rope gets more than 14 notches above another, and the lowest
@@ -200,10 +207,10 @@ These hold for every state of the game, once a line has been read as a remark. M
   hold all six pieces of evidence. Leaning a grade further is a tilt, and so is the highest corner
   being overtaken while it's out of level. You keep every paper, and can only show one that you
   hold.
-- **Confessions.** Someone owns up just when you show them their paper, guess their chapter, tell
-  them the chapter before it, or press them while you hold their clue, and they aren't sulking. Nobody
-  owns up twice, and no confession is lost. After one, they're never evasive, and hearing their old
-  version, or its denial, gets no retort from them.
+- **Confessions.** Someone owns up when you show them their paper, guess their chapter, tell them
+  the chapter before it, or press them while you hold their clue. Nothing else works, and nothing
+  works on a sulker. Nobody owns up twice, and no confession is lost. After one, they're never evasive,
+  and hearing their old version, or its denial, gets no retort from them.
 - **Answers.** Asked about a topic, anyone who isn't sulking replies on that topic and talks steadily.
   Asking starts no gossip and is no fib, and any gossip that they add is something they were told. An
   answer is recorded just when a witness gives it, with whether they had owned up, and none is lost.
@@ -213,9 +220,9 @@ These hold for every state of the game, once a line has been read as a remark. M
 - **Anyone who hasn't owned up can still be caught out,** by asking them and another witness about
   their topic and then pressing them, with an apology before each (src/way_up.stet). Somebody counts
   as caught out just when they own up by being pressed.
-- **News of a confession.** If that relative has owned up, a line that's taken for such news is read
-  as their chapter in their name, which is no fib. If they haven't, it's read as a tall tale after
-  `tell`. Spotting the news is only tested, and so is that it gives nothing away without `tell`.
+- **News of a confession.** If that relative has owned up, a line that's taken for such news passes on
+  their chapter, and is no fib. If they haven't, it's a tall tale after `tell`. That it gives nothing
+  away without `tell` is only tested.
 - **The game can always be won.** Apologizing to whoever is lowest, and then apologizing to each
   witness and showing them their paper, gets the piano up and all six confessions, with no panic in
   the rules (src/way_up.stet). The game doesn't end sooner unless you quit or bring the piano in.
@@ -226,28 +233,26 @@ These hold for every state of the game, once a line has been read as a remark. M
   Nobody passes on the same gossip twice, or what was heard as a true chapter, or hears anything from
   themselves. A tale only counts as the same if it was typed the same.
 - **Fibs.** Only flattery and gossip can be fibs, and they rank in the order that NOTES.md gives.
-  Every remark that counts as one is recorded, and nothing else is. The toast is handed the worst,
-  and of equals the first. A quotation that counts as fair stays so, and is never denied. Any other
-  is denied if a relative takes it to the person quoted, unless it's praise. Whether your words match
-  what somebody really said is only tested. A version in nobody's name is a fib just when its teller
-  has owned up and that version's false words were found in the line. Finding them is only tested.
-- **Reports.** A line is only read as a report in the name of a witness who has given you an answer,
-  and only in place of a misquotation of them, or of a tall tale that quotes nobody. It's a fair
-  quotation, so it's no fib and is never denied. That its words are in one of their records, and
-  that a tale begins with their name, is only tested.
+  Every remark that counts as one is recorded, and nothing else is. The toast picks the worst, and of
+  equals the first. A quotation that counts as fair stays so, and is never denied. Any other is denied
+  if a relative takes it to the person quoted, unless it's praise. A version in nobody's name is a
+  fib just when its teller has owned up and its false words were found in the line. Finding them is
+  only tested, and so is noticing that you're quoting somebody, and quoting them fairly.
+- **Reports.** A report is always in the name of a witness who has given you an answer. It's no fib,
+  and is never denied. A line only becomes one if it would otherwise misquote that witness, or be a
+  tall tale that quotes nobody. Whether its words match their answer is only tested.
 - **Mishearing.** A misheard remark is no fib, starts no rumor, and gets neither a confession nor a
-  sulk from its listener. It still takes a turn, in which others may gossip or run out of patience.
+  sulk from its listener. Others may still gossip, or run out of patience, in that turn.
 - **Questions.** A line that's taken for a question, and has no form of "you" or "your" outside a
   phrase like "do you think", is never read as an insult, flattery or gossip, so it's never a fib.
   One that's taken to begin with what, how, when, where, which or who is never read as an insult,
   flattery or a quotation, whatever its words. At most it doubts the listener's story, which is no
   fib. Spotting the question, how it begins, and the "you", is only tested.
-- **Repeats.** The line that a repeat reads again is one that you typed in this game: the latest that
-  was read as a remark and wasn't misheard. It goes to the relative that the repeat was taken to be
-  for, and takes one turn, unless it's read as being about a paper that you don't hold. If there's no
-  such line, no turn passes and you're still speaking to the same person. Spotting a repeat, and what
-  the line means to its new listener, is only tested.
-- Each turn's reply, gossip and fallen paper are handed to the code that words them.
+- **Repeats.** A repeat can only reuse the last remark that you typed and that wasn't misheard, and
+  only to the relative that it's for. It takes one turn, unless it's about a paper that you don't
+  hold. If you've made no remark yet, no turn passes and you're still speaking to the same person.
+  Spotting a repeat, and keeping the remark's meaning for its new listener, are only tested.
+- **Printing.** Each turn's reply, gossip and fallen paper reach the code that prints them.
 
 ## What's only tested
 - Reading your words: whom a line is for, and what it means. The family goes by keywords, so it can
