@@ -1837,3 +1837,20 @@ test "a repeat of any line is remembered in words that were typed, and \"again\"
 }
 
 expect after([]).say("help").contains("Greta, same question")
+
+// --- Whom a line reaches, and what it's taken to say ---
+
+fn Session.sulkers(self) -> List<Relative> {
+  Relative.all.filter(who => @game.state(who) is :sulking(_))
+}
+
+test "a name with no comma picks the listener, though somebody else is named later" {
+  var session = after(["Bruno you were a fool to listen to Ida"])
+  expect session.sulkers() == [:bruno]
+  expect session.say("Bruno I'm sorry I was rude to Ida").contains("Bruno unties the rope.")
+  expect session.say("Otto did you take the handcart to Zelda?")
+    .starts_with(answer_of(:otto, :handcart))
+
+  expect after(["Bruno says Otto is a fool"]).facing == :otto
+  expect after(["Felix, go on", "Otto stole my hat, Ida"]).facing == :ida
+}
