@@ -29,3 +29,63 @@ test "after \"tell her\" or \"ask him\", no name is the listener's, wherever it 
 
 expect listener_of("Zelda, tell him that it was cards") == :zelda
 expect listener_of("ask her brother Bruno how he got it") == :bruno
+
+// Other names, and the words that would make one of them the listener.
+table Filler | text: Str {
+  name       | "Ida"
+  set_off    | "Zelda,"
+  possessive | "Felix's"
+  title      | "Uncle"
+  to         | "to"
+  tell       | "tell"
+  sorry      | "sorry,"
+  says       | "says"
+  other      | "piano"
+}
+
+const ways_to_go_on: List<Str> = [
+  "you",
+  "you're",
+  "YOUR",
+  "you'd",
+  "I",
+  "I'm",
+  "I’ve",
+  "I'll",
+  "I'd",
+  "my",
+  "did you",
+  "are you",
+  "weren't you",
+  "don't you",
+  "can't you",
+  "have you",
+  "would you",
+  "did I",
+  "am I",
+]
+
+test "a first name needs no comma before \"you\", \"I\" or \"did you\", whatever follows" (
+  who: Relative,
+  fillers: List<Filler>,
+) {
+  rest = fillers.map(filler => filler.text).join(" ")
+  for name in ["{who.called}", "dear Cousin {who.name}"] {
+    for next in ways_to_go_on {
+      line = "{name} {next} {rest}"
+      expect (line, address(words.split(line), who.neighbor()))
+        == (line, address(words.split("{name}, {next} {rest}"), who.neighbor()))
+    }
+  }
+}
+
+// "Did your" may ask a question or tell of a deed, so a name that's set off by a comma comes first.
+test listener_of {
+  "Bruno did your father go to Zelda?"  => :bruno
+  "Bruno did your homework, Ida"        => :ida
+  "Bruno is your brother, Aunt Ida, eh" => :ida
+  "Bruno's your brother, Ida"           => :ida
+  "Bruno did it to Ida"                 => :ida
+  "Bruno told you to talk to Ida"       => :ida
+  "about Bruno you should talk to Ida"  => :ida
+}
