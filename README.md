@@ -83,7 +83,11 @@ The family goes by keywords and a few simple rules.
   `wasn't it`, or `Rosa`. What follows isn't looked at, so `was it Grandmother's idea?` is one too.
   `It was Grandmother who ...` needs no apostrophe.
 - **The listener** is whoever is named first, unless they're plainly being spoken of. So `Bruno says
-  Otto is a fool` goes to Otto. Start with a name, or with `tell her`, to be sure.
+  Otto is a fool` goes to Otto. Start with a name and a comma, or with `tell her`, to be sure. A name
+  that begins the line needs no comma before a form of "you" or "I", such as `your` or `I'm`, or
+  before two words like `did you` or `may I`, so `Otto did you a favor, Ida` goes to Otto. `Did your`
+  and the like count too, unless a comma sets off another name, as in `Bruno is your brother, Ida`.
+  Before other words it does need one: `Otto what did you give to Zelda?` goes to Zelda.
 - **A question** has a question mark, starts like one, or has `I wonder`. News that comes with `guess
   what` or `did you know` isn't one, but a request is. With no form of "you" or "your" it never
   flatters or insults, even after a compliment in the same line, and the "you" of `do you think`

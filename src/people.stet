@@ -247,13 +247,33 @@ type NameUse = spoken_to | spoken_of | unclear
 fn use_of_name(line: [Word], start: Int, at: Int) -> NameUse {
   if line[at].is_possessive and start > 0 { return :spoken_of }
   if words.is_at(line, start - 2, "according") { return :spoken_of }
-  if words.is_at(line, start - 1, directing_verbs) { return :spoken_to }
-
-  starts_clause = start == 0 or line[start - 1].ends_clause
-  if starts_clause and (line[at].ends_clause or at == line.size - 1) { return :spoken_to }
+  if words.is_at(line, start - 1, directing_verbs) or is_set_off(line, at) { return :spoken_to }
+  if start == 0 and not line[at].is_possessive and speaks_to_somebody(line[at + 1..]) {
+    return :spoken_to
+  }
 
   is_object = words.is_at(line, start - 1, "about, of, that, from, than, like, is, does, did")
   is_quoted =
     words.is_at(line, at + 1, vocabulary.saying) or words.is_at(line, at + 1, vocabulary.feeling)
   if is_object or is_quoted { :spoken_of } else { :unclear }
+}
+
+// Whether the name at that position is a clause by itself.
+fn is_set_off(line: [Word], at: Int) -> Bool {
+  start = start_of_name(line, at)
+  (start == 0 or line[start - 1].ends_clause) and (line[at].ends_clause or at == line.size - 1)
+}
+
+// Whether the words after a name begin like "you were", "I'm" or "did you".
+fn speaks_to_somebody(rest: [Word]) -> Bool {
+  if words.is_at(rest, 0, vocabulary.you) or words.is_at(rest, 0, vocabulary.me) { return true }
+  if not words.is_at(rest, 0, vocabulary.auxiliaries) { return false }
+  if not words.is_at(rest, 1, "your") { return words.is_at(rest, 1, "you, i") }
+
+  // "Bruno is your brother, Ida" asks Bruno nothing.
+  for at, word in rest {
+    if named(word) is not none and is_set_off(rest, at) { return false }
+  }
+
+  true
 }

@@ -144,6 +144,13 @@ pub const question_starts: Vocabulary = """
   hadnt, couldnt, wouldnt
   """
 
+// What stands before the "you" of a phrase like "did you".
+pub const auxiliaries: Vocabulary = """
+  am, is, isnt, are, arent, was, wasnt, were, werent, do, dont, does, doesnt, did, didnt, have,
+  havent, has, hasnt, had, hadnt, can, cant, could, couldnt, will, wont, would, wouldnt, shall,
+  should, shouldnt, may, might, must
+  """
+
 // These make a question of a line, wherever they stand.
 pub const inquiries: Vocabulary = "tell me, tell us, i wonder, dont you think"
 
@@ -164,6 +171,8 @@ pub const exclamations: Vocabulary = """
   """
 
 pub const you: Vocabulary = "you, your, yours, yourself, youre, youve, youd, youll"
+
+pub const me: Vocabulary = "i, me, my, mine, myself, im, ive, id, ill"
 
 // The "you" in these only puts a question, and says nothing of the listener.
 pub const asking: Vocabulary = """
