@@ -1854,3 +1854,36 @@ test "a name with no comma picks the listener, though somebody else is named lat
   expect after(["Bruno says Otto is a fool"]).facing == :otto
   expect after(["Felix, go on", "Otto stole my hat, Ida"]).facing == :ida
 }
+
+// Eight rounds of apologies bring down all six pieces of evidence.
+fn holding_all_evidence() -> Session {
+  var session = Session.new(3)
+  for _ in 0..8 {
+    session.play_all(Relative.all.map(who => Move.apologize(who)))
+  }
+
+  expect Paper.all.all(paper => paper.witness is none or session.game.lid.fallen.has(paper))
+  session
+}
+
+test "a paper can be named by its sender" {
+  var session = holding_all_evidence()
+  for line in [
+    "show Ida the letter from Madame Orsini",
+    "show Greta the letter from the court",
+    "show Otto the railway ticket",
+  ] {
+    _ = session.respond(line)
+  }
+
+  expect session.game.confessed == [:ida, :greta, :otto]
+}
+
+test "no other letter stands in for Madame Orsini's, and asking for it takes no time" {
+  var session = after(["tell Ida that Bruno says it was won at cards"])
+  before = copy session.game
+  expect before.lid.fallen == [:magistrate]
+  for line in ["show Ida the letter from Madame Orsini", "show Ida Madame Orsini's letter"] {
+    expect session.say(line) == street.no_such_paper and session.game == before
+  }
+}
