@@ -323,3 +323,44 @@ test "a paper, a guess or a quotation comes first, and \"confront\" has to begin
 
   expect act(line, Context { facing: :otto, papers: [:perfumed] }) == meant
 }
+
+// Ways to name each paper besides its title.
+table descriptions(paper: Paper) -> List<Str> {
+  :perfumed   => [
+    "the letter from Madame Orsini",
+    "Madame Orsini's letter",
+    "the soprano's letter",
+    "what the soprano put in her letter",
+  ]
+  :magistrate => ["the letter from the court", "the Court's letter"]
+  :freight    => ["the railway ticket", "the ticket from the railway"]
+  else        => []
+}
+
+test "a paper that's named is shown if it's held, and no other ever is" (held: List<Paper>) {
+  context = Context { facing: :otto, papers: held }
+  for paper in Paper.all {
+    for name in descriptions(paper) + [paper.title] {
+      for line in ["show Ida {name}", "Ida, have you seen {name}?", "tell Ida about {name}"] {
+        if held.has(paper) {
+          expect (line, act(line, context)) == (line, :show(paper))
+        } else {
+          expect (line, read(line, context)) == (line, :missing_paper)
+        }
+      }
+    }
+  }
+}
+
+test "a sender only names a paper of their own kind, and a title or a quotation comes first" {
+  (line, meant) = each(
+    ("Ida, what about the soprano?", Act.ask_topic(:orsini, :about(:version(:felix)))),
+    ("tell Ida that it came by railway", unsourced(:version(:otto))),
+    ("show Ida the soprano's ticket", Act.show(:gallery)),
+    ("show Ida the letter about the railway", Act.show(:unposted)),
+    ("show Ida the magistrate's letter about Orsini", Act.show(:magistrate)),
+    ("tell Ida that Bruno says the soprano sent a letter", from_bruno(:version(:felix))),
+  )
+
+  expect act(line, Context { facing: :otto, papers: Paper.all }) == meant
+}
