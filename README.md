@@ -76,6 +76,11 @@ The family goes by keywords and a few simple rules.
   hold someone's clue and they haven't owned up, it presses them whatever follows their name, and is
   no fib and no gossip. At other times a paper, an apology, a chapter, flattery, an insult or a
   quotation makes the line that instead, and so does a topic with a question mark.
+- **A paper** is named by a word such as `laundry` or `magistrate`. Failing that, `Orsini` or `soprano`
+  names the perfumed letter and `court` the magistrate's, anywhere in a line with `letter`, and
+  `railway` names the freight ticket in a line with `ticket`. So `Felix, did Orsini write a letter?`
+  shows it. If you don't hold it you're told so, and no time passes. A quotation, an apology or a
+  chapter comes first.
 - **Stock phrases** come from a list. Some, such as `you were right all along`, are never a guess at
   a secret, and others only in a line that also speaks of Grandfather or the piano, where any "he"
   or "it" will do. One that isn't listed can still hit on a secret.

@@ -1,7 +1,7 @@
 // The old tickets and letters in the piano's lid.
 import random
 import ./family { Relative }
-import ./words { Vocabulary }
+import ./words { Vocabulary, Word }
 
 // A paper that has a `witness` makes that relative own up.
 pub table Paper | title: Str            | witness: Relative? | names: Vocabulary {
@@ -14,6 +14,16 @@ pub table Paper | title: Str            | witness: Relative? | names: Vocabulary
   doctor        | "doctor's letter"     | none               | "doctor*"
   unposted      | "unposted letter"     | none               | "unposted, rosa letter, grandmother letter"
   gallery       | "gallery ticket"      | none               | "gallery, opera ticket*"
+}
+
+// Whether a line says what kind of paper this is and who sent it, as "the railway ticket" does.
+pub fn Paper.has_sender_in(self, line: [Word]) -> Bool {
+  match self {
+    :perfumed => words.has(line, "letter*") and words.has(line, "orsini*, soprano*")
+    :magistrate => words.has(line, "letter*") and words.has(line, "court, courts")
+    :freight => words.has(line, "ticket*") and words.has(line, "railway*")
+    else => false
+  }
 }
 
 pub type Lid { inside: List<Paper>, pub readonly fallen: List<Paper> = [] }

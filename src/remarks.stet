@@ -258,6 +258,9 @@ fn act_by_keywords(address: people.Address, manner: Manner, context: Context) ->
   if not is_quoting and rumor?.matter is not some(:secret(_)) {
     if paper_in(body, context.papers) is some(paper) { return :show(paper) }
     if rumor is none and words.has(body, vocabulary.papers) { return none }
+
+    // The "Orsini" of "Orsini's letter" doesn't tell Felix's version.
+    if Paper.all.any(paper => paper.has_sender_in(body)) { return none }
   }
 
   act = if rumor is some(found) {
@@ -328,7 +331,8 @@ fn speaks_of_listener(body: [Word]) -> Bool {
 
 // "The letter" is the latest letter to have fallen.
 fn paper_in(body: [Word], held: [Paper]) -> Paper? {
-  named = Paper.all.filter(paper => words.has(body, paper.names))
+  var named = Paper.all.filter(paper => words.has(body, paper.names))
+  if named.is_empty() { named = Paper.all.filter(paper => paper.has_sender_in(body)) }
   if not named.is_empty() { return named.first_where(paper => held.has(paper)) }
   if words.has(body, "ticket*") {
     return held.last_where(paper => paper.title.ends_with("ticket"))
