@@ -1887,3 +1887,9 @@ test "no other letter stands in for Madame Orsini's, and asking for it takes no 
     expect session.say(line) == street.no_such_paper and session.game == before
   }
 }
+
+test "the game says which letter it has picked, before the reply" {
+  var session = holding_all_evidence()
+  expect session.say("show Ida the letter")
+    .starts_with("You hold up the landlord's letter. IDA: I can make nothing of it")
+}
