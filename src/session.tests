@@ -1893,3 +1893,44 @@ test "the game says which letter it has picked, before the reply" {
   expect session.say("show Ida the letter")
     .starts_with("You hold up the landlord's letter. IDA: I can make nothing of it")
 }
+
+// Words for a paper, and the one that they name, if any.
+table Mention | text: Str                | paper: Paper? {
+  letter      | "the letter"             | none
+  ticket      | "the ticket"             | none
+  anything    | "this note"              | none
+  laundry     | "the laundry ticket"     | :laundry
+  landlord    | "the landlord's letter"  | :landlord
+  orsini      | "the letter from Orsini" | :perfumed
+  court       | "the court's letter"     | :magistrate
+  gallery     | "the gallery ticket"     | :gallery
+}
+
+// How many rounds of apologies have gone by, which sets the papers that are held.
+type Rounds = Int where 0 <= it <= 8
+
+test "a paper that's shown is either the only one that was named, or the one that the game says" (
+  rounds: Rounds,
+  mentions: List<Mention>,
+  is_sulking: Bool,
+) {
+  set_time_limit(120s)
+  var session = after(["tell Ida that Bruno says it was won at cards"])
+  for _ in 0..rounds {
+    for listener in Relative.all { _ = session.game.play(Remark { listener, act: :apologize }) }
+  }
+
+  if is_sulking { _ = session.respond("Ida, you fool") }
+  line = "show Ida " + mentions.first_items(3).map(mention => mention.text).join(" and ")
+  named = Set.of(mentions.first_items(3).filter_map(mention => mention.paper)).keys()
+  context = Context { facing: :ida, papers: copy session.game.lid.fallen }
+  :remark(Remark { act: :show(paper), .. }) = remarks.read(line, context) else {
+    expect not session.say(line).contains("You hold up")
+    return
+  }
+
+  for (typed, speaker) in [(line[..], "IDA: "), ("Otto too", "OTTO: ")] {
+    notice: Text = if named == [paper] { "" } else { "You hold up the {paper.title}. " }
+    expect session.say(typed).starts_with("{notice}{speaker}")
+  }
+}
