@@ -40,6 +40,7 @@
 21. A report rests on an answer that its witness has given me in this game.
 22. A repeat only says something that I've already said in this game.
 23. A line that isn't a repeat is heard the same, whatever my last remark was.
+24. I can always tell which paper I showed.
 
 ## Other rules
 - The history is the same in every game. The seed sets who runs out of breath first, and the order
@@ -54,6 +55,7 @@
 - In a repeat, "you", and a "he" or "she" that fitted the first listener, mean the new one. "Her
   brother", "your mother" and a "he" for Grandfather mean whom they did to the first listener, or
   nobody if they meant nobody. "The letter" is the one that it was then.
+- The game says which paper it picked even if the listener is sulking, and again in each repeat.
 - A repeated tale or report is remembered in the words that were typed, even "her brother", or the
   first listener's name in "pirates kidnapped Greta". If Grandfather quotes a repeat, he quotes the
   remark, addressed by the new listener's name.

@@ -38,6 +38,7 @@ pub data Remark {
   act: Act,
   quote: Text = "",               // What was said, in the player's own words.
   has_false_words: Bool = false,  // It tells a version, with the words that make that one false.
+  is_paper_picked: Bool = false,  // It shows a paper, but named none or several.
 }
 
 pub type Reply =

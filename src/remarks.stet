@@ -134,7 +134,8 @@ fn remark_of(
   quote = words.as_typed(address.told() else line)
   has_false_words = act is :tell(Rumor { matter: :version(whose), .. })
     and hearsay.has_false_words(line, address.listener, whose)
-  Remark { listener: address.listener, act, quote, has_false_words }
+  is_paper_picked = act is :show(_) and papers_named(address.body).size != 1
+  Remark { listener: address.listener, act, quote, has_false_words, is_paper_picked }
 }
 
 // Returns none if it's about a paper that the player doesn't have.
@@ -329,10 +330,14 @@ fn speaks_of_listener(body: [Word]) -> Bool {
     and words.has(words.blank_out(body, vocabulary.asking), vocabulary.you)
 }
 
+fn papers_named(body: [Word]) -> List<Paper> {
+  Paper.all.filter(paper => words.has(body, paper.names) or paper.has_sender_in(body))
+}
+
 // "The letter" is the latest letter to have fallen.
 fn paper_in(body: [Word], held: [Paper]) -> Paper? {
   var named = Paper.all.filter(paper => words.has(body, paper.names))
-  if named.is_empty() { named = Paper.all.filter(paper => paper.has_sender_in(body)) }
+  if named.is_empty() { named = papers_named(body) }
   if not named.is_empty() { return named.first_where(paper => held.has(paper)) }
   if words.has(body, "ticket*") {
     return held.last_where(paper => paper.title.ends_with("ticket"))

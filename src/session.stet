@@ -121,6 +121,10 @@ fn Session.repeat_to(edit self, listener: Relative, context: Context) {
 
 fn Session.make(edit self, remark: Remark) {
   @facing = remark.listener
+  if remark.act is :show(paper) and remark.is_paper_picked {
+    @page.narrate(street.holding_up(paper))
+  }
+
   @take_turn(remark)
 }
 

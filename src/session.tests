@@ -1723,7 +1723,10 @@ test "a paper stays the same paper, whatever has fallen since" {
 
   expect session.game.lid.fallen.has(:freight) and session.game.lid.fallen.has(:landlord)
   _ = session.game.play(Remark { listener: :greta, act: :apologize })
-  _ = session.expect_as_typed([("Greta too", "show Greta the magistrate's letter")])
+  var typed_out = copy session
+  expect session.say("Greta too")
+    == "You hold up the magistrate's letter. {typed_out.say("show Greta the magistrate's letter")}"
+  expect session.game == typed_out.game and session.facing == typed_out.facing
   expect session.game.confessed == [:greta]
 }
 

@@ -3,6 +3,7 @@ import ./family { Relative }
 import ./game { Game, Turn }
 import ./page { Page }
 import ./paper_texts
+import ./papers { Paper }
 import ./tempers
 
 pub const opening = """
@@ -49,6 +50,8 @@ pub const not_until_the_toast = """
   """
 
 pub const no_such_paper = "You have nothing like that. A tilt might shake it loose."
+
+pub fn holding_up(paper: Paper) -> Text { "You hold up the {paper.title}." }
 
 pub const nothing_to_repeat = "You haven't said anything worth repeating yet."
 
