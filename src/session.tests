@@ -1937,3 +1937,23 @@ test "a paper that's shown is either the only one that was named, or the one tha
     expect session.say(typed).starts_with("{notice}{speaker}")
   }
 }
+
+test "Greta's opinion of her mother is about Zelda, and is no fib" {
+  var session = after(["ask Greta about Zelda", "tell Ida that Greta says her mother is a dragon"])
+  expect session.say("wait").contains("Have you been saying that Zelda is a disgrace? GRETA: YES.")
+  expect session.sulkers() == []
+  session.expect_no_fib()
+}
+
+test "Felix's opinion of himself is about him, and is no fib" {
+  var session = after(["ask Felix about Felix", "tell Greta that Felix says he is hopeless"])
+  expect session.say("what have you heard?").contains("Felix says Felix is a disgrace.")
+  session.expect_no_fib()
+}
+
+test "an opinion of the listener, or of her own relative, is still that, and still a fib" {
+  (said, recalled) = each(("he hates her", "I'm"), ("her husband is a fool", "Otto is"))
+  var session = after(["tell Ida that Bruno says {said}"])
+  expect session.say("what have you heard?").contains("Bruno says {recalled} a disgrace.")
+  expect session.toast().contains("\"Bruno says {said}\" Wicked.")
+}
