@@ -259,6 +259,36 @@ expect matter("Ida, Bruno says he lost it to a queen") == :yarn("he lost it to a
 expect matter("Felix, was he a circus horse?") == :secret(:felix)
 expect matter("Ida, Bruno says you're a handsome devil") == :praise(:ida)
 
+// --- Whom a quoted opinion is about ---
+
+test matter {
+  "tell Ida that Greta hates her mother", []                    => :abuse(:zelda)
+  "tell Ida that Greta says she hates her bossy mother", []     => :abuse(:zelda)
+  "tell Ida that Greta says your mother is a dragon", []        => :abuse(:ida)
+  "tell Ida that Zelda says she is a wonderful daughter", []    => :praise(:ida)
+  "tell Ida that Zelda says her brother is a fool", []          => :abuse(:bruno)
+  "tell Otto that Zelda says her brother is a fool", []         => :yarn("her brother is a fool")
+  "tell Ida that Bruno says his wife is a fool", []             => :yarn("his wife is a fool")
+  "tell Ida that Bruno says she is bossy, like her mother", []  => :abuse(:ida)
+  "tell Ida that Bruno says he is cleverer than Otto", []       => :praise(:bruno)
+  "tell Ida that Bruno says he is proud of Otto", []            => :praise(:otto)
+  "tell Greta that Otto says he is proud of his wife", []       => :praise(:ida)
+  "tell Ida that Bruno says he is proud of himself", []         => :praise(:bruno)
+  "tell Ida that Bruno says he is proud of her", []             => :praise(:ida)
+  "tell Ida that Bruno says he is sure that she is a fool", []  => :abuse(:ida)
+  "tell Ida that Bruno says he is cleverer than you", []        => :praise(:ida)
+  "tell Ida that Bruno says he is mad at Ida", []               => :abuse(:ida)
+  "tell Ida that Bruno says she is a fool, and he is going", [] => :abuse(:ida)
+  "tell Ida that Bruno says he was a fool", []                  => :abuse(:ida)
+  "tell Otto that Bruno says he is a fool", []                  => :abuse(:otto)
+  "tell Otto that Bruno says she is a fool", []                 => :abuse(:otto)
+  "tell Ida that Bruno says Bruno is cleverer than her", []     => :praise(:bruno)
+  "tell Ida that Bruno says she is cleverer than Bruno", []     => :praise(:ida)
+  "tell Ida that Bruno says Bruno hates her", []                => :abuse(:ida)
+  "tell Ida that Bruno admires Bruno", []                       => :praise(:bruno)
+  "tell Ida that I asked Bruno, and Bruno says what a fool", [] => :abuse(:ida)
+}
+
 // --- Tales about Grandfather ---
 
 fn names_for_grandfather(listener: Relative) -> List<Str> {

@@ -1957,3 +1957,55 @@ test "an opinion of the listener, or of her own relative, is still that, and sti
   expect session.say("what have you heard?").contains("Bruno says {recalled} a disgrace.")
   expect session.toast().contains("\"Bruno says {said}\" Wicked.")
 }
+
+// Each relative, one of their own relatives, and what they'd call them.
+const kinships: List<(Relative, Relative, Str)> = [
+  (:ida, :bruno, "her brother"),
+  (:ida, :otto, "her husband"),
+  (:bruno, :ida, "his sister"),
+  (:otto, :ida, "his wife"),
+  (:greta, :zelda, "her mother"),
+  (:greta, :zelda, "her mum"),
+  (:zelda, :greta, "her daughter"),
+]
+
+fn is_a_woman(who: Relative) -> Bool { who is :ida | :greta | :zelda }
+
+// The ways to begin an opinion of somebody, in a speaker's name, that can't mean anyone else.
+fn subjects_for(whom: Relative, speaker: Relative, listener: Relative) -> List<Text> {
+  var subjects: List<Text> = ["{whom.called} is"]
+  for (who, kin, called) in kinships {
+    if kin != whom or not (who == speaker or who == listener) { continue }
+    subjects += ["{called} is", "{called}'s", "{called.replace(" ", " own dear ")} is"]
+    if who == speaker { subjects.push("{who.called}'s {called[4..]} is") }
+  }
+
+  if whom == speaker and is_a_woman(speaker) != is_a_woman(listener) {
+    pronoun = if is_a_woman(speaker) { "she" } else { "he" }
+    subjects += ["{pronoun} is", "{pronoun}'s"]
+  }
+
+  subjects
+}
+
+test "every opinion is about its subject, however they're named, and is a fib only until it's given" {
+  set_time_limit(120s)
+  (speaker, whom, listener) = (each(Relative.all), each(Relative.all), each(Relative.all))
+  if listener == speaker { return }
+  (fresh, session) = (after([]), after([Move.ask_opinion(speaker, whom).typed()]))
+  (opinion, matter) = if opinions.is_fond(speaker, whom) {
+    ("wonderful", Matter.praise(whom))
+  } else {
+    ("a fool", Matter.abuse(whom))
+  }
+
+  for subject in subjects_for(whom, speaker, listener) {
+    for way in ["@ says #", "according to @, #", "#, @ says", "#, according to @"] {
+      said = way.replace("@", speaker.called).replace("#", "{subject} {opinion}")
+      line = "tell {listener.called} that {said}"
+      expect (line, session.rumor_from(line))
+        == (line, Rumor { source: :relative(speaker), matter })
+      expect fresh.is_a_fib(line) and not session.is_a_fib(line)
+    }
+  }
+}
