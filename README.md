@@ -107,6 +107,19 @@ The family goes by keywords and a few simple rules.
   and `what wonderful things happened` passes for one.
 - **Praise and abuse** are meant for the listener unless they follow a name, "he" or "she". So
   `Greta, that's miserable` offends her.
+- **A quoted opinion** is about the nearest person before its word of praise or abuse, or else after
+  it, or else the listener. When one of the six is quoted:
+  - `her mother`, `his wife` and the like mean the listener's relative if that's one of the six, and
+    otherwise the speaker's. So to Ida, `Greta says her mother is a dragon` is about Zelda, but `Zelda
+    says her brother is a fool` is about Bruno. If it's none of the six either way, as in `Bruno says
+    his wife is a fool`, it's kept in your words. `Your mother` is never the speaker's.
+  - The speaker's own name means the speaker, unless a "he" or "she" that fits the listener comes
+    nearer, or first, as in `Bruno says she is cleverer than Bruno`.
+  - So does a `he is`, `she is`, `he's` or `she's` that fits the speaker and not the listener, unless
+    "you", the listener's name or a pronoun that fits them follows. To Greta, `Felix says he is
+    hopeless` is about Felix. To Otto it's about Otto, and `he was hopeless` is about any listener.
+    Such a "he" is never Grandfather.
+  - A feeling for somebody is about that person, as in `Bruno says he is proud of Otto`.
 - **"Awful", "terrible" and "horrible"** only mean the listener after a form of "you" or "your", or
   the "she" of `tell Greta that she ...`, anywhere earlier in the line. So `you poor thing, that's
   terrible` offends, while `how awful you are` and `tell Greta that her story is awful` don't.

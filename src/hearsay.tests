@@ -277,6 +277,7 @@ test matter {
   "tell Ida that Bruno says he is proud of her", []             => :praise(:ida)
   "tell Ida that Bruno says he is sure that she is a fool", []  => :abuse(:ida)
   "tell Ida that Bruno says he is cleverer than you", []        => :praise(:ida)
+  "tell Otto that Greta says she is sick of his nonsense", []   => :abuse(:otto)
   "tell Ida that Bruno says he is mad at Ida", []               => :abuse(:ida)
   "tell Ida that Bruno says she is a fool, and he is going", [] => :abuse(:ida)
   "tell Ida that Bruno says he was a fool", []                  => :abuse(:ida)

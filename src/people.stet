@@ -25,7 +25,7 @@ table spellings(who: Relative) -> Vocabulary {
 
 fn named(word: Word) -> Relative? { Relative.all.first_where(who => word.is_in(spellings(who))) }
 
-table kin(listener: Relative, relation: Str) -> Relative? {
+pub table kin(listener: Relative, relation: Str) -> Relative? {
   :ida   | "brother"         => :bruno
   :ida   | "husband"         => :otto
   :bruno | "sister"          => :ida
@@ -40,9 +40,14 @@ pub fn meant_by(word: Word, listener: Relative) -> Relative? {
   named(word) else kin(word.first_said_to else listener, word.key)
 }
 
+pub fn is_kin_word(word: Word) -> Bool { Relative.all.any(who => kin(who, word.key) is not none) }
+
 // Whether a word such as "he" or "her" may mean its listener.
 pub fn fits(pronoun: Word, listener: Relative) -> Bool {
-  who = pronoun.first_said_to else listener
+  is_pronoun_for(pronoun, pronoun.first_said_to else listener)
+}
+
+pub fn is_pronoun_for(pronoun: Word, who: Relative) -> Bool {
   pronoun.is_in(if who is :ida | :greta | :zelda { "she, shes, her" } else { "he, hes, hed, him" })
 }
 
@@ -155,8 +160,7 @@ fn begins_with_a_pronoun(line: [Word]) -> Bool {
   opening = words.skip(line, vocabulary.openers)
   words.is_at(opening, 0, "tell, ask")
     and words.is_at(opening, 1, "her, him")
-    and not (opening.get(2) is some(word)
-      and Relative.all.any(who => kin(who, word.key) is not none))
+    and not (opening.get(2) is some(word) and is_kin_word(word))
 }
 
 // The relative whom the words begin with, as in "her brother", and the words from their name on.

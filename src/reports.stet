@@ -76,7 +76,13 @@ fn is_misquoted(who: Relative, matter: Matter, confessed: [Relative]) -> Bool {
 fn report_in(message: [Word], listener: Relative, witness: Relative, records: [Record]) -> Text? {
   Attribution { lead, kept, has_verb, .. } = match hearsay.attribution(message, listener) {
     some(found) if found.source == :relative(witness) => found
-    else => Attribution { source: :relative(witness), lead: [], said: message, kept: message }
+    else => Attribution {
+      source: :relative(witness),
+      name_at: 0,
+      lead: [],
+      said: message,
+      kept: message,
+    }
   }
 
   if records.any(record => record.has_as_a_line(kept, listener)) {
