@@ -2009,3 +2009,26 @@ test "every opinion is about its subject, however they're named, and is a fib on
     }
   }
 }
+
+test "quoting Greta's old version to her face is no fib, and she doesn't defend it" {
+  var session = after([cornering(:greta)])
+  for line in [
+    "Greta, you said he stole it",
+    "Greta, but you told me he stole it",
+    "tell Ida that Greta says he stole it",
+    "Greta too",
+  ] {
+    printed = session.say(line)
+    expect session.facing is :ida
+      or history.amended_verses(:greta).any(verse => printed.starts_with("GRETA: {verse}"))
+  }
+
+  expect session.say("wait").contains("GRETA: I used to say so.")
+  session.expect_no_fib()
+}
+
+test "it's still a fib with nobody quoted, or to somebody who never said it" {
+  line = each("Greta, he stole it", "Ida, you said he stole it")
+  var session = after([cornering(:greta), line])
+  expect session.toast().contains("\"{line}\" You knew better")
+}
