@@ -2032,3 +2032,51 @@ test "it's still a fib with nobody quoted, or to somebody who never said it" {
   var session = after([cornering(:greta), line])
   expect session.toast().contains("\"{line}\" You knew better")
 }
+
+// A star stands for the name of whoever is quoted, and a hash for what they said.
+const ways_to_quote: List<Str> = [
+  "* says #",
+  "Aunt * has always said that #",
+  "* told me #",
+  "according to *, #",
+  "#, * says",
+]
+
+test "anybody's version is heard as theirs when it's quoted to them, and is no fib" {
+  set_time_limit(120s)
+  (who, has_confessed) = (each(Relative.all), each(false, true))
+  (name, other) = (who.called, who.neighbor().called)
+  session = after([if has_confessed { cornering(who) } else { "{name}, go on" }])
+  theirs = Rumor { source: :relative(who), matter: :version(who) }
+  for way in ways_to_quote + ["you said #", "but you told me that #", "you always say #"] {
+    said = way.replace("*", name).replace("#", stories.gist(who))
+    for line in ["{name}, {said}", "tell {name} that {said}"] {
+      expect (line, session.rumor_from(line), session.is_a_fib(line)) == (line, theirs, false)
+    }
+
+    var repeating = copy session
+    _ = repeating.respond("{other}, {said}")
+    expect (said, repeating.rumor_from("{name} too")) == (said, theirs)
+    expect not repeating.is_a_fib("{name} too")
+  }
+
+  for way in ["*, #", "*, admit that #", "*, you know #", "*, #, whatever you said"] {
+    line = way.replace("*", name).replace("#", stories.gist(who))
+    expect (line, session.is_a_fib(line)) == (line, has_confessed)
+  }
+}
+
+test "an opinion that's been given is heard as its owner's when it's repeated to them" {
+  set_time_limit(120s)
+  (speaker, whom) = (each(Relative.all), each(Relative.all))
+  first = speaker.neighbor()
+  opinion = if opinions.is_fond(speaker, whom) { "wonderful" } else { "a fool" }
+  for subject in subjects_for(whom, speaker, first) {
+    var session = after([Move.ask_opinion(speaker, whom).typed()])
+    line = "tell {first.called} that {speaker.called} says {subject} {opinion}"
+    heard = session.rumor_from(line)
+    _ = session.respond(line)
+    expect (line, session.rumor_from("{speaker.called} too")) == (line, heard)
+    expect not session.is_a_fib("{speaker.called} too")
+  }
+}
