@@ -41,6 +41,7 @@
 22. A repeat only says something that I've already said in this game.
 23. A line that isn't a repeat is heard the same, whatever my last remark was.
 24. I can always tell which paper I showed.
+25. An opinion or a version that a relative has given is never my fib when it's heard as theirs.
 
 ## Other rules
 - The history is the same in every game. The seed sets who runs out of breath first, and the order

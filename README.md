@@ -133,6 +133,11 @@ The family goes by keywords and a few simple rules.
   praise or abuse that could mean the listener is taken that way. With a keyword of the speaker's own
   version, it's heard as that version. Otherwise it's remembered in your words, with the `saw` of
   `Felix saw ...`.
+- **Quoting someone to their face** is honest if it's their own version, after words such as `you
+  said`, `you told me` or `Greta says`. They remember it as theirs. After `you`, no false word may come
+  first, so `Greta, he stole it, as you said` is a fib once she has owned up, just as `Greta, he stole
+  it` is. An opinion that they've given is heard as theirs too, if they're quoted by name and the line
+  has no "you". So `Felix, you said you were hopeless` still offends him.
 - **Gossip about a relative** has to begin like `tell Ida that Otto ...`. `Ida, Otto ...` will do if
   it has a keyword of a version or a chapter, as `Ida, Otto stole my hat` has. Put another way, as in
   `Otto stole my hat, Ida`, it's heard by its keywords. A word of praise or abuse makes it an

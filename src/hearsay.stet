@@ -251,7 +251,7 @@ pub data Attribution {
 pub fn attribution(body: [Word], listener: Relative) -> Attribution? {
   for at, word in body {
     source = person(word, listener) else continue
-    if source == :relative(listener) { continue }
+    if source == :relative(listener) and not word.is_third_person { continue }
 
     lead = body[..at + 1]
     var verb = at + 1
@@ -280,6 +280,19 @@ pub fn attribution(body: [Word], listener: Relative) -> Attribution? {
   }
 
   none
+}
+
+// Whether words such as "you said" come before any that make the listener's own version false.
+pub fn quotes_as_you(body: [Word], listener: Relative) -> Bool {
+  for at, word in body {
+    if not word.is_in("you, youre, youve") { continue }
+    verb = words.skip(body[at + 1..], "{vocabulary.before_verbs}, have, are, were, did, keep")
+    if words.is_at(verb, 0, vocabulary.saying) or words.are(verb.first_items(3), "used to say") {
+      return not has_false_words(body[..at], listener, listener)
+    }
+  }
+
+  false
 }
 
 // Whether the player brings a quotation up only to withdraw it, as in "sorry I said Bruno says so".

@@ -70,6 +70,12 @@ pub fn as_said_to(typed: Str, first: Relative, listener: Relative) -> List<Word>
   line
 }
 
+// Has each name for the listener read as it would be if somebody else were listening.
+pub fn in_third_person(take line: List<Word>, listener: Relative) -> List<Word> {
+  for edit word in line { word.is_third_person = meant_by(word, listener) == listener }
+  line
+}
+
 // Whether the last "he" or "she" among the words is somebody other than the listener. It only may
 // be the listener in a line like "tell Ida that she ...".
 pub fn ends_on_another(said: [Word], listener: Relative) -> Bool {

@@ -3,8 +3,9 @@ import ./asides
 import ./casebook { Casebook }
 import ./family { Relative }
 import ./game { Act, Remark, Reminder }
-import ./gossip { Rumor }
+import ./gossip { Matter, Rumor }
 import ./hearsay
+import ./opinions
 import ./page { Speech }
 import ./papers { Paper }
 import ./people
@@ -182,6 +183,46 @@ fn act_of(line: [Word], address: people.Address, manner: Manner, context: Contex
     }
   }
 
+  if manner is not :statement { return act_or_report(line, address, manner, context) }
+  if rumor_naming_listener(line, address, context) is some(rumor) { return :tell(rumor) }
+
+  act = act_or_report(line, address, manner, context)
+  own = Matter.version(address.listener)
+  if act == :tell(Rumor { source: :nobody, matter: own })
+      and hearsay.quotes_as_you(address.body, address.listener) {
+    return :tell(Rumor { source: :relative(address.listener), matter: own })
+  }
+
+  act
+}
+
+// What anybody else would make of a statement that names its listener, if it quotes them fairly.
+fn rumor_naming_listener(line: [Word], address: people.Address, context: Context) -> Rumor? {
+  listener = address.listener
+  if not address.body.any(word => people.meant_by(word, listener) == listener) { return none }
+
+  overheard = people.Address { ..address, body: people.in_third_person(address.body, listener) }
+  some(:tell(rumor)) = act_or_report(
+    people.in_third_person(line, listener),
+    overheard,
+    :statement,
+    context,
+  ) else return none
+  is_quoted = hearsay.attribution(overheard.message(), listener)?.source == :relative(listener)
+  stands = match rumor.matter {
+    :version(whose) => is_quoted and whose == listener
+    :praise(whom) | :abuse(whom) => is_quoted
+      and not speaks_of_listener(address.body)
+      and context.speeches.has(Speech { speaker: listener, text: opinions.of(listener, whom) })
+      and opinions.is_fond(listener, whom) == (rumor.matter is :praise(_))
+    :denial(_) | :secret(_) | :yarn(_) | :aside(_, _) => false
+  }
+
+  if stands { rumor } else { none }
+}
+
+// Returns none if it's about a paper that the player doesn't have.
+fn act_or_report(line: [Word], address: people.Address, manner: Manner, context: Context) -> Act? {
   act = act_or_tale(line, address, manner, context)
   some(:tell(rumor)) = act else return act
   message = if address.is_mid_sentence() { line } else { address.message() }

@@ -2080,3 +2080,5 @@ test "an opinion that's been given is heard as its owner's when it's repeated to
     expect not session.is_a_fib("{speaker.called} too")
   }
 }
+
+expect after(["ask Felix about Felix", "Felix, Felix hates you"]).sulkers() == [:felix]

@@ -7,8 +7,9 @@ pub data Word {
   key: Text,    // Its letters and digits, in lower case and without a final 's.
   is_possessive: Bool,
   ends_clause: Bool,
-  is_joined: Bool = false,          // The next word follows with no space, as in "1,000".
+  is_joined: Bool = false,  // The next word follows with no space, as in "1,000".
   first_said_to: Relative? = none,  // In a repeat, who heard it first, which settles whom it means.
+  is_third_person: Bool = false,  // It means the listener, but is read as any other name would be.
 }
 
 // Phrases with commas between them, as in "won it, gambl*". A star stands for any ending.
