@@ -2082,3 +2082,15 @@ test "an opinion that's been given is heard as its owner's when it's repeated to
 }
 
 expect after(["ask Felix about Felix", "Felix, Felix hates you"]).sulkers() == [:felix]
+
+test "that Grandfather was no thief is remembered as a denial, and is no fib" {
+  var session = after([cornering(:greta), "tell Ida that Grandfather was no thief"])
+  expect session.say("what have you heard?")
+    .contains("You told me that it isn't true that he stole it.")
+  session.expect_no_fib()
+
+  expect after([]).say("Greta, nobody stole it").contains("Go on, say it's the fever.")
+  for line in ["Ida, no, he stole it", "tell Ida that nobody knows he stole it"] {
+    expect after([]).say(line).contains("STOLE it?")
+  }
+}
