@@ -543,6 +543,39 @@ test "a question means the same with \"n't\" on its first word" {
 expect matter("Ida, it wasn't he who stole it") == :denial(:greta)
 expect matter("Felix wasn't a horse") is none
 
+// --- Denials ---
+
+// "No bishop" is Otto's chapter.
+fn deniable_words(whose: Relative) -> List<Text> {
+  phrases_in(vocabulary.version(whose)).filter(keyword => keyword != "bishop")
+}
+
+expect matter("Otto, there was no bishop") == :secret(:otto)
+
+test "\"no\", \"nobody\" or \"no one\" denies any word of a version, just as \"not\" does" {
+  (whose, denial) = (each(Relative.all), each("no", "NOBODY", "no one", "no-one"))
+  for keyword in deniable_words(whose) {
+    expect (keyword, matter("tell Ida that {denial} {keyword}")) == (keyword, :denial(whose))
+    for line in [
+      "Ida, he was *",
+      "Ida, * it back",
+      "tell Ida that Bruno says * it",
+      "Ida, was it *?",
+    ] {
+      typed = line.replace("*", "{denial} {keyword}")
+      expect (typed, act(typed)) == (typed, act(line.replace("*", "not {keyword}")))
+    }
+  }
+}
+
+test "it denies nothing from further away, or from another clause" {
+  (whose, lead) =
+    (each(Relative.all), each("no,", "no he", "nobody knows he", "no one!", "no. One"))
+  for keyword in deniable_words(whose) {
+    expect (keyword, matter("Ida, {lead} {keyword}")) == (keyword, :version(whose))
+  }
+}
+
 // --- Phrases that only look like opinions ---
 
 test "they're no opinion themselves, and change none that's beside them" {
