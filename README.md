@@ -157,6 +157,10 @@ The family goes by keywords and a few simple rules.
   small words. They're matched by spelling, in any order. So `Grandfather married a nurse` is
   dropped, since the stories have both words, and so is `Grandfather was an ox`, which has only small
   ones. A loose paraphrase of the truth is a tall tale.
+- **A denial** of a version has a word such as `not` or `never` shortly before the version's first
+  keyword, or `no`, `nobody` or `no one` straight before it, in the same clause. So `he was no thief`
+  and `nobody stole it` deny, while `no, he stole it`, `nobody knows he stole it` and `he was no common
+  thief` all say that he did. `No bishop` is still a guess at a secret.
 - **A whopper** beside a real version is spotted by a list of words, such as pirates, duels and the
   Pope. `Bruno says he won it from a walrus` still passes as his version.
 - **Once someone has owned up,** a quotation that fits both their accounts is the old one. `Bruno's

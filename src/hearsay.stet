@@ -487,8 +487,10 @@ pub fn tone_of(body: [Word]) -> (Int, Tone)? {
 }
 
 // Whether a "not" comes shortly before that position, in the same clause. "Aren't you clever" isn't
-// negated.
+// negated. A version's word is also negated by a "no" straight before it.
 pub fn is_negated(body: [Word], at: Int, negations: Vocabulary = vocabulary.negations) -> Bool {
+  if ends_with_no(body[..at]) and begins_with_a_version(body[at..]) { return true }
+
   for before in reverse max(at - 4, 0)..at {
     if body[before].ends_clause or body[before].is_in(vocabulary.comparisons) { return false }
     if body[before].is_in(negations) {
@@ -497,6 +499,18 @@ pub fn is_negated(body: [Word], at: Int, negations: Vocabulary = vocabulary.nega
   }
 
   false
+}
+
+// As "he was no" and "no one" do, but not "no,".
+fn ends_with_no(said: [Word]) -> Bool {
+  ending = said.last_items(if words.is_at(said, said.size - 1, "one") { 2 } else { 1 })
+  words.are(ending, "no, nobody, no one, noone") and not ending.any(word => word.ends_clause)
+}
+
+fn begins_with_a_version(said: [Word]) -> Bool {
+  // No version has a longer phrase than this.
+  opening = said.first_items(2)
+  Relative.all.any(whose => words.find(opening, vocabulary.version(whose)) == 0)
 }
 
 // As "wasn't" does in "wasn't he a horse?", which denies nothing.

@@ -559,11 +559,11 @@ test "\"no\", \"nobody\" or \"no one\" denies any word of a version, just as \"n
     for line in [
       "Ida, he was *",
       "Ida, * it back",
-      "tell Ida that Bruno says * it",
+      "tell Ida that Bruno says he * it",
       "Ida, was it *?",
     ] {
       typed = line.replace("*", "{denial} {keyword}")
-      expect (typed, act(typed)) == (typed, act(line.replace("*", "not {keyword}")))
+      expect (typed, matter(typed)) == (typed, matter(line.replace("*", "not {keyword}")))
     }
   }
 }
