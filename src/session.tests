@@ -2094,3 +2094,25 @@ test "that Grandfather was no thief is remembered as a denial, and is no fib" {
     expect after([]).say(line).contains("STOLE it?")
   }
 }
+
+test "a repeat that's put as a question gets some of the story in place of an insult" {
+  var session = after(["Ida, you fool"])
+  for (who, line) in [
+    (Relative.greta, "what about you, Greta?"),
+    (Relative.zelda, "Zelda, same question"),
+    (Relative.felix, "Felix too?"),
+  ] {
+    expect session.say(line).contains(stories.verses(who)[0].first_bytes(30))
+  }
+
+  expect session.sulkers() == [:ida]
+  _ = session.say("same to you, Otto")
+  expect session.sulkers() == [:ida, :otto]
+}
+
+test "nor does it tell Felix what was only true of Otto" {
+  var session =
+    after(["ask Ida about Otto", "Otto, Ida says you are wonderful", "what about you, Felix?"])
+  expect session.say("what have you heard?").starts_with("FELIX: Nobody's said.")
+  session.expect_no_fib()
+}
