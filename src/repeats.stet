@@ -2,7 +2,7 @@
 import unicode
 import ./family { Relative }
 import ./people
-import ./words { Vocabulary }
+import ./words { Vocabulary, Word }
 
 // These stand alone, or have a name before or after.
 const phrases: Vocabulary = """
@@ -11,9 +11,7 @@ const phrases: Vocabulary = """
 
 // Whom the line says it again to, or none if it's no repeat.
 pub fn listener_of(typed: Str, facing: Relative) -> Relative? {
-  // Any mark parts two words here, as in "Greta--again", but "Greta's" is still a possessive.
-  pieces = unicode.split_where(typed, c => not words.is_spelled_with(c) and c is not '\'' | '’')
-  line = words.split(pieces.join(" "))
+  line = split(typed)
   if line.any(word => word.is_possessive) { return none }
 
   people.Address { listener, body, name_at } = people.address(line, facing)
@@ -21,4 +19,15 @@ pub fn listener_of(typed: Str, facing: Relative) -> Relative? {
     or (words.are(body, "too") and name_at == 0)
     or (words.are(body, "ask the same, tell the same") and name_at == 1)
   if is_repeat { listener } else { none }
+}
+
+// Whether a repeat is put as a question.
+pub fn is_question(typed: Str) -> Bool {
+  typed.has('?') or words.has(split(typed), "question, what, how")
+}
+
+// Any mark parts two words here, as in "Greta--again", but "Greta's" is still a possessive.
+fn split(typed: Str) -> List<Word> {
+  pieces = unicode.split_where(typed, c => not words.is_spelled_with(c) and c is not '\'' | '’')
+  words.split(pieces.join(" "))
 }

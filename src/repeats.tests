@@ -60,3 +60,15 @@ test "nor is a shorter one, or one with its name in the wrong place" {
 
   expect listener_of(typed, :ida) is none
 }
+
+test is_question {
+  "Greta too?"           => true
+  "?again"               => true
+  "Greta--same question" => true
+  "WHAT about you"       => true
+  "Greta:how about you"  => true
+  "Greta too"            => false
+  "and you, Greta"       => false
+  "ask Greta the same"   => false
+  "same to you!"         => false
+}

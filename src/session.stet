@@ -8,6 +8,7 @@ import ./notebook
 import ./page { Page }
 import ./relays
 import ./remarks { Command, Context, Said }
+import ./repeats
 import ./replies
 import ./street
 import ./toast
@@ -73,6 +74,13 @@ pub fn Session.respond(edit self, typed: Str) -> List<Text> {
   claim if old @last_said is not none {
     after remarks.read(_, _) returned :repeat(_) {
       Game.play.calls.size == 1 or remarks.read_again returned none
+    }
+  }
+
+  // One that's put as a question is never a fib, and offends nobody.
+  claim if remarks.read returned :repeat(_) and repeats.is_question(typed) {
+    @game.fibs == old @game.fibs and every who: Relative {
+      @game.state(who) != :sulking(:insulted) or (old @game).state(who) is :sulking(_)
     }
   }
 
