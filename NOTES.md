@@ -42,6 +42,7 @@
 23. A line that isn't a repeat is heard the same, whatever my last remark was.
 24. I can always tell which paper I showed.
 25. An opinion or a version that a relative has given is never my fib when it's heard as theirs.
+26. A repeat that's put as a question never offends, and is never my fib.
 
 ## Other rules
 - The history is the same in every game. The seed sets who runs out of breath first, and the order
@@ -52,7 +53,9 @@
 - A repeat, whose forms README.md lists, says the player's last remark to a relative. That's the latest
   line to one of the six, sulking or not, that wasn't misheard and wasn't itself a repeat. It's heard
   as if typed out to them now, so it takes a turn, and may be a fib, a confrontation or misheard where
-  the remark wasn't. Before any remark, it takes no time and doesn't change who was last spoken to.
+  the remark wasn't. One that's put as a question asks for their story where it would insult or be a
+  fib, so it mends no sulk by flattery. Before any remark, a repeat takes no time and doesn't change
+  who was last spoken to.
 - In a repeat, "you", and a "he" or "she" that fitted the first listener, mean the new one. "Her
   brother", "your mother" and a "he" for Grandfather mean whom they did to the first listener, or
   nobody if they meant nobody. "The letter" is the one that it was then.

@@ -55,6 +55,11 @@ Misheard lines, commands, calls to Grandfather, papers that you don't hold and r
 skipped, so you can take one question round the whole family. Mind that what was true of one relative
 may be a fib about the next.
 
+A repeat is *put as a question* if it has a question mark, or the word `question`, `what` or `how`.
+Where your remark would flatter them, insult them or be a fib, it then gets some of their story
+instead, and your last remark is kept. So after `Ida, you fool`, `what about you, Greta?` is harmless,
+but `and you, Greta` and `ask Greta the same` offend her. Honest gossip is passed on either way.
+
 ## Where understanding stops
 The family goes by keywords and a few simple rules.
 - **A topic** goes by the spellings above, singular or plural, except that `seven` isn't `sevens`.

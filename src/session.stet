@@ -1,6 +1,7 @@
 // One game from its opening to its end: a line comes in, and the lines to print go out.
 import ./chart
 import ./family { Relative }
+import ./fibs
 import ./game { Game, Remark, Turn }
 import ./hints
 import ./neighbors
@@ -64,9 +65,14 @@ pub fn Session.respond(edit self, typed: Str) -> List<Text> {
     old @last_said == said and remarks.read returned :repeat(listener)
   }
 
+  // Only a request for their story can take its place, and only if it's put as a question.
   claim before Game.play(_, played) {
     if played is some(remark) {
-      remarks.read returned :remark(remark) or remarks.read_again returned some(remark)
+      remarks.read returned :remark(remark)
+        or remarks.read_again returned some(remark)
+        or (remarks.read returned :repeat(remark.listener)
+          and repeats.is_question(typed)
+          and remark.act is :ask_story)
     }
   }
 
@@ -113,18 +119,18 @@ pub fn Session.respond(edit self, typed: Str) -> List<Text> {
 
       @make(remark)
     }
-    :repeat(listener) => @repeat_to(listener, context)
+    :repeat(listener) => @repeat_to(listener, repeats.is_question(typed), context)
   }
 
   @page.turn_over()
 }
 
-fn Session.repeat_to(edit self, listener: Relative, context: Context) {
+fn Session.repeat_to(edit self, listener: Relative, is_question: Bool, context: Context) {
   said = @last_said else return @page.narrate(street.nothing_to_repeat)
-  match remarks.read_again(said, listener, context) {
-    some(remark) => @make(remark)
-    none => @page.narrate(street.no_such_paper)
-  }
+  remark =
+    remarks.read_again(said, listener, context) else return @page.narrate(street.no_such_paper)
+  is_harmful = remark.act is :insult or fibs.kind_of(remark, @game) is not none
+  @make(if is_question and is_harmful { Remark { listener, act: :ask_story } } else { remark })
 }
 
 fn Session.make(edit self, remark: Remark) {

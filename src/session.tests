@@ -1787,9 +1787,10 @@ fn Move.to(self, who: Relative) -> Move? {
   }
 }
 
+// One that's put as a question asks for the story instead, where it would insult or be a fib.
 test "a game with repeats goes just as it does with them typed out" (
   seed: u64,
-  rounds: List<(Move, Bool, List<Relative?>)>,
+  rounds: List<(Move, Bool, List<(Relative?, Bool)>)>,
 ) {
   set_time_limit(120s)
   var session = Session.new(seed)
@@ -1800,10 +1801,15 @@ test "a game with repeats goes just as it does with them typed out" (
       session.play_all([Move.wait, :anything("Felix, wibble"), :command(:notes)])
     }
 
-    for named in listeners.first_items(6) {
+    for (named, is_question) in listeners.first_items(6) {
       if session.is_over { return }
-      typed_out = move.to(named else session.facing) else panic("it's a remark")
-      _ = session.expect_as_typed([(Move.repeat(named).typed(), typed_out.typed())])
+      who = named else session.facing
+      same = move.to(who) else panic("it's a remark")
+      is_harmful =
+        same is :insult(_) or same == :quote_abuse(who, who) or session.is_a_fib(same.typed())
+      typed_out = if is_question and is_harmful { Move.ask(who) } else { same }
+      repeat = "{named?.called else ""} {if is_question { "same question" } else { "again" }}"
+      _ = session.expect_as_typed([(repeat, typed_out.typed())])
     }
   }
 }
