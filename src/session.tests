@@ -2122,3 +2122,19 @@ test "nor does it tell Felix what was only true of Otto" {
   expect session.say("what have you heard?").starts_with("FELIX: Nobody's said.")
   session.expect_no_fib()
 }
+
+test "Otto remembers a tale about himself in the player's words, and it's still a fib" {
+  tale = "Otto stole my hat"
+  var session = after(each(["tell Ida that {tale}", "Otto too"][..], ["tell Otto that {tale}"][..]))
+  expect session.say("what have you heard?").starts_with("OTTO: You told me that \"{tale}\". Ida")
+  expect session.game.fibs.last()?.listener == :otto
+  expect session.toast().contains("\"{tale}\" You knew better")
+}
+
+test "Greta remembers a report of her own answer in the player's words, and it's no fib" {
+  seen = "saw the handcart come from town"
+  var session = after(["ask Greta about the handcart", "tell Otto that Greta {seen}", "Greta too"])
+  expect session.say("what have you heard?").contains("\"{seen}\".")
+  session.expect_no_fib()
+  expect session.game.grapevine.tellings.all(told => told.rumor.matter == :aside(:greta, seen))
+}
