@@ -2138,3 +2138,80 @@ test "Greta remembers a report of her own answer in the player's words, and it's
   session.expect_no_fib()
   expect session.game.grapevine.tellings.all(told => told.rumor.matter == :aside(:greta, seen))
 }
+
+// Tells something to somebody else, and then to the relative whom it names, in both ways. Returns
+// whether it's a tale or a report.
+fn Session.expect_same_for_subject(self, who: Relative, said: Str) -> Bool {
+  (to_another, to_them) =
+    ("tell {who.neighbor().called} that {said}", "tell {who.called} that {said}")
+  heard = @rumor_from(to_another) else return false
+  if not heard.matter.is_verbatim() { return false }
+
+  // The turn itself is left out, since it may bring a sulk or more to quote.
+  var told = copy self
+  _ = told.respond(to_another)
+  repeating = Session { ..self, last_said: told.last_said }
+  for line in [to_them, "{who.called} too"] {
+    expect (said, line, repeating.rumor_from(line)) == (said, line, heard)
+    expect (said, line, repeating.is_a_fib(line)) == (said, line, @is_a_fib(to_another))
+  }
+
+  true
+}
+
+test "a tale is the same to the relative it's about as to anybody else, whatever its keywords" {
+  set_time_limit(120s)
+  (who, whose) = (each(Relative.all), each(Relative.all))
+  session = after([])
+  var tales = 0
+  for keyword in "{vocabulary.version(whose)}, {vocabulary.secret(whose)}, has confessed".split(
+    ','
+  ) {
+    deed = "{keyword.trim().replace("*", "")} with purple wombats"
+    for lead in ["", "Grandfather says", "{who.neighbor().neighbor().called} says"] {
+      if session.expect_same_for_subject(who, "{lead} {who.called} {deed}") { tales += 1 }
+    }
+  }
+
+  expect tales >= 10
+}
+
+test "so is each line of the notes, and each sentence of an answer, to its witness" {
+  set_time_limit(120s)
+  (topic, has_confessed) = (each(Topic.all), each(false, true))
+  var session = Session.new(3), lines = List<(Relative, Text)>()
+  for who in Relative.all.filter(who => topics.is_witness(who, topic)) {
+    if has_confessed { _ = session.respond(cornering(who)) }
+    _ = session.respond(Move.ask_topic(who, topic).typed())
+    for sentence in answers.speech(who, topic, has_confessed).split_in(ascii_set(".!?")) {
+      lines.push((who, sentence))
+    }
+  }
+
+  var reports = 0
+  for (who, said) in lines + session.noted() {
+    for verb in ["", "says", "saw"] {
+      if session.expect_same_for_subject(who, "{who.called} {verb} {said}") { reports += 1 }
+    }
+  }
+
+  expect reports > 0
+}
+
+test "news of a confession is only a tale to its subject if it's untrue" {
+  expect after([]).expect_same_for_subject(:otto, "Otto has confessed")
+  expect after([cornering(:otto), "tell Ida that Otto has confessed", "Otto too"]).game.fibs == []
+}
+
+test "a tale is still about Otto when it was first told another way" {
+  (line, tale) = each(
+    ("Ida, Otto stole my hat", "Otto stole my hat"),
+    ("tell Ida that her husband keeps bees", "her husband keeps bees"),
+  )
+
+  expect after([line]).rumor_from("Otto too") == Rumor { source: :nobody, matter: :yarn(tale) }
+}
+
+test "calling a name twice is no tale, and nor is a repeat of that" {
+  expect after(["Ida, Ida, say something else", "again", "Otto too"]).game.fibs == []
+}
