@@ -111,6 +111,10 @@
   such as "Retired undefeated", they admit that they used to say it. That goes for an answer that a
   franker one has replaced, too, and for a report that has more of it than of any answer that still
   holds. A suspect's half of a clue goes with their first answer. Moods and pulls are the same.
+- A tale that's told to the relative it's about makes them indignant and goes one rope further, like
+  any other. Words that are put in their own mouth after "tell", and that anybody else would keep as
+  typed, are a misquotation to them too. They recall any quotation of themselves as something that
+  they're "supposed to have said".
 - To "tell" someone that another of the six is or did something, quoting nobody, is a tall tale,
   remembered and passed on in the player's words, unless it's praise, abuse, a chapter or true news
   of their confession. Something from that relative's own story passes on their version. With a

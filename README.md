@@ -151,6 +151,12 @@ The family goes by keywords and a few simple rules.
   with "it" or a verb such as "watched". A looser paraphrase is a tall tale, or a report. What's from
   their story is heard as their version: in nobody's name if it has one of that version's keywords,
   as `Zelda ate an eel` has, and otherwise in theirs, as `Bruno was under the table` is.
+- **A tale or a report that's told to the relative it's about** is remembered in your words, and is a
+  fib just if it would be to anyone else. It needs their name, as in `tell Otto that Otto stole my
+  hat`, or a repeat. `Otto, you stole my hat` and `Otto, Otto stole my hat` are heard by their keywords.
+  Praise or abuse is no tale, so `tell Otto that Otto is wonderful` flatters him.
+- **True news of the hauling** isn't looked up. So `tell Ida that Greta is sulking` counts as a tall
+  tale, even while she is, and so does `tell Otto that Otto is too low`.
 - **A tale about Grandfather** has to begin like `tell Ida that Grandfather ...`, with any of his
   names, or with `he` to Ida, Greta or Zelda. `Ida, Grandfather was a plumber`, `tell Ida that last
   year he ...` and `tell Ida that Grandfather's dog ...` are heard by their keywords, and so is `he`

@@ -51,7 +51,8 @@ fn nearest_rumor(body: [Word], listener: Relative, confessed: [Relative]) -> Rum
 pub fn about_a_relative(told: [Word], listener: Relative, confessed: [Relative]) -> Rumor? {
   (whom, from_name) = try people.subject(told, listener)
   deed = from_name[1..]
-  if whom == listener or attribution(told, listener) is not none or not is_deed(deed, listener) {
+  is_listener = whom == listener and not from_name[0].is_third_person
+  if is_listener or attribution(told, listener) is not none or not is_deed(deed, listener) {
     return none
   }
 
@@ -76,7 +77,7 @@ pub fn said_to_have_owned_up(said: [Word], listener: Relative) -> Relative? {
 
   // As in "Otto, come clean" or "Otto, just come clean".
   is_order = from_name[0].ends_clause and words.is_at(after_adverb(deed), 0, "come")
-  if whom == listener or is_order { return none }
+  if is_order or (whom == listener and not from_name[0].is_third_person) { return none }
   if words.are(after_adverb(words.skip(deed, "has")), vocabulary.owning_up) { whom } else { none }
 }
 

@@ -650,14 +650,18 @@ test "whoever has owned up can be named in any way" {
   expect matter(line, [:otto]) == :secret(:otto)
 }
 
-test "a longer line, a question or the listener's own confession isn't such news" {
+test "the listener's own confession is no news to them, but it's a tale if there's been none" {
+  expect act("tell Otto that Otto has owned up", [:otto]) == :ask_opinion(:otto)
+  expect act("tell Otto that Otto has owned up") == as_told("Otto has owned up")
+}
+
+test "a longer line or a question isn't such news" {
   (line, meant) = each(
     ("tell Ida that Otto has confessed?", Act.ask_opinion(:otto)),
     ("Ida, has Otto owned up", Act.ask_opinion(:otto)),
     ("Ida, Otto has owned up?", Act.ask_opinion(:otto)),
     ("Otto has owned up, Ida", Act.ask_opinion(:otto)),
     ("Ida, Otto, come clean", Act.press),
-    ("tell Otto that Otto has owned up", Act.ask_opinion(:otto)),
     ("tell Ida that Otto hasn't owned up", as_told("Otto hasn't owned up")),
     ("Ida, Otto, just come clean", Act.press),
     ("tell Ida that Otto has nearly owned up", as_told("Otto has nearly owned up")),

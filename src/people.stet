@@ -205,7 +205,6 @@ fn follows_is(rest: [Word]) -> Bool {
 
 // Has the name of a line's first listener mean the new one, as "you" does.
 pub fn rename_listener(edit line: List<Word>, first: Relative, listener: Relative) {
-  if listener == first { return }
   for edit word in line {
     if named(word) == first { word.key = listener.name }
   }

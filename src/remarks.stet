@@ -41,7 +41,12 @@ pub data Context {
   papers: List<Paper> = [],
   speeches: List<Speech> = [],
   casebook: Casebook = Casebook.new(),
+  origin: Origin = :typed_to_them,
 }
+
+// How a line reached its listener. Repeated to somebody else, gossip keeps its names, and any other
+// remark has its first listener's name changed.
+pub type Origin = typed_to_them | gossip_repeated | renamed
 
 pub fn read(typed: Str, context: Context) -> Input {
   // The player can only show a paper that they hold.
@@ -100,7 +105,15 @@ pub fn read_again(said: Said, listener: Relative, context: Context) -> Remark? {
   var address = people.Address { ..people.address_to(line, said.listener), listener }
 
   // With another name in it, gossip would be something that the player never said.
-  if not said.is_gossip {
+  origin: Origin = if listener == said.listener {
+    :typed_to_them
+  } else if said.is_gossip {
+    :gossip_repeated
+  } else {
+    :renamed
+  }
+
+  if origin is :renamed {
     people.rename_listener(edit address.body, said.listener, listener)
   }
 
@@ -110,7 +123,8 @@ pub fn read_again(said: Said, listener: Relative, context: Context) -> Remark? {
     none => context.papers
   }
 
-  remark = try remark_of(said.typed, said.listener, line, address, Context { ..context, papers })
+  remark =
+    try remark_of(said.typed, said.listener, line, address, Context { ..context, papers, origin })
 
   // It's quoted with the new listener's name, unless the old one is part of a tale.
   is_in_a_tale =
@@ -196,12 +210,19 @@ fn act_of(line: [Word], address: people.Address, manner: Manner, context: Contex
   act
 }
 
-// What anybody else would make of a statement that names its listener, if it quotes them fairly.
+// What anybody else would make of a statement that names its listener, if that's a tale, a report
+// or a fair quotation of them.
 fn rumor_naming_listener(line: [Word], address: people.Address, context: Context) -> Rumor? {
   listener = address.listener
-  if not address.body.any(word => people.meant_by(word, listener) == listener) { return none }
+  is_named = address.body.any(word => people.meant_by(word, listener) == listener)
+  if not is_named or context.origin is :renamed { return none }
 
   overheard = people.Address { ..address, body: people.in_third_person(address.body, listener) }
+  if news_of_confession(line, overheard, :statement) == listener {
+    if context.confessed.has(listener) { return none }
+    return Rumor { source: :nobody, matter: :yarn(words.as_typed(try address.told())) }
+  }
+
   some(:tell(rumor)) = act_or_report(
     people.in_third_person(line, listener),
     overheard,
@@ -211,11 +232,15 @@ fn rumor_naming_listener(line: [Word], address: people.Address, context: Context
   is_quoted = hearsay.attribution(overheard.message(), listener)?.source == :relative(listener)
   stands = match rumor.matter {
     :version(whose) => is_quoted and whose == listener
+    :secret(witness) => is_quoted and witness == listener and context.confessed.has(listener)
     :praise(whom) | :abuse(whom) => is_quoted
       and not speaks_of_listener(address.body)
       and context.speeches.has(Speech { speaker: listener, text: opinions.of(listener, whom) })
       and opinions.is_fond(listener, whom) == (rumor.matter is :praise(_))
-    :denial(_) | :secret(_) | :yarn(_) | :aside(_, _) => false
+    // "Ida, Ida, say something else" tells no tale.
+    :yarn(_) => address.told() is not none or context.origin is :gossip_repeated
+    :aside(_, _) => true
+    :denial(_) => false
   }
 
   if stands { rumor } else { none }

@@ -2135,8 +2135,9 @@ test "Greta remembers a report of her own answer in the player's words, and it's
   seen = "saw the handcart come from town"
   var session = after(["ask Greta about the handcart", "tell Otto that Greta {seen}", "Greta too"])
   expect session.say("what have you heard?").contains("\"{seen}\".")
-  session.expect_no_fib()
+  session.haul_up()
   expect session.game.grapevine.tellings.all(told => told.rumor.matter == :aside(:greta, seen))
+  session.expect_no_fib()
 }
 
 // Tells something to somebody else, and then to the relative whom it names, in both ways. Returns
