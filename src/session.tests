@@ -2216,3 +2216,13 @@ test "a tale is still about Otto when it was first told another way" {
 test "calling a name twice is no tale, and nor is a repeat of that" {
   expect after(["Ida, Ida, say something else", "again", "Otto too"]).game.fibs == []
 }
+
+test "a question goes round the family in other words too" {
+  var session = after(["ask Otto about the handcart"])
+  _ = session.expect_as_typed([
+    ("ask Greta the same question", "ask Greta about the handcart"),
+    ("Zelda, the same question", "ask Zelda about the handcart"),
+    ("same question for Aunt Ida", "ask Ida about the handcart"),
+    ("ask Felix too", "ask Felix about the handcart"),
+  ])
+}
