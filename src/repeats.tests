@@ -1,5 +1,6 @@
 const free_standing: List<Str> = [
   "same question",
+  "the same question",
   "same to you",
   "again",
   "and you",
@@ -9,7 +10,16 @@ const free_standing: List<Str> = [
 
 // A star stands for the name.
 fn named_forms() -> List<Text> {
-  var forms: List<Text> = ["* too", "ask * the same", "tell * the same"]
+  var forms: List<Text> = [
+    "* too",
+    "ask * too",
+    "ask * the same",
+    "tell * the same",
+    "ask * the same question",
+    "same question for *",
+    "the same question for *",
+  ]
+
   for phrase in free_standing { forms += ["* {phrase}", "{phrase} *"] }
   forms
 }
@@ -49,6 +59,9 @@ test "nor is a shorter one, or one with its name in the wrong place" {
     "ask the same",
     "ask her the same",
     "Greta, ask the same",
+    "Greta, ask too",
+    "same question for",
+    "Greta, same question for",
     "same Greta question",
     "Greta's too",
     "Greta’s again",
