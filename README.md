@@ -42,9 +42,11 @@ caught out. Grandfather keeps count.
 
 ## Saying it again
 These whole lines are *repeats*, in any case and with any punctuation:
-- `same question`, `same to you`, `again`, `and you`, `what about you` and `how about you`, alone, or
-  with a relative's name before or after
-- `Greta too`, `ask Greta the same` and `tell Greta the same`
+- `same question`, `the same question`, `same to you`, `again`, `and you`, `what about you` and `how
+  about you`, alone, or with a relative's name before or after
+- `Greta too`, `ask Greta too`, `ask Greta the same`, `ask Greta the same question` and `tell Greta the
+  same`
+- `same question for Greta` and `the same question for Greta`
 
 Any of the six can be named, with or without a title such as "Aunt". With no name, a repeat goes to
 whoever you last spoke to. A longer line, such as `Greta, what about your mother?`, isn't one.

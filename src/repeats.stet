@@ -6,7 +6,7 @@ import ./words { Vocabulary, Word }
 
 // These stand alone, or have a name before or after.
 const phrases: Vocabulary = """
-  same question, same to you, again, and you, what about you, how about you
+  same question, the same question, same to you, again, and you, what about you, how about you
   """
 
 // Whom the line says it again to, or none if it's no repeat.
@@ -17,7 +17,9 @@ pub fn listener_of(typed: Str, facing: Relative) -> Relative? {
   people.Address { listener, body, name_at } = people.address(line, facing)
   is_repeat = (words.are(body, phrases) and (name_at is none | some(0) or name_at == body.size))
     or (words.are(body, "too") and name_at == 0)
-    or (words.are(body, "ask the same, tell the same") and name_at == 1)
+    or (words.are(body, "ask too, ask the same, ask the same question, tell the same")
+      and name_at == 1)
+    or (words.are(body, "same question for, the same question for") and name_at == body.size)
   if is_repeat { listener } else { none }
 }
 
