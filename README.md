@@ -86,8 +86,8 @@ The family goes by keywords and a few simple rules.
 - **A paper** is named by a word such as `laundry` or `magistrate`. Failing that, `Orsini` or `soprano`
   names the perfumed letter and `court` the magistrate's, anywhere in a line with `letter`, and
   `railway` names the freight ticket in a line with `ticket`. So `Felix, did Orsini write a letter?`
-  shows it. If you don't hold it you're told so, and no time passes. A quotation, an apology or a
-  chapter comes first. If your line names no paper, the game picks the latest letter, ticket or paper
+  shows it. If you don't hold it you're told so, and no time passes. A quotation, an apology, a tall
+  tale or a chapter may come first. If your line names no paper, the game picks the latest letter, ticket or paper
   to have fallen. Then, or if you name several, it says which before the reply: "You hold up the
   landlord's letter."
 - **Stock phrases** come from a list. Some, such as `you were right all along`, are never a guess at

@@ -326,8 +326,10 @@ fn act_by_keywords(address: people.Address, manner: Manner, context: Context) ->
     if paper_in(body, context.papers) is some(paper) { return :show(paper) }
     if rumor is none and words.has(body, vocabulary.papers) { return none }
 
-    // The "Orsini" of "Orsini's letter" doesn't tell Felix's version.
-    if Paper.all.any(paper => paper.has_sender_in(body)) { return none }
+    // The "Orsini" of "Orsini's letter" doesn't tell Felix's version, but a whopper is still one.
+    if rumor?.matter is not some(:yarn(_)) and Paper.all.any(paper => paper.has_sender_in(body)) {
+      return none
+    }
   }
 
   act = if rumor is some(found) {

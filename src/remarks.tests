@@ -364,3 +364,8 @@ test "a sender only names a paper of their own kind, and a title or a quotation 
 
   expect act(line, Context { facing: :otto, papers: Paper.all }) == meant
 }
+
+test "a whopper isn't lost for speaking of a paper that the player doesn't hold" {
+  tale = "he smuggled it past the railway without a ticket"
+  expect act("tell Ida that {tale}") == unsourced(:yarn(tale))
+}
