@@ -283,13 +283,15 @@ pub fn attribution(body: [Word], listener: Relative) -> Attribution? {
   none
 }
 
-// Whether words such as "you said" come before any that make the listener's own version false.
-pub fn quotes_as_you(body: [Word], listener: Relative) -> Bool {
-  for at, word in body {
-    if not word.is_in("you, youre, youve") { continue }
-    verb = words.skip(body[at + 1..], "{vocabulary.before_verbs}, have, are, were, did, keep")
+// Whether words such as "you said" or "Greta always says" come before any that make the listener's
+// own version false. The line still has the name that it was addressed by.
+pub fn quotes_listener(line: [Word], listener: Relative) -> Bool {
+  for at, word in line {
+    is_listener = word.is_in("you, youre, youve") or people.meant_by(word, listener) == listener
+    if not is_listener or word.ends_clause { continue }
+    verb = words.skip(line[at + 1..], "{vocabulary.before_verbs}, have, are, were, did, keep")
     if words.is_at(verb, 0, vocabulary.saying) or words.are(verb.first_items(3), "used to say") {
-      return not has_false_words(body[..at], listener, listener)
+      return not has_false_words(line[..at], listener, listener)
     }
   }
 

@@ -203,7 +203,7 @@ fn act_of(line: [Word], address: people.Address, manner: Manner, context: Contex
   act = act_or_report(line, address, manner, context)
   own = Matter.version(address.listener)
   if act == :tell(Rumor { source: :nobody, matter: own })
-      and hearsay.quotes_as_you(address.body, address.listener) {
+      and hearsay.quotes_listener(address.written_into(line), address.listener) {
     return :tell(Rumor { source: :relative(address.listener), matter: own })
   }
 

@@ -2226,3 +2226,7 @@ test "a question goes round the family in other words too" {
     ("ask Felix too", "ask Felix about the handcart"),
   ])
 }
+
+test "a name that picks the listener can quote her too" {
+  expect after([cornering(:greta), "Ida, go on", "Greta always said he stole it"]).game.fibs == []
+}
