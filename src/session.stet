@@ -37,6 +37,13 @@ spec fn Session.is_won(self) -> Bool {
   @game.piano.is_up() and every who: Relative { @game.confessed.has(who) }
 }
 
+// Whether there's been no new fib since then, and nobody has newly taken offense.
+spec fn Session.is_unharmed_since(self, before: Game) -> Bool {
+  @game.fibs == before.fibs and every who: Relative {
+    @game.state(who) != :sulking(:insulted) or before.state(who) is :sulking(_)
+  }
+}
+
 pub fn Session.respond(edit self, typed: Str) -> List<Text> {
   // A paper can't be shown before it has fallen.
   claim before Game.play(_, remark) {
@@ -85,9 +92,7 @@ pub fn Session.respond(edit self, typed: Str) -> List<Text> {
 
   // One that's put as a question is never a fib, and offends nobody.
   claim if remarks.read returned :repeat(_) and repeats.is_question(typed) {
-    @game.fibs == old @game.fibs and every who: Relative {
-      @game.state(who) != :sulking(:insulted) or (old @game).state(who) is :sulking(_)
-    }
+    @is_unharmed_since(old @game)
   }
 
   // With nothing to repeat, no time passes and the player turns to nobody.
@@ -126,14 +131,26 @@ pub fn Session.respond(edit self, typed: Str) -> List<Text> {
 }
 
 fn Session.repeat_to(edit self, listener: Relative, is_question: Bool, context: Context) {
+  claim if @is_over and not old @is_over { @is_won() }
+  claim if is_question { @is_unharmed_since(old @game) }
+  claim old @last_said is none or Game.play.calls.size == 1 or remarks.read_again returned none
+
   said = @last_said else return @page.narrate(street.nothing_to_repeat)
   remark =
     remarks.read_again(said, listener, context) else return @page.narrate(street.no_such_paper)
-  is_harmful = remark.act is :insult or fibs.kind_of(remark, @game) is not none
-  @make(if is_question and is_harmful { Remark { listener, act: :ask_story } } else { remark })
+  is_softened = is_question and is_harmful(remark, @game)
+  @make(if is_softened { Remark { listener, act: :ask_story } } else { remark })
+}
+
+fn is_harmful(remark: Remark, game: Game) -> Bool {
+  remark.act is :insult or fibs.kind_of(remark, game) is not none
 }
 
 fn Session.make(edit self, remark: Remark) {
+  claim @is_over == (old @is_over or @is_won())
+  claim is_harmful(remark, old @game) or @is_unharmed_since(old @game)
+  claim Game.play.calls.size == 1
+
   @facing = remark.listener
   if remark.act is :show(paper) and remark.is_paper_picked {
     @page.narrate(street.holding_up(paper))
@@ -166,6 +183,9 @@ fn Session.obey(edit self, command: Command) {
 
 fn Session.take_turn(edit self, remark: Remark?) {
   claim @is_over == (old @is_over or @is_won())
+  claim if remark is some(said) and not is_harmful(said, old @game) {
+    @is_unharmed_since(old @game)
+  }
 
   // The remark is played once, and whatever comes of it is written down.
   claim Game.play.calls.size == 1 and Game.play(remark: remark) called
