@@ -114,3 +114,27 @@ expect_text 'you never told one'
 expect_text '(A clue: Otto'
 expect_text "It doesn't go with the violets"
 expect_text 'The eel: Zelda: it was in the bass, and it fed five.'
+
+# Megabytes of a name with no comma, an opinion of oneself, a denial, a tale to its subject and an
+# unnamed letter, and then ten thousand questions after an insult.
+{
+  printf 'tell Greta that Felix says '
+  yes 'he is' | head -n 170000 | tr '\n' ' '
+  printf 'hopeless\nwhat have you heard?\ntell Ida that he was '
+  yes 'no thief' | head -n 110000 | tr '\n' ' '
+  printf '\nwhat have you heard?\ntell Otto that Otto '
+  yes 'stole my hat' | head -n 77000 | tr '\n' ' '
+  printf '\nshow Zelda the letter '
+  yes 'wibble wobble' | head -n 75000 | tr '\n' ' '
+  printf '\nsorry, Bruno\nBruno is your '
+  yes 'dear Ida' | head -n 110000 | tr '\n' ' '
+  printf 'there? What about the lady?\nsorry, Zelda\nIda, you fool\n'
+  yes 'same question for Zelda' | head -n 10000
+} > twisted
+"$PROGRAM" --seed 3 < twisted > out
+expect_text 'Felix says Felix is a disgrace.'
+expect_text "it isn't true that he stole it."
+expect_text 'There is no FORM for that!'
+expect_text "You hold up the magistrate's letter."
+expect_text 'BRUNO: A foreign lady'
+expect_text 'There was an eel in the bass.'
