@@ -1,12 +1,11 @@
 # Notes
 
 ## Open questions
-- In a repeat, words that meant the old listener mean the new one. Should that go for the old
-  listener's own name inside a piece of gossip? After `tell Ida that Bruno says Ida is bossy`, it would
-  have `Otto too` say that Otto is bossy, which the player never said, against rules 6 and 22. So for
-  now gossip keeps its names, and Otto hears about Ida. Any other remark follows the ticket: after
-  `ask Otto about Otto`, `Greta too` asks Greta about herself. So does the name that picked the
-  listener: after `Bruno says Otto is a fool`, which goes to Otto, `Ida too` says it of Ida.
+- Is `ask Greta too` or `ask Greta the same` put as a question? With no question mark, neither has a
+  word that the ticket lists. So for now they aren't, and after an insult they offend her.
+- One word such as "laundry" or "costume" names a paper, even in `Felix, what was the costume like?`
+  The game then shows it without saying so, since it only speaks up when it picks a paper itself. Is
+  that enough for rule 24?
 
 ## What must always hold
 1. A relative's rope only rises while they're talking. An indignant one shoots up, a wistful one
@@ -59,6 +58,9 @@
 - In a repeat, "you", and a "he" or "she" that fitted the first listener, mean the new one. "Her
   brother", "your mother" and a "he" for Grandfather mean whom they did to the first listener, or
   nobody if they meant nobody. "The letter" is the one that it was then.
+- A repeat of anything but gossip also has the old listener's own name mean the new one: after `ask
+  Otto about Otto`, `Greta too` asks Greta about herself. So does the name that picked the listener,
+  even in gossip: after `Bruno says Otto is a fool`, which goes to Otto, `Ida too` says it of Ida.
 - The game says which paper it picked even if the listener is sulking, and again in each repeat.
 - A repeated tale or report is remembered in the words that were typed, even "her brother", or the
   first listener's name in "pirates kidnapped Greta". If Grandfather quotes a repeat, he quotes the
@@ -85,9 +87,10 @@
 - Each compliment, and each piece of news, stirs a relative only once. Being challenged over a
   quotation stirs them every time.
 - A tilt is a turn in which the piano leans a grade further (level, tilted, steep), or in which
-  another corner becomes the highest while it's out of level. Of corners that share the highest
-  place, the first in rope order counts as holding it. The gallery tickets never run out, and
-  `papers` shows each of Rosa's notes that has come down.
+  another corner overtakes the highest while it's out of level. A corner that only draws level with
+  the highest is no tilt. Of corners that shared the highest place, the first in rope order is the one
+  to overtake. The gallery tickets never run out, and `papers` shows each of Rosa's notes that has
+  come down.
 - A question that names a topic is about that topic, even where another rule here would give it some
   of their story, an opinion or an evasion, or take it for an order or a contradiction. Only papers,
   apologies, guesses at a chapter, flattery, insults and "who told you" come first. It takes a turn,
@@ -147,7 +150,7 @@
   in Grandfather's mouth. Of equals, he quotes the first. An opinion is a fib to quote until its
   owner has given it, and a wrong version is honest to repeat until its teller has owned up. After
   that it's still heard as that version, with or without its false words, and quoting it as theirs is
-  still honest.
+  still honest, even to their face.
 - Anything else that a relative has said aloud in this game is fair to quote as theirs, and is passed
   on in the player's words. Part of an opinion passes on that opinion. Hearsay that they only
   repeated isn't theirs.
@@ -180,3 +183,6 @@
   fib once Greta has owned up.
 - News of a confession may have "finally", "just" or "already" straight before "confessed", "owned",
   "came" or "come".
+- Gossip keeps its names in a repeat. After `tell Ida that Bruno says Ida is bossy`, `Otto too` tells
+  Otto about Ida.
+- Grandfather may quote a repeat with its new listener's name.

@@ -52,10 +52,10 @@ Any of the six can be named, with or without a title such as "Aunt". With no nam
 whoever you last spoke to. A longer line, such as `Greta, what about your mother?`, isn't one.
 
 A repeat takes a turn, and says your last remark as if you'd typed it out to them now. "You" means
-the new listener, while "her brother" is still Bruno and "the letter" is still the same letter.
-Misheard lines, commands, calls to Grandfather, papers that you don't hold and repeats themselves are
-skipped, so you can take one question round the whole family. Mind that what was true of one relative
-may be a fib about the next.
+the new listener, while "her brother" is still Bruno and "the letter" is still the same letter. Gossip
+keeps its names. Misheard lines, commands, calls to Grandfather, papers that you don't hold and repeats
+themselves are skipped, so you can take one question round the whole family. Mind that what was true
+of one relative may be a fib about the next.
 
 A repeat is *put as a question* if it has a question mark, or the word `question`, `what` or `how`.
 Where your remark would flatter them, insult them or be a fib, it then gets some of their story
@@ -87,9 +87,9 @@ The family goes by keywords and a few simple rules.
   names the perfumed letter and `court` the magistrate's, anywhere in a line with `letter`, and
   `railway` names the freight ticket in a line with `ticket`. So `Felix, did Orsini write a letter?`
   shows it. If you don't hold it you're told so, and no time passes. A quotation, an apology, a tall
-  tale or a chapter may come first. If your line names no paper, the game picks the latest letter, ticket or paper
-  to have fallen. Then, or if you name several, it says which before the reply: "You hold up the
-  landlord's letter."
+  tale or a chapter may come first. If your line names no paper, the game picks the latest letter,
+  ticket or paper to have fallen. Then, or if you name several, it says which before the reply: "You
+  hold up the landlord's letter."
 - **Stock phrases** come from a list. Some, such as `you were right all along`, are never a guess at
   a secret, and others only in a line that also speaks of Grandfather or the piano, where any "he"
   or "it" will do. One that isn't listed can still hit on a secret.
@@ -251,8 +251,8 @@ These are proved:
   paid to that relative, at a time when they could take it.
 - **Papers.** A paper falls at every tilt, and at no other time until the piano is up, when you
   hold all six pieces of evidence. Leaning a grade further is a tilt, and so is the highest corner
-  being overtaken while it's out of level. You keep every paper, and can only show one that you
-  hold.
+  being overtaken while it's out of level, but not a corner that only draws level with it. You keep
+  every paper, and can only show one that you hold.
 - **Confessions.** Someone owns up when you show them their paper, guess their chapter, tell them
   the chapter before it, or press them while you hold their clue. Nothing else works, and nothing
   works on a sulker. Nobody owns up twice, and no confession is lost. After one, they're never evasive,
@@ -286,7 +286,8 @@ These are proved:
   only tested, and so is noticing that you're quoting somebody, and quoting them fairly.
 - **Reports.** A report is always in the name of a witness who has given you an answer. It's no fib,
   and is never denied. A line only becomes one if it would otherwise misquote that witness, or be a
-  tall tale that quotes nobody. Whether its words match their answer is only tested.
+  tall tale that quotes nobody, when told to somebody else. Whether its words match their answer is
+  only tested.
 - **Mishearing.** A misheard remark is no fib, starts no rumor, and gets neither a confession nor a
   sulk from its listener. Others may still gossip, or run out of patience, in that turn.
 - **Questions.** A line that's taken for a question, and has no form of "you" or "your" outside a
@@ -297,7 +298,10 @@ These are proved:
 - **Repeats.** A repeat can only reuse the last remark that you typed and that wasn't misheard, and
   only to the relative that it's for. It takes one turn, unless it's about a paper that you don't
   hold. If you've made no remark yet, no turn passes and you're still speaking to the same person.
-  Spotting a repeat, and keeping the remark's meaning for its new listener, are only tested.
+  One that's put as a question is never a fib, and makes nobody tie off as insulted. It may ask for
+  their story in place of the remark, and no other repeat does. That it only does so to avoid harm is
+  only tested. So are spotting a repeat, spotting that it's a question, and keeping the remark's
+  meaning for its new listener.
 - **Printing.** Each turn's reply, gossip and fallen paper reach the code that prints them.
 
 ## What's only tested
@@ -309,6 +313,11 @@ These are proved:
 - That a tale about Grandfather is heard as one, in your words, and that repeating what the game
   says of him isn't (src/repeating.tests).
 - That what a relative has said aloud is fair to quote, and that a tale keeps just your words.
+- That a quoted opinion is about the right person. All 36 are passed on to every listener, by name, by
+  a word such as "mother" and by "he is". Each opinion and version is also quoted to its owner.
+- That a tale or a report is the same to the relative it's about as to anyone else, and that "no"
+  denies each word of a version as "not" does.
+- That the paper you name is the one that's shown, and that the game says which if it picks one.
 - That each line of `notes`, and each half of a clue, is no fib when it's passed on as its witness's.
   All of them are told to every listener in ten ways, and taken up with their witness, who has to
   stand by them or take them back.
@@ -317,7 +326,8 @@ These are proved:
   gives the number caught out. The lines that catch each relative out are tried after generated
   games, and `confront` with generated words after the name.
 - That a repeat is heard as if typed out, about the same people and the same paper, and that a
-  repeated tale keeps your words. Generated games are played both with repeats and with them typed out.
+  repeated tale keeps your words. Generated games are played both with repeats and with them typed out,
+  or with a request for the story where a question would do harm.
 - That nobody who has owned up defends their old version in any other line, or stands by it when
   challenged. Their lines are searched for a list of phrases (src/recanting.tests).
 - That following `hint` wins too, after generated games and from generated states.

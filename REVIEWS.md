@@ -1,4 +1,6 @@
 # Reviews
+Of the bugs below, the first review's 3 and 4 and the second's 4 and 7 are still open. The second's 6
+was a mistake in NOTES.md, and the rest are fixed.
 
 ## 2027-01-07, after repeats were added
 Tried, in the built program: about 150 short games by hand, most on repeats meeting gossip, reports,

@@ -29,6 +29,7 @@ test "leaning further or another way is a tilt, and holding or righting a lean i
   expect not is_tilt(Piano {}, hauled([[4, 0, 0, 0, 0, 0]]))
   expect is_tilt(leaning, hauled([[10, 0, 0, 0, 0, 0]]))
   expect is_tilt(leaning, hauled([[5, 0, 0, 7, 0, 0]]))
+  expect not is_tilt(hauled([[0, 0, 0, 5, 0, 0]]), hauled([[5, 0, 0, 5, 0, 0]]))
   expect not is_tilt(leaning, hauled([[7, 2, 2, 2, 2, 2]]))
   expect not is_tilt(leaning, hauled([[5, 6, 2, 2, 2, 2]]))
 }
