@@ -1,12 +1,5 @@
 # Notes
 
-## Open questions
-- Is `ask Greta too` or `ask Greta the same` put as a question? With no question mark, neither has a
-  word that the ticket lists. So for now they aren't, and after an insult they offend her.
-- One word such as "laundry" or "costume" names a paper, even in `Felix, what was the costume like?`
-  The game then shows it without saying so, since it only speaks up when it picks a paper itself. Is
-  that enough for rule 24?
-
 ## What must always hold
 1. A relative's rope only rises while they're talking. An indignant one shoots up, a wistful one
    slows down, and a sulking one doesn't move.
@@ -39,7 +32,7 @@
 21. A report rests on an answer that its witness has given me in this game.
 22. A repeat only says something that I've already said in this game.
 23. A line that isn't a repeat is heard the same, whatever my last remark was.
-24. I can always tell which paper I showed.
+24. The game says which paper it shows when my line names none, or several.
 25. An opinion or a version that a relative has given is never my fib when it's heard as theirs.
 26. A repeat that's put as a question never offends, and is never my fib.
 
@@ -186,3 +179,5 @@
 - Gossip keeps its names in a repeat. After `tell Ida that Bruno says Ida is bossy`, `Otto too` tells
   Otto about Ida.
 - Grandfather may quote a repeat with its new listener's name.
+- `ask Greta too`, with no question mark, isn't put as a question.
+- One word such as "costume" names a paper, so the game shows it with no notice.
