@@ -1,4 +1,5 @@
 import ./answers
+import ./helpers { after_confessions, all_but, phrases_in }
 import ./history
 import ./remarks { Context }
 import ./stories
@@ -58,16 +59,6 @@ test "no sentence of a relative's own is a fib when it's quoted" {
 
 // --- Versions in nobody's name ---
 
-fn after_confessions(witnesses: [Relative]) -> Game {
-  var game = Game.new(1)
-  for who in witnesses {
-    _ = game.play(Remark { listener: who, act: :ask_about(:secret(who)) })
-  }
-
-  expect game.confessed == witnesses
-  game
-}
-
 // Whose version the line is heard as, if it's in nobody's name, and whether it's then a fib.
 fn as_a_version(line: Str, take game: Game) -> (Relative, Bool)? {
   context = Context { facing: :ida, confessed: game.confessed }
@@ -96,8 +87,8 @@ fn has_one_of(said: Str, phrases: Str) -> Bool {
 test "a version is a fib just when its teller has owned up and the line has its false words" {
   (whose, telling) = (each(Relative.all), each("tell Ida that", "Felix,"))
   knowing = after_confessions([whose])
-  innocent = after_confessions(Relative.all.filter(who => who != whose))
-  keywords = vocabulary.version(whose).split(',').map(phrase => phrase.trim().replace("*", ""))
+  innocent = after_confessions(all_but(whose))
+  keywords = phrases_in(vocabulary.version(whose))
   subject = each("he", "grandfather", "it was", "the lady")
   for first in keywords {
     for second in keywords {

@@ -1,21 +1,8 @@
 // What the family takes a line to have said, over whole families of lines.
 import ./game { Act, Remark }
+import ./helpers { act, all_but, matter, phrases_in, unsourced }
 import ./papers { Paper }
 import ./remarks { Context }
-
-fn act(typed: Str, confessed: List<Relative> = []) -> Act {
-  :remark(remark) =
-    remarks.read(typed, Context { facing: :ida, confessed }) else panic("it isn't a remark")
-  remark.act
-}
-
-fn matter(typed: Str, confessed: List<Relative> = []) -> Matter? {
-  match act(typed, confessed) {
-    :tell(rumor) => rumor.matter
-    :ask_about(asked) => asked
-    else => none
-  }
-}
 
 // Each shares a word with some chapter, and says nothing of Grandfather or the piano.
 const small_talk: List<Str> = [
@@ -120,8 +107,6 @@ test "a confession can be passed on, though it shares words with a version" {
   expect matter("tell Zelda that {who.called} says {said}", [who]) == :secret(who)
 }
 
-fn as_told(told: Str) -> Act { :tell(Rumor { source: :nobody, matter: :yarn(told) }) }
-
 // None is in anybody's story, but nearly all have a word that means something else to the game.
 const deeds: List<Str> = [
   "is married",
@@ -148,7 +133,7 @@ test "whatever another relative is said to be or to have done is told in those w
   (whom, deed) = (each(Relative.all), each(deeds))
   (listener, told) = (whom.neighbor().called, "{whom.called} {deed}")
   for telling in ["tell {listener} that", "please tell {listener}"] {
-    expect act("{telling} {told}") == as_told(told)
+    expect act("{telling} {told}") == unsourced(:yarn(told))
   }
 }
 
@@ -158,8 +143,8 @@ test "a keyword of a version or a chapter makes the same tall tale, with or with
   for phrase in phrases_in("{keywords}, no way") {
     for said in ["{whom} {phrase} my hat", "{whom} never {phrase}", "{whom} {phrase} it"] {
       (told, direct) = (act("tell Ida that {said}"), act("Ida, {said}"))
-      if told == as_told(said) and direct is :tell(_) { expect direct == told }
-      if direct == as_told(said) { expect told == direct }
+      if told == unsourced(:yarn(said)) and direct is :tell(_) { expect direct == told }
+      if direct == unsourced(:yarn(said)) { expect told == direct }
     }
   }
 }
@@ -177,7 +162,7 @@ test "a line is only read that way if it's a statement, and begins with both nam
   expect matter(line) == :version(:greta)
 }
 
-expect act("hey Aunt Ida, Otto stole my hat") == as_told("Otto stole my hat")
+expect act("hey Aunt Ida, Otto stole my hat") == unsourced(:yarn("Otto stole my hat"))
 
 test "the relative can be named in any way" {
   told = each(
@@ -186,13 +171,13 @@ test "the relative can be named in any way" {
     "Otto's having an affair",
     "Felix's married",
   )
-  expect act("{each("tell Aunt Ida that", "tell her that")} {told}") == as_told(told)
+  expect act("{each("tell Aunt Ida that", "tell her that")} {told}") == unsourced(:yarn(told))
 }
 
 test "somebody else's chapter isn't told by one of its words" {
   told =
     each("Bruno rescued a cat", "Otto has a pony", "Greta forged a will", "Otto lost the piano")
-  expect act("tell Ida that {told}") == as_told(told)
+  expect act("tell Ida that {told}") == unsourced(:yarn(told))
 }
 
 test matter {
@@ -221,9 +206,9 @@ test matter {
 test "a tall tale is still one beside any version" {
   whose = each(Relative.all)
   telling = "tell {whose.neighbor().called} that"
-  for phrase in vocabulary.tall_tales.split(',') {
-    told = "{stories.gist(whose)} with {phrase.trim().trim_suffix("*")}"
-    expect act("{telling} {told}") == as_told(told)
+  for phrase in phrases_in(vocabulary.tall_tales) {
+    told = "{stories.gist(whose)} with {phrase}"
+    expect act("{telling} {told}") == unsourced(:yarn(told))
     expect act("{telling} {whose.called} says {told}")
       == :tell(Rumor { source: :relative(whose), matter: :yarn(told) })
   }
@@ -319,7 +304,7 @@ test "whatever Grandfather is said to be or to have done is told in those words"
     each("is a plumber", "found it in a ditch", "cooked, and ate, 1,000 wombats!", "hates Greta")
   for name in names_for_grandfather(listener) {
     for telling in ["tell {listener.called} that", "please tell {listener.called}"] {
-      expect act("{telling} {name} {deed}") == as_told("{name} {deed}")
+      expect act("{telling} {name} {deed}") == unsourced(:yarn("{name} {deed}"))
     }
   }
 }
@@ -339,10 +324,6 @@ const distractions: List<Vocabulary> = [
   "laundry, doctor, Otto, Great Aunt Zelda, you",
 ]
 
-fn phrases_in(phrases: Vocabulary) -> List<Text> {
-  phrases.split(',').map(phrase => phrase.trim().replace(" *", " your").replace("*", ""))
-}
-
 test "no other keyword turns a tale about him into something else" {
   name = each("Grandfather", "he")
   papers: List<Paper> = if each(false, true) { Paper.all } else { [] }
@@ -350,7 +331,7 @@ test "no other keyword turns a tale about him into something else" {
     if phrase == "who won" { continue }  // That's Bruno's version.
     told = "{name} juggled purple Peruvian wombats, {phrase}"
     expect remarks.read("tell Ida that {told}", Context { facing: :otto, papers })
-      == :remark(Remark { listener: :ida, act: as_told(told), quote: told })
+      == :remark(Remark { listener: :ida, act: unsourced(:yarn(told)), quote: told })
   }
 }
 
@@ -380,15 +361,15 @@ test "an apostrophe can stand for \"is\" or \"has\"" {
     "Grandfather's bald",
   )
 
-  expect act("tell Ida that {told}") == as_told(told)
+  expect act("tell Ida that {told}") == unsourced(:yarn(told))
 }
 
 expect act("tell her that Grandfather pushed Otto in a ditch")
-  == as_told("Grandfather pushed Otto in a ditch")
+  == unsourced(:yarn("Grandfather pushed Otto in a ditch"))
 
 test "a few of the game's words don't make a tale its own" {
   deed = each("carried it over the Alps", "once kept a tiger", "cheated", "is deaf", "is a windbag")
-  expect act("tell Ida that he {deed}") == as_told("he {deed}")
+  expect act("tell Ida that he {deed}") == unsourced(:yarn("he {deed}"))
 }
 
 test "most of them do, from any of its accounts or from one passing remark" {
@@ -396,10 +377,10 @@ test "most of them do, from any of its accounts or from one passing remark" {
   expect act("tell Ida that Grandfather {deed}") == :ask_about_grandfather
 }
 
-expect act("tell Ida that he saw a walrus") == as_told("he saw a walrus")
+expect act("tell Ida that he saw a walrus") == unsourced(:yarn("he saw a walrus"))
 
 // A gallery ticket only says so of the front half.
-expect act("tell Ida that he was drunk") == as_told("he was drunk")
+expect act("tell Ida that he was drunk") == unsourced(:yarn("he was drunk"))
 
 test "what doesn't tell of his doings, or quotes somebody, is no tale in the player's name" {
   line = each(
@@ -489,10 +470,10 @@ test "a tale is kept and quoted whole, with no more, however the telling begins"
   (opener, listener) = (each("", "please", "and now"), each("Ida", "Aunt Ida", "her"))
   (that, tale) = (each("", "that"), each(tales))
   expect remarks.read("{opener} tell {listener} {that} {tale}", Context { facing: :ida })
-    == :remark(Remark { listener: :ida, act: as_told(tale), quote: tale })
+    == :remark(Remark { listener: :ida, act: unsourced(:yarn(tale)), quote: tale })
 }
 
-expect act("tell Ida that that piano is haunted") == as_told("that piano is haunted")
+expect act("tell Ida that that piano is haunted") == unsourced(:yarn("that piano is haunted"))
 
 test "what's put in somebody's mouth is kept whole too" {
   (saying, tale) = (each("says", "says that", "told me that"), each(tales))
@@ -626,12 +607,12 @@ test "news of a confession is that relative's story just if they have owned up" 
   (listener, whom) = (each(Relative.all), each(Relative.all))
   if whom == listener { return }
   story = act("tell {listener.called} {whom.called}'s story", [whom])
-  others = Relative.all.filter(who => who != whom)
+  others = all_but(whom)
   for way in ways_to_own_up {
     news = way.replace("*", whom.called)
     for telling in ["tell {listener.called} that", "please tell {listener.called}"] {
       expect act("{telling} {news}", [whom]) == story
-      expect act("{telling} {news}", others) == as_told(news)
+      expect act("{telling} {news}", others) == unsourced(:yarn(news))
     }
 
     for (calling, otherwise) in [
@@ -652,7 +633,7 @@ test "whoever has owned up can be named in any way" {
 
 test "the listener's own confession is no news to them, but it's a tale if there's been none" {
   expect act("tell Otto that Otto has owned up", [:otto]) == :ask_opinion(:otto)
-  expect act("tell Otto that Otto has owned up") == as_told("Otto has owned up")
+  expect act("tell Otto that Otto has owned up") == unsourced(:yarn("Otto has owned up"))
 }
 
 test "a longer line or a question isn't such news" {
@@ -662,13 +643,13 @@ test "a longer line or a question isn't such news" {
     ("Ida, Otto has owned up?", Act.ask_opinion(:otto)),
     ("Otto has owned up, Ida", Act.ask_opinion(:otto)),
     ("Ida, Otto, come clean", Act.press),
-    ("tell Ida that Otto hasn't owned up", as_told("Otto hasn't owned up")),
+    ("tell Ida that Otto hasn't owned up", unsourced(:yarn("Otto hasn't owned up"))),
     ("Ida, Otto, just come clean", Act.press),
-    ("tell Ida that Otto has nearly owned up", as_told("Otto has nearly owned up")),
-    ("tell Ida that Otto finally has owned up", as_told("Otto finally has owned up")),
-    ("tell Ida that Otto has owned up already", as_told("Otto has owned up already")),
-    ("tell Ida that Otto just finally owned up", as_told("Otto just finally owned up")),
-    ("tell Ida that Otto owned up to arson", as_told("Otto owned up to arson")),
+    ("tell Ida that Otto has nearly owned up", unsourced(:yarn("Otto has nearly owned up"))),
+    ("tell Ida that Otto finally has owned up", unsourced(:yarn("Otto finally has owned up"))),
+    ("tell Ida that Otto has owned up already", unsourced(:yarn("Otto has owned up already"))),
+    ("tell Ida that Otto just finally owned up", unsourced(:yarn("Otto just finally owned up"))),
+    ("tell Ida that Otto owned up to arson", unsourced(:yarn("Otto owned up to arson"))),
     (
       "tell Ida that Felix says Otto has owned up",
       Act.tell(Rumor { source: :relative(:felix), matter: :yarn("Otto has owned up") }),

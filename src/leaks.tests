@@ -4,6 +4,7 @@ import ./chart
 import ./family { Relative }
 import ./game { Game, Outcome, Relay, Remark, Reply, Testimony }
 import ./gossip { Matter, Rumor, Telling }
+import ./helpers { after_confessions, all_but }
 import ./history
 import ./moods { Grievance }
 import ./page { Page }
@@ -68,22 +69,11 @@ fn speech_of(who: Relative, lines: [Text]) -> Text {
     .join(" ")
 }
 
-// Who has owned up. What the others have admitted to the player hasn't reached the speaker.
-pub type Confessed = nobody | speaker | the_others | everyone
-
-pub fn game_where(who: Relative, confessed: Confessed) -> Game {
-  var game = Game.new(1)
-  for witness in Relative.all {
-    is_owning_up = confessed == :everyone
-      or confessed == if witness == who { :speaker } else { :the_others }
-    if is_owning_up {
-      _ = game.play(Remark { listener: witness, act: :ask_about(:secret(witness)) })
-    }
-
-    expect game.has_confessed(witness) == is_owning_up
-  }
-
-  game
+// A game in which nobody, the speaker, the others or everyone has owned up. What the others have
+// admitted to the player hasn't reached the speaker.
+fn each_game_for(speaker: Relative) -> Game {
+  choices: List<List<Relative>> = [[], [speaker], all_but(speaker), Relative.all]
+  after_confessions(each(choices))
 }
 
 fn all_matters() -> List<Matter> {
@@ -159,8 +149,8 @@ pub fn every_wording(write: fn(edit Page)) -> List<Text> {
 }
 
 test "no reply gives away what its speaker can't know" {
-  (who, confessed) = (each(Relative.all), each(Confessed.all))
-  game = game_where(who, confessed)
+  who = each(Relative.all)
+  game = each_game_for(who)
   var found = List<Text>()
   for reply in all_replies(who) {
     if reply is :confesses and not game.has_confessed(who) { continue }
@@ -176,9 +166,9 @@ test "no reply gives away what its speaker can't know" {
 }
 
 test "nor does what two relatives say when one passes gossip to the other" {
-  (from, confessed) = (each(Relative.all), each(Confessed.all))
+  from = each(Relative.all)
   to = from.neighbor()
-  game = game_where(to, confessed)
+  game = each_game_for(to)
   for matter in all_matters() {
     heard = Telling {
       teller: :player,
@@ -197,8 +187,8 @@ test "nor does what two relatives say when one passes gossip to the other" {
 }
 
 test "nor does what drifts down while they haul" {
-  (who, confessed) = (each(Relative.all), each(Confessed.all))
-  var game = game_where(who, confessed)
+  who = each(Relative.all)
+  var game = each_game_for(who)
   turn = game.play(Remark { listener: who, act: :apologize })
   rows = every_wording((edit page) => chart.draw_turn(edit page, game, turn))
   speech = rows.filter(row => row.starts_with(who.called)).join(" ")
@@ -216,8 +206,8 @@ pub table giveaways(witness: Relative) -> Vocabulary {
 }
 
 test "neither an answer nor its gist tells a chapter, apart from one that its speaker has told" {
-  (who, confessed) = (each(Relative.all), each(Confessed.all))
-  game = game_where(who, confessed)
+  who = each(Relative.all)
+  game = each_game_for(who)
   for topic in Topic.all {
     answer = answers.of(who, topic, game.has_confessed(who)) else continue
     expect leaks(answer.gist, who, game, none) == []
@@ -230,7 +220,7 @@ test "neither an answer nor its gist tells a chapter, apart from one that its sp
 }
 
 test "a leak would be noticed" {
-  game = game_where(:ida, :nobody)
+  game = after_confessions([])
   expect leaks("Cards? He was a horse!", :ida, game, none) == ["cards", "horse"]
   expect leaks("Cards? With two sevens?", :ida, game, :version(:bruno)) == ["sevens"]
   expect leaks("He was buying it back.", :ida, game, none) == ["buy* it back"]

@@ -1,7 +1,8 @@
 // Nobody who has owned up defends their old version.
 import ./game { Game, Relay, Reply }
 import ./gossip { Rumor, Telling }
-import ./leaks { all_replies, game_where }
+import ./helpers { after_confessions, all_but }
+import ./leaks { all_replies }
 import ./page { Page, Speech }
 import ./relays
 import ./remarks { Context }
@@ -56,14 +57,14 @@ fn rests_on_old_version(speech: Speech) -> Bool {
 
 test "nothing that they say after owning up rests on their old version" {
   who = each(Relative.all)
-  (before, after) = (game_where(who, :nobody), game_where(who, :speaker))
+  (before, after) = (after_confessions([]), after_confessions([who]))
   expect repertoire(who, before).any(speech => rests_on_old_version(speech))
   expect repertoire(who, after).filter(speech => rests_on_old_version(speech)) == []
 }
 
 test "somebody else's confession changes none of their lines" {
   who = each(Relative.all)
-  (before, after) = (game_where(who, :nobody), game_where(who, :the_others))
+  (before, after) = (after_confessions([]), after_confessions(all_but(who)))
   expect repertoire(who, after) == repertoire(who, before)
   expect answers(who, :version(who), after) == answers(who, :version(who), before)
   expect not answers(who, :version(who), before).any(answer => says(answer, "used to"))
@@ -71,9 +72,9 @@ test "somebody else's confession changes none of their lines" {
 
 test "challenged over a line, they say that they used to say it just if they no longer do" {
   who = each(Relative.all)
-  game = game_where(who, :speaker)
+  game = after_confessions([who])
   current = repertoire(who, game)
-  speeches = repertoire(who, game_where(who, :nobody)) + current
+  speeches = repertoire(who, after_confessions([])) + current
   context = Context { facing: who.neighbor(), confessed: [who], speeches }
   var misfits = Set<Text>()
   for speech in speeches {
@@ -109,7 +110,7 @@ test "they stand by a passing remark, though it shares words with an answer that
 
 test "they stand by denying their old version, and don't claim to have done so all along" {
   who = each(Relative.all)
-  for answer in answers(who, :denial(who), game_where(who, :speaker)) {
+  for answer in answers(who, :denial(who), after_confessions([who])) {
     expect not says(answer, "used to, for years")
   }
 }

@@ -1,14 +1,8 @@
 import ./gossip
+import ./helpers { from_bruno, phrases_in, to_ida, unsourced }
 import ./history
 
 fn input(typed: Str) -> Input { read(typed, Context { facing: :otto }) }
-
-// What a line to Ida means.
-fn act(typed: Str, context: Context = Context { facing: :otto }) -> Act {
-  :remark(remark) = read(typed, context) else panic("it's a command")
-  expect remark.listener == :ida
-  remark.act
-}
 
 expect input("") == :command(:look)
 expect input("?") == :command(:help)
@@ -17,30 +11,24 @@ expect input("!!!") == :remark(Remark { listener: :otto, act: :mumble("") })
 
 test "questions about the piano" {
   typed = each("Ida", "ask Aunt Ida", "Ida, how did he get it?", "ask ida about the piano")
-  expect act(typed) == :ask_story
+  expect to_ida(typed) == :ask_story
 }
 
-expect act("Ida, a purple wombat") == :mumble("purple")
-expect act("Ida, you're looking RADIANT!") == :flatter("radiant")
-expect act("flatter Ida") == :flatter("flatter")
-expect act("Ida, you're not a fool") == :flatter("not fool")
-expect act("Ida, aren't you clever") == :flatter("clever")
-expect act("Ida, I've never seen anyone so strong") == :flatter("strong")
-expect act("Ida, you old goat") == :insult
-expect act("Ida, I don't believe you") == :insult
-expect act("sorry Ida, I was a fool") == :apologize
-expect act("Ida, what was it like when you were young?") == :recall_old_days
-expect act("tell Ida to slow down") == :recall_old_days
-expect act("hush, Ida") == :hush
-expect act("Ida, don't stop") == :ask_story
-expect act("good morning, Ida") == :ask_story
-expect act("pull, Ida!") == :order_to_pull
-
-fn from_bruno(take matter: gossip.Matter) -> Act {
-  :tell(Rumor { source: :relative(:bruno), matter })
-}
-
-fn unsourced(take matter: gossip.Matter) -> Act { :tell(Rumor { source: :nobody, matter }) }
+expect to_ida("Ida, a purple wombat") == :mumble("purple")
+expect to_ida("Ida, you're looking RADIANT!") == :flatter("radiant")
+expect to_ida("flatter Ida") == :flatter("flatter")
+expect to_ida("Ida, you're not a fool") == :flatter("not fool")
+expect to_ida("Ida, aren't you clever") == :flatter("clever")
+expect to_ida("Ida, I've never seen anyone so strong") == :flatter("strong")
+expect to_ida("Ida, you old goat") == :insult
+expect to_ida("Ida, I don't believe you") == :insult
+expect to_ida("sorry Ida, I was a fool") == :apologize
+expect to_ida("Ida, what was it like when you were young?") == :recall_old_days
+expect to_ida("tell Ida to slow down") == :recall_old_days
+expect to_ida("hush, Ida") == :hush
+expect to_ida("Ida, don't stop") == :ask_story
+expect to_ida("good morning, Ida") == :ask_story
+expect to_ida("pull, Ida!") == :order_to_pull
 
 test "the ways to pass on Bruno's version" {
   typed = each(
@@ -54,45 +42,46 @@ test "the ways to pass on Bruno's version" {
     "tell Ida that Bruno says he was under the table",
   )
 
-  expect act(typed) == from_bruno(:version(:bruno))
+  expect to_ida(typed) == from_bruno(:version(:bruno))
 }
 
-expect act("tell Ida Bruno says it was stolen") == from_bruno(:version(:greta))
-expect act("tell Ida Bruno says he never saved a penny") == from_bruno(:denial(:ida))
-expect act("tell Ida that Bruno called her a goat") == from_bruno(:abuse(:ida))
-expect act("Ida, Bruno adores you") == from_bruno(:praise(:ida))
-expect act("Ida, Bruno says he's sorry") == from_bruno(:praise(:ida))
-expect act("Ida, Bruno hates Greta") == from_bruno(:abuse(:greta))
-expect act("Ida, Bruno says that it's full of bees") == from_bruno(:yarn("it's full of bees"))
-expect act("tell Ida that it came from pirates") == unsourced(:yarn("it came from pirates"))
-expect act("tell Ida he fished it out of the river") == unsourced(:version(:zelda))
-expect act("Ida, you're right, her husband is a bore") == unsourced(:abuse(:otto))
-expect act("Ida, Greta's story is nonsense") == unsourced(:denial(:greta))
-expect act("Ida, you're smarter than Bruno") == :flatter("smarter")
+expect to_ida("tell Ida Bruno says it was stolen") == from_bruno(:version(:greta))
+expect to_ida("tell Ida Bruno says he never saved a penny") == from_bruno(:denial(:ida))
+expect to_ida("tell Ida that Bruno called her a goat") == from_bruno(:abuse(:ida))
+expect to_ida("Ida, Bruno adores you") == from_bruno(:praise(:ida))
+expect to_ida("Ida, Bruno says he's sorry") == from_bruno(:praise(:ida))
+expect to_ida("Ida, Bruno hates Greta") == from_bruno(:abuse(:greta))
+expect to_ida("Ida, Bruno says that it's full of bees") == from_bruno(:yarn("it's full of bees"))
+expect to_ida("tell Ida that it came from pirates") == unsourced(:yarn("it came from pirates"))
+expect to_ida("tell Ida he fished it out of the river") == unsourced(:version(:zelda))
+expect to_ida("Ida, you're right, her husband is a bore") == unsourced(:abuse(:otto))
+expect to_ida("Ida, Greta's story is nonsense") == unsourced(:denial(:greta))
+expect to_ida("Ida, you're smarter than Bruno") == :flatter("smarter")
 
-expect act("Ida, Grandfather says you're his favorite")
+expect to_ida("Ida, Grandfather says you're his favorite")
   == :tell(Rumor { source: :grandfather, matter: :praise(:ida) })
 
-expect act("ask Ida if Bruno said it was stolen") == :ask_about(:version(:greta))
-expect act("Ida, was it won at cards?") == :ask_about(:version(:bruno))
-expect act("Ida, who told you that?") == :ask_what_they_heard
-expect act("Ida, what do you think of your husband?") == :ask_opinion(:otto)
-expect act("Ida, is Felix a fool?") == :ask_opinion(:felix)
-expect act("Ida, tell me about yourself") == :ask_opinion(:ida)
-expect act("ask Ida about Grandfather") == :ask_about_grandfather
-expect act("Ida, how did Grandfather get it?") == :ask_story
-expect act("Ida, what did you really see?") == :press
-expect act("Ida, was he buying it back?") == :ask_about(:secret(:ida))
+expect to_ida("ask Ida if Bruno said it was stolen") == :ask_about(:version(:greta))
+expect to_ida("Ida, was it won at cards?") == :ask_about(:version(:bruno))
+expect to_ida("Ida, who told you that?") == :ask_what_they_heard
+expect to_ida("Ida, what do you think of your husband?") == :ask_opinion(:otto)
+expect to_ida("Ida, is Felix a fool?") == :ask_opinion(:felix)
+expect to_ida("Ida, tell me about yourself") == :ask_opinion(:ida)
+expect to_ida("ask Ida about Grandfather") == :ask_about_grandfather
+expect to_ida("Ida, how did Grandfather get it?") == :ask_story
+expect to_ida("Ida, what did you really see?") == :press
+expect to_ida("Ida, was he buying it back?") == :ask_about(:secret(:ida))
 
 test "every version and every chapter is understood in the words that the game uses for it" {
   whose = each(Relative.all)
-  expect act("tell Ida that {stories.gist(whose)}") == unsourced(:version(whose))
-  expect act("tell Ida that {history.gist(whose)}") == unsourced(:secret(whose))
+  expect to_ida("tell Ida that {stories.gist(whose)}") == unsourced(:version(whose))
+  expect to_ida("tell Ida that {history.gist(whose)}") == unsourced(:secret(whose))
 }
 
 test "once Bruno has owned up, what he said is his secret" {
   typed = each("tell Ida what Bruno said", "tell Ida Bruno's secret", "Ida, Bruno says he cried")
-  expect act(typed, Context { facing: :otto, confessed: [:bruno] }) == from_bruno(:secret(:bruno))
+  expect to_ida(typed, Context { facing: :otto, confessed: [:bruno] })
+    == from_bruno(:secret(:bruno))
 }
 
 test "a paper can be named, or be the latest of its kind, but it has to have fallen" {
@@ -103,7 +92,7 @@ test "a paper can be named, or be the latest of its kind, but it has to have fal
     ("ask Ida about the ticket", Paper.wardrobe),
     ("show Ida", Paper.doctor),
   ] {
-    expect act(typed, context) == :show(paper)
+    expect to_ida(typed, context) == :show(paper)
   }
 
   expect read("show Otto the freight ticket", context) == :missing_paper
@@ -111,18 +100,18 @@ test "a paper can be named, or be the latest of its kind, but it has to have fal
   expect input("ask Ida about the letter") == :missing_paper
 }
 
-expect act("Ida, what was that about the banisters?") == :ask_story
-expect act("Ida, what a beautiful piano") == :ask_story
-expect act("Ida, that's not true") == unsourced(:denial(:ida))
-expect act("Ida, please don't sulk") == :apologize
-expect act("Ida, what about the wombat?") == :mumble("wombat")
+expect to_ida("Ida, what was that about the banisters?") == :ask_story
+expect to_ida("Ida, what a beautiful piano") == :ask_story
+expect to_ida("Ida, that's not true") == unsourced(:denial(:ida))
+expect to_ida("Ida, please don't sulk") == :apologize
+expect to_ida("Ida, what about the wombat?") == :mumble("wombat")
 expect input("Grandfather, how did you get it?") == :to_grandfather
 expect input("Grandfather says it was cards") is :remark(_)
-expect act("Ida, aren't you clever?") == :flatter("clever")
-expect act("Ida, nice hat") == :flatter("nice")
-expect act("well done, Ida") == :flatter("well")
-expect act("Ida, are you drunk?") == :insult
-expect act("Ida, is Bruno a fool?") == :ask_opinion(:bruno)
+expect to_ida("Ida, aren't you clever?") == :flatter("clever")
+expect to_ida("Ida, nice hat") == :flatter("nice")
+expect to_ida("well done, Ida") == :flatter("well")
+expect to_ida("Ida, are you drunk?") == :insult
+expect to_ida("Ida, is Bruno a fool?") == :ask_opinion(:bruno)
 
 // The star stands for a word of praise or abuse.
 const questions: List<Str> = [
@@ -142,17 +131,17 @@ const questions: List<Str> = [
 test "a question with no \"you\" in it neither flatters, insults nor tells" {
   question = each(questions)
   loaded = each(vocabulary.praise, vocabulary.abuse, vocabulary.contradictions, "magic, stolen")
-  for phrase in loaded.split(',') {
+  for phrase in phrases_in(loaded) {
     if phrase.words().any(word => word is "you" | "your") { continue }
-    typed = question.replace("*", phrase.trim().trim_suffix("*"))
-    expect (typed, act(typed)) is not (_, :flatter(_) | :insult | :tell(_))
+    typed = question.replace("*", phrase)
+    expect (typed, to_ida(typed)) is not (_, :flatter(_) | :insult | :tell(_))
   }
 }
 
 test "an exclamation or an order isn't a question, though it may start like one" {
   kind = each("what a nice hat", "how clever!", "what strong arms", "have a nice day")
   rude = each("Ida, what nonsense", "Ida, how very dull", "Ida, do shut up", "ask Ida to shut up")
-  expect act("Ida, {kind}") is :flatter(_) and act(rude) == :insult
+  expect to_ida("Ida, {kind}") is :flatter(_) and to_ida(rude) == :insult
 }
 
 // The star stands for a word of praise or abuse, which isn't meant for Ida.
@@ -172,10 +161,10 @@ const of_others: List<Str> = [
 
 test "an opinion of somebody or something else neither flatters nor insults" {
   line = each(of_others)
-  for phrase in each(vocabulary.praise, vocabulary.abuse).split(',') {
+  for phrase in phrases_in(each(vocabulary.praise, vocabulary.abuse)) {
     if phrase.words().any(word => word is "you" | "your") { continue }
-    typed = line.replace("*", phrase.trim().trim_suffix("*"))
-    expect (typed, act(typed)) is not (_, :flatter(_) | :insult)
+    typed = line.replace("*", phrase)
+    expect (typed, to_ida(typed)) is not (_, :flatter(_) | :insult)
   }
 }
 
@@ -189,23 +178,18 @@ test "one that may be meant for the listener still does" {
     "Ida, * hat, he said",
   )
 
-  expect act(line.replace("*", "lovely")) == :flatter("lovely")
-  expect act(line.replace("*", "silly")) == :insult
+  expect to_ida(line.replace("*", "lovely")) == :flatter("lovely")
+  expect to_ida(line.replace("*", "silly")) == :insult
 }
 
 // Each of these is close to a rule that mustn't take it in.
-test act {
+test to_ida {
   "Ida, why do you tell lies?"                            => :insult
   "Ida, how do you tell such wonderful stories?"          => :ask_story
   "Ida, why do you tell such wonderful stories?"          => :flatter("wonderful")
   "Ida, what was it like when you were young and strong?" => :recall_old_days
   "Ida, sorry about that, Bruno says it was cards"        => from_bruno(:version(:bruno))
   "sorry about what Bruno said, Ida"                      => :apologize
-}
-
-// Every phrase of a vocabulary, as it could be typed.
-fn phrases_of(phrases: Vocabulary) -> List<Text> {
-  phrases.split(',').map(phrase => "{phrase.trim().trim_suffix("*")}")
 }
 
 // The star stands for a word that would flatter, offend or be a fib in a statement.
@@ -224,13 +208,13 @@ const open_questions: List<Str> = [
 test "a question that begins like \"what\" never offends, and is never a fib" {
   start = each("what", "How", "when", "where", "which", "who")
   question = each(open_questions).replace("WH", start)
-  for phrase in phrases_of("{vocabulary.praise}, {vocabulary.abuse}, not good, magic, stolen") {
+  for phrase in phrases_in("{vocabulary.praise}, {vocabulary.abuse}, not good, magic, stolen") {
     typed = question.replace("*", phrase)
-    expect (typed, act(typed)) is not (_, :flatter(_) | :insult | :tell(_))
+    expect (typed, to_ida(typed)) is not (_, :flatter(_) | :insult | :tell(_))
   }
 
   if not question.contains("Bruno") {
-    expect act(question.replace("*", each("lovely", "silly"))) == :ask_story
+    expect to_ida(question.replace("*", each("lovely", "silly"))) == :ask_story
   }
 }
 
@@ -249,8 +233,8 @@ test "an exclamation at the listener is no such question, and nor is one that be
     "Ida, you look *, how did he get it?",
   )
 
-  expect act(line.replace("*", "lovely")) is :flatter(_)
-  expect act(line.replace("*", "silly")) == :insult
+  expect to_ida(line.replace("*", "lovely")) is :flatter(_)
+  expect to_ida(line.replace("*", "silly")) == :insult
 }
 
 fn with_dismay(line: Str) -> Text { line.replace("*", each("awful", "terrible", "horrible")) }
@@ -270,7 +254,7 @@ test "a word such as \"awful\" is no opinion of a listener who hasn't been spoke
     "tell Ida that it's * that she went without",
   )
 
-  expect act(with_dismay(line)) == :ask_story
+  expect to_ida(with_dismay(line)) == :ask_story
 }
 
 test "it is one after \"you\", or after a \"she\" that means her" {
@@ -282,8 +266,8 @@ test "it is one after \"you\", or after a \"she\" that means her" {
     "tell Ida that she's *",
   )
 
-  expect act(with_dismay(line)) == :insult
-  expect act(with_dismay(line.replace("*", "not *"))) is :flatter(_)
+  expect to_ida(with_dismay(line)) == :insult
+  expect to_ida(with_dismay(line.replace("*", "not *"))) is :flatter(_)
 }
 
 test "it hides no other opinion, and changes no gossip" {
@@ -295,7 +279,7 @@ test "it hides no other opinion, and changes no gossip" {
     ("Ida, Bruno says it's *", from_bruno(:abuse(:ida))),
   )
 
-  expect act(with_dismay(line)) == meant
+  expect to_ida(with_dismay(line)) == meant
 }
 
 test "confronting somebody presses them" {
@@ -308,7 +292,7 @@ test "confronting somebody presses them" {
     "confront Ida about Orsini",
   )
 
-  expect act(line, Context { facing: :ida }) == act("Ida, what really happened?")
+  expect to_ida(line, Context { facing: :ida }) == to_ida("Ida, what really happened?")
 }
 
 test "a paper, a guess or a quotation comes first, and \"confront\" has to begin the line" {
@@ -321,7 +305,7 @@ test "a paper, a guess or a quotation comes first, and \"confront\" has to begin
     ("tell Ida to confront Bruno", Act.ask_opinion(:bruno)),
   )
 
-  expect act(line, Context { facing: :otto, papers: [:perfumed] }) == meant
+  expect to_ida(line, Context { facing: :otto, papers: [:perfumed] }) == meant
 }
 
 // Ways to name each paper besides its title.
@@ -343,7 +327,7 @@ test "a paper that's named is shown if it's held, and no other ever is" (held: L
     for name in descriptions(paper) + [paper.title] {
       for line in ["show Ida {name}", "Ida, have you seen {name}?", "tell Ida about {name}"] {
         if held.has(paper) {
-          expect (line, act(line, context)) == (line, :show(paper))
+          expect (line, to_ida(line, context)) == (line, :show(paper))
         } else {
           expect (line, read(line, context)) == (line, :missing_paper)
         }
@@ -362,10 +346,10 @@ test "a sender only names a paper of their own kind, and a title or a quotation 
     ("tell Ida that Bruno says the soprano sent a letter", from_bruno(:version(:felix))),
   )
 
-  expect act(line, Context { facing: :otto, papers: Paper.all }) == meant
+  expect to_ida(line, Context { facing: :otto, papers: Paper.all }) == meant
 }
 
 test "a whopper isn't lost for speaking of a paper that the player doesn't hold" {
   tale = "he smuggled it past the railway without a ticket"
-  expect act("tell Ida that {tale}") == unsourced(:yarn(tale))
+  expect to_ida("tell Ida that {tale}") == unsourced(:yarn(tale))
 }

@@ -2,8 +2,9 @@
 import ./family { Relative }
 import ./fibs
 import ./game { Game }
+import ./helpers { after_confessions }
 import ./history
-import ./leaks { all_replies, every_wording, game_where }
+import ./leaks { all_replies, every_wording }
 import ./opinions
 import ./page { Page }
 import ./paper_texts
@@ -68,7 +69,7 @@ test "nor is one of the opening, or of a paper" {
 
 test "nor is what any reply says that he did" {
   who = each(Relative.all)
-  game = game_where(who, each(:nobody, :speaker))
+  game = if each(false, true) { after_confessions([who]) } else { after_confessions([]) }
 
   // In their opinions of each other, "he" is somebody else.
   for reply in all_replies(who).filter(reply => reply is not :opinion(_)) {

@@ -1,6 +1,5 @@
-import ./game { Act }
+import ./helpers { act }
 import ./history
-import ./remarks { Context }
 import ./stories
 import ./topics
 
@@ -24,13 +23,9 @@ fn answers_on(asked: [Topic]) -> List<Answer> {
 }
 
 // No speeches have been heard, so only a report is an aside.
-fn act(typed: Str, given: [Answer]) -> Act? {
-  context = Context { facing: :ida, casebook: casebook_of(given) }
-  if remarks.read(typed, context) is :remark(remark) { remark.act } else { none }
-}
-
 fn report_of(typed: Str, given: [Answer]) -> Text? {
-  if act(typed, given) is some(:tell(Rumor { matter: :aside(_, said), .. })) { said } else { none }
+  meant = act(typed, casebook: casebook_of(given))
+  if meant is :tell(Rumor { matter: :aside(_, said), .. }) { said } else { none }
 }
 
 // The words that are remembered, if it's a report.
@@ -142,7 +137,7 @@ test "nobody's answers make a report of another relative's word" {
   for answer in others.filter(answer => answer.witness == who) {
     gist = answers.of(who, answer.topic, false)?.gist else panic("they're a witness")
     line = "tell {other.neighbor().called} that {other.called} says {gist}"
-    expect act(line, others) == act(line, [])
+    expect act(line, casebook: casebook_of(others)) == act(line)
   }
 }
 
@@ -154,7 +149,8 @@ test "a version or a chapter is still heard as itself, whatever answers have bee
     (stories.gist(whose), Matter.version(whose)),
     (history.gist(whose), Matter.secret(whose)),
   ] {
-    expect act("tell {who.neighbor().called} that {who.called} says {said}", given)
+    line = "tell {who.neighbor().called} that {who.called} says {said}"
+    expect act(line, casebook: casebook_of(given))
       == :tell(Rumor { source: :relative(who), matter })
   }
 }

@@ -1,15 +1,13 @@
 import ./game { Act }
-import ./gossip { Rumor }
+import ./helpers { act, unsourced }
+import ./papers { Paper }
 import ./remarks { Context }
 
-fn act(typed: Str) -> Act {
-  context = Context { facing: :ida, papers: [:laundry] }
-  :remark(remark) = remarks.read(typed, context) else panic("it's a remark")
-  remark.act
-}
+// A paper is in hand throughout, so that a line that would show it gets the chance.
+const held: List<Paper> = [:laundry]
 
 fn topic_of(typed: Str) -> Topic? {
-  if act(typed) is :ask_topic(topic, _) { topic } else { none }
+  if act(typed, papers: held) is :ask_topic(topic, _) { topic } else { none }
 }
 
 // The owner's list. It shares no code with the game.
@@ -105,39 +103,42 @@ test "whatever comes before a topic in a question does in a request" {
     ("who told you of the eel", Act.ask_what_they_heard),
   )
 
-  expect act(request.replace("*", "Ida").replace("#", about)) == meant
+  expect act(request.replace("*", "Ida").replace("#", about), papers: held) == meant
 }
 
-// These name no topic, or aren't requests.
-test act {
-  "Otto, explain the parcel"                      => news_of(:otto)
-  "talk to Zelda about the river"                 => news_of(:zelda)
-  "Ida, did you know about the cards?"            => news_of(:bruno)
-  "Otto, I can explain the handcart"              => news_of(:otto)
-  "Ida, there's talk about the flood"             => news_of(:zelda)
-  "Ida, did you know there was a flood?"          => news_of(:zelda)
-  "Ida, did you know the eel in the flood?"       => news_of(:zelda)
-  "Ida, did you know Zelda's eel?"                => news_of(:zelda)
-  "Ida, there was a flood, did you know?"         => news_of(:zelda)
-  "Ida, he had a crowbar, did you know about it?" => news_of(:greta)
+test "a line that names no topic, or isn't a request, brings news of a version" {
+  (line, whose) = each(
+    ("Otto, explain the parcel", Relative.otto),
+    ("talk to Zelda about the river", Relative.zelda),
+    ("Ida, did you know about the cards?", Relative.bruno),
+    ("Otto, I can explain the handcart", Relative.otto),
+    ("Ida, there's talk about the flood", Relative.zelda),
+    ("Ida, did you know there was a flood?", Relative.zelda),
+    ("Ida, did you know the eel in the flood?", Relative.zelda),
+    ("Ida, did you know Zelda's eel?", Relative.zelda),
+    ("Ida, there was a flood, did you know?", Relative.zelda),
+    ("Ida, he had a crowbar, did you know about it?", Relative.greta),
+  )
+
+  expect act(line, papers: held) == unsourced(:version(whose))
 }
 
-fn news_of(whose: Relative) -> Act { :tell(Rumor { source: :nobody, matter: :version(whose) }) }
+test "a paper, an apology, a guess, flattery, an insult or \"who told you\" comes before a topic" {
+  (line, meant) = each(
+    ("Zelda, is the eel on the laundry ticket?", Act.show(:laundry)),
+    ("Zelda, sorry about the eel", Act.apologize),
+    ("Zelda, will you forgive me for the eel?", Act.apologize),
+    ("Greta, did he rescue it from the flood?", Act.ask_about(:secret(:greta))),
+    ("Ida, was the straw for a horse?", Act.ask_about(:secret(:felix))),
+    ("Ida, aren't you a clever lady?", Act.flatter("clever")),
+    ("Ida, are you as dull as a door?", Act.insult),
+    ("Ida, who told you about the eel?", Act.ask_what_they_heard),
+  )
 
-// These come first.
-test act {
-  "Zelda, is the eel on the laundry ticket?" => :show(:laundry)
-  "Zelda, sorry about the eel"               => :apologize
-  "Zelda, will you forgive me for the eel?"  => :apologize
-  "Greta, did he rescue it from the flood?"  => :ask_about(:secret(:greta))
-  "Ida, was the straw for a horse?"          => :ask_about(:secret(:felix))
-  "Ida, aren't you a clever lady?"           => :flatter("clever")
-  "Ida, are you as dull as a door?"          => :insult
-  "Ida, who told you about the eel?"         => :ask_what_they_heard
+  expect act(line, papers: held) == meant
 }
 
 expect remarks.read("Ida, is there a letter about the door?", Context { facing: :ida })
   == :missing_paper
 
-expect act("tell Ida that Zelda found an eel")
-  == :tell(Rumor { source: :nobody, matter: :version(:zelda) })
+expect act("tell Ida that Zelda found an eel", papers: held) == unsourced(:version(:zelda))
