@@ -61,3 +61,6 @@ pub fn after_confessions(witnesses: [Relative]) -> Game {
   expect game.confessed == witnesses
   game
 }
+
+// What's printed, as one line of text.
+pub fn as_one_line(lines: [Text]) -> Text { lines.join(" ").words().list().join(" ") }

@@ -1,15 +1,11 @@
 import ./leaks { giveaways }
 import ./people
-import ./session { Session }
+import ./session { after }
 import ./vocabulary
 import ./words
 
 // What follows the chapters.
-fn notes_after(lines: [Str]) -> List<Text> {
-  var session = Session.new(3)
-  for line in lines { _ = session.respond(line) }
-  session.respond("notes")[9..]
-}
+fn notes_after(lines: [Str]) -> List<Text> { after(lines).respond("notes")[9..] }
 
 expect notes_after([]) == []
 

@@ -1,8 +1,7 @@
 import ./game { Relay }
 import ./gossip { Rumor, Teller, Telling }
+import ./helpers { as_one_line }
 import ./relays
-
-fn text_of(edit page: Page) -> Text { page.turn_over().join(" ").words().list().join(" ") }
 
 fn tale(teller: Teller, listener: Relative, words: Str) -> Telling {
   Telling { teller, listener, rumor: Rumor { source: :nobody, matter: :yarn(words) } }
@@ -14,7 +13,7 @@ test "each memory is recalled in order, with the name of whoever told it" {
   var page = Page.new()
   memories: List<Telling> = [tale(:relative(teller), who, "bees"), tale(:player, who, "wasps")]
   write(edit page, Game.new(1), who, :recalls(memories))
-  expect text_of(edit page)
+  expect as_one_line(page.turn_over())
     == "{who.called.upper_ascii()}: {teller.called} told me that \"bees\". You told me that \"wasps\"."
 }
 
@@ -26,7 +25,7 @@ test "whoever is caught out names whoever told them" {
   var page = Page.new()
   relay = Relay { heard: tale(told_by, who, "bees"), to: who.neighbor(), outcome: :denied }
   relays.write(edit page, Game.new(1), relay)
-  expect text_of(edit page).contains("{who.called.upper_ascii()}: {name} told me.")
+  expect as_one_line(page.turn_over()).contains("{who.called.upper_ascii()}: {name} told me.")
 }
 
 test "no two relatives mishear in the same words" {
@@ -35,7 +34,7 @@ test "no two relatives mishear in the same words" {
     var page = Page.new()
     for _ in 0..3 {
       write(edit page, Game.new(1), who, :misheard("weather"))
-      retort = text_of(edit page).trim_prefix("{who.called.upper_ascii()}: ")
+      retort = as_one_line(page.turn_over()).trim_prefix("{who.called.upper_ascii()}: ")
       expect retort.starts_with("Feathers") and not heard.has(retort)
       heard.add(retort)
     }

@@ -2,9 +2,12 @@ import unicode
 import ./answers
 import ./gossip { Matter, Rumor }
 import ./hearsay
+import ./helpers { as_one_line }
 import ./history
 import ./moods { Mood }
+import ./moves { Move, Probe, cornering }
 import ./opinions
+import ./page { Speech }
 import ./papers { Paper }
 import ./people
 import ./piano
@@ -14,154 +17,227 @@ import ./topics { Topic }
 import ./vocabulary
 import ./words
 
+// --- How the tests of every module play a whole game ---
+
+// A game that's played by typing lines. Only this file can see inside its session.
+pub type Playthrough { session: Session }
+
+pub fn Playthrough.new(seed: u64) -> Playthrough { Playthrough { session: Session.new(seed) } }
+
+pub fn Playthrough.resuming(take game: Game) -> Playthrough {
+  Playthrough { session: Session { game, page: Page.new() } }
+}
+
+// A new game with --seed 3, after these lines.
+pub fn after(lines: [Str]) -> Playthrough {
+  var session = Playthrough.new(3)
+  for line in lines { _ = session.respond(line) }
+  session
+}
+
+pub fn played(seed: u64, moves: [Move]) -> Playthrough {
+  var session = Playthrough.new(seed)
+  session.play_all(moves)
+  session
+}
+
+pub fn Playthrough.game(self) -> read Game { @session.game }
+
+pub fn Playthrough.speeches(self) -> [Speech] { @session.page.speeches }
+
+pub fn Playthrough.facing(self) -> Relative { @session.facing }
+
+pub fn Playthrough.is_over(self) -> Bool { @session.is_over }
+
+pub fn Playthrough.has_a_last_remark(self) -> Bool { @session.last_said is not none }
+
+pub fn Playthrough.sulkers(self) -> List<Relative> {
+  Relative.all.filter(who => @game().state(who) is :sulking(_))
+}
+
+pub fn Playthrough.respond(edit self, typed: Str) -> List<Text> { @session.respond(typed) }
+
 // The answer to a line, as one line of text.
-fn Session.say(edit self, typed: Str) -> Text { @respond(typed).join(" ").words().list().join(" ") }
+pub fn Playthrough.say(edit self, typed: Str) -> Text { as_one_line(@respond(typed)) }
+
+// Plays the moves, apart from any that would leave the game, and checks every answer.
+pub fn Playthrough.play_all(edit self, moves: [Move]) {
+  for move in moves {
+    is_leaving = remarks.read(move.typed(), Context { facing: :ida }) is :command(:quit | :finish)
+    if not @is_over() and not is_leaving { _ = @checked_answer(move.typed()) }
+  }
+}
+
+// Expects an answer that fits the page, and that reads out each paper that fell.
+fn Playthrough.checked_answer(edit self, typed: Str) -> List<Text> {
+  held = @game().lid.fallen.size
+  lines = @respond(typed)
+  expect @game().lid.fallen[held..].all(paper => is_printed(paper, lines) or @has_no_use_for(paper))
+  expect lines.any(line => not line.is_blank())
+  expect lines.all(line => not line.has_controls())
+  expect lines.all(
+    line => unicode.display_width(line) <= page.width or line.trim().words().count() == 1
+  )
+
+  lines
+}
+
+// What spills out at the window isn't read aloud if its witness has already owned up.
+fn Playthrough.has_no_use_for(self, paper: Paper) -> Bool {
+  @game().piano.is_up() and paper.witness is some(who) and @game().has_confessed(who)
+}
+
+// A round is "sorry, Ida" and so on for all six.
+pub fn Playthrough.play_rounds(edit self, rounds: Int) {
+  for _ in 0..rounds { @play_all(Relative.all.map(who => Move.apologize(who))) }
+}
 
 // Hauls the piano to the window, with nothing but apologies.
-fn Session.haul_up(edit self) {
+pub fn Playthrough.haul_up(edit self) {
   for _ in 0..200 {
-    if @game.piano.is_up() { return }
-    @play_all([Move.apologize(@game.piano.lowest())])
+    if @game().piano.is_up() { return }
+    _ = @checked_answer(@next_step_up())
   }
 
   panic("it never got there")
 }
 
+// Ends the game with nothing but apologies, and returns the toast. It begins by itself if all six
+// have owned up.
+pub fn Playthrough.toast(edit self) -> Text {
+  for _ in 0..200 {
+    lines = @checked_answer(@next_step_up())
+    if @is_over() { return as_one_line(lines) }
+  }
+
+  panic("it never got there")
+}
+
+fn Playthrough.next_step_up(self) -> Text {
+  if @game().piano.is_up() { "bring it in" } else { "sorry, {@game().piano.lowest().called}" }
+}
+
+// Plays a turn that prints nothing, and leaves the last remark as it was.
+pub fn Playthrough.apologize_offstage(edit self, listener: Relative) {
+  _ = @session.game.play(Remark { listener, act: :apologize })
+}
+
+// The same game, with this line as the one to repeat.
+pub fn Playthrough.with_last_remark(self, typed: Str) -> Playthrough {
+  var trial = copy @session
+  _ = trial.respond(typed)
+  Playthrough { session: Session { ..@session, last_said: trial.last_said } }
+}
+
+pub fn Playthrough.is_a_fib(self, typed: Str) -> Bool {
+  var trial = copy self
+  _ = trial.respond(typed)
+  trial.game().fibs.size > @game().fibs.size
+}
+
+// What a line is heard as telling somebody, if it's gossip.
+pub fn Playthrough.rumor_from(self, typed: Str) -> Rumor? {
+  var trial = copy self
+  _ = trial.respond(typed)
+  told = trial.game().grapevine.tellings[@game().grapevine.tellings.size..]
+  told.first_where(telling => telling.teller is :player)?.rumor
+}
+
+// Each witness's line, and their half of each clue, just as `notes` prints them.
+pub fn Playthrough.noted(edit self) -> List<(Relative, Text)> {
+  entries = @respond("notes").flat_map(line => Relative.all.filter_map(who => {
+    (who, "{try line.strip_prefix("  {who.called}: ")}")
+  }))
+
+  clues = @say("notes").cut_text("Your clues: - ").1 else return entries
+  halves = clues.split_text(" - ").flat_map(clue => clue.split_text(" yet ").list())
+  entries + halves.map(half => {
+    (name, rest) = half.cut(' ')
+    who = Relative.from_name(name.lower_ascii()) else panic("each half begins with its witness")
+    (who, "{rest else panic("there's more than a name")}")
+  })
+}
+
+// Expects the repeats to print just what the lines that they stand for would, and to leave the game
+// the same. Returns the last answer.
+pub fn Playthrough.expect_as_typed(edit self, pairs: [(Str, Str)]) -> Text {
+  var typed_out = copy self, answer = ""
+  for (repeat, line) in pairs {
+    answer = @say(repeat)
+    expect (line, answer) == (line, typed_out.say(line))
+    expect @game() == typed_out.game() and @facing() == typed_out.facing()
+  }
+
+  answer
+}
+
+pub fn is_printed(paper: Paper, lines: [Text]) -> Bool {
+  lines.any(line => line.starts_with("  * {paper.title.upper_ascii()}."))
+}
+
+// An answer as `Playthrough.say` gives it.
+pub fn answer_of(who: Relative, topic: Topic, has_confessed: Bool = false) -> Text {
+  "{who.called.upper_ascii()}: {answers.speech(who, topic, has_confessed).replace("\n", " ")}"
+}
+
+pub fn expect_story(who: Relative, line: Str) {
+  var session = after([])
+  expect session.say(line).contains(stories.verses(who)[0].first_bytes(30))
+  expect session.game().state(who) is :talking(:steady, _)
+  expect session.toast().contains("you never told one")
+}
+
+// --- The session itself ---
+
+// Expects the hints to win the game, without telling a fib or catching anybody out.
+fn Playthrough.follow_hints(edit self) {
+  before = copy @game()
+  for _ in 0..150 {
+    if @is_over() { break }
+    (_, line) = @say("hint").cut_text("Try: ")
+    _ = @respond(line else panic("a hint has a line to try"))
+  }
+
+  expect @is_over() and @game().piano.is_up()
+  expect Relative.all.all(who => @game().has_confessed(who))
+  expect @game().fibs == before.fibs and @game().caught_out == before.caught_out
+}
+
 test "the piano waits at the window until it's brought in" {
-  var session = Session.new(1)
+  var session = Playthrough.new(1)
   expect session.say("bring it in") == street.not_up_yet
   session.haul_up()
   expect session.say("show Otto the freight ticket").contains("There was no bishop.")
-  expect not session.is_over
+  expect not session.is_over()
 
   ending = session.say("bring it in")
-  expect session.is_over and ending.ends_with("THE END")
+  expect session.is_over() and ending.ends_with("THE END")
   expect ending.contains("I lost my wife's piano") and ending.contains("You got 1 of the six")
   expect ending.contains("Bruno leaves that bit out") and not ending.contains("breathe now, Otto")
   expect ending.contains("you never told one")
 }
 
 test "Grandfather quotes the worst fib" {
-  var session = Session.new(1)
+  var session = Playthrough.new(1)
   _ = session.say("Ida, you are wise")
   _ = session.say("tell Zelda that Otto called her a \u{7}Wicked Old Bat!")
   _ = session.say("tell Felix it came from pirates")
-  session.haul_up()
-  expect session.say("bring it in")
+  expect session.toast()
     .contains("You said to Zelda, and I quote, \"Otto called her a Wicked Old Bat!\" Wicked.")
-}
-
-// Everything that a player might type. The last two are noise.
-type Move =
-  | ask(Relative)
-  | flatter(Relative)
-  | insult(Relative)
-  | hush(Relative)
-  | reminisce(Relative)
-  | ask_opinion(Relative, of: Relative)
-  | quote_version(Relative, source: Relative, whose: Relative)
-  | quote_secret(Relative, source: Relative, whose: Relative)
-  | quote_abuse(Relative, source: Relative)
-  | show(Relative)
-  | ask_topic(Relative, Topic)
-  | press(Relative)
-  | contradict(Relative)
-  | order(Relative)
-  | apologize(Relative)
-  | ask_for_news(Relative)
-  | ask_about_grandfather(Relative)
-  | repeat(Relative?)
-  | command(Command)
-  | wait
-  | quote_anything(Relative, source: Relative, Text)
-  | anything(Text)
-
-fn Move.typed(self) -> Text {
-  match self {
-    :ask(who) => "{who.called}, how did he get it?"
-    :flatter(who) => "{who.called}, you are wonderful"
-    :insult(who) => "{who.called}, you fool"
-    :hush(who) => "hush, {who.called}"
-    :reminisce(who) => "ask {who.called} about Grandmother"
-    :ask_opinion(who, of) => "ask {who.called} about {of.called}"
-    :quote_version(who, source, whose) => "{who.called}, {source.called} says {stories.gist(whose)}"
-    :quote_secret(who, source, whose) => "{who.called}, {source.called} says {history.gist(whose)}"
-    :quote_abuse(who, source) => "{who.called}, {source.called} hates you"
-    :show(who) => "show {who.called} the paper"
-    :ask_topic(who, topic) => "ask {who.called} about {topic.title}"
-    :press(who) => "{who.called}, what really happened?"
-    :contradict(who) => "{who.called}, that never happened"
-    :order(who) => "pull, {who.called}"
-    :apologize(who) => "sorry, {who.called}"
-    :ask_for_news(who) => "{who.called}, what have you heard?"
-    :ask_about_grandfather(who) => "ask {who.called} about Grandfather"
-    :repeat(some(who)) => "{who.called}, same question"
-    :repeat(none) => "again"
-    :command(command) => command.name
-    :wait => "wait"
-    :quote_anything(who, source, text) => "tell {who.called} that {source.called} says {text}"
-    :anything(text) => text
-  }
-}
-
-fn is_printed(paper: Paper, lines: [Text]) -> Bool {
-  lines.any(line => line.starts_with("  * {paper.title.upper_ascii()}."))
-}
-
-// What spills out at the window isn't read aloud if its witness has already owned up.
-fn Session.has_no_use_for(self, paper: Paper) -> Bool {
-  @game.piano.is_up() and paper.witness is some(who) and @game.has_confessed(who)
-}
-
-// Plays the moves, apart from any that would leave the game, and checks every answer.
-fn Session.play_all(edit self, moves: [Move]) {
-  for move in moves {
-    is_leaving = remarks.read(move.typed(), Context { facing: :ida }) is :command(:quit | :finish)
-    if @is_over or is_leaving { continue }
-    held = @game.lid.fallen.size
-    lines = @respond(move.typed())
-    expect @game.lid.fallen[held..].all(paper => is_printed(paper, lines) or @has_no_use_for(paper))
-    expect lines.any(line => not line.is_blank())
-    expect lines.all(line => not line.has_controls())
-    expect lines.all(
-      line => unicode.display_width(line) <= page.width or line.trim().words().count() == 1
-    )
-  }
-}
-
-fn played(seed: u64, moves: [Move]) -> Session {
-  var session = Session.new(seed)
-  session.play_all(moves)
-  session
 }
 
 // Generated moves alone hardly ever get the piano that far.
 test "every line is still answered while the piano hangs at the window" (moves: List<Move>) {
   set_time_limit(120s)
-  var session = Session.new(1)
+  var session = Playthrough.new(1)
   session.haul_up()
   session.play_all(moves)
 }
 
 test "waiting at the window gets an answer" {
-  var session = Session.new(3)
+  var session = after([])
   session.haul_up()
   expect session.say("wait") == street.still_hanging
-}
-
-fn Session.follow_hints(edit self) { _ = @ending_by_hints() }
-
-fn Session.ending_by_hints(edit self) -> Text {
-  var ending = ""
-  for _ in 0..150 {
-    if @is_over { break }
-    (_, line) = @say("hint").cut_text("Try: ")
-    ending = @say(line else panic("a hint has a line to try"))
-  }
-
-  expect @is_over and @game.piano.is_up()
-  expect Relative.all.all(who => @game.has_confessed(who))
-  ending
 }
 
 test "whatever has been said, the hints lead to the top and the whole history" (
@@ -179,20 +255,19 @@ test "the hints lead there from any state, even one that few games would reach" 
   asked: List<Topic>,
 ) {
   set_time_limit(120s)
-  var session = Session { game, page: Page.new() }
+  var start = copy game
 
   // A generated grapevine hardly ever has gossip waiting, since that has so many claims to meet.
-  for (listener, rumor) in told {
-    _ = session.game.play(Remark { listener, act: :tell(rumor) })
-  }
+  for (listener, rumor) in told { _ = start.play(Remark { listener, act: :tell(rumor) }) }
 
   // Nor does a generated casebook have clues.
   for topic in asked {
     for listener in Relative.all.filter(who => topics.is_witness(who, topic)) {
-      _ = session.game.play(Remark { listener, act: :ask_topic(topic, :nothing) })
+      _ = start.play(Remark { listener, act: :ask_topic(topic, :nothing) })
     }
   }
 
+  var session = Playthrough.resuming(start)
   session.follow_hints()
 }
 
@@ -204,9 +279,9 @@ test "the game can be finished after the worst start" {
 }
 
 test "the history can be pieced together after the piano has arrived" (seed: u64) {
-  var session = Session.new(seed)
+  var session = Playthrough.new(seed)
   session.haul_up()
-  expect session.game.confessed.is_empty()
+  expect session.game().confessed.is_empty()
   session.follow_hints()
 }
 
@@ -216,57 +291,38 @@ test "a remark that nobody understands is misheard, and does no harm" (
 ) {
   set_time_limit(120s)
   var session = played(seed, moves)
-  if session.is_over { return }
+  if session.is_over() { return }
   for who in Relative.all {
-    var game = copy session.game
+    var game = copy session.game()
     :remark(remark) = remarks.read("{who.called}, wibble fnord", Context { facing: :ida })
       else panic("it's a remark")
     expect game.play(remark).reply == (who, :misheard("wibble"))
-    expect game.fibs == session.game.fibs
-    expect game.grapevine.heard_by(who) == session.game.grapevine.heard_by(who)
-    expect game.state(who) is not :sulking(_) or game.state(who) == session.game.state(who)
+    expect game.fibs == session.game().fibs
+    expect game.grapevine.heard_by(who) == session.game().grapevine.heard_by(who)
+    expect game.state(who) is not :sulking(_) or game.state(who) == session.game().state(who)
   }
-}
-
-// A new game with --seed 3, after these lines.
-fn after(lines: [Str]) -> Session {
-  var session = Session.new(3)
-  for line in lines { _ = session.respond(line) }
-  session
 }
 
 test "being right all along is flattery, and holding your horses is a hush" {
   who = each(Relative.all)
-  flattered = after(["{who.called}, you were right all along"]).game
+  flattered = after(["{who.called}, you were right all along"]).game()
   expect flattered.state(who) is :talking(:proud, _)
   expect flattered.confessed.is_empty() and flattered.grapevine.tellings.is_empty()
 
-  hushed = after(["{who.called}, hold your horses"]).game
+  hushed = after(["{who.called}, hold your horses"]).game()
   expect hushed.state(who) is :silent(_)
   expect hushed.confessed.is_empty() and hushed.grapevine.tellings.is_empty()
 }
 
-expect after(["Felix, was he a horse?"]).game.confessed == [:felix]
-expect after(["Zelda, it was hers all along"]).game.confessed == [:zelda]
-
-fn Session.toast(edit self) -> Text {
-  @haul_up()
-  @say("bring it in")
-}
+expect after(["Felix, was he a horse?"]).game().confessed == [:felix]
+expect after(["Zelda, it was hers all along"]).game().confessed == [:zelda]
 
 test "Bruno's old version isn't his confession" {
   var session = after(["Bruno, he lost it", "tell Felix that Bruno says it was won at cards"])
-  expect session.game.confessed == [:bruno]
-  expect session.game.piano.height(:felix) == Mood.steady.pull + Mood.indignant.pull
+  expect session.game().confessed == [:bruno]
+  expect session.game().piano.height(:felix) == Mood.steady.pull + Mood.indignant.pull
   expect session.say("what have you heard?")
     .contains("You told me that Bruno says it was won at cards.")
-  expect session.toast().contains("you never told one")
-}
-
-fn expect_story(who: Relative, line: Str) {
-  var session = Session.new(3)
-  expect session.say(line).contains(stories.verses(who)[0].first_bytes(30))
-  expect session.game.state(who) is :talking(:steady, _)
   expect session.toast().contains("you never told one")
 }
 
@@ -285,7 +341,7 @@ test "an honest question gets some of the story" {
 test "gossip about a relative is a tall tale, in the player's words" {
   tale = each("Otto is having an affair", "Bruno is secretly married", "Bruno stole her hat")
   var session = after(["tell Ida that {tale}"])
-  expect session.game.piano.height(:ida) == Mood.indignant.pull
+  expect session.game().piano.height(:ida) == Mood.indignant.pull
   expect session.say("what have you heard?").starts_with("IDA: You told me that \"{tale}\". Ida |")
   expect session.say("wait").contains("whispers that \"{tale}\".")
   expect session.toast().contains("\"{tale}\" You knew better")
@@ -294,7 +350,7 @@ test "gossip about a relative is a tall tale, in the player's words" {
 test "a tale about Grandfather is remembered, passed on and quoted, in the player's words" {
   tale = "Grandfather found it in a ditch"
   var session = after(["tell Ida that {tale}"]), whispering = after(["tell Ida that {tale}"])
-  expect session.game.piano.height(:ida) == Mood.indignant.pull
+  expect session.game().piano.height(:ida) == Mood.indignant.pull
   expect session.say("what have you heard?").starts_with("IDA: You told me that \"{tale}\". Ida |")
   expect session.toast().contains("\"{tale}\" You knew better")
 
@@ -313,14 +369,14 @@ test "he can go by another name, or by \"he\" to a woman, and nobody ties off" {
   )
 
   var session = after(["tell {who.called} that {tale}"])
-  expect session.game.state(who) is :talking(_, _)
+  expect session.game().state(who) is :talking(_, _)
   expect session.say("what have you heard?").contains("You told me that \"{tale}\".")
   expect session.toast().contains("\"{tale}\" You knew better")
 }
 
-expect after(["tell Otto that he is magnificent"]).game.state(:otto) is :talking(:proud, _)
-expect after(["tell Bruno that he is a fool"]).game.state(:bruno) == :sulking(:insulted)
-expect after(["tell Felix that Grandfather was a horse"]).game.confessed == [:felix]
+expect after(["tell Otto that he is magnificent"]).game().state(:otto) is :talking(:proud, _)
+expect after(["tell Bruno that he is a fool"]).game().state(:bruno) == :sulking(:insulted)
+expect after(["tell Felix that Grandfather was a horse"]).game().confessed == [:felix]
 
 test "a version that names Grandfather, or its denial, is no fib" {
   (deed, recalled) =
@@ -338,7 +394,7 @@ test "praise of Grandfather, the game's own words and a question get an opinion 
     "Ida, did Grandfather find it in a ditch?",
   )
 
-  var session = Session.new(3)
+  var session = after([])
   expect session.say(line).contains(opinions.of_grandfather(:ida))
   expect session.toast().contains("you never told one")
 }
@@ -361,7 +417,7 @@ test "a whopper isn't a fair quotation" {
   whopper = "he won it from the Pope in a duel"
   var session = after(["tell Ida that Bruno says {whopper}"])
   expect session.say("wait").contains("Have you been saying that \"{whopper}\"? BRUNO: Never!")
-  expect session.game.state(:ida) == :sulking(:duped)
+  expect session.game().state(:ida) == :sulking(:duped)
   expect session.toast().contains("\"Bruno says {whopper}\" Not a word of which was ever said.")
 
   var honest = after(["tell Ida that Bruno says he won it in a game"])
@@ -370,10 +426,10 @@ test "a whopper isn't a fair quotation" {
 
 test "a paper that hasn't fallen gets no confession" {
   paper = each(Paper.all)
-  var session = Session.new(3)
+  var session = after([])
   expect session.say("show {(paper.witness else :ida).called} the {paper.title}")
     .starts_with("You have nothing like that.")
-  expect session.game.confessed.is_empty()
+  expect session.game().confessed.is_empty()
 }
 
 test "the notes hold just the chapters that have been owned up to" {
@@ -387,23 +443,23 @@ test "the notes hold just the chapters that have been owned up to" {
 test "nobody takes a quotation up with themselves" {
   var session = after(["Ida, Ida's story is that he stole it"])
   expect not session.say("wait").contains("IDA: Ida!")
-  expect session.game.state(:ida) is :talking(_, _)
+  expect session.game().state(:ida) is :talking(_, _)
   expect session.toast().contains("Not a word of which was ever said.")
 }
 
 test "the papers that can be read again are the ones that have fallen" (seed: u64) {
   var session = played(seed, [Move.quote_version(:ida, :bruno, :bruno)])
   lines = session.respond("papers")
-  expect session.game.lid.fallen.size == 1
-  expect Paper.all.filter(paper => is_printed(paper, lines)) == session.game.lid.fallen
+  expect session.game().lid.fallen.size == 1
+  expect Paper.all.filter(paper => is_printed(paper, lines)) == session.game().lid.fallen
 }
 
 test "someone who's only given orders ties off, and the street says what she wanted" {
   var session = after(["hush, Greta", "pull, Greta"])
-  expect session.game.state(:greta) is :silent(_)
+  expect session.game().state(:greta) is :silent(_)
 
   answer = session.say("pull, Greta")
-  expect session.game.state(:greta) == :sulking(:ignored) and answer.contains("Greta ties off.")
+  expect session.game().state(:greta) == :sulking(:ignored) and answer.contains("Greta ties off.")
   expect not answer.contains("Nobody has said a word") and answer.contains("conversation")
   expect session.say("sorry, Greta").contains("Greta unties the rope.")
 }
@@ -412,7 +468,7 @@ test "someone who's only given orders ties off, and the street says what she wan
 type Neglect = wait | order | hush | talk_to_another
 
 // Plays until they tie off, and checks the reason that's given against what's been on the page.
-fn Session.neglect(edit self, who: Relative, turns: [Neglect]) {
+fn Playthrough.neglect(edit self, who: Relative, turns: [Neglect]) {
   (name, other) = (who.called, who.neighbor().neighbor().called)
   var was_spoken_to = false
   for at in 0..turns.size + 20 {
@@ -427,14 +483,14 @@ fn Session.neglect(edit self, who: Relative, turns: [Neglect]) {
     is_gossiping = answer.contains("{name} leans over")
       or answer.contains("{name.upper_ascii()}: {who.neighbor().called}! Have you")
     was_spoken_to =
-      @game.state(who) is not :talking(_, _) and (was_spoken_to or turn is :order or is_gossiping)
-    if @game.state(who) is :sulking(_) {
+      @game().state(who) is not :talking(_, _) and (was_spoken_to or turn is :order or is_gossiping)
+    if @game().state(who) is :sulking(_) {
       expect answer.contains("Nobody has said a word to {name}") == not was_spoken_to
       expect answer.contains("{name} has waited too long for some conversation") == was_spoken_to
       return
     }
 
-    if @game.piano.height(who) == piano.top { return }
+    if @game().piano.height(who) == piano.top { return }
   }
 
   panic("they never tied off")
@@ -446,7 +502,7 @@ test "the street only says that nobody has spoken to someone if nobody has since
   turns: List<Neglect>,
 ) {
   set_time_limit(120s)
-  var session = Session.new(seed)
+  var session = Playthrough.new(seed)
   session.neglect(who, turns)
 }
 
@@ -463,10 +519,10 @@ test "a relative's answer to their gossip is a word to them, too" {
 
 test "an apology that names the fib mends the sulk, and is no new fib" {
   var session = after(["tell Ida that Bruno says he stole it", "wait"])
-  expect session.game.state(:ida) == :sulking(:duped)
+  expect session.game().state(:ida) == :sulking(:duped)
   expect session.say("Ida, I'm sorry I told you Bruno said he stole it")
     .contains("Ida unties the rope.")
-  expect session.game.fibs.size == 1
+  expect session.game().fibs.size == 1
 }
 
 test "a relative who's asked about a tale remembers who told it" {
@@ -494,11 +550,11 @@ fn papers_in(lines: [Text]) -> Set<Text> {
 
 // Whoever is lowest is jolted, and whoever is highest is hushed, so that it keeps tilting.
 test "what can be read again is just what was read out, however much has fallen" {
-  var session = Session.new(each(1, 2, 3)), read_out = Set<Text>()
+  var session = Playthrough.new(each(1, 2, 3)), read_out = Set<Text>()
   for turn in 0..120 {
-    (high, low) = (session.game.piano.highest(), session.game.piano.lowest())
-    is_silent = session.game.state(high) is not :talking(_, _)
-    line = if session.game.state(low) is :sulking(_) {
+    (high, low) = (session.game().piano.highest(), session.game().piano.lowest())
+    is_silent = session.game().state(high) is not :talking(_, _)
+    line = if session.game().state(low) is :sulking(_) {
       "sorry, {low.called}"
     } else if is_silent or turn % 3 > 0 {
       "tell {low.called} that a pirate had {turn} legs"
@@ -510,7 +566,7 @@ test "what can be read again is just what was read out, however much has fallen"
     expect papers_in(session.respond("papers")) == read_out
   }
 
-  expect session.game.lid.fallen.count(paper => paper is :gallery) >= 2
+  expect session.game().lid.fallen.count(paper => paper is :gallery) >= 2
 }
 
 test "\"tell her\" goes on talking to her, though somebody else is named" {
@@ -537,11 +593,11 @@ test "an opinion of somebody in the story neither offends its listener nor is a 
   )
 
   var session = after([line])
-  expect session.game.state(who) is :talking(:steady, _)
+  expect session.game().state(who) is :talking(:steady, _)
   expect session.toast().contains("you never told one")
 }
 
-expect after(["Felix, wasn't he a horse?"]).game.confessed == [:felix]
+expect after(["Felix, wasn't he a horse?"]).game().confessed == [:felix]
 
 test "a compliment mends a sulk, though it starts with a greeting" {
   var session = after(["Otto, you fool"])
@@ -554,7 +610,7 @@ test "a relative doesn't deny what they've just said" {
     ("ask Ida about Grandmother", "Mother played every evening with the window open"),
   )
 
-  var session = Session.new(3)
+  var session = after([])
   expect session.say(question).contains(said)
   _ = session.say("tell Bruno that Ida says {said}")
   expect session.say("wait").contains("IDA: I have, and I shall say it again")
@@ -573,12 +629,6 @@ fn sentences_of(who: Relative, lines: [Text]) -> List<Text> {
     .filter_map(line => { "{try line.split('"').get(1)}" })
 
   (speeches + patter).join(".").split_in(ascii_set(".!?")).map(sentence => "{sentence}")
-}
-
-fn Session.is_a_fib(self, typed: Str) -> Bool {
-  var trial = copy self
-  _ = trial.respond(typed)
-  trial.game.fibs.size > @game.fibs.size
 }
 
 // Draws most of what someone can say out of them, before and after they've owned up.
@@ -633,7 +683,7 @@ test "whatever a relative has said aloud is fair to quote as theirs" {
   set_time_limit(120s)
   who = each(Relative.all)
   listener = who.neighbor()
-  var session = Session.new(3), quoted = Set<Text>(), charged = List<Text>()
+  var session = after([]), quoted = Set<Text>(), charged = List<Text>()
   (lines, least) = each((interview(who), 25), (interview_after_owning_up(who), 20))
   for line in lines {
     for sentence in sentences_of(who, session.respond(line)) {
@@ -675,14 +725,12 @@ test "it's still a fib if it's changed, or somebody else's, or hasn't been said 
 
 test "a version or a chapter is still heard as itself, whatever the person quoted has said" {
   who = each(Relative.all)
-  var session = Session.new(3)
+  var session = after([])
   for line in each(interview(who), interview_after_owning_up(who)) { _ = session.respond(line) }
   for whose in Relative.all { _ = session.respond("{who.called}, {history.gist(whose)}") }
-  for has_confessed in [false, true] {
-    for answer in answers.all_by(who, has_confessed) { session.page.overhear(who, answer) }
-  }
-
-  context = Context { facing: who.neighbor(), speeches: session.page.speeches }
+  given = answers.all_by(who, has_confessed: false) + answers.all_by(who, has_confessed: true)
+  speeches = session.speeches() + given.map(text => Speech { speaker: who, text })
+  context = Context { facing: who.neighbor(), speeches }
   for whose in Relative.all {
     for (said, matter) in [
       (stories.gist(whose), Matter.version(whose)),
@@ -713,8 +761,8 @@ test "an exclamation, or a question that begins another way, still flatters or o
   )
 
   rude = each("what nonsense", "why are you so stupid?")
-  expect after(["Ida, {kind}"]).game.state(:ida) is :talking(:proud, _)
-  expect after(["Ida, {rude}"]).game.state(:ida) == :sulking(:insulted)
+  expect after(["Ida, {kind}"]).game().state(:ida) is :talking(:proud, _)
+  expect after(["Ida, {rude}"]).game().state(:ida) == :sulking(:insulted)
 }
 
 test "sympathy gets some of the story" {
@@ -731,7 +779,7 @@ test "sympathy gets some of the story" {
 test "the same words still offend when they're aimed at her, and are still an opinion of Otto" {
   line =
     each("Greta, you are terrible", "Greta, your story is terrible", "tell Greta that she is awful")
-  expect after([line]).game.state(:greta) == :sulking(:insulted)
+  expect after([line]).game().state(:greta) == :sulking(:insulted)
 
   var session = after(["Greta, Otto is awful"])
   expect session.say("Greta, what have you heard?").contains("You told me that Otto is a disgrace.")
@@ -746,7 +794,7 @@ test "gossip about a relative is a tall tale without \"tell\", too" {
 
   var session = after(["{who}, {tale}"])
   expect session.say("{who}, what have you heard?").contains("You told me that \"{tale}\".")
-  expect session.game.confessed.is_empty()
+  expect session.game().confessed.is_empty()
   expect session.toast().contains("\"{who}, {tale}\" You knew better")
 }
 
@@ -759,7 +807,7 @@ test "a version that's stated outright is still that version" {
 
 test "small talk about somebody starts no gossip, and is no fib" {
   said = each("Otto is too low", "Grandfather is listening", "Grandfather was a plumber")
-  game = after(["Ida, {said}"]).game
+  game = after(["Ida, {said}"]).game()
   expect game.grapevine.tellings.is_empty() and game.fibs.is_empty()
 }
 
@@ -780,10 +828,10 @@ test "a retort, or an opinion of Grandfather, changes once its speaker has owned
     ),
   )
 
-  var fresh = Session.new(3), session = after(["{who.called}, {history.gist(who)}"])
+  var fresh = after([]), session = after(["{who.called}, {history.gist(who)}"])
   expect fresh.say(line).contains(before)
   expect not session.say(line).contains(before)
-  expect session.game.piano.height(who) == Mood.wistful.pull + mood.pull
+  expect session.game().piano.height(who) == Mood.wistful.pull + mood.pull
 }
 
 test "challenged over his old version, Otto admits that he used to say it" {
@@ -794,18 +842,18 @@ test "challenged over his old version, Otto admits that he used to say it" {
 
   expect session.say("wait")
     .contains("the railway delivered it by mistake? OTTO: I used to say so.")
-  expect session.game.state(:ida) is :talking(_, _)
-  expect session.game.state(:otto) is :talking(:proud, _)
+  expect session.game().state(:ida) is :talking(_, _)
+  expect session.game().state(:otto) is :talking(:proud, _)
   expect session.toast().contains("you never told one")
 }
 
 test "Zelda keeps her secret from a question that only names Grandmother" {
   question = each("was it Grandmother who signed for it?", "wasn't it Rosa who baked the cake?")
-  game = after(["Zelda, {question}"]).game
+  game = after(["Zelda, {question}"]).game()
   expect game.confessed.is_empty() and game.fibs.is_empty()
 
   guess = each("was it Grandmother's?", "was it Rosa's piano?", "was it hers?")
-  expect after(["Zelda, {guess}"]).game.confessed == [:zelda]
+  expect after(["Zelda, {guess}"]).game().confessed == [:zelda]
 }
 
 test "one fib, started twice, only fools Zelda once" {
@@ -825,21 +873,12 @@ test "one fib, started twice, only fools Zelda once" {
 
   expect session.say("Greta, what have you heard?")
     .contains("You told me that Otto says he stole it. Felix told me that Otto says he stole it.")
-  expect session.game.state(:zelda) is :talking(_, _)
-}
-
-table cornering(who: Relative) -> Str {
-  :ida   => "Ida, was he buying it back?"
-  :bruno => "Bruno, did he lose it at cards?"
-  :felix => "Felix, was he a horse?"
-  :greta => "Greta, did he rescue it?"
-  :zelda => "Zelda, was it Grandmother's?"
-  :otto  => "Otto, was it forged?"
+  expect session.game().state(:zelda) is :talking(_, _)
 }
 
 test "that the lady won it is heard as Bruno's old version, but is no fib" {
   var session = after([cornering(:bruno), "tell Felix that the lady won it at cards"])
-  expect session.game.piano.height(:felix) == Mood.steady.pull + Mood.indignant.pull
+  expect session.game().piano.height(:felix) == Mood.steady.pull + Mood.indignant.pull
   expect session.say("Felix, what have you heard?")
     .contains("You told me that it was won at cards.")
 
@@ -863,8 +902,8 @@ test "a true detail is no fib once its witness has owned up" {
   )
 
   var session = after([cornering(who), line])
-  expect session.game.confessed == [who]
-  expect session.game.grapevine.tellings.map(told => told.rumor)
+  expect session.game().confessed == [who]
+  expect session.game().grapevine.tellings.map(told => told.rumor)
     == [Rumor { source: :nobody, matter: :version(who) }]
   expect session.toast().contains("you never told one")
 }
@@ -890,7 +929,7 @@ test "a fib is still quoted if a true detail has made it old news" {
   var session = after([cornering(:greta), "tell Ida that he had a crowbar"])
   expect session.say("tell Ida that he stole it").contains("We have already covered that.")
   expect session.toast().contains("\"he stole it\" You knew better")
-  expect session.game.grapevine.tellings.map(told => told.listener) == [:ida, :bruno]
+  expect session.game().grapevine.tellings.map(told => told.listener) == [:ida, :bruno]
 }
 
 test "a whopper or a misquotation needs none of a version's false words" {
@@ -924,28 +963,23 @@ test "Otto's message makes Zelda own up, and is no fib" {
 test "Ida remembers the same message, but it doesn't make her own up" {
   var session = after([cornering(:otto), "tell Ida that Otto has confessed"])
   expect session.say("Ida, what have you heard?").contains(ottos_news)
-  expect session.game.confessed == [:otto]
+  expect session.game().confessed == [:otto]
 }
 
 test "a confession that hasn't happened gives nothing away, and is a tall tale after \"tell\"" {
-  var session = Session.new(3)
+  var session = after([])
   printed =
     session.say("tell Zelda that Otto has confessed") + session.say("Zelda, what have you heard?")
   expect printed.contains("You told me that \"Otto has confessed\".")
-  expect session.game.confessed.is_empty() and not printed.contains("forge")
+  expect session.game().confessed.is_empty() and not printed.contains("forge")
   expect session.toast().contains("\"Otto has confessed\" You knew better")
 
-  var direct = Session.new(3)
+  var direct = after([])
   expect direct.say("Zelda, Otto has confessed").contains(opinions.of(:zelda, :otto))
   expect direct.toast().contains("you never told one")
 }
 
 // --- Cross-examining ---
-
-// An answer as `Session.say` gives it.
-fn answer_of(who: Relative, topic: Topic, has_confessed: Bool = false) -> Text {
-  "{who.called.upper_ascii()}: {answers.speech(who, topic, has_confessed).replace("\n", " ")}"
-}
 
 test "a witness answers on the first topic that a question names" {
   (line, who, topic) = each(
@@ -959,13 +993,13 @@ test "a witness answers on the first topic that a question names" {
     ("ask Zelda about Greta's mumps", Relative.zelda, Topic.mumps),
   )
 
-  var session = Session.new(3)
+  var session = after([])
   expect session.say(line).starts_with("{answer_of(who, topic)} Ida |")
   expect session.say("ask Zelda about Greta").contains(opinions.of(:zelda, :greta))
 }
 
 test "anyone else saw nothing of it, and the notes stay as they were" {
-  var session = Session.new(3)
+  var session = after([])
   notes = session.respond("notes")
   expect session.say("ask Zelda about Thursdays").contains("I saw nothing of that.")
   expect session.respond("notes") == notes
@@ -987,7 +1021,7 @@ test "an answer is fair to quote once it's given, whole or a sentence at a time"
   (who, has_confessed) = (each(Relative.all), each(false, true))
   var charged = Set<Text>()
   for topic in Topic.all {
-    var session = Session.new(3)
+    var session = after([])
     if has_confessed { _ = session.respond(cornering(who)) }
     _ = session.respond(Move.ask_topic(who, topic).typed())
 
@@ -1013,7 +1047,7 @@ test "until then it's a misquotation" {
 }
 
 test "a line from one answer is no tale about Grandfather, but the answers aren't pooled" {
-  session = Session.new(3)
+  session = after([])
   expect not session.is_a_fib("tell Ida that Grandfather had a pocketful of coppers")
   expect not session.is_a_fib("tell Ida that Grandfather wiped his feet and sighed")
   expect session.is_a_fib("tell Ida that Grandfather wiped his coppers")
@@ -1025,7 +1059,7 @@ test "a clue comes once, when the suspect and another witness have answered, unl
   witnesses = Relative.all.filter(who => topics.is_witness(who, topic))
   (first, second) = (each(witnesses), each(Relative.all))
   confessed: Relative? = each(none, first, second)
-  var session = Session.new(3)
+  var session = after([])
   if confessed is some(who) { _ = session.respond(cornering(who)) }
 
   is_due = topic.suspect is some(suspect)
@@ -1040,7 +1074,7 @@ test "a clue comes once, when the suspect and another witness have answered, unl
   }
 
   expect session.say("notes").contains("Your clues:") == is_due
-  expect session.game.grapevine.tellings.is_empty()
+  expect session.game().grapevine.tellings.is_empty()
 }
 
 test "a third witness brings no second clue, and the clue rests on the first of the others" {
@@ -1064,26 +1098,13 @@ test "once Otto has owned up, his answers fit his confession, and there's no clu
   )
 }
 
-// Generated moves alone seldom put a question to its witness.
-type Probe = ask(Topic) | corner(Relative) | other(Move)
-
-fn Probe.lines(self) -> List<Text> {
-  match self {
-    :ask(topic) => Relative.all
-      .filter(who => topics.is_witness(who, topic))
-      .map(who => Move.ask_topic(who, topic).typed())
-    :corner(who) => [cornering(who)]
-    :other(move) => [move.typed()]
-  }
-}
-
 test "the notes have just the latest answers that were printed" (seed: u64, probes: List<Probe>) {
   set_time_limit(120s)
-  var session = Session.new(seed), heard = Map<(Relative, Topic), Text>()
+  var session = Playthrough.new(seed), heard = Map<(Relative, Topic), Text>()
   for line in probes.flat_map(probe => probe.lines()) {
-    if session.is_over { break }
+    if session.is_over() { break }
     printed = session.say(line)
-    who = session.facing
+    who = session.facing()
     for topic in Topic.all {
       for has_confessed in [false, true] {
         wording = answers.of(who, topic, has_confessed) else continue
@@ -1134,7 +1155,7 @@ test "a sulker neither answers nor is caught out" {
   expect session.say("confront Bruno").contains("being nobody")
   _ = session.say("sorry, Bruno")
   expect session.say("Bruno, what really happened?").contains("She had four queens.")
-  expect session.game.caught_out == [:bruno]
+  expect session.game().caught_out == [:bruno]
 }
 
 test "two witnesses make no clue without the suspect" {
@@ -1147,7 +1168,7 @@ test "the toast counts Otto as caught out, but not Zelda, who had owned up to a 
   var session = after([cornering(:zelda), "ask Zelda about the handcart"])
   expect session.say("ask Otto about the handcart").contains("(A clue:")
   expect session.say("confront Otto").contains("There was no bishop.")
-  expect session.ending_by_hints().contains("You caught 1 of them out")
+  expect session.toast().contains("You caught 1 of them out")
 }
 
 test "somebody who owns up another way isn't caught out, though their clue is kept" {
@@ -1167,7 +1188,7 @@ const cross_examinations: List<(Str, Relative, Relative)> = [
 ]
 
 test "all six can be caught out in 18 lines, which earns a line in the toast" {
-  var session = Session.new(3)
+  var session = after([])
   for (topic, suspect, other) in cross_examinations {
     _ = session.say("ask {suspect.called} about {topic}")
     expect session.say("ask {other.called} about {topic}").contains("(A clue:")
@@ -1175,7 +1196,7 @@ test "all six can be caught out in 18 lines, which earns a line in the toast" {
   }
 
   expect session.respond("notes").count(line => line.starts_with("  - ")) == 6
-  ending = session.ending_by_hints()
+  ending = session.toast()
   expect ending.contains("You caught all six out") and ending.contains("you never told one")
 }
 
@@ -1187,7 +1208,7 @@ test "whatever has been said, anyone who hasn't owned up can be caught out" (
   moves = probes.flat_map(probe => probe.lines()).map(line => Move.anything(line))
   var session = played(seed, moves)
   for (topic, suspect, other) in cross_examinations {
-    if session.game.has_confessed(suspect) { continue }
+    if session.game().has_confessed(suspect) { continue }
     for who in [suspect, other] {
       _ = session.say("sorry, {who.called}")
       _ = session.say("ask {who.called} about {topic}")
@@ -1195,12 +1216,12 @@ test "whatever has been said, anyone who hasn't owned up can be caught out" (
 
     _ = session.say("sorry, {suspect.called}")
     _ = session.say("confront {suspect.called}")
-    expect session.game.caught_out.last() == suspect
+    expect session.game().caught_out.last() == suspect
   }
 }
 
 test "the help shows asking and confronting" {
-  var session = Session.new(3)
+  var session = after([])
   help = session.say("help")
   expect help.contains("Zelda, what about the eel?") and help.contains("confront Bruno")
 }
@@ -1209,16 +1230,16 @@ test "confronted with what Felix said, Bruno is caught out if the player holds h
   line = "confront Bruno with what Felix said"
   var session = after(["ask Bruno about the lady", "ask Felix about the lady"])
   expect session.say(line).contains("She had four queens.")
-  expect session.ending_by_hints().contains("You caught 1 of them out")
+  expect session.toast().contains("You caught 1 of them out")
 
-  var fresh = Session.new(3)
+  var fresh = after([])
   expect fresh.say(line).contains("A PRESENT?")
 }
 
 test "without his clue, what Zelda said still makes him own up, but he isn't caught out" {
   var session = after([cornering(:zelda)])
   expect session.say("confront Bruno with what Zelda said").contains("She had four queens.")
-  expect not session.ending_by_hints().contains("You caught")
+  expect not session.toast().contains("You caught")
 }
 
 // Types the line in a game where the player has just got the suspect's clue.
@@ -1227,8 +1248,8 @@ fn expect_to_catch_out(suspect: Relative, line: Str) {
     else panic("everyone has a weak point")
   var session = after(["ask {suspect.called} about {topic}", "ask {other.called} about {topic}"])
   _ = session.respond(line)
-  expect (line, session.game.caught_out) == (line, [suspect])
-  expect session.game.fibs.is_empty() and session.game.grapevine.tellings.is_empty()
+  expect (line, session.game().caught_out) == (line, [suspect])
+  expect session.game().fibs.is_empty() and session.game().grapevine.tellings.is_empty()
 }
 
 test "with their clue, confronting someone catches them out, whatever other line follows" (
@@ -1265,7 +1286,8 @@ test "a longer confrontation is still gossip with another's clue, or once he has
 
 test "a clue doesn't make a confrontation of a line that only names its suspect" {
   line = each("Ida, confront Bruno", "tell Ida to confront Bruno", "confront Bruno's sister")
-  expect after(["ask Bruno about the lady", "ask Felix about the lady", line]).game.confessed == []
+  expect after(["ask Bruno about the lady", "ask Felix about the lady", line]).game().confessed
+    == []
 }
 
 test "a plain request gets the witness's answer, which goes in the notes" {
@@ -1279,17 +1301,17 @@ test "a plain request gets the witness's answer, which goes in the notes" {
     ("question Bruno about the lady", Relative.bruno, Topic.green_shoes),
   )
 
-  var session = Session.new(3)
+  var session = after([])
   expect session.say(line).starts_with("{answer_of(who, topic)} Ida |")
   expect session.say("notes").contains("{topic.title}: {who.called}: ")
 }
 
 test "any other \"did you know\" is still news" {
   news = each("Zelda found an eel", "the lady won it at cards")
-  var session = Session.new(3)
+  var session = after([])
   notes = session.say("notes")
   _ = session.say("Ida, did you know {news}?")
-  expect session.game.piano.height(:ida) == Mood.indignant.pull
+  expect session.game().piano.height(:ida) == Mood.indignant.pull
   expect session.say("notes") == notes
 }
 
@@ -1301,14 +1323,6 @@ test "what Felix saw is recalled, and taken up with him, as what he saw" {
   expect session.say("Bruno, what have you heard?")
     .contains("You told me that Felix says \"{seen}\".")
   expect session.say("wait").contains("BRUNO: Felix! Have you been saying that \"{seen}\"?")
-}
-
-// What a line is heard as telling somebody, if it's gossip.
-fn Session.rumor_from(self, typed: Str) -> Rumor? {
-  var trial = copy self
-  _ = trial.respond(typed)
-  told = trial.game.grapevine.tellings[@game.grapevine.tellings.size..]
-  told.first_where(telling => telling.teller is :player)?.rumor
 }
 
 test "any sentence of an answer keeps a \"saw\" before it, and is taken back just as without one" {
@@ -1326,7 +1340,7 @@ test "any sentence of an answer keeps a \"saw\" before it, and is taken back jus
       for (verb, start) in [("saw", "saw"), ("once saw that", "saw that")] {
         seen = Matter.aside(who, "{start} {said}")
         expect session.rumor_from("{telling} {verb} {said}")?.matter == seen
-        (speeches, casebook) = (session.page.speeches, session.game.casebook)
+        (speeches, casebook) = (session.speeches(), session.game().casebook)
         expect recanting.takes_back(who, seen, speeches, casebook)
           == recanting.takes_back(who, plain, speeches, casebook)
       }
@@ -1338,16 +1352,14 @@ test "any sentence of an answer keeps a \"saw\" before it, and is taken back jus
   expect kept >= 3
 }
 
-fn Session.expect_no_fib(edit self) { expect @ending_by_hints().contains("you never told one") }
-
 test "Otto remembers what Greta saw in the player's words, and it's no fib" {
   seen = "saw the handcart come from the other end of town"
   var session =
     after(["ask Otto about the handcart", "ask Greta about the handcart", "Otto, Greta {seen}"])
   expect session.say("Otto, what have you heard?")
     .starts_with("OTTO: You told me that Greta says \"{seen}\". Ida |")
-  expect session.game.confessed.is_empty()
-  session.expect_no_fib()
+  expect session.game().confessed.is_empty()
+  expect session.toast().contains("you never told one")
 }
 
 test "Greta stands by there having been a flood, but only once she has answered on it" {
@@ -1356,10 +1368,10 @@ test "Greta stands by there having been a flood, but only once she has answered 
   printed = session.say("wait")
   expect printed.contains("Greta! Have you been saying that \"there was a flood\"? GRETA: YES.")
   expect not printed.contains("fished")
-  session.expect_no_fib()
+  expect session.toast().contains("you never told one")
 
   expect unasked.say("wait").contains("he fished it out of the river? GRETA: No!")
-  expect unasked.ending_by_hints().contains("\"Greta says there was a flood\" Not a word")
+  expect unasked.toast().contains("\"Greta says there was a flood\" Not a word")
 }
 
 test "once she has owned up, Greta admits that she used to speak of puddles" {
@@ -1370,7 +1382,7 @@ test "once she has owned up, Greta admits that she used to speak of puddles" {
   ])
 
   expect session.say("wait").contains("\"there were a few puddles\"? GRETA: I used to say so.")
-  session.expect_no_fib()
+  expect session.toast().contains("you never told one")
 }
 
 test "a report of an answer is no fib" {
@@ -1382,7 +1394,7 @@ test "a report of an answer is no fib" {
   )
 
   var session = after([question, report])
-  session.expect_no_fib()
+  expect session.toast().contains("you never told one")
 }
 
 test "it's still a fib if it's another's answer, or says more, or has false words or a whopper" {
@@ -1394,28 +1406,13 @@ test "it's still a fib if it's another's answer, or says more, or has false word
   )
 
   var session = after(["ask {witness} about the handcart", "tell {listener} that {said}"])
-  expect session.ending_by_hints().contains("\"{said}\" Not a word")
+  expect session.toast().contains("\"{said}\" Not a word")
 }
 
 test "a witness's own version is still heard as that, though their answer has its words" {
   gossip = "Zelda says he fished it out of the river"
   var session = after(["ask Zelda about the inch", "tell Ida that {gossip}"])
   expect session.say("Ida, what have you heard?").contains("You told me that {gossip}.")
-}
-
-// Each witness's line, and their half of each clue, just as `notes` prints them.
-fn Session.noted(edit self) -> List<(Relative, Text)> {
-  entries = @respond("notes").flat_map(line => Relative.all.filter_map(who => {
-    (who, "{try line.strip_prefix("  {who.called}: ")}")
-  }))
-
-  clues = @say("notes").cut_text("Your clues: - ").1 else return entries
-  halves = clues.split_text(" - ").flat_map(clue => clue.split_text(" yet ").list())
-  entries + halves.map(half => {
-    (name, rest) = half.cut(' ')
-    who = Relative.from_name(name.lower_ascii()) else panic("each half begins with its witness")
-    (who, "{rest else panic("there's more than a name")}")
-  })
 }
 
 // A star stands for the listener, an at sign for the witness, and a hash for what's noted.
@@ -1432,7 +1429,7 @@ const ways_to_pass_on: List<Str> = [
   "@ says # *",
 ]
 
-fn Session.expect_all_noted_to_be_fair(edit self, listener: Relative) {
+fn Playthrough.expect_all_noted_to_be_fair(edit self, listener: Relative) {
   for (who, noted) in @noted() {
     for way in ways_to_pass_on {
       for said in [noted, words.split(noted).map(word => word.key).join(" ")] {
@@ -1449,7 +1446,7 @@ test "no line of the notes and no half of a clue is a fib, however it's passed o
   witnesses = Relative.all.filter(who => topics.is_witness(who, topic))
   asked = if topic is :handcart { each(witnesses, witnesses.reversed()) } else { witnesses }
   (has_confessed, listener) = (each(false, true), each(Relative.all))
-  var session = Session.new(3)
+  var session = after([])
   for who in asked {
     if has_confessed { _ = session.respond(cornering(who)) }
     _ = session.respond(Move.ask_topic(who, topic).typed())
@@ -1461,13 +1458,13 @@ test "no line of the notes and no half of a clue is a fib, however it's passed o
 }
 
 // Has a blunt relative take it up with its witness, and returns the witness's reply.
-fn Session.challenge(self, who: Relative, said: Str) -> Text {
+fn Playthrough.challenge(self, who: Relative, said: Str) -> Text {
   var trial = copy self
   challenger: Relative = if who is :ida { :bruno } else { :ida }
   _ = trial.respond("tell {challenger.called} that {who.called} says {said}")
   printed = trial.say("wait")
-  expect (said, trial.game.fibs) == (said, [])
-  expect trial.game.state(challenger) is not :sulking(_)
+  expect (said, trial.game().fibs) == (said, [])
+  expect trial.game().state(challenger) is not :sulking(_)
   printed.cut_text("{who.called.upper_ascii()}: ").1 else ""
 }
 
@@ -1516,19 +1513,6 @@ test "once he has owned up, Otto takes back a report unless his franker answer b
   expect session.challenge(:otto, said).contains("used to say") == is_dropped
 }
 
-// Expects the repeats to print just what the lines that they stand for would, and to leave the game
-// the same. Returns the last answer.
-fn Session.expect_as_typed(edit self, pairs: [(Str, Str)]) -> Text {
-  var typed_out = copy self, answer = ""
-  for (repeat, line) in pairs {
-    answer = @say(repeat)
-    expect (line, answer) == (line, typed_out.say(line))
-    expect @game == typed_out.game and @facing == typed_out.facing
-  }
-
-  answer
-}
-
 test "a question goes round the family, just as if it were typed out" {
   var session = after(["ask Otto about the handcart"])
   greta = session.expect_as_typed([("Greta, same question", "ask Greta about the handcart")])
@@ -1538,7 +1522,7 @@ test "a question goes round the family, just as if it were typed out" {
   expect session.expect_as_typed([("Aunt Ida too", "ask Ida about the handcart")])
     .contains(answer_of(:ida, :handcart))
   expect session.noted().first_items(3).map(entry => entry.0) == [:otto, :greta, :zelda]
-  expect session.game.casebook.answers.size == 3
+  expect session.game().casebook.answers.size == 3
 }
 
 test "a repeat skips commands, misheard lines, calls to Grandfather and papers that aren't held" {
@@ -1551,7 +1535,7 @@ test "a repeat skips commands, misheard lines, calls to Grandfather and papers t
   expect felix.contains(answer_of(:felix, :green_shoes)) and felix.contains("(A clue: Bruno")
   expect session.say("confront Ida").contains(history.evasion(:ida).words().list().join(" "))
   _ = session.say("Bruno too")
-  expect session.game.confessed == [:bruno] and session.game.caught_out == [:bruno]
+  expect session.game().confessed == [:bruno] and session.game().caught_out == [:bruno]
 }
 
 test "with no name, a repeat goes to whoever was last spoken to, even if they misheard" {
@@ -1566,13 +1550,13 @@ test "a remark to a sulker can be repeated" {
 
 test "a compliment can be repeated, but only stirs each relative once" {
   var session = after(["Ida, you are magnificent", "Otto too"])
-  expect session.game.state(:otto) is :talking(:proud, _)
+  expect session.game().state(:otto) is :talking(:proud, _)
   expect session.say("again").contains("duplicate")
 }
 
 test "an insult and an apology can be repeated" {
   var session = after(["Ida, you fool", "same to you, Otto"])
-  expect [Relative.ida, :otto].all(who => session.game.state(who) == :sulking(:insulted))
+  expect [Relative.ida, :otto].all(who => session.game().state(who) == :sulking(:insulted))
   expect session.say("sorry, Ida").contains("Ida unties the rope.")
   expect session.say("Otto too").contains("Otto unties the rope.")
 }
@@ -1591,12 +1575,12 @@ test "an opinion is still of the same relative, even after a turn at asking them
   expect session.say("and you, Ida?").contains("The best man I know")
 }
 
-expect after(["Ida, did he rescue it?", "how about you, Greta?"]).game.confessed == [:greta]
+expect after(["Ida, did he rescue it?", "how about you, Greta?"]).game().confessed == [:greta]
 
 test "before any remark, a repeat takes no time and turns to nobody" {
-  var session = Session.new(3)
+  var session = after([])
   expect session.say("Greta, same question") == "You haven't said anything worth repeating yet."
-  expect session.game == Game.new(3) and session.say("look") == after([]).say("look")
+  expect session.game() == Game.new(3) and session.say("look") == after([]).say("look")
   expect session.say("go on").starts_with("IDA:")
 
   var misheard = after(["Otto, wibble", "wait"])
@@ -1616,16 +1600,16 @@ test "a repeated confrontation goes by the clue against its new listener" {
   clues = ["ask Bruno about the lady", "ask Felix about the lady"][..]
   var session = after(clues + ["confront Ida with what Felix said"])
   _ = session.expect_as_typed([("Bruno too", "confront Bruno with what Felix said")])
-  expect session.game.caught_out == [:bruno]
+  expect session.game().caught_out == [:bruno]
 
   var pressed = after(clues + ["confront Bruno {rest}"])
-  expect pressed.game.caught_out == [:bruno]
+  expect pressed.game().caught_out == [:bruno]
   _ = pressed.expect_as_typed([("Zelda too", "confront Zelda {rest}")])
 }
 
 test "Ida's brother is still Bruno when Otto is told the same" {
   var session = after(["tell Ida that her brother says it was won at cards", "tell Otto the same"])
-  expect session.game.piano.height(:otto) == Mood.steady.pull + Mood.indignant.pull
+  expect session.game().piano.height(:otto) == Mood.steady.pull + Mood.indignant.pull
   expect session.say("Otto, what have you heard?")
     .contains("You told me that Bruno says it was won at cards.")
 }
@@ -1660,12 +1644,12 @@ const rewordings: List<(Str, Str)> = [
 test "words for the listener mean the new one, and anyone else stays the same person" {
   (line, typed_out) = each(rewordings)
   start = after([line])
-  for who in Relative.all.filter(who => who != start.facing) {
+  for who in Relative.all.filter(who => who != start.facing()) {
     var repeated = copy start, typed = copy start
     expect (who, repeated.say("{who.called} too"))
       == (who, typed.say(typed_out.replace("*", who.called)))
-    expect repeated.game.grapevine == typed.game.grapevine
-    expect repeated.game.fibs.map(fib => fib.kind) == typed.game.fibs.map(fib => fib.kind)
+    expect repeated.game().grapevine == typed.game().grapevine
+    expect repeated.game().fibs.map(fib => fib.kind) == typed.game().fibs.map(fib => fib.kind)
   }
 }
 
@@ -1679,7 +1663,7 @@ test "a repeated tale is about the same person, in the words that were typed, an
   )
 
   var session = after([line, "Otto too"])
-  expect session.game.piano.height(:otto) == Mood.steady.pull + Mood.indignant.pull
+  expect session.game().piano.height(:otto) == Mood.steady.pull + Mood.indignant.pull
   expect session.say("what have you heard?").contains("You told me that \"{tale}\".")
 }
 
@@ -1688,7 +1672,7 @@ test "no line of the notes is a fib when it's repeated, even to its witness" {
   topic = each(Topic.all)
   witnesses = Relative.all.filter(who => topics.is_witness(who, topic))
   has_confessed = each(false, true)
-  var session = Session.new(3)
+  var session = after([])
   for who in witnesses {
     if has_confessed { _ = session.respond(cornering(who)) }
     _ = session.respond(Move.ask_topic(who, topic).typed())
@@ -1699,35 +1683,32 @@ test "no line of the notes is a fib when it's repeated, even to its witness" {
       var round = copy session
       _ = round.respond("tell {first.called} that {who.called} says {noted}")
       for next in Relative.all { _ = round.respond("{next.called} too") }
-      expect round.game.fibs == []
+      expect round.game().fibs == []
     }
   }
 }
 
 test "the letter that Ida was shown makes Greta own up" {
   var session = after(["tell Ida that Bruno says it was won at cards"])
-  expect session.game.lid.fallen == [:magistrate]
+  expect session.game().lid.fallen == [:magistrate]
   _ = session.say("show Ida the letter")
   _ = session.say("Greta too")
-  expect session.game.confessed == [:greta]
+  expect session.game().confessed == [:greta]
 }
 
 test "a paper stays the same paper, whatever has fallen since" {
   line = each("show Ida the letter", "Ida, look at this", "Ida, the freight or the magistrate?")
   var session = after(["tell Ida that Bruno says it was won at cards", line])
 
-  // Hauling by remarks would replace the last one.
-  for _ in 0..200 {
-    _ = session.game.play(Remark { listener: session.game.piano.lowest(), act: :apologize })
-  }
+  for _ in 0..200 { session.apologize_offstage(session.game().piano.lowest()) }
 
-  expect session.game.lid.fallen.has(:freight) and session.game.lid.fallen.has(:landlord)
-  _ = session.game.play(Remark { listener: :greta, act: :apologize })
+  expect session.game().lid.fallen.has(:freight) and session.game().lid.fallen.has(:landlord)
+  session.apologize_offstage(:greta)
   var typed_out = copy session
   expect session.say("Greta too")
     == "You hold up the magistrate's letter. {typed_out.say("show Greta the magistrate's letter")}"
-  expect session.game == typed_out.game and session.facing == typed_out.facing
-  expect session.game.confessed == [:greta]
+  expect session.game() == typed_out.game() and session.facing() == typed_out.facing()
+  expect session.game().confessed == [:greta]
 }
 
 test "if only the repeat is a fib, Grandfather quotes the remark as it was said to its new listener" {
@@ -1740,14 +1721,14 @@ test "if only the repeat is a fib, Grandfather quotes the remark as it was said 
   )
 
   var session = after(["ask Otto about Ida", "Ida, go on", line])
-  expect session.game.fibs == []
+  expect session.game().fibs == []
   _ = session.say("Felix too")
   expect session.toast().contains("You said to Felix, and I quote, \"{quote}\" Never said")
 }
 
 test "a fib that's repeated is still quoted as it was first told" {
   var session = after(["Aunt Ida, you are magnificent", "Otto too", "Ida too"])
-  expect session.game.fibs.map(fib => fib.quote) == [
+  expect session.game().fibs.map(fib => fib.quote) == [
     "Aunt Ida, you are magnificent",
     "Otto, you are magnificent",
     "Aunt Ida, you are magnificent",
@@ -1757,7 +1738,7 @@ test "a fib that's repeated is still quoted as it was first told" {
 
 test "a name that's part of a tale is quoted as it was typed" {
   session = after(["pirates kidnapped Greta", "Otto too"])
-  expect session.game.fibs.map(fib => fib.quote) == List.filled(2, "pirates kidnapped Greta")
+  expect session.game().fibs.map(fib => fib.quote) == List.filled(2, "pirates kidnapped Greta")
 }
 
 // The same move, made to somebody else. It's none for one that isn't a remark in set words.
@@ -1793,7 +1774,7 @@ test "a game with repeats goes just as it does with them typed out" (
   rounds: List<(Move, Bool, List<(Relative?, Bool)>)>,
 ) {
   set_time_limit(120s)
-  var session = Session.new(seed)
+  var session = Playthrough.new(seed)
   for (move, is_waited_on, listeners) in rounds {
     if move.to(:ida) is none { continue }
     session.play_all([move])
@@ -1802,8 +1783,8 @@ test "a game with repeats goes just as it does with them typed out" (
     }
 
     for (named, is_question) in listeners.first_items(6) {
-      if session.is_over { return }
-      who = named else session.facing
+      if session.is_over() { return }
+      who = named else session.facing()
       same = move.to(who) else panic("it's a remark")
       is_harmful =
         same is :insult(_) or same == :quote_abuse(who, who) or session.is_a_fib(same.typed())
@@ -1832,13 +1813,13 @@ test "a repeat of any line is remembered in words that were typed, and \"again\"
   line = each("", "tell {first.called} that ", "{first.called}, ")
     + picks.first_items(9).map(at => slippery_words[at]).join(" ")
   var session = after([line])
-  if session.last_said is none { return }
+  if not session.has_a_last_remark() { return }
 
   var twice = copy session
   if not line.contains("letter") { _ = twice.expect_as_typed([("again", line)]) }
   _ = session.respond("{next.called} too")
-  expect session.facing == next or line.contains("letter")
-  for told in session.game.grapevine.tellings {
+  expect session.facing() == next or line.contains("letter")
+  for told in session.game().grapevine.tellings {
     if told.rumor.matter is :yarn(kept) | :aside(_, kept) {
       expect kept.words().all(word => line.words().has(word))
     }
@@ -1849,10 +1830,6 @@ expect after([]).say("help").contains("Greta, same question")
 
 // --- Whom a line reaches, and what it's taken to say ---
 
-fn Session.sulkers(self) -> List<Relative> {
-  Relative.all.filter(who => @game.state(who) is :sulking(_))
-}
-
 test "a name with no comma picks the listener, though somebody else is named later" {
   var session = after(["Bruno you were a fool to listen to Ida"])
   expect session.sulkers() == [:bruno]
@@ -1860,18 +1837,15 @@ test "a name with no comma picks the listener, though somebody else is named lat
   expect session.say("Otto did you take the handcart to Zelda?")
     .starts_with(answer_of(:otto, :handcart))
 
-  expect after(["Bruno says Otto is a fool"]).facing == :otto
-  expect after(["Felix, go on", "Otto stole my hat, Ida"]).facing == :ida
+  expect after(["Bruno says Otto is a fool"]).facing() == :otto
+  expect after(["Felix, go on", "Otto stole my hat, Ida"]).facing() == :ida
 }
 
 // Eight rounds of apologies bring down all six pieces of evidence.
-fn holding_all_evidence() -> Session {
-  var session = Session.new(3)
-  for _ in 0..8 {
-    session.play_all(Relative.all.map(who => Move.apologize(who)))
-  }
-
-  expect Paper.all.all(paper => paper.witness is none or session.game.lid.fallen.has(paper))
+fn holding_all_evidence() -> Playthrough {
+  var session = after([])
+  session.play_rounds(8)
+  expect Paper.all.all(paper => paper.witness is none or session.game().lid.fallen.has(paper))
   session
 }
 
@@ -1885,15 +1859,15 @@ test "a paper can be named by its sender" {
     _ = session.respond(line)
   }
 
-  expect session.game.confessed == [:ida, :greta, :otto]
+  expect session.game().confessed == [:ida, :greta, :otto]
 }
 
 test "no other letter stands in for Madame Orsini's, and asking for it takes no time" {
   var session = after(["tell Ida that Bruno says it was won at cards"])
-  before = copy session.game
+  before = copy session.game()
   expect before.lid.fallen == [:magistrate]
   for line in ["show Ida the letter from Madame Orsini", "show Ida Madame Orsini's letter"] {
-    expect session.say(line) == street.no_such_paper and session.game == before
+    expect session.say(line) == street.no_such_paper and session.game() == before
   }
 }
 
@@ -1926,13 +1900,13 @@ test "a paper that's shown is either the only one that was named, or the one tha
   set_time_limit(120s)
   var session = after(["tell Ida that Bruno says it was won at cards"])
   for _ in 0..rounds {
-    for listener in Relative.all { _ = session.game.play(Remark { listener, act: :apologize }) }
+    for listener in Relative.all { session.apologize_offstage(listener) }
   }
 
   if is_sulking { _ = session.respond("Ida, you fool") }
   line = "show Ida " + mentions.first_items(3).map(mention => mention.text).join(" and ")
   named = Set.of(mentions.first_items(3).filter_map(mention => mention.paper)).keys()
-  context = Context { facing: :ida, papers: copy session.game.lid.fallen }
+  context = Context { facing: :ida, papers: copy session.game().lid.fallen }
   :remark(Remark { act: :show(paper), .. }) = remarks.read(line, context) else {
     expect not session.say(line).contains("You hold up")
     return
@@ -1948,13 +1922,13 @@ test "Greta's opinion of her mother is about Zelda, and is no fib" {
   var session = after(["ask Greta about Zelda", "tell Ida that Greta says her mother is a dragon"])
   expect session.say("wait").contains("Have you been saying that Zelda is a disgrace? GRETA: YES.")
   expect session.sulkers() == []
-  session.expect_no_fib()
+  expect session.toast().contains("you never told one")
 }
 
 test "Felix's opinion of himself is about him, and is no fib" {
   var session = after(["ask Felix about Felix", "tell Greta that Felix says he is hopeless"])
   expect session.say("what have you heard?").contains("Felix says Felix is a disgrace.")
-  session.expect_no_fib()
+  expect session.toast().contains("you never told one")
 }
 
 test "an opinion of the listener, or of her own relative, is still that, and still a fib" {
@@ -2025,12 +1999,12 @@ test "quoting Greta's old version to her face is no fib, and she doesn't defend 
     "Greta too",
   ] {
     printed = session.say(line)
-    expect session.facing is :ida
+    expect session.facing() is :ida
       or history.amended_verses(:greta).any(verse => printed.starts_with("GRETA: {verse}"))
   }
 
   expect session.say("wait").contains("GRETA: I used to say so.")
-  session.expect_no_fib()
+  expect session.toast().contains("you never told one")
 }
 
 test "it's still a fib with nobody quoted, or to somebody who never said it" {
@@ -2093,7 +2067,7 @@ test "that Grandfather was no thief is remembered as a denial, and is no fib" {
   var session = after([cornering(:greta), "tell Ida that Grandfather was no thief"])
   expect session.say("what have you heard?")
     .contains("You told me that it isn't true that he stole it.")
-  session.expect_no_fib()
+  expect session.toast().contains("you never told one")
 
   expect after([]).say("Greta, nobody stole it").contains("Go on, say it's the fever.")
   for line in ["Ida, no, he stole it", "tell Ida that nobody knows he stole it"] {
@@ -2120,14 +2094,14 @@ test "nor does it tell Felix what was only true of Otto" {
   var session =
     after(["ask Ida about Otto", "Otto, Ida says you are wonderful", "what about you, Felix?"])
   expect session.say("what have you heard?").starts_with("FELIX: Nobody's said.")
-  session.expect_no_fib()
+  expect session.toast().contains("you never told one")
 }
 
 test "Otto remembers a tale about himself in the player's words, and it's still a fib" {
   tale = "Otto stole my hat"
   var session = after(each(["tell Ida that {tale}", "Otto too"][..], ["tell Otto that {tale}"][..]))
   expect session.say("what have you heard?").starts_with("OTTO: You told me that \"{tale}\". Ida")
-  expect session.game.fibs.last()?.listener == :otto
+  expect session.game().fibs.last()?.listener == :otto
   expect session.toast().contains("\"{tale}\" You knew better")
 }
 
@@ -2136,22 +2110,20 @@ test "Greta remembers a report of her own answer in the player's words, and it's
   var session = after(["ask Greta about the handcart", "tell Otto that Greta {seen}", "Greta too"])
   expect session.say("what have you heard?").contains("\"{seen}\".")
   session.haul_up()
-  expect session.game.grapevine.tellings.all(told => told.rumor.matter == :aside(:greta, seen))
-  session.expect_no_fib()
+  expect session.game().grapevine.tellings.all(told => told.rumor.matter == :aside(:greta, seen))
+  expect session.toast().contains("you never told one")
 }
 
 // Tells something to somebody else, and then to the relative whom it names, in both ways. Returns
 // whether it's a tale or a report.
-fn Session.expect_same_for_subject(self, who: Relative, said: Str) -> Bool {
+fn Playthrough.expect_same_for_subject(self, who: Relative, said: Str) -> Bool {
   (to_another, to_them) =
     ("tell {who.neighbor().called} that {said}", "tell {who.called} that {said}")
   heard = @rumor_from(to_another) else return false
   if not heard.matter.is_verbatim() { return false }
 
   // The turn itself is left out, since it may bring a sulk or more to quote.
-  var told = copy self
-  _ = told.respond(to_another)
-  repeating = Session { ..self, last_said: told.last_said }
+  repeating = @with_last_remark(to_another)
   for line in [to_them, "{who.called} too"] {
     expect (said, line, repeating.rumor_from(line)) == (said, line, heard)
     expect (said, line, repeating.is_a_fib(line)) == (said, line, @is_a_fib(to_another))
@@ -2180,7 +2152,7 @@ test "a tale is the same to the relative it's about as to anybody else, whatever
 test "so is each line of the notes, and each sentence of an answer, to its witness" {
   set_time_limit(120s)
   (topic, has_confessed) = (each(Topic.all), each(false, true))
-  var session = Session.new(3), lines = List<(Relative, Text)>()
+  var session = after([]), lines = List<(Relative, Text)>()
   for who in Relative.all.filter(who => topics.is_witness(who, topic)) {
     if has_confessed { _ = session.respond(cornering(who)) }
     _ = session.respond(Move.ask_topic(who, topic).typed())
@@ -2201,7 +2173,7 @@ test "so is each line of the notes, and each sentence of an answer, to its witne
 
 test "news of a confession is only a tale to its subject if it's untrue" {
   expect after([]).expect_same_for_subject(:otto, "Otto has confessed")
-  expect after([cornering(:otto), "tell Ida that Otto has confessed", "Otto too"]).game.fibs == []
+  expect after([cornering(:otto), "tell Ida that Otto has confessed", "Otto too"]).game().fibs == []
 }
 
 test "a tale is still about Otto when it was first told another way" {
@@ -2214,7 +2186,7 @@ test "a tale is still about Otto when it was first told another way" {
 }
 
 test "calling a name twice is no tale, and nor is a repeat of that" {
-  expect after(["Ida, Ida, say something else", "again", "Otto too"]).game.fibs == []
+  expect after(["Ida, Ida, say something else", "again", "Otto too"]).game().fibs == []
 }
 
 test "a question goes round the family in other words too" {
@@ -2228,5 +2200,5 @@ test "a question goes round the family in other words too" {
 }
 
 test "a name that picks the listener can quote her too" {
-  expect after([cornering(:greta), "Ida, go on", "Greta always said he stole it"]).game.fibs == []
+  expect after([cornering(:greta), "Ida, go on", "Greta always said he stole it"]).game().fibs == []
 }
