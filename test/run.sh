@@ -6,13 +6,18 @@ expect_text() {
   tr -s ' \n' ' ' < out | grep -qF -- "$1" || { echo "expected '$1' in:"; tail -n 40 out; exit 1; }
 }
 
-# A whole game, with one fib. Apologizing to everyone in turn is dull, but it gets a piano upstairs.
-{
-  echo 'tell Aunt Ida that her brother says it was won at cards'
-  echo 'tell Zelda that Otto says it is full of bees'
+# Apologizing to everyone in turn is dull, but it gets a piano upstairs.
+haul_up() {
   for round in 1 2 3 4 5 6 7 8 9 10; do
     for name in Ida Bruno Felix Greta Zelda Otto; do echo "sorry, $name"; done
   done
+}
+
+# A whole game, with one fib.
+{
+  echo 'tell Aunt Ida that her brother says it was won at cards'
+  echo 'tell Zelda that Otto says it is full of bees'
+  haul_up
   echo 'show Zelda the laundry ticket'
   echo "tell Bruno that it was Grandmother's piano all along"
   echo 'tell Felix that he lost it at cards'
@@ -53,9 +58,7 @@ expect_text 'You slip away.'
   printf '\ntell Felix that '
   yes 'dear old' | head -n 110000 | tr '\n' ' '
   echo 'Bruno has owned up'
-  for round in 1 2 3 4 5 6 7 8 9 10; do
-    for name in Ida Bruno Felix Greta Zelda Otto; do echo "sorry, $name"; done
-  done
+  haul_up
   echo 'bring it in'
 } > honest
 "$PROGRAM" --seed 1 < honest > out
@@ -88,9 +91,7 @@ expect_text 'The eel: Zelda: it was in the bass, and it fed five. Your clues:'
   yes 'had a boy and a gate and dear old Otto' | head -n 27000 | tr '\n' ' '
   echo
   seq 10000 | sed 's/^/tell Felix that Zelda saw a boy with handcart /'
-  for round in 1 2 3 4 5 6 7 8 9 10; do
-    for name in Ida Bruno Felix Greta Zelda Otto; do echo "sorry, $name"; done
-  done
+  haul_up
   echo 'bring it in'
 } > reports
 "$PROGRAM" --seed 1 < reports > out
