@@ -64,3 +64,9 @@ pub fn after_confessions(witnesses: [Relative]) -> Game {
 
 // What's printed, as one line of text.
 pub fn as_one_line(lines: [Text]) -> Text { lines.join(" ").words().list().join(" ") }
+
+// A relative's row of the chart.
+pub fn row_of(who: Relative, lines: [Text]) -> Text {
+  lines.first_where(line => line.starts_with("{who.called.pad_end(5)} |"))
+    else panic("there's no chart")
+}

@@ -1,3 +1,6 @@
+import ./session { after }
+import ./stories
+
 const free_standing: List<Str> = [
   "same question",
   "the same question",
@@ -84,4 +87,11 @@ test is_question {
   "and you, Greta"       => false
   "ask Greta the same"   => false
   "same to you!"         => false
+}
+
+test "\"ask Greta too\" repeats an insult, unless it has a question mark" {
+  var session = after(["Ida, you fool"])
+  expect session.say("ask Greta too").contains("Greta ties off")
+  expect session.say("ask Zelda too?").contains(stories.verses(:zelda)[0].first_bytes(30))
+  expect session.sulkers() == [:ida, :greta]
 }

@@ -2,7 +2,7 @@ import unicode
 import ./answers
 import ./gossip { Matter, Rumor }
 import ./hearsay
-import ./helpers { as_one_line }
+import ./helpers { as_one_line, row_of }
 import ./history
 import ./moods { Mood }
 import ./moves { Move, Probe, cornering }
@@ -201,6 +201,22 @@ fn Playthrough.follow_hints(edit self) {
   expect @is_over() and @game().piano.is_up()
   expect Relative.all.all(who => @game().has_confessed(who))
   expect @game().fibs == before.fibs and @game().caught_out == before.caught_out
+}
+
+test "papers, a call to Grandfather and a hint take no time" {
+  var session = after([])
+  expect session.say("papers") == "Nothing has fallen out of the piano yet."
+  expect session.say("Grandfather, how did you get it?")
+    .starts_with("A curtain stirs on the fourth floor.")
+  expect session.say("hint")
+    == """
+      A good jolt would shake something out of that lid. Try: tell Ida that her brother says it was won
+      at cards
+      """.replace("\n", " ")
+
+  ropes = session.respond("look")
+  expect Relative.all.all(who => row_of(who, ropes).contains("|.....:.....:.....:.....:"))
+  expect session.game() == Game.new(3)
 }
 
 test "the piano waits at the window until it's brought in" {

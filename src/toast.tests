@@ -32,3 +32,20 @@ test "he quotes a fib with its figures and punctuation" {
   fib = "Otto says it cost $1,000 & a kiss -- or 2 + 2...so there :)"
   expect after(["tell Ida that {fib}"]).toast().contains("and I quote, \"{fib}\"")
 }
+
+test "five rounds of apologies get the piano up, past the neighbors, to a quiet landing" {
+  var session = after([])
+  answers = List.filled(5, Relative.all)
+    .flat_map(round => round.map(who => session.say("sorry, {who.called}")))
+  expect answers.any(answer => answer.contains("First floor! Mrs. Okafor"))
+  expect answers.any(answer => answer.contains("twins hold up a four and a six"))
+
+  zeldas = answers[answers.size - 2]
+  expect zeldas.contains("The piano bumps the sill, and the lid flies open.")
+  expect zeldas.count(" * ") == 5 and zeldas.contains("The piano hangs at Grandfather's window.")
+
+  ending = session.say("bring it in")
+  expect ending.contains("It touches down without a sound")
+  expect ending.contains("You didn't get a word of that out of them")
+  expect ending.contains("He lifts the lid") and not session.game().lid.fallen.has(:gallery)
+}
