@@ -311,7 +311,7 @@ These are proved:
 - That a version or a chapter, in the words that relatives recall it in, is heard as that same one,
   whoever is quoted and whoever has owned up.
 - That a tale about Grandfather is heard as one, in your words, and that repeating what the game
-  says of him isn't (src/repeating.tests).
+  says of him isn't (src/lore.tests).
 - That what a relative has said aloud is fair to quote, and that a tale keeps just your words.
 - That a quoted opinion is about the right person. All 36 are passed on to every listener, by name, by
   a word such as "mother" and by "he is". Each opinion and version is also quoted to its owner.

@@ -79,8 +79,9 @@ pub data Turn {
 // One relative has repeated what they `heard` to another.
 pub data Relay { heard: Telling, to: Relative, outcome: Outcome }
 
-// Apart from a whisper, these are what happens when gossip reaches the person it quotes.
-pub type Outcome = whispered(Reply) | owned_up | took_credit | denied
+// Apart from a whisper, these are what happens when gossip reaches the person it quotes. They
+// acknowledge what they really said, even if they've since taken it back.
+pub type Outcome = whispered(Reply) | acknowledged | took_credit | denied
 
 pub type Game {
   pub readonly piano: Piano,
@@ -606,7 +607,7 @@ fn Game.answer(edit self, who: Relative, act: Act) -> Reply {
   match act {
     :ask_story => @stir(who, :steady, :story)
     :flatter(compliment) => {
-      if @is_new_compliment(who, compliment) { return @stir(who, :proud, :flattered) }
+      if @use_up_compliment(who, compliment) { return @stir(who, :proud, :flattered) }
       @stir(who, :steady, :heard_that_compliment)
     }
     :insult => @put(who, :sulking(:insulted), :offended)
@@ -650,7 +651,7 @@ fn Game.answer_in_sulk(edit self, who: Relative, grievance: Grievance, act: Act)
   match act {
     :apologize => @stir(who, :steady, :mended)
     :flatter(compliment) if grievance is not :duped => {
-      if @is_new_compliment(who, compliment) { return @stir(who, :proud, :mended) }
+      if @use_up_compliment(who, compliment) { return @stir(who, :proud, :mended) }
       :heard_that_compliment
     }
     :mumble(word) => :misheard(word)
@@ -733,7 +734,7 @@ fn Game.relay(edit self, busy: Relative?) -> Relay? {
   heard = try @grapevine.spread(is_free)
   (to, matter) = (heard.next_ear(), heard.rumor.matter)
   outcome: Outcome = if heard.rumor.source == :relative(to) {
-    @confront(heard.listener, to, matter)
+    @challenge(heard.listener, to, matter)
   } else {
     first = @grapevine.first_heard(to, matter)
     is_news = first == @grapevine.tellings.last()
@@ -744,10 +745,10 @@ fn Game.relay(edit self, busy: Relative?) -> Relay? {
 }
 
 // A fib comes out here, unless it's so kind that nobody has the heart to deny it.
-fn Game.confront(edit self, accuser: Relative, source: Relative, matter: Matter) -> Outcome {
+fn Game.challenge(edit self, accuser: Relative, source: Relative, matter: Matter) -> Outcome {
   if @has_said(source, matter) or matter is :praise(_) {
     @states[Int(source)] = moods.stirred(source, :proud)
-    return if @has_said(source, matter) { :owned_up } else { :took_credit }
+    return if @has_said(source, matter) { :acknowledged } else { :took_credit }
   }
 
   @states[Int(source)] = moods.stirred(source, :indignant)
@@ -766,8 +767,8 @@ fn mood_on_hearing(who: Relative, matter: Matter) -> Mood {
   }
 }
 
-// Each compliment only works once on each relative.
-fn Game.is_new_compliment(edit self, who: Relative, compliment: Str) -> Bool {
+// Each compliment only works once on each relative, so this returns false if they've had it.
+fn Game.use_up_compliment(edit self, who: Relative, compliment: Str) -> Bool {
   paid: (Relative, Text) = (who, compliment)
   if @compliments.has(paid) { return false }
   @compliments.push(paid)

@@ -86,7 +86,7 @@ test "an opinion can be quoted once it's been given" {
 test "true gossip gets its source talking too" {
   var game = Game.new(1)
   _ = game.say(:ida, :tell(cards))
-  expect game.play(none).relay?.outcome == :owned_up
+  expect game.play(none).relay?.outcome == :acknowledged
   expect game.state(:bruno) is :talking(:proud, _)
   expect game.say(:bruno, :ask_what_they_heard)
     == :recalls([Telling { teller: :relative(:ida), listener: :bruno, rumor: cards }])

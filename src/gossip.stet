@@ -8,7 +8,7 @@ pub type Matter =
   | praise(Relative)
   | abuse(Relative)
   | yarn(Text)             // something that the player made up, in their own words
-  | aside(Relative, Text)  // something else that they really said, in the player's words
+  | aside(Relative, Text)  // a passing remark of theirs, or a report, in the player's words
 
 // Whether it's kept in the player's words.
 pub fn Matter.is_verbatim(self) -> Bool { self is :yarn(_) | :aside(_, _) }

@@ -176,7 +176,7 @@ test "nor does what two relatives say when one passes gossip to the other" {
       rumor: Rumor { source: :relative(to), matter },
     }
 
-    for outcome in [Outcome.whispered(:reacts(matter)), :owned_up, :took_credit, :denied] {
+    for outcome in [Outcome.whispered(:reacts(matter)), :acknowledged, :took_credit, :denied] {
       relay = Relay { heard, to, outcome }
       lines = every_wording((edit page) => relays.write(edit page, game, relay))
       expect not speech_of(to, lines).is_empty()

@@ -55,11 +55,11 @@ pub fn Page.overhear(edit self, speaker: Relative, text: Str) {
 
 pub fn Page.speak(edit self, who: Relative, text: Str) {
   @overhear(who, text)
-  @repeat(who, text)
+  @speak_hearsay(who, text)
 }
 
 // For hearsay, which isn't the speaker's own word.
-pub fn Page.repeat(edit self, who: Relative, text: Str) {
+pub fn Page.speak_hearsay(edit self, who: Relative, text: Str) {
   @gap()
   @hang("{who.called.upper_ascii()}: ", text)
 }

@@ -115,11 +115,11 @@ pub fn recollection(telling: Telling) -> Text {
     :relative(teller) => teller.called
   }
 
-  "{teller} told me that {report(telling.rumor, telling.listener)}."
+  "{teller} told me that {sourced_clause(telling.rumor, telling.listener)}."
 }
 
 // A rumor in the words of its speaker, or of the narrator if that's none.
-pub fn report(rumor: Rumor, speaker: Relative?) -> Text {
+pub fn sourced_clause(rumor: Rumor, speaker: Relative?) -> Text {
   source = match rumor.source {
     :nobody => ""
     :relative(source) if source == speaker => "I'm supposed to have said "

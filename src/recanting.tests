@@ -42,7 +42,7 @@ fn answers(who: Relative, matter: Matter, game: Game) -> List<Text> {
   heard = Telling { teller: :player, listener: who.neighbor(), rumor }
   var page = Page.new()
   for _ in 0..4 {
-    relays.write(edit page, game, Relay { heard, to: who, outcome: :owned_up })
+    relays.write(edit page, game, Relay { heard, to: who, outcome: :acknowledged })
   }
 
   page.speeches.map(speech => speech.text)

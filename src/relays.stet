@@ -13,24 +13,24 @@ pub fn write(edit page: Page, game: Game, relay: Relay) {
   rumor = relay.heard.rumor
   if relay.outcome is :whispered(reply) {
     page.narrate(
-      "{from.called} leans over to {to.called} and whispers that {reactions.report(rumor, none)}."
+      "{from.called} leans over to {to.called} and whispers that {reactions.sourced_clause(rumor, none)}."
     )
     replies.write(edit page, game, to, reply)
     return
   }
 
-  page.repeat(
+  page.speak_hearsay(
     from,
     "{to.called}! Have you been saying that {reactions.clause(rumor.matter, from, to)}?",
   )
   match relay.outcome {
     :whispered(_) => {}
-    :owned_up
+    :acknowledged
         if game.has_confessed(to)
           and recanting.takes_back(to, rumor.matter, page.speeches, game.casebook) => {
       page.speak(to, recanting.to_challenge(to))
     }
-    :owned_up => page.speak_one_of(to, stands_by(to, rumor.matter))
+    :acknowledged => page.speak_one_of(to, stands_by(to, rumor.matter))
     :took_credit => page.speak(to, takes_credit(to))
     :denied => {
       page.speak(to, denies(to))

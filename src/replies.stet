@@ -44,7 +44,7 @@ pub fn write(edit page: Page, game: Game, who: Relative, reply: Reply) {
     :hushed => page.speak(who, tempers.hushed(who))
     :reacts(matter) => page.speak(who, reaction(who, matter))
     :old_news(telling) => {
-      page.repeat(who, "{reactions.to_old_news(who)} {reactions.recollection(telling)}")
+      page.speak_hearsay(who, "{reactions.to_old_news(who)} {reactions.recollection(telling)}")
     }
     :recalls([]) => page.speak(who, reactions.heard_nothing(who))
     :recalls(tellings) => recall(edit page, who, tellings)
@@ -66,7 +66,7 @@ pub fn write(edit page: Page, game: Game, who: Relative, reply: Reply) {
 }
 
 fn recall(edit page: Page, who: Relative, tellings: [Telling]) {
-  page.repeat(who, tellings.map(telling => reactions.recollection(telling)).join(" "))
+  page.speak_hearsay(who, tellings.map(telling => reactions.recollection(telling)).join(" "))
 }
 
 fn recanted(who: Relative, reply: Reply) -> Str? {

@@ -1,4 +1,4 @@
-// Repeating what the game says of Grandfather is no fib. The words come from the printed page.
+// Retelling what the game says of Grandfather is no fib. The words come from the printed page.
 import ./family { Relative }
 import ./fibs
 import ./game { Game }
@@ -32,8 +32,8 @@ fn expect_no_fib(deed: [Word]) {
   expect (line, fibs.kind_of(remark, Game.new(1))) == (line, none)
 }
 
-// Repeats all that follows each mention of him, and also just its first clause.
-fn repeat_what_he_did(lines: [Text]) {
+// Retells all that follows each mention of him, and also just its first clause.
+fn retell_what_he_did(lines: [Text]) {
   for sentence in sentences(lines) {
     for at, word in sentence {
       if not word.is_in("he, hes, grandfather, father, papa, ludo") { continue }
@@ -60,7 +60,7 @@ test "no sentence of a story, a confession or an opinion of him is a fib" {
 
 test "nor is one of the opening, or of a paper" {
   for sentence in sentences([street.opening, street.first_advice]) { expect_no_fib(sentence) }
-  repeat_what_he_did([street.not_until_the_toast])
+  retell_what_he_did([street.not_until_the_toast])
 
   var page = Page.new()
   paper_texts.write_all(edit page, List.filled(12, each(Paper.all)))
@@ -73,7 +73,7 @@ test "nor is what any reply says that he did" {
 
   // In their opinions of each other, "he" is somebody else.
   for reply in all_replies(who).filter(reply => reply is not :opinion(_)) {
-    repeat_what_he_did(every_wording((edit page) => replies.write(edit page, game, who, reply)))
+    retell_what_he_did(every_wording((edit page) => replies.write(edit page, game, who, reply)))
   }
 }
 
