@@ -521,5 +521,5 @@ fn starts_a_question(body: [Word], at: Int) -> Bool {
   subject = body.get(at + 1) else return false
   body[at].is_in(vocabulary.question_starts)
     and (at == 0 or body[at - 1].ends_clause or body[at - 1].is_in(vocabulary.openers))
-    and (subject.is_in("he, she, it, that") or people.is_grandfather(subject, :otto))
+    and (subject.is_in("he, she, it, that") or people.is_grandfather_to_all(subject))
 }

@@ -14,6 +14,10 @@ const telling_verbs: Vocabulary = "tell, say, inform, remind, assure"
 
 const he_or_she: Vocabulary = "he, hes, hed, she, shes"
 
+const grandfathers_names: Vocabulary = """
+  grandfather, grandpa, grandad, granddad, gramps, ludo, father, papa, dad
+  """
+
 table spellings(who: Relative) -> Vocabulary {
   :ida   => "ida, idas, iad, aida"
   :bruno => "bruno, brunos, burno, bruo, brono, brunno"
@@ -92,12 +96,21 @@ pub fn first_mention(said: [Word], listener: Relative) -> Int? {
 }
 
 pub fn is_grandfather(word: Word, listener: Relative) -> Bool {
-  word.is_in("grandfather, grandpa, grandad, granddad, gramps, ludo, father, papa, dad")
-    or ((word.first_said_to else listener) is :zelda and word.key == "brother")
+  word.is_in(grandfathers_names) or is_zeldas_brother(word, word.first_said_to else listener)
+}
+
+// Whether a word means him whoever is listening, as Zelda's "brother" does once it's repeated.
+pub fn is_grandfather_to_all(word: Word) -> Bool {
+  word.is_in(grandfathers_names)
+    or (word.first_said_to is some(who) and is_zeldas_brother(word, who))
+}
+
+fn is_zeldas_brother(word: Word, said_to: Relative) -> Bool {
+  said_to is :zelda and word.key == "brother"
 }
 
 pub fn calls_to_grandfather(line: [Word]) -> Bool {
-  at = line.find_where(word => is_grandfather(word, :otto)) else return false
+  at = line.find_where(word => is_grandfather_to_all(word)) else return false
   words.is_at(line, at - 1, "ask, tell, birthday, hello, hey") or (at == 0 and line[0].ends_clause)
 }
 

@@ -89,3 +89,10 @@ test listener_of {
   "Bruno told you to talk to Ida"       => :ida
   "about Bruno you should talk to Ida"  => :ida
 }
+
+test "\"brother\" only means Grandfather to everybody in a repeat of what Zelda heard" {
+  (first, listener) = (each(Relative.all), each(Relative.all))
+  [papa, brother] = as_said_to("Papa brother", first, listener) else panic("there are two words")
+  expect is_grandfather_to_all(papa)
+  expect is_grandfather_to_all(brother) == (first is :zelda and listener != first)
+}
