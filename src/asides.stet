@@ -2,7 +2,9 @@
 import ./family { Relative }
 import ./gossip { Matter, Rumor }
 import ./hearsay { Attribution }
+import ./negation
 import ./opinions
+import ./overlap
 import ./page { Speech }
 import ./people
 import ./vocabulary
@@ -46,7 +48,7 @@ fn words_needed(matter: Matter, said: [Word], speaker: Relative, listener: Relat
 fn points_in(said: [Word]) -> List<(Word, Bool)> {
   var points = List<(Word, Bool)>()
   for at, word in said {
-    if hearsay.is_content(word) { points.push((word, hearsay.is_negated(said, at))) }
+    if overlap.is_content(word) { points.push((word, negation.is_negated(said, at))) }
   }
 
   points

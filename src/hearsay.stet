@@ -3,6 +3,8 @@ import ./family { Relative }
 import ./gossip { Matter, Rumor, Source }
 import ./history
 import ./lore
+import ./negation
+import ./overlap
 import ./people
 import ./stories
 import ./vocabulary
@@ -31,7 +33,7 @@ fn hides_a_whopper(rumor: Rumor, body: [Word], confessed: [Relative]) -> Bool {
     (:nobody | :grandfather, _) => ""
   }
 
-  adds_to(account, body, vocabulary.tall_tales)
+  overlap.adds_to(account, body, vocabulary.tall_tales)
 }
 
 fn nearest_rumor(body: [Word], listener: Relative, confessed: [Relative]) -> Rumor? {
@@ -89,7 +91,7 @@ fn after_adverb(deed: [Word]) -> [Word] {
 // it quotes somebody, has praise in it or repeats what the game says of him.
 pub fn about_grandfather(told: [Word], listener: Relative) -> Rumor? {
   deed = try people.after_grandfather(told, listener)
-  if not is_deed(deed, listener) or lore.has_most_of(content_of(deed)) or has_praise(deed) {
+  if not is_deed(deed, listener) or lore.has_most_of(overlap.content_of(deed)) or has_praise(deed) {
     return none
   }
 
@@ -132,8 +134,8 @@ fn own_deed(
   deed = from_name[1..]
   if words.has(deed, vocabulary.negations) or words.has(deed, vocabulary.tall_tales) { return none }
   is_present = from_name[0].is_possessive or words.is_at(deed, 0, "is")
-  if is_present and content_of(deed).size < 2 { return none }
-  retold(words.skip(deed, vocabulary.witnessing), listener, whose, confessed, content_of)
+  if is_present and overlap.content_of(deed).size < 2 { return none }
+  retold(words.skip(deed, vocabulary.witnessing), listener, whose, confessed, overlap.content_of)
 }
 
 // What's `said` is checked against the source's own words first, so that a faithful quotation isn't
@@ -145,7 +147,7 @@ fn quoted_matter(
   source: Source,
   confessed: [Relative],
 ) -> Matter? {
-  details = details_of(said)
+  details = overlap.details_of(said)
   found = matter_in(body, listener, source)
   if source is :relative(whose) {
     is_spelled_out = not details.is_empty() or found is some(:version(_) | :denial(_) | :secret(_))
@@ -153,7 +155,8 @@ fn quoted_matter(
     is_about_own = found is some(:secret(own) | :denial(own)) and own == whose
     is_name_calling = details.size < 2 and words.has(said, "you, youre, she, her, he, him")
     may_be_retold = found is none or not (is_about_own or is_name_calling)
-    if may_be_retold and retold(said, listener, whose, confessed, details_of) is some(matter) {
+    if may_be_retold
+        and retold(said, listener, whose, confessed, overlap.details_of) is some(matter) {
       return matter
     }
   }
@@ -179,48 +182,20 @@ fn retold(
   half = pick(said).size / 2
   details = pick(without_small_talk(said, listener))
   if confessed.has(whose)
-      and count_in(details, history.confession(whose)) > half
+      and overlap.count_in(details, history.confession(whose)) > half
       and not may_be_a_version(said, whose) {
     return :secret(whose)
   }
 
-  if count_in(details, stories.script(whose)) > half { :version(whose) } else { none }
+  if overlap.count_in(details, stories.script(whose)) > half { :version(whose) } else { none }
 }
 
 // A confession shares words with the version that it overturns, as in "He didn't win it, he lost it
 // at cards", so those words alone don't show that it's the confession that's being retold.
 fn may_be_a_version(said: [Word], whose: Relative) -> Bool {
-  (content, confession) = (content_of(said), history.confession(whose))
-  count_in(content, stories.script(whose)) >= count_in(content, confession)
-    or Relative.all.any(teller => adds_to(confession, said, vocabulary.version(teller)))
-}
-
-// Whether what's said has one of the phrases, where the script hasn't, or says the opposite.
-// A plural in the script will do.
-fn adds_to(script: Str, said: [Word], phrases: Vocabulary) -> Bool {
-  phrases.split(',').any(phrase => {
-    at = words.find(said, phrase) else return false
-    spoken = words.split(script)
-    spoken_at = words.find(spoken, "{phrase}, {phrase}s") else return true
-    is_negated(said, at) != is_negated(spoken, spoken_at)
-  })
-}
-
-const padding: Set<Text> = Set.of(vocabulary.padding.split(',').map(word => "{word.trim()}"))
-
-// The details, and also short words that mean something, such as "won" and "hat".
-fn content_of(said: [Word]) -> List<Word> { said.filter(word => is_content(word)) }
-
-pub fn is_content(word: Word) -> Bool { word.key.size >= 3 and not padding.has(word.key) }
-
-pub fn details_of(said: [Word]) -> List<Word> {
-  content_of(said).filter(word => word.key.size >= 4)
-}
-
-// How many of the details occur in the script.
-pub fn count_in(details: [Word], script: Str) -> Int {
-  spoken = Set.of(words.split(script).map(word => word.key))
-  details.count(detail => spoken.has(detail.key))
+  (content, confession) = (overlap.content_of(said), history.confession(whose))
+  overlap.count_in(content, stories.script(whose)) >= overlap.count_in(content, confession)
+    or Relative.all.any(teller => overlap.adds_to(confession, said, vocabulary.version(teller)))
 }
 
 // As in "Bruno's story", or "Bruno's story is nonsense".
@@ -334,7 +309,7 @@ fn mentions_grandfather(body: [Word], listener: Relative) -> Bool {
 // Of several secrets, the source's own comes first, and then one that would jog the listener.
 fn secret_in(body: [Word], listener: Relative, source: Source) -> Relative? {
   mentioned = Relative.all.filter(witness => {
-    words.find(body, vocabulary.secret(witness)) is some(at) and not is_negated(body, at)
+    words.find(body, vocabulary.secret(witness)) is some(at) and not negation.is_negated(body, at)
   })
 
   mentioned.min_by(
@@ -346,7 +321,7 @@ fn secret_in(body: [Word], listener: Relative, source: Source) -> Relative? {
 fn version_in(body: [Word], source: Source) -> Matter? {
   mentions = Relative.all.filter_map(whose => {
     at = try words.find(body, vocabulary.version(whose))
-    (is_negated(body, at), source != :relative(whose), at, whose)
+    (negation.is_negated(body, at), source != :relative(whose), at, whose)
   })
 
   (is_denied, _, _, whose) = try mentions.min_by(mention => (mention.0, mention.1, mention.2))
@@ -482,44 +457,9 @@ pub type Tone = kind(compliment: Text) | rude
 pub fn tone_of(body: [Word]) -> (Int, Tone)? {
   meant = words.blank_out(body, vocabulary.not_opinions)
   if words.find(meant, vocabulary.abuse) is some(at) {
-    return (at, if is_negated(body, at) { :kind("not {body[at].key}") } else { :rude })
+    return (at, if negation.is_negated(body, at) { :kind("not {body[at].key}") } else { :rude })
   }
 
   at = try words.find(meant, vocabulary.praise)
-  (at, if is_negated(body, at) { :rude } else { :kind(body[at].key) })
-}
-
-// Whether a "not" comes shortly before that position, in the same clause. "Aren't you clever" isn't
-// negated. A version's word is also negated by a "no" straight before it.
-pub fn is_negated(body: [Word], at: Int, negations: Vocabulary = vocabulary.negations) -> Bool {
-  if ends_with_no(body[..at]) and begins_with_a_version(body[at..]) { return true }
-
-  for before in reverse max(at - 4, 0)..at {
-    if body[before].ends_clause or body[before].is_in(vocabulary.comparisons) { return false }
-    if body[before].is_in(negations) {
-      return not (words.is_at(body, before + 1, "you") or starts_a_question(body, before))
-    }
-  }
-
-  false
-}
-
-// As "he was no" and "no one" do, but not "no,".
-fn ends_with_no(said: [Word]) -> Bool {
-  ending = said.last_items(if words.is_at(said, said.size - 1, "one") { 2 } else { 1 })
-  words.are(ending, "no, nobody, no one, noone") and not ending.any(word => word.ends_clause)
-}
-
-fn begins_with_a_version(said: [Word]) -> Bool {
-  // No version has a longer phrase than this.
-  opening = said.first_items(2)
-  Relative.all.any(whose => words.find(opening, vocabulary.version(whose)) == 0)
-}
-
-// As "wasn't" does in "wasn't he a horse?", which denies nothing.
-fn starts_a_question(body: [Word], at: Int) -> Bool {
-  subject = body.get(at + 1) else return false
-  body[at].is_in(vocabulary.question_starts)
-    and (at == 0 or body[at - 1].ends_clause or body[at - 1].is_in(vocabulary.openers))
-    and (subject.is_in("he, she, it, that") or people.is_grandfather_to_all(subject))
+  (at, if negation.is_negated(body, at) { :rude } else { :kind(body[at].key) })
 }

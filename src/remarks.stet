@@ -6,6 +6,7 @@ import ./game { Act, Remark, Reminder }
 import ./gossip { Matter, Rumor }
 import ./hearsay
 import ./opinions
+import ./overlap
 import ./page { Speech }
 import ./papers { Paper }
 import ./people
@@ -446,8 +447,8 @@ fn plain_act(body: [Word], listener: Relative) -> Act {
   if words.has(body, "yourself, who are you") { return :ask_opinion(listener) }
   if body.any(word => people.is_grandfather(word, listener)) { return :ask_about_grandfather }
 
-  details = hearsay.details_of(body)
-  if hearsay.count_in(details, stories.script(listener)) > 0 { return :ask_story }
+  details = overlap.details_of(body)
+  if overlap.count_in(details, stories.script(listener)) > 0 { return :ask_story }
   :mumble((details.max_by(word => word.key.size) else body.last())?.key else "")
 }
 

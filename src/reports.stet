@@ -5,7 +5,9 @@ import ./family { Relative }
 import ./game { Game }
 import ./gossip { Matter, Rumor }
 import ./hearsay { Attribution }
+import ./negation
 import ./notebook
+import ./overlap
 import ./people
 import ./topics { Topic }
 import ./vocabulary
@@ -131,8 +133,8 @@ fn points_in(said: [Word], hearer: Relative) -> List<Point> {
   var points = List<Point>(), is_name = false
   for at, word in reverse said {
     is_name = hearsay.person(word, hearer) is not none or (is_name and word.is_in(people.titles))
-    if is_name or word.key == "saw" or not hearsay.is_content(word) { continue }
-    is_negated = hearsay.is_negated(said, at, vocabulary.negations_in_reports)
+    if is_name or word.key == "saw" or not overlap.is_content(word) { continue }
+    is_negated = negation.is_negated(said, at, vocabulary.negations_in_reports)
     points.push(Point { word, is_negated })
   }
 

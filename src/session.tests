@@ -1,12 +1,12 @@
 import unicode
 import ./answers
 import ./gossip { Matter, Rumor }
-import ./hearsay
 import ./helpers { as_one_line, row_of }
 import ./history
 import ./moods { Mood }
 import ./moves { Move, Probe, cornering }
 import ./opinions
+import ./overlap
 import ./page { Speech }
 import ./papers { Paper }
 import ./people
@@ -686,7 +686,7 @@ fn interview_after_owning_up(who: Relative) -> List<Text> {
 // Praise or abuse that could be meant for the listener is taken that way.
 fn is_quotable(sentence: Str, listener: Relative) -> Bool {
   said = words.split(sentence)
-  details = hearsay.details_of(said).filter(word => {
+  details = overlap.details_of(said).filter(word => {
     people.meant_by(word, listener) is none and not people.is_grandfather(word, listener)
   })
 
@@ -1044,7 +1044,7 @@ test "an answer is fair to quote once it's given, whole or a sentence at a time"
     speech = answers.speech(who, topic, has_confessed)
     for listener in Relative.all.filter(other => other != who) {
       for said in speech.split_in(ascii_set(".!?")).list() + [speech] {
-        is_long_enough = words.split(said).count(word => hearsay.is_content(word)) >= 2
+        is_long_enough = words.split(said).count(word => overlap.is_content(word)) >= 2
         if is_long_enough
             and session.is_a_fib("tell {listener.called} that {who.called} says {said}") {
           charged.add(said)
