@@ -2,11 +2,11 @@
 import ./family { Relative }
 import ./gossip { Matter, Rumor }
 import ./hearsay { Attribution }
-import ./negation
 import ./opinions
 import ./overlap
 import ./page { Speech }
 import ./people
+import ./points { Point }
 import ./vocabulary
 import ./words { Word }
 
@@ -16,11 +16,12 @@ pub fn as_spoken(take rumor: Rumor, body: [Word], listener: Relative, speeches: 
     hearsay.attribution(body, listener) else return rumor
   needed = words_needed(rumor.matter, said, speaker, listener) else return rumor
   named = said.filter_map(word => people.meant_by(word, listener))
-  points = points_in(said).filter(((word, _)) => hearsay.person(word, listener) is none)
-  if points.size < needed { return rumor }
+  quoted =
+    points.made_in(said, vocabulary.negations, at => people.person(said[at], listener) is none)
+  if quoted.size < needed { return rumor }
 
   speech = speeches.first_where(speech => {
-    speech.speaker == speaker and has_all(speech, points, named)
+    speech.speaker == speaker and has_all(speech, quoted, named)
   }) else return rumor
 
   matter: Matter = match subject_of(speech) {
@@ -44,37 +45,23 @@ fn words_needed(matter: Matter, said: [Word], speaker: Relative, listener: Relat
   }
 }
 
-// Each word that means something, and whether it's negated.
-fn points_in(said: [Word]) -> List<(Word, Bool)> {
-  var points = List<(Word, Bool)>()
-  for at, word in said {
-    if overlap.is_content(word) { points.push((word, negation.is_negated(said, at))) }
-  }
-
-  points
-}
-
-fn points_made(spoken: [Word]) -> Set<(Text, Bool)> {
-  Set.of(points_in(spoken).map(((word, is_negated)) => (word.key, is_negated)))
-}
-
 // Whether an aside was taken from one of these lines. It may have been told to anybody, so a word
 // such as "brother" may be a name. A first "saw" is the player's word.
 pub fn is_from(aside: Str, lines: [Str]) -> Bool {
-  points = points_in(words.skip(words.split(aside), "saw"))
-  lines.any(line => {
-    made = points_made(words.split(line))
-    points.all(((word, is_negated)) => {
-      made.has((word.key, is_negated))
-        or Relative.all.any(listener => hearsay.person(word, listener) is not none)
-    })
-  })
+  typed = words.split(aside)
+  said = words.skip(typed, "saw")
+  quoted = points.made_in(said, vocabulary.negations, at => not people.may_be_a_name(said[at]))
+  lines.any(line => makes_all(words.split(line), quoted))
 }
 
-fn has_all(speech: Speech, points: [(Word, Bool)], named: [Relative]) -> Bool {
+fn makes_all(spoken: [Word], quoted: [Point]) -> Bool {
+  made = Set.of(points.made_in(spoken, vocabulary.negations, _ => true))
+  quoted.all(point => made.has(point))
+}
+
+fn has_all(speech: Speech, quoted: [Point], named: [Relative]) -> Bool {
   spoken = words.split(speech.text)
-  made = points_made(spoken)
-  points.all(((word, is_negated)) => made.has((word.key, is_negated))) and named.all(who => {
+  makes_all(spoken, quoted) and named.all(who => {
     who == subject_of(speech) or spoken.any(word => people.meant_by(word, speech.speaker) == who)
   })
 }

@@ -226,7 +226,7 @@ pub data Attribution {
 
 pub fn attribution(body: [Word], listener: Relative) -> Attribution? {
   for at, word in body {
-    source = person(word, listener) else continue
+    source = people.person(word, listener) else continue
     if source == :relative(listener) and not word.is_third_person { continue }
 
     lead = body[..at + 1]
@@ -276,12 +276,7 @@ pub fn quotes_listener(line: [Word], listener: Relative) -> Bool {
 // Whether the player brings a quotation up only to withdraw it, as in "sorry I said Bruno says so".
 pub fn is_taken_back(body: [Word], listener: Relative) -> Bool {
   at = words.find(body, vocabulary.retractions) else return false
-  body[..at].all(word => person(word, listener) is none)
-}
-
-pub fn person(word: Word, listener: Relative) -> Source? {
-  if people.meant_by(word, listener) is some(who) { return :relative(who) }
-  if people.is_grandfather(word, listener) { :grandfather } else { none }
+  body[..at].all(word => people.person(word, listener) is none)
 }
 
 fn matter_in(body: [Word], listener: Relative, source: Source) -> Matter? {
@@ -381,7 +376,7 @@ pub fn subject_of(body: [Word], at: Int, listener: Relative, source: Source) -> 
       }
     }
 
-    match person(word, listener) {
+    match people.person(word, listener) {
       some(named) if named == source => {}
       some(:relative(whom)) => return whom
       some(_) => return none
@@ -403,7 +398,7 @@ fn self_mentions_in(body: [Word], at: Int, listener: Relative) -> Set<Int> {
   // In "he is proud of Otto", he only has the opinion.
   is_of_another = words.is_at(body, at, "{vocabulary.feeling}, proud")
     and body[at..end].any(word => {
-      person(word, listener) is not none
+      people.person(word, listener) is not none
         or people.is_kin_word(word)
         or may_be_listener(word, listener)
     })

@@ -1,5 +1,6 @@
 // Works out whom a line names, and which of them it's addressed to.
 import ./family { Relative }
+import ./gossip { Source }
 import ./vocabulary
 import ./words { Vocabulary, Word }
 
@@ -107,6 +108,16 @@ pub fn is_grandfather_to_all(word: Word) -> Bool {
 
 fn is_zeldas_brother(word: Word, said_to: Relative) -> Bool {
   said_to is :zelda and word.key == "brother"
+}
+
+pub fn person(word: Word, listener: Relative) -> Source? {
+  if meant_by(word, listener) is some(who) { return :relative(who) }
+  if is_grandfather(word, listener) { :grandfather } else { none }
+}
+
+// Whether a word means somebody to one listener or another.
+pub fn may_be_a_name(word: Word) -> Bool {
+  named(word) is not none or is_kin_word(word) or is_grandfather_to_all(word)
 }
 
 pub fn calls_to_grandfather(line: [Word]) -> Bool {

@@ -5,10 +5,10 @@ import ./family { Relative }
 import ./game { Game }
 import ./gossip { Matter, Rumor }
 import ./hearsay { Attribution }
-import ./negation
 import ./notebook
 import ./overlap
 import ./people
+import ./points { Point }
 import ./topics { Topic }
 import ./vocabulary
 import ./words { Word }
@@ -96,17 +96,17 @@ fn report_in(message: [Word], listener: Relative, witness: Relative, records: [R
     return words.as_typed(message)
   }
 
-  leading = points_in(words.blank_out(lead, vocabulary.lead_ins), listener)
-  points = leading + points_in(kept, listener)
-  needed = max(points.size / 2 + 1, if has_verb { 1 } else { 2 })
-  record = try records.first_where(record => record.count_borne_out(points) >= needed)
+  leading = points_that_count(words.blank_out(lead, vocabulary.lead_ins), listener)
+  reported = leading + points_that_count(kept, listener)
+  needed = max(reported.size / 2 + 1, if has_verb { 1 } else { 2 })
+  record = try records.first_where(record => record.count_borne_out(reported) >= needed)
   if hearsay.is_loaded(message, listener) { return none }
   words.as_typed(if record.count_borne_out(leading) > 0 { message } else { kept })
 }
 
 // Whether a report has more of an answer that a franker one replaces than of any that still holds.
 pub fn is_outdated(report: Str, witness: Relative, casebook: Casebook) -> Bool {
-  points = points_in(words.split(report), witness)
+  reported = points_that_count(words.split(report), witness)
 
   // Their own weak point goes with their first answer.
   standing_clues = casebook.clues.filter(clue => clue.suspect != witness)
@@ -116,33 +116,33 @@ pub fn is_outdated(report: Str, witness: Relative, casebook: Casebook) -> Bool {
 
     // Nobody stands by a word that they now negate.
     standing = record_of(Answer { ..answer, has_confessed: true }, standing_clues)
-    most_standing = max(most_standing, points.count(point => standing.has(point)))
+    most_standing = max(most_standing, reported.count(point => standing.has(point)))
     if not answer.has_confessed and answers.has_franker(witness, answer.topic) {
-      most_replaced = max(most_replaced, record_of(answer, casebook.clues).count_borne_out(points))
+      most_replaced =
+        max(most_replaced, record_of(answer, casebook.clues).count_borne_out(reported))
     }
   }
 
   most_replaced > most_standing
 }
 
-// A word that counts toward a report.
-data Point { word: Word, is_negated: Bool }
-
-// Leaves out small words, names with their titles, and "saw".
-fn points_in(said: [Word], hearer: Relative) -> List<Point> {
-  var points = List<Point>(), is_name = false
+// The points that count toward a report, which leaves out names with their titles, and "saw".
+fn points_that_count(said: [Word], hearer: Relative) -> List<Point> {
+  var is_name = List.filled(said.size + 1, false)
   for at, word in reverse said {
-    is_name = hearsay.person(word, hearer) is not none or (is_name and word.is_in(people.titles))
-    if is_name or word.key == "saw" or not overlap.is_content(word) { continue }
-    is_negated = negation.is_negated(said, at, vocabulary.negations_in_reports)
-    points.push(Point { word, is_negated })
+    is_name[at] =
+      people.person(word, hearer) is not none or (is_name[at + 1] and word.is_in(people.titles))
   }
 
-  points
+  points.made_in(
+    said,
+    vocabulary.negations_in_reports,
+    at => not is_name[at] and said[at].key != "saw",
+  )
 }
 
 // All that the player has from one answer. The `lines` are the ones in their notes.
-data Record { topic: Topic, lines: List<Str>, points: Set<(Text, Bool)> }
+data Record { topic: Topic, lines: List<Str>, points: Set<Point> }
 
 fn record_of(answer: Answer, clues: [Clue]) -> Record {
   Answer { witness, topic, has_confessed } = answer
@@ -152,18 +152,17 @@ fn record_of(answer: Answer, clues: [Clue]) -> Record {
     if clue.topic == topic and notebook.half_of(clue, witness) is some(half) { lines.push(half) }
   }
 
-  points = (lines + [wording.speech]).flat_map(text => points_in(words.split(text), witness))
-  Record { topic, lines, points: Set.of(points.map(point => (point.word.key, point.is_negated))) }
+  made = (lines + [wording.speech]).flat_map(text => points_that_count(words.split(text), witness))
+  Record { topic, lines, points: Set.of(made) }
 }
 
 // A word that isn't negated counts even if the record negates it.
-fn Record.count_borne_out(self, points: [Point]) -> Int {
-  points.count(point => @has(point) or @points.has((point.word.key, true)))
+fn Record.count_borne_out(self, reported: [Point]) -> Int {
+  reported.count(point => @has(point) or @points.has(Point { ..point, is_negated: true }))
 }
 
 fn Record.has(self, point: Point) -> Bool {
-  @points.has((point.word.key, point.is_negated))
-    or (not point.is_negated and @topic.has_in_a_name(point.word))
+  @points.has(point) or (not point.is_negated and @topic.has_in_a_name(point.key))
 }
 
 // Whether the words are one of its lines, whole, and add nothing to it.
@@ -173,6 +172,7 @@ fn Record.has_as_a_line(self, said: [Word], listener: Relative) -> Bool {
     if not words.has(said, phrase) { return false }
 
     rest = words.blank_out(copy said, phrase)
-    points_in(rest, listener).is_empty() and not words.has(rest, vocabulary.negations_in_reports)
+    points_that_count(rest, listener).is_empty()
+      and not words.has(rest, vocabulary.negations_in_reports)
   })
 }

@@ -34,8 +34,8 @@ pub table is_witness(who: Relative, topic: Topic) -> Bool {
 }
 
 // As the Blue Goose has "goose".
-pub fn Topic.has_in_a_name(self, word: Word) -> Bool {
-  @names.words().any(part => word.is_in(part.trim_suffix(",")))
+pub fn Topic.has_in_a_name(self, key: Str) -> Bool {
+  @names.words().any(part => words.key_matches(key, part.trim_suffix(",")))
 }
 
 pub fn first_named(said: [Word]) -> Topic? {

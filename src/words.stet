@@ -72,8 +72,11 @@ pub fn Word.is_in(self, vocabulary: Vocabulary) -> Bool {
 }
 
 fn matches(word: Word, pattern: Str) -> Bool {
-  if pattern.strip_suffix("*") is some(stem) { return word.key.starts_with(stem) }
-  word.key == if word.is_possessive { pattern.trim_suffix("'s") } else { pattern }
+  key_matches(word.key, if word.is_possessive { pattern.trim_suffix("'s") } else { pattern })
+}
+
+pub fn key_matches(key: Str, pattern: Str) -> Bool {
+  if pattern.strip_suffix("*") is some(stem) { key.starts_with(stem) } else { key == pattern }
 }
 
 // Whether there's a word at that position, and it's in the vocabulary.
