@@ -1,19 +1,20 @@
 // Recognizes a quotation of something that a relative has said in passing, which is no fib.
 import ./family { Relative }
 import ./gossip { Matter, Rumor }
-import ./hearsay { Attribution }
+import ./hearsay
 import ./opinions
 import ./overlap
 import ./page { Speech }
 import ./people
 import ./points { Point }
+import ./quotations { Attribution }
 import ./vocabulary
 import ./words { Word }
 
 // Corrects a rumor that was read by its keywords, if its source really did say those words.
 pub fn as_spoken(take rumor: Rumor, body: [Word], listener: Relative, speeches: [Speech]) -> Rumor {
   some(Attribution { source: :relative(speaker), said, kept, .. }) =
-    hearsay.attribution(body, listener) else return rumor
+    quotations.attribution(body, listener) else return rumor
   needed = words_needed(rumor.matter, said, speaker, listener) else return rumor
   named = said.filter_map(word => people.meant_by(word, listener))
   quoted =

@@ -1,4 +1,5 @@
 // Finds the gossip in a remark: whose word it's given as, and what it says.
+import ./false_words
 import ./family { Relative }
 import ./gossip { Matter, Rumor, Source }
 import ./history
@@ -6,6 +7,7 @@ import ./lore
 import ./negation
 import ./overlap
 import ./people
+import ./quotations { Attribution }
 import ./stories
 import ./vocabulary
 import ./words { Vocabulary, Word }
@@ -15,7 +17,7 @@ pub fn rumor_in(body: [Word], listener: Relative, confessed: [Relative]) -> Rumo
   rumor = try nearest_rumor(body, listener, confessed)
   if not hides_a_whopper(rumor, body, confessed) { return rumor }
 
-  whopper = match attribution(body, listener) {
+  whopper = match quotations.attribution(body, listener) {
     some(Attribution { said, .. }) if words.has(said, vocabulary.tall_tales) => said
     else => body
   }
@@ -39,7 +41,7 @@ fn hides_a_whopper(rumor: Rumor, body: [Word], confessed: [Relative]) -> Bool {
 fn nearest_rumor(body: [Word], listener: Relative, confessed: [Relative]) -> Rumor? {
   if story_by_name(body, listener, confessed) is some(rumor) { return rumor }
 
-  some(Attribution { source, said, .. }) = attribution(body, listener) else {
+  some(Attribution { source, said, .. }) = quotations.attribution(body, listener) else {
     matter = try (matter_in(body, listener, :nobody) else tall_tale(body))
     return Rumor { source: :nobody, matter }
   }
@@ -54,7 +56,9 @@ pub fn about_a_relative(told: [Word], listener: Relative, confessed: [Relative])
   (whom, from_name) = try people.subject(told, listener)
   deed = from_name[1..]
   is_listener = whom == listener and not from_name[0].is_third_person
-  if is_listener or attribution(told, listener) is not none or not is_deed(deed, listener) {
+  if is_listener
+      or quotations.attribution(told, listener) is not none
+      or not is_deed(deed, listener) {
     return none
   }
 
@@ -98,7 +102,7 @@ pub fn about_grandfather(told: [Word], listener: Relative) -> Rumor? {
   // `attribution` needs a name, so it misses "he says". "He saw a walrus" is only something he did.
   verb = words.skip(deed, vocabulary.before_verbs)
   is_his_word = words.is_at(verb, 0, vocabulary.saying) and not words.is_at(verb, 0, "saw")
-  if is_his_word or attribution(told, listener) is not none { return none }
+  if is_his_word or quotations.attribution(told, listener) is not none { return none }
   Rumor { source: :nobody, matter: yarn(told) }
 }
 
@@ -203,7 +207,7 @@ fn story_by_name(body: [Word], listener: Relative, confessed: [Relative]) -> Rum
   at = try words.find(body, vocabulary.accounts)
   owner = try body.get(at - 1)
   whose = try people.meant_by(owner, listener)
-  if not owner.is_possessive or attribution(body, listener) is not none { return none }
+  if not owner.is_possessive or quotations.attribution(body, listener) is not none { return none }
   if tone_of(body) is some((_, :rude)) { return Rumor { source: :nobody, matter: :denial(whose) } }
   Rumor {
     source: :relative(whose),
@@ -213,70 +217,6 @@ fn story_by_name(body: [Word], listener: Relative, confessed: [Relative]) -> Rum
 
 fn latest_account(whose: Relative, confessed: [Relative]) -> Matter {
   if confessed.has(whose) { :secret(whose) } else { :version(whose) }
-}
-
-pub data Attribution {
-  source: Source,
-  name_at: Int,
-  lead: [Word],            // The line as far as their name, unless that's what is quoted.
-  said: [Word],            // The words that are put in their mouth.
-  kept: [Word],            // The same, as a fair quotation is remembered, which is with any "saw".
-  has_verb: Bool = false,  // One such as "says" or "saw".
-}
-
-pub fn attribution(body: [Word], listener: Relative) -> Attribution? {
-  for at, word in body {
-    source = people.person(word, listener) else continue
-    if source == :relative(listener) and not word.is_third_person { continue }
-
-    lead = body[..at + 1]
-    var verb = at + 1
-    while words.is_at(body, verb, vocabulary.before_verbs) { verb += 1 }
-    if words.is_at(body, verb, vocabulary.saying) {
-      is_to_me = body[verb].is_in("told, tells, telling") and words.is_at(body, verb + 1, "me")
-      said = words.after_that(body[if is_to_me { verb + 2 } else { verb + 1 }..])
-      kept = if body[verb].key == "saw" { body[verb..] } else { said }
-      return Attribution { source, name_at: at, lead, said, kept, has_verb: true }
-    }
-
-    if source is :relative(_) and words.is_at(body, verb, vocabulary.feeling) {
-      return Attribution { source, name_at: at, lead, said: body[verb..], kept: body[verb..] }
-    }
-
-    near = max(at - 3, 0)
-    if words.find(body[near..at], "according to, heard from, hear from") is some(offset) {
-      before = body[..near + offset]
-      if at + 1 == body.size {
-        return Attribution { source, name_at: at, lead: [], said: before, kept: before }
-      }
-
-      said = words.after_that(body[at + 1..])
-      return Attribution { source, name_at: at, lead, said, kept: said }
-    }
-  }
-
-  none
-}
-
-// Whether words such as "you said" or "Greta always says" come before any that make the listener's
-// own version false. The line still has the name that it was addressed by.
-pub fn quotes_listener(line: [Word], listener: Relative) -> Bool {
-  for at, word in line {
-    is_listener = word.is_in("you, youre, youve") or people.meant_by(word, listener) == listener
-    if not is_listener or word.ends_clause { continue }
-    verb = words.skip(line[at + 1..], "{vocabulary.before_verbs}, have, are, were, did, keep")
-    if words.is_at(verb, 0, vocabulary.saying) or words.are(verb.first_items(3), "used to say") {
-      return not has_false_words(line[..at], listener, listener)
-    }
-  }
-
-  false
-}
-
-// Whether the player brings a quotation up only to withdraw it, as in "sorry I said Bruno says so".
-pub fn is_taken_back(body: [Word], listener: Relative) -> Bool {
-  at = words.find(body, vocabulary.retractions) else return false
-  body[..at].all(word => people.person(word, listener) is none)
 }
 
 fn matter_in(body: [Word], listener: Relative, source: Source) -> Matter? {
@@ -323,35 +263,12 @@ fn version_in(body: [Word], source: Source) -> Matter? {
   if is_denied { :denial(whose) } else { :version(whose) }
 }
 
-// Whether a line has the words that make a version false. Its other keywords, such as the crowbar
-// and the eel, are part of the true history too.
-pub fn has_false_words(line: [Word], listener: Relative, whose: Relative) -> Bool {
-  match whose {
-    :ida => words.has(line, "saved") and words.has(line, "bought")
-    :bruno => says_he_won(line, listener)
-    :felix => words.has(line, "gift, present, love token, affair, romance, lover, mistress")
-    :greta => line.any(word => word.is_in(vocabulary.thieving) and not word.is_in("stealth*"))
-    :zelda => words.has(line, "fished, fishing")
-    :otto => words.has(line, "mistake, bishop")
-  }
-}
-
 // Whether a line has a chapter, a whopper, praise, abuse or any version's false words.
 pub fn is_loaded(line: [Word], listener: Relative) -> Bool {
   words.has(line, vocabulary.tall_tales)
-    or Relative.all.any(whose => has_false_words(line, listener, whose))
+    or Relative.all.any(whose => false_words.are_in(line, listener, whose))
     or tone_of(line) is not none
     or secret_in(without_small_talk(line, listener), listener, :nobody) is not none
-}
-
-// It's true that the lady won.
-fn says_he_won(line: [Word], listener: Relative) -> Bool {
-  for at, word in line {
-    if not words.is_at(line, at + 1, "won") { continue }
-    if word.is_in("he, was") or people.is_grandfather(word, listener) { return true }
-  }
-
-  false
 }
 
 // Whom the opinion at that position is about: the nearest person before it, or else after it, or
@@ -392,7 +309,7 @@ pub fn subject_of(body: [Word], at: Int, listener: Relative, source: Source) -> 
 fn self_mentions_in(body: [Word], at: Int, listener: Relative) -> Set<Int> {
   var places = Set<Int>()
   some(Attribution { source: :relative(speaker), name_at, .. }) =
-    attribution(body, listener) else return places
+    quotations.attribution(body, listener) else return places
   (start, end) = if name_at < at { (name_at + 1, body.size) } else { (0, name_at) }
 
   // In "he is proud of Otto", he only has the opinion.

@@ -406,7 +406,7 @@ test "what doesn't tell of his doings, or quotes somebody, is no tale in the pla
 
 // --- Apologies ---
 
-const quotations: List<Str> = [
+const quoted_lines: List<Str> = [
   "Bruno says he stole it",
   "your brother called you a goat",
   "Greta adores you",
@@ -426,7 +426,7 @@ test "taking a quotation back is an apology, whatever was quoted" {
     "I told you that *, Ida, and I'm sorry",
   )
 
-  expect act(apology.replace("*", each(quotations))) == :apologize
+  expect act(apology.replace("*", each(quoted_lines))) == :apologize
 }
 
 test "a polite start doesn't spoil gossip, and nor does somebody else's apology" {
@@ -444,7 +444,7 @@ test "a polite start doesn't spoil gossip, and nor does somebody else's apology"
 
 test "asking who said something is asking what they've heard, whatever it was" {
   question = each("Ida, who told you that *?", "Ida, who says *", "ask Ida who said *")
-  told = quotations.map(quotation => "{quotation}")
+  told = quoted_lines.map(quotation => "{quotation}")
     + deeds.map(deed => "Otto {deed}")
     + Relative.all.flat_map(who => ["{stories.gist(who)}", "{history.gist(who)}"])
     + ["you're a goat", "you're wonderful", "Bruno is a fool"]

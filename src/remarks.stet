@@ -1,6 +1,7 @@
 // Reads a typed line as a command or a remark.
 import ./asides
 import ./casebook { Casebook }
+import ./false_words
 import ./family { Relative }
 import ./game { Act, Remark, Reminder }
 import ./gossip { Matter, Rumor }
@@ -10,6 +11,7 @@ import ./overlap
 import ./page { Speech }
 import ./papers { Paper }
 import ./people
+import ./quotations
 import ./repeats
 import ./reports
 import ./stories
@@ -56,7 +58,7 @@ pub fn read(typed: Str, context: Context) -> Input {
   // The false words are looked for in the whole line, and are those of the version that's heard.
   claim if result is :remark(remark)
       and remark.act is :tell(Rumor { matter: :version(whose), .. }) {
-    remark.has_false_words == hearsay.has_false_words(words.split(typed), remark.listener, whose)
+    remark.has_false_words == false_words.are_in(words.split(typed), remark.listener, whose)
   }
 
   line = words.split(typed)
@@ -149,7 +151,7 @@ fn remark_of(
   act = try act_of(line, address, manner_of(typed, first_listener, address), context)
   quote = words.as_typed(address.told() else line)
   has_false_words = act is :tell(Rumor { matter: :version(whose), .. })
-    and hearsay.has_false_words(line, address.listener, whose)
+    and false_words.are_in(line, address.listener, whose)
   is_paper_picked = act is :show(_) and papers_named(address.body).size != 1
   Remark { listener: address.listener, act, quote, has_false_words, is_paper_picked }
 }
@@ -204,7 +206,7 @@ fn act_of(line: [Word], address: people.Address, manner: Manner, context: Contex
   act = act_or_report(line, address, manner, context)
   own = Matter.version(address.listener)
   if act == :tell(Rumor { source: :nobody, matter: own })
-      and hearsay.quotes_listener(address.written_into(line), address.listener) {
+      and quotations.quotes_listener(address.written_into(line), address.listener) {
     return :tell(Rumor { source: :relative(address.listener), matter: own })
   }
 
@@ -230,7 +232,7 @@ fn rumor_naming_listener(line: [Word], address: people.Address, context: Context
     :statement,
     context,
   ) else return none
-  is_quoted = hearsay.attribution(overheard.message(), listener)?.source == :relative(listener)
+  is_quoted = quotations.attribution(overheard.message(), listener)?.source == :relative(listener)
   stands = match rumor.matter {
     :version(whose) => is_quoted and whose == listener
     :secret(witness) => is_quoted and witness == listener and context.confessed.has(listener)
@@ -322,7 +324,7 @@ fn act_by_keywords(address: people.Address, manner: Manner, context: Context) ->
     .map(found => asides.as_spoken(found, message, listener, context.speeches))
   is_quoting = rumor is some(found) and found.source is not :nobody
   is_sorry = words.has(body, vocabulary.apologies)
-  if is_sorry and (not is_quoting or hearsay.is_taken_back(body, listener)) { return :apologize }
+  if is_sorry and (not is_quoting or quotations.is_taken_back(body, listener)) { return :apologize }
   if not is_quoting and rumor?.matter is not some(:secret(_)) {
     if paper_in(body, context.papers) is some(paper) { return :show(paper) }
     if rumor is none and words.has(body, vocabulary.papers) { return none }

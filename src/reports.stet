@@ -4,11 +4,12 @@ import ./casebook { Answer, Casebook, Clue }
 import ./family { Relative }
 import ./game { Game }
 import ./gossip { Matter, Rumor }
-import ./hearsay { Attribution }
+import ./hearsay
 import ./notebook
 import ./overlap
 import ./people
 import ./points { Point }
+import ./quotations
 import ./topics { Topic }
 import ./vocabulary
 import ./words { Word }
@@ -76,15 +77,10 @@ fn is_misquoted(who: Relative, matter: Matter, confessed: [Relative]) -> Bool {
 
 // The words to remember, if the message is a report of one of the witness's records.
 fn report_in(message: [Word], listener: Relative, witness: Relative, records: [Record]) -> Text? {
-  Attribution { lead, kept, has_verb, .. } = match hearsay.attribution(message, listener) {
-    some(found) if found.source == :relative(witness) => found
-    else => Attribution {
-      source: :relative(witness),
-      name_at: 0,
-      lead: [],
-      said: message,
-      kept: message,
-    }
+  // A tale that only begins with their name quotes nobody, so all of it counts.
+  (lead, kept, has_verb) = match quotations.attribution(message, listener) {
+    some(found) if found.source == :relative(witness) => (found.lead, found.kept, found.has_verb)
+    else => (message[..0], message, false)
   }
 
   if records.any(record => record.has_as_a_line(kept, listener)) {
