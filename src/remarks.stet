@@ -15,6 +15,7 @@ import ./quotations
 import ./repeats
 import ./reports
 import ./stories
+import ./tones
 import ./topics
 import ./vocabulary
 import ./words { Vocabulary, Word }
@@ -378,10 +379,10 @@ fn opinion_of_listener(body: [Word], listener: Relative, manner: Manner) -> Act?
   if manner is :open_question { return none }
 
   meant = without_sympathy(body, listener)
-  (at, tone) = try hearsay.tone_of(meant)
+  (at, tone) = try tones.found_in(meant)
   is_about_story = manner is :question or people.ends_on_another(body[..at], listener)
   if is_about_story and not speaks_of_listener(body) { return none }
-  if hearsay.subject_of(body, at, listener, :nobody) != listener { return none }
+  if tones.subject_of(body, at, listener, :nobody) != listener { return none }
   match tone {
     :rude => :insult
     :kind(compliment) => :flatter(compliment)
@@ -561,7 +562,7 @@ fn is_exclamation(opening: [Word]) -> Bool {
 fn act_of_rumor(body: [Word], listener: Relative, manner: Manner, take rumor: Rumor) -> Act {
   if rumor.source is :nobody {
     if rumor.matter == :abuse(listener) { return :insult }
-    if rumor.matter == :praise(listener) and hearsay.tone_of(body) is some((_, :kind(compliment))) {
+    if rumor.matter == :praise(listener) and tones.found_in(body) is some((_, :kind(compliment))) {
       return :flatter(compliment)
     }
   }
