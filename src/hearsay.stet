@@ -1,10 +1,9 @@
 // Finds the gossip in a remark: whose word it's given as, and what it says.
-import ./false_words
 import ./family { Relative }
 import ./gossip { Matter, Rumor, Source }
 import ./history
 import ./lore
-import ./negation
+import ./matters
 import ./overlap
 import ./people
 import ./quotations { Attribution }
@@ -43,7 +42,7 @@ fn nearest_rumor(body: [Word], listener: Relative, confessed: [Relative]) -> Rum
   if story_by_name(body, listener, confessed) is some(rumor) { return rumor }
 
   some(Attribution { source, said, .. }) = quotations.attribution(body, listener) else {
-    matter = try (matter_in(body, listener, :nobody) else tall_tale(body))
+    matter = try (matters.found_in(body, listener, :nobody) else tall_tale(body))
     return Rumor { source: :nobody, matter }
   }
 
@@ -66,8 +65,8 @@ pub fn about_a_relative(told: [Word], listener: Relative, confessed: [Relative])
   own = own_deed(from_name, listener, whom, confessed)
   is_own_story =
     own is not none or words.find(deed, vocabulary.witnessing) == 0 or words.has(deed, "it, piano")
-  is_history = mentions_grandfather(deed, listener) or words.has(deed, "it was, piano was")
-  match matter_in(from_name, listener, :nobody) {
+  is_history = matters.mentions_grandfather(deed, listener) or words.has(deed, "it was, piano was")
+  match matters.found_in(from_name, listener, :nobody) {
     some(:praise(_) | :abuse(_)) => none
     some(:secret(witness)) if witness == whom or is_history => none
     some(:version(whose) | :denial(whose)) if whose == whom and is_own_story => none
@@ -121,7 +120,7 @@ fn is_deed(rest: [Word], listener: Relative) -> Bool {
 fn states_version(said: [Word], listener: Relative, whose: Relative) -> Bool {
   at = words.find(said, vocabulary.version(whose)) else return false
   words.has(said, stories.gist(whose))
-    or (mentions_grandfather(said[..at].last_items(1), listener)
+    or (matters.mentions_grandfather(said[..at].last_items(1), listener)
       and words.find(said[at + 1..], "it, the piano") == 0)
 }
 
@@ -137,7 +136,13 @@ fn own_deed(
   if words.has(deed, vocabulary.negations) or words.has(deed, vocabulary.tall_tales) { return none }
   is_present = from_name[0].is_possessive or words.is_at(deed, 0, "is")
   if is_present and overlap.content_of(deed).size < 2 { return none }
-  retold(words.skip(deed, vocabulary.witnessing), listener, whose, confessed, overlap.content_of)
+  matters.retold(
+    words.skip(deed, vocabulary.witnessing),
+    listener,
+    whose,
+    confessed,
+    overlap.content_of,
+  )
 }
 
 // What's `said` is checked against the source's own words first, so that a faithful quotation isn't
@@ -150,7 +155,7 @@ fn quoted_matter(
   confessed: [Relative],
 ) -> Matter? {
   details = overlap.details_of(said)
-  found = matter_in(body, listener, source)
+  found = matters.found_in(body, listener, source)
   if source is :relative(whose) {
     is_spelled_out = not details.is_empty() or found is some(:version(_) | :denial(_) | :secret(_))
     if not is_spelled_out and words.has(body, "what") { return latest_account(whose, confessed) }
@@ -158,7 +163,7 @@ fn quoted_matter(
     is_name_calling = details.size < 2 and words.has(said, "you, youre, she, her, he, him")
     may_be_retold = found is none or not (is_about_own or is_name_calling)
     if may_be_retold
-        and retold(said, listener, whose, confessed, overlap.details_of) is some(matter) {
+        and matters.retold(said, listener, whose, confessed, overlap.details_of) is some(matter) {
       return matter
     }
   }
@@ -170,34 +175,6 @@ fn quoted_matter(
 
   if words.has(said, vocabulary.apologies) { return :praise(listener) }
   if details.is_empty() { tall_tale(said) } else { yarn(said) }
-}
-
-// The account that most of the details come from, if it's one that this relative has given. `pick`
-// says which words are details.
-fn retold(
-  said: [Word],
-  listener: Relative,
-  whose: Relative,
-  confessed: [Relative],
-  pick: fn([Word]) -> List<Word>,
-) -> Matter? {
-  half = pick(said).size / 2
-  details = pick(without_small_talk(said, listener))
-  if confessed.has(whose)
-      and overlap.count_in(details, history.confession(whose)) > half
-      and not may_be_a_version(said, whose) {
-    return :secret(whose)
-  }
-
-  if overlap.count_in(details, stories.script(whose)) > half { :version(whose) } else { none }
-}
-
-// A confession shares words with the version that it overturns, as in "He didn't win it, he lost it
-// at cards", so those words alone don't show that it's the confession that's being retold.
-fn may_be_a_version(said: [Word], whose: Relative) -> Bool {
-  (content, confession) = (overlap.content_of(said), history.confession(whose))
-  overlap.count_in(content, stories.script(whose)) >= overlap.count_in(content, confession)
-    or Relative.all.any(teller => overlap.adds_to(confession, said, vocabulary.version(teller)))
 }
 
 // As in "Bruno's story", or "Bruno's story is nonsense".
@@ -212,64 +189,13 @@ fn story_by_name(body: [Word], listener: Relative, confessed: [Relative]) -> Rum
 
   Rumor {
     source: :relative(whose),
-    matter: matter_in(body, listener, :relative(whose)) else latest_account(whose, confessed),
+    matter: matters.found_in(body, listener, :relative(whose))
+      else latest_account(whose, confessed),
   }
 }
 
 fn latest_account(whose: Relative, confessed: [Relative]) -> Matter {
   if confessed.has(whose) { :secret(whose) } else { :version(whose) }
-}
-
-fn matter_in(body: [Word], listener: Relative, source: Source) -> Matter? {
-  clues = without_small_talk(body, listener)
-  if secret_in(clues, listener, source) is some(witness) { return :secret(witness) }
-  if version_in(clues, source) is some(matter) { return matter }
-
-  (at, tone) = try tones.found_in(body)
-  whom = try tones.subject_of(body, at, listener, source)
-  if tone is :rude { :abuse(whom) } else { :praise(whom) }
-}
-
-// Blanks out the phrases that only happen to share a word with a chapter.
-fn without_small_talk(body: [Word], listener: Relative) -> List<Word> {
-  literal = words.blank_out(body, vocabulary.stock_phrases)
-  rest = words.blank_out(literal, vocabulary.everyday)
-  is_history = mentions_grandfather(rest, listener) or words.has(rest, vocabulary.props)
-  if is_history { literal } else { rest }
-}
-
-fn mentions_grandfather(body: [Word], listener: Relative) -> Bool {
-  words.has(body, "he, hed, him") or body.any(word => people.is_grandfather(word, listener))
-}
-
-// Of several secrets, the source's own comes first, and then one that would jog the listener.
-fn secret_in(body: [Word], listener: Relative, source: Source) -> Relative? {
-  mentioned = Relative.all.filter(witness => {
-    words.find(body, vocabulary.secret(witness)) is some(at) and not negation.is_negated(body, at)
-  })
-
-  mentioned.min_by(
-    witness => (source != :relative(witness), witness != history.jogged_by(listener))
-  )
-}
-
-// Of several versions, one that's affirmed comes first, and then the source's own.
-fn version_in(body: [Word], source: Source) -> Matter? {
-  mentions = Relative.all.filter_map(whose => {
-    at = try words.find(body, vocabulary.version(whose))
-    (negation.is_negated(body, at), source != :relative(whose), at, whose)
-  })
-
-  (is_denied, _, _, whose) = try mentions.min_by(mention => (mention.0, mention.1, mention.2))
-  if is_denied { :denial(whose) } else { :version(whose) }
-}
-
-// Whether a line has a chapter, a whopper, praise, abuse or any version's false words.
-pub fn is_loaded(line: [Word], listener: Relative) -> Bool {
-  words.has(line, vocabulary.tall_tales)
-    or Relative.all.any(whose => false_words.are_in(line, listener, whose))
-    or tones.found_in(line) is not none
-    or secret_in(without_small_talk(line, listener), listener, :nobody) is not none
 }
 
 fn tall_tale(body: [Word]) -> Matter? {

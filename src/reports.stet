@@ -1,15 +1,18 @@
 // Recognizes a report of an answer that the player has been given, which is no fib.
 import ./answers
 import ./casebook { Answer, Casebook, Clue }
+import ./false_words
 import ./family { Relative }
 import ./game { Game }
 import ./gossip { Matter, Rumor }
 import ./hearsay
+import ./matters
 import ./notebook
 import ./overlap
 import ./people
 import ./points { Point }
 import ./quotations
+import ./tones
 import ./topics { Topic }
 import ./vocabulary
 import ./words { Word }
@@ -84,7 +87,7 @@ fn report_in(message: [Word], listener: Relative, witness: Relative, records: [R
   }
 
   if records.any(record => record.has_as_a_line(kept, listener)) {
-    return if hearsay.is_loaded(lead, listener) { none } else { words.as_typed(kept) }
+    return if is_loaded(lead, listener) { none } else { words.as_typed(kept) }
   }
 
   // As in "there wasn't one, Otto says".
@@ -96,8 +99,16 @@ fn report_in(message: [Word], listener: Relative, witness: Relative, records: [R
   reported = leading + points_that_count(kept, listener)
   needed = max(reported.size / 2 + 1, if has_verb { 1 } else { 2 })
   record = try records.first_where(record => record.count_borne_out(reported) >= needed)
-  if hearsay.is_loaded(message, listener) { return none }
+  if is_loaded(message, listener) { return none }
   words.as_typed(if record.count_borne_out(leading) > 0 { message } else { kept })
+}
+
+// Whether a line has a chapter, a whopper, praise, abuse or any version's false words.
+fn is_loaded(line: [Word], listener: Relative) -> Bool {
+  words.has(line, vocabulary.tall_tales)
+    or Relative.all.any(whose => false_words.are_in(line, listener, whose))
+    or tones.found_in(line) is not none
+    or matters.has_a_chapter(line, listener)
 }
 
 // Whether a report has more of an answer that a franker one replaces than of any that still holds.
