@@ -456,7 +456,7 @@ test "asking who said something is asking what they've heard, whatever it was" {
 // --- The words of a tale ---
 
 // Each takes its own path, or begins with a word that could be mistaken for a lead-in.
-const tales: List<Str> = [
+const yarns: List<Str> = [
   "it came from pirates",
   "he won it in a duel",
   "Grandfather built it himself",
@@ -468,7 +468,7 @@ const tales: List<Str> = [
 
 test "a tale is kept and quoted whole, with no more, however the telling begins" {
   (opener, listener) = (each("", "please", "and now"), each("Ida", "Aunt Ida", "her"))
-  (that, tale) = (each("", "that"), each(tales))
+  (that, tale) = (each("", "that"), each(yarns))
   expect remarks.read("{opener} tell {listener} {that} {tale}", Context { facing: :ida })
     == :remark(Remark { listener: :ida, act: unsourced(:yarn(tale)), quote: tale })
 }
@@ -476,7 +476,7 @@ test "a tale is kept and quoted whole, with no more, however the telling begins"
 expect act("tell Ida that that piano is haunted") == unsourced(:yarn("that piano is haunted"))
 
 test "what's put in somebody's mouth is kept whole too" {
-  (saying, tale) = (each("says", "says that", "told me that"), each(tales))
+  (saying, tale) = (each("says", "says that", "told me that"), each(yarns))
   expect matter("tell Ida that Zelda {saying} {tale}") == :yarn(tale)
 }
 

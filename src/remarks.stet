@@ -15,6 +15,7 @@ import ./quotations
 import ./repeats
 import ./reports
 import ./stories
+import ./tales
 import ./tones
 import ./topics
 import ./vocabulary
@@ -196,9 +197,7 @@ fn act_of(line: [Word], address: people.Address, manner: Manner, context: Contex
       return :tell(Rumor { source: :relative(who), matter: :secret(who) })
     }
 
-    if address.told() is some(told) {
-      return :tell(Rumor { source: :nobody, matter: :yarn(words.as_typed(told)) })
-    }
+    if address.told() is some(told) { return :tell(tales.tall(told)) }
   }
 
   if manner is not :statement { return act_or_report(line, address, manner, context) }
@@ -224,7 +223,7 @@ fn rumor_naming_listener(line: [Word], address: people.Address, context: Context
   overheard = people.Address { ..address, body: people.in_third_person(address.body, listener) }
   if news_of_confession(line, overheard, :statement) == listener {
     if context.confessed.has(listener) { return none }
-    return Rumor { source: :nobody, matter: :yarn(words.as_typed(try address.told())) }
+    return tales.tall(try address.told())
   }
 
   some(:tell(rumor)) = act_or_report(
@@ -268,7 +267,7 @@ fn act_or_tale(line: [Word], address: people.Address, manner: Manner, context: C
   if manner is :statement
       and not outranks_a_tale(act)
       and address.told() is some(told)
-      and hearsay.about_grandfather(told, address.listener) is some(tale) {
+      and tales.about_grandfather(told, address.listener) is some(tale) {
     return :tell(tale)
   }
 
@@ -276,7 +275,7 @@ fn act_or_tale(line: [Word], address: people.Address, manner: Manner, context: C
   if manner is :statement
       and act is some(:tell(Rumor { matter: :version(_) | :denial(_) | :secret(_), .. }))
       and address.begins_with_name(line)
-      and hearsay.about_a_relative(address.message(), address.listener, context.confessed)
+      and tales.about_a_relative(address.message(), address.listener, context.confessed)
         is some(tale)
       and tale.matter is :yarn(_) {
     return :tell(tale)
@@ -297,7 +296,7 @@ fn act_or_tale(line: [Word], address: people.Address, manner: Manner, context: C
 fn news_of_confession(line: [Word], address: people.Address, manner: Manner) -> Relative? {
   is_addressed = address.told() is not none or address.begins_with_name(line)
   if manner is not :statement or not is_addressed { return none }
-  hearsay.said_to_have_owned_up(address.message(), address.listener)
+  tales.said_to_have_owned_up(address.message(), address.listener)
 }
 
 // What a line still means, even if it also says that Grandfather is or did something.
@@ -316,7 +315,7 @@ fn act_by_keywords(address: people.Address, manner: Manner, context: Context) ->
 
   if manner is :statement
       and address.told() is some(told)
-      and hearsay.about_a_relative(told, listener, context.confessed) is some(tale) {
+      and tales.about_a_relative(told, listener, context.confessed) is some(tale) {
     return :tell(tale)
   }
 
