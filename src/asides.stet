@@ -1,9 +1,7 @@
 // Recognizes a quotation of something that a relative has said in passing, which is no fib.
 import ./family { Relative }
 import ./gossip { Matter, Rumor }
-import ./hearsay
 import ./opinions
-import ./overlap
 import ./page { Speech }
 import ./people
 import ./points { Point }

@@ -2,7 +2,6 @@
 import ./family { Relative }
 import ./gossip { Matter, Rumor, Source }
 import ./history
-import ./lore
 import ./matters
 import ./overlap
 import ./people
@@ -11,7 +10,7 @@ import ./stories
 import ./tales
 import ./tones
 import ./vocabulary
-import ./words { Vocabulary, Word }
+import ./words { Word }
 
 // Returns none if the remark holds nothing that a relative could pass on.
 pub fn rumor_in(body: [Word], listener: Relative, confessed: [Relative]) -> Rumor? {

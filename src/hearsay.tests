@@ -3,6 +3,7 @@ import ./game { Act, Remark }
 import ./helpers { act, all_but, matter, phrases_in, unsourced }
 import ./papers { Paper }
 import ./remarks { Context }
+import ./words { Vocabulary }
 
 // Each shares a word with some chapter, and says nothing of Grandfather or the piano.
 const small_talk: List<Str> = [

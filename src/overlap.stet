@@ -1,6 +1,5 @@
 // Picks out the words of a line that mean something, and compares them with one of the game's
 // texts.
-import ./hearsay
 import ./negation
 import ./vocabulary
 import ./words { Vocabulary, Word }

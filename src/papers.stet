@@ -1,29 +1,26 @@
 // The old tickets and letters in the piano's lid.
 import random
 import ./family { Relative }
-import ./words { Vocabulary, Word }
+import ./words { Vocabulary }
 
-// A paper that has a `witness` makes that relative own up.
-pub table Paper | title: Str            | witness: Relative? | names: Vocabulary {
-  laundry       | "laundry ticket"      | :zelda             | "laundry"
-  landlord      | "landlord's letter"   | :bruno             | "landlord*"
-  wardrobe      | "wardrobe ticket"     | :felix             | "wardrobe, costume"
-  perfumed      | "perfumed letter"     | :ida               | "perfume*, madame letter, orsini letter, receipt"
-  magistrate    | "magistrate's letter" | :greta             | "magistrate*"
-  freight       | "freight ticket"      | :otto              | "freight"
-  doctor        | "doctor's letter"     | none               | "doctor*"
-  unposted      | "unposted letter"     | none               | "unposted, rosa letter, grandmother letter"
-  gallery       | "gallery ticket"      | none               | "gallery, opera ticket*"
+pub table Kind | noun: Vocabulary {
+  ticket       | "ticket*"
+  letter       | "letter*"
 }
 
-// Whether a line says what kind of paper this is and who sent it, as "the railway ticket" does.
-pub fn Paper.has_sender_in(self, line: [Word]) -> Bool {
-  match self {
-    :perfumed => words.has(line, "letter*") and words.has(line, "orsini*, soprano*")
-    :magistrate => words.has(line, "letter*") and words.has(line, "court, courts")
-    :freight => words.has(line, "ticket*") and words.has(line, "railway*")
-    else => false
-  }
+// A paper that has a `witness` makes that relative own up. A line names it by one of its `names`,
+// or by one of its `senders` together with the noun for its kind.
+pub table Paper | title: Str | kind: Kind | witness: Relative? | senders: Vocabulary?
+    | names: Vocabulary {
+  laundry    | "laundry ticket"      | :ticket | :zelda | none                | "laundry"
+  landlord   | "landlord's letter"   | :letter | :bruno | none                | "landlord*"
+  wardrobe   | "wardrobe ticket"     | :ticket | :felix | none                | "wardrobe, costume"
+  perfumed   | "perfumed letter"     | :letter | :ida   | "orsini*, soprano*" | "perfume*, madame letter, orsini letter, receipt"
+  magistrate | "magistrate's letter" | :letter | :greta | "court, courts"     | "magistrate*"
+  freight    | "freight ticket"      | :ticket | :otto  | "railway*"          | "freight"
+  doctor     | "doctor's letter"     | :letter | none   | none                | "doctor*"
+  unposted   | "unposted letter"     | :letter | none   | none                | "unposted, rosa letter, grandmother letter"
+  gallery    | "gallery ticket"      | :ticket | none   | none                | "gallery, opera ticket*"
 }
 
 pub type Lid { inside: List<Paper>, pub readonly fallen: List<Paper> = [] }

@@ -9,6 +9,7 @@ import ./hearsay
 import ./opinions
 import ./overlap
 import ./page { Speech }
+import ./paper_mentions { Mention }
 import ./papers { Paper }
 import ./people
 import ./quotations
@@ -123,9 +124,10 @@ pub fn read_again(said: Said, listener: Relative, context: Context) -> Remark? {
   }
 
   // "The letter" is still the same one, though another may have fallen since.
-  papers = match paper_in(address.body, context.papers.first_items(said.papers_held)) {
-    some(meant) => context.papers.filter(paper => paper == meant)
-    none => context.papers
+  held_then = context.papers.first_items(said.papers_held)
+  papers = match paper_mentions.found_in(address.body, held_then) {
+    some(:held(meant, _)) => context.papers.filter(paper => paper == meant)
+    else => context.papers
   }
 
   remark =
@@ -154,7 +156,8 @@ fn remark_of(
   quote = words.as_typed(address.told() else line)
   has_false_words = act is :tell(Rumor { matter: :version(whose), .. })
     and false_words.are_in(line, address.listener, whose)
-  is_paper_picked = act is :show(_) and papers_named(address.body).size != 1
+  is_paper_picked = act is :show(_)
+    and paper_mentions.found_in(address.body, context.papers) is some(:held(_, true))
   Remark { listener: address.listener, act, quote, has_false_words, is_paper_picked }
 }
 
@@ -325,14 +328,10 @@ fn act_by_keywords(address: people.Address, manner: Manner, context: Context) ->
   is_quoting = rumor is some(found) and found.source is not :nobody
   is_sorry = words.has(body, vocabulary.apologies)
   if is_sorry and (not is_quoting or quotations.is_taken_back(body, listener)) { return :apologize }
-  if not is_quoting and rumor?.matter is not some(:secret(_)) {
-    if paper_in(body, context.papers) is some(paper) { return :show(paper) }
-    if rumor is none and words.has(body, vocabulary.papers) { return none }
-
-    // The "Orsini" of "Orsini's letter" doesn't tell Felix's version, but a whopper is still one.
-    if rumor?.matter is not some(:yarn(_)) and Paper.all.any(paper => paper.has_sender_in(body)) {
-      return none
-    }
+  match paper_in(body, rumor, context.papers) {
+    some(:held(paper, _)) => return :show(paper)
+    some(:missing(_)) => return none
+    none => {}
   }
 
   act = if rumor is some(found) {
@@ -353,6 +352,17 @@ fn act_by_keywords(address: people.Address, manner: Manner, context: Context) ->
   }
 
   if address.confronts_listener() and not is_quoting { :press } else { meant }
+}
+
+// The paper that a line is about, unless the gossip in it comes first.
+fn paper_in(body: [Word], rumor: Rumor?, held: [Paper]) -> Mention? {
+  some(Rumor { source, matter }) = rumor else return paper_mentions.found_in(body, held)
+  if source is not :nobody or matter is :secret(_) { return none }
+
+  // The "Orsini" of "Orsini's letter" doesn't tell Felix's version, but a whopper is still one.
+  mention = try paper_mentions.found_in(body, held)
+  if mention is :missing(has_sender) and (not has_sender or matter is :yarn(_)) { return none }
+  mention
 }
 
 // What a line still means, even if it also asks about a topic or confronts somebody.
@@ -399,30 +409,6 @@ fn without_sympathy(body: [Word], listener: Relative) -> List<Word> {
 fn speaks_of_listener(body: [Word]) -> Bool {
   words.has(body, vocabulary.you)
     and words.has(words.blank_out(body, vocabulary.asking), vocabulary.you)
-}
-
-fn papers_named(body: [Word]) -> List<Paper> {
-  Paper.all.filter(paper => words.has(body, paper.names) or paper.has_sender_in(body))
-}
-
-// "The letter" is the latest letter to have fallen.
-fn paper_in(body: [Word], held: [Paper]) -> Paper? {
-  var named = Paper.all.filter(paper => words.has(body, paper.names))
-  if named.is_empty() { named = papers_named(body) }
-  if not named.is_empty() { return named.first_where(paper => held.has(paper)) }
-  if words.has(body, "ticket*") {
-    return held.last_where(paper => paper.title.ends_with("ticket"))
-  }
-
-  if words.has(body, "letter*") {
-    return held.last_where(paper => paper.title.ends_with("letter"))
-  }
-
-  if words.has(body, vocabulary.papers) or words.is_at(body, 0, "show") {
-    held.last()
-  } else {
-    none
-  }
 }
 
 fn plain_act(body: [Word], listener: Relative) -> Act {

@@ -1,4 +1,3 @@
-import ./gossip
 import ./helpers { from_bruno, phrases_in, to_ida, unsourced }
 import ./history
 

@@ -5,10 +5,8 @@ import ./false_words
 import ./family { Relative }
 import ./game { Game }
 import ./gossip { Matter, Rumor }
-import ./hearsay
 import ./matters
 import ./notebook
-import ./overlap
 import ./people
 import ./points { Point }
 import ./quotations

@@ -1,7 +1,6 @@
 // Recognizes what the player says that somebody is or did, which may be a tall tale.
 import ./family { Relative }
 import ./gossip { Matter, Rumor }
-import ./hearsay
 import ./lore
 import ./matters
 import ./overlap

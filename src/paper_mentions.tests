@@ -14,3 +14,5 @@ test "a question about a letter that hasn't fallen takes no time" {
     .starts_with("You have nothing like that.")
   expect session.game() == Game.new(3)
 }
+
+expect Paper.all.all(paper => paper.title.ends_with(paper.kind.name))
