@@ -1,7 +1,7 @@
 // The lines that tests type, and that generated games are made of.
+import ./commands { Command }
 import ./family { Relative }
 import ./history
-import ./remarks { Command }
 import ./stories
 import ./topics { Topic }
 

@@ -1,5 +1,6 @@
 // One game from its opening to its end: a line comes in, and the lines to print go out.
 import ./chart
+import ./commands { Command }
 import ./family { Relative }
 import ./fibs
 import ./game { Game, Remark, Turn }
@@ -8,7 +9,7 @@ import ./neighbors
 import ./notebook
 import ./page { Page }
 import ./relays
-import ./remarks { Command, Context, Said }
+import ./remarks { Context, Said }
 import ./repeats
 import ./replies
 import ./street
