@@ -11,6 +11,8 @@ import ./words { Word }
 // question begins with a word such as "what" or "how".
 pub type Manner = statement | exclamation | question | open_question
 
+pub fn Manner.is_question(self) -> Bool { self is :question | :open_question }
+
 // `first_listener` is whom it was typed to, which differs from the address's only in a repeat.
 pub fn of(typed: Str, first_listener: Relative, address: people.Address) -> Manner {
   if is_open_question(typed, address.body) { return :open_question }

@@ -7,9 +7,9 @@ import ./family { Relative }
 import ./game { Act, Remark, Reminder }
 import ./gossip { Matter, Rumor }
 import ./hearsay
+import ./keywords
 import ./manners { Manner }
 import ./opinions
-import ./overlap
 import ./page { Speech }
 import ./paper_mentions { Mention }
 import ./papers { Paper }
@@ -17,9 +17,7 @@ import ./people
 import ./quotations
 import ./repeats
 import ./reports
-import ./stories
 import ./tales
-import ./tones
 import ./topics
 import ./vocabulary
 import ./words { Word }
@@ -157,7 +155,7 @@ fn act_of(line: [Word], address: people.Address, manner: Manner, context: Contex
   }
 
   // The "you" of "do you think" makes no difference.
-  claim if manner is :question | :open_question and not speaks_of_listener(address.body) {
+  claim if manner is :question | :open_question and not keywords.speaks_of_listener(address.body) {
     result is not some(:insult | :flatter(_) | :tell(_))
   }
 
@@ -228,7 +226,7 @@ fn rumor_naming_listener(line: [Word], address: people.Address, context: Context
     :version(whose) => is_quoted and whose == listener
     :secret(witness) => is_quoted and witness == listener and context.confessed.has(listener)
     :praise(whom) | :abuse(whom) => is_quoted
-      and not speaks_of_listener(address.body)
+      and not keywords.speaks_of_listener(address.body)
       and context.speeches.has(Speech { speaker: listener, text: opinions.of(listener, whom) })
       and opinions.is_fond(listener, whom) == (rumor.matter is :praise(_))
     // "Ida, Ida, say something else" tells no tale.
@@ -301,7 +299,7 @@ fn outranks_a_tale(act: Act?) -> Bool {
 
 fn act_by_keywords(address: people.Address, manner: Manner, context: Context) -> Act? {
   (body, listener) = (address.body, address.listener)
-  is_question = manner is :question | :open_question
+  is_question = manner.is_question()
   if is_question and words.has(body, vocabulary.asking_who_told) { return :ask_what_they_heard }
 
   if manner is :statement
@@ -322,18 +320,7 @@ fn act_by_keywords(address: people.Address, manner: Manner, context: Context) ->
     none => {}
   }
 
-  act = if rumor is some(found) {
-    act_of_rumor(body, listener, manner, found)
-  } else {
-    plain_act(body, listener)
-  }
-
-  meant: Act = match act {
-    :insult | :flatter(_) => opinion_of_listener(body, listener, manner) else :ask_story
-    :tell(_) if is_question and not speaks_of_listener(body) => :ask_story
-    else => act
-  }
-
+  meant = keywords.act_of(body, listener, manner, rumor)
   if outranks_cross_examining(meant) { return meant }
   if is_question and topics.first_named(body) is some(topic) {
     return :ask_topic(topic, reminder_in(meant, listener))
@@ -368,77 +355,5 @@ fn reminder_in(question: Act, listener: Relative) -> Reminder {
     :ask_about(matter) if matter != :version(listener) => :about(matter)
     :ask_what_they_heard => :everything
     else => :nothing
-  }
-}
-
-// Returns none if the praise or abuse in a line only sounds as if it were meant for its listener.
-fn opinion_of_listener(body: [Word], listener: Relative, manner: Manner) -> Act? {
-  if manner is :open_question { return none }
-
-  meant = without_sympathy(body, listener)
-  (at, tone) = try tones.found_in(meant)
-  is_about_story = manner is :question or people.ends_on_another(body[..at], listener)
-  if is_about_story and not speaks_of_listener(body) { return none }
-  if tones.subject_of(body, at, listener, :nobody) != listener { return none }
-  match tone {
-    :rude => :insult
-    :kind(compliment) => :flatter(compliment)
-  }
-}
-
-// Blanks out an "awful" that comes before any word for the listener. The praise there goes with it,
-// or "pretty awful" would flatter.
-fn without_sympathy(body: [Word], listener: Relative) -> List<Word> {
-  end = people.first_mention(body, listener) else body.size
-  if not words.has(body[..end], vocabulary.dismay) { return body }
-  words.blank_out(body[..end], "{vocabulary.dismay}, {vocabulary.praise}") + body[end..]
-}
-
-fn speaks_of_listener(body: [Word]) -> Bool {
-  words.has(body, vocabulary.you)
-    and words.has(words.blank_out(body, vocabulary.asking), vocabulary.you)
-}
-
-fn plain_act(body: [Word], listener: Relative) -> Act {
-  if words.has(body, vocabulary.contradictions) {
-    return :tell(Rumor { source: :nobody, matter: :denial(listener) })
-  }
-
-  if words.has(body, vocabulary.pressing) { return :press }
-  if words.has(body, vocabulary.asking_for_news) { return :ask_what_they_heard }
-
-  mentioned = body.filter_map(word => people.meant_by(word, listener)).first()
-  if mentioned is some(whom) and words.has(body, "about, think of") { return :ask_opinion(whom) }
-  if words.has(body, vocabulary.old_days) { return :recall_old_days }
-  if words.has(body, vocabulary.hushing) {
-    return if words.has(body, vocabulary.negations) { :ask_story } else { :hush }
-  }
-
-  if words.has(body, vocabulary.orders) { return :order_to_pull }
-  if words.are(body, vocabulary.attention) or words.has(body, vocabulary.story) {
-    return :ask_story
-  }
-
-  if mentioned is some(whom) { return :ask_opinion(whom) }
-  if words.has(body, "yourself, who are you") { return :ask_opinion(listener) }
-  if body.any(word => people.is_grandfather(word, listener)) { return :ask_about_grandfather }
-
-  details = overlap.details_of(body)
-  if overlap.count_in(details, stories.script(listener)) > 0 { return :ask_story }
-  :mumble((details.max_by(word => word.key.size) else body.last())?.key else "")
-}
-
-fn act_of_rumor(body: [Word], listener: Relative, manner: Manner, take rumor: Rumor) -> Act {
-  if rumor.source is :nobody {
-    if rumor.matter == :abuse(listener) { return :insult }
-    if rumor.matter == :praise(listener) and tones.found_in(body) is some((_, :kind(compliment))) {
-      return :flatter(compliment)
-    }
-  }
-
-  if manner is :statement { return :tell(rumor) }
-  match rumor.matter {
-    :praise(whom) | :abuse(whom) if rumor.source is :nobody => :ask_opinion(whom)
-    else => :ask_about(rumor.matter)
   }
 }

@@ -1,5 +1,6 @@
 import ./helpers { from_bruno, phrases_in, to_ida, unsourced }
 import ./history
+import ./stories
 
 fn input(typed: Str) -> Input { read(typed, Context { facing: :otto }) }
 
