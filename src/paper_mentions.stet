@@ -7,6 +7,9 @@ pub type Mention =
   | held(Paper, is_picked: Bool)  // The game picks it if the line names none, or several.
   | missing(has_sender: Bool)     // The player has nothing like it.
 
+// Reading a line fails with this if it's about a paper that the player doesn't hold.
+pub data MissingPaper {}
+
 // A paper's own name comes before a sender's, and either before "the letter" or "this note".
 pub fn found_in(line: [Word], held: [Paper]) -> Mention? {
   claim if result is some(:held(paper, _)) { held.has(paper) }

@@ -11,7 +11,7 @@ import ./keywords
 import ./manners { Manner }
 import ./opinions
 import ./page { Speech }
-import ./paper_mentions { Mention }
+import ./paper_mentions { Mention, MissingPaper }
 import ./papers { Paper }
 import ./people
 import ./quotations
@@ -70,7 +70,11 @@ pub fn read(typed: Str, context: Context) -> Input {
   address = people.address(line, context.facing)
   if address.name_at is none and line[0].key == "read" { return :command(:papers) }
   if address.name_at is none and people.calls_to_grandfather(line) { return :to_grandfather }
-  :remark(remark_of(typed, address.listener, line, address, context) else return :missing_paper)
+  remark = remark_of(typed, address.listener, line, address, context) catch MissingPaper(_) {
+    return :missing_paper
+  }
+
+  :remark(remark)
 }
 
 // A remark as the player first made it, which a repeat says again.
@@ -81,11 +85,10 @@ pub data Said {
   papers_held: Size,  // How many had fallen by then.
 }
 
-// Reads a remark as if it were typed out now to this listener. Returns none if it's about a paper
-// that the player doesn't have.
-pub fn read_again(said: Said, listener: Relative, context: Context) -> Remark? {
-  claim if result is some(remark) { remark.listener == listener }
-  claim if result is some(remark) and remark.act is :show(paper) { context.papers.has(paper) }
+// Reads a remark as if it were typed out now to this listener.
+pub fn read_again(said: Said, listener: Relative, context: Context) -> Remark {
+  claim if succeeds { result.listener == listener }
+  claim if succeeds and result.act is :show(paper) { context.papers.has(paper) }
 
   line = people.as_said_to(said.typed, said.listener, listener)
   if people.confronted(line) is some(suspect)
@@ -117,7 +120,7 @@ pub fn read_again(said: Said, listener: Relative, context: Context) -> Remark? {
   }
 
   remark =
-    try remark_of(said.typed, said.listener, line, address, Context { ..context, papers, origin })
+    remark_of(said.typed, said.listener, line, address, Context { ..context, papers, origin })
 
   // It's quoted with the new listener's name, unless the old one is part of a tale.
   is_in_a_tale =
@@ -130,15 +133,14 @@ fn Context.can_catch_out(self, suspect: Relative) -> Bool {
   @casebook.has_clue_against(suspect) and not @confessed.has(suspect)
 }
 
-// Returns none if it's about a paper that the player doesn't have.
 fn remark_of(
   typed: Str,
   first_listener: Relative,
   line: [Word],
   address: people.Address,
   context: Context,
-) -> Remark? {
-  act = try act_of(line, address, manners.of(typed, first_listener, address), context)
+) -> Remark {
+  act = act_of(line, address, manners.of(typed, first_listener, address), context)
   quote = words.as_typed(address.told() else line)
   has_false_words = act is :tell(Rumor { matter: :version(whose), .. })
     and false_words.are_in(line, address.listener, whose)
@@ -147,37 +149,37 @@ fn remark_of(
   Remark { listener: address.listener, act, quote, has_false_words, is_paper_picked }
 }
 
-// Returns none if it's about a paper that the player doesn't have.
-fn act_of(line: [Word], address: people.Address, manner: Manner, context: Context) -> Act? {
+fn act_of(line: [Word], address: people.Address, manner: Manner, context: Context) -> Act {
   // Only an insult offends, and only flattery and gossip can be fibs.
   claim if manner is :question | :open_question and not words.has(address.body, vocabulary.you) {
-    result is not some(:insult | :flatter(_) | :tell(_))
+    fails or result is not :insult | :flatter(_) | :tell(_)
   }
 
   // The "you" of "do you think" makes no difference.
   claim if manner is :question | :open_question and not keywords.speaks_of_listener(address.body) {
-    result is not some(:insult | :flatter(_) | :tell(_))
+    fails or result is not :insult | :flatter(_) | :tell(_)
   }
 
   // Whatever its words, an open question offends nobody and is no fib. At most it doubts their
   // story.
-  claim if manner is :open_question {
+  claim if manner is :open_question and succeeds {
     match result {
-      some(:insult | :flatter(_)) => false
-      some(:tell(rumor)) => rumor.source is :nobody and rumor.matter == :denial(address.listener)
+      :insult | :flatter(_) => false
+      :tell(rumor) => rumor.source is :nobody and rumor.matter == :denial(address.listener)
       else => true
     }
   }
 
-  claim if result is some(:show(paper)) { context.papers.has(paper) }
+  claim if succeeds and result is :show(paper) { context.papers.has(paper) }
 
   // News of a confession is that chapter, in its witness's name. If there's been none, telling it
   // is a tall tale.
   claim if news_of_confession(line, address, manner) is some(who) {
     if context.confessed.has(who) {
-      result == :tell(Rumor { source: :relative(who), matter: :secret(who) })
+      succeeds and result == :tell(Rumor { source: :relative(who), matter: :secret(who) })
     } else {
-      address.told() is none or result is some(:tell(Rumor { source: :nobody, matter: :yarn(_) }))
+      address.told() is none
+        or (succeeds and result is :tell(Rumor { source: :nobody, matter: :yarn(_) }))
     }
   }
 
@@ -215,12 +217,16 @@ fn rumor_naming_listener(line: [Word], address: people.Address, context: Context
     return tales.tall(try address.told())
   }
 
-  some(:tell(rumor)) = act_or_report(
+  act = act_or_report(
     people.in_third_person(line, listener),
     overheard,
     :statement,
     context,
-  ) else return none
+  ) catch MissingPaper(_) {
+    return none
+  }
+
+  :tell(rumor) = act else return none
   is_quoted = quotations.attribution(overheard.message(), listener)?.source == :relative(listener)
   stands = match rumor.matter {
     :version(whose) => is_quoted and whose == listener
@@ -238,31 +244,30 @@ fn rumor_naming_listener(line: [Word], address: people.Address, context: Context
   if stands { rumor } else { none }
 }
 
-// Returns none if it's about a paper that the player doesn't have.
-fn act_or_report(line: [Word], address: people.Address, manner: Manner, context: Context) -> Act? {
+fn act_or_report(line: [Word], address: people.Address, manner: Manner, context: Context) -> Act {
   act = act_or_tale(line, address, manner, context)
-  some(:tell(rumor)) = act else return act
+  :tell(rumor) = act else return act
   message = if address.is_mid_sentence() { line } else { address.message() }
   :tell(reports.as_reported(rumor, message, address.listener, context.confessed, context.casebook))
 }
 
-fn act_or_tale(line: [Word], address: people.Address, manner: Manner, context: Context) -> Act? {
+fn act_or_tale(line: [Word], address: people.Address, manner: Manner, context: Context) -> Act {
   // `act_of` needs this for its claim on open questions.
-  claim if manner is :open_question and result is some(:tell(rumor)) {
+  claim if manner is :open_question and succeeds and result is :tell(rumor) {
     rumor.source is :nobody and rumor.matter == :denial(address.listener)
   }
 
-  act = act_by_keywords(address, manner, context)
-  if manner is :statement
-      and not outranks_a_tale(act)
-      and address.told() is some(told)
-      and tales.about_grandfather(told, address.listener) is some(tale) {
+  act = act_by_keywords(address, manner, context) catch MissingPaper(missing) {
+    return :tell(tale_of_grandfather(address, manner) else fail missing)
+  }
+
+  if not outranks_a_tale(act) and tale_of_grandfather(address, manner) is some(tale) {
     return :tell(tale)
   }
 
   // "Ida, Otto stole my hat" only shares a word with a version.
   if manner is :statement
-      and act is some(:tell(Rumor { matter: :version(_) | :denial(_) | :secret(_), .. }))
+      and act is :tell(Rumor { matter: :version(_) | :denial(_) | :secret(_), .. })
       and address.begins_with_name(line)
       and tales.about_a_relative(address.message(), address.listener, context.confessed)
         is some(tale)
@@ -271,7 +276,7 @@ fn act_or_tale(line: [Word], address: people.Address, manner: Manner, context: C
   }
 
   // A tale is read again with the listener's name left in, or there would be a hole in it.
-  if act is some(:tell(Rumor { matter: :yarn(_), .. }))
+  if act is :tell(Rumor { matter: :yarn(_), .. })
       and address.is_mid_sentence()
       and hearsay.rumor_in(line, address.listener, context.confessed) is some(whole)
       and whole.matter is :yarn(_) {
@@ -279,6 +284,11 @@ fn act_or_tale(line: [Word], address: people.Address, manner: Manner, context: C
   }
 
   act
+}
+
+fn tale_of_grandfather(address: people.Address, manner: Manner) -> Rumor? {
+  if manner is not :statement { return none }
+  tales.about_grandfather(try address.told(), address.listener)
 }
 
 // Who has owned up, according to "tell Zelda that Otto has confessed" or "Zelda, Otto came clean".
@@ -289,15 +299,15 @@ fn news_of_confession(line: [Word], address: people.Address, manner: Manner) -> 
 }
 
 // What a line still means, even if it also says that Grandfather is or did something.
-fn outranks_a_tale(act: Act?) -> Bool {
+fn outranks_a_tale(act: Act) -> Bool {
   match act {
-    some(:tell(rumor)) => rumor.matter is :version(_) | :denial(_) | :secret(_) | :yarn(_)
-    some(:apologize) => true
+    :tell(rumor) => rumor.matter is :version(_) | :denial(_) | :secret(_) | :yarn(_)
+    :apologize => true
     else => false
   }
 }
 
-fn act_by_keywords(address: people.Address, manner: Manner, context: Context) -> Act? {
+fn act_by_keywords(address: people.Address, manner: Manner, context: Context) -> Act {
   (body, listener) = (address.body, address.listener)
   is_question = manner.is_question()
   if is_question and words.has(body, vocabulary.asking_who_told) { return :ask_what_they_heard }
@@ -316,7 +326,7 @@ fn act_by_keywords(address: people.Address, manner: Manner, context: Context) ->
   if is_sorry and (not is_quoting or quotations.is_taken_back(body, listener)) { return :apologize }
   match paper_in(body, rumor, context.papers) {
     some(:held(paper, _)) => return :show(paper)
-    some(:missing(_)) => return none
+    some(:missing(_)) => fail MissingPaper {}
     none => {}
   }
 

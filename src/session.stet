@@ -8,6 +8,7 @@ import ./hints
 import ./neighbors
 import ./notebook
 import ./page { Page }
+import ./paper_mentions { MissingPaper }
 import ./relays
 import ./remarks { Context, Said }
 import ./repeats
@@ -77,7 +78,7 @@ pub fn Session.respond(edit self, typed: Str) -> List<Text> {
   claim before Game.play(_, played) {
     if played is some(remark) {
       remarks.read returned :remark(remark)
-        or remarks.read_again returned some(remark)
+        or remarks.read_again returned remark
         or (remarks.read returned :repeat(remark.listener)
           and repeats.is_question(typed)
           and remark.act is :ask_story)
@@ -87,7 +88,7 @@ pub fn Session.respond(edit self, typed: Str) -> List<Text> {
   // It takes a turn, unless it's about a paper that the player doesn't have.
   claim if old @last_said is not none {
     after remarks.read(_, _) returned :repeat(_) {
-      Game.play.calls.size == 1 or remarks.read_again returned none
+      Game.play.calls.size == 1 or remarks.read_again failed MissingPaper {}
     }
   }
 
@@ -134,11 +135,15 @@ pub fn Session.respond(edit self, typed: Str) -> List<Text> {
 fn Session.repeat_to(edit self, listener: Relative, is_question: Bool, context: Context) {
   claim if @is_over and not old @is_over { @is_won() }
   claim if is_question { @is_unharmed_since(old @game) }
-  claim old @last_said is none or Game.play.calls.size == 1 or remarks.read_again returned none
+  claim old @last_said is none
+    or Game.play.calls.size == 1
+    or remarks.read_again failed MissingPaper {}
 
   said = @last_said else return @page.narrate(street.nothing_to_repeat)
-  remark =
-    remarks.read_again(said, listener, context) else return @page.narrate(street.no_such_paper)
+  remark = remarks.read_again(said, listener, context) catch MissingPaper(_) {
+    return @page.narrate(street.no_such_paper)
+  }
+
   is_softened = is_question and is_harmful(remark, @game)
   @make(if is_softened { Remark { listener, act: :ask_story } } else { remark })
 }
