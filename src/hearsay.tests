@@ -660,3 +660,9 @@ test "a longer line or a question isn't such news" {
   expect act(line, [:otto]) == meant
   expect act(line) == meant
 }
+
+test "an account comes before a tale about Grandfather, unless it would be taken for a paper" {
+  tale = "Grandfather stole a purple Peruvian laundry"
+  expect act("tell Ida that {tale}") == unsourced(:version(:greta))
+  expect act("tell Ida that {tale}", papers: [:laundry]) == unsourced(:yarn(tale))
+}

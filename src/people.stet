@@ -75,12 +75,6 @@ pub fn as_said_to(typed: Str, first: Relative, listener: Relative) -> List<Word>
   line
 }
 
-// Has each name for the listener read as it would be if somebody else were listening.
-pub fn in_third_person(take line: List<Word>, listener: Relative) -> List<Word> {
-  for edit word in line { word.is_third_person = meant_by(word, listener) == listener }
-  line
-}
-
 // Whether the last "he" or "she" among the words is somebody other than the listener. It only may
 // be the listener in a line like "tell Ida that she ...".
 pub fn ends_on_another(said: [Word], listener: Relative) -> Bool {
@@ -113,6 +107,19 @@ fn is_zeldas_brother(word: Word, said_to: Relative) -> Bool {
 pub fn person(word: Word, listener: Relative) -> Source? {
   if meant_by(word, listener) is some(who) { return :relative(who) }
   if is_grandfather(word, listener) { :grandfather } else { none }
+}
+
+// Somebody whom a word speaks of, and doesn't speak to. The listener only counts in a line that's
+// been put in the third person.
+pub fn third_party(word: Word, listener: Relative) -> Source? {
+  source = try person(word, listener)
+  if source != :relative(listener) or word.is_third_person { source } else { none }
+}
+
+// Has each name for the listener read as it would be if somebody else were listening.
+pub fn in_third_person(take line: List<Word>, listener: Relative) -> List<Word> {
+  for edit word in line { word.is_third_person = meant_by(word, listener) == listener }
+  line
 }
 
 // Whether a word means somebody to one listener or another.

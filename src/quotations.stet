@@ -17,9 +17,7 @@ pub data Attribution {
 
 pub fn attribution(body: [Word], listener: Relative) -> Attribution? {
   for at, word in body {
-    source = people.person(word, listener) else continue
-    if source == :relative(listener) and not word.is_third_person { continue }
-
+    source = people.third_party(word, listener) else continue
     lead = body[..at + 1]
     var verb = at + 1
     while words.is_at(body, verb, vocabulary.before_verbs) { verb += 1 }

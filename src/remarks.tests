@@ -1,6 +1,8 @@
+import ./game { Act }
 import ./helpers { from_bruno, phrases_in, to_ida, unsourced }
 import ./history
 import ./stories
+import ./vocabulary
 
 fn input(typed: Str) -> Input { read(typed, Context { facing: :otto }) }
 

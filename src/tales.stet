@@ -22,8 +22,7 @@ pub fn tall(told: [Word]) -> Rumor {
 pub fn about_a_relative(told: [Word], listener: Relative, confessed: [Relative]) -> Rumor? {
   (whom, from_name) = try people.subject(told, listener)
   deed = from_name[1..]
-  is_listener = whom == listener and not from_name[0].is_third_person
-  if is_listener
+  if people.third_party(from_name[0], listener) is none
       or quotations.attribution(told, listener) is not none
       or not is_deed(deed, listener) {
     return none
@@ -97,14 +96,14 @@ pub fn about_grandfather(told: [Word], listener: Relative) -> Rumor? {
   tall(told)
 }
 
-// The other relative of whom the words say only that they've owned up.
+// The relative of whom the words say only that they've owned up.
 pub fn said_to_have_owned_up(said: [Word], listener: Relative) -> Relative? {
   (whom, from_name) = try people.subject(said, listener)
   deed = from_name[1..]
 
   // As in "Otto, come clean" or "Otto, just come clean".
   is_order = from_name[0].ends_clause and words.is_at(after_adverb(deed), 0, "come")
-  if is_order or (whom == listener and not from_name[0].is_third_person) { return none }
+  if is_order { return none }
   if words.are(after_adverb(words.skip(deed, "has")), vocabulary.owning_up) { whom } else { none }
 }
 

@@ -8,7 +8,9 @@ pub data Word {
   is_possessive: Bool,
   ends_clause: Bool,
   is_joined: Bool = false,  // The next word follows with no space, as in "1,000".
-  first_said_to: Relative? = none,  // In a repeat, who heard it first, which settles whom it means.
+
+  // These settle whom it means, and only src/people.stet sets or reads them.
+  first_said_to: Relative? = none,  // In a repeat, who heard it first.
   is_third_person: Bool = false,  // It means the listener, but is read as any other name would be.
 }
 
