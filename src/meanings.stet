@@ -12,7 +12,8 @@ import ./paper_mentions { Mention, MissingPaper }
 import ./papers { Paper }
 import ./people { Address }
 import ./quotations
-import ./remarks { Context, Origin }
+import ./remarks { Context }
+import ./repeats { Origin }
 import ./reports
 import ./tales
 import ./topics

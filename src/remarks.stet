@@ -30,10 +30,6 @@ pub data Context {
   casebook: Casebook = Casebook.new(),
 }
 
-// How a line reached its listener. Repeated to somebody else, gossip keeps its names, and any other
-// remark has its first listener's name changed.
-pub type Origin = typed_to_them | gossip_repeated | renamed
-
 pub fn read(typed: Str, context: Context) -> Input {
   // The player can only show a paper that they hold.
   claim if result is :remark(remark) and remark.act is :show(paper) { context.papers.has(paper) }
@@ -68,69 +64,11 @@ pub fn read(typed: Str, context: Context) -> Input {
   :remark(remark)
 }
 
-// A remark as the player first made it, which a repeat says again.
-pub data Said {
-  typed: Text,
-  listener: Relative,
-  is_gossip: Bool,
-  papers_held: Size,  // How many had fallen by then.
-}
-
-// Reads a remark as if it were typed out now to this listener.
-pub fn read_again(said: Said, listener: Relative, context: Context) -> Remark {
-  claim if succeeds { result.listener == listener }
-  claim if succeeds and result.act is :show(paper) { context.papers.has(paper) }
-
-  line = people.as_said_to(said.typed, said.listener, listener)
-  if people.confronted(line) is some(suspect)
-      and (suspect == said.listener or suspect == listener)
-      and context.can_catch_out(listener) {
-    return Remark { listener, act: :press, quote: words.as_typed(line) }
-  }
-
-  var address = people.Address { ..people.address_to(line, said.listener), listener }
-
-  // With another name in it, gossip would be something that the player never said.
-  origin: Origin = if listener == said.listener {
-    :typed_to_them
-  } else if said.is_gossip {
-    :gossip_repeated
-  } else {
-    :renamed
-  }
-
-  if origin is :renamed {
-    people.rename_listener(edit address.body, said.listener, listener)
-  }
-
-  // "The letter" is still the same one, though another may have fallen since.
-  held_then = context.papers.first_items(said.papers_held)
-  papers = match paper_mentions.found_in(address.body, held_then) {
-    some(:held(meant, _)) => context.papers.filter(paper => paper == meant)
-    else => context.papers
-  }
-
-  heard = Utterance {
-    line,
-    address,
-    manner: manners.of(said.typed, said.listener, address),
-    origin,
-  }
-
-  remark = remark_of(heard, Context { ..context, papers })
-
-  // It's quoted with the new listener's name, unless the old one is part of a tale.
-  is_in_a_tale =
-    address.is_mid_sentence() and remark.act is :tell(rumor) and rumor.matter.is_verbatim()
-  if listener == said.listener or is_in_a_tale or address.told() is not none { return remark }
-  Remark { ..remark, quote: words.as_typed(address.written_into(line)) }
-}
-
-fn Context.can_catch_out(self, suspect: Relative) -> Bool {
+pub fn Context.can_catch_out(self, suspect: Relative) -> Bool {
   @casebook.has_clue_against(suspect) and not @confessed.has(suspect)
 }
 
-fn remark_of(heard: Utterance, context: Context) -> Remark {
+pub fn remark_of(heard: Utterance, context: Context) -> Remark {
   (line, address) = (heard.line, heard.address)
   act = meanings.act_of(heard, context)
   quote = words.as_typed(address.told() else line)

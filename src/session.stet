@@ -10,8 +10,8 @@ import ./notebook
 import ./page { Page }
 import ./paper_mentions { MissingPaper }
 import ./relays
-import ./remarks { Context, Said }
-import ./repeats
+import ./remarks { Context }
+import ./repeats { Said }
 import ./replies
 import ./street
 import ./toast
@@ -70,7 +70,7 @@ pub fn Session.respond(edit self, typed: Str) -> List<Text> {
   }
 
   // A repeat says that remark and no other, to the relative that it's for.
-  claim before remarks.read_again(said, listener, _) {
+  claim before repeats.read_again(said, listener, _) {
     old @last_said == said and remarks.read returned :repeat(listener)
   }
 
@@ -78,7 +78,7 @@ pub fn Session.respond(edit self, typed: Str) -> List<Text> {
   claim before Game.play(_, played) {
     if played is some(remark) {
       remarks.read returned :remark(remark)
-        or remarks.read_again returned remark
+        or repeats.read_again returned remark
         or (remarks.read returned :repeat(remark.listener)
           and repeats.is_question(typed)
           and remark.act is :ask_story)
@@ -88,7 +88,7 @@ pub fn Session.respond(edit self, typed: Str) -> List<Text> {
   // It takes a turn, unless it's about a paper that the player doesn't have.
   claim if old @last_said is not none {
     after remarks.read(_, _) returned :repeat(_) {
-      Game.play.calls.size == 1 or remarks.read_again failed MissingPaper {}
+      Game.play.calls.size == 1 or repeats.read_again failed MissingPaper {}
     }
   }
 
@@ -137,10 +137,10 @@ fn Session.repeat_to(edit self, listener: Relative, is_question: Bool, context: 
   claim if is_question { @is_unharmed_since(old @game) }
   claim old @last_said is none
     or Game.play.calls.size == 1
-    or remarks.read_again failed MissingPaper {}
+    or repeats.read_again failed MissingPaper {}
 
   said = @last_said else return @page.narrate(street.nothing_to_repeat)
-  remark = remarks.read_again(said, listener, context) catch MissingPaper(_) {
+  remark = repeats.read_again(said, listener, context) catch MissingPaper(_) {
     return @page.narrate(street.no_such_paper)
   }
 
