@@ -272,11 +272,10 @@ pub fn Game.play(edit self, remark: Remark?) -> Turn {
 
   // --- Papers ---
 
-  // Every tilt shakes out a paper, and the player keeps it.
+  // Every tilt shakes out a paper, and nothing else does.
   claim (result.shaken_out is not none) == piano.is_tilt(old @piano, @piano)
-  claim if result.shaken_out is some(paper) { @lid.fallen.has(paper) }
 
-  // No paper is lost, and none falls in any other way until the piano is up.
+  // The player keeps it. No paper is lost, and none falls in any other way until the piano is up.
   claim @lid.fallen == match result.shaken_out {
     some(paper) => old @lid.fallen + [paper] + result.spilled
     none => old @lid.fallen + result.spilled
@@ -295,7 +294,8 @@ pub fn Game.play(edit self, remark: Remark?) -> Turn {
 
   // --- Confessions ---
 
-  // Only the listener can own up, and they do just when they're cornered and not sulking.
+  // Only the listener can own up, and they do just when they're cornered and not sulking. No
+  // confession is ever lost.
   claim if remark is some(said)
       and is_cornered(said.listener, said.act, old @casebook.clues)
       and (old @state(said.listener)) is not :sulking(_)
@@ -312,9 +312,6 @@ pub fn Game.play(edit self, remark: Remark?) -> Turn {
   claim if result.relay is some(relay) and relay.outcome is :whispered(reply) {
     not (@confessed.has(relay.to) and defends(relay.to, reply))
   }
-
-  // Nothing that's been found out is ever lost.
-  claim every who in old @confessed { @confessed.has(who) }
 
   // --- Cross-examining ---
 

@@ -132,6 +132,9 @@ pub fn Session.respond(edit self, typed: Str) -> List<Text> {
   @page.turn_over()
 }
 
+// Its claims, and those of `Session.make`, restate their share of `Session.respond`'s, so that its
+// proof doesn't have to open them. Without them it takes twice as long, and needs the longer
+// search.
 fn Session.repeat_to(edit self, listener: Relative, is_question: Bool, context: Context) {
   claim if @is_over and not old @is_over { @is_won() }
   claim if is_question { @is_unharmed_since(old @game) }
@@ -152,6 +155,7 @@ fn is_harmful(remark: Remark, game: Game) -> Bool {
   remark.act is :insult or fibs.kind_of(remark, game) is not none
 }
 
+// Its claims are steps in the proof of `Session.respond`, as those of `Session.repeat_to` are.
 fn Session.make(edit self, remark: Remark) {
   claim @is_over == (old @is_over or @is_won())
   claim is_harmful(remark, old @game) or @is_unharmed_since(old @game)
