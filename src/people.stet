@@ -28,7 +28,11 @@ table spellings(who: Relative) -> Vocabulary {
   :otto  => "otto, ottos, oto, otot, ottto"
 }
 
-fn named(word: Word) -> Relative? { Relative.all.first_where(who => word.is_in(spellings(who))) }
+const by_spelling: Map<Text, Relative> = Map.of_pairs(
+  Relative.all.flat_map(who => spellings(who).split(',').map(name => ("{name.trim()}", who)))
+)
+
+fn named(word: Word) -> Relative? { by_spelling.get(word.key) }
 
 pub table kin(listener: Relative, relation: Str) -> Relative? {
   :ida   | "brother"         => :bruno

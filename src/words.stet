@@ -74,7 +74,7 @@ pub fn Word.is_in(self, vocabulary: Vocabulary) -> Bool {
 }
 
 fn matches(word: Word, pattern: Str) -> Bool {
-  key_matches(word.key, if word.is_possessive { pattern.trim_suffix("'s") } else { pattern })
+  key_matches(word.key, pattern) or (word.is_possessive and word.key == pattern.trim_suffix("'s"))
 }
 
 pub fn key_matches(key: Str, pattern: Str) -> Bool {
