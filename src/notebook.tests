@@ -1,6 +1,7 @@
 import ./leaks { giveaways }
+import ./moves { Probe }
 import ./people
-import ./session { after }
+import ./session { Playthrough, after, answer_of }
 import ./vocabulary
 import ./words
 
@@ -75,4 +76,36 @@ test "a clue names its topic and just its two witnesses, and tells no chapter" {
     expect text.contains(who.called) == (who == suspect or who == other)
     expect not words.has(words.split(text), "{vocabulary.secret(who)}, {giveaways(who)}")
   }
+}
+
+test "the notes hold just the chapters that have been owned up to" {
+  who = each(Relative.all)
+  var session = after(["{who.called}, {history.gist(who)}"])
+  notes = session.say("notes")
+  expect notes.contains("{who.called} admits that {history.gist(who)}.")
+  expect Relative.all.filter(witness => notes.contains(history.gist(witness))) == [who]
+}
+
+test "the notes have just the latest answers that were printed" (seed: u64, probes: List<Probe>) {
+  set_time_limit(120s)
+  var session = Playthrough.new(seed), heard = Map<(Relative, Topic), Text>()
+  for line in probes.flat_map(probe => probe.lines()) {
+    if session.is_over() { break }
+    printed = session.say(line)
+    who = session.facing()
+    for topic in Topic.all {
+      for has_confessed in [false, true] {
+        wording = answers.of(who, topic, has_confessed) else continue
+        if printed.starts_with(answer_of(who, topic, has_confessed)) {
+          heard[(who, topic)] = "  {who.called}: {wording.gist}."
+        }
+      }
+    }
+  }
+
+  credited = session.respond("notes").filter(line => {
+    Relative.all.any(who => line.starts_with("  {who.called}: "))
+  })
+
+  expect credited.sorted() == heard.values().sorted()
 }

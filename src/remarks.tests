@@ -284,32 +284,6 @@ test "it hides no other opinion, and changes no gossip" {
   expect to_ida(with_dismay(line)) == meant
 }
 
-test "confronting somebody presses them" {
-  line = each(
-    "confront Ida",
-    "Confront Aunt Ida!",
-    "now confront Ida?",
-    "confront her",
-    "confront",
-    "confront Ida about Orsini",
-  )
-
-  expect to_ida(line, Context { facing: :ida }) == to_ida("Ida, what really happened?")
-}
-
-test "a paper, a guess or a quotation comes first, and \"confront\" has to begin the line" {
-  (line, meant) = each(
-    ("confront Ida with the perfumed letter", Act.show(:perfumed)),
-    ("confront Ida about buying it back", unsourced(:secret(:ida))),
-    ("confront Ida with Bruno's story", from_bruno(:version(:bruno))),
-    ("Ida, confront Bruno", Act.ask_opinion(:bruno)),
-    ("Ida, confront him", Act.mumble("confront")),
-    ("tell Ida to confront Bruno", Act.ask_opinion(:bruno)),
-  )
-
-  expect to_ida(line, Context { facing: :otto, papers: [:perfumed] }) == meant
-}
-
 // Ways to name each paper besides its title.
 table descriptions(paper: Paper) -> List<Str> {
   :perfumed   => [

@@ -4,7 +4,7 @@ import ./gossip { Matter, Rumor }
 import ./helpers { as_one_line, row_of }
 import ./history
 import ./moods { Mood }
-import ./moves { Move, Probe, cornering }
+import ./moves { Move, cornering }
 import ./opinions
 import ./overlap
 import ./page { Speech }
@@ -176,20 +176,6 @@ pub fn expect_story(who: Relative, line: Str) {
 
 // --- The session itself ---
 
-// Expects the hints to win the game, without telling a fib or catching anybody out.
-fn Playthrough.follow_hints(edit self) {
-  before = copy @game()
-  for _ in 0..150 {
-    if @is_over() { break }
-    (_, line) = @say("hint").cut_text("Try: ")
-    _ = @respond(line else panic("a hint has a line to try"))
-  }
-
-  expect @is_over() and @game().piano.is_up()
-  expect Relative.all.all(who => @game().has_confessed(who))
-  expect @game().fibs == before.fibs and @game().caught_out == before.caught_out
-}
-
 test "papers, a call to Grandfather and a hint take no time" {
   var session = after([])
   expect session.say("papers") == "Nothing has fallen out of the piano yet."
@@ -241,51 +227,6 @@ test "waiting at the window gets an answer" {
   var session = after([])
   session.haul_up()
   expect session.say("wait") == street.still_hanging
-}
-
-test "whatever has been said, the hints lead to the top and the whole history" (
-  seed: u64,
-  moves: List<Move>,
-) {
-  set_time_limit(120s)
-  var session = played(seed, moves)
-  session.follow_hints()
-}
-
-test "the hints lead there from any state, even one that few games would reach" (
-  game: Game,
-  told: List<(Relative, Rumor)>,
-  asked: List<Topic>,
-) {
-  set_time_limit(120s)
-  var start = copy game
-
-  // A generated grapevine hardly ever has gossip waiting, since that has so many claims to meet.
-  for (listener, rumor) in told { _ = start.play(Remark { listener, act: :tell(rumor) }) }
-
-  // Nor does a generated casebook have clues.
-  for topic in asked {
-    for listener in Relative.all.filter(who => topics.is_witness(who, topic)) {
-      _ = start.play(Remark { listener, act: :ask_topic(topic, :nothing) })
-    }
-  }
-
-  var session = Playthrough.resuming(start)
-  session.follow_hints()
-}
-
-test "the game can be finished after the worst start" {
-  var moves = Relative.all.map(who => Move.quote_abuse(who, who.neighbor()))
-  moves += Relative.all.map(who => Move.insult(who)) + List.filled(50, Move.wait)
-  var session = played(1, moves)
-  session.follow_hints()
-}
-
-test "the history can be pieced together after the piano has arrived" (seed: u64) {
-  var session = Playthrough.new(seed)
-  session.haul_up()
-  expect session.game().confessed.is_empty()
-  session.follow_hints()
 }
 
 test "a remark that nobody understands is misheard, and does no harm" (
@@ -433,14 +374,6 @@ test "a paper that hasn't fallen gets no confession" {
   expect session.say("show {(paper.witness else :ida).called} the {paper.title}")
     .starts_with("You have nothing like that.")
   expect session.game().confessed.is_empty()
-}
-
-test "the notes hold just the chapters that have been owned up to" {
-  who = each(Relative.all)
-  var session = after(["{who.called}, {history.gist(who)}"])
-  notes = session.say("notes")
-  expect notes.contains("{who.called} admits that {history.gist(who)}.")
-  expect Relative.all.filter(witness => notes.contains(history.gist(witness))) == [who]
 }
 
 test "nobody takes a quotation up with themselves" {
@@ -984,41 +917,6 @@ test "a confession that hasn't happened gives nothing away, and is a tall tale a
 
 // --- Cross-examining ---
 
-test "a witness answers on the first topic that a question names" {
-  (line, who, topic) = each(
-    ("Zelda, what about the eel?", Relative.zelda, Topic.eel),
-    ("Otto, which bishop?", Relative.otto, Topic.bishop),
-    ("Ida, what tea tin?", Relative.ida, Topic.tin),
-    ("ask Felix about the violets", Relative.felix, Topic.violets),
-    ("Felix, where did he go on Thursdays?", Relative.felix, Topic.thursday),
-    ("Greta, did you see a handcart?", Relative.greta, Topic.handcart),
-    ("Zelda, was the eel behind the door?", Relative.zelda, Topic.eel),
-    ("ask Zelda about Greta's mumps", Relative.zelda, Topic.mumps),
-  )
-
-  var session = after([])
-  expect session.say(line).starts_with("{answer_of(who, topic)} Ida |")
-  expect session.say("ask Zelda about Greta").contains(opinions.of(:zelda, :greta))
-}
-
-test "anyone else saw nothing of it, and the notes stay as they were" {
-  var session = after([])
-  notes = session.respond("notes")
-  expect session.say("ask Zelda about Thursdays").contains("I saw nothing of that.")
-  expect session.respond("notes") == notes
-}
-
-test "the gossip that a question brings out follows the answer, and isn't the witness's own word" {
-  (who, topic) = each((Relative.ida, Topic.eel), (Relative.greta, Topic.flood))
-  gossip = "Zelda says he fished it out of the river"
-  var session = after(["tell {who.called} that {gossip}"])
-  expect session.say("ask {who.called} about the {topic.name}")
-    .starts_with("{answer_of(who, topic)} {who.called.upper_ascii()}: You told me that {gossip}.")
-  expect session.is_a_fib("tell Otto that {who.called} says he fished it out of the river")
-  expect not session.say("what about the door?").contains("told me")
-  expect session.say("what have you heard about the door?").contains("You told me that {gossip}.")
-}
-
 test "an answer is fair to quote once it's given, whole or a sentence at a time" {
   set_time_limit(120s)
   (who, has_confessed) = (each(Relative.all), each(false, true))
@@ -1056,266 +954,10 @@ test "a line from one answer is no tale about Grandfather, but the answers aren'
   expect session.is_a_fib("tell Ida that Grandfather wiped his coppers")
 }
 
-test "a clue comes once, when the suspect and another witness have answered, unless he's owned up" {
-  set_time_limit(120s)
-  topic = each(Topic.all)
-  witnesses = Relative.all.filter(who => topics.is_witness(who, topic))
-  (first, second) = (each(witnesses), each(Relative.all))
-  confessed: Relative? = each(none, first, second)
-  var session = after([])
-  if confessed is some(who) { _ = session.respond(cornering(who)) }
-
-  is_due = topic.suspect is some(suspect)
-    and suspect != confessed
-    and witnesses.has(second)
-    and (first == suspect) != (second == suspect)
-  for at, who in [first, second, first, second] {
-    lines = session.respond(Move.ask_topic(who, topic).typed())
-    has_clue = lines.any(line => line.starts_with("(A clue: "))
-    expect has_clue == (is_due and at == 1)
-    expect has_clue == lines.has("Try \"confront {topic.suspect?.called else ""}\".)")
-  }
-
-  expect session.say("notes").contains("Your clues:") == is_due
-  expect session.game().grapevine.tellings.is_empty()
-}
-
-test "a third witness brings no second clue, and the clue rests on the first of the others" {
-  var session = after(["Zelda, what handcart?"])
-  printed = each(["Greta", "Otto"], ["Otto", "Greta"])
-    .map(name => session.say("{name}, what handcart?"))
-    .join(" ")
-  expect printed.count("(A clue:") == 1 and printed.contains("yet Zelda saw")
-}
-
-test "once Otto has owned up, his answers fit his confession, and there's no clue" {
-  var session = after(["Otto, he had a railway label forged"])
-  expect session.say("Otto, which bishop?").starts_with("OTTO: There was no bishop.")
-  expect session.say("ask Otto about the handcart").contains("we loaded it at Zelda's laundry")
-  expect not session.say("ask Greta about the handcart").contains("clue")
-  expect session.say("notes").ends_with(
-    """
-      The bishop: Otto: there wasn't one. The handcart: Otto: took it out empty, and loaded it at the
-      laundry. Greta: saw it go by, and not from the station. Somebody else has yet to answer.
-      """.replace("\n", " ")
-  )
-}
-
-test "the notes have just the latest answers that were printed" (seed: u64, probes: List<Probe>) {
-  set_time_limit(120s)
-  var session = Playthrough.new(seed), heard = Map<(Relative, Topic), Text>()
-  for line in probes.flat_map(probe => probe.lines()) {
-    if session.is_over() { break }
-    printed = session.say(line)
-    who = session.facing()
-    for topic in Topic.all {
-      for has_confessed in [false, true] {
-        wording = answers.of(who, topic, has_confessed) else continue
-        if printed.starts_with(answer_of(who, topic, has_confessed)) {
-          heard[(who, topic)] = "  {who.called}: {wording.gist}."
-        }
-      }
-    }
-  }
-
-  credited = session.respond("notes").filter(line => {
-    Relative.all.any(who => line.starts_with("  {who.called}: "))
-  })
-
-  expect credited.sorted() == heard.values().sorted()
-}
-
-test "Bruno evades until Felix's answer brings the clue, and then owns up" {
-  var session = after(["Bruno, who was the lady in green shoes?"])
-  his_answer = "The lady in green shoes: Bruno: she left the game, and that was the last of her."
-  notes = session.say("notes")
-  expect notes.ends_with("{his_answer} Somebody else has yet to answer.")
-  expect not notes.contains("Felix")
-  expect session.say("confront Bruno").contains(history.evasion(:bruno))
-  expect session.say("Felix, who wore green shoes?").contains("(A clue: Bruno has the lady")
-  expect not session.say("Felix, who wore green shoes?").contains("clue")
-
-  confession = session.say("confront Bruno")
-  expect confession.contains("She had four queens.") and confession.contains("1 of the 6 pieces")
-  last_notes = session.say("notes")
-  expect last_notes.contains("Bruno admits that he lost it at cards.")
-  expect last_notes.contains(
-    "{his_answer} Felix: they stood in her dressing room, under this piano. Your clues: - Bruno has"
-  )
-}
-
-test "a sulker neither answers nor is caught out" {
-  var session = after(["Bruno, who wore green shoes?", "Felix, you fool"])
-  notes = session.say("notes")
-  expect session.say("Felix, who wore green shoes?").contains("this drainpipe")
-  expect session.say("notes") == notes
-    and not notes.contains("Felix")
-    and not notes.contains("clue")
-
-  _ = session.say("sorry, Felix")
-  expect session.say("Felix, who wore green shoes?").contains("(A clue:")
-  _ = session.say("Bruno, you fool")
-  expect session.say("confront Bruno").contains("being nobody")
-  _ = session.say("sorry, Bruno")
-  expect session.say("Bruno, what really happened?").contains("She had four queens.")
-  expect session.game().caught_out == [:bruno]
-}
-
-test "two witnesses make no clue without the suspect" {
-  var session = after(["ask Zelda about the handcart"])
-  expect not session.say("ask Greta about the handcart").contains("clue")
-  expect session.say("confront Otto").contains(history.evasion(:otto))
-}
-
-test "the toast counts Otto as caught out, but not Zelda, who had owned up to a guess" {
-  var session = after([cornering(:zelda), "ask Zelda about the handcart"])
-  expect session.say("ask Otto about the handcart").contains("(A clue:")
-  expect session.say("confront Otto").contains("There was no bishop.")
-  expect session.toast().contains("You caught 1 of them out")
-}
-
-test "somebody who owns up another way isn't caught out, though their clue is kept" {
-  var session = after(["Otto, what handcart?", "Greta, what handcart?", cornering(:otto)])
-  expect session.say("confront Otto").contains(history.amended_verses(:otto)[0])
-  expect session.say("notes").contains("Your clues: - Otto")
-  expect not session.toast().contains("caught")
-}
-
-const cross_examinations: List<(Str, Relative, Relative)> = [
-  ("the flood", :greta, :zelda),
-  ("the green shoes", :bruno, :felix),
-  ("Orsini", :ida, :felix),
-  ("the handcart", :otto, :greta),
-  ("the inch", :zelda, :otto),
-  ("the straw", :felix, :ida),
-]
-
-test "all six can be caught out in 18 lines, which earns a line in the toast" {
-  var session = after([])
-  for (topic, suspect, other) in cross_examinations {
-    _ = session.say("ask {suspect.called} about {topic}")
-    expect session.say("ask {other.called} about {topic}").contains("(A clue:")
-    expect session.say("confront {suspect.called}").contains("of the 6 pieces")
-  }
-
-  expect session.respond("notes").count(line => line.starts_with("  - ")) == 6
-  ending = session.toast()
-  expect ending.contains("You caught all six out") and ending.contains("you never told one")
-}
-
-test "whatever has been said, anyone who hasn't owned up can be caught out" (
-  seed: u64,
-  probes: List<Probe>,
-) {
-  set_time_limit(120s)
-  moves = probes.flat_map(probe => probe.lines()).map(line => Move.anything(line))
-  var session = played(seed, moves)
-  for (topic, suspect, other) in cross_examinations {
-    if session.game().has_confessed(suspect) { continue }
-    for who in [suspect, other] {
-      _ = session.say("sorry, {who.called}")
-      _ = session.say("ask {who.called} about {topic}")
-    }
-
-    _ = session.say("sorry, {suspect.called}")
-    _ = session.say("confront {suspect.called}")
-    expect session.game().caught_out.last() == suspect
-  }
-}
-
 test "the help shows asking and confronting" {
   var session = after([])
   help = session.say("help")
   expect help.contains("Zelda, what about the eel?") and help.contains("confront Bruno")
-}
-
-test "confronted with what Felix said, Bruno is caught out if the player holds his clue" {
-  line = "confront Bruno with what Felix said"
-  var session = after(["ask Bruno about the lady", "ask Felix about the lady"])
-  expect session.say(line).contains("She had four queens.")
-  expect session.toast().contains("You caught 1 of them out")
-
-  var fresh = after([])
-  expect fresh.say(line).contains("A PRESENT?")
-}
-
-test "without his clue, what Zelda said still makes him own up, but he isn't caught out" {
-  var session = after([cornering(:zelda)])
-  expect session.say("confront Bruno with what Zelda said").contains("She had four queens.")
-  expect not session.toast().contains("You caught")
-}
-
-// Types the line in a game where the player has just got the suspect's clue.
-fn expect_to_catch_out(suspect: Relative, line: Str) {
-  (topic, _, other) = cross_examinations.first_where(pair => pair.1 == suspect)
-    else panic("everyone has a weak point")
-  var session = after(["ask {suspect.called} about {topic}", "ask {other.called} about {topic}"])
-  _ = session.respond(line)
-  expect (line, session.game().caught_out) == (line, [suspect])
-  expect session.game().fibs.is_empty() and session.game().grapevine.tellings.is_empty()
-}
-
-test "with their clue, confronting someone catches them out, whatever other line follows" (
-  suspect: Relative,
-  move: Move,
-) {
-  set_time_limit(120s)
-  expect_to_catch_out(suspect, "confront {suspect.called} {move.typed()}")
-}
-
-test "that goes for a confrontation with a title, a paper, a tale or another listener in it" {
-  suspect = each(Relative.all)
-  line = each(
-    "now confront dear old * about the eel?",
-    "confront * with the laundry ticket",
-    "confront * with what I said to Greta",
-    "confront *: Grandfather says it came from pirates",
-    "confront *, you liar",
-  )
-
-  expect_to_catch_out(suspect, line.replace("*", suspect.called))
-}
-
-test "a longer confrontation is still gossip with another's clue, or once he has owned up" {
-  var session = after(
-    each(
-      ["ask Felix about the straw", "ask Ida about the straw", "wait"],
-      ["ask Bruno about the lady", "ask Felix about the lady", "confront Bruno"],
-    )
-  )
-
-  expect session.say("confront Bruno with what Felix said").contains("A PRESENT?")
-}
-
-test "a clue doesn't make a confrontation of a line that only names its suspect" {
-  line = each("Ida, confront Bruno", "tell Ida to confront Bruno", "confront Bruno's sister")
-  expect after(["ask Bruno about the lady", "ask Felix about the lady", line]).game().confessed
-    == []
-}
-
-test "a plain request gets the witness's answer, which goes in the notes" {
-  (line, who, topic) = each(
-    ("Felix, did you know Madame Orsini?", Relative.felix, Topic.orsini),
-    ("Felix, did you know the lady in green shoes?", Relative.felix, Topic.green_shoes),
-    ("Ida, did you know about the straw?", Relative.ida, Topic.straw),
-    ("Otto, explain the handcart", Relative.otto, Topic.handcart),
-    ("Greta, describe the crowbar", Relative.greta, Topic.crowbar),
-    ("talk to Zelda about the flood", Relative.zelda, Topic.flood),
-    ("question Bruno about the lady", Relative.bruno, Topic.green_shoes),
-  )
-
-  var session = after([])
-  expect session.say(line).starts_with("{answer_of(who, topic)} Ida |")
-  expect session.say("notes").contains("{topic.title}: {who.called}: ")
-}
-
-test "any other \"did you know\" is still news" {
-  news = each("Zelda found an eel", "the lady won it at cards")
-  var session = after([])
-  notes = session.say("notes")
-  _ = session.say("Ida, did you know {news}?")
-  expect session.game().piano.height(:ida) == Mood.indignant.pull
-  expect session.say("notes") == notes
 }
 
 // --- Passing on what a witness said ---

@@ -1,7 +1,10 @@
 import ./game { Act }
 import ./helpers { act, unsourced }
+import ./moods { Mood }
+import ./opinions
 import ./papers { Paper }
 import ./remarks { Context }
+import ./session { after, answer_of }
 
 // A paper is in hand throughout, so that a line that would show it gets the chance.
 const held: List<Paper> = [:laundry]
@@ -142,3 +145,65 @@ expect remarks.read("Ida, is there a letter about the door?", Context { facing: 
   == :missing_paper
 
 expect act("tell Ida that Zelda found an eel", papers: held) == unsourced(:version(:zelda))
+
+// --- Asking in a game ---
+
+test "a witness answers on the first topic that a question names" {
+  (line, who, topic) = each(
+    ("Zelda, what about the eel?", Relative.zelda, Topic.eel),
+    ("Otto, which bishop?", Relative.otto, Topic.bishop),
+    ("Ida, what tea tin?", Relative.ida, Topic.tin),
+    ("ask Felix about the violets", Relative.felix, Topic.violets),
+    ("Felix, where did he go on Thursdays?", Relative.felix, Topic.thursday),
+    ("Greta, did you see a handcart?", Relative.greta, Topic.handcart),
+    ("Zelda, was the eel behind the door?", Relative.zelda, Topic.eel),
+    ("ask Zelda about Greta's mumps", Relative.zelda, Topic.mumps),
+  )
+
+  var session = after([])
+  expect session.say(line).starts_with("{answer_of(who, topic)} Ida |")
+  expect session.say("ask Zelda about Greta").contains(opinions.of(:zelda, :greta))
+}
+
+test "anyone but a witness saw nothing of a topic, and the notes stay as they were" {
+  var session = after([])
+  notes = session.respond("notes")
+  expect session.say("ask Zelda about Thursdays").contains("I saw nothing of that.")
+  expect session.respond("notes") == notes
+}
+
+test "the gossip that a question brings out follows the answer, and isn't the witness's own word" {
+  (who, topic) = each((Relative.ida, Topic.eel), (Relative.greta, Topic.flood))
+  gossip = "Zelda says he fished it out of the river"
+  var session = after(["tell {who.called} that {gossip}"])
+  expect session.say("ask {who.called} about the {topic.name}")
+    .starts_with("{answer_of(who, topic)} {who.called.upper_ascii()}: You told me that {gossip}.")
+  expect session.is_a_fib("tell Otto that {who.called} says he fished it out of the river")
+  expect not session.say("what about the door?").contains("told me")
+  expect session.say("what have you heard about the door?").contains("You told me that {gossip}.")
+}
+
+test "a plain request gets the witness's answer, which goes in the notes" {
+  (line, who, topic) = each(
+    ("Felix, did you know Madame Orsini?", Relative.felix, Topic.orsini),
+    ("Felix, did you know the lady in green shoes?", Relative.felix, Topic.green_shoes),
+    ("Ida, did you know about the straw?", Relative.ida, Topic.straw),
+    ("Otto, explain the handcart", Relative.otto, Topic.handcart),
+    ("Greta, describe the crowbar", Relative.greta, Topic.crowbar),
+    ("talk to Zelda about the flood", Relative.zelda, Topic.flood),
+    ("question Bruno about the lady", Relative.bruno, Topic.green_shoes),
+  )
+
+  var session = after([])
+  expect session.say(line).starts_with("{answer_of(who, topic)} Ida |")
+  expect session.say("notes").contains("{topic.title}: {who.called}: ")
+}
+
+test "\"did you know\" brings news when there's more after it than a topic" {
+  news = each("Zelda found an eel", "the lady won it at cards")
+  var session = after([])
+  notes = session.say("notes")
+  _ = session.say("Ida, did you know {news}?")
+  expect session.game().piano.height(:ida) == Mood.indignant.pull
+  expect session.say("notes") == notes
+}
