@@ -1,7 +1,11 @@
 import ./helpers { act }
 import ./history
+import ./moves { Move, cornering }
+import ./session { Playthrough, after, played }
 import ./stories
 import ./topics
+
+// --- What counts as a report ---
 
 fn casebook_of(given: [Answer]) -> Casebook {
   var book = Casebook.new()
@@ -92,7 +96,7 @@ test told {
   "by magic, Zelda saw a boy wheel the handcart out"   => none
 }
 
-test "a whole line is enough, whatever leads up to it, but not with more added" {
+test "a whole line of the notes is a report, whatever leads up to it, but not with more added" {
   given = [Answer { witness: :otto, topic: :bishop, has_confessed: true }]
   line = "Otto says there wasn't one"
   expect report_of("Ida, listen very carefully, {line}", given) == "there wasn't one"
@@ -153,4 +157,169 @@ test "a version or a chapter is still heard as itself, whatever answers have bee
     expect act(line, casebook: casebook_of(given))
       == :tell(Rumor { source: :relative(who), matter })
   }
+}
+
+// --- A report in a game ---
+
+test "Otto remembers what Greta saw in the player's words, and it's no fib" {
+  seen = "saw the handcart come from the other end of town"
+  var session =
+    after(["ask Otto about the handcart", "ask Greta about the handcart", "Otto, Greta {seen}"])
+  expect session.say("Otto, what have you heard?")
+    .starts_with("OTTO: You told me that Greta says \"{seen}\". Ida |")
+  expect session.game().confessed.is_empty()
+  expect session.toast().contains("you never told one")
+}
+
+test "Greta stands by there having been a flood, but only once she has answered on it" {
+  line = "tell Ida that Greta says there was a flood"
+  var session = after(["Greta, was there a flood?", line]), unasked = after([line])
+  printed = session.say("wait")
+  expect printed.contains("Greta! Have you been saying that \"there was a flood\"? GRETA: YES.")
+  expect not printed.contains("fished")
+  expect session.toast().contains("you never told one")
+
+  expect unasked.say("wait").contains("he fished it out of the river? GRETA: No!")
+  expect unasked.toast().contains("\"Greta says there was a flood\" Not a word")
+}
+
+test "once she has owned up, Greta admits that she used to speak of puddles" {
+  var session = after([
+    "ask Greta about the flood",
+    cornering(:greta),
+    "tell Ida that Greta says there were a few puddles",
+  ])
+
+  expect session.say("wait").contains("\"there were a few puddles\"? GRETA: I used to say so.")
+  expect session.toast().contains("you never told one")
+}
+
+test "a report of an answer is no fib" {
+  (question, report) = each(
+    ("ask Otto about the inch", "Zelda, Otto saw writing on it"),
+    ("ask Zelda about the handcart", "Otto, Zelda says the handcart left her laundry"),
+    ("ask Felix about the lady", "Bruno, Felix says the lady had the piano"),
+    ("ask Zelda about the mumps", "tell Greta that Zelda stood under her window every evening"),
+  )
+
+  var session = after([question, report])
+  expect session.toast().contains("you never told one")
+}
+
+test "a line is no report if it's another's answer, says more, or has false words or a whopper" {
+  (witness, listener, said) = each(
+    ("Greta", "Otto", "Zelda saw the handcart"),
+    ("Zelda", "Ida", "Zelda says the handcart ran over a cat"),
+    ("Zelda", "Ida", "Zelda says a boy stole the handcart"),
+    ("Zelda", "Ida", "Zelda says the Pope wheeled the handcart"),
+  )
+
+  var session = after(["ask {witness} about the handcart", "tell {listener} that {said}"])
+  expect session.toast().contains("\"{said}\" Not a word")
+}
+
+test "a witness's own version is still heard as that, though their answer has its words" {
+  gossip = "Zelda says he fished it out of the river"
+  var session = after(["ask Zelda about the inch", "tell Ida that {gossip}"])
+  expect session.say("Ida, what have you heard?").contains("You told me that {gossip}.")
+}
+
+// --- Passing on the notes ---
+
+// A star stands for the listener, an at sign for the witness, and a hash for what's noted.
+const ways_to_pass_on: List<Str> = [
+  "tell * that @ says #",
+  "tell * that @ #",
+  "tell * that @: #",
+  "*, @ #",
+  "*, listen carefully, dear old @ told me that \"#\"",
+  "*, did you know @ said #",
+  "tell * that according to @, #",
+  "tell * that # @ says",
+  "tell * that # says @",
+  "@ says # *",
+]
+
+fn Playthrough.expect_all_noted_to_be_fair(edit self, listener: Relative) {
+  for (who, noted) in @noted() {
+    for way in ways_to_pass_on {
+      for said in [noted, words.split(noted).map(word => word.key).join(" ")] {
+        line = way.replace("*", listener.called).replace("@", who.called).replace("#", said)
+        expect (line, @is_a_fib(line)) == (line, false)
+      }
+    }
+  }
+}
+
+test "no line of the notes and no half of a clue is a fib, however it's passed on, or to whom" {
+  set_time_limit(120s)
+  topic = each(Topic.all)
+  witnesses = Relative.all.filter(who => topics.is_witness(who, topic))
+  asked = if topic is :handcart { each(witnesses, witnesses.reversed()) } else { witnesses }
+  (has_confessed, listener) = (each(false, true), each(Relative.all))
+  var session = after([])
+  for who in asked {
+    if has_confessed { _ = session.respond(cornering(who)) }
+    _ = session.respond(Move.ask_topic(who, topic).typed())
+  }
+
+  has_clue = topic.suspect is not none and not has_confessed
+  expect session.noted().size == witnesses.size + if has_clue { 2 } else { 0 }
+  session.expect_all_noted_to_be_fair(listener)
+}
+
+// Has a blunt relative take it up with its witness, and returns the witness's reply.
+fn Playthrough.challenge(self, who: Relative, said: Str) -> Text {
+  var trial = copy self
+  challenger: Relative = if who is :ida { :bruno } else { :ida }
+  _ = trial.respond("tell {challenger.called} that {who.called} says {said}")
+  printed = trial.say("wait")
+  expect (said, trial.game().fibs) == (said, [])
+  expect trial.game().state(challenger) is not :sulking(_)
+  printed.cut_text("{who.called.upper_ascii()}: ").1 else ""
+}
+
+// Zelda's franker answer says all of this again.
+const still_true: List<Str> = ["a boy wheeled the piano out of her laundry."]
+
+test "a witness never denies what's been noted, and takes back just what no longer holds" {
+  set_time_limit(120s)
+  topic = each(Topic.all)
+  witnesses = Relative.all.filter(who => topics.is_witness(who, topic))
+  asked = if topic is :handcart { each(witnesses, witnesses.reversed()) } else { witnesses }
+  var session = played(3, asked.map(who => Move.ask_topic(who, topic)))
+  at_first = session.noted()
+  for (who, said) in at_first {
+    expect not session.challenge(who, said).contains("used to say")
+  }
+
+  for who in witnesses {
+    _ = session.respond(cornering(who))
+    _ = session.respond(Move.ask_topic(who, topic).typed())
+  }
+
+  at_last = session.noted()
+  for (who, said) in at_first + at_last {
+    reply = session.challenge(who, said)
+    if session.rumor_from("tell {who.neighbor().called} that {who.called} says {said}")?.matter
+        is some(:aside(_, _)) {
+      is_suspects_half = who == topic.suspect and at_first.has((who, said))
+      is_dropped = is_suspects_half or not (at_last.has((who, said)) or still_true.has(said))
+      expect (said, reply.contains("used to say")) == (said, is_dropped)
+    }
+  }
+}
+
+test "once he has owned up, Otto takes back a report unless his franker answer bears it out" {
+  (said, is_dropped) = each(
+    ("he took the approved route", true),
+    ("he met him personally", true),
+    ("there was writing inside the lid, perhaps", false),
+    ("it was empty behind the gasworks, perhaps", false),
+  )
+
+  asking = [Topic.handcart, :bishop, :inch].map(topic => Move.ask_topic(:otto, topic))
+  session = played(3, asking + [Move.anything(cornering(:otto))] + asking.first_items(1))
+  expect session.rumor_from("tell Ida that Otto says {said}")?.matter == :aside(:otto, said)
+  expect session.challenge(:otto, said).contains("used to say") == is_dropped
 }

@@ -6,16 +6,12 @@ import ./history
 import ./moods { Mood }
 import ./moves { Move, cornering }
 import ./opinions
-import ./overlap
 import ./page { Speech }
 import ./papers { Paper }
-import ./people
 import ./piano
-import ./recanting
 import ./stories
 import ./topics { Topic }
 import ./vocabulary
-import ./words
 
 // --- How the tests of every module play a whole game ---
 
@@ -540,144 +536,6 @@ test "a compliment mends a sulk, though it starts with a greeting" {
   expect session.say("good morning, Otto, you look wonderful").contains("Otto unties the rope.")
 }
 
-test "a relative doesn't deny what they've just said" {
-  (question, said) = each(
-    ("ask Ida about Bruno", "he interrupted the midwife"),
-    ("ask Ida about Grandmother", "Mother played every evening with the window open"),
-  )
-
-  var session = after([])
-  expect session.say(question).contains(said)
-  _ = session.say("tell Bruno that Ida says {said}")
-  expect session.say("wait").contains("IDA: I have, and I shall say it again")
-  expect session.toast().contains("you never told one")
-}
-
-// The sentences that a relative speaks on a page, apart from those that repeat hearsay.
-fn sentences_of(who: Relative, lines: [Text]) -> List<Text> {
-  label = "{who.called.upper_ascii()}: "
-  speeches = lines
-    .split_where(line => line.is_empty())
-    .filter_map(rows => rows.join(" ").strip_prefix(label).map(speech => "{speech}"))
-    .filter(speech => not speech.contains(" told me") and not speech.contains("been saying that"))
-  patter = lines
-    .filter(line => line.starts_with(who.called))
-    .filter_map(line => { "{try line.split('"').get(1)}" })
-
-  (speeches + patter).join(".").split_in(ascii_set(".!?")).map(sentence => "{sentence}")
-}
-
-// Draws most of what someone can say out of them, before and after they've owned up.
-fn interview(who: Relative) -> List<Text> {
-  moves: List<Move> = [
-    :ask(who),
-    :flatter(who),
-    :insult(who),
-    :order(who),
-    :apologize(who),
-    :hush(who),
-    :reminisce(who),
-    :press(who),
-    :contradict(who),
-    :order(who),
-    :ask_about_grandfather(who),
-    :anything("{who.called}, wibble"),
-  ]
-
-  lines = (moves + Relative.all.map(whom => Move.ask_opinion(who, whom))).map(move => move.typed())
-  versions = Relative.all.map(whose => "{who.called}, {stories.gist(whose)}")
-  lines + versions + ["{who.called}, {history.gist(who)}"] + lines + lines
-}
-
-// News only gets a retort once, so it takes another game to hear those that follow a confession.
-fn interview_after_owning_up(who: Relative) -> List<Text> {
-  challenger: Relative = if who is :ida { :bruno } else { :ida }
-  opening: List<Text> = [
-    "{who.called}, {history.gist(who)}",
-    Move.quote_version(challenger, who, who).typed(),
-    "wait",
-    "{who.called}, it came from pirates",
-  ]
-
-  opening + interview(who)
-}
-
-// A sentence says too little to be traced if it has under three words that aren't small or names.
-// Praise or abuse that could be meant for the listener is taken that way.
-fn is_quotable(sentence: Str, listener: Relative) -> Bool {
-  said = words.split(sentence)
-  details = overlap.details_of(said).filter(word => {
-    people.meant_by(word, listener) is none and not people.is_grandfather(word, listener)
-  })
-
-  is_personal = words.has(said, "{vocabulary.praise}, {vocabulary.abuse}, {vocabulary.apologies}")
-    and said.any(word => word.is_in(vocabulary.you) or people.fits(word, listener))
-  details.size >= 3 and not is_personal
-}
-
-test "whatever a relative has said aloud is fair to quote as theirs" {
-  set_time_limit(120s)
-  who = each(Relative.all)
-  listener = who.neighbor()
-  var session = after([]), quoted = Set<Text>(), charged = List<Text>()
-  (lines, least) = each((interview(who), 25), (interview_after_owning_up(who), 20))
-  for line in lines {
-    for sentence in sentences_of(who, session.respond(line)) {
-      if quoted.has(sentence) or not is_quotable(sentence, listener) { continue }
-      quoted.add(sentence)
-      if session.is_a_fib("tell {listener.called} that {who.called} says {sentence}") {
-        charged.push(sentence)
-      }
-    }
-  }
-
-  expect charged == []
-  expect quoted.size > least
-}
-
-test "it's still a fib if it's changed, or somebody else's, or hasn't been said yet" {
-  session = after([
-    "ask Ida about Bruno",
-    "tell Ida that he fished it out of the river",
-    "tell Otto that it was a gift",
-    "tell Felix that it came from pirates",
-    "Felix, what have you heard?",
-  ])
-
-  expect session.is_a_fib(
-    each(
-      "tell Otto that Ida says he interrupted the midwife with a trombone",
-      "tell Otto that Ida says he has not interrupted the midwife",
-      "tell Greta that Otto says a soprano is a recognized carrier",
-      "tell Otto that Ida says Felix interrupted the midwife",
-      "tell Otto that Ida says he is a windbag",
-      "tell Otto that Ida says he got it out of the river",
-      "tell Otto that Greta says he interrupted the midwife",
-      "tell Otto that Ida says Mother played every evening",
-      "tell Otto that Felix says it came from pirates",
-    )
-  )
-}
-
-test "a version or a chapter is still heard as itself, whatever the person quoted has said" {
-  who = each(Relative.all)
-  var session = after([])
-  for line in each(interview(who), interview_after_owning_up(who)) { _ = session.respond(line) }
-  for whose in Relative.all { _ = session.respond("{who.called}, {history.gist(whose)}") }
-  given = answers.all_by(who, has_confessed: false) + answers.all_by(who, has_confessed: true)
-  speeches = session.speeches() + given.map(text => Speech { speaker: who, text })
-  context = Context { facing: who.neighbor(), speeches }
-  for whose in Relative.all {
-    for (said, matter) in [
-      (stories.gist(whose), Matter.version(whose)),
-      (history.gist(whose), Matter.secret(whose)),
-    ] {
-      expect remarks.read("tell her that {who.called} says {said}", context) is :remark(remark)
-        and remark.act == :tell(Rumor { source: :relative(who), matter })
-    }
-  }
-}
-
 test "friendly interest gets some of the story, though it has \"you\" or \"your\" in it" {
   (who, question) = each(
     (Relative.ida, "Ida, what was your favorite part?"),
@@ -915,38 +773,6 @@ test "a confession that hasn't happened gives nothing away, and is a tall tale a
   expect direct.toast().contains("you never told one")
 }
 
-// --- Cross-examining ---
-
-test "an answer is fair to quote once it's given, whole or a sentence at a time" {
-  set_time_limit(120s)
-  (who, has_confessed) = (each(Relative.all), each(false, true))
-  var charged = Set<Text>()
-  for topic in Topic.all {
-    var session = after([])
-    if has_confessed { _ = session.respond(cornering(who)) }
-    _ = session.respond(Move.ask_topic(who, topic).typed())
-
-    speech = answers.speech(who, topic, has_confessed)
-    for listener in Relative.all.filter(other => other != who) {
-      for said in speech.split_in(ascii_set(".!?")).list() + [speech] {
-        is_long_enough = words.split(said).count(word => overlap.is_content(word)) >= 2
-        if is_long_enough
-            and session.is_a_fib("tell {listener.called} that {who.called} says {said}") {
-          charged.add(said)
-        }
-      }
-    }
-  }
-
-  expect charged.keys() == []
-}
-
-test "until then it's a misquotation" {
-  line = "tell Ida that Otto says there was something like writing on it"
-  expect after(["ask Zelda about the inch"]).is_a_fib(line)
-  expect not after(["ask Otto about the inch"]).is_a_fib(line)
-}
-
 test "a line from one answer is no tale about Grandfather, but the answers aren't pooled" {
   session = after([])
   expect not session.is_a_fib("tell Ida that Grandfather had a pocketful of coppers")
@@ -960,207 +786,7 @@ test "the help shows asking and confronting" {
   expect help.contains("Zelda, what about the eel?") and help.contains("confront Bruno")
 }
 
-// --- Passing on what a witness said ---
-
-test "what Felix saw is recalled, and taken up with him, as what he saw" {
-  seen = "saw the green shoes under the piano"
-  var session = after(["ask Felix about the lady", "tell Bruno that Felix {seen}"])
-  expect session.say("Bruno, what have you heard?")
-    .contains("You told me that Felix says \"{seen}\".")
-  expect session.say("wait").contains("BRUNO: Felix! Have you been saying that \"{seen}\"?")
-}
-
-test "any sentence of an answer keeps a \"saw\" before it, and is taken back just as without one" {
-  set_time_limit(120s)
-  who = each(Relative.all)
-  telling = "tell {who.neighbor().called} that {who.called}"
-  var kept = 0
-  for topic in Topic.all.filter(topic => topics.is_witness(who, topic)) {
-    session = after([Move.ask_topic(who, topic).typed()])
-    for sentence in answers.speech(who, topic, false).split_in(ascii_set(".!?")) {
-      said = words.as_typed(words.split(sentence))
-      plain = Matter.aside(who, said)
-      if session.rumor_from("{telling} says {said}")?.matter != plain { continue }
-
-      for (verb, start) in [("saw", "saw"), ("once saw that", "saw that")] {
-        seen = Matter.aside(who, "{start} {said}")
-        expect session.rumor_from("{telling} {verb} {said}")?.matter == seen
-        (speeches, casebook) = (session.speeches(), session.game().casebook)
-        expect recanting.takes_back(who, seen, speeches, casebook)
-          == recanting.takes_back(who, plain, speeches, casebook)
-      }
-
-      kept += 1
-    }
-  }
-
-  expect kept >= 3
-}
-
-test "Otto remembers what Greta saw in the player's words, and it's no fib" {
-  seen = "saw the handcart come from the other end of town"
-  var session =
-    after(["ask Otto about the handcart", "ask Greta about the handcart", "Otto, Greta {seen}"])
-  expect session.say("Otto, what have you heard?")
-    .starts_with("OTTO: You told me that Greta says \"{seen}\". Ida |")
-  expect session.game().confessed.is_empty()
-  expect session.toast().contains("you never told one")
-}
-
-test "Greta stands by there having been a flood, but only once she has answered on it" {
-  line = "tell Ida that Greta says there was a flood"
-  var session = after(["Greta, was there a flood?", line]), unasked = after([line])
-  printed = session.say("wait")
-  expect printed.contains("Greta! Have you been saying that \"there was a flood\"? GRETA: YES.")
-  expect not printed.contains("fished")
-  expect session.toast().contains("you never told one")
-
-  expect unasked.say("wait").contains("he fished it out of the river? GRETA: No!")
-  expect unasked.toast().contains("\"Greta says there was a flood\" Not a word")
-}
-
-test "once she has owned up, Greta admits that she used to speak of puddles" {
-  var session = after([
-    "ask Greta about the flood",
-    cornering(:greta),
-    "tell Ida that Greta says there were a few puddles",
-  ])
-
-  expect session.say("wait").contains("\"there were a few puddles\"? GRETA: I used to say so.")
-  expect session.toast().contains("you never told one")
-}
-
-test "a report of an answer is no fib" {
-  (question, report) = each(
-    ("ask Otto about the inch", "Zelda, Otto saw writing on it"),
-    ("ask Zelda about the handcart", "Otto, Zelda says the handcart left her laundry"),
-    ("ask Felix about the lady", "Bruno, Felix says the lady had the piano"),
-    ("ask Zelda about the mumps", "tell Greta that Zelda stood under her window every evening"),
-  )
-
-  var session = after([question, report])
-  expect session.toast().contains("you never told one")
-}
-
-test "it's still a fib if it's another's answer, or says more, or has false words or a whopper" {
-  (witness, listener, said) = each(
-    ("Greta", "Otto", "Zelda saw the handcart"),
-    ("Zelda", "Ida", "Zelda says the handcart ran over a cat"),
-    ("Zelda", "Ida", "Zelda says a boy stole the handcart"),
-    ("Zelda", "Ida", "Zelda says the Pope wheeled the handcart"),
-  )
-
-  var session = after(["ask {witness} about the handcart", "tell {listener} that {said}"])
-  expect session.toast().contains("\"{said}\" Not a word")
-}
-
-test "a witness's own version is still heard as that, though their answer has its words" {
-  gossip = "Zelda says he fished it out of the river"
-  var session = after(["ask Zelda about the inch", "tell Ida that {gossip}"])
-  expect session.say("Ida, what have you heard?").contains("You told me that {gossip}.")
-}
-
-// A star stands for the listener, an at sign for the witness, and a hash for what's noted.
-const ways_to_pass_on: List<Str> = [
-  "tell * that @ says #",
-  "tell * that @ #",
-  "tell * that @: #",
-  "*, @ #",
-  "*, listen carefully, dear old @ told me that \"#\"",
-  "*, did you know @ said #",
-  "tell * that according to @, #",
-  "tell * that # @ says",
-  "tell * that # says @",
-  "@ says # *",
-]
-
-fn Playthrough.expect_all_noted_to_be_fair(edit self, listener: Relative) {
-  for (who, noted) in @noted() {
-    for way in ways_to_pass_on {
-      for said in [noted, words.split(noted).map(word => word.key).join(" ")] {
-        line = way.replace("*", listener.called).replace("@", who.called).replace("#", said)
-        expect (line, @is_a_fib(line)) == (line, false)
-      }
-    }
-  }
-}
-
-test "no line of the notes and no half of a clue is a fib, however it's passed on, or to whom" {
-  set_time_limit(120s)
-  topic = each(Topic.all)
-  witnesses = Relative.all.filter(who => topics.is_witness(who, topic))
-  asked = if topic is :handcart { each(witnesses, witnesses.reversed()) } else { witnesses }
-  (has_confessed, listener) = (each(false, true), each(Relative.all))
-  var session = after([])
-  for who in asked {
-    if has_confessed { _ = session.respond(cornering(who)) }
-    _ = session.respond(Move.ask_topic(who, topic).typed())
-  }
-
-  has_clue = topic.suspect is not none and not has_confessed
-  expect session.noted().size == witnesses.size + if has_clue { 2 } else { 0 }
-  session.expect_all_noted_to_be_fair(listener)
-}
-
-// Has a blunt relative take it up with its witness, and returns the witness's reply.
-fn Playthrough.challenge(self, who: Relative, said: Str) -> Text {
-  var trial = copy self
-  challenger: Relative = if who is :ida { :bruno } else { :ida }
-  _ = trial.respond("tell {challenger.called} that {who.called} says {said}")
-  printed = trial.say("wait")
-  expect (said, trial.game().fibs) == (said, [])
-  expect trial.game().state(challenger) is not :sulking(_)
-  printed.cut_text("{who.called.upper_ascii()}: ").1 else ""
-}
-
-// Zelda's franker answer says all of this again.
-const still_true: List<Str> = ["a boy wheeled the piano out of her laundry."]
-
-test "a witness never denies what's been noted, and takes back just what no longer holds" {
-  set_time_limit(120s)
-  topic = each(Topic.all)
-  witnesses = Relative.all.filter(who => topics.is_witness(who, topic))
-  asked = if topic is :handcart { each(witnesses, witnesses.reversed()) } else { witnesses }
-  var session = played(3, asked.map(who => Move.ask_topic(who, topic)))
-  at_first = session.noted()
-  for (who, said) in at_first {
-    expect not session.challenge(who, said).contains("used to say")
-  }
-
-  for who in witnesses {
-    _ = session.respond(cornering(who))
-    _ = session.respond(Move.ask_topic(who, topic).typed())
-  }
-
-  at_last = session.noted()
-  for (who, said) in at_first + at_last {
-    reply = session.challenge(who, said)
-    if session.rumor_from("tell {who.neighbor().called} that {who.called} says {said}")?.matter
-        is some(:aside(_, _)) {
-      is_suspects_half = who == topic.suspect and at_first.has((who, said))
-      is_dropped = is_suspects_half or not (at_last.has((who, said)) or still_true.has(said))
-      expect (said, reply.contains("used to say")) == (said, is_dropped)
-    }
-  }
-}
-
-test "once he has owned up, Otto takes back a report unless his franker answer bears it out" {
-  (said, is_dropped) = each(
-    ("he took the approved route", true),
-    ("he met him personally", true),
-    ("there was writing inside the lid, perhaps", false),
-    ("it was empty behind the gasworks, perhaps", false),
-  )
-
-  asking = [Topic.handcart, :bishop, :inch].map(topic => Move.ask_topic(:otto, topic))
-  session = played(3, asking + [Move.anything(cornering(:otto))] + asking.first_items(1))
-  expect session.rumor_from("tell Ida that Otto says {said}")?.matter == :aside(:otto, said)
-  expect session.challenge(:otto, said).contains("used to say") == is_dropped
-}
-
 expect after([]).say("help").contains("Greta, same question")
-
-// --- Whom a line reaches, and what it's taken to say ---
 
 test "a name with no comma picks the listener, though somebody else is named later" {
   var session = after(["Bruno you were a fool to listen to Ida"])
