@@ -2,7 +2,7 @@
 import ./family { Relative }
 import ./fibs
 import ./game { Game }
-import ./helpers { after_confessions }
+import ./helpers { act, after_confessions, unsourced }
 import ./history
 import ./leaks { all_replies, every_wording }
 import ./opinions
@@ -11,6 +11,7 @@ import ./paper_texts
 import ./papers { Paper }
 import ./remarks { Context }
 import ./replies
+import ./session { after }
 import ./stories
 import ./street
 import ./toast
@@ -44,7 +45,7 @@ fn retell_what_he_did(lines: [Text]) {
   }
 }
 
-test "no sentence of a story, a confession or an opinion of him is a fib" {
+test "no sentence of a story, a confession or an opinion of Grandfather is a fib" {
   who = each(Relative.all)
   for sentence in sentences([
     stories.script(who),
@@ -58,7 +59,7 @@ test "no sentence of a story, a confession or an opinion of him is a fib" {
   }
 }
 
-test "nor is one of the opening, or of a paper" {
+test "no sentence of the opening, or of a paper, is a fib to tell of Grandfather" {
   for sentence in sentences([street.opening, street.first_advice]) { expect_no_fib(sentence) }
   retell_what_he_did([street.not_until_the_toast])
 
@@ -67,7 +68,7 @@ test "nor is one of the opening, or of a paper" {
   for sentence in sentences(page.turn_over()) { expect_no_fib(sentence) }
 }
 
-test "nor is what any reply says that he did" {
+test "nothing that a reply says Grandfather did is a fib to tell" {
   who = each(Relative.all)
   game = if each(false, true) { after_confessions([who]) } else { after_confessions([]) }
 
@@ -77,6 +78,26 @@ test "nor is what any reply says that he did" {
   }
 }
 
-test "nor is one of the history that he tells in his toast, in a later game" {
+test "no sentence of the history in the toast is a fib to tell in a later game" {
   for sentence in sentences([toast.chapter(each(Relative.all))]) { expect_no_fib(sentence) }
+}
+
+test "a few of the game's words don't excuse a tale about Grandfather" {
+  deed = each("carried it over the Alps", "once kept a tiger", "cheated", "is deaf", "is a windbag")
+  expect act("tell Ida that he {deed}") == unsourced(:yarn("he {deed}"))
+}
+
+test "a line is no tale about Grandfather if it's mostly from the accounts, or from one remark" {
+  deed = each("is ninety and romantic", "has straw in his wig and collar", "never cheated")
+  expect act("tell Ida that Grandfather {deed}") == :ask_about_grandfather
+}
+
+// A gallery ticket only says so of the front half.
+expect act("tell Ida that he was drunk") == unsourced(:yarn("he was drunk"))
+
+test "a line from one answer is no tale about Grandfather, but the answers aren't pooled" {
+  session = after([])
+  expect not session.is_a_fib("tell Ida that Grandfather had a pocketful of coppers")
+  expect not session.is_a_fib("tell Ida that Grandfather wiped his feet and sighed")
+  expect session.is_a_fib("tell Ida that Grandfather wiped his coppers")
 }

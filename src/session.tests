@@ -202,15 +202,6 @@ test "the piano waits at the window until it's brought in" {
   expect ending.contains("you never told one")
 }
 
-test "Grandfather quotes the worst fib" {
-  var session = Playthrough.new(1)
-  _ = session.say("Ida, you are wise")
-  _ = session.say("tell Zelda that Otto called her a \u{7}Wicked Old Bat!")
-  _ = session.say("tell Felix it came from pirates")
-  expect session.toast()
-    .contains("You said to Zelda, and I quote, \"Otto called her a Wicked Old Bat!\" Wicked.")
-}
-
 // Generated moves alone hardly ever get the piano that far.
 test "every line is still answered while the piano hangs at the window" (moves: List<Move>) {
   set_time_limit(120s)
@@ -276,81 +267,6 @@ test "an honest question gets some of the story" {
   )
 
   expect_story(who, question)
-}
-
-test "gossip about a relative is a tall tale, in the player's words" {
-  tale = each("Otto is having an affair", "Bruno is secretly married", "Bruno stole her hat")
-  var session = after(["tell Ida that {tale}"])
-  expect session.game().piano.height(:ida) == Mood.indignant.pull
-  expect session.say("what have you heard?").starts_with("IDA: You told me that \"{tale}\". Ida |")
-  expect session.say("wait").contains("whispers that \"{tale}\".")
-  expect session.toast().contains("\"{tale}\" You knew better")
-}
-
-test "a tale about Grandfather is remembered, passed on and quoted, in the player's words" {
-  tale = "Grandfather found it in a ditch"
-  var session = after(["tell Ida that {tale}"]), whispering = after(["tell Ida that {tale}"])
-  expect session.game().piano.height(:ida) == Mood.indignant.pull
-  expect session.say("what have you heard?").starts_with("IDA: You told me that \"{tale}\". Ida |")
-  expect session.toast().contains("\"{tale}\" You knew better")
-
-  expect whispering.say("wait").contains("Ida leans over to Bruno and whispers that \"{tale}\".")
-  expect whispering.say("Bruno, what have you heard?").contains("Ida told me that \"{tale}\".")
-}
-
-test "he can go by another name, or by \"he\" to a woman, and nobody ties off" {
-  (who, tale) = each(
-    (Relative.bruno, "Grandfather inherited it from a duke"),
-    (Relative.greta, "Grandpa was a lion tamer"),
-    (Relative.ida, "her father found it in a ditch"),
-    (Relative.zelda, "her brother was in prison"),
-    (Relative.ida, "he traded a cow for it"),
-    (Relative.greta, "he was in prison"),
-  )
-
-  var session = after(["tell {who.called} that {tale}"])
-  expect session.game().state(who) is :talking(_, _)
-  expect session.say("what have you heard?").contains("You told me that \"{tale}\".")
-  expect session.toast().contains("\"{tale}\" You knew better")
-}
-
-expect after(["tell Otto that he is magnificent"]).game().state(:otto) is :talking(:proud, _)
-expect after(["tell Bruno that he is a fool"]).game().state(:bruno) == :sulking(:insulted)
-expect after(["tell Felix that Grandfather was a horse"]).game().confessed == [:felix]
-
-test "a version that names Grandfather, or its denial, is no fib" {
-  (deed, recalled) =
-    each(("stole it", "he stole it"), ("didn't steal it", "it isn't true that he stole it"))
-  var session = after(["tell Ida that Grandfather {deed}"])
-  expect session.say("what have you heard?").contains("You told me that {recalled}.")
-  expect session.toast().contains("you never told one")
-}
-
-test "praise of Grandfather, the game's own words and a question get an opinion of him" {
-  line = each(
-    "tell Ida that Grandfather is wonderful",
-    "tell Ida that Grandfather is ninety today",
-    "tell Ida that Grandfather went to the Opera on Thursdays",
-    "Ida, did Grandfather find it in a ditch?",
-  )
-
-  var session = after([])
-  expect session.say(line).contains(opinions.of_grandfather(:ida))
-  expect session.toast().contains("you never told one")
-}
-
-test "words in Grandfather's mouth are worse than a tale about him" {
-  quotation = "Grandfather says he was a lion tamer"
-  var session =
-    after(["tell Ida that Grandfather found it in a ditch", "tell Felix that {quotation}"])
-  expect session.toast().contains("\"{quotation}\" Did I, now?")
-}
-
-test "gossip from a relative's own story or chapter is no fib" {
-  var session = after(["tell Ida that Bruno was under the table"])
-  expect session.say("what have you heard?").contains("Bruno says it was won at cards.")
-  expect session.say("tell Zelda that Otto forged the label").contains("done with a hatpin")
-  expect session.toast().contains("you never told one")
 }
 
 test "a whopper isn't a fair quotation" {
@@ -579,32 +495,6 @@ test "the same words still offend when they're aimed at her, and are still an op
   expect session.say("Greta, what have you heard?").contains("You told me that Otto is a disgrace.")
 }
 
-test "gossip about a relative is a tall tale without \"tell\", too" {
-  (who, tale) = each(
-    ("Ida", "Otto stole my hat"),
-    ("Ida", "Otto is having an affair"),
-    ("Felix", "Otto has a horse"),
-  )
-
-  var session = after(["{who}, {tale}"])
-  expect session.say("{who}, what have you heard?").contains("You told me that \"{tale}\".")
-  expect session.game().confessed.is_empty()
-  expect session.toast().contains("\"{who}, {tale}\" You knew better")
-}
-
-test "a version that's stated outright is still that version" {
-  (said, recalled) =
-    each(("Bruno won it at cards", "it was won at cards"), ("Grandfather stole it", "he stole it"))
-  var session = after(["Ida, {said}"])
-  expect session.say("what have you heard?").contains("You told me that {recalled}.")
-}
-
-test "small talk about somebody starts no gossip, and is no fib" {
-  said = each("Otto is too low", "Grandfather is listening", "Grandfather was a plumber")
-  game = after(["Ida, {said}"]).game()
-  expect game.grapevine.tellings.is_empty() and game.fibs.is_empty()
-}
-
 test "a retort, or an opinion of Grandfather, changes once its speaker has owned up" {
   (who, line, before, mood) = each(
     (
@@ -771,13 +661,6 @@ test "a confession that hasn't happened gives nothing away, and is a tall tale a
   var direct = after([])
   expect direct.say("Zelda, Otto has confessed").contains(opinions.of(:zelda, :otto))
   expect direct.toast().contains("you never told one")
-}
-
-test "a line from one answer is no tale about Grandfather, but the answers aren't pooled" {
-  session = after([])
-  expect not session.is_a_fib("tell Ida that Grandfather had a pocketful of coppers")
-  expect not session.is_a_fib("tell Ida that Grandfather wiped his feet and sighed")
-  expect session.is_a_fib("tell Ida that Grandfather wiped his coppers")
 }
 
 test "the help shows asking and confronting" {

@@ -1,4 +1,4 @@
-import ./session { after }
+import ./session { Playthrough, after }
 
 // From the mildest to the worst, as NOTES.md ranks them.
 const ranked: List<Str> = [
@@ -13,7 +13,7 @@ const ranked: List<Str> = [
 type Rank = Int where 0 <= it < 6
 type Ranks = List<Rank> where it.size <= 8
 
-test "he quotes the first of the worst fibs, and no other" (ranks: Ranks) {
+test "Grandfather quotes the first of the worst fibs, and no other" (ranks: Ranks) {
   set_time_limit(120s)
   told = List.filled_by(ranks.size, at => "{ranked[ranks[at]]} (no. {at})")
   var session = after([])
@@ -28,7 +28,7 @@ test "he quotes the first of the worst fibs, and no other" (ranks: Ranks) {
   expect ending.contains("you never told one") == ranks.is_empty()
 }
 
-test "he quotes a fib with its figures and punctuation" {
+test "Grandfather quotes a fib with its figures and punctuation" {
   fib = "Otto says it cost $1,000 & a kiss -- or 2 + 2...so there :)"
   expect after(["tell Ida that {fib}"]).toast().contains("and I quote, \"{fib}\"")
 }
@@ -48,4 +48,20 @@ test "five rounds of apologies get the piano up, past the neighbors, to a quiet 
   expect ending.contains("It touches down without a sound")
   expect ending.contains("You didn't get a word of that out of them")
   expect ending.contains("He lifts the lid") and not session.game().lid.fallen.has(:gallery)
+}
+
+test "Grandfather quotes the worst fib" {
+  var session = Playthrough.new(1)
+  _ = session.say("Ida, you are wise")
+  _ = session.say("tell Zelda that Otto called her a \u{7}Wicked Old Bat!")
+  _ = session.say("tell Felix it came from pirates")
+  expect session.toast()
+    .contains("You said to Zelda, and I quote, \"Otto called her a Wicked Old Bat!\" Wicked.")
+}
+
+test "words in Grandfather's mouth are worse than a tale about him" {
+  quotation = "Grandfather says he was a lion tamer"
+  var session =
+    after(["tell Ida that Grandfather found it in a ditch", "tell Felix that {quotation}"])
+  expect session.toast().contains("\"{quotation}\" Did I, now?")
 }
