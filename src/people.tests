@@ -1,3 +1,5 @@
+import ./session { after, answer_of }
+
 fn listener_of(line: Str) -> Relative { address(words.split(line), :otto).listener }
 
 expect listener_of("tell Aunt Ida that Bruno says it was cards") == :ida
@@ -95,4 +97,20 @@ test "\"brother\" only means Grandfather to everybody in a repeat of what Zelda 
   [papa, brother] = as_said_to("Papa brother", first, listener) else panic("there are two words")
   expect is_grandfather_to_all(papa)
   expect is_grandfather_to_all(brother) == (first is :zelda and listener != first)
+}
+
+test "\"tell her\" goes on talking to her, though somebody else is named" {
+  var session = after(["Ida, go on", "tell her that Bruno gave it to Otto"])
+  expect session.say("Ida, what have you heard?").contains("\"Bruno gave it to Otto\"")
+}
+
+test "a name with no comma picks the listener, though somebody else is named later" {
+  var session = after(["Bruno you were a fool to listen to Ida"])
+  expect session.sulkers() == [:bruno]
+  expect session.say("Bruno I'm sorry I was rude to Ida").contains("Bruno unties the rope.")
+  expect session.say("Otto did you take the handcart to Zelda?")
+    .starts_with(answer_of(:otto, :handcart))
+
+  expect after(["Bruno says Otto is a fool"]).facing() == :otto
+  expect after(["Felix, go on", "Otto stole my hat, Ida"]).facing() == :ida
 }

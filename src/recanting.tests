@@ -3,10 +3,12 @@ import ./game { Game, Relay, Reply }
 import ./gossip { Rumor, Telling }
 import ./helpers { after_confessions, all_but }
 import ./leaks { all_replies }
+import ./moods { Mood }
 import ./page { Page, Speech }
 import ./relays
 import ./remarks { Context }
 import ./replies
+import ./session { after }
 import ./words { Vocabulary }
 
 // What only makes sense if their old version is true.
@@ -55,14 +57,14 @@ fn rests_on_old_version(speech: Speech) -> Bool {
   words.has(words.blank_out(words.split(speech.text), "sold violets"), overturned(speech.speaker))
 }
 
-test "nothing that they say after owning up rests on their old version" {
+test "nothing that a relative says after owning up rests on their old version" {
   who = each(Relative.all)
   (before, after) = (after_confessions([]), after_confessions([who]))
   expect repertoire(who, before).any(speech => rests_on_old_version(speech))
   expect repertoire(who, after).filter(speech => rests_on_old_version(speech)) == []
 }
 
-test "somebody else's confession changes none of their lines" {
+test "one relative's confession changes none of another's lines" {
   who = each(Relative.all)
   (before, after) = (after_confessions([]), after_confessions(all_but(who)))
   expect repertoire(who, after) == repertoire(who, before)
@@ -70,7 +72,7 @@ test "somebody else's confession changes none of their lines" {
   expect not answers(who, :version(who), before).any(answer => says(answer, "used to"))
 }
 
-test "challenged over a line, they say that they used to say it just if they no longer do" {
+test "challenged over a line, a relative admits that they used to say it just if they've stopped" {
   who = each(Relative.all)
   game = after_confessions([who])
   current = repertoire(who, game)
@@ -93,13 +95,13 @@ test "challenged over a line, they say that they used to say it just if they no 
   expect misfits.keys() == []
 }
 
-test "they stand by what their franker answer repeats" {
+test "a relative stands by what their franker answer says again" {
   book = Casebook.new()
   expect not takes_back(:otto, :aside(:otto, "there was something like writing on it"), [], book)
   expect takes_back(:otto, :aside(:otto, "the route is from the station"), [], book)
 }
 
-test "they stand by a passing remark, though it shares words with an answer that's been replaced" {
+test "a relative stands by a passing remark that shares words with a replaced answer" {
   var book = Casebook.new()
   _ = book.record(:zelda, :inch, [])
   quotation = Matter.aside(:zelda, "she nearly missed a bit")
@@ -108,9 +110,45 @@ test "they stand by a passing remark, though it shares words with an answer that
   expect takes_back(:zelda, quotation, [], book)
 }
 
-test "they stand by denying their old version, and don't claim to have done so all along" {
+test "a relative stands by denying their old version, and doesn't claim that they always did" {
   who = each(Relative.all)
   for answer in answers(who, :denial(who), after_confessions([who])) {
     expect not says(answer, "used to, for years")
   }
+}
+
+test "a retort, or an opinion of Grandfather, changes once its speaker has owned up" {
+  (who, line, before, mood) = each(
+    (
+      Relative.otto,
+      "tell Otto that Ida says he saved up and bought it",
+      "bishop's",
+      Mood.indignant,
+    ),
+    (Relative.bruno, "ask Bruno about Grandfather", "undefeated", Mood.steady),
+    (
+      Relative.felix,
+      "tell Felix that Zelda says he fished it out of the river",
+      "tenderest gift",
+      Mood.indignant,
+    ),
+  )
+
+  var fresh = after([]), session = after(["{who.called}, {history.gist(who)}"])
+  expect fresh.say(line).contains(before)
+  expect not session.say(line).contains(before)
+  expect session.game().piano.height(who) == Mood.wistful.pull + mood.pull
+}
+
+test "challenged over his old version, Otto admits that he used to say it" {
+  var session = after([
+    "Otto, he had a railway label forged",
+    "tell Ida that Otto says the railway delivered it by mistake",
+  ])
+
+  expect session.say("wait")
+    .contains("the railway delivered it by mistake? OTTO: I used to say so.")
+  expect session.game().state(:ida) is :talking(_, _)
+  expect session.game().state(:otto) is :talking(:proud, _)
+  expect session.toast().contains("you never told one")
 }

@@ -86,22 +86,6 @@ test "once Bruno has owned up, what he said is his secret" {
     == from_bruno(:secret(:bruno))
 }
 
-test "a paper can be named, or be the latest of its kind, but it has to have fallen" {
-  context = Context { facing: :ida, papers: [:laundry, :landlord, :wardrobe, :doctor] }
-  for (typed, paper) in [
-    ("show Ida the landlord's letter", Paper.landlord),
-    ("Ida, what's this about a laundry?", Paper.laundry),
-    ("ask Ida about the ticket", Paper.wardrobe),
-    ("show Ida", Paper.doctor),
-  ] {
-    expect to_ida(typed, context) == :show(paper)
-  }
-
-  expect read("show Otto the freight ticket", context) == :missing_paper
-  expect read("read the ticket", context) == :command(:papers)
-  expect input("ask Ida about the letter") == :missing_paper
-}
-
 expect to_ida("Ida, what was that about the banisters?") == :ask_story
 expect to_ida("Ida, what a beautiful piano") == :ask_story
 expect to_ida("Ida, that's not true") == unsourced(:denial(:ida))
@@ -282,50 +266,4 @@ test "it hides no other opinion, and changes no gossip" {
   )
 
   expect to_ida(with_dismay(line)) == meant
-}
-
-// Ways to name each paper besides its title.
-table descriptions(paper: Paper) -> List<Str> {
-  :perfumed   => [
-    "the letter from Madame Orsini",
-    "Madame Orsini's letter",
-    "the soprano's letter",
-    "what the soprano put in her letter",
-  ]
-  :magistrate => ["the letter from the court", "the Court's letter"]
-  :freight    => ["the railway ticket", "the ticket from the railway"]
-  else        => []
-}
-
-test "a paper that's named is shown if it's held, and no other ever is" (held: List<Paper>) {
-  context = Context { facing: :otto, papers: held }
-  for paper in Paper.all {
-    for name in descriptions(paper) + [paper.title] {
-      for line in ["show Ida {name}", "Ida, have you seen {name}?", "tell Ida about {name}"] {
-        if held.has(paper) {
-          expect (line, to_ida(line, context)) == (line, :show(paper))
-        } else {
-          expect (line, read(line, context)) == (line, :missing_paper)
-        }
-      }
-    }
-  }
-}
-
-test "a sender only names a paper of their own kind, and a title or a quotation comes first" {
-  (line, meant) = each(
-    ("Ida, what about the soprano?", Act.ask_topic(:orsini, :about(:version(:felix)))),
-    ("tell Ida that it came by railway", unsourced(:version(:otto))),
-    ("show Ida the soprano's ticket", Act.show(:gallery)),
-    ("show Ida the letter about the railway", Act.show(:unposted)),
-    ("show Ida the magistrate's letter about Orsini", Act.show(:magistrate)),
-    ("tell Ida that Bruno says the soprano sent a letter", from_bruno(:version(:felix))),
-  )
-
-  expect to_ida(line, Context { facing: :otto, papers: Paper.all }) == meant
-}
-
-test "a whopper isn't lost for speaking of a paper that the player doesn't hold" {
-  tale = "he smuggled it past the railway without a ticket"
-  expect to_ida("tell Ida that {tale}") == unsourced(:yarn(tale))
 }

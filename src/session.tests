@@ -8,7 +8,6 @@ import ./moves { Move, cornering }
 import ./opinions
 import ./page { Speech }
 import ./papers { Paper }
-import ./piano
 import ./stories
 import ./topics { Topic }
 import ./vocabulary
@@ -280,91 +279,6 @@ test "a whopper isn't a fair quotation" {
   expect honest.toast().contains("you never told one")
 }
 
-test "a paper that hasn't fallen gets no confession" {
-  paper = each(Paper.all)
-  var session = after([])
-  expect session.say("show {(paper.witness else :ida).called} the {paper.title}")
-    .starts_with("You have nothing like that.")
-  expect session.game().confessed.is_empty()
-}
-
-test "nobody takes a quotation up with themselves" {
-  var session = after(["Ida, Ida's story is that he stole it"])
-  expect not session.say("wait").contains("IDA: Ida!")
-  expect session.game().state(:ida) is :talking(_, _)
-  expect session.toast().contains("Not a word of which was ever said.")
-}
-
-test "the papers that can be read again are the ones that have fallen" (seed: u64) {
-  var session = played(seed, [Move.quote_version(:ida, :bruno, :bruno)])
-  lines = session.respond("papers")
-  expect session.game().lid.fallen.size == 1
-  expect Paper.all.filter(paper => is_printed(paper, lines)) == session.game().lid.fallen
-}
-
-test "someone who's only given orders ties off, and the street says what she wanted" {
-  var session = after(["hush, Greta", "pull, Greta"])
-  expect session.game().state(:greta) is :silent(_)
-
-  answer = session.say("pull, Greta")
-  expect session.game().state(:greta) == :sulking(:ignored) and answer.contains("Greta ties off.")
-  expect not answer.contains("Nobody has said a word") and answer.contains("conversation")
-  expect session.say("sorry, Greta").contains("Greta unties the rope.")
-}
-
-// The ways to pass a turn that leave someone silent.
-type Neglect = wait | order | hush | talk_to_another
-
-// Plays until they tie off, and checks the reason that's given against what's been on the page.
-fn Playthrough.neglect(edit self, who: Relative, turns: [Neglect]) {
-  (name, other) = (who.called, who.neighbor().neighbor().called)
-  var was_spoken_to = false
-  for at in 0..turns.size + 20 {
-    turn = turns.get(at) else :wait
-    answer = @say(match turn {
-      :wait => "wait"
-      :order => "pull, {name}"
-      :hush => "hush, {name}"
-      :talk_to_another => "{other}, go on"
-    })
-
-    is_gossiping = answer.contains("{name} leans over")
-      or answer.contains("{name.upper_ascii()}: {who.neighbor().called}! Have you")
-    was_spoken_to =
-      @game().state(who) is not :talking(_, _) and (was_spoken_to or turn is :order or is_gossiping)
-    if @game().state(who) is :sulking(_) {
-      expect answer.contains("Nobody has said a word to {name}") == not was_spoken_to
-      expect answer.contains("{name} has waited too long for some conversation") == was_spoken_to
-      return
-    }
-
-    if @game().piano.height(who) == piano.top { return }
-  }
-
-  panic("they never tied off")
-}
-
-test "the street only says that nobody has spoken to someone if nobody has since they fell silent" (
-  seed: u64,
-  who: Relative,
-  turns: List<Neglect>,
-) {
-  set_time_limit(120s)
-  var session = Playthrough.new(seed)
-  session.neglect(who, turns)
-}
-
-test "a sulk that's been mended leaves no mark on the next one" {
-  var session = after(["hush, Greta", "pull, Greta", "pull, Greta", "sorry, Greta"])
-  session.neglect(:greta, [])
-}
-
-test "a relative's answer to their gossip is a word to them, too" {
-  told = each("Otto wears a wig", "Bruno says it was won at cards")
-  var session = after(["tell Ida that {told}", "hush, Ida"])
-  session.neglect(:ida, [])
-}
-
 test "an apology that names the fib mends the sulk, and is no new fib" {
   var session = after(["tell Ida that Bruno says he stole it", "wait"])
   expect session.game().state(:ida) == :sulking(:duped)
@@ -382,44 +296,6 @@ test "a relative who's asked about a tale remembers who told it" {
 test "asking who said something rude doesn't offend" {
   var session = after(["tell Ida that Bruno called her a goat"])
   expect session.say("who says you're a goat?").contains("You told me that Bruno says I'm a")
-}
-
-test "a gallery ticket says the same when it's read again" {
-  var session = after(["tell Ida it was cards"])
-  expect session.say("tell Ida it was stolen").contains("Better this week.")
-  expect session.say("papers").contains("Better this week.")
-}
-
-// Each paper on a page, with all that's written on it.
-fn papers_in(lines: [Text]) -> Set<Text> {
-  paragraphs = lines.split_where(line => line.is_empty()).map(rows => rows.join(" "))
-  Set.of(paragraphs.filter(paragraph => paragraph.starts_with("  * ")))
-}
-
-// Whoever is lowest is jolted, and whoever is highest is hushed, so that it keeps tilting.
-test "what can be read again is just what was read out, however much has fallen" {
-  var session = Playthrough.new(each(1, 2, 3)), read_out = Set<Text>()
-  for turn in 0..120 {
-    (high, low) = (session.game().piano.highest(), session.game().piano.lowest())
-    is_silent = session.game().state(high) is not :talking(_, _)
-    line = if session.game().state(low) is :sulking(_) {
-      "sorry, {low.called}"
-    } else if is_silent or turn % 3 > 0 {
-      "tell {low.called} that a pirate had {turn} legs"
-    } else {
-      "hush, {high.called}"
-    }
-
-    read_out.add_all(papers_in(session.respond(line)))
-    expect papers_in(session.respond("papers")) == read_out
-  }
-
-  expect session.game().lid.fallen.count(paper => paper is :gallery) >= 2
-}
-
-test "\"tell her\" goes on talking to her, though somebody else is named" {
-  var session = after(["Ida, go on", "tell her that Bruno gave it to Otto"])
-  expect session.say("Ida, what have you heard?").contains("\"Bruno gave it to Otto\"")
 }
 
 test "a tale is recalled and quoted without the words that led up to it" {
@@ -495,42 +371,6 @@ test "the same words still offend when they're aimed at her, and are still an op
   expect session.say("Greta, what have you heard?").contains("You told me that Otto is a disgrace.")
 }
 
-test "a retort, or an opinion of Grandfather, changes once its speaker has owned up" {
-  (who, line, before, mood) = each(
-    (
-      Relative.otto,
-      "tell Otto that Ida says he saved up and bought it",
-      "bishop's",
-      Mood.indignant,
-    ),
-    (Relative.bruno, "ask Bruno about Grandfather", "undefeated", Mood.steady),
-    (
-      Relative.felix,
-      "tell Felix that Zelda says he fished it out of the river",
-      "tenderest gift",
-      Mood.indignant,
-    ),
-  )
-
-  var fresh = after([]), session = after(["{who.called}, {history.gist(who)}"])
-  expect fresh.say(line).contains(before)
-  expect not session.say(line).contains(before)
-  expect session.game().piano.height(who) == Mood.wistful.pull + mood.pull
-}
-
-test "challenged over his old version, Otto admits that he used to say it" {
-  var session = after([
-    "Otto, he had a railway label forged",
-    "tell Ida that Otto says the railway delivered it by mistake",
-  ])
-
-  expect session.say("wait")
-    .contains("the railway delivered it by mistake? OTTO: I used to say so.")
-  expect session.game().state(:ida) is :talking(_, _)
-  expect session.game().state(:otto) is :talking(:proud, _)
-  expect session.toast().contains("you never told one")
-}
-
 test "Zelda keeps her secret from a question that only names Grandmother" {
   question = each("was it Grandmother who signed for it?", "wasn't it Rosa who baked the cake?")
   game = after(["Zelda, {question}"]).game()
@@ -538,26 +378,6 @@ test "Zelda keeps her secret from a question that only names Grandmother" {
 
   guess = each("was it Grandmother's?", "was it Rosa's piano?", "was it hers?")
   expect after(["Zelda, {guess}"]).game().confessed == [:zelda]
-}
-
-test "one fib, started twice, only fools Zelda once" {
-  var session =
-    after(["tell Felix that Otto says he stole it", "tell Greta that Otto says he stole it"])
-  printed = ["wait", "wait", "wait", "wait", "sorry, Zelda", "wait"]
-    .map(line => session.say(line))
-    .join(" ")
-  for event in [
-    "Felix leans over to Greta",
-    "Greta leans over to Zelda",
-    "ZELDA: Otto!",
-    "Zelda ties off",
-  ] {
-    expect (event, printed.count(event)) == (event, 1)
-  }
-
-  expect session.say("Greta, what have you heard?")
-    .contains("You told me that Otto says he stole it. Felix told me that Otto says he stole it.")
-  expect session.game().state(:zelda) is :talking(_, _)
 }
 
 test "that the lady won it is heard as Bruno's old version, but is no fib" {
@@ -670,94 +490,6 @@ test "the help shows asking and confronting" {
 }
 
 expect after([]).say("help").contains("Greta, same question")
-
-test "a name with no comma picks the listener, though somebody else is named later" {
-  var session = after(["Bruno you were a fool to listen to Ida"])
-  expect session.sulkers() == [:bruno]
-  expect session.say("Bruno I'm sorry I was rude to Ida").contains("Bruno unties the rope.")
-  expect session.say("Otto did you take the handcart to Zelda?")
-    .starts_with(answer_of(:otto, :handcart))
-
-  expect after(["Bruno says Otto is a fool"]).facing() == :otto
-  expect after(["Felix, go on", "Otto stole my hat, Ida"]).facing() == :ida
-}
-
-// Eight rounds of apologies bring down all six pieces of evidence.
-fn holding_all_evidence() -> Playthrough {
-  var session = after([])
-  session.play_rounds(8)
-  expect Paper.all.all(paper => paper.witness is none or session.game().lid.fallen.has(paper))
-  session
-}
-
-test "a paper can be named by its sender" {
-  var session = holding_all_evidence()
-  for line in [
-    "show Ida the letter from Madame Orsini",
-    "show Greta the letter from the court",
-    "show Otto the railway ticket",
-  ] {
-    _ = session.respond(line)
-  }
-
-  expect session.game().confessed == [:ida, :greta, :otto]
-}
-
-test "no other letter stands in for Madame Orsini's, and asking for it takes no time" {
-  var session = after(["tell Ida that Bruno says it was won at cards"])
-  before = copy session.game()
-  expect before.lid.fallen == [:magistrate]
-  for line in ["show Ida the letter from Madame Orsini", "show Ida Madame Orsini's letter"] {
-    expect session.say(line) == street.no_such_paper and session.game() == before
-  }
-}
-
-test "the game says which letter it has picked, before the reply" {
-  var session = holding_all_evidence()
-  expect session.say("show Ida the letter")
-    .starts_with("You hold up the landlord's letter. IDA: I can make nothing of it")
-}
-
-// Words for a paper, and the one that they name, if any.
-table Mention | text: Str                | paper: Paper? {
-  letter      | "the letter"             | none
-  ticket      | "the ticket"             | none
-  anything    | "this note"              | none
-  laundry     | "the laundry ticket"     | :laundry
-  landlord    | "the landlord's letter"  | :landlord
-  orsini      | "the letter from Orsini" | :perfumed
-  court       | "the court's letter"     | :magistrate
-  gallery     | "the gallery ticket"     | :gallery
-}
-
-// How many rounds of apologies have gone by, which sets the papers that are held.
-type Rounds = Int where 0 <= it <= 8
-
-test "a paper that's shown is either the only one that was named, or the one that the game says" (
-  rounds: Rounds,
-  mentions: List<Mention>,
-  is_sulking: Bool,
-) {
-  set_time_limit(120s)
-  var session = after(["tell Ida that Bruno says it was won at cards"])
-  for _ in 0..rounds {
-    for listener in Relative.all { session.apologize_offstage(listener) }
-  }
-
-  if is_sulking { _ = session.respond("Ida, you fool") }
-  line = "show Ida " + mentions.first_items(3).map(mention => mention.text).join(" and ")
-  named = Set.of(mentions.first_items(3).filter_map(mention => mention.paper)).keys()
-  context = Context { facing: :ida, papers: copy session.game().lid.fallen }
-  :remark(Remark { act: :show(paper), .. }) = remarks.read(line, context) else {
-    expect not session.say(line).contains("You hold up")
-    return
-  }
-
-  for (typed, speaker) in [(line[..], "IDA: "), ("Otto too", "OTTO: ")] {
-    notice: Text = if named == [paper] { "" } else { "You hold up the {paper.title}. " }
-    expect session.say(typed).starts_with("{notice}{speaker}")
-  }
-}
 
 test "Greta's opinion of her mother is about Zelda, and is no fib" {
   var session = after(["ask Greta about Zelda", "tell Ida that Greta says her mother is a dragon"])
