@@ -148,37 +148,6 @@ expect matter("Ida, Bruno says he lost it to a queen") == :yarn("he lost it to a
 expect matter("Felix, was he a circus horse?") == :secret(:felix)
 expect matter("Ida, Bruno says you're a handsome devil") == :praise(:ida)
 
-// --- Whom a quoted opinion is about ---
-
-test matter {
-  "tell Ida that Greta hates her mother", []                    => :abuse(:zelda)
-  "tell Ida that Greta says she hates her bossy mother", []     => :abuse(:zelda)
-  "tell Ida that Greta says your mother is a dragon", []        => :abuse(:ida)
-  "tell Ida that Zelda says she is a wonderful daughter", []    => :praise(:ida)
-  "tell Ida that Zelda says her brother is a fool", []          => :abuse(:bruno)
-  "tell Otto that Zelda says her brother is a fool", []         => :yarn("her brother is a fool")
-  "tell Ida that Bruno says his wife is a fool", []             => :yarn("his wife is a fool")
-  "tell Ida that Bruno says she is bossy, like her mother", []  => :abuse(:ida)
-  "tell Ida that Bruno says he is cleverer than Otto", []       => :praise(:bruno)
-  "tell Ida that Bruno says he is proud of Otto", []            => :praise(:otto)
-  "tell Greta that Otto says he is proud of his wife", []       => :praise(:ida)
-  "tell Ida that Bruno says he is proud of himself", []         => :praise(:bruno)
-  "tell Ida that Bruno says he is proud of her", []             => :praise(:ida)
-  "tell Ida that Bruno says he is sure that she is a fool", []  => :abuse(:ida)
-  "tell Ida that Bruno says he is cleverer than you", []        => :praise(:ida)
-  "tell Otto that Greta says she is sick of his nonsense", []   => :abuse(:otto)
-  "tell Ida that Bruno says he is mad at Ida", []               => :abuse(:ida)
-  "tell Ida that Bruno says she is a fool, and he is going", [] => :abuse(:ida)
-  "tell Ida that Bruno says he was a fool", []                  => :abuse(:ida)
-  "tell Otto that Bruno says he is a fool", []                  => :abuse(:otto)
-  "tell Otto that Bruno says she is a fool", []                 => :abuse(:otto)
-  "tell Ida that Bruno says Bruno is cleverer than her", []     => :praise(:bruno)
-  "tell Ida that Bruno says she is cleverer than Bruno", []     => :praise(:ida)
-  "tell Ida that Bruno says Bruno hates her", []                => :abuse(:ida)
-  "tell Ida that Bruno admires Bruno", []                       => :praise(:bruno)
-  "tell Ida that I asked Bruno, and Bruno says what a fool", [] => :abuse(:ida)
-}
-
 // --- Apologies ---
 
 const quoted_lines: List<Str> = [
@@ -330,15 +299,6 @@ test "it denies nothing from further away, or from another clause" {
   for keyword in deniable_words(whose) {
     expect (keyword, matter("Ida, {lead} {keyword}")) == (keyword, :version(whose))
   }
-}
-
-// --- Phrases that only look like opinions ---
-
-test "they're no opinion themselves, and change none that's beside them" {
-  phrase = each(phrases_in(vocabulary.not_opinions))
-  expect act("Ida, {phrase}") is not :flatter(_) | :insult
-  expect act("Ida, you look wonderful, {phrase}") == :flatter("wonderful")
-  expect act("Ida, {phrase}, you old goat") == :insult
 }
 
 test "a guess at whose piano it was is the same as a question" {

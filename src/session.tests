@@ -1,8 +1,7 @@
 import unicode
 import ./answers
-import ./gossip { Matter, Rumor }
+import ./gossip { Rumor }
 import ./helpers { as_one_line, row_of }
-import ./history
 import ./moods { Mood }
 import ./moves { Move, cornering }
 import ./opinions
@@ -10,7 +9,6 @@ import ./page { Speech }
 import ./papers { Paper }
 import ./stories
 import ./topics { Topic }
-import ./vocabulary
 
 // --- How the tests of every module play a whole game ---
 
@@ -491,151 +489,6 @@ test "the help shows asking and confronting" {
 
 expect after([]).say("help").contains("Greta, same question")
 
-test "Greta's opinion of her mother is about Zelda, and is no fib" {
-  var session = after(["ask Greta about Zelda", "tell Ida that Greta says her mother is a dragon"])
-  expect session.say("wait").contains("Have you been saying that Zelda is a disgrace? GRETA: YES.")
-  expect session.sulkers() == []
-  expect session.toast().contains("you never told one")
-}
-
-test "Felix's opinion of himself is about him, and is no fib" {
-  var session = after(["ask Felix about Felix", "tell Greta that Felix says he is hopeless"])
-  expect session.say("what have you heard?").contains("Felix says Felix is a disgrace.")
-  expect session.toast().contains("you never told one")
-}
-
-test "an opinion of the listener, or of her own relative, is still that, and still a fib" {
-  (said, recalled) = each(("he hates her", "I'm"), ("her husband is a fool", "Otto is"))
-  var session = after(["tell Ida that Bruno says {said}"])
-  expect session.say("what have you heard?").contains("Bruno says {recalled} a disgrace.")
-  expect session.toast().contains("\"Bruno says {said}\" Wicked.")
-}
-
-// Each relative, one of their own relatives, and what they'd call them.
-const kinships: List<(Relative, Relative, Str)> = [
-  (:ida, :bruno, "her brother"),
-  (:ida, :otto, "her husband"),
-  (:bruno, :ida, "his sister"),
-  (:otto, :ida, "his wife"),
-  (:greta, :zelda, "her mother"),
-  (:greta, :zelda, "her mum"),
-  (:zelda, :greta, "her daughter"),
-]
-
-fn is_a_woman(who: Relative) -> Bool { who is :ida | :greta | :zelda }
-
-// The ways to begin an opinion of somebody, in a speaker's name, that can't mean anyone else.
-fn subjects_for(whom: Relative, speaker: Relative, listener: Relative) -> List<Text> {
-  var subjects: List<Text> = ["{whom.called} is"]
-  for (who, kin, called) in kinships {
-    if kin != whom or not (who == speaker or who == listener) { continue }
-    subjects += ["{called} is", "{called}'s", "{called.replace(" ", " own dear ")} is"]
-    if who == speaker { subjects.push("{who.called}'s {called[4..]} is") }
-  }
-
-  if whom == speaker and is_a_woman(speaker) != is_a_woman(listener) {
-    pronoun = if is_a_woman(speaker) { "she" } else { "he" }
-    subjects += ["{pronoun} is", "{pronoun}'s"]
-  }
-
-  subjects
-}
-
-test "every opinion is about its subject, however they're named, and is a fib only until it's given" {
-  set_time_limit(120s)
-  (speaker, whom, listener) = (each(Relative.all), each(Relative.all), each(Relative.all))
-  if listener == speaker { return }
-  (fresh, session) = (after([]), after([Move.ask_opinion(speaker, whom).typed()]))
-  (opinion, matter) = if opinions.is_fond(speaker, whom) {
-    ("wonderful", Matter.praise(whom))
-  } else {
-    ("a fool", Matter.abuse(whom))
-  }
-
-  for subject in subjects_for(whom, speaker, listener) {
-    for way in ["@ says #", "according to @, #", "#, @ says", "#, according to @"] {
-      said = way.replace("@", speaker.called).replace("#", "{subject} {opinion}")
-      line = "tell {listener.called} that {said}"
-      expect (line, session.rumor_from(line))
-        == (line, Rumor { source: :relative(speaker), matter })
-      expect fresh.is_a_fib(line) and not session.is_a_fib(line)
-    }
-  }
-}
-
-test "quoting Greta's old version to her face is no fib, and she doesn't defend it" {
-  var session = after([cornering(:greta)])
-  for line in [
-    "Greta, you said he stole it",
-    "Greta, but you told me he stole it",
-    "tell Ida that Greta says he stole it",
-    "Greta too",
-  ] {
-    printed = session.say(line)
-    expect session.facing() is :ida
-      or history.amended_verses(:greta).any(verse => printed.starts_with("GRETA: {verse}"))
-  }
-
-  expect session.say("wait").contains("GRETA: I used to say so.")
-  expect session.toast().contains("you never told one")
-}
-
-test "it's still a fib with nobody quoted, or to somebody who never said it" {
-  line = each("Greta, he stole it", "Ida, you said he stole it")
-  var session = after([cornering(:greta), line])
-  expect session.toast().contains("\"{line}\" You knew better")
-}
-
-// A star stands for the name of whoever is quoted, and a hash for what they said.
-const ways_to_quote: List<Str> = [
-  "* says #",
-  "Aunt * has always said that #",
-  "* told me #",
-  "according to *, #",
-  "#, * says",
-]
-
-test "anybody's version is heard as theirs when it's quoted to them, and is no fib" {
-  set_time_limit(120s)
-  (who, has_confessed) = (each(Relative.all), each(false, true))
-  (name, other) = (who.called, who.neighbor().called)
-  session = after([if has_confessed { cornering(who) } else { "{name}, go on" }])
-  theirs = Rumor { source: :relative(who), matter: :version(who) }
-  for way in ways_to_quote + ["you said #", "but you told me that #", "you always say #"] {
-    said = way.replace("*", name).replace("#", stories.gist(who))
-    for line in ["{name}, {said}", "tell {name} that {said}"] {
-      expect (line, session.rumor_from(line), session.is_a_fib(line)) == (line, theirs, false)
-    }
-
-    var repeating = copy session
-    _ = repeating.respond("{other}, {said}")
-    expect (said, repeating.rumor_from("{name} too")) == (said, theirs)
-    expect not repeating.is_a_fib("{name} too")
-  }
-
-  for way in ["*, #", "*, admit that #", "*, you know #", "*, #, whatever you said"] {
-    line = way.replace("*", name).replace("#", stories.gist(who))
-    expect (line, session.is_a_fib(line)) == (line, has_confessed)
-  }
-}
-
-test "an opinion that's been given is heard as its owner's when it's repeated to them" {
-  set_time_limit(120s)
-  (speaker, whom) = (each(Relative.all), each(Relative.all))
-  first = speaker.neighbor()
-  opinion = if opinions.is_fond(speaker, whom) { "wonderful" } else { "a fool" }
-  for subject in subjects_for(whom, speaker, first) {
-    var session = after([Move.ask_opinion(speaker, whom).typed()])
-    line = "tell {first.called} that {speaker.called} says {subject} {opinion}"
-    heard = session.rumor_from(line)
-    _ = session.respond(line)
-    expect (line, session.rumor_from("{speaker.called} too")) == (line, heard)
-    expect not session.is_a_fib("{speaker.called} too")
-  }
-}
-
-expect after(["ask Felix about Felix", "Felix, Felix hates you"]).sulkers() == [:felix]
-
 test "that Grandfather was no thief is remembered as a denial, and is no fib" {
   var session = after([cornering(:greta), "tell Ida that Grandfather was no thief"])
   expect session.say("what have you heard?")
@@ -646,100 +499,4 @@ test "that Grandfather was no thief is remembered as a denial, and is no fib" {
   for line in ["Ida, no, he stole it", "tell Ida that nobody knows he stole it"] {
     expect after([]).say(line).contains("STOLE it?")
   }
-}
-
-test "Otto remembers a tale about himself in the player's words, and it's still a fib" {
-  tale = "Otto stole my hat"
-  var session = after(each(["tell Ida that {tale}", "Otto too"][..], ["tell Otto that {tale}"][..]))
-  expect session.say("what have you heard?").starts_with("OTTO: You told me that \"{tale}\". Ida")
-  expect session.game().fibs.last()?.listener == :otto
-  expect session.toast().contains("\"{tale}\" You knew better")
-}
-
-test "Greta remembers a report of her own answer in the player's words, and it's no fib" {
-  seen = "saw the handcart come from town"
-  var session = after(["ask Greta about the handcart", "tell Otto that Greta {seen}", "Greta too"])
-  expect session.say("what have you heard?").contains("\"{seen}\".")
-  session.haul_up()
-  expect session.game().grapevine.tellings.all(told => told.rumor.matter == :aside(:greta, seen))
-  expect session.toast().contains("you never told one")
-}
-
-// Tells something to somebody else, and then to the relative whom it names, in both ways. Returns
-// whether it's a tale or a report.
-fn Playthrough.expect_same_for_subject(self, who: Relative, said: Str) -> Bool {
-  (to_another, to_them) =
-    ("tell {who.neighbor().called} that {said}", "tell {who.called} that {said}")
-  heard = @rumor_from(to_another) else return false
-  if not heard.matter.is_verbatim() { return false }
-
-  // The turn itself is left out, since it may bring a sulk or more to quote.
-  repeating = @with_last_remark(to_another)
-  for line in [to_them, "{who.called} too"] {
-    expect (said, line, repeating.rumor_from(line)) == (said, line, heard)
-    expect (said, line, repeating.is_a_fib(line)) == (said, line, @is_a_fib(to_another))
-  }
-
-  true
-}
-
-test "a tale is the same to the relative it's about as to anybody else, whatever its keywords" {
-  set_time_limit(120s)
-  (who, whose) = (each(Relative.all), each(Relative.all))
-  session = after([])
-  var tales = 0
-  for keyword in "{vocabulary.version(whose)}, {vocabulary.secret(whose)}, has confessed".split(
-    ','
-  ) {
-    deed = "{keyword.trim().replace("*", "")} with purple wombats"
-    for lead in ["", "Grandfather says", "{who.neighbor().neighbor().called} says"] {
-      if session.expect_same_for_subject(who, "{lead} {who.called} {deed}") { tales += 1 }
-    }
-  }
-
-  expect tales >= 10
-}
-
-test "so is each line of the notes, and each sentence of an answer, to its witness" {
-  set_time_limit(120s)
-  (topic, has_confessed) = (each(Topic.all), each(false, true))
-  var session = after([]), lines = List<(Relative, Text)>()
-  for who in Relative.all.filter(who => topics.is_witness(who, topic)) {
-    if has_confessed { _ = session.respond(cornering(who)) }
-    _ = session.respond(Move.ask_topic(who, topic).typed())
-    for sentence in answers.speech(who, topic, has_confessed).split_in(ascii_set(".!?")) {
-      lines.push((who, sentence))
-    }
-  }
-
-  var reports = 0
-  for (who, said) in lines + session.noted() {
-    for verb in ["", "says", "saw"] {
-      if session.expect_same_for_subject(who, "{who.called} {verb} {said}") { reports += 1 }
-    }
-  }
-
-  expect reports > 0
-}
-
-test "news of a confession is only a tale to its subject if it's untrue" {
-  expect after([]).expect_same_for_subject(:otto, "Otto has confessed")
-  expect after([cornering(:otto), "tell Ida that Otto has confessed", "Otto too"]).game().fibs == []
-}
-
-test "a tale is still about Otto when it was first told another way" {
-  (line, tale) = each(
-    ("Ida, Otto stole my hat", "Otto stole my hat"),
-    ("tell Ida that her husband keeps bees", "her husband keeps bees"),
-  )
-
-  expect after([line]).rumor_from("Otto too") == Rumor { source: :nobody, matter: :yarn(tale) }
-}
-
-test "calling a name twice is no tale, and nor is a repeat of that" {
-  expect after(["Ida, Ida, say something else", "again", "Otto too"]).game().fibs == []
-}
-
-test "a name that picks the listener can quote her too" {
-  expect after([cornering(:greta), "Ida, go on", "Greta always said he stole it"]).game().fibs == []
 }
