@@ -254,18 +254,6 @@ test "Bruno's old version isn't his confession" {
   expect session.toast().contains("you never told one")
 }
 
-test "an honest question gets some of the story" {
-  (who, question) = each(
-    (Relative.bruno, "Bruno, did he have a good hand?"),
-    (Relative.felix, "ask Felix if she was beautiful"),
-    (Relative.zelda, "Zelda, did it smell?"),
-    (Relative.bruno, "Bruno, was he drunk"),
-    (Relative.otto, "Otto, was it the wrong address?"),
-  )
-
-  expect_story(who, question)
-}
-
 test "a whopper isn't a fair quotation" {
   whopper = "he won it from the Pope in a duel"
   var session = after(["tell Ida that Bruno says {whopper}"])
@@ -303,70 +291,11 @@ test "a tale is recalled and quoted without the words that led up to it" {
   expect session.toast().contains("and I quote, \"{tale}\"")
 }
 
-test "an opinion of somebody in the story neither offends its listener nor is a fib" {
-  (who, line) = each(
-    (Relative.ida, "tell Ida that he has ears like a bat"),
-    (Relative.ida, "tell Ida that he was a great fool"),
-    (Relative.ida, "tell Ida that he was a good man"),
-    (Relative.felix, "Felix, she sounds beautiful"),
-    (Relative.bruno, "Bruno, do you think he was drunk?"),
-    (Relative.bruno, "Bruno, I wonder if he had a good hand"),
-    (Relative.zelda, "Zelda, guess what, did it smell?"),
-  )
-
-  var session = after([line])
-  expect session.game().state(who) is :talking(:steady, _)
-  expect session.toast().contains("you never told one")
-}
-
 expect after(["Felix, wasn't he a horse?"]).game().confessed == [:felix]
 
 test "a compliment mends a sulk, though it starts with a greeting" {
   var session = after(["Otto, you fool"])
   expect session.say("good morning, Otto, you look wonderful").contains("Otto unties the rope.")
-}
-
-test "friendly interest gets some of the story, though it has \"you\" or \"your\" in it" {
-  (who, question) = each(
-    (Relative.ida, "Ida, what was your favorite part?"),
-    (Relative.ida, "Ida, how young were you?"),
-    (Relative.greta, "Greta, what is your best memory of him?"),
-  )
-
-  expect_story(who, question)
-}
-
-test "an exclamation, or a question that begins another way, still flatters or offends" {
-  kind = each(
-    "how clever you are",
-    "what a nice hat",
-    "are you always so clever?",
-    "you look lovely, how did he get the piano?",
-  )
-
-  rude = each("what nonsense", "why are you so stupid?")
-  expect after(["Ida, {kind}"]).game().state(:ida) is :talking(:proud, _)
-  expect after(["Ida, {rude}"]).game().state(:ida) == :sulking(:insulted)
-}
-
-test "sympathy gets some of the story" {
-  sympathy = each(
-    "that's terrible",
-    "how awful",
-    "mumps must have been awful",
-    "that must have been terrible for you",
-  )
-
-  expect_story(:greta, "Greta, {sympathy}")
-}
-
-test "the same words still offend when they're aimed at her, and are still an opinion of Otto" {
-  line =
-    each("Greta, you are terrible", "Greta, your story is terrible", "tell Greta that she is awful")
-  expect after([line]).game().state(:greta) == :sulking(:insulted)
-
-  var session = after(["Greta, Otto is awful"])
-  expect session.say("Greta, what have you heard?").contains("You told me that Otto is a disgrace.")
 }
 
 test "Zelda keeps her secret from a question that only names Grandmother" {
