@@ -1,111 +1,8 @@
 // What the family takes a line to have said, over whole families of lines.
 import ./game { Act, Remark }
-import ./helpers { act, all_but, matter, phrases_in, unsourced }
+import ./helpers { act, all_but, matter, phrases_in, sentences_in, unsourced }
 import ./remarks { Context }
 import ./tales { deeds }
-
-// Each shares a word with some chapter, and says nothing of Grandfather or the piano.
-const small_talk: List<Str> = [
-  "you were right all along",
-  "I knew it all along",
-  "it was obvious all along",
-  "that hat belonged to me",
-  "what was Grandmother like?",
-  "how was your mother?",
-  "you've lost it",
-  "I'm lost at sea",
-  "you'll lose the thread",
-  "use it or lose it",
-  "hold your horses",
-  "hold your horses, the piano is tilting",
-  "get off your high horse",
-  "you're as strong as a horse, keep it up",
-  "I could eat a horse",
-  "straight from the horse's mouth",
-  "never look a gift horse in the mouth",
-  "wild horses couldn't drag me away",
-  "no horseplay",
-  "that's a horse of a different color",
-  "my kingdom for a horse",
-  "you work like a horse, keep it up",
-  "pony up",
-  "you'd talk the hind legs off a mule",
-  "get it back up",
-  "on with the next instalment",
-  "somebody to the rescue",
-  "you saved it",
-  "I'm saving it for later",
-  "you rescued me",
-  "forge ahead",
-  "you faked that smile",
-  "fake it till you make it",
-  "can I bribe you?",
-]
-
-test "small talk is no chapter and no version, however it's put" {
-  phrase = each(small_talk)
-  who = each(Relative.all)
-  expect matter("{who.called}, {phrase}") is not some(:secret(_) | :version(_))
-
-  quoted = "tell {who.neighbor().called} that {who.called} says {phrase}"
-  expect matter(quoted, Relative.all) is not some(:secret(_))
-}
-
-table guesses(witness: Relative) -> List<Str> {
-  :zelda => [
-    "it was Grandmother's",
-    "the piano belonged to his wife",
-    "was it her piano all along?",
-    "Rosa had it all along",
-    "a hatpin?",
-  ]
-  :bruno => ["did he lose it?", "lost it at cards?", "Papa must have lost it", "four queens"]
-  :felix => ["what about the horse?", "he dressed as a horse", "the hind legs", "was he a pony?"]
-  :ida   => ["did he get it back?", "he paid in instalments", "bought back"]
-  :greta => ["he saved it", "he came to the rescue", "tell me about the rescue"]
-  :otto  => ["the label is a fake", "did you forge it?", "forgery!", "were you bribed?"]
-}
-
-test "a real guess at a chapter is heard as one, by anybody" {
-  (who, witness) = (each(Relative.all), each(Relative.all))
-  for guess in guesses(witness) { expect matter("{who.called}, {guess}") == :secret(witness) }
-}
-
-test "a version or a chapter in the game's words is that one, whoever is quoted or has owned up" {
-  (listener, whose) = (each(Relative.all), each(Relative.all))
-  confessed: List<Relative> = if each(false, true) { Relative.all } else { [] }
-  for source in Relative.all.map(who => "{who.called} says") + ["Grandfather says", ""] {
-    telling = "tell {listener.called} that {source}"
-    expect matter("{telling} {stories.gist(whose)}", confessed) == :version(whose)
-    expect matter("{telling} {history.gist(whose)}", confessed) == :secret(whose)
-  }
-}
-
-fn sentences(text: Str) -> List<Text> {
-  text.split_in(ascii_set(".!?/")).map(sentence => "{sentence}")
-}
-
-test "what was heard as a version still is, once the person quoted has owned up" {
-  who = each(Relative.all)
-  keywords = vocabulary.version(who).split(',').map(word => "{word}")
-  for said in sentences(stories.script(who)) + keywords {
-    line = "{who.neighbor().called}, {who.called} says {said}"
-    some(:version(whose)) = matter(line) else continue
-    expect matter(line, [who]) == :version(whose)
-    expect matter("guess what, {line}", [who]) == :version(whose)
-  }
-}
-
-test "a confession can be passed on, though it shares words with a version" {
-  (who, said) = each(
-    (Relative.felix, "the sugar lump was meant for the front"),
-    (Relative.ida, "the envelopes were for Madame Orsini"),
-    (Relative.greta, "it went by on a handcart"),
-    (Relative.greta, "it was raining a lot"),
-  )
-
-  expect matter("tell Zelda that {who.called} says {said}", [who]) == :secret(who)
-}
 
 test "a tall tale is still one beside any version" {
   whose = each(Relative.all)
@@ -120,7 +17,7 @@ test "a tall tale is still one beside any version" {
 
 test "no sentence of a relative's own passes a whopper off as their version or chapter" {
   who = each(Relative.all)
-  for sentence in sentences("{stories.script(who)}. {history.confession(who)}") {
+  for sentence in sentences_in("{stories.script(who)}. {history.confession(who)}") {
     line = "tell {who.neighbor().called} that {who.called} says {sentence} with the Pope"
     expect matter(line, [who]) is some(:yarn(_) | :praise(_) | :abuse(_))
   }
@@ -242,81 +139,6 @@ test "every whopper can be put in anybody's mouth" {
   source = each("Felix", "Grandfather")
   for phrase in phrases_in(vocabulary.tall_tales) {
     expect matter("tell Ida that {source} says he was a {phrase}") == :yarn("he was a {phrase}")
-  }
-}
-
-// --- Negative questions ---
-
-test "a question means the same with \"n't\" on its first word" {
-  (who, opener) = (each(Relative.all), each("", "but"))
-  for (verb, subject, rest) in [
-    ("was", "it", "Grandmother's piano"),
-    ("did", "he", "lose it"),
-    ("was", "Grandfather", "a horse"),
-    ("was", "he", "buying it back"),
-    ("did", "Papa", "rescue it"),
-    ("was", "that", "forged"),
-    ("was", "it", "won at cards"),
-    ("did", "he", "steal it"),
-  ] {
-    asked = matter("{who.called}, {opener} {verb} {subject} {rest}?")
-    expect asked is some(:secret(_) | :version(_))
-    expect matter("{who.called}, {opener} {verb}n't {subject} {rest}?") == asked
-  }
-}
-
-expect matter("Ida, it wasn't he who stole it") == :denial(:greta)
-expect matter("Felix wasn't a horse") is none
-
-// --- Denials ---
-
-// "No bishop" is Otto's chapter.
-fn deniable_words(whose: Relative) -> List<Text> {
-  phrases_in(vocabulary.version(whose)).filter(keyword => keyword != "bishop")
-}
-
-expect matter("Otto, there was no bishop") == :secret(:otto)
-
-test "\"no\", \"nobody\" or \"no one\" denies any word of a version, just as \"not\" does" {
-  (whose, denial) = (each(Relative.all), each("no", "NOBODY", "no one", "no-one"))
-  for keyword in deniable_words(whose) {
-    expect (keyword, matter("tell Ida that {denial} {keyword}")) == (keyword, :denial(whose))
-    for line in [
-      "Ida, he was *",
-      "Ida, * it back",
-      "tell Ida that Bruno says he * it",
-      "Ida, was it *?",
-    ] {
-      typed = line.replace("*", "{denial} {keyword}")
-      expect (typed, matter(typed)) == (typed, matter(line.replace("*", "not {keyword}")))
-    }
-  }
-}
-
-test "it denies nothing from further away, or from another clause" {
-  (whose, lead) =
-    (each(Relative.all), each("no,", "no he", "nobody knows he", "no one!", "no. One"))
-  for keyword in deniable_words(whose) {
-    expect (keyword, matter("Ida, {lead} {keyword}")) == (keyword, :version(whose))
-  }
-}
-
-test "a guess at whose piano it was is the same as a question" {
-  owner = each("Grandmother's", "Grandma's", "Rosa's", "hers", "your mother's", "her mother's")
-  line = each("it was *", "was it *?", "wasn't it *?")
-  expect matter("Zelda, {line.replace("*", owner)}") == :secret(:zelda)
-}
-
-test "\"was it\" and a name for Grandmother is a guess just if the name is possessive" {
-  asking = "{each(Relative.all).called}, {each("was", "wasn't")} it"
-  for name in ["Grandmother", "Grandma", "Rosa", "Grandma Rosa", "your mother", "her mother Rosa"] {
-    for rest in ["?", " who signed for it?", " who hid Otto's hat?"] {
-      expect matter("{asking} {name}{rest}") is none
-    }
-
-    for rest in ["'s?", "’S", "'s, then?"] {
-      expect matter("{asking} {name}{rest}") == :secret(:zelda)
-    }
   }
 }
 

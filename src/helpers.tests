@@ -70,3 +70,7 @@ pub fn row_of(who: Relative, lines: [Text]) -> Text {
   lines.first_where(line => line.starts_with("{who.called.pad_end(5)} |"))
     else panic("there's no chart")
 }
+
+pub fn sentences_in(text: Str) -> List<Text> {
+  text.split_in(ascii_set(".!?/")).map(sentence => "{sentence}")
+}

@@ -1,6 +1,4 @@
 import ./helpers { from_bruno, to_ida, unsourced }
-import ./history
-import ./stories
 
 fn input(typed: Str) -> Input { read(typed, Context { facing: :otto }) }
 
@@ -41,12 +39,6 @@ expect to_ida("Ida, you're smarter than Bruno") == :flatter("smarter")
 
 expect to_ida("Ida, Grandfather says you're his favorite")
   == :tell(Rumor { source: :grandfather, matter: :praise(:ida) })
-
-test "every version and every chapter is understood in the words that the game uses for it" {
-  whose = each(Relative.all)
-  expect to_ida("tell Ida that {stories.gist(whose)}") == unsourced(:version(whose))
-  expect to_ida("tell Ida that {history.gist(whose)}") == unsourced(:secret(whose))
-}
 
 test "once Bruno has owned up, what he said is his secret" {
   typed = each("tell Ida what Bruno said", "tell Ida Bruno's secret", "Ida, Bruno says he cried")

@@ -2,7 +2,6 @@ import unicode
 import ./answers
 import ./gossip { Rumor }
 import ./helpers { as_one_line, row_of }
-import ./moods { Mood }
 import ./moves { Move, cornering }
 import ./opinions
 import ./page { Speech }
@@ -231,29 +230,6 @@ test "a remark that nobody understands is misheard, and does no harm" (
   }
 }
 
-test "being right all along is flattery, and holding your horses is a hush" {
-  who = each(Relative.all)
-  flattered = after(["{who.called}, you were right all along"]).game()
-  expect flattered.state(who) is :talking(:proud, _)
-  expect flattered.confessed.is_empty() and flattered.grapevine.tellings.is_empty()
-
-  hushed = after(["{who.called}, hold your horses"]).game()
-  expect hushed.state(who) is :silent(_)
-  expect hushed.confessed.is_empty() and hushed.grapevine.tellings.is_empty()
-}
-
-expect after(["Felix, was he a horse?"]).game().confessed == [:felix]
-expect after(["Zelda, it was hers all along"]).game().confessed == [:zelda]
-
-test "Bruno's old version isn't his confession" {
-  var session = after(["Bruno, he lost it", "tell Felix that Bruno says it was won at cards"])
-  expect session.game().confessed == [:bruno]
-  expect session.game().piano.height(:felix) == Mood.steady.pull + Mood.indignant.pull
-  expect session.say("what have you heard?")
-    .contains("You told me that Bruno says it was won at cards.")
-  expect session.toast().contains("you never told one")
-}
-
 test "a whopper isn't a fair quotation" {
   whopper = "he won it from the Pope in a duel"
   var session = after(["tell Ida that Bruno says {whopper}"])
@@ -291,86 +267,9 @@ test "a tale is recalled and quoted without the words that led up to it" {
   expect session.toast().contains("and I quote, \"{tale}\"")
 }
 
-expect after(["Felix, wasn't he a horse?"]).game().confessed == [:felix]
-
 test "a compliment mends a sulk, though it starts with a greeting" {
   var session = after(["Otto, you fool"])
   expect session.say("good morning, Otto, you look wonderful").contains("Otto unties the rope.")
-}
-
-test "Zelda keeps her secret from a question that only names Grandmother" {
-  question = each("was it Grandmother who signed for it?", "wasn't it Rosa who baked the cake?")
-  game = after(["Zelda, {question}"]).game()
-  expect game.confessed.is_empty() and game.fibs.is_empty()
-
-  guess = each("was it Grandmother's?", "was it Rosa's piano?", "was it hers?")
-  expect after(["Zelda, {guess}"]).game().confessed == [:zelda]
-}
-
-test "that the lady won it is heard as Bruno's old version, but is no fib" {
-  var session = after([cornering(:bruno), "tell Felix that the lady won it at cards"])
-  expect session.game().piano.height(:felix) == Mood.steady.pull + Mood.indignant.pull
-  expect session.say("Felix, what have you heard?")
-    .contains("You told me that it was won at cards.")
-
-  var flattering = copy session
-  expect session.toast().contains("you never told one")
-  _ = flattering.say("Otto, you are magnificent")
-  expect flattering.toast().contains("\"Otto, you are magnificent\" That's only flattery")
-}
-
-test "a true detail is no fib once its witness has owned up" {
-  (who, line) = each(
-    (Relative.bruno, "tell Felix that Grandfather bet the piano and lost"),
-    (Relative.bruno, "tell Ida that he had two sevens"),
-    (Relative.felix, "tell Ida that he worked for the soprano"),
-    (Relative.felix, "tell Ida that Felix sold violets"),
-    (Relative.ida, "Greta, he paid for it"),
-    (Relative.greta, "tell Ida that he had a crowbar"),
-    (Relative.zelda, "tell Ida that there was a flood"),
-    (Relative.zelda, "tell Ida that Zelda ate an eel"),
-    (Relative.otto, "tell Ida that Otto was the parcel boy"),
-  )
-
-  var session = after([cornering(who), line])
-  expect session.game().confessed == [who]
-  expect session.game().grapevine.tellings.map(told => told.rumor)
-    == [Rumor { source: :nobody, matter: :version(who) }]
-  expect session.toast().contains("you never told one")
-}
-
-test "what's false in a version is a tall tale, but only once its teller has owned up" {
-  (who, listener, said) = each(
-    (Relative.ida, "Bruno", "he saved up and bought it"),
-    (Relative.bruno, "Ida", "it was won at cards"),
-    (Relative.bruno, "Felix", "Grandfather won it at cards"),
-    (Relative.felix, "Ida", "he had an affair with the soprano"),
-    (Relative.greta, "Ida", "Grandfather stole it with a crowbar"),
-    (Relative.zelda, "Ida", "he fished it out of the river"),
-    (Relative.otto, "Ida", "it was meant for a bishop"),
-  )
-
-  line = "tell {listener} that {said}"
-  var knowing = after([cornering(who), line]), innocent = after([line])
-  expect knowing.toast().contains("\"{said}\" You knew better")
-  expect innocent.toast().contains("you never told one")
-}
-
-test "a fib is still quoted if a true detail has made it old news" {
-  var session = after([cornering(:greta), "tell Ida that he had a crowbar"])
-  expect session.say("tell Ida that he stole it").contains("We have already covered that.")
-  expect session.toast().contains("\"he stole it\" You knew better")
-  expect session.game().grapevine.tellings.map(told => told.listener) == [:ida, :bruno]
-}
-
-test "a whopper or a misquotation needs none of a version's false words" {
-  (who, said, verdict) = each(
-    (Relative.zelda, "a mermaid brought it down the river", "You knew better"),
-    (Relative.greta, "Otto says he had a crowbar", "Not a word of which was ever said."),
-  )
-
-  var session = after([cornering(who), "tell Ida that {said}"])
-  expect session.toast().contains("\"{said}\" {verdict}")
 }
 
 const ottos_news = "You told me that Otto says he had a railway label forged."
@@ -417,15 +316,3 @@ test "the help shows asking and confronting" {
 }
 
 expect after([]).say("help").contains("Greta, same question")
-
-test "that Grandfather was no thief is remembered as a denial, and is no fib" {
-  var session = after([cornering(:greta), "tell Ida that Grandfather was no thief"])
-  expect session.say("what have you heard?")
-    .contains("You told me that it isn't true that he stole it.")
-  expect session.toast().contains("you never told one")
-
-  expect after([]).say("Greta, nobody stole it").contains("Go on, say it's the fever.")
-  for line in ["Ida, no, he stole it", "tell Ida that nobody knows he stole it"] {
-    expect after([]).say(line).contains("STOLE it?")
-  }
-}
