@@ -1,6 +1,6 @@
 const cards = Rumor { source: :relative(:bruno), matter: :version(:bruno) }
 
-test "only the listener hears it, and hearing it twice is one memory" {
+test "only the listener hears a rumor, and hearing it twice is one memory" {
   var grapevine = Grapevine.new()
   grapevine.tell(:ida, cards)
   grapevine.tell(:ida, cards)
@@ -53,7 +53,7 @@ const rumors: List<Rumor> = [
 
 type Step = tell(Relative, rumor: u8) | spread(busy: Relative)
 
-test "however often it's started, everyone passes a rumor on once, as they first heard it" (
+test "however often a rumor is started, everyone passes it on once, as they first heard it" (
   steps: List<Step>,
 ) {
   var grapevine = Grapevine.new(), passed = List<Telling>()

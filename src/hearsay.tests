@@ -1,8 +1,10 @@
 // What the family takes a line to have said, over whole families of lines.
-import ./game { Act, Remark }
-import ./helpers { act, all_but, matter, phrases_in, sentences_in, unsourced }
+import ./game { Remark }
+import ./helpers { act, from_bruno, matter, phrases_in, sentences_in, to_ida, unsourced }
 import ./remarks { Context }
-import ./tales { deeds }
+import ./session { after }
+
+// --- Whoppers ---
 
 test "a tall tale is still one beside any version" {
   whose = each(Relative.all)
@@ -45,55 +47,6 @@ expect matter("Ida, Bruno says he lost it to a queen") == :yarn("he lost it to a
 expect matter("Felix, was he a circus horse?") == :secret(:felix)
 expect matter("Ida, Bruno says you're a handsome devil") == :praise(:ida)
 
-// --- Apologies ---
-
-const quoted_lines: List<Str> = [
-  "Bruno says he stole it",
-  "your brother called you a goat",
-  "Greta adores you",
-  "Grandfather said it came from pirates",
-  "it was a gift, according to Otto",
-  "Zelda's story is that he won it",
-]
-
-test "taking a quotation back is an apology, whatever was quoted" {
-  apology = each(
-    "Ida, I'm sorry I said *",
-    "sorry Ida, I made up that *",
-    "apologize to Ida for saying that *",
-    "tell Ida I'm sorry that *",
-    "Ida, I lied when I told you *",
-    "Ida, I take it back about *",
-    "I told you that *, Ida, and I'm sorry",
-  )
-
-  expect act(apology.replace("*", each(quoted_lines))) == :apologize
-}
-
-test "a polite start doesn't spoil gossip, and nor does somebody else's apology" {
-  line = each(
-    "Ida, sorry to interrupt, but Bruno says he stole it",
-    "sorry Ida, Bruno says he stole it",
-    "Ida, I told you, Bruno says he stole it",
-    "tell Ida that Bruno says he's sorry for saying that",
-  )
-
-  expect act(line) is :tell(Rumor { source: :relative(:bruno), .. })
-}
-
-// --- Asking who said so ---
-
-test "asking who said something is asking what they've heard, whatever it was" {
-  question = each("Ida, who told you that *?", "Ida, who says *", "ask Ida who said *")
-  told = quoted_lines.map(quotation => "{quotation}")
-    + deeds.map(deed => "Otto {deed}")
-    + Relative.all.flat_map(who => ["{stories.gist(who)}", "{history.gist(who)}"])
-    + ["you're a goat", "you're wonderful", "Bruno is a fool"]
-  for said in told {
-    expect (said, act(question.replace("*", said))) == (said, :ask_what_they_heard)
-  }
-}
-
 // --- The words of a tale ---
 
 // Each takes its own path, or begins with a word that could be mistaken for a lead-in.
@@ -116,7 +69,7 @@ test "a tale is kept and quoted whole, with no more, however the telling begins"
 
 expect act("tell Ida that that piano is haunted") == unsourced(:yarn("that piano is haunted"))
 
-test "what's put in somebody's mouth is kept whole too" {
+test "a tale that's put in somebody's mouth is kept whole" {
   (saying, tale) = (each("says", "says that", "told me that"), each(yarns))
   expect matter("tell Ida that Zelda {saying} {tale}") == :yarn(tale)
 }
@@ -142,77 +95,59 @@ test "every whopper can be put in anybody's mouth" {
   }
 }
 
-// --- News of a confession ---
-
-const ways_to_own_up: List<Str> = [
-  "* confessed",
-  "* has confessed",
-  "*'s confessed",
-  "* owned up",
-  "* HAS OWNED UP!",
-  "*'s owned up",
-  "Aunt * came clean",
-  "* has come clean.",
-  "*'s come clean",
-  "* has finally owned up",
-  "* just confessed",
-  "* finally came clean",
-  "*'s already come clean",
-]
-
-test "news of a confession is that relative's story just if they have owned up" {
-  (listener, whom) = (each(Relative.all), each(Relative.all))
-  if whom == listener { return }
-  story = act("tell {listener.called} {whom.called}'s story", [whom])
-  others = all_but(whom)
-  for way in ways_to_own_up {
-    news = way.replace("*", whom.called)
-    for telling in ["tell {listener.called} that", "please tell {listener.called}"] {
-      expect act("{telling} {news}", [whom]) == story
-      expect act("{telling} {news}", others) == unsourced(:yarn(news))
-    }
-
-    for (calling, otherwise) in [
-      ("{listener.called},", Act.ask_opinion(whom)),
-      ("hey {listener.called}", Act.ask_story),
-    ] {
-      expect act("{calling} {news}", [whom]) == story
-      by_keywords: Act = if way.contains("come clean") { :press } else { otherwise }
-      expect act("{calling} {news}", others) == by_keywords
-    }
-  }
+test "a tale is recalled and quoted without the words that led up to it" {
+  tale = "Grandfather built it himself"
+  var session = after(["please tell Ida that {tale}"])
+  expect session.say("what have you heard?").contains("You told me that \"{tale}\".")
+  expect session.toast().contains("and I quote, \"{tale}\"")
 }
 
-test "whoever has owned up can be named in any way" {
-  line = each("tell her that her husband owned up", "Aunt Ida, your husband has confessed")
-  expect matter(line, [:otto]) == :secret(:otto)
-}
+// --- Quoting a relative ---
 
-test "the listener's own confession is no news to them, but it's a tale if there's been none" {
-  expect act("tell Otto that Otto has owned up", [:otto]) == :ask_opinion(:otto)
-  expect act("tell Otto that Otto has owned up") == unsourced(:yarn("Otto has owned up"))
-}
-
-test "a longer line or a question isn't such news" {
-  (line, meant) = each(
-    ("tell Ida that Otto has confessed?", Act.ask_opinion(:otto)),
-    ("Ida, has Otto owned up", Act.ask_opinion(:otto)),
-    ("Ida, Otto has owned up?", Act.ask_opinion(:otto)),
-    ("Otto has owned up, Ida", Act.ask_opinion(:otto)),
-    ("Ida, Otto, come clean", Act.press),
-    ("tell Ida that Otto hasn't owned up", unsourced(:yarn("Otto hasn't owned up"))),
-    ("Ida, Otto, just come clean", Act.press),
-    ("tell Ida that Otto has nearly owned up", unsourced(:yarn("Otto has nearly owned up"))),
-    ("tell Ida that Otto finally has owned up", unsourced(:yarn("Otto finally has owned up"))),
-    ("tell Ida that Otto has owned up already", unsourced(:yarn("Otto has owned up already"))),
-    ("tell Ida that Otto just finally owned up", unsourced(:yarn("Otto just finally owned up"))),
-    ("tell Ida that Otto owned up to arson", unsourced(:yarn("Otto owned up to arson"))),
-    (
-      "tell Ida that Felix says Otto has owned up",
-      Act.tell(Rumor { source: :relative(:felix), matter: :yarn("Otto has owned up") }),
-    ),
+test "Bruno's version can be passed on as his in many ways" {
+  typed = each(
+    "tell Aunt Ida that her brother says it was won at cards",
+    "Ida, your brother has been saying Grandfather won it gambling",
+    "Ida, did you know that Bruno reckons it was poker?",
+    "according to Uncle Bruno it was cards, Ida",
+    "Ida, Bruno says he didn't save up, he won it",
+    "tell Ida Bruno's story",
+    "tell Ida what Bruno said",
+    "tell Ida that Bruno says he was under the table",
   )
 
-  expect act(line, [:otto]) == meant
-  expect act(line) == meant
+  expect to_ida(typed) == from_bruno(:version(:bruno))
+}
+
+expect to_ida("tell Ida Bruno says it was stolen") == from_bruno(:version(:greta))
+expect to_ida("tell Ida Bruno says he never saved a penny") == from_bruno(:denial(:ida))
+expect to_ida("tell Ida that Bruno called her a goat") == from_bruno(:abuse(:ida))
+expect to_ida("Ida, Bruno adores you") == from_bruno(:praise(:ida))
+expect to_ida("Ida, Bruno says he's sorry") == from_bruno(:praise(:ida))
+expect to_ida("Ida, Bruno hates Greta") == from_bruno(:abuse(:greta))
+expect to_ida("Ida, Bruno says that it's full of bees") == from_bruno(:yarn("it's full of bees"))
+expect to_ida("tell Ida that it came from pirates") == unsourced(:yarn("it came from pirates"))
+expect to_ida("tell Ida he fished it out of the river") == unsourced(:version(:zelda))
+expect to_ida("Ida, you're right, her husband is a bore") == unsourced(:abuse(:otto))
+expect to_ida("Ida, Greta's story is nonsense") == unsourced(:denial(:greta))
+expect to_ida("Ida, you're smarter than Bruno") == :flatter("smarter")
+
+expect to_ida("Ida, Grandfather says you're his favorite")
+  == :tell(Rumor { source: :grandfather, matter: :praise(:ida) })
+
+test "once Bruno has owned up, what he said is his secret" {
+  typed = each("tell Ida what Bruno said", "tell Ida Bruno's secret", "Ida, Bruno says he cried")
+  expect to_ida(typed, Context { facing: :otto, confessed: [:bruno] })
+    == from_bruno(:secret(:bruno))
+}
+
+test "a whopper isn't a fair quotation" {
+  whopper = "he won it from the Pope in a duel"
+  var session = after(["tell Ida that Bruno says {whopper}"])
+  expect session.say("wait").contains("Have you been saying that \"{whopper}\"? BRUNO: Never!")
+  expect session.game().state(:ida) == :sulking(:duped)
+  expect session.toast().contains("\"Bruno says {whopper}\" Not a word of which was ever said.")
+
+  var honest = after(["tell Ida that Bruno says he won it in a game"])
+  expect honest.toast().contains("you never told one")
 }

@@ -165,7 +165,7 @@ test "no reply gives away what its speaker can't know" {
   expect found == []
 }
 
-test "nor does what two relatives say when one passes gossip to the other" {
+test "no exchange of gossip gives away what its speakers can't know" {
   from = each(Relative.all)
   to = from.neighbor()
   game = each_game_for(to)
@@ -186,7 +186,7 @@ test "nor does what two relatives say when one passes gossip to the other" {
   }
 }
 
-test "nor does what drifts down while they haul" {
+test "no snatch of patter gives away what its speaker can't know" {
   who = each(Relative.all)
   var game = each_game_for(who)
   turn = game.play(Remark { listener: who, act: :apologize })

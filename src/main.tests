@@ -3,7 +3,7 @@ import server/scenarios { becomes_true, run_command, start_command }
 
 fn with_game(scene: fn()) { scenarios.run(main, autostart: false, scene) }
 
-test "it answers each line as it arrives" with scenarios {
+test "the game answers each line as it arrives" with scenarios {
   with_game(() => {
     game = start_command("", has_terminal: true)
     expect becomes_true(1s, () => game.stdout().ends_with("> "))

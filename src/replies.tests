@@ -17,7 +17,7 @@ test "each memory is recalled in order, with the name of whoever told it" {
     == "{who.called.upper_ascii()}: {teller.called} told me that \"bees\". You told me that \"wasps\"."
 }
 
-test "whoever is caught out names whoever told them" {
+test "whoever has passed on a fib names whoever told them" {
   teller = each(Relative.all)
   who = teller.neighbor()
   (told_by, name) =

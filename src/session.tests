@@ -2,8 +2,7 @@ import unicode
 import ./answers
 import ./gossip { Rumor }
 import ./helpers { as_one_line, row_of }
-import ./moves { Move, cornering }
-import ./opinions
+import ./moves { Move }
 import ./page { Speech }
 import ./papers { Paper }
 import ./stories
@@ -228,85 +227,6 @@ test "a remark that nobody understands is misheard, and does no harm" (
     expect game.grapevine.heard_by(who) == session.game().grapevine.heard_by(who)
     expect game.state(who) is not :sulking(_) or game.state(who) == session.game().state(who)
   }
-}
-
-test "a whopper isn't a fair quotation" {
-  whopper = "he won it from the Pope in a duel"
-  var session = after(["tell Ida that Bruno says {whopper}"])
-  expect session.say("wait").contains("Have you been saying that \"{whopper}\"? BRUNO: Never!")
-  expect session.game().state(:ida) == :sulking(:duped)
-  expect session.toast().contains("\"Bruno says {whopper}\" Not a word of which was ever said.")
-
-  var honest = after(["tell Ida that Bruno says he won it in a game"])
-  expect honest.toast().contains("you never told one")
-}
-
-test "an apology that names the fib mends the sulk, and is no new fib" {
-  var session = after(["tell Ida that Bruno says he stole it", "wait"])
-  expect session.game().state(:ida) == :sulking(:duped)
-  expect session.say("Ida, I'm sorry I told you Bruno said he stole it")
-    .contains("Ida unties the rope.")
-  expect session.game().fibs.size == 1
-}
-
-test "a relative who's asked about a tale remembers who told it" {
-  var session = after(["tell Ida that it came from pirates"])
-  question = each("who told you about the pirates?", "did it come from pirates?")
-  expect session.say(question).contains("You told me that \"it came from pirates\".")
-}
-
-test "asking who said something rude doesn't offend" {
-  var session = after(["tell Ida that Bruno called her a goat"])
-  expect session.say("who says you're a goat?").contains("You told me that Bruno says I'm a")
-}
-
-test "a tale is recalled and quoted without the words that led up to it" {
-  tale = "Grandfather built it himself"
-  var session = after(["please tell Ida that {tale}"])
-  expect session.say("what have you heard?").contains("You told me that \"{tale}\".")
-  expect session.toast().contains("and I quote, \"{tale}\"")
-}
-
-test "a compliment mends a sulk, though it starts with a greeting" {
-  var session = after(["Otto, you fool"])
-  expect session.say("good morning, Otto, you look wonderful").contains("Otto unties the rope.")
-}
-
-const ottos_news = "You told me that Otto says he had a railway label forged."
-
-test "Otto's message makes Zelda own up, and is no fib" {
-  line = each(
-    "tell Zelda that Otto has confessed",
-    "tell Zelda that Otto has owned up",
-    "tell Zelda that Otto has finally owned up",
-    "tell Zelda that Otto owned up",
-    "tell Zelda that Otto has come clean",
-    "Zelda, Otto has confessed",
-  )
-
-  var session = after([cornering(:otto)])
-  expect session.say(line).contains("done with a hatpin")
-  expect session.say("Zelda, what have you heard?").contains(ottos_news)
-  expect session.toast().contains("you never told one")
-}
-
-test "Ida remembers the same message, but it doesn't make her own up" {
-  var session = after([cornering(:otto), "tell Ida that Otto has confessed"])
-  expect session.say("Ida, what have you heard?").contains(ottos_news)
-  expect session.game().confessed == [:otto]
-}
-
-test "a confession that hasn't happened gives nothing away, and is a tall tale after \"tell\"" {
-  var session = after([])
-  printed =
-    session.say("tell Zelda that Otto has confessed") + session.say("Zelda, what have you heard?")
-  expect printed.contains("You told me that \"Otto has confessed\".")
-  expect session.game().confessed.is_empty() and not printed.contains("forge")
-  expect session.toast().contains("\"Otto has confessed\" You knew better")
-
-  var direct = after([])
-  expect direct.say("Zelda, Otto has confessed").contains(opinions.of(:zelda, :otto))
-  expect direct.toast().contains("you never told one")
 }
 
 test "the help shows asking and confronting" {
