@@ -27,3 +27,15 @@ test "the end of the input is the same as quitting" with scenarios {
 test "a bad option exits with 2" with scenarios {
   with_game(() => { expect run_command("--seed piano").exit_code == 2 })
 }
+
+const readme: [u8] = embed "../README.md"
+
+test "the game in README.md prints as shown" with scenarios {
+  shown = readme.utf8_lossy().split_text("```\n").map(part => "{part}")[1]
+  typed = shown.lines().filter_map(line => { "{try line.strip_prefix("> ")}\n" }).join("")
+  printed = shown.lines().filter(line => not line.starts_with("> ")).join("\n")
+  with_game(() => {
+    stdout = run_command("--seed 3", input: typed).stdout
+    expect stdout.trim_end().ends_with("or \"help\" for more.\n\n{printed.trim_end()}")
+  })
+}
