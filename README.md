@@ -88,12 +88,13 @@ ask what really happened, and they're *caught out*.
 `stet prove --thorough` proves what a turn does with a remark, in every state of the game. Most of the
 claims are on `Game.play` in src/game.stet. They go by what your line was taken to mean.
 
-- **You can always win,** by apologizing to whoever is lowest and then showing each relative their
-  paper. Anyone who hasn't owned up can still be caught out. The game doesn't end sooner unless you
-  quit or bring the piano in.
+- **You can always win,** by apologizing to whoever is lowest until the piano is up, and then
+  apologizing to each relative and showing them their paper. Anyone who hasn't owned up can still be
+  caught out. The game doesn't end sooner unless you quit or bring the piano in.
 - **Hauling.** A rope never slips, and only rises while its relative is talking, at the pace of their
-  mood. No rope gets more than 14 notches above another, and the lowest never jams. Unless they're
-  sulking, your news of a rival's version makes them indignant, and the old days make them wistful.
+  mood, until it jams or arrives. No rope gets more than 14 notches above another, and the lowest never
+  jams. Unless they're sulking, your news of a rival's version makes them indignant, and the old days
+  make them wistful.
 - **Sulks.** Only an insult, being left silent, or passing on a quotation that's denied starts one,
   and it stops their rope. An apology mends any sulk, a new compliment mends all but the last kind,
   and nothing else does.
@@ -120,8 +121,8 @@ claims are on `Game.play` in src/game.stet. They go by what your line was taken 
 - **Questions.** A line that's taken for a question never insults, flatters or quotes anybody if it has
   no "you" or "your", or is taken to begin with a word such as "what".
 - **Repeats.** A repeat reuses your last remark that wasn't misheard, and takes one turn unless it's
-  about a paper that you don't hold. One that's put as a question is never a fib or an insult, and no
-  other is swapped for a request for their story.
+  about a paper that you don't hold. One that's put as a question is never a fib, and makes nobody
+  tie off as insulted. No other is swapped for a request for their story.
 
 ## What's only tested
 `stet test --thorough --scripts` tests the rest, on examples and on generated games.
@@ -129,7 +130,8 @@ claims are on `Game.play` in src/game.stet. They go by what your line was taken 
 - Reading your line is only tested: whom it's for, what it means, which paper it names, and whether it
   quotes somebody fairly. So is reading it against the confessions and answers that you really have.
   That includes the lines that the winning plan needs, and that a repeat keeps its meaning.
-- All that's printed is only tested, including `notes`, the toast and the game shown above.
+- Each turn's reply, gossip and paper are proved to reach the code that prints them. The words are only
+  tested, including `notes`, the toast and the game shown above.
 - Tests show how long moods last, that gossip does move along, and that following `hint` wins.
 - The relatives' lines are searched for lists of phrases that would give away what they can't know, or
   defend a version that they've given up. A slip in other words would get past that.
@@ -156,7 +158,7 @@ These gaps follow from the rules below:
   are tall tales. A very short quotation can be a fib too.
 - Reports go by spelling, so `Zelda says Bruno wheeled the handcart` passes, and `Zelda says a lad
   pushed the cart` doesn't.
-- Any mention of a ticket or a letter shows one, even in `Greta, did you see a letter?`
+- A mere mention of a ticket or a letter shows one, even in `Greta, did you see a letter?`
 - One word can show a paper or guess a chapter, as in `Felix, what was the costume like?` and `Bruno,
   has he lost weight?` They then own up, and can't be caught out.
 - Praise and abuse land on the nearest name, so `tell Ida that Otto doesn't love her` abuses Otto.
@@ -164,7 +166,7 @@ These gaps follow from the rules below:
 - A repeat can change whom "he" means. After `tell Bruno that Ida says he is a windbag`, `Otto too` says
   it of Otto.
 - A word for a relation never picks the listener, even in `ask Ida's husband about the handcart`.
-- Outside a quotation, a word such as "sorry" makes an apology, even in `Ida, I will never apologize`.
+- Almost any word such as "sorry" makes an apology, even in `Ida, I will never apologize`.
 
 ## How a line is read
 You don't need any of this to play. src/meanings.stet has the order in which meanings are tried.
@@ -277,14 +279,15 @@ records. A report is no fib, and is remembered and passed on in your words.
   `he` to a woman. A version, a denial, a chapter, an apology, a question, praise or a verb such as
   `says` makes it something else. `Grandfather's` means "Grandfather is" before a word such as `a` or
   `been`, one that ends in -ing or -ed, or the last of the line.
-- It's no tale if more than half of its words, leaving out small ones, are the game's own about him.
-  They're matched by spelling, in any order, so `Grandfather married a nurse` starts no gossip.
+- It's no tale if more than half of its words, leaving out small ones, are the game's own about him,
+  or if it has only small ones. They're matched by spelling, in any order and from any of the accounts,
+  so `Grandfather married a nurse` starts no gossip.
 - A *whopper* has a word from a list, such as pirates, duels and the Pope, and is a tall tale even beside
   a version. `Bruno says he won it from a walrus` passes as his version.
-- News of a confession begins like `tell Zelda that` or `Zelda,`, and says only that another of the six
-  confessed, owned up or came clean, with or without `has`. `Finally`, `just` or `already` may come
-  straight before the verb. If it's true, it's the same as `tell Zelda Otto's story`. If not, it's a
-  tall tale after `tell`, and otherwise starts no gossip.
+- News of a confession is a statement that begins like `tell Zelda that` or `Zelda,`, and says only that
+  another of the six confessed, owned up or came clean, with or without `has` or `'s`. `Finally`, `just`
+  or `already` may come straight before the verb. If it's true, it's the same as `tell Zelda Otto's
+  story`. If not, it's a tall tale after `tell`, and otherwise starts no gossip.
 
 ### Denials and old versions
 A denial has a word such as `not` shortly before the version's first keyword, or `no`, `nobody` or `no
