@@ -43,7 +43,7 @@ fn Playthrough.neglect(edit self, who: Relative, turns: [Neglect]) {
   panic("they never tied off")
 }
 
-test "the street only says that nobody has spoken to someone if nobody has since they fell silent" (
+test "the street only says that nobody has spoken to someone who has had no order to pull or answer" (
   seed: u64,
   who: Relative,
   turns: List<Neglect>,
