@@ -80,8 +80,8 @@ counts as what the family took it to mean, and README.md's limits say where that
   whoever it stopped with.
 - A relative passes gossip on as they first heard it, but remembers everyone who told them. It's the
   same piece if it's the same thing in the same name, and for my own words, if it was typed the same.
-- Asked "who told you" or "who says" anything, a relative recalls all that they've heard. Asked about one
-  thing, they recall all that they were told of it, and a whopper brings out every tale.
+- Asked "who told you" or "who says" anything, a relative recalls all that they've heard. When they recall
+  one thing, they leave out nothing that they were told of it, and a whopper brings out every tale.
 - A tale that's told to the relative it's about makes them indignant, like any other. Words that are
   put in their own mouth after "tell", and that anybody else would keep as typed, are a misquotation to
   them too. They recall any quotation of themselves as something that they're "supposed to have said".
@@ -113,4 +113,5 @@ counts as what the family took it to mean, and README.md's limits say where that
   too` asks Greta about herself. So does the name that picked the listener, even in gossip: after `Bruno
   says Otto is a fool`, `Ida too` says it of Ida.
 - A repeated tale or report is remembered in the words that were typed, even the first listener's name
-  in "pirates kidnapped Greta". Otherwise Grandfather quotes a repeat as addressed to its new listener.
+  in "pirates kidnapped Greta".
+- Grandfather quotes a repeat with its new listener's name, unless the old one is part of a tale.

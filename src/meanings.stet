@@ -111,8 +111,7 @@ pub fn ordinary_act(heard: Utterance, context: Context) -> Act {
     none => {}
   }
 
-  // 8. A tale about a relative that only shares a keyword with an account: "Ida, Otto stole my
-  //    hat".
+  // 8. A tale that only shares a keyword with an account: "Ida, Otto stole my hat".
   act = keywords.act_of(body, listener, manner, rumor)
   if tale_mistaken_for(act, heard, context.confessed) is some(tale) {
     return :tell(as_remembered(tale, heard, context))
@@ -152,7 +151,7 @@ fn said_to_have_owned_up(heard: Utterance) -> Relative? {
   if who != address.listener or heard.may_be_about_listener() { who } else { none }
 }
 
-// Untrue news needs "tell", and their own confession is no news to anybody.
+// Untrue news needs "tell", and the listener's own confession is no news to them.
 fn news_of_confession(who: Relative, address: Address, confessed: [Relative]) -> Rumor? {
   if not confessed.has(who) { return tales.tall(try address.told()) }
   if who == address.listener { return none }

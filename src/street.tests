@@ -43,7 +43,7 @@ fn Playthrough.neglect(edit self, who: Relative, turns: [Neglect]) {
   panic("they never tied off")
 }
 
-test "the street only says that nobody has spoken to someone who has had no order to pull or answer" (
+test "the street's reason for a sulk says whether they've had an order to pull, or a reply" (
   seed: u64,
   who: Relative,
   turns: List<Neglect>,
